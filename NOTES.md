@@ -1,0 +1,15 @@
+# Notes
+
+## Open questions
+- **What is a step?** SPEC.md doesn't say. A clock would break rule 4, so each test counts its own
+  steps, at about one for each comparison, and the machine adds one for each branch.
+- **What does a protected test answer when its protector fails?** Here it fails too, without being
+  run. So "the URL doesn't contain `crash`" is true of a page that has no URL.
+
+## Rules that must always hold
+1. A request matches exactly the campaigns whose conditions are true of it, however the branches have
+   been reordered.
+2. A test never runs until the tests that protect it have run and passed, on the same request.
+3. No test runs twice for one request, however many campaigns share it.
+4. The same campaigns and the same sequence of requests always give the same orders.
+5. Cheap, decisive tests move to the front, and the order follows the traffic when that changes.
