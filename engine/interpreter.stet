@@ -1,0 +1,75 @@
+// Runs bytecode for one request at a time, and reuses its memory for the next.
+
+import bitset { BitSet }
+import ./bytecode { Address, Answer, Campaign, Program }
+import ./graph { Graph }
+
+pub type Interpreter {
+  answers: List<Answer>,        // There's one for each slot.
+  callers: List<Address> = [],  // The branches that are waiting for a routine to finish.
+  accepted: BitSet = BitSet.new(),
+}
+
+pub fn Interpreter.new(graph: Graph) -> Interpreter {
+  Interpreter { answers: List.filled(graph.test_count() + graph.groups.size, Answer.unknown) }
+}
+
+// Starts a new request, and returns the campaigns that the program accepts, in ascending order.
+// `run_test` is given a test's index, and says whether it passes.
+pub fn Interpreter.run(
+  edit self,
+  program: Program,
+  graph: Graph,
+  run_test: fn(Size) -> Bool,
+) -> List<Campaign> {
+  @answers.fill(:unknown)
+  @accepted.clear()
+
+  var at = Int(program.start)
+  loop {
+    match program.code[at] {
+      :branch(slot, wanted, otherwise) => {
+        answer = @answers[slot]
+        if answer == wanted {
+          at += 1
+        } else if answer != :unknown {
+          at = otherwise
+        } else if slot < program.test_count {
+          at = if @answer_test(slot, graph, run_test) == wanted { at + 1 } else { otherwise }
+        } else {
+          @callers.push(Address(at))
+          at = program.routines[slot - program.test_count]
+        }
+      }
+      :accept(campaign) => {
+        @accepted.add(campaign)
+        at += 1
+      }
+      :finish(slot, answer) => {
+        @answers[slot] = answer
+        at = @callers.pop() else panic("a routine is only reached from a branch")
+      }
+      :stop => return @accepted.iter().map(campaign => Campaign(campaign))
+    }
+  }
+}
+
+// Returns a test's answer for the current request.
+//
+// This is the only place where a test is run. Its protectors are looked at here, and not by
+// branches of their own, so that no order of the branches can get a test ahead of them.
+pub fn Interpreter.answer_test(
+  edit self,
+  test: Size,
+  graph: Graph,
+  run_test: fn(Size) -> Bool,
+) -> Answer {
+  if @answers[test] == :unknown {
+    may_run = graph.protectors[test].all(
+      protector => @answer_test(protector.index(), graph, run_test) == :passed
+    )
+    @answers[test] = if may_run and run_test(test) { :passed } else { :failed }
+  }
+
+  @answers[test]
+}

@@ -1,0 +1,50 @@
+import ./condition { Condition }
+
+data Trace { matches: List<Campaign>, tests_run: List<Size> }
+
+// Runs one request, in which just the tests with the given indexes pass.
+fn trace_of(graph: Graph, campaigns: [Condition], passing: [Size]) -> Trace {
+  var program = Program.new(graph.test_count())
+  for parts in graph.groups { program.add_routine(parts) }
+  for campaign, condition in campaigns {
+    branch = program.open_branch(condition)
+    program.add_accept(Campaign(campaign))
+    program.close_branch(branch)
+  }
+
+  program.add_stop()
+
+  var interpreter = Interpreter.new(graph), tests_run = List<Size>()
+  matches = interpreter.run(program, graph, test => {
+    tests_run.push(test)
+    passing.has(test)
+  })
+
+  Trace { matches, tests_run }
+}
+
+test "a group stops at the first part that decides it" {
+  var graph = Graph.new()
+  tests = List.filled_by(3, _ => graph.add_test())
+  all = graph.all_of(tests)
+  any = graph.any_of(tests)
+  expect trace_of(graph, [all], [0, 2]) == Trace { matches: [], tests_run: [0, 1] }
+  expect trace_of(graph, [any], [1, 2]) == Trace { matches: [0], tests_run: [0, 1] }
+}
+
+test "a test that campaigns share runs once" {
+  var graph = Graph.new()
+  (a, b) = (graph.add_test(), graph.add_test())
+  campaigns = [a, a.negated(), graph.all_of([a, b]), graph.any_of([a, b]), b.negated()]
+  expect trace_of(graph, campaigns, [0]) == Trace { matches: [0, 3, 4], tests_run: [0, 1] }
+}
+
+test "a test only runs after its protectors have passed, and otherwise fails" {
+  var graph = Graph.new()
+  (first, second) = (graph.add_test(), graph.add_test())
+  inner = graph.add_test([first, second])
+  innermost = graph.add_test([inner])
+  campaigns = [innermost, innermost.negated()]
+  expect trace_of(graph, campaigns, [0, 1, 2, 3]) == Trace { matches: [0], tests_run: [0, 1, 2, 3] }
+  expect trace_of(graph, campaigns, [0, 2, 3]) == Trace { matches: [1], tests_run: [0, 1] }
+}
