@@ -21,12 +21,18 @@ pub fn Graph.new() -> Graph { Graph {} }
 
 pub fn Graph.test_count(self) -> Size { @protectors.size }
 
+pub fn Graph.has(self, condition: Condition) -> Bool {
+  condition.index() < if condition.is_group() { @groups.size } else { @test_count() }
+}
+
 pub fn Graph.add_test(edit self, take protectors: List<Condition> = []) -> Condition {
   @protectors.push(protectors)
   Condition.of_test(@protectors.size - 1)
 }
 
 pub fn Graph.all_of(edit self, conditions: [Condition]) -> Condition {
+  require conditions.all(condition => @has(condition))
+
   var parts = List<Condition>()
   for condition in conditions {
     if @can_merge(condition) {

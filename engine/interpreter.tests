@@ -1,19 +1,11 @@
+import ./compiler { compile }
 import ./condition { Condition }
 
 data Trace { matches: List<Campaign>, tests_run: List<Size> }
 
 // Runs one request, in which just the tests with the given indexes pass.
 fn trace_of(graph: Graph, campaigns: [Condition], passing: [Size]) -> Trace {
-  var program = Program.new(graph.test_count())
-  for parts in graph.groups { program.add_routine(parts) }
-  for campaign, condition in campaigns {
-    branch = program.open_branch(condition)
-    program.add_accept(Campaign(campaign))
-    program.close_branch(branch)
-  }
-
-  program.add_stop()
-
+  program = compile(graph, campaigns)
   var interpreter = Interpreter.new(graph), tests_run = List<Size>()
   matches = interpreter.run(program, graph, test => {
     tests_run.push(test)
