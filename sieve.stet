@@ -10,12 +10,26 @@ import ./engine/compiler { compile }
 import ./engine/condition
 import ./engine/graph { Graph }
 import ./engine/interpreter { Interpreter }
+import ./engine/sampler { Sampler }
 
 // A small question about a request. Two values that are equal are the same test, and are shared.
 pub trait Test: Owned + Copy + Key {
   // The tests that have to pass before this one may run, in the order to try them. If one of them
   // fails, so does this test. They may have protectors too, as long as none leads back to itself.
   protectors(self) -> List<Self> uses nothing
+}
+
+// What a test reports when it has run: `Outcome { passed: Bool, steps: u32 = 1 }`. Count about one
+// step for each comparison, such as each item or byte that the test looked at. Counting time
+// instead would make the orders unrepeatable.
+pub type Outcome = interpreter.Outcome
+
+// A number of requests, which is at least 1.
+pub type Period = sampler.Period
+
+pub data Options {
+  // Each test is sampled once in this many requests, even if no campaign needs its answer.
+  sample_every: Period = 64,
 }
 
 // A handle that only means something to the Builder that made it. `negated()` gives its opposite.
@@ -55,11 +69,12 @@ pub fn Builder.add_campaign(edit self, wanted: Condition) -> ignorable Campaign 
   Campaign(@campaigns.size - 1)
 }
 
-pub fn Builder.build(take self) -> Machine<T> {
+pub fn Builder.build(take self, options: Options = Options {}) -> Machine<T> {
   Machine {
     tests: @tests.keys(),
     program: compile(@graph, @campaigns),
     interpreter: Interpreter.new(@graph),
+    sampler: Sampler.new(@tests.size, options.sample_every),
     graph: @graph,
   }
 }
@@ -69,11 +84,20 @@ pub type Machine<T: Test> {
   graph: Graph,
   program: Program,
   interpreter: Interpreter,
+  sampler: Sampler,
 }
 
 // Returns the campaigns that suit one request, in ascending order. `run` tries a test on that
 // request. It's called at most once for each test, and only after the test's protectors have
 // passed.
-pub fn Machine.find_matches(edit self, run: fn(T) -> Bool) -> List<Campaign> {
-  @interpreter.run(@program, @graph, index => run(@tests[index]))
+pub fn Machine.find_matches(edit self, run: fn(T) -> Outcome) -> List<Campaign> {
+  matches = @interpreter.run(@program, @graph, index => run(@tests[index]))
+
+  (start, end) = @sampler.next_batch()
+  for sampled in start..end {
+    outcome = @interpreter.outcome(sampled, @graph, index => run(@tests[index]))
+    @sampler.record(sampled, outcome.passed, outcome.steps)
+  }
+
+  matches
 }

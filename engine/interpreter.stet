@@ -4,23 +4,29 @@ import bitset { BitSet }
 import ./bytecode { Address, Answer, Campaign, Program }
 import ./graph { Graph }
 
+pub data Outcome { passed: Bool, steps: u32 = 1 }
+
 pub type Interpreter {
   answers: List<Answer>,        // There's one for each slot.
+  steps: List<u32>,             // What each test that has an answer cost.
   callers: List<Address> = [],  // The branches that are waiting for a routine to finish.
   accepted: BitSet = BitSet.new(),
 }
 
 pub fn Interpreter.new(graph: Graph) -> Interpreter {
-  Interpreter { answers: List.filled(graph.test_count() + graph.groups.size, Answer.unknown) }
+  Interpreter {
+    answers: List.filled(graph.test_count() + graph.groups.size, Answer.unknown),
+    steps: List.filled(graph.test_count(), u32(0)),
+  }
 }
 
 // Starts a new request, and returns the campaigns that the program accepts, in ascending order.
-// `run_test` is given a test's index, and says whether it passes.
+// `run_test` is given a test's index.
 pub fn Interpreter.run(
   edit self,
   program: Program,
   graph: Graph,
-  run_test: fn(Size) -> Bool,
+  run_test: fn(Size) -> Outcome,
 ) -> List<Campaign> {
   @answers.fill(:unknown)
   @accepted.clear()
@@ -54,21 +60,33 @@ pub fn Interpreter.run(
   }
 }
 
-// Returns a test's answer for the current request.
-//
-// This is the only place where a test is run. Its protectors are looked at here, and not by
-// branches of their own, so that no order of the branches can get a test ahead of them.
-pub fn Interpreter.answer_test(
+// Returns how a test did on the current request, and tries it now if no branch needed it.
+pub fn Interpreter.outcome(
   edit self,
   test: Size,
   graph: Graph,
-  run_test: fn(Size) -> Bool,
+  run_test: fn(Size) -> Outcome,
+) -> Outcome {
+  passed = @answer_test(test, graph, run_test) == :passed
+  Outcome { passed, steps: @steps[test] }
+}
+
+// This is the only place where a test is run. Its protectors are looked at here, and not by
+// branches of their own, so that no order of the branches can get a test ahead of them.
+fn Interpreter.answer_test(
+  edit self,
+  test: Size,
+  graph: Graph,
+  run_test: fn(Size) -> Outcome,
 ) -> Answer {
   if @answers[test] == :unknown {
-    may_run = graph.protectors[test].all(
-      protector => @answer_test(protector.index(), graph, run_test) == :passed
-    )
-    @answers[test] = if may_run and run_test(test) { :passed } else { :failed }
+    may_run = graph.protectors[test].all(protector => {
+      @answer_test(protector.index(), graph, run_test) == :passed
+    })
+
+    outcome = if may_run { run_test(test) } else { Outcome { passed: false, steps: 0 } }
+    @answers[test] = if outcome.passed { :passed } else { :failed }
+    @steps[test] = outcome.steps
   }
 
   @answers[test]

@@ -9,7 +9,7 @@ fn trace_of(graph: Graph, campaigns: [Condition], passing: [Size]) -> Trace {
   var interpreter = Interpreter.new(graph), tests_run = List<Size>()
   matches = interpreter.run(program, graph, test => {
     tests_run.push(test)
-    passing.has(test)
+    Outcome { passed: passing.has(test) }
   })
 
   Trace { matches, tests_run }

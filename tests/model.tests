@@ -1,7 +1,7 @@
 // Compares the machine with a plain reading of the conditions, and watches each test that it runs.
 
 import random { Rng }
-import sieve { Builder, Campaign, Condition, Machine, Test }
+import sieve { Builder, Campaign, Condition, Machine, Options, Outcome, Test }
 
 const bit_count = 24
 
@@ -56,7 +56,11 @@ fn plain_matches(formulas: [Formula], request: Request) -> List<Campaign> {
   matches
 }
 
-fn machine_for(formulas: [Formula]) -> Machine<Bit> {
+// These are short, so that a few requests are enough to make things happen.
+type ShortPeriod = Int where 1 <= it <= 12
+type Periods { sample_every: ShortPeriod }
+
+fn machine_for(formulas: [Formula], periods: Periods) -> Machine<Bit> {
   var builder = Builder<Bit>.new()
   var conditions = List.filled_by(bit_count, position => builder.passes(Bit { position }))
   for formula in formulas {
@@ -68,7 +72,7 @@ fn machine_for(formulas: [Formula]) -> Machine<Bit> {
   }
 
   for condition in conditions { builder.add_campaign(condition) }
-  builder.build()
+  builder.build(Options { sample_every: periods.sample_every })
 }
 
 // Runs a request, and expects that no test runs twice or ahead of its protectors.
@@ -79,12 +83,12 @@ fn watched_matches(edit machine: Machine<Bit>, request: Request) -> List<Campaig
     expect protectors_of(bit.position)
       .all(protector => has_run[protector] and request.has(protector))
     has_run[bit.position] = true
-    request.has(bit.position)
+    Outcome { passed: request.has(bit.position), steps: u32(bit.position * 7 % 10) }
   })
 }
 
-fn expect_plain_matches(formulas: [Formula], requests: [Request]) {
-  var machine = machine_for(formulas)
+fn expect_plain_matches(formulas: [Formula], requests: [Request], periods: Periods) {
+  var machine = machine_for(formulas, periods)
   for request in requests {
     expect watched_matches(edit machine, request) == plain_matches(formulas, request)
   }
@@ -93,8 +97,9 @@ fn expect_plain_matches(formulas: [Formula], requests: [Request]) {
 test "the machine matches what the conditions say" (
   formulas: List<Formula>,
   requests: List<Request>,
+  periods: Periods,
 ) {
-  expect_plain_matches(formulas, requests)
+  expect_plain_matches(formulas, requests, periods)
 }
 
 // Most groups are small, and a few have dozens of parts.
@@ -119,10 +124,11 @@ fn random_requests(edit rng: Rng, count: Size) -> List<Request> {
   })
 }
 
-test "it still does with many campaigns, and traffic that changes" (seed: u32) {
+test "it still does with many campaigns, and traffic that changes" (seed: u32, periods: Periods) {
   var rng = random.new(seed)
   formulas = List.filled_by(100, _ => random_formula(edit rng))
-  expect_plain_matches(formulas, random_requests(edit rng, 50) + random_requests(edit rng, 50))
+  requests = random_requests(edit rng, 50) + random_requests(edit rng, 50)
+  expect_plain_matches(formulas, requests, periods)
 }
 
 test "conditions may nest deeply, and share parts that would make a huge tree" {
@@ -132,9 +138,8 @@ test "conditions may nest deeply, and share parts that would make a huge tree" {
     :any_of([0, 2])
   })
 
-  expect_plain_matches(formulas, [0, 0xff_ffff, 0xa5_5a5a, 0x7f_ffff].map(bits => Request {
-    bits: u32(bits),
-  }))
+  requests = [0, 0xff_ffff, 0xa5_5a5a, 0x7f_ffff].map(bits => Request { bits: u32(bits) })
+  expect_plain_matches(formulas, requests, Periods { sample_every: 2 })
 }
 
 test "a machine with no campaigns matches nothing" {

@@ -1,0 +1,72 @@
+// Chooses which tests to sample on each request, and keeps what the samples have shown.
+//
+// A test is sampled whether or not the branches reach it. Otherwise one at the back would only be
+// measured on the requests that got past the others, and might never get to show that it's better.
+
+import random { Rng }
+
+// A tally is halved when it has this many samples, so that old traffic fades away.
+const max_samples = 256
+
+pub type Period = Int where it >= 1
+
+pub type Tally { samples: Int = 0, passes: Int = 0, steps: Int = 0 }
+  claim 0 <= @passes <= @samples < max_samples
+  claim 0 <= @steps <= @samples * 0xffff_ffff
+
+pub fn Tally.new() -> Tally { Tally {} }
+
+pub fn Tally.record(edit self, passed: Bool, steps: u32) {
+  // The counts can't overflow, however long a server runs.
+  claim never panics
+
+  @samples += 1
+  @passes += Int(passed)
+  @steps += steps
+  if @samples == max_samples {
+    @samples /= 2
+    @passes /= 2
+    @steps /= 2
+  }
+}
+
+// This starts at a half, and is never quite 0 or 1.
+pub fn Tally.chance(self) -> F64 { (F64(@passes) + 0.5) / F64(@samples + 1) }
+
+pub fn Tally.mean_steps(self) -> F64 {
+  if @samples == 0 { 0.0 } else { F64(@steps) / F64(@samples) }
+}
+
+// The tests are divided into `period` batches, and each request samples one, so that no request
+// has to run them all. A round of `period` requests samples every batch once.
+pub type Sampler {
+  pub readonly tallies: List<Tally>,  // There's one for each test.
+  period: Period,
+  batch: Int = 0,
+  left_in_round: Int = 0,
+  rng: Rng = random.new(0),  // The seed is fixed, so the same requests give the same samples.
+}
+
+pub fn Sampler.new(test_count: Size, period: Period) -> Sampler {
+  Sampler { tallies: List.filled(test_count, Tally.new()), period }
+}
+
+// Returns the start and end of the range of tests that the next request should sample.
+pub fn Sampler.next_batch(edit self) -> (Size, Size) {
+  if @left_in_round == 0 {
+    // If every round started at the same batch, and the traffic had a rhythm, a test might only
+    // ever see one kind of request.
+    @batch = @rng.below(@period)
+    @left_in_round = @period
+  }
+
+  @left_in_round -= 1
+  @batch = (@batch + 1) % @period
+  (@start_of(@batch), @start_of(@batch + 1))
+}
+
+pub fn Sampler.record(edit self, test: Size, passed: Bool, steps: u32) {
+  @tallies[test].record(passed, steps)
+}
+
+fn Sampler.start_of(self, batch: Int) -> Size { Size(i128(batch) * @tallies.size / @period) }
