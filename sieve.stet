@@ -1,7 +1,8 @@
 // Finds which of many campaigns' conditions are true of a request.
 //
 // Describe the conditions to a Builder, and it compiles them into a Machine. The machine runs each
-// test at most once for a request, however many campaigns share it.
+// test at most once for a request, however many campaigns share it. It also samples the tests, and
+// from time to time moves the cheap, decisive ones to the front.
 
 pub module
 
@@ -30,6 +31,9 @@ pub type Period = sampler.Period
 pub data Options {
   // Each test is sampled once in this many requests, even if no campaign needs its answer.
   sample_every: Period = 64,
+
+  // The branches are reordered after this many requests. With none, only `reorder` does that.
+  reorder_every: Period? = 4096,
 }
 
 // A handle that only means something to the Builder that made it. `negated()` gives its opposite.
@@ -50,6 +54,7 @@ pub fn Builder.new() -> Builder<T> { Builder {} }
 pub fn Builder.passes(edit self, test: T) -> Condition {
   if @tests.get(test) is some(known) { return known }
 
+  // allow(may-not-terminate): Test asks that no protector leads back to itself.
   protectors = test.protectors().map(protector => @passes(protector))
   added = @graph.add_test(protectors)
   @tests[test] = added
@@ -70,21 +75,27 @@ pub fn Builder.add_campaign(edit self, wanted: Condition) -> ignorable Campaign 
 }
 
 pub fn Builder.build(take self, options: Options = Options {}) -> Machine<T> {
+  samples = Sampler.new(@tests.size, options.sample_every)
   Machine {
     tests: @tests.keys(),
-    program: compile(@graph, @campaigns),
+    program: compile(edit @graph, @campaigns, samples.tallies),
     interpreter: Interpreter.new(@graph),
-    sampler: Sampler.new(@tests.size, options.sample_every),
+    sampler: samples,
     graph: @graph,
+    campaigns: @campaigns,
+    reorder_every: options.reorder_every,
   }
 }
 
 pub type Machine<T: Test> {
   tests: List<T>,
   graph: Graph,
+  campaigns: List<Condition>,
   program: Program,
   interpreter: Interpreter,
   sampler: Sampler,
+  reorder_every: Period?,
+  requests_since_reorder: Int = 0,
 }
 
 // Returns the campaigns that suit one request, in ascending order. `run` tries a test on that
@@ -99,5 +110,28 @@ pub fn Machine.find_matches(edit self, run: fn(T) -> Outcome) -> List<Campaign> 
     @sampler.record(sampled, outcome.passed, outcome.steps)
   }
 
+  if @reorder_every is some(period) {
+    @requests_since_reorder += 1
+    if @requests_since_reorder >= period { @reorder() }
+  }
+
   matches
+}
+
+// Rewires the branches now, by the samples so far.
+pub fn Machine.reorder(edit self) {
+  @program = compile(edit @graph, @campaigns, @sampler.tallies)
+  @requests_since_reorder = 0
+}
+
+// Returns a campaign's tests and their protectors, each once, in the order that they're now tried.
+pub fn Machine.test_order(self, campaign: Campaign) -> List<T> {
+  require campaign < @campaigns.size
+
+  var order = Set<Size>()
+  for index in @program.tests_in(@campaigns[campaign]) {
+    @graph.add_with_protectors(index, edit order)
+  }
+
+  order.map(index => @tests[index])
 }

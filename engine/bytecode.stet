@@ -55,6 +55,31 @@ pub fn Program.close_branch(edit self, branch: Address) {
 pub fn Program.add_accept(edit self, campaign: Campaign) { @code.push(:accept(campaign)) }
 pub fn Program.add_stop(edit self) { @code.push(:stop) }
 
+// Returns the index of each test that a condition's code branches on, in the order that it does.
+pub fn Program.tests_in(self, condition: Condition) -> List<Size> {
+  var tests = List<Size>(), seen = Set<Slot>(), pending: List<Slot> = [@slot_of(condition)]
+  while pending.pop() is some(slot) {
+    if not seen.add(slot) { continue }
+    if slot < @test_count {
+      tests.push(slot)
+    } else {
+      pending.append(@slots_in_routine(slot - @test_count).reversed())
+    }
+  }
+
+  tests
+}
+
+fn Program.slots_in_routine(self, group: Size) -> List<Slot> {
+  var slots = List<Slot>()
+  for instruction in @code[@routines[group]..] {
+    :branch(slot, _, _) = instruction else break
+    slots.push(slot)
+  }
+
+  slots
+}
+
 fn Program.end(self) -> Address { Address(@code.size) }
 
 fn Program.branch_on(self, condition: Condition, otherwise: Address) -> Instruction {

@@ -1,12 +1,20 @@
-// Turns campaigns' conditions into bytecode.
+// Turns campaigns' conditions into bytecode, in the order that the samples favor.
 
 import ./bytecode { Campaign, Program }
 import ./condition { Condition }
+import ./estimates { Estimates }
 import ./graph { Graph }
+import ./sampler { Tally }
 
-pub fn compile(graph: Graph, campaigns: [Condition]) -> Program {
-  var program = Program.new(graph.test_count())
-  for parts in graph.groups { program.add_routine(parts) }
+pub fn compile(edit graph: Graph, campaigns: [Condition], tallies: [Tally]) -> Program {
+  var program = Program.new(graph.test_count()), estimates = Estimates.new()
+  for test, tally in tallies { estimates.add_test(tally, graph.protectors[test]) }
+  for group in 0..graph.groups.size {
+    graph.sort_group(group, part => estimates.steps_per_decision(part))
+    estimates.add_group(graph.groups[group])
+    program.add_routine(graph.groups[group])
+  }
+
   for campaign, condition in campaigns {
     branch = program.open_branch(condition)
     program.add_accept(Campaign(campaign))

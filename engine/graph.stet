@@ -58,6 +58,26 @@ pub fn Graph.any_of(edit self, conditions: [Condition]) -> Condition {
   @all_of(conditions.map(condition => condition.negated())).negated()
 }
 
+// Puts a group's parts in ascending order of rank. Ties go by the parts' keys, so that all groups
+// agree on which of two parts comes first.
+pub fn Graph.sort_group(edit self, group: Size, rank: fn(Condition) -> F64) {
+  // No part is lost or gained, here or in any other group.
+  claim @groups.size == old @groups.size
+  claim every at, parts in @groups { is_permutation(parts, (old @groups)[at]) }
+  claim identical(@protectors, old @protectors)
+
+  @groups[group].sort_by(part => (rank(part), part.sort_key()))
+}
+
+// Adds a test's protectors to the set, and then the test.
+pub fn Graph.add_with_protectors(self, test: Size, edit tests: Set<Size>) {
+  if tests.has(test) { return }
+
+  // allow(may-not-terminate): a protector has a smaller index than the test that it protects.
+  for protector in @protectors[test] { @add_with_protectors(protector.index(), edit tests) }
+  tests.add(test)
+}
+
 fn Graph.can_merge(self, condition: Condition) -> Bool {
   condition.is_group()
     and not condition.is_negated()

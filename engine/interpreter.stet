@@ -80,6 +80,7 @@ fn Interpreter.answer_test(
   run_test: fn(Size) -> Outcome,
 ) -> Answer {
   if @answers[test] == :unknown {
+    // allow(may-not-terminate): a protector has a smaller index than the test that it protects.
     may_run = graph.protectors[test].all(protector => {
       @answer_test(protector.index(), graph, run_test) == :passed
     })

@@ -58,7 +58,7 @@ fn plain_matches(formulas: [Formula], request: Request) -> List<Campaign> {
 
 // These are short, so that a few requests are enough to make things happen.
 type ShortPeriod = Int where 1 <= it <= 12
-type Periods { sample_every: ShortPeriod }
+type Periods { sample_every: ShortPeriod, reorder_every: ShortPeriod }
 
 fn machine_for(formulas: [Formula], periods: Periods) -> Machine<Bit> {
   var builder = Builder<Bit>.new()
@@ -72,7 +72,10 @@ fn machine_for(formulas: [Formula], periods: Periods) -> Machine<Bit> {
   }
 
   for condition in conditions { builder.add_campaign(condition) }
-  builder.build(Options { sample_every: periods.sample_every })
+  builder.build(Options {
+    sample_every: periods.sample_every,
+    reorder_every: periods.reorder_every,
+  })
 }
 
 // Runs a request, and expects that no test runs twice or ahead of its protectors.
@@ -139,7 +142,7 @@ test "conditions may nest deeply, and share parts that would make a huge tree" {
   })
 
   requests = [0, 0xff_ffff, 0xa5_5a5a, 0x7f_ffff].map(bits => Request { bits: u32(bits) })
-  expect_plain_matches(formulas, requests, Periods { sample_every: 2 })
+  expect_plain_matches(formulas, requests, Periods { sample_every: 2, reorder_every: 2 })
 }
 
 test "a machine with no campaigns matches nothing" {

@@ -1,0 +1,137 @@
+// Checks which orders the machine chooses.
+
+import random
+import sieve { Builder, Machine, Options, Outcome, Test }
+
+// A test is named by a path, and "user.age" is protected by "user".
+data Named { name: Text }
+
+Named is Test {
+  fn protectors(self) -> List<Named> {
+    (parent, child) = @name.cut_last('.')
+    if child is none { [] } else { [Named { name: parent }] }
+  }
+}
+
+// A test's name, its chance of passing and its steps.
+type Behavior = (Str, F64, u32)
+type Shape = all_of | any_of | none_of
+
+const eager = Options { sample_every: 2, reorder_every: 100 }
+
+// Makes a machine with one campaign, which has a test for each word.
+fn machine_for(shape: Shape, names: Str, options: Options = eager) -> Machine<Named> {
+  var builder = Builder<Named>.new()
+  parts = names.words().map(name => builder.passes(Named { name }))
+  builder.add_campaign(match shape {
+    :all_of => builder.all_of(parts)
+    :any_of => builder.any_of(parts)
+    :none_of => builder.any_of(parts).negated()
+  })
+
+  builder.build(options)
+}
+
+// Runs random requests, and returns the names of the tests that each one ran, in order.
+fn serve(
+  edit machine: Machine<Named>,
+  traffic: [Behavior],
+  requests: Size = 1000,
+) -> ignorable List<List<Text>> {
+  var rng = random.new(1), log = List<List<Text>>()
+  for _ in 0..requests {
+    outcomes = traffic.map(((_, chance, steps)) => Outcome { passed: rng.chance(chance), steps })
+    var names = List<Text>()
+    _ = machine.find_matches(named => {
+      names.push(named.name)
+      outcomes[traffic.find_where(each => each.0 == named.name) else panic("an unknown test")]
+    })
+
+    log.push(names)
+  }
+
+  log
+}
+
+fn order_of(machine: Machine<Named>) -> Text {
+  machine.test_order(0).map(named => named.name).join(" ")
+}
+
+fn learned_order(shape: Shape, traffic: [Behavior]) -> Text {
+  var machine = machine_for(shape, traffic.map(each => each.0).join(" "))
+  serve(edit machine, traffic)
+  order_of(machine)
+}
+
+test "of equally likely tests, the cheapest comes first" {
+  expect learned_order(each(Shape.all), [("a", 0.5, 90), ("b", 0.5, 1), ("c", 0.5, 9)]) == "b c a"
+}
+
+test "of equally cheap tests, the most decisive comes first" {
+  traffic: List<Behavior> = [("a", 0.5, 1), ("b", 0.9, 1), ("c", 0.1, 1)]
+  expect learned_order(:all_of, traffic) == "c a b"
+  expect learned_order(:any_of, traffic) == "b a c"
+  expect learned_order(:none_of, traffic) == "b a c"
+}
+
+test "cost is weighed against likelihood" {
+  expect learned_order(:all_of, [("cheap", 0.99, 1), ("decisive", 0.1, 10)]) == "decisive cheap"
+  expect learned_order(:all_of, [("decisive", 0.1, 100), ("cheap", 0.8, 1)]) == "cheap decisive"
+}
+
+test "a group moves as a whole, and is reordered inside" {
+  var builder = Builder<Named>.new()
+  tests = ["a", "b", "c"].map(name => builder.passes(Named { name }))
+  either = builder.any_of(tests[1..])
+  builder.add_campaign(builder.all_of([tests[0], either]))
+  var machine = builder.build(eager)
+  expect order_of(machine) == "a b c"
+
+  serve(edit machine, [("a", 0.5, 100), ("b", 0.1, 9), ("c", 0.2, 1)])
+  expect order_of(machine) == "c b a"
+}
+
+test "a protector stays ahead, however costly and indecisive it is" {
+  traffic: List<Behavior> = [("user.age", 0.0, 1), ("user", 1.0, 500), ("size", 0.5, 20)]
+  var machine = machine_for(:all_of, "user.age user size")
+  log = serve(edit machine, traffic)
+  expect order_of(machine) == "size user user.age"
+  for names in log {
+    if names.find("user.age") is some(at) { expect names[..at].has("user") }
+  }
+}
+
+test "a better test is found even if the branches never reach it" {
+  traffic: List<Behavior> = [("slow", 0.0, 50), ("quick", 0.0, 1)]
+  var machine = machine_for(:all_of, "slow quick", Options { ..eager, sample_every: 10 })
+  expect serve(edit machine, traffic, 100).count(names => names.has("slow")) == 100
+
+  // Now the slow test only runs when it's sampled.
+  expect serve(edit machine, traffic, 100).count(names => names.has("slow")) == 10
+}
+
+test "the order follows the traffic" {
+  var machine = machine_for(:all_of, "a b")
+  serve(edit machine, [("a", 0.9, 1), ("b", 0.1, 1)], 5000)
+  expect order_of(machine) == "b a"
+
+  serve(edit machine, [("a", 0.1, 1), ("b", 0.9, 1)])
+  expect order_of(machine) == "a b"
+}
+
+test "reordering can be left to the caller" {
+  var machine = machine_for(:all_of, "a b", Options { reorder_every: none })
+  serve(edit machine, [("a", 0.9, 1), ("b", 0.1, 1)], 5000)
+  expect order_of(machine) == "a b"
+
+  machine.reorder()
+  expect order_of(machine) == "b a"
+}
+
+// The tests are all alike, so the orders depend on exactly which requests were sampled.
+test "the same requests give the same orders" {
+  traffic: List<Behavior> = ["a", "b", "c", "d", "e"].map(name => (name, 0.7, u32(3)))
+  var first = machine_for(:all_of, "a b c d e"), second = machine_for(:all_of, "a b c d e")
+  expect serve(edit first, traffic) == serve(edit second, traffic)
+  expect order_of(first) == order_of(second) and order_of(first) != "a b c d e"
+}
