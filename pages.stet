@@ -1,0 +1,64 @@
+// Ready-made tests of a web page that has room for an ad.
+//
+// If your requests have other fields, write a type like PageTest for them.
+
+pub module
+
+import ./sieve { Outcome, Test }
+
+// A topic's number, in whichever taxonomy you use.
+pub type Topic = u32
+pub type Percent = u8 where it <= 100
+pub type Placement = header | article | sidebar | footer | full_screen
+
+pub data Page {
+  topics: List<Topic>,
+  width: u32,  // The size of the space for the ad, in pixels.
+  height: u32,
+  placement: Placement,
+  url: Text? = none,
+  viewability: Percent? = none,  // How often an ad in this space is seen.
+}
+
+pub type PageTest =
+  | topic(Topic)
+  | size(width: u32, height: u32)
+  | placement(Placement)
+  | has_url
+  | url_contains(Text)
+  | has_viewability
+  | viewability_at_least(Percent)
+
+pub PageTest is Test {
+  fn protectors(self) -> List<PageTest> {
+    match self {
+      :url_contains(_) => [:has_url]
+      :viewability_at_least(_) => [:has_viewability]
+      :topic(_) | :size(_, _) | :placement(_) | :has_url | :has_viewability => []
+    }
+  }
+}
+
+// Tries a test on a page. Its protectors must have passed, which a Machine sees to.
+pub fn PageTest.run(self, page: Page) -> Outcome {
+  match self {
+    :topic(topic) => search_outcome(page.topics.find(topic).map(at => at + 1), page.topics.size)
+    :size(width, height) => Outcome { passed: page.width == width and page.height == height }
+    :placement(placement) => Outcome { passed: page.placement == placement }
+    :has_url => Outcome { passed: page.url is not none }
+    :url_contains(word) => {
+      url = page.url else panic("has_url protects this test")
+      search_outcome(url.find_bytes(word).map(at => at + word.size), url.size)
+    }
+    :has_viewability => Outcome { passed: page.viewability is not none }
+    :viewability_at_least(least) => {
+      viewability = page.viewability else panic("has_viewability protects this test")
+      Outcome { passed: viewability >= least }
+    }
+  }
+}
+
+// A search takes a step for each item up to the end of what it finds, or else for all of them.
+fn search_outcome(end_of_match: Int?, size: Size) -> Outcome {
+  Outcome { passed: end_of_match is not none, steps: u32(end_of_match else size) }
+}

@@ -1,0 +1,38 @@
+import ./sieve { Builder, Options }
+
+const bare = Page { topics: [7, 8, 9], width: 300, height: 250, placement: :sidebar }
+const full = Page { ..bare, url: "news.example/ski", viewability: 70 }
+
+fn outcome_of(page_test: PageTest, page: Page = full) -> (Bool, u32) {
+  outcome = page_test.run(page)
+  (outcome.passed, outcome.steps)
+}
+
+test "a comparison takes one step" {
+  expect outcome_of(:size(300, 250)) == (true, 1)
+  expect outcome_of(:size(300, 600)) == (false, 1) and outcome_of(:size(970, 250)) == (false, 1)
+  expect outcome_of(:placement(:sidebar)) == (true, 1)
+  expect outcome_of(:placement(:header)) == (false, 1)
+  expect outcome_of(:viewability_at_least(70)) == (true, 1)
+  expect outcome_of(:viewability_at_least(71)) == (false, 1)
+
+  has_field = each(PageTest.has_url, PageTest.has_viewability)
+  expect outcome_of(has_field) == (true, 1) and outcome_of(has_field, bare) == (false, 1)
+}
+
+test "a search takes a step for each item that it looks at" {
+  expect outcome_of(:topic(8)) == (true, 2) and outcome_of(:topic(1)) == (false, 3)
+  expect outcome_of(:url_contains("news")) == (true, 4)
+  expect outcome_of(:url_contains("Ski")) == (false, 16)
+}
+
+test "a test of a missing field fails, and its opposite passes" {
+  var builder = Builder<PageTest>.new()
+  wanted = builder.passes(each(PageTest.url_contains(""), PageTest.viewability_at_least(0)))
+  builder.add_campaign(wanted)
+  builder.add_campaign(wanted.negated())
+
+  var machine = builder.build(Options { sample_every: 1, reorder_every: 1 })
+  expect machine.find_matches(page_test => page_test.run(full)) == [0]
+  expect machine.find_matches(page_test => page_test.run(bare)) == [1]
+}
