@@ -1,0 +1,123 @@
+// Makes up campaigns and pages that resemble a real market's, where a few topics, sizes and blocked
+// words are far commoner than the rest. It also has the plain way to match them.
+
+import random { Rng }
+import sieve { Builder, Campaign, Condition, Machine, Options }
+import ../pages { Page, PageTest, Percent, Placement, Topic }
+
+const topic_count = 700
+const word_count = 3000
+
+const sizes: List<(u32, u32)> = [
+  (300, 250),
+  (728, 90),
+  (320, 50),
+  (160, 600),
+  (300, 600),
+  (970, 250),
+  (336, 280),
+  (320, 480),
+]
+
+pub type Rule = passes(PageTest) | all_of(List<Rule>) | any_of(List<Rule>) | opposite(Rule)
+
+pub fn random_rule(edit rng: Rng) -> Rule {
+  if rng.chance(0.05) {
+    :any_of([random_audience(edit rng), random_audience(edit rng)])
+  } else {
+    random_audience(edit rng)
+  }
+}
+
+pub fn random_page(edit rng: Rng) -> Page {
+  (width, height) = sizes[skewed(edit rng, sizes.size)]
+  path = List.filled_by(5, _ => random_word(edit rng)).join("-")
+  Page {
+    topics: List.filled_by(rng.between(1, 4), _ => random_topic(edit rng)),
+    width,
+    height,
+    placement: random_placement(edit rng),
+    url: if rng.chance(0.9) { "news.example/{path}" } else { none },
+    viewability: if rng.chance(0.7) { Percent(rng.between(0, 100)) } else { none },
+  }
+}
+
+pub fn machine_for(rules: [Rule], options: Options) -> Machine<PageTest> {
+  var builder = Builder<PageTest>.new()
+  for rule in rules { builder.add_campaign(rule.add_to(edit builder)) }
+  builder.build(options)
+}
+
+// Walks each campaign's rule as it was written, and shares nothing.
+pub fn plain_matches(rules: [Rule], page: Page) -> List<Campaign> {
+  var matches = List<Campaign>()
+  for campaign, rule in rules {
+    if rule.is_true_of(page) { matches.push(Campaign(campaign)) }
+  }
+
+  matches
+}
+
+fn Rule.is_true_of(self, page: Page) -> Bool {
+  match self {
+    :passes(:url_contains(_)) if page.url is none => false
+    :passes(:viewability_at_least(_)) if page.viewability is none => false
+    :passes(test) => test.run(page).passed
+    :all_of(parts) => parts.all(part => part.is_true_of(page))
+    :any_of(parts) => parts.any(part => part.is_true_of(page))
+    :opposite(rule) => not rule.is_true_of(page)
+  }
+}
+
+fn Rule.add_to(self, edit builder: Builder<PageTest>) -> Condition {
+  match self {
+    :passes(test) => builder.passes(test)
+    :all_of(parts) => builder.all_of(parts.map(part => part.add_to(edit builder)))
+    :any_of(parts) => builder.any_of(parts.map(part => part.add_to(edit builder)))
+    :opposite(rule) => rule.add_to(edit builder).negated()
+  }
+}
+
+// The parts come in any order, as they would from people who don't think about their cost.
+fn random_audience(edit rng: Rng) -> Rule {
+  var parts = List<Rule>()
+  parts.push(one_of(rng.between(1, 3), () => random_size(edit rng)))
+  if rng.chance(0.97) {
+    parts.push(one_of(rng.between(1, 5), () => :topic(random_topic(edit rng))))
+  }
+
+  if rng.chance(0.6) {
+    parts.push(one_of(rng.between(1, 3), () => :placement(random_placement(edit rng))))
+  }
+
+  if rng.chance(0.4) {
+    parts.push(:opposite(one_of(rng.between(1, 6), () => :url_contains(random_word(edit rng)))))
+  }
+
+  if rng.chance(0.3) {
+    parts.push(:passes(:viewability_at_least(Percent(5 * rng.between(6, 16)))))
+  }
+
+  rng.shuffle(edit parts)
+  :all_of(parts)
+}
+
+fn one_of(count: Size, make: fn() -> PageTest) -> Rule {
+  :any_of(List.filled_by(count, _ => Rule.passes(make())))
+}
+
+fn random_size(edit rng: Rng) -> PageTest {
+  (width, height) = sizes[skewed(edit rng, sizes.size)]
+  :size(width, height)
+}
+
+fn random_topic(edit rng: Rng) -> Topic { Topic(skewed(edit rng, topic_count)) }
+
+fn random_placement(edit rng: Rng) -> Placement {
+  Placement.all[skewed(edit rng, Placement.all.size)]
+}
+
+fn random_word(edit rng: Rng) -> Text { (skewed(edit rng, word_count) * 7919).to_radix(36, 5) }
+
+// Returns a number below the limit, and favors the small ones.
+fn skewed(edit rng: Rng, limit: Int) -> Int { rng.below(rng.between(1, limit)) }
