@@ -4,6 +4,7 @@ import ./bytecode { Campaign, Program }
 import ./condition { Condition }
 import ./estimates { Estimates }
 import ./graph { Graph }
+import ./paths { Paths }
 import ./sampler { Tally }
 
 pub fn compile(edit graph: Graph, campaigns: [Condition], tallies: [Tally]) -> Program {
@@ -15,12 +16,9 @@ pub fn compile(edit graph: Graph, campaigns: [Condition], tallies: [Tally]) -> P
     program.add_routine(graph.groups[group])
   }
 
-  for campaign, condition in campaigns {
-    branch = program.open_branch(condition)
-    program.add_accept(Campaign(campaign))
-    program.close_branch(branch)
-  }
-
+  var paths = Paths.new()
+  for campaign, condition in campaigns { paths.add_campaign(Campaign(campaign), condition, graph) }
+  paths.write(edit program)
   program.add_stop()
   program
 }

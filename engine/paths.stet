@@ -1,0 +1,99 @@
+// Writes the main code, where campaigns that start with the same conditions share those branches.
+//
+// A path is a series of conditions that leads to a campaign's being accepted. The paths are merged
+// into a tree, so one failed branch skips all the campaigns that are behind it.
+
+import ./bytecode { Address, Campaign, Program }
+import ./condition { Condition }
+import ./graph { Graph }
+
+// A group that would make a path longer than this is called instead of being copied into the path.
+// That keeps the code small if many campaigns share a huge group.
+const max_path_size = 64
+
+// A path is a linked list, and this is the index of its first link.
+type Path = u32
+type Link = need(condition: Condition, rest: Path) | accept(Campaign)
+
+type Task =
+  // Write the code for a range of the paths, which all start with the same link.
+  | write(start: Size, end: Size)
+  | close_branch(Address)
+
+pub type Paths {
+  links: List<Link> = [],
+  paths: List<Path> = [],  // The part of each path that hasn't been written yet.
+  tasks: List<Task> = [],  // The last is done first.
+}
+
+pub fn Paths.new() -> Paths { Paths {} }
+
+pub fn Paths.add_campaign(edit self, campaign: Campaign, condition: Condition, graph: Graph) {
+  @add_path(condition, @link(:accept(campaign)), max_path_size, graph)
+}
+
+// Writes the code for all the campaigns that have been added.
+pub fn Paths.write(edit self, edit program: Program) {
+  @split(0, @paths.size)
+  while @tasks.pop() is some(task) {
+    match task {
+      :write(start, end) => @write_link(start, end, edit program)
+      :close_branch(branch) => program.close_branch(branch)
+    }
+  }
+}
+
+// Adds a path that needs `first` and then `rest`. `room` is how many more links it may have.
+fn Paths.add_path(edit self, first: Condition, rest: Path, room: Int, graph: Graph) {
+  if first.is_group() and not first.is_negated() {
+    parts = graph.groups[first.index()]
+    if 0 < parts.size <= room {
+      var tail = rest
+      for part in reverse parts[1..] { tail = @link(:need(part, tail)) }
+      return @add_path(parts[0], tail, room - parts.size, graph)
+    }
+  }
+
+  @paths.push(@link(:need(first, rest)))
+}
+
+fn Paths.link(edit self, link: Link) -> Path {
+  @links.push(link)
+  Path(@links.size - 1)
+}
+
+// Sorts a range of the paths by their first links, and adds a task for each run that shares one.
+fn Paths.split(edit self, start: Size, end: Size) {
+  @paths[start..end].sort_by_int(path => @links[path].sort_key())
+
+  var run_end = end
+  for at in reverse start..end {
+    if at == start or @links[@paths[at - 1]].sort_key() != @links[@paths[at]].sort_key() {
+      @tasks.push(:write(at, run_end))
+      run_end = at
+    }
+  }
+}
+
+fn Paths.write_link(edit self, start: Size, end: Size, edit program: Program) {
+  match @links[@paths[start]] {
+    :accept(campaign) => program.add_accept(campaign)
+    :need(condition, _) => {
+      @tasks.push(:close_branch(program.open_branch(condition)))
+      for edit path in @paths[start..end] {
+        :need(_, rest) = @links[path] else panic("the paths of a run start alike")
+        path = rest
+      }
+
+      @split(start, end)
+    }
+  }
+}
+
+// Two links have the same key if one instruction can serve for both.
+fn Link.sort_key(self) -> Int {
+  match self {
+    :need(condition, _) => condition.sort_key() * 2
+    :accept(campaign) => Int(campaign) * 2 + 1
+  }
+}

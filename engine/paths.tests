@@ -1,0 +1,47 @@
+import ./compiler { compile }
+import ./sampler { Tally }
+
+// Shows the main code, with "3(…)" for a branch on slot 3 and what it skips, and "#0" for a
+// campaign.
+fn main_code(take graph: Graph, campaigns: [Condition]) -> Text {
+  program = compile(edit graph, campaigns, List.filled(graph.test_count(), Tally.new()))
+  outline(program, program.start, program.code.size - 1)
+}
+
+fn outline(program: Program, start: Int, end: Int) -> Text {
+  var pieces = List<Text>(), at = start
+  while at < end {
+    match program.code[at] {
+      :branch(slot, _, otherwise) => {
+        pieces.push("{slot}({outline(program, at + 1, otherwise)})")
+        at = otherwise
+      }
+      :accept(campaign) => {
+        pieces.push("#{campaign}")
+        at += 1
+      }
+      :finish(_, _) | :stop => panic("this doesn't belong inside the main code")
+    }
+  }
+
+  pieces.join(" ")
+}
+
+test "campaigns share the branches that they start with" {
+  var graph = Graph.new()
+  (a, b, c) = (graph.add_test(), graph.add_test(), graph.add_test())
+  campaigns = [
+    graph.all_of([a, b, c]),
+    graph.all_of([b, c]),
+    graph.all_of([a, c]),
+    graph.all_of([a, b, c]),
+  ]
+  expect main_code(graph, campaigns) == "0(1(2(#0 #3)) 2(#2)) 1(2(#1))"
+}
+
+test "a huge group is called and not copied" {
+  var graph = Graph.new()
+  tests = List.filled_by(100, _ => graph.add_test())
+  huge = graph.all_of(tests)
+  expect main_code(graph, [huge, huge]) == "100(#0 #1)"
+}
