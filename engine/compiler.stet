@@ -17,7 +17,10 @@ pub fn compile(edit graph: Graph, campaigns: [Condition], tallies: [Tally]) -> P
   }
 
   var paths = Paths.new()
-  for campaign, condition in campaigns { paths.add_campaign(Campaign(campaign), condition, graph) }
+  for campaign, condition in campaigns {
+    paths.add_campaign(Campaign(campaign), condition, graph, estimates)
+  }
+
   paths.write(edit program)
   program.add_stop()
   program

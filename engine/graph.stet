@@ -25,6 +25,11 @@ pub fn Graph.has(self, condition: Condition) -> Bool {
   condition.index() < if condition.is_group() { @groups.size } else { @test_count() }
 }
 
+// A test has no parts, and a group's opposite has the group's.
+pub fn Graph.parts_of(self, condition: Condition) -> [Condition] {
+  if condition.is_group() { @groups[condition.index()] } else { [] }
+}
+
 pub fn Graph.add_test(edit self, take protectors: List<Condition> = []) -> Condition {
   @protectors.push(protectors)
   Condition.of_test(@protectors.size - 1)

@@ -5,11 +5,24 @@
 
 import ./bytecode { Address, Campaign, Program }
 import ./condition { Condition }
+import ./estimates { Estimates }
 import ./graph { Graph }
 
 // A group that would make a path longer than this is called instead of being copied into the path.
 // That keeps the code small if many campaigns share a huge group.
 const max_path_size = 64
+
+// "(a or b) and c" can fork into the paths "a, c" and "b, c". Few campaigns have the same list of
+// topics, but many have each topic, so this lets them share far more. A campaign has at most this
+// many paths.
+const max_paths = 16
+
+// A fork tries every alternative, even after one has passed. So an "or" only forks if it's this
+// unlikely to be true, which means that they would usually all be tried anyway.
+const max_chance_to_fork = 0.25
+
+// How many more links a path may get, and how many paths it may become.
+type Room { links: Int, paths: Int }
 
 // A path is a linked list, and this is the index of its first link.
 type Path = u32
@@ -28,8 +41,15 @@ pub type Paths {
 
 pub fn Paths.new() -> Paths { Paths {} }
 
-pub fn Paths.add_campaign(edit self, campaign: Campaign, condition: Condition, graph: Graph) {
-  @add_path(condition, @link(:accept(campaign)), max_path_size, graph)
+pub fn Paths.add_campaign(
+  edit self,
+  campaign: Campaign,
+  condition: Condition,
+  graph: Graph,
+  estimates: Estimates,
+) {
+  room = Room { links: max_path_size, paths: max_paths }
+  @add_paths(condition, @link(:accept(campaign)), room, graph, estimates)
 }
 
 // Writes the code for all the campaigns that have been added.
@@ -43,18 +63,29 @@ pub fn Paths.write(edit self, edit program: Program) {
   }
 }
 
-// Adds a path that needs `first` and then `rest`. `room` is how many more links it may have.
-fn Paths.add_path(edit self, first: Condition, rest: Path, room: Int, graph: Graph) {
-  if first.is_group() and not first.is_negated() {
-    parts = graph.groups[first.index()]
-    if 0 < parts.size <= room {
-      var tail = rest
-      for part in reverse parts[1..] { tail = @link(:need(part, tail)) }
-      return @add_path(parts[0], tail, room - parts.size, graph)
-    }
+// Adds paths that between them need `first` and then `rest`. A group at the front is taken apart if
+// there's room, since its parts are likelier to be shared than it is.
+fn Paths.add_paths(
+  edit self,
+  first: Condition,
+  rest: Path,
+  room: Room,
+  graph: Graph,
+  estimates: Estimates,
+) {
+  parts = graph.parts_of(first)
+  if not first.is_negated() and 1 < parts.size <= room.links {
+    var tail = rest
+    for part in reverse parts[1..] { tail = @link(:need(part, tail)) }
+    @add_paths(parts[0], tail, Room { ..room, links: room.links - parts.size }, graph, estimates)
+  } else if first.is_negated()
+      and 1 < parts.size <= room.paths
+      and estimates.of(first).chance <= max_chance_to_fork {
+    share = Room { ..room, paths: room.paths / parts.size }
+    for part in parts { @add_paths(part.negated(), rest, share, graph, estimates) }
+  } else {
+    @paths.push(@link(:need(first, rest)))
   }
-
-  @paths.push(@link(:need(first, rest)))
 }
 
 fn Paths.link(edit self, link: Link) -> Path {
