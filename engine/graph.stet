@@ -66,12 +66,27 @@ pub fn Graph.any_of(edit self, conditions: [Condition]) -> Condition {
 // Puts a group's parts in ascending order of rank. Ties go by the parts' keys, so that all groups
 // agree on which of two parts comes first.
 pub fn Graph.sort_group(edit self, group: Size, rank: fn(Condition) -> F64) {
-  // No part is lost or gained, here or in any other group.
-  claim @groups.size == old @groups.size
-  claim every at, parts in @groups { is_permutation(parts, (old @groups)[at]) }
-  claim identical(@protectors, old @protectors)
+  claim @has_same_parts_as(old self)
 
   @groups[group].sort_by(part => (rank(part), part.sort_key()))
+}
+
+// Moves one of a group's parts to the front, and keeps the rest in order.
+pub fn Graph.move_to_front(edit self, group: Size, position: Size) {
+  claim @has_same_parts_as(old self)
+
+  for at in reverse 0..position {
+    invariant @has_same_parts_as(old self)
+
+    @groups[group].swap(at, at + 1)
+  }
+}
+
+// No group has lost or gained a part, and every test has the same protectors.
+spec fn Graph.has_same_parts_as(self, before: Graph) -> Bool {
+  identical(@protectors, before.protectors)
+    and @groups.size == before.groups.size
+    and every at, parts in @groups { is_permutation(parts, before.groups[at]) }
 }
 
 // Adds a test's protectors to the set, and then the test.

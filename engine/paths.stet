@@ -5,21 +5,12 @@
 
 import ./bytecode { Address, Campaign, Program }
 import ./condition { Condition }
-import ./estimates { Estimates }
+import ./estimates { Estimates, max_paths }
 import ./graph { Graph }
 
 // A group that would make a path longer than this is called instead of being copied into the path.
 // That keeps the code small if many campaigns share a huge group.
 const max_path_size = 64
-
-// "(a or b) and c" can fork into the paths "a, c" and "b, c". Few campaigns have the same list of
-// topics, but many have each topic, so this lets them share far more. A campaign has at most this
-// many paths.
-const max_paths = 16
-
-// A fork tries every alternative, even after one has passed. So an "or" only forks if it's this
-// unlikely to be true, which means that they would usually all be tried anyway.
-const max_chance_to_fork = 0.25
 
 // How many more links a path may get, and how many paths it may become.
 type Room { links: Int, paths: Int }
@@ -78,9 +69,7 @@ fn Paths.add_paths(
     var tail = rest
     for part in reverse parts[1..] { tail = @link(:need(part, tail)) }
     @add_paths(parts[0], tail, Room { ..room, links: room.links - parts.size }, graph, estimates)
-  } else if first.is_negated()
-      and 1 < parts.size <= room.paths
-      and estimates.of(first).chance <= max_chance_to_fork {
+  } else if parts.size <= room.paths and estimates.is_worth_forking(first, graph) {
     share = Room { ..room, paths: room.paths / parts.size }
     for part in parts { @add_paths(part.negated(), rest, share, graph, estimates) }
   } else {

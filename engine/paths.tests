@@ -29,7 +29,7 @@ fn outline(program: Program, start: Int, end: Int) -> Text {
   pieces.join(" ")
 }
 
-test "campaigns share the branches that they start with" {
+test "campaigns start with the test that most of them have, and share its branch" {
   var graph = Graph.new()
   (a, b, c) = (graph.add_test(), graph.add_test(), graph.add_test())
   campaigns = [
@@ -38,7 +38,7 @@ test "campaigns share the branches that they start with" {
     graph.all_of([a, c]),
     graph.all_of([a, b, c]),
   ]
-  expect main_code(graph, campaigns) == "0(1(2(#0 #3)) 2(#2)) 1(2(#1))"
+  expect main_code(graph, campaigns) == "2(0(#2 1(#0 #3)) 1(#1))"
 }
 
 test "a huge group is called and not copied" {

@@ -91,6 +91,33 @@ test "a group moves as a whole, and is reordered inside" {
   expect order_of(machine) == "c b a"
 }
 
+// Each campaign needs a test of its own, and a costlier one that they all share.
+fn order_with_sharers(campaign_count: Size) -> Text {
+  var builder = Builder<Named>.new()
+  for campaign in 0..campaign_count {
+    own = builder.passes(Named { name: "own{campaign}" })
+    builder.add_campaign(builder.all_of([own, builder.passes(Named { name: "shared" })]))
+  }
+
+  var machine = builder.build(eager), rng = random.new(1)
+  for _ in 0..500 {
+    _ = machine.find_matches(named => {
+      if named.name == "shared" {
+        Outcome { passed: rng.chance(0.5), steps: 10 }
+      } else {
+        Outcome { passed: rng.chance(0.1) }
+      }
+    })
+  }
+
+  order_of(machine)
+}
+
+test "a test counts as cheap if many campaigns share its cost" {
+  expect order_with_sharers(1) == "own0 shared"
+  expect order_with_sharers(20) == "shared own0"
+}
+
 test "a protector stays ahead, however costly and indecisive it is" {
   traffic: List<Behavior> = [("user.age", 0.0, 1), ("user", 1.0, 500), ("size", 0.5, 20)]
   var machine = machine_for(:all_of, "user.age user size")
