@@ -7,11 +7,14 @@
 pub module
 
 import ./engine/bytecode { Program }
-import ./engine/compiler { compile }
+import ./engine/compiler { Compiler, Draft }
 import ./engine/condition
 import ./engine/graph { Graph }
 import ./engine/interpreter { Interpreter }
 import ./engine/sampler { Sampler }
+
+// How much of a reordering one request does. This is some tens of microseconds of work.
+const pieces_per_request = 256
 
 // A small question about a request. Two values that are equal are the same test, and are shared.
 pub trait Test: Owned + Copy + Key {
@@ -32,7 +35,9 @@ pub data Options {
   // Each test is sampled once in this many requests, even if no campaign needs its answer.
   sample_every: Period = 64,
 
-  // The branches are reordered after this many requests. With none, only `reorder` does that.
+  // How many requests to wait between one reordering and the next. The work is then spread over the
+  // requests that follow, which use the old order until it's done. With none, only `reorder`
+  // changes the order.
   reorder_every: Period? = 4096,
 }
 
@@ -74,64 +79,81 @@ pub fn Builder.add_campaign(edit self, wanted: Condition) -> ignorable Campaign 
   Campaign(@campaigns.size - 1)
 }
 
-pub fn Builder.build(take self, options: Options = Options {}) -> Machine<T> {
+pub fn Builder.build(take self, options: Options = Options {}) -> Machine<T> uses nothing {
   samples = Sampler.new(@tests.size, options.sample_every)
+  var compiler = Compiler.new(@graph, @campaigns)
   Machine {
     tests: @tests.keys(),
-    program: compile(edit @graph, @campaigns, samples.tallies),
-    interpreter: Interpreter.new(@graph),
+    program: compiler.compile(samples.tallies),
+    interpreter: Interpreter.new(compiler.graph),
+    compiler,
     sampler: samples,
-    graph: @graph,
-    campaigns: @campaigns,
     reorder_every: options.reorder_every,
   }
 }
 
+// A machine learns from each request, so give each thread its own. It has no clock or other outside
+// input, so the same requests always lead to the same orders.
 pub type Machine<T: Test> {
   tests: List<T>,
-  graph: Graph,
-  campaigns: List<Condition>,
+  compiler: Compiler,
   program: Program,
   interpreter: Interpreter,
   sampler: Sampler,
   reorder_every: Period?,
   requests_since_reorder: Int = 0,
+  draft: Draft? = none,  // The next program, while it's being written.
 }
 
 // Returns the campaigns that suit one request, in ascending order. `run` tries a test on that
 // request. It's called at most once for each test, and only after the test's protectors have
 // passed.
-pub fn Machine.find_matches(edit self, run: fn(T) -> Outcome) -> List<Campaign> {
-  matches = @interpreter.run(@program, @graph, index => run(@tests[index]))
+pub fn Machine.find_matches(edit self, run: fn(T) -> Outcome) -> List<Campaign> uses nothing {
+  matches = @interpreter.run(@program, @compiler.graph, index => run(@tests[index]))
 
   (start, end) = @sampler.next_batch()
   for sampled in start..end {
-    outcome = @interpreter.outcome(sampled, @graph, index => run(@tests[index]))
+    outcome = @interpreter.outcome(sampled, @compiler.graph, index => run(@tests[index]))
     @sampler.record(sampled, outcome.passed, outcome.steps)
   }
 
   if @reorder_every is some(period) {
     @requests_since_reorder += 1
-    if @requests_since_reorder >= period { @reorder() }
+    if @requests_since_reorder >= period { @continue_reordering() }
   }
 
   matches
 }
 
-// Rewires the branches now, by the samples so far.
-pub fn Machine.reorder(edit self) {
-  @program = compile(edit @graph, @campaigns, @sampler.tallies)
-  @requests_since_reorder = 0
-}
+// Rewires all the branches now, by the samples so far. That takes as long as hundreds of requests.
+pub fn Machine.reorder(edit self) uses nothing { @switch_to(@compiler.compile(@sampler.tallies)) }
 
 // Returns a campaign's tests and their protectors, each once, in the order that they're now tried.
 pub fn Machine.test_order(self, campaign: Campaign) -> List<T> {
-  require campaign < @campaigns.size
+  require campaign < @campaign_count()
 
   var order = Set<Size>()
-  for index in @program.tests_in(@campaigns[campaign]) {
-    @graph.add_with_protectors(index, edit order)
+  for index in @program.tests_in(@compiler.campaigns[campaign]) {
+    @compiler.graph.add_with_protectors(index, edit order)
   }
 
   order.map(index => @tests[index])
+}
+
+pub fn Machine.campaign_count(self) -> Size { @compiler.campaigns.size }
+
+fn Machine.continue_reordering(edit self) {
+  var draft = @draft.take() else @compiler.new_draft()
+  for _ in 0..pieces_per_request {
+    @compiler.advance(edit draft, @sampler.tallies)
+    if draft.is_done() { return @switch_to(draft.into_program()) }
+  }
+
+  @draft = draft
+}
+
+fn Machine.switch_to(edit self, take program: Program) {
+  @program = program
+  @draft = none
+  @requests_since_reorder = 0
 }

@@ -8,6 +8,9 @@ import ./market
 const campaign_count = 20_000
 const page_count = 50_000
 
+// This is enough for the first reordering to finish.
+const warm_up_page_count = 10_000
+
 // The slow ways only get this many of the pages.
 const slow_page_count = 2000
 
@@ -43,7 +46,7 @@ fn print_row(title: Str, cells: [Text]) {
 fn main() {
   var rng = random.new(1)
   rules = List.filled_by(campaign_count, _ => market.random_rule(edit rng))
-  warm_up = List.filled_by(5000, _ => market.random_page(edit rng))
+  warm_up = List.filled_by(warm_up_page_count, _ => market.random_page(edit rng))
   requests = List.filled_by(page_count, _ => market.random_page(edit rng))
 
   start = Clock.monotonic()

@@ -1,12 +1,13 @@
-import ./compiler { compile }
+import ./compiler { Compiler }
 import ./condition { Condition }
 import ./sampler { Tally }
 
 data Trace { matches: List<Campaign>, tests_run: List<Size> }
 
 // Runs one request, in which just the tests with the given indexes pass.
-fn trace_of(take graph: Graph, campaigns: [Condition], passing: [Size]) -> Trace {
-  program = compile(edit graph, campaigns, List.filled(graph.test_count(), Tally.new()))
+fn trace_of(graph: Graph, campaigns: [Condition], passing: [Size]) -> Trace {
+  var compiler = Compiler.new(graph, campaigns)
+  program = compiler.compile(List.filled(graph.test_count(), Tally.new()))
   var interpreter = Interpreter.new(graph), tests_run = List<Size>()
   matches = interpreter.run(program, graph, test => {
     tests_run.push(test)

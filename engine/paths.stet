@@ -26,7 +26,13 @@ type Task =
 
 pub type Paths {
   links: List<Link> = [],
-  paths: List<Path> = [],  // The part of each path that hasn't been written yet.
+
+  // Paths are gathered by their first conditions as they're added, since sorting them all at once
+  // would hold up a request for milliseconds.
+  bundles: Deque<List<Path>> = Deque(),
+  bundle_positions: Map<Condition, Size> = Map(),
+
+  paths: List<Path> = [],  // What's left of each path in the bundle that's being written.
   tasks: List<Task> = [],  // The last is done first.
 }
 
@@ -43,15 +49,19 @@ pub fn Paths.add_campaign(
   @add_paths(condition, @link(:accept(campaign)), room, graph, estimates)
 }
 
-// Writes the code for all the campaigns that have been added.
-pub fn Paths.write(edit self, edit program: Program) {
-  @split(0, @paths.size)
-  while @tasks.pop() is some(task) {
-    match task {
-      :write(start, end) => @write_link(start, end, edit program)
-      :close_branch(branch) => program.close_branch(branch)
+// Writes a little more of the code, or returns false if there's none left. All the campaigns have
+// to be added first.
+pub fn Paths.write_next(edit self, edit program: Program) -> Bool {
+  match @tasks.pop() {
+    some(:write(start, end)) => @write_link(start, end, edit program)
+    some(:close_branch(branch)) => program.close_branch(branch)
+    none => {
+      @paths = @bundles.pop_front() else return false
+      @write_link(0, @paths.size, edit program)
     }
   }
+
+  true
 }
 
 // Adds paths that between them need `first` and then `rest`. A group at the front is taken apart if
@@ -68,13 +78,22 @@ fn Paths.add_paths(
   if not first.is_negated() and 1 < parts.size <= room.links {
     var tail = rest
     for part in reverse parts[1..] { tail = @link(:need(part, tail)) }
+
+    // allow(may-not-terminate): each level has less room than the one above.
     @add_paths(parts[0], tail, Room { ..room, links: room.links - parts.size }, graph, estimates)
   } else if parts.size <= room.paths and estimates.is_worth_forking(first, graph) {
     share = Room { ..room, paths: room.paths / parts.size }
     for part in parts { @add_paths(part.negated(), rest, share, graph, estimates) }
   } else {
-    @paths.push(@link(:need(first, rest)))
+    @add_to_bundle(first, rest)
   }
+}
+
+fn Paths.add_to_bundle(edit self, first: Condition, rest: Path) {
+  path = @link(:need(first, rest))
+  position = @bundle_positions.get_or_insert(first, @bundles.size)
+  if position == @bundles.size { @bundles.push_back([]) }
+  @bundles[position].push(path)
 }
 
 fn Paths.link(edit self, link: Link) -> Path {

@@ -1,12 +1,13 @@
-import ./compiler { compile }
+import ./compiler { Compiler }
 import ./sampler { Tally }
 
 // Shows the main code, with "3(…)" for a branch on slot 3 and what it skips, and "#0" for a
 // campaign. Every test has passed the given number of 100 samples.
-fn main_code(take graph: Graph, campaigns: [Condition], passes: Int = 50) -> Text {
+fn main_code(graph: Graph, campaigns: [Condition], passes: Int = 50) -> Text {
   var tally = Tally.new()
   for sample in 0..100 { tally.record(sample < passes, 1) }
-  program = compile(edit graph, campaigns, List.filled(graph.test_count(), tally))
+  var compiler = Compiler.new(graph, campaigns)
+  program = compiler.compile(List.filled(graph.test_count(), tally))
   outline(program, program.start, program.code.size - 1)
 }
 
@@ -52,7 +53,7 @@ test "an or at the front forks only if it's unlikely" {
   var graph = Graph.new()
   (a, b, c) = (graph.add_test(), graph.add_test(), graph.add_test())
   campaigns = [graph.all_of([graph.any_of([a, b]), c.negated()]), graph.any_of([b, c])]
-  expect main_code(graph, campaigns, passes: 1) == "0(2(#0)) 1(#1 2(#0)) 2(#1)"
+  expect main_code(graph, campaigns, passes: 1) == "1(#1 2(#0)) 0(2(#0)) 2(#1)"
   expect main_code(graph, campaigns[1..], passes: 30) == "5(#0)"
 }
 

@@ -155,6 +155,26 @@ test "reordering can be left to the caller" {
   expect order_of(machine) == "b a"
 }
 
+test "a large reordering is spread over several requests, unless the caller asks for it at once" {
+  names = List.filled_by(1000, number => "{number}")
+  var machine = machine_for(:all_of, names.join(" "), Options { sample_every: 1, reorder_every: 1 })
+  serve_where_only_fails(edit machine, "999")
+  expect order_of(machine).starts_with("0 1 ")
+
+  is_asked = each(false, true)
+  if is_asked {
+    machine.reorder()
+  } else {
+    for _ in 0..3 { serve_where_only_fails(edit machine, "999") }
+  }
+
+  expect order_of(machine).starts_with("999 0 1 ")
+}
+
+fn serve_where_only_fails(edit machine: Machine<Named>, name: Str) {
+  expect machine.find_matches(named => Outcome { passed: named.name != name }).is_empty()
+}
+
 // The tests are all alike, so the orders depend on exactly which requests were sampled.
 test "the same requests give the same orders" {
   traffic: List<Behavior> = ["a", "b", "c", "d", "e"].map(name => (name, 0.7, u32(3)))
