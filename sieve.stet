@@ -143,7 +143,7 @@ pub fn Machine.test_order(self, campaign: Campaign) -> List<T> {
 pub fn Machine.campaign_count(self) -> Size { @compiler.campaigns.size }
 
 fn Machine.continue_reordering(edit self) {
-  var draft = @draft.take() else @compiler.new_draft()
+  var draft = @draft.take() else @compiler.draft_to_replace(@program)
   for _ in 0..pieces_per_request {
     @compiler.advance(edit draft, @sampler.tallies)
     if draft.is_done() { return @switch_to(draft.into_program()) }

@@ -29,6 +29,8 @@ pub type Program {
 
 pub fn Program.new(test_count: Size) -> Program { Program { test_count } }
 
+pub fn Program.reserve(edit self, instruction_count: Int) { @code.reserve(instruction_count) }
+
 // Adds the next group's routine, which tries the parts in this order until one is false.
 pub fn Program.add_routine(edit self, parts: [Condition]) {
   slot = @slot_of(Condition.of_group(@routines.size))

@@ -34,7 +34,17 @@ pub fn Compiler.compile(edit self, tallies: [Tally]) -> Program {
   draft.into_program()
 }
 
-pub fn Compiler.new_draft(self) -> Draft {
+// Starts a draft with room for a little more than the current program. Otherwise its longest lists
+// would move as they grew, and some request would wait while megabytes were copied.
+pub fn Compiler.draft_to_replace(self, current: Program) -> Draft {
+  room = current.code.size + current.code.size / 4
+  var draft = @new_draft()
+  draft.program.reserve(room)
+  draft.paths.reserve(room)
+  draft
+}
+
+fn Compiler.new_draft(self) -> Draft {
   Draft {
     next: :estimate_test(0),
     program: Program.new(@graph.test_count()),

@@ -38,6 +38,8 @@ pub type Paths {
 
 pub fn Paths.new() -> Paths { Paths {} }
 
+pub fn Paths.reserve(edit self, link_count: Int) { @links.reserve(link_count) }
+
 pub fn Paths.add_campaign(
   edit self,
   campaign: Campaign,
