@@ -17,3 +17,47 @@ test "20,000 campaigns match as their rules say, before, during and after a reor
 
   expect some_orders(machine) != first_orders
 }
+
+// Returns the tests that each of 600 requests runs, in order, on a new machine.
+fn tests_run_in_small_market() -> List<List<PageTest>> {
+  var rng = random.new(3)
+  rules = List.filled_by(1000, _ => random_rule(edit rng))
+  var machine = machine_for(rules, Options { sample_every: 16, reorder_every: 100 })
+  List.filled_by(600, _ => {
+    page = random_page(edit rng)
+    var tests = List<PageTest>()
+    _ = machine.find_matches(test => {
+      tests.push(test)
+      test.run(page)
+    })
+
+    tests
+  })
+}
+
+test "the same requests run the same tests in the same order, through several reorderings" {
+  expect tests_run_in_small_market() == tests_run_in_small_market()
+}
+
+fn steps_for(edit machine: Machine<PageTest>, requests: [Page]) -> Int {
+  var steps = 0
+  for page in requests {
+    _ = machine.find_matches(test => {
+      outcome = test.run(page)
+      steps += outcome.steps
+      outcome
+    })
+  }
+
+  steps
+}
+
+test "reordering halves the steps that a market's tests take" {
+  var rng = random.new(4)
+  rules = List.filled_by(5000, _ => random_rule(edit rng))
+  requests = List.filled_by(1000, _ => random_page(edit rng))
+  var machine = machine_for(rules, Options { reorder_every: none })
+  before = steps_for(edit machine, requests)
+  machine.reorder()
+  expect steps_for(edit machine, requests) < before / 2
+}

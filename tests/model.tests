@@ -134,6 +134,19 @@ test "it still does with many campaigns, and traffic that changes" (seed: u32, p
   expect_plain_matches(formulas, requests, periods)
 }
 
+test "the caller may reorder at any time, even partway through a reordering" (
+  seed: u32,
+  periods: Periods,
+) {
+  var rng = random.new(seed)
+  formulas = List.filled_by(200, _ => random_formula(edit rng))
+  var machine = machine_for(formulas, periods)
+  for request in random_requests(edit rng, 50) {
+    if rng.chance(0.1) { machine.reorder() }
+    expect watched_matches(edit machine, request) == plain_matches(formulas, request)
+  }
+}
+
 test "conditions may nest deeply, and share parts that would make a huge tree" {
   formulas = List.filled_by(100_000, at => if at % 2 == 0 {
     Formula.all_of([0, 2])
