@@ -13,3 +13,9 @@
 3. No test runs twice for one request, however many campaigns share it.
 4. The same campaigns and the same sequence of requests always give the same orders.
 5. Cheap, decisive tests move to the front, and the order follows the traffic when that changes.
+
+## Other rules
+- An "and" of nothing is always true, and an "or" of nothing is never true.
+- The order in which parts are written protects nothing. Only a test's `protectors` do.
+- Samples fade: a test's counts are halved whenever it has 256 samples.
+- Protectors that lead back to themselves are the caller's bug, and `passes` panics on them.
