@@ -13,9 +13,6 @@ import ./engine/graph { Graph }
 import ./engine/interpreter { Interpreter }
 import ./engine/sampler { Sampler }
 
-// How much of a reordering one request does. This is some tens of microseconds of work.
-const pieces_per_request = 256
-
 // A small question about a request. Two values that are equal are the same test, and are shared.
 pub trait Test: Owned + Copy + Key {
   // The tests that have to pass before this one may run, in the order to try them. If one of them
@@ -129,6 +126,7 @@ pub fn Machine.find_matches(edit self, run: fn(T) -> Outcome) -> List<Campaign> 
 pub fn Machine.reorder(edit self) uses nothing { @switch_to(@compiler.compile(@sampler.tallies)) }
 
 // Returns a campaign's tests and their protectors, each once, in the order that they're now tried.
+// A shared test may run sooner than this says, if another campaign needs it first.
 pub fn Machine.test_order(self, campaign: Campaign) -> List<T> {
   require campaign < @campaign_count()
 
@@ -144,13 +142,17 @@ pub fn Machine.campaign_count(self) -> Size { @compiler.campaigns.size }
 
 fn Machine.continue_reordering(edit self) {
   var draft = @draft.take() else @compiler.draft_to_replace(@program)
-  for _ in 0..pieces_per_request {
+  for _ in 0..pieces_per_request(@campaign_count()) {
     @compiler.advance(edit draft, @sampler.tallies)
     if draft.is_done() { return @switch_to(draft.into_program()) }
   }
 
   @draft = draft
 }
+
+// How much of a reordering one request does. It grows with the campaigns, as the request's own cost
+// does, so that a larger machine takes no more requests to reorder.
+fn pieces_per_request(campaign_count: Size) -> Size { max(256, campaign_count / 64) }
 
 fn Machine.switch_to(edit self, take program: Program) {
   @program = program
