@@ -63,3 +63,15 @@ test "a huge or doesn't fork" {
   huge = graph.any_of(tests)
   expect main_code(graph, [huge], passes: 0) == "20(#0)"
 }
+
+test "a costlier part leads if its alternatives are widely shared" {
+  var graph = Graph.new(), campaigns = List<Condition>()
+  topics = List.filled_by(4, _ => graph.add_test())
+  for (first, second) in [(0, 1), (0, 2), (0, 3), (1, 2), (1, 3), (2, 3)] {
+    own_test = graph.add_test()
+    campaigns.push(graph.all_of([own_test, graph.any_of([topics[first], topics[second]])]))
+  }
+
+  expect main_code(graph, campaigns, passes: 1)
+    == "0(4(#0) 5(#1) 6(#2)) 1(4(#0) 7(#3) 8(#4)) 2(5(#1) 7(#3) 9(#5)) 3(6(#2) 8(#4) 9(#5))"
+}
