@@ -75,11 +75,7 @@ pub fn Graph.sort_group(edit self, group: Size, rank: fn(Condition) -> F64) {
 pub fn Graph.move_to_front(edit self, group: Size, position: Size) {
   claim @has_same_parts_as(old self)
 
-  for at in reverse 0..position {
-    invariant @has_same_parts_as(old self)
-
-    @groups[group].swap(at, at + 1)
-  }
+  for at in reverse 0..position { @groups[group].swap(at, at + 1) }
 }
 
 // No group has lost or gained a part, and every test has the same protectors.
