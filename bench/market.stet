@@ -29,11 +29,14 @@ pub fn random_rule(edit rng: Rng) -> Rule {
   }
 }
 
-pub fn random_page(edit rng: Rng) -> Page {
-  (width, height) = sizes[skewed(edit rng, sizes.size)]
+// Each season has its own popular topics and sizes. In season 0 they're the campaigns' favorites.
+pub fn random_page(edit rng: Rng, season: Int = 0) -> Page {
+  (width, height) = sizes[rotated(skewed(edit rng, sizes.size), 3, season)]
   path = List.filled_by(5, _ => random_word(edit rng)).join("-")
   Page {
-    topics: List.filled_by(rng.between(1, 4), _ => random_topic(edit rng)),
+    topics: List.filled_by(rng.between(1, 4), _ => {
+      Topic(rotated(random_topic(edit rng), 100, season * 25))
+    }),
     width,
     height,
     placement: random_placement(edit rng),
@@ -121,3 +124,8 @@ fn random_word(edit rng: Rng) -> Text { (skewed(edit rng, word_count) * 7919).to
 
 // Returns a number below the limit, and favors the small ones.
 fn skewed(edit rng: Rng, limit: Int) -> Int { rng.below(rng.between(1, limit)) }
+
+// Moves each of the `top` commonest numbers along by some places, and leaves the rest alone.
+fn rotated(number: Int, top: Int, places: Int) -> Int {
+  if number < top { (number + places) % top } else { number }
+}
