@@ -4,6 +4,7 @@
 
 pub module
 
+import ./engine/search
 import ./sieve { Outcome, Test }
 
 // A topic's number, in whichever taxonomy you use.
@@ -40,15 +41,18 @@ pub PageTest is Test {
 }
 
 // Tries a test on a page. Its protectors must have passed, which a Machine sees to.
-pub fn PageTest.run(self, page: Page) -> Outcome {
+pub inline fn PageTest.run(self, page: Page) -> Outcome {
+  // Most of the tests that a request runs are of topics, so those don't wait for the jump table.
+  if self is :topic(topic) { return topic_outcome(page.topics, topic) }
+
   match self {
-    :topic(topic) => search_outcome(page.topics.find(topic).map(at => at + 1), page.topics.size)
+    :topic(topic) => topic_outcome(page.topics, topic)
     :size(width, height) => Outcome { passed: page.width == width and page.height == height }
     :placement(placement) => Outcome { passed: page.placement == placement }
     :has_url => Outcome { passed: page.url is not none }
     :url_contains(word) => {
       url = page.url else panic("has_url protects this test")
-      search_outcome(url.find_bytes(word).map(at => at + word.size), url.size)
+      search_outcome(search.find_word(url, word).map(at => at + word.size), url.size)
     }
     :has_viewability => Outcome { passed: page.viewability is not none }
     :viewability_at_least(least) => {
@@ -58,7 +62,11 @@ pub fn PageTest.run(self, page: Page) -> Outcome {
   }
 }
 
+inline fn topic_outcome(topics: [Topic], topic: Topic) -> Outcome {
+  search_outcome(search.find_number(topics, topic).map(at => at + 1), topics.size)
+}
+
 // A search takes a step for each item up to the end of what it finds, or else for all of them.
-fn search_outcome(end_of_match: Int?, size: Size) -> Outcome {
+inline fn search_outcome(end_of_match: Int?, size: Size) -> Outcome {
   Outcome { passed: end_of_match is not none, steps: u32(end_of_match else size) }
 }
