@@ -6,11 +6,13 @@
 
 pub module
 
-import ./engine/bytecode { Program }
-import ./engine/compiler { Compiler, Draft }
+import ./engine/bytecode
+import ./engine/catalog { Catalog }
+import ./engine/compiler { Compiled, Draft, compile }
 import ./engine/condition
 import ./engine/graph { Graph }
 import ./engine/interpreter { Interpreter }
+import ./engine/order
 import ./engine/sampler { Sampler }
 
 // A small question about a request. Two values that are equal are the same test, and are shared.
@@ -78,12 +80,12 @@ pub fn Builder.add_campaign(edit self, wanted: Condition) -> ignorable Campaign 
 
 pub fn Builder.build(take self, options: Options = Options {}) -> Machine<T> uses nothing {
   samples = Sampler.new(@tests.size, options.sample_every)
-  var compiler = Compiler.new(@graph, @campaigns)
+  catalog = Catalog.new(@graph, @campaigns)
   Machine {
     tests: @tests.keys(),
-    program: compiler.compile(samples.tallies),
-    interpreter: Interpreter.new(compiler.graph),
-    compiler,
+    current: compile(catalog, samples.tallies),
+    interpreter: Interpreter.new(catalog),
+    catalog,
     sampler: samples,
     reorder_every: options.reorder_every,
   }
@@ -93,8 +95,8 @@ pub fn Builder.build(take self, options: Options = Options {}) -> Machine<T> use
 // input, so the same requests always lead to the same orders.
 pub type Machine<T: Test> {
   tests: List<T>,
-  compiler: Compiler,
-  program: Program,
+  catalog: Catalog,
+  current: Compiled,
   interpreter: Interpreter,
   sampler: Sampler,
   reorder_every: Period?,
@@ -106,11 +108,11 @@ pub type Machine<T: Test> {
 // request. It's called at most once for each test, and only after the test's protectors have
 // passed.
 pub fn Machine.find_matches(edit self, run: fn(T) -> Outcome) -> List<Campaign> uses nothing {
-  matches = @interpreter.run(@program, @compiler.graph, index => run(@tests[index]))
+  matches = @interpreter.run(@current.program, @catalog, index => run(@tests[index]))
 
   (start, end) = @sampler.next_batch()
   for sampled in start..end {
-    outcome = @interpreter.outcome(sampled, @compiler.graph, index => run(@tests[index]))
+    outcome = @interpreter.outcome(sampled, @catalog, index => run(@tests[index]))
     @sampler.record(sampled, outcome.passed, outcome.steps)
   }
 
@@ -123,28 +125,23 @@ pub fn Machine.find_matches(edit self, run: fn(T) -> Outcome) -> List<Campaign> 
 }
 
 // Rewires all the branches now, by the samples so far. That takes as long as hundreds of requests.
-pub fn Machine.reorder(edit self) uses nothing { @switch_to(@compiler.compile(@sampler.tallies)) }
+pub fn Machine.reorder(edit self) uses nothing { @switch_to(compile(@catalog, @sampler.tallies)) }
 
 // Returns a campaign's tests and their protectors, each once, in the order that they're now tried.
 // A shared test may run sooner than this says, if another campaign needs it first.
 pub fn Machine.test_order(self, campaign: Campaign) -> List<T> {
   require campaign < @campaign_count()
 
-  var order = Set<Size>()
-  for index in @program.tests_in(@compiler.campaigns[campaign]) {
-    @compiler.graph.add_with_protectors(index, edit order)
-  }
-
-  order.map(index => @tests[index])
+  order.tests_of(campaign, @catalog, @current.estimates).map(test => @tests[test])
 }
 
-pub fn Machine.campaign_count(self) -> Size { @compiler.campaigns.size }
+pub fn Machine.campaign_count(self) -> Size { @catalog.campaign_count() }
 
 fn Machine.continue_reordering(edit self) {
-  var draft = @draft.take() else @compiler.draft_to_replace(@program)
+  var draft = @draft.take() else Draft.to_replace(@current.program, @catalog)
   for _ in 0..pieces_per_request(@campaign_count()) {
-    @compiler.advance(edit draft, @sampler.tallies)
-    if draft.is_done() { return @switch_to(draft.into_program()) }
+    draft.advance(@catalog, @sampler.tallies)
+    if draft.is_done() { return @switch_to(draft.finish()) }
   }
 
   @draft = draft
@@ -154,8 +151,8 @@ fn Machine.continue_reordering(edit self) {
 // does, so that a larger machine takes no more requests to reorder.
 fn pieces_per_request(campaign_count: Size) -> Size { max(256, campaign_count / 64) }
 
-fn Machine.switch_to(edit self, take program: Program) {
-  @program = program
+fn Machine.switch_to(edit self, take compiled: Compiled) {
+  @current = compiled
   @draft = none
   @requests_since_reorder = 0
 }

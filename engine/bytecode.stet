@@ -4,10 +4,9 @@
 // the first slots, and groups the rest. The first branch to need an answer gets it by running the
 // test or calling the group's routine, and later ones just read the slot.
 
-import ./condition { Condition }
+import ./need { Need, Slot }
 
 pub type Address = u32
-pub type Slot = u32
 pub type Campaign = u32
 pub type Answer = unknown | failed | passed
 
@@ -32,8 +31,8 @@ pub fn Program.new(test_count: Size) -> Program { Program { test_count } }
 pub fn Program.reserve(edit self, instruction_count: Int) { @code.reserve(instruction_count) }
 
 // Adds the next group's routine, which tries the parts in this order until one is false.
-pub fn Program.add_routine(edit self, parts: [Condition]) {
-  slot = @slot_of(Condition.of_group(@routines.size))
+pub fn Program.add_routine(edit self, parts: [Need]) {
+  slot = Slot(@test_count + @routines.size)
   on_failure = Address(@code.size + parts.size + 1)
   @routines.push(@end())
   for part in parts { @code.push(@branch_on(part, on_failure)) }
@@ -43,7 +42,7 @@ pub fn Program.add_routine(edit self, parts: [Condition]) {
 }
 
 // The code from here until `close_branch` only runs if the condition is true.
-pub fn Program.open_branch(edit self, condition: Condition) -> Address {
+pub fn Program.open_branch(edit self, condition: Need) -> Address {
   branch = @end()
   @code.push(@branch_on(condition, branch))
   branch
@@ -57,37 +56,8 @@ pub fn Program.close_branch(edit self, branch: Address) {
 pub fn Program.add_accept(edit self, campaign: Campaign) { @code.push(:accept(campaign)) }
 pub fn Program.add_stop(edit self) { @code.push(:stop) }
 
-// Returns the index of each test that a condition's code branches on, in the order that it does.
-pub fn Program.tests_in(self, condition: Condition) -> List<Size> {
-  var tests = List<Size>(), seen = Set<Slot>(), pending: List<Slot> = [@slot_of(condition)]
-  while pending.pop() is some(slot) {
-    if not seen.add(slot) { continue }
-    if slot < @test_count {
-      tests.push(slot)
-    } else {
-      pending.append(@slots_in_routine(slot - @test_count).reversed())
-    }
-  }
-
-  tests
-}
-
-fn Program.slots_in_routine(self, group: Size) -> List<Slot> {
-  var slots = List<Slot>()
-  for instruction in @code[@routines[group]..] {
-    :branch(slot, _, _) = instruction else break
-    slots.push(slot)
-  }
-
-  slots
-}
-
 fn Program.end(self) -> Address { Address(@code.size) }
 
-fn Program.branch_on(self, condition: Condition, otherwise: Address) -> Instruction {
-  :branch(@slot_of(condition), if condition.is_negated() { :failed } else { :passed }, otherwise)
-}
-
-fn Program.slot_of(self, condition: Condition) -> Slot {
-  Slot(if condition.is_group() { @test_count + condition.index() } else { condition.index() })
+fn Program.branch_on(self, condition: Need, otherwise: Address) -> Instruction {
+  :branch(condition.slot(), if condition.is_negated() { :failed } else { :passed }, otherwise)
 }

@@ -4,18 +4,15 @@
 // small pieces that can be done between them.
 
 import ./bytecode { Campaign, Program }
-import ./condition { Condition }
+import ./catalog { Catalog }
 import ./estimates { Estimates }
-import ./graph { Graph }
+import ./need { Need }
+import ./order
 import ./paths { Paths }
 import ./sampler { Tally }
-import ./sharing { Sharing }
 
-pub type Compiler {
-  pub readonly graph: Graph,
-  pub readonly campaigns: List<Condition>,
-  sharing: Sharing,
-}
+// A program, and the estimates that decided its order.
+pub data Compiled { program: Program, estimates: Estimates }
 
 // A program that's partly written.
 pub type Draft { next: Piece, program: Program, estimates: Estimates, paths: Paths }
@@ -23,74 +20,63 @@ pub type Draft { next: Piece, program: Program, estimates: Estimates, paths: Pat
 // The pieces of the work, in the order that they're done.
 type Piece = estimate_test(Size) | write_group(Size) | add_campaign(Size) | write_paths | done
 
-pub fn Compiler.new(take graph: Graph, take campaigns: List<Condition>) -> Compiler {
-  Compiler { sharing: Sharing.new(graph, campaigns), graph, campaigns }
-}
-
 // Writes a whole program at once.
-pub fn Compiler.compile(edit self, tallies: [Tally]) -> Program {
-  var draft = @new_draft()
-  while not draft.is_done() { @advance(edit draft, tallies) }
-  draft.into_program()
+pub fn compile(catalog: Catalog, tallies: [Tally]) -> Compiled {
+  var draft = Draft.new(catalog)
+  while not draft.is_done() { draft.advance(catalog, tallies) }
+  draft.finish()
 }
 
 // Starts a draft with room for a little more than the current program. Otherwise its longest lists
 // would move as they grew, and some request would wait while megabytes were copied.
-pub fn Compiler.draft_to_replace(self, current: Program) -> Draft {
+pub fn Draft.to_replace(current: Program, catalog: Catalog) -> Draft {
   room = current.code.size + current.code.size / 4
-  var draft = @new_draft()
+  var draft = Draft.new(catalog)
   draft.program.reserve(room)
   draft.paths.reserve(room)
   draft
 }
 
-fn Compiler.new_draft(self) -> Draft {
+fn Draft.new(catalog: Catalog) -> Draft {
   Draft {
     next: :estimate_test(0),
-    program: Program.new(@graph.test_count()),
-    estimates: Estimates.new(),
+    program: Program.new(catalog.test_count),
+    estimates: Estimates.new(catalog),
     paths: Paths.new(),
   }
 }
 
-// Does one piece of the work. This reorders the graph, so don't go back to an older draft
-// afterward.
-pub fn Compiler.advance(edit self, edit draft: Draft, tallies: [Tally]) {
-  draft.next = match draft.next {
-    :estimate_test(test) if test == @graph.test_count() => :write_group(0)
+// Does one piece of the work.
+pub fn Draft.advance(edit self, catalog: Catalog, tallies: [Tally]) {
+  @next = match @next {
+    :estimate_test(test) if test == catalog.test_count => :write_group(test)
     :estimate_test(test) => {
-      draft.estimates.add_test(tallies[test], @graph.protectors[test], @sharing.test_users[test])
+      @estimates.add_test(tallies[test], catalog)
       :estimate_test(test + 1)
     }
-    :write_group(group) if group == @graph.groups.size => :add_campaign(0)
+    :write_group(group) if group == catalog.slot_count() => :add_campaign(0)
     :write_group(group) => {
-      @reorder_group(group, draft.estimates)
-      draft.estimates.add_group(@graph.groups[group], @sharing.group_users[group])
-      draft.program.add_routine(@graph.groups[group])
+      @estimates.add_group(catalog)
+      var parts = List<Need>()
+      order.push_parts(edit parts, group, catalog, @estimates)
+      @program.add_routine(parts.reversed())
       :write_group(group + 1)
     }
-    :add_campaign(campaign) if campaign == @campaigns.size => :write_paths
+    :add_campaign(campaign) if campaign == catalog.campaign_count() => :write_paths
     :add_campaign(campaign) => {
-      draft.paths.add_campaign(Campaign(campaign), @campaigns[campaign], @graph, draft.estimates)
+      @paths.add_campaign(Campaign(campaign), catalog, @estimates)
       :add_campaign(campaign + 1)
     }
-    :write_paths => if draft.paths.write_next(edit draft.program) { :write_paths } else { :done }
+    :write_paths => if @paths.write_next(edit @program) { :write_paths } else { :done }
     :done => :done
-  }
-}
-
-fn Compiler.reorder_group(edit self, group: Size, estimates: Estimates) {
-  @graph.sort_group(group, part => estimates.steps_per_decision(part))
-  if @sharing.is_outermost[group] {
-    @graph.move_to_front(group, estimates.best_leader(@graph.groups[group], @graph))
   }
 }
 
 pub fn Draft.is_done(self) -> Bool { @next is :done }
 
-pub fn Draft.into_program(take self) -> Program {
+pub fn Draft.finish(take self) -> Compiled {
   proved require @is_done()
 
   @program.add_stop()
-  @program
+  Compiled { program: @program, estimates: @estimates }
 }

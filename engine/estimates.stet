@@ -1,11 +1,11 @@
 // Works out from the samples what each condition is likely to cost and how likely it is to be true,
 // and so which should be tried first. It supposes that tests pass independently of each other.
 
-import ./condition { Condition }
-import ./graph { Graph }
+import ./catalog { Catalog }
+import ./need { Need }
 import ./sampler { Tally }
 
-const branch_steps = 1.0
+const branch_steps: F32 = 1.0
 
 // "(a or b) and c" can fork into the paths "a, c" and "b, c". Few campaigns have the same list of
 // topics, but many have each topic, so this lets them share far more. To keep the code small, a
@@ -14,87 +14,139 @@ pub const max_paths = 16
 
 // A fork tries every alternative, even after one has passed. So an "or" only forks if it's this
 // unlikely to be true, which means that they would usually all be tried anyway.
-const max_chance_to_fork = 0.25
+const max_chance_to_fork: F32 = 0.25
+
+// A list of up to this many needs is sorted without a branch that depends on their ranks.
+const max_short_list = 16
 
 // A condition is only worked out once for a request, so its users divide that cost between them.
 data Estimate {
-  chance: F64,
-  steps: F64,          // What one user pays, with a branch of its own.
-  leading_steps: F64,  // What it pays at the start of a path, where the branch is shared too.
+  chance: F32,
+  steps: F32,  // What one user pays, with a branch of its own.
+
+  // What it pays at the start of a path, where the branch is shared too. The second is for the
+  // condition's opposite, which may fork.
+  leading_steps: [F32; 2],
 }
 
-fn Estimate.new(chance: F64, work: F64, users: Size) -> Estimate {
-  share = if users == 0 { 0.0 } else { 1.0 / F64(users) }
+fn Estimate.new(chance: F32, work: F32, users: u32) -> Estimate {
+  share = if users == 0 { F32(0) } else { 1.0 / F32(users) }
   Estimate {
     chance,
     steps: branch_steps + work * share,
-    leading_steps: (branch_steps + work) * share,
+    leading_steps: [(branch_steps + work) * share; 2],
   }
 }
 
-// These are filled in from the bottom of the graph up: first the tests, and then the groups.
-pub type Estimates { tests: List<Estimate> = [], groups: List<Estimate> = [] }
+// There's one for each slot, and they're filled in from the first.
+pub type Estimates { slots: List<Estimate> = [], scratch: List<Need> = [] }
 
-pub fn Estimates.new() -> Estimates { Estimates {} }
-
-pub fn Estimates.add_test(edit self, tally: Tally, protectors: [Condition], users: Size) {
-  (_, protectors_steps) = @in_sequence(protectors)
-  @tests.push(Estimate.new(tally.chance(), protectors_steps + tally.mean_steps(), users))
+pub fn Estimates.new(catalog: Catalog) -> Estimates {
+  var estimates = Estimates {}
+  estimates.slots.reserve_exact(catalog.slot_count())
+  estimates
 }
 
-pub fn Estimates.add_group(edit self, parts: [Condition], users: Size) {
-  (chance, steps) = @in_sequence(parts)
-  @groups.push(Estimate.new(chance, steps, users))
+pub fn Estimates.add_test(edit self, tally: Tally, catalog: Catalog) {
+  test = @slots.size
+  (_, protectors_steps) = @in_sequence(catalog.inputs_of(test))
+  work = protectors_steps + F32(tally.mean_steps())
+  @slots.push(Estimate.new(F32(tally.chance()), work, catalog.users[test]))
 }
 
-// A group ends at its first false part, so this is what a part costs for each time that it settles
-// the matter. Trying the parts in ascending order of it gives the lowest expected cost.
-pub fn Estimates.steps_per_decision(self, part: Condition) -> F64 {
-  estimate = @of(part)
-  estimate.steps / (1.0 - estimate.chance)
+pub fn Estimates.add_group(edit self, catalog: Catalog) {
+  group = @slots.size
+  parts = catalog.inputs_of(group)
+  var (chance, work) = @in_sequence(parts)
+
+  // If the parts are usually all tried, their order makes little difference to the cost.
+  if 1.0 - chance > max_chance_to_fork {
+    var sorted = @scratch.take()
+    sorted.clear()
+    sorted.extend(parts)
+    @sort(edit sorted)
+    work = @in_sequence(sorted).1
+    @scratch = sorted
+  }
+
+  var estimate = Estimate.new(chance, work, catalog.users[group])
+  if may_fork(parts.size, 1.0 - chance) {
+    forked = parts.sum(part => @slots[part.slot()].leading_steps[0])
+    estimate.leading_steps[1] = min(estimate.leading_steps[1], forked)
+  }
+
+  @slots.push(estimate)
 }
 
-// Returns the position of the part that saves the most steps by moving to the start of a path, or 0
-// if none saves any. There it's cheaper, and whenever it fails it skips the parts that it overtook.
-pub fn Estimates.best_leader(self, parts: [Condition], graph: Graph) -> Size {
-  var best: Size = 0, best_saving = 0.0, chance_of_reaching = 1.0, steps_before = 0.0
-  for at, part in parts {
-    estimate = @of(part)
+pub inline fn Estimates.chance_of(self, need: Need) -> F32 {
+  (F32(need.number & 1) - @slots[need.slot()].chance).abs()
+}
+
+pub fn Estimates.is_worth_forking(self, need: Need, catalog: Catalog) -> Bool {
+  need.is_negated() and may_fork(catalog.parts_of(need.slot()).size, @chance_of(need))
+}
+
+fn may_fork(alternatives: Size, chance: F32) -> Bool {
+  1 < alternatives <= max_paths and chance <= max_chance_to_fork
+}
+
+// Puts needs that must all be met in the order to try them. `is_path` says that they start a path.
+pub fn Estimates.put_in_order(self, edit needs: [Need], is_path: Bool) {
+  tested claim is_permutation(needs, old needs)
+
+  @sort(edit needs)
+  if is_path {
+    for at in reverse 0..@best_leader(needs) { needs.swap(at, at + 1) }
+  }
+}
+
+fn Estimates.sort(self, edit needs: [Need]) {
+  tested claim is_permutation(needs, old needs)
+
+  if needs.size > max_short_list { return needs.sort_by(need => @sort_key(need)) }
+
+  var keys = [u64(0); max_short_list]
+  for count, need in needs {
+    var key = @sort_key(need)
+    for at in 0..count { (keys[at], key) = (min(keys[at], key), max(keys[at], key)) }
+    keys[count] = key
+  }
+
+  for at, edit need in needs { need = Need { number: u32.wrap(keys[at]) } }
+}
+
+// A group ends at its first false part, so a part's rank is what it costs for each time that it
+// settles the matter. Trying the parts in ascending order of rank gives the lowest expected cost.
+// Ties go by the needs' numbers, so that all groups agree on which of two parts comes first.
+inline fn Estimates.sort_key(self, need: Need) -> u64 {
+  rank = @slots[need.slot()].steps / @chance_of(need.negated())
+  (u64(rank.bits()) << 32) | u64(need.number)  // Positive floats sort as their bits do.
+}
+
+// Returns the position of the need that saves the most steps by moving to the start of a path, or 0
+// if none saves any. There it's cheaper, and whenever it fails it skips the needs that it overtook.
+fn Estimates.best_leader(self, needs: [Need]) -> Size {
+  var best: Size = 0, best_saving = F32(0), chance_of_reaching = F32(1), steps_before = F32(0)
+  for at, need in needs {
+    estimate = @slots[need.slot()]
+    chance = @chance_of(need)
     steps_here = chance_of_reaching * estimate.steps
-    saving = steps_here + (1.0 - estimate.chance) * steps_before - @leading_steps(part, graph)
+    saving = steps_here + (1.0 - chance) * steps_before - estimate.leading_steps[need.number & 1]
     if saving > best_saving { (best, best_saving) = (at, saving) }
     steps_before += steps_here
-    chance_of_reaching *= estimate.chance
+    chance_of_reaching *= chance
   }
 
   best
 }
 
-pub fn Estimates.is_worth_forking(self, condition: Condition, graph: Graph) -> Bool {
-  condition.is_negated()
-    and 1 < graph.parts_of(condition).size <= max_paths
-    and @of(condition).chance <= max_chance_to_fork
-}
-
-fn Estimates.leading_steps(self, condition: Condition, graph: Graph) -> F64 {
-  unforked = @of(condition).leading_steps
-  if not @is_worth_forking(condition, graph) { return unforked }
-  min(unforked, graph.parts_of(condition).sum(part => @of(part).leading_steps))
-}
-
-// Returns the chance that these conditions are all true, and the steps to try them until one isn't.
-fn Estimates.in_sequence(self, conditions: [Condition]) -> (F64, F64) {
-  var chance = 1.0, steps = 0.0
-  for condition in conditions {
-    estimate = @of(condition)
-    steps += chance * estimate.steps
-    chance *= estimate.chance
+// Returns the chance that these needs are all met, and the steps to try them until one isn't.
+inline fn Estimates.in_sequence(self, needs: [Need]) -> (F32, F32) {
+  var chance = F32(1), steps = F32(0)
+  for need in needs {
+    steps += chance * @slots[need.slot()].steps
+    chance *= @chance_of(need)
   }
 
   (chance, steps)
-}
-
-fn Estimates.of(self, condition: Condition) -> Estimate {
-  plain = if condition.is_group() { @groups[condition.index()] } else { @tests[condition.index()] }
-  if condition.is_negated() { Estimate { ..plain, chance: 1.0 - plain.chance } } else { plain }
 }

@@ -12,8 +12,8 @@ import ./condition { Condition }
 const max_merged_parts = 8
 
 pub type Graph {
-  pub readonly protectors: List<List<Condition>> = [],  // There's a list for each test.
-  pub readonly groups: List<List<Condition>> = [],
+  protectors: List<List<Condition>> = [],  // There's a list for each test.
+  groups: List<List<Condition>> = [],
   known_groups: Map<List<Condition>, Condition> = Map(),
 }
 
@@ -25,10 +25,9 @@ pub fn Graph.has(self, condition: Condition) -> Bool {
   condition.index() < if condition.is_group() { @groups.size } else { @test_count() }
 }
 
-// A test has no parts, and a group's opposite has the group's.
-pub fn Graph.parts_of(self, condition: Condition) -> [Condition] {
-  if condition.is_group() { @groups[condition.index()] } else { [] }
-}
+pub fn Graph.group_count(self) -> Size { @groups.size }
+pub fn Graph.protectors_of(self, test: Size) -> [Condition] { @protectors[test] }
+pub fn Graph.parts_of(self, group: Size) -> [Condition] { @groups[group] }
 
 pub fn Graph.add_test(edit self, take protectors: List<Condition> = []) -> Condition {
   @protectors.push(protectors)
@@ -61,37 +60,6 @@ pub fn Graph.all_of(edit self, conditions: [Condition]) -> Condition {
 
 pub fn Graph.any_of(edit self, conditions: [Condition]) -> Condition {
   @all_of(conditions.map(condition => condition.negated())).negated()
-}
-
-// Puts a group's parts in ascending order of rank. Ties go by the parts' keys, so that all groups
-// agree on which of two parts comes first.
-pub fn Graph.sort_group(edit self, group: Size, rank: fn(Condition) -> F64) {
-  claim @has_same_parts_as(old self)
-
-  @groups[group].sort_by(part => (rank(part), part.sort_key()))
-}
-
-// Moves one of a group's parts to the front, and keeps the rest in order.
-pub fn Graph.move_to_front(edit self, group: Size, position: Size) {
-  claim @has_same_parts_as(old self)
-
-  for at in reverse 0..position { @groups[group].swap(at, at + 1) }
-}
-
-// No group has lost or gained a part, and every test has the same protectors.
-spec fn Graph.has_same_parts_as(self, before: Graph) -> Bool {
-  identical(@protectors, before.protectors)
-    and @groups.size == before.groups.size
-    and every at, parts in @groups { is_permutation(parts, before.groups[at]) }
-}
-
-// Adds a test's protectors to the set, and then the test.
-pub fn Graph.add_with_protectors(self, test: Size, edit tests: Set<Size>) {
-  if tests.has(test) { return }
-
-  // allow(may-not-terminate): a protector has a smaller index than the test that it protects.
-  for protector in @protectors[test] { @add_with_protectors(protector.index(), edit tests) }
-  tests.add(test)
 }
 
 fn Graph.can_merge(self, condition: Condition) -> Bool {

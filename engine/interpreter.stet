@@ -2,7 +2,7 @@
 
 import bitset { BitSet }
 import ./bytecode { Address, Answer, Campaign, Program }
-import ./graph { Graph }
+import ./catalog { Catalog }
 
 pub data Outcome { passed: Bool, steps: u32 = 1 }
 
@@ -13,10 +13,10 @@ pub type Interpreter {
   accepted: BitSet = BitSet.new(),
 }
 
-pub fn Interpreter.new(graph: Graph) -> Interpreter {
+pub fn Interpreter.new(catalog: Catalog) -> Interpreter {
   Interpreter {
-    answers: List.filled(graph.test_count() + graph.groups.size, Answer.unknown),
-    steps: List.filled(graph.test_count(), u32(0)),
+    answers: List.filled(catalog.slot_count(), Answer.unknown),
+    steps: List.filled(catalog.test_count, u32(0)),
   }
 }
 
@@ -25,7 +25,7 @@ pub fn Interpreter.new(graph: Graph) -> Interpreter {
 pub fn Interpreter.run(
   edit self,
   program: Program,
-  graph: Graph,
+  catalog: Catalog,
   run_test: fn(Size) -> Outcome,
 ) -> List<Campaign> {
   @answers.fill(:unknown)
@@ -41,7 +41,7 @@ pub fn Interpreter.run(
         } else if answer != :unknown {
           at = otherwise
         } else if slot < program.test_count {
-          at = if @answer_test(slot, graph, run_test) == wanted { at + 1 } else { otherwise }
+          at = if @answer_test(slot, catalog, run_test) == wanted { at + 1 } else { otherwise }
         } else {
           @callers.push(Address(at))
           at = program.routines[slot - program.test_count]
@@ -64,10 +64,10 @@ pub fn Interpreter.run(
 pub fn Interpreter.outcome(
   edit self,
   test: Size,
-  graph: Graph,
+  catalog: Catalog,
   run_test: fn(Size) -> Outcome,
 ) -> Outcome {
-  passed = @answer_test(test, graph, run_test) == :passed
+  passed = @answer_test(test, catalog, run_test) == :passed
   Outcome { passed, steps: @steps[test] }
 }
 
@@ -76,14 +76,13 @@ pub fn Interpreter.outcome(
 fn Interpreter.answer_test(
   edit self,
   test: Size,
-  graph: Graph,
+  catalog: Catalog,
   run_test: fn(Size) -> Outcome,
 ) -> Answer {
   if @answers[test] == :unknown {
     // allow(may-not-terminate): a protector has a smaller index than the test that it protects.
-    may_run = graph.protectors[test].all(protector => {
-      @answer_test(protector.index(), graph, run_test) == :passed
-    })
+    may_run = catalog.inputs_of(test)
+      .all(protector => { @answer_test(protector.slot(), catalog, run_test) == :passed })
 
     outcome = if may_run { run_test(test) } else { Outcome { passed: false, steps: 0 } }
     @answers[test] = if outcome.passed { :passed } else { :failed }

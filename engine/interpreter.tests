@@ -1,15 +1,16 @@
-import ./compiler { Compiler }
+import ./compiler { compile }
 import ./condition { Condition }
+import ./graph { Graph }
 import ./sampler { Tally }
 
 data Trace { matches: List<Campaign>, tests_run: List<Size> }
 
 // Runs one request, in which just the tests with the given indexes pass.
 fn trace_of(graph: Graph, campaigns: [Condition], passing: [Size]) -> Trace {
-  var compiler = Compiler.new(graph, campaigns)
-  program = compiler.compile(List.filled(graph.test_count(), Tally.new()))
-  var interpreter = Interpreter.new(graph), tests_run = List<Size>()
-  matches = interpreter.run(program, graph, test => {
+  catalog = Catalog.new(graph, campaigns)
+  program = compile(catalog, List.filled(graph.test_count(), Tally.new())).program
+  var interpreter = Interpreter.new(catalog), tests_run = List<Size>()
+  matches = interpreter.run(program, catalog, test => {
     tests_run.push(test)
     Outcome { passed: passing.has(test) }
   })

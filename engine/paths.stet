@@ -4,20 +4,17 @@
 // into a tree, so one failed branch skips all the campaigns that are behind it.
 
 import ./bytecode { Address, Campaign, Program }
-import ./condition { Condition }
+import ./catalog { Catalog, max_path_size }
 import ./estimates { Estimates, max_paths }
-import ./graph { Graph }
-
-// A group that would make a path longer than this is called instead of being copied into the path.
-// That keeps the code small if many campaigns share a huge group.
-const max_path_size = 64
+import ./need { Need }
+import ./order
 
 // How many more links a path may get, and how many paths it may become.
 type Room { links: Int, paths: Int }
 
 // A path is a linked list, and this is the index of its first link.
 type Path = u32
-type Link = need(condition: Condition, rest: Path) | accept(Campaign)
+type Link = need(condition: Need, rest: Path) | accept(Campaign)
 
 type Task =
   // Write the code for a range of the paths, which all start with the same link.
@@ -30,7 +27,7 @@ pub type Paths {
   // Paths are gathered by their first conditions as they're added, since sorting them all at once
   // would hold up a request for milliseconds.
   bundles: Deque<List<Path>> = Deque(),
-  bundle_positions: Map<Condition, Size> = Map(),
+  bundle_positions: Map<Need, Size> = Map(),
 
   paths: List<Path> = [],  // What's left of each path in the bundle that's being written.
   tasks: List<Task> = [],  // The last is done first.
@@ -40,15 +37,13 @@ pub fn Paths.new() -> Paths { Paths {} }
 
 pub fn Paths.reserve(edit self, link_count: Int) { @links.reserve(link_count) }
 
-pub fn Paths.add_campaign(
-  edit self,
-  campaign: Campaign,
-  condition: Condition,
-  graph: Graph,
-  estimates: Estimates,
-) {
-  room = Room { links: max_path_size, paths: max_paths }
-  @add_paths(condition, @link(:accept(campaign)), room, graph, estimates)
+pub fn Paths.add_campaign(edit self, campaign: Campaign, catalog: Catalog, estimates: Estimates) {
+  var needs = List<Need>()
+  order.push_needs(edit needs, campaign, catalog, estimates)
+  var tail = @link(:accept(campaign))
+  for need in needs[..needs.size - 1] { tail = @link(:need(need, tail)) }
+  room = Room { links: max_path_size - needs.size, paths: max_paths }
+  @add_paths(needs[needs.size - 1], tail, room, catalog, estimates)
 }
 
 // Writes a little more of the code, or returns false if there's none left. All the campaigns have
@@ -70,28 +65,35 @@ pub fn Paths.write_next(edit self, edit program: Program) -> Bool {
 // there's room, since its parts are likelier to be shared than it is.
 fn Paths.add_paths(
   edit self,
-  first: Condition,
+  first: Need,
   rest: Path,
   room: Room,
-  graph: Graph,
+  catalog: Catalog,
   estimates: Estimates,
 ) {
-  parts = graph.parts_of(first)
+  parts = catalog.parts_of(first.slot())
   if not first.is_negated() and 1 < parts.size <= room.links {
-    var tail = rest
-    for part in reverse parts[1..] { tail = @link(:need(part, tail)) }
+    var tail = rest, needs = List<Need>()
+    order.push_parts(edit needs, first.slot(), catalog, estimates)
+    for need in needs[..needs.size - 1] { tail = @link(:need(need, tail)) }
 
     // allow(may-not-terminate): each level has less room than the one above.
-    @add_paths(parts[0], tail, Room { ..room, links: room.links - parts.size }, graph, estimates)
-  } else if parts.size <= room.paths and estimates.is_worth_forking(first, graph) {
+    @add_paths(
+      needs[needs.size - 1],
+      tail,
+      Room { ..room, links: room.links - parts.size },
+      catalog,
+      estimates,
+    )
+  } else if parts.size <= room.paths and estimates.is_worth_forking(first, catalog) {
     share = Room { ..room, paths: room.paths / parts.size }
-    for part in parts { @add_paths(part.negated(), rest, share, graph, estimates) }
+    for part in parts { @add_paths(part.negated(), rest, share, catalog, estimates) }
   } else {
     @add_to_bundle(first, rest)
   }
 }
 
-fn Paths.add_to_bundle(edit self, first: Condition, rest: Path) {
+fn Paths.add_to_bundle(edit self, first: Need, rest: Path) {
   path = @link(:need(first, rest))
   position = @bundle_positions.get_or_insert(first, @bundles.size)
   if position == @bundles.size { @bundles.push_back([]) }
@@ -134,7 +136,7 @@ fn Paths.write_link(edit self, start: Size, end: Size, edit program: Program) {
 // Two links have the same key if one instruction can serve for both.
 fn Link.sort_key(self) -> Int {
   match self {
-    :need(condition, _) => condition.sort_key() * 2
+    :need(condition, _) => Int(condition.number) * 2
     :accept(campaign) => Int(campaign) * 2 + 1
   }
 }

@@ -1,4 +1,6 @@
-import ./compiler { Compiler }
+import ./compiler { compile }
+import ./condition { Condition }
+import ./graph { Graph }
 import ./sampler { Tally }
 
 // Shows the main code, with "3(…)" for a branch on slot 3 and what it skips, and "#0" for a
@@ -6,8 +8,8 @@ import ./sampler { Tally }
 fn main_code(graph: Graph, campaigns: [Condition], passes: Int = 50) -> Text {
   var tally = Tally.new()
   for sample in 0..100 { tally.record(sample < passes, 1) }
-  var compiler = Compiler.new(graph, campaigns)
-  program = compiler.compile(List.filled(graph.test_count(), tally))
+  catalog = Catalog.new(graph, campaigns)
+  program = compile(catalog, List.filled(graph.test_count(), tally)).program
   outline(program, program.start, program.code.size - 1)
 }
 
@@ -39,7 +41,7 @@ test "campaigns start with the test that most of them have, and share its branch
     graph.all_of([a, c]),
     graph.all_of([a, b, c]),
   ]
-  expect main_code(graph, campaigns) == "2(0(#2 1(#0 #3)) 1(#1))"
+  expect main_code(graph, campaigns) == "2(0(1(#0 #3) #2) 1(#1))"
 }
 
 test "a huge group is called and not copied" {
@@ -53,8 +55,8 @@ test "an or at the front forks only if it's unlikely" {
   var graph = Graph.new()
   (a, b, c) = (graph.add_test(), graph.add_test(), graph.add_test())
   campaigns = [graph.all_of([graph.any_of([a, b]), c.negated()]), graph.any_of([b, c])]
-  expect main_code(graph, campaigns, passes: 1) == "1(#1 2(#0)) 0(2(#0)) 2(#1)"
-  expect main_code(graph, campaigns[1..], passes: 30) == "5(#0)"
+  expect main_code(graph, campaigns, passes: 1) == "0(2(#0)) 1(#1 2(#0)) 2(#1)"
+  expect main_code(graph, campaigns[1..], passes: 30) == "3(#0)"
 }
 
 test "a huge or doesn't fork" {
