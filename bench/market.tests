@@ -1,3 +1,5 @@
+import sieve { Outcome }
+
 fn some_orders(machine: Machine<PageTest>) -> List<List<PageTest>> {
   List.filled_by(100, campaign => machine.test_order(Campaign(campaign)))
 }
@@ -57,6 +59,11 @@ test "reordering halves the steps that a market's tests take" {
   rules = List.filled_by(5000, _ => random_rule(edit rng))
   requests = List.filled_by(1000, _ => random_page(edit rng))
   var machine = machine_for(rules, Options { reorder_every: none })
+
+  // A new machine's guesses suit this market, so it's first misled by a round of samples.
+  for _ in 0..64 { _ = machine.find_matches(_ => Outcome { passed: true }) }
+  machine.reorder()
+
   before = steps_for(edit machine, requests)
   machine.reorder()
   expect steps_for(edit machine, requests) < before / 2

@@ -22,6 +22,9 @@ pub type Catalog {
 
   // Whether each slot is a group that's the whole of one of a campaign's alternatives.
   pub readonly is_alternative: List<Bool> = [],
+
+  // Roughly what share of the campaigns use each test, directly or through groups.
+  pub readonly popularity: List<F32> = [],
 }
 
 pub fn Catalog.new(graph: Graph, campaigns: [Condition]) -> Catalog {
@@ -50,6 +53,7 @@ pub fn Catalog.new(graph: Graph, campaigns: [Condition]) -> Catalog {
   catalog.campaigns.shrink_to_fit()
   catalog.count_users()
   catalog.find_alternatives()
+  catalog.find_popularity()
   catalog
 }
 
@@ -119,4 +123,17 @@ fn Catalog.find_alternatives(edit self) {
   }
 
   @is_alternative = is_alternative
+}
+
+fn Catalog.find_popularity(edit self) {
+  var shares = List.filled(@slot_count(), F32(0))
+  each_share = 1.0 / F32(@campaign_count())
+  for need in @campaigns.items { shares[need.slot()] += each_share }
+  for slot in reverse 0..@slot_count() {
+    share = min(shares[slot], 1.0)
+    shares[slot] = share
+    for input in @inputs_of(slot) { shares[input.slot()] += share }
+  }
+
+  @popularity = shares[..@test_count].list()
 }

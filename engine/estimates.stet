@@ -50,8 +50,19 @@ pub fn Estimates.new(catalog: Catalog) -> Estimates {
 pub fn Estimates.add_test(edit self, tally: Tally, catalog: Catalog) {
   test = @slots.size
   (_, protectors_steps) = @in_sequence(catalog.inputs_of(test))
-  work = protectors_steps + F32(tally.mean_steps())
-  @slots.push(Estimate.new(F32(tally.chance()), work, catalog.users[test]))
+  (chance, steps) = if tally.is_empty() {
+    (guessed_chance(test, catalog), F32(1))
+  } else {
+    (F32(tally.chance()), F32(tally.mean_steps()))
+  }
+
+  @slots.push(Estimate.new(chance, protectors_steps + steps, catalog.users[test]))
+}
+
+// Until a test has been sampled, the best clue is that campaigns tend to ask about what's common.
+// That means little if there are only a few campaigns, so then the guess stays at a half.
+fn guessed_chance(test: Size, catalog: Catalog) -> F32 {
+  min(catalog.popularity[test] + 8.0 / F32(catalog.campaign_count() + 1), 0.5)
 }
 
 pub fn Estimates.add_group(edit self, catalog: Catalog) {

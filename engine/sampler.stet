@@ -30,6 +30,8 @@ pub fn Tally.record(edit self, passed: Bool, steps: u32) {
   }
 }
 
+pub fn Tally.is_empty(self) -> Bool { @samples == 0 }
+
 // This starts at a half, and is never quite 0 or 1.
 pub fn Tally.chance(self) -> F64 { (F64(@passes) + 0.5) / F64(@samples + 1) }
 

@@ -118,6 +118,18 @@ test "a test counts as cheap if many campaigns share its cost" {
   expect order_with_sharers(20) == "shared own0"
 }
 
+test "before any samples, a test that few campaigns ask about is taken to be decisive" {
+  var builder = Builder<Named>.new()
+  common = ["small", "large"].map(name => builder.passes(Named { name }))
+  for campaign in 0..1000 {
+    numbers = [campaign, campaign + 1 + campaign / 200]
+    topics = numbers.map(number => builder.passes(Named { name: "topic{number % 200}" }))
+    builder.add_campaign(builder.all_of([common[campaign % 2], builder.any_of(topics)]))
+  }
+
+  expect order_of(builder.build()) == "topic0 topic1 small"
+}
+
 test "a protector stays ahead, however costly and indecisive it is" {
   traffic: List<Behavior> = [("user.age", 0.0, 1), ("user", 1.0, 500), ("size", 0.5, 20)]
   var machine = machine_for(:all_of, "user.age user size")
