@@ -6,12 +6,13 @@
 
 pub module
 
+import ./engine/answers { Context }
 import ./engine/bytecode
 import ./engine/catalog { Catalog }
 import ./engine/compiler { Compiled, Draft, compile }
 import ./engine/condition
 import ./engine/graph { Graph }
-import ./engine/interpreter { Interpreter }
+import ./engine/interpreter { Batch, Interpreter }
 import ./engine/order
 import ./engine/sampler { Sampler }
 
@@ -25,7 +26,7 @@ pub trait Test: Owned + Copy + Key {
 // What a test reports when it has run: `Outcome { passed: Bool, steps: u32 = 1 }`. Count about one
 // step for each comparison, such as each item or byte that the test looked at. Counting time
 // instead would make the orders unrepeatable.
-pub type Outcome = interpreter.Outcome
+pub type Outcome = answers.Outcome
 
 // A number of requests, which is at least 1.
 pub type Period = sampler.Period
@@ -81,7 +82,7 @@ pub fn Builder.add_campaign(edit self, wanted: Condition) -> ignorable Campaign 
 pub fn Builder.build(take self, options: Options = Options {}) -> Machine<T> uses nothing {
   samples = Sampler.new(@tests.size, options.sample_every)
   catalog = Catalog.new(@graph, @campaigns)
-  Machine {
+  var machine = Machine {
     tests: @tests.keys(),
     current: compile(catalog, samples.tallies),
     interpreter: Interpreter.new(catalog),
@@ -89,6 +90,9 @@ pub fn Builder.build(take self, options: Options = Options {}) -> Machine<T> use
     sampler: samples,
     reorder_every: options.reorder_every,
   }
+
+  machine.prepare()
+  machine
 }
 
 // A machine learns from each request, so give each thread its own. It has no clock or other outside
@@ -97,6 +101,7 @@ pub type Machine<T: Test> {
   tests: List<T>,
   catalog: Catalog,
   current: Compiled,
+  scanned: List<T> = [],  // Copies of the tests that the program scans, so that they lie together.
   interpreter: Interpreter,
   sampler: Sampler,
   reorder_every: Period?,
@@ -108,13 +113,13 @@ pub type Machine<T: Test> {
 // request. It's called at most once for each test, and only after the test's protectors have
 // passed.
 pub fn Machine.find_matches(edit self, run: fn(T) -> Outcome) -> List<Campaign> uses nothing {
-  matches = @interpreter.run(@current.program, @catalog, index => run(@tests[index]))
-
   (start, end) = @sampler.next_batch()
-  for sampled in start..end {
-    outcome = @interpreter.outcome(sampled, @catalog, index => run(@tests[index]))
-    @sampler.record(sampled, outcome.passed, outcome.steps)
-  }
+  batch = Batch { start, end }
+  context = Context { tests: @tests, catalog: @catalog, program: @current.program }
+  matches = @interpreter.run(context, @scanned, batch, run)
+  @interpreter.sample(batch, context, run, (test, outcome) => {
+    @sampler.record(test, outcome.passed, outcome.steps)
+  })
 
   if @reorder_every is some(period) {
     @requests_since_reorder += 1
@@ -138,21 +143,23 @@ pub fn Machine.test_order(self, campaign: Campaign) -> List<T> {
 pub fn Machine.campaign_count(self) -> Size { @catalog.campaign_count() }
 
 fn Machine.continue_reordering(edit self) {
-  var draft = @draft.take() else Draft.to_replace(@current.program, @catalog)
-  for _ in 0..pieces_per_request(@campaign_count()) {
-    draft.advance(@catalog, @sampler.tallies)
-    if draft.is_done() { return @switch_to(draft.finish()) }
-  }
-
-  @draft = draft
+  var draft = @draft.take() else Draft.new(@catalog)
+  draft.advance(@catalog, @sampler.tallies, effort_per_request(@campaign_count()))
+  if draft.is_done() { @switch_to(draft.finish()) } else { @draft = draft }
 }
 
 // How much of a reordering one request does. It grows with the campaigns, as the request's own cost
 // does, so that a larger machine takes no more requests to reorder.
-fn pieces_per_request(campaign_count: Size) -> Size { max(256, campaign_count / 64) }
+fn effort_per_request(campaign_count: Size) -> Size { max(320, campaign_count / 64) }
 
 fn Machine.switch_to(edit self, take compiled: Compiled) {
   @current = compiled
   @draft = none
   @requests_since_reorder = 0
+  @prepare()
+}
+
+fn Machine.prepare(edit self) {
+  @scanned = @current.program.scanned.map(leader => @tests[leader.need.slot()])
+  @interpreter.prepare_for(@current.program)
 }

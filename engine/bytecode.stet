@@ -1,63 +1,50 @@
 // The branching code that conditions are compiled to.
 //
-// Every test and group has a slot, which remembers its answer for the current request. Tests have
-// the first slots, and groups the rest. The first branch to need an answer gets it by running the
-// test or calling the group's routine, and later ones just read the slot.
+// A path is a series of needs that leads to a campaign's being accepted. Its first need is its
+// leader, and all the paths with the same leader share that branch. If it's met, it opens a block
+// of rows, and each row jumps to the code for the rest of one path.
+//
+// Every test and group has a slot, which remembers its answer for the current request. The first
+// branch to need an answer gets it by running the test or calling the group's routine, and later
+// ones just read the slot.
 
-import ./need { Need, Slot }
+import ./need { Need }
 
 pub type Address = u32
 pub type Campaign = u32
-pub type Answer = unknown | failed | passed
 
-pub type Instruction =
-  // Goes on if the slot has the wanted answer, and otherwise jumps.
-  | branch(slot: Slot, wanted: Answer, otherwise: Address)
-  // Adds a campaign to the matches, unless it's already there.
-  | accept(Campaign)
-  // Ends a group's routine. It fills the slot, and goes back to the branch that needed it.
-  | finish(slot: Slot, answer: Answer)
-  | stop
+// A branch goes on to the next instruction if its need is met, and otherwise ends its path or makes
+// its routine fail. An accept ends a path with a match, or a routine with success.
+pub type Instruction { bits: u32 }
 
-pub type Program {
-  pub readonly test_count: Size,
-  pub readonly code: List<Instruction> = [],
-  pub readonly routines: List<Address> = [],  // Where each group's routine starts.
-  pub readonly start: Address = 0,            // The main code comes after all the routines.
+pub fn Instruction.branch(need: Need) -> Instruction { Instruction { bits: need.number * 2 } }
+
+pub fn Instruction.accept(campaign: Campaign) -> Instruction {
+  Instruction { bits: campaign * 2 + 1 }
 }
 
-pub fn Program.new(test_count: Size) -> Program { Program { test_count } }
+pub fn Instruction.is_accept(self) -> Bool { (@bits & 1) != 0 }
+pub fn Instruction.need(self) -> Need { Need { number: @bits >> 1 } }
+pub fn Instruction.campaign(self) -> Campaign { @bits >> 1 }
 
-pub fn Program.reserve(edit self, instruction_count: Int) { @code.reserve(instruction_count) }
+// A branch that paths start with, and the range of rows that it opens.
+pub data Leader { need: Need, start: u32, end: u32 }
 
-// Adds the next group's routine, which tries the parts in this order until one is false.
-pub fn Program.add_routine(edit self, parts: [Need]) {
-  slot = Slot(@test_count + @routines.size)
-  on_failure = Address(@code.size + parts.size + 1)
-  @routines.push(@end())
-  for part in parts { @code.push(@branch_on(part, on_failure)) }
-  @code.push(:finish(slot, :passed))
-  @code.push(:finish(slot, :failed))
-  @start = @end()
+pub data Program {
+  // The leaders that just need a test with no protectors to pass, in the order of their slots.
+  // Nearly all leaders are like that, and the interpreter has a faster loop for them.
+  scanned: List<Leader> = [],
+  other_leaders: List<Leader> = [],
+
+  rows: List<Address> = [],
+  code: List<Instruction> = [],
+  routines: List<Address> = [],  // Where each group's routine starts, if some branch calls it.
 }
 
-// The code from here until `close_branch` only runs if the condition is true.
-pub fn Program.open_branch(edit self, condition: Need) -> Address {
-  branch = @end()
-  @code.push(@branch_on(condition, branch))
-  branch
-}
-
-pub fn Program.close_branch(edit self, branch: Address) {
-  :branch(slot, wanted, _) = @code[branch] else panic("the address came from open_branch")
-  @code[branch] = :branch(slot, wanted, @end())
-}
-
-pub fn Program.add_accept(edit self, campaign: Campaign) { @code.push(:accept(campaign)) }
-pub fn Program.add_stop(edit self) { @code.push(:stop) }
-
-fn Program.end(self) -> Address { Address(@code.size) }
-
-fn Program.branch_on(self, condition: Need, otherwise: Address) -> Instruction {
-  :branch(condition.slot(), if condition.is_negated() { :failed } else { :passed }, otherwise)
+// Adds code that accepts a campaign if the needs on a stack are all met, from the top down.
+pub fn Program.add_code(edit self, stack: [Need], campaign: Campaign = 0) -> Address {
+  start = Address(@code.size)
+  for need in reverse stack { @code.push(Instruction.branch(need)) }
+  @code.push(Instruction.accept(campaign))
+  start
 }

@@ -59,6 +59,7 @@ pub fn Catalog.new(graph: Graph, campaigns: [Condition]) -> Catalog {
 
 pub fn Catalog.slot_count(self) -> Size { @inputs.count() }
 pub fn Catalog.campaign_count(self) -> Size { @campaigns.count() }
+pub fn Catalog.campaign_need_count(self) -> Size { @campaigns.items.size }
 pub fn Catalog.is_group(self, slot: Size) -> Bool { slot >= @test_count }
 
 // Returns a test's protectors, or a group's parts.
@@ -67,6 +68,11 @@ pub inline fn Catalog.inputs_of(self, slot: Size) -> [Need] { @inputs.get(slot) 
 // A test has no parts.
 pub inline fn Catalog.parts_of(self, slot: Size) -> [Need] {
   if @is_group(slot) { @inputs.get(slot) } else { [] }
+}
+
+// A group's parts aren't in order, so this looks at them all.
+pub fn Catalog.has_only_tests(self, group: Size) -> Bool {
+  @inputs_of(group).all(part => not @is_group(part.slot()))
 }
 
 pub inline fn Catalog.needs_of(self, campaign: Size) -> [Need] { @campaigns.get(campaign) }

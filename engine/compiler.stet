@@ -6,8 +6,6 @@
 import ./bytecode { Campaign, Program }
 import ./catalog { Catalog }
 import ./estimates { Estimates }
-import ./need { Need }
-import ./order
 import ./paths { Paths }
 import ./sampler { Tally }
 
@@ -18,56 +16,78 @@ pub data Compiled { program: Program, estimates: Estimates }
 pub type Draft { next: Piece, program: Program, estimates: Estimates, paths: Paths }
 
 // The pieces of the work, in the order that they're done.
-type Piece = estimate_test(Size) | write_group(Size) | add_campaign(Size) | write_paths | done
+type Piece =
+  | estimate_test(Size)
+  | estimate_group(Size)
+  | plan_campaign(Size)
+  | write_path(Size)
+  | write_routine(below: Size)
+  | done
+
+// Roughly how long each piece takes, in units of the quickest.
+table effort_of(piece: Piece) -> Int {
+  :estimate_test(_) or :write_routine(_) or :done => 1
+  :estimate_group(_)                              => 2
+  :plan_campaign(_)                               => 10
+  :write_path(_)                                  => 5
+}
 
 // Writes a whole program at once.
 pub fn compile(catalog: Catalog, tallies: [Tally]) -> Compiled {
   var draft = Draft.new(catalog)
-  while not draft.is_done() { draft.advance(catalog, tallies) }
+  while not draft.is_done() { draft.advance(catalog, tallies, Int.max_value()) }
   draft.finish()
 }
 
-// Starts a draft with room for a little more than the current program. Otherwise its longest lists
-// would move as they grew, and some request would wait while megabytes were copied.
-pub fn Draft.to_replace(current: Program, catalog: Catalog) -> Draft {
-  room = current.code.size + current.code.size / 4
-  var draft = Draft.new(catalog)
-  draft.program.reserve(room)
-  draft.paths.reserve(room)
-  draft
-}
-
-fn Draft.new(catalog: Catalog) -> Draft {
+pub fn Draft.new(catalog: Catalog) -> Draft {
   Draft {
     next: :estimate_test(0),
-    program: Program.new(catalog.test_count),
+    program: Program {},
     estimates: Estimates.new(catalog),
-    paths: Paths.new(),
+    paths: Paths.new(catalog),
   }
 }
 
-// Does one piece of the work.
-pub fn Draft.advance(edit self, catalog: Catalog, tallies: [Tally]) {
-  @next = match @next {
-    :estimate_test(test) if test == catalog.test_count => :write_group(test)
+// Does pieces of the work until it has spent this much effort.
+pub simd fn Draft.advance(edit self, catalog: Catalog, tallies: [Tally], effort: Int) {
+  var left = effort
+  while left > 0 and not @is_done() {
+    left -= effort_of(@next)
+    @next = @do_piece(catalog, tallies)
+  }
+}
+
+// Returns the piece to do after it.
+inline fn Draft.do_piece(edit self, catalog: Catalog, tallies: [Tally]) -> Piece {
+  match @next {
+    :estimate_test(test) if test == catalog.test_count => :estimate_group(test)
     :estimate_test(test) => {
       @estimates.add_test(tallies[test], catalog)
       :estimate_test(test + 1)
     }
-    :write_group(group) if group == catalog.slot_count() => :add_campaign(0)
-    :write_group(group) => {
+    :estimate_group(group) if group == catalog.slot_count() => :plan_campaign(0)
+    :estimate_group(group) => {
       @estimates.add_group(catalog)
-      var parts = List<Need>()
-      order.push_parts(edit parts, group, catalog, @estimates)
-      @program.add_routine(parts.reversed())
-      :write_group(group + 1)
+      :estimate_group(group + 1)
     }
-    :add_campaign(campaign) if campaign == catalog.campaign_count() => :write_paths
-    :add_campaign(campaign) => {
-      @paths.add_campaign(Campaign(campaign), catalog, @estimates)
-      :add_campaign(campaign + 1)
+    :plan_campaign(campaign) if campaign == catalog.campaign_count() => {
+      @paths.lay_out(edit @program, catalog)
+      :write_path(0)
     }
-    :write_paths => if @paths.write_next(edit @program) { :write_paths } else { :done }
+    :plan_campaign(campaign) => {
+      @paths.plan(Campaign(campaign), catalog, @estimates)
+      :plan_campaign(campaign + 1)
+    }
+    :write_path(path) if path == @paths.count() => :write_routine(catalog.slot_count())
+    :write_path(path) => {
+      @paths.write_path(path, edit @program, catalog)
+      :write_path(path + 1)
+    }
+    :write_routine(below) => {
+      before = @paths.is_called[catalog.test_count..below].find_last(true) else return :done
+      @paths.write_routine(catalog.test_count + before, edit @program, catalog, @estimates)
+      :write_routine(catalog.test_count + before)
+    }
     :done => :done
   }
 }
@@ -77,6 +97,5 @@ pub fn Draft.is_done(self) -> Bool { @next is :done }
 pub fn Draft.finish(take self) -> Compiled {
   proved require @is_done()
 
-  @program.add_stop()
   Compiled { program: @program, estimates: @estimates }
 }

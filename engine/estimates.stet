@@ -7,6 +7,9 @@ import ./sampler { Tally }
 
 const branch_steps: F32 = 1.0
 
+// Calling a group's routine takes about as long as this many branches.
+const call_steps: F32 = 8.0
+
 // "(a or b) and c" can fork into the paths "a, c" and "b, c". Few campaigns have the same list of
 // topics, but many have each topic, so this lets them share far more. To keep the code small, a
 // campaign has at most this many paths.
@@ -80,7 +83,7 @@ pub fn Estimates.add_group(edit self, catalog: Catalog) {
     @scratch = sorted
   }
 
-  var estimate = Estimate.new(chance, work, catalog.users[group])
+  var estimate = Estimate.new(chance, call_steps + work, catalog.users[group])
   if may_fork(parts.size, 1.0 - chance) {
     forked = parts.sum(part => @slots[part.slot()].leading_steps[0])
     estimate.leading_steps[1] = min(estimate.leading_steps[1], forked)

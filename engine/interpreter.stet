@@ -1,93 +1,159 @@
 // Runs bytecode for one request at a time, and reuses its memory for the next.
+//
+// The paths that a request opens are followed side by side, one branch of each in a round. Then the
+// processor has no path's length to guess, and can wait for many paths' memory at once.
 
-import bitset { BitSet }
-import ./bytecode { Address, Answer, Campaign, Program }
+import hint
+import ./answers { Answers, Context, Outcome }
+import ./bytecode { Address, Campaign, Leader, Program }
 import ./catalog { Catalog }
-
-pub data Outcome { passed: Bool, steps: u32 = 1 }
+import ./ranking { Ranking }
 
 pub type Interpreter {
-  answers: List<Answer>,        // There's one for each slot.
-  steps: List<u32>,             // What each test that has an answer cost.
-  callers: List<Address> = [],  // The branches that are waiting for a routine to finish.
-  accepted: BitSet = BitSet.new(),
+  answers: Answers,
+  opened: List<Leader> = [],  // The leaders that the request has met.
+
+  // These two have room for all the rows that the request has opened.
+  waiting: List<Address> = [],  // The next branch of each path that's still being followed.
+  accepted: List<Campaign> = [],
+
+  ranking: Ranking,
 }
+
+// How much of `waiting` and `accepted` is in use.
+type Counts { waiting: Size = 0, accepted: Size = 0 }
+
+// The range of tests whose outcomes will be asked for after a request.
+pub data Batch { start: Size, end: Size }
 
 pub fn Interpreter.new(catalog: Catalog) -> Interpreter {
-  Interpreter {
-    answers: List.filled(catalog.slot_count(), Answer.unknown),
-    steps: List.filled(catalog.test_count, u32(0)),
-  }
+  Interpreter { answers: Answers.new(catalog), ranking: Ranking.new(catalog.campaign_count()) }
 }
 
-// Starts a new request, and returns the campaigns that the program accepts, in ascending order.
-// `run_test` is given a test's index.
-pub fn Interpreter.run(
-  edit self,
-  program: Program,
-  catalog: Catalog,
-  run_test: fn(Size) -> Outcome,
-) -> List<Campaign> {
-  @answers.fill(:unknown)
-  @accepted.clear()
+// This has to be called before a new program is run.
+pub fn Interpreter.prepare_for(edit self, program: Program) { @answers.prepare_for(program) }
 
-  var at = Int(program.start)
-  loop {
-    match program.code[at] {
-      :branch(slot, wanted, otherwise) => {
-        answer = @answers[slot]
-        if answer == wanted {
-          at += 1
-        } else if answer != :unknown {
-          at = otherwise
-        } else if slot < program.test_count {
-          at = if @answer_test(slot, catalog, run_test) == wanted { at + 1 } else { otherwise }
-        } else {
-          @callers.push(Address(at))
-          at = program.routines[slot - program.test_count]
-        }
-      }
-      :accept(campaign) => {
-        @accepted.add(campaign)
-        at += 1
-      }
-      :finish(slot, answer) => {
-        @answers[slot] = answer
-        at = @callers.pop() else panic("a routine is only reached from a branch")
-      }
-      :stop => return @accepted.iter().map(campaign => Campaign(campaign))
+// Starts a new request, and returns the campaigns that the program accepts, in ascending order.
+// `scanned` has the tests of the program's scanned leaders.
+pub fn Interpreter.run<T>(
+  edit self,
+  context: Context<T>,
+  scanned: [T],
+  batch: Batch,
+  run: fn(T) -> Outcome,
+) -> List<Campaign> {
+  @answers.start_request()
+  @opened.clear()
+  @scan_leaders(context.program.scanned, scanned, batch, run)
+  @try_other_leaders(context, run)
+
+  var counts = @start_paths(context.program)
+  counts = @follow_paths(counts, context, run)
+  @ranking.sorted(@accepted[..counts.accepted])
+}
+
+// Reports how each test in the batch did on the current request, and tries those that no branch
+// needed.
+pub simd fn Interpreter.sample<T>(
+  edit self,
+  batch: Batch,
+  context: Context<T>,
+  run: fn(T) -> Outcome,
+  report: fn(Size, Outcome),
+) {
+  for test in batch.start..batch.end { report(test, @answers.outcome(test, context, run)) }
+}
+
+// Only the batch's tests have their failures recorded, since only their steps will be wanted.
+simd fn Interpreter.scan_leaders<T>(
+  edit self,
+  leaders: [Leader],
+  tests: [T],
+  batch: Batch,
+  run: fn(T) -> Outcome,
+) {
+  require leaders.size == tests.size
+
+  var at = leaders.partition_point(leader => leader.need.slot() < batch.start)
+  @scan(leaders[..at], tests[..at], run)
+  while at < leaders.size and leaders[at].need.slot() < batch.end {
+    @record_leader(leaders[at], run(tests[at]))
+    at += 1
+  }
+
+  @scan(leaders[at..], tests[at..], run)
+}
+
+simd fn Interpreter.scan<T>(edit self, leaders: [Leader], tests: [T], run: fn(T) -> Outcome) {
+  hint.no_inline()  // This is the hottest loop, and needs the registers to itself.
+  for at, test in tests {
+    outcome = run(test)
+    if outcome.passed {
+      hint.cold_path()
+      @record_leader(leaders[at], outcome)
     }
   }
 }
 
-// Returns how a test did on the current request, and tries it now if no branch needed it.
-pub fn Interpreter.outcome(
-  edit self,
-  test: Size,
-  catalog: Catalog,
-  run_test: fn(Size) -> Outcome,
-) -> Outcome {
-  passed = @answer_test(test, catalog, run_test) == :passed
-  Outcome { passed, steps: @steps[test] }
+fn Interpreter.record_leader(edit self, leader: Leader, outcome: Outcome) {
+  @answers.record(leader.need.slot(), outcome)
+  if outcome.passed { @opened.push(leader) }
 }
 
-// This is the only place where a test is run. Its protectors are looked at here, and not by
-// branches of their own, so that no order of the branches can get a test ahead of them.
-fn Interpreter.answer_test(
-  edit self,
-  test: Size,
-  catalog: Catalog,
-  run_test: fn(Size) -> Outcome,
-) -> Answer {
-  if @answers[test] == :unknown {
-    // allow(may-not-terminate): a protector has a smaller index than the test that it protects.
-    may_run = catalog.inputs_of(test)
-      .all(protector => { @answer_test(protector.slot(), catalog, run_test) == :passed })
+simd fn Interpreter.try_other_leaders<T>(edit self, context: Context<T>, run: fn(T) -> Outcome) {
+  for leader in context.program.other_leaders {
+    if @answers.meets(leader.need, context, run) { @opened.push(leader) }
+  }
+}
 
-    outcome = if may_run { run_test(test) } else { Outcome { passed: false, steps: 0 } }
-    @answers[test] = if outcome.passed { :passed } else { :failed }
-    @steps[test] = outcome.steps
+simd fn Interpreter.start_paths(edit self, program: Program) -> Counts {
+  room = @opened.sum(leader => Int(leader.end) - leader.start) + 1
+  @waiting.grow_to(room, 0)
+  @accepted.grow_to(room, 0)
+
+  var counts = Counts {}
+  for leader in @opened {
+    for address in program.rows[leader.start..leader.end] {
+      counts = go_to(address, true, counts, program, edit @waiting, edit @accepted)
+    }
   }
 
-  @answers[test]
+  counts
+}
+
+simd fn Interpreter.follow_paths<T>(
+  edit self,
+  started: Counts,
+  context: Context<T>,
+  run: fn(T) -> Outcome,
+) -> Counts {
+  var counts = started
+  while counts.waiting > 0 {
+    for at in 0..replace(edit counts.waiting, 0) {
+      address = @waiting[at]
+      is_met = @answers.meets(context.program.code[address].need(), context, run)
+      counts = go_to(address + 1, is_met, counts, context.program, edit @waiting, edit @accepted)
+    }
+  }
+
+  counts
+}
+
+// Moves a path on to an instruction, if it's alive. To avoid a guess, this writes to both lists and
+// counts at most one of them.
+inline fn go_to(
+  address: Address,
+  is_alive: Bool,
+  counts: Counts,
+  program: Program,
+  edit waiting: [Address],
+  edit accepted: [Campaign],
+) -> Counts {
+  instruction = program.code[address]
+  waiting[counts.waiting] = address
+  accepted[counts.accepted] = instruction.campaign()
+  Counts {
+    waiting: counts.waiting + Int(is_alive & (not instruction.is_accept())),
+    accepted: counts.accepted + Int(is_alive & instruction.is_accept()),
+  }
 }

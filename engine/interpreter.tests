@@ -10,7 +10,11 @@ fn trace_of(graph: Graph, campaigns: [Condition], passing: [Size]) -> Trace {
   catalog = Catalog.new(graph, campaigns)
   program = compile(catalog, List.filled(graph.test_count(), Tally.new())).program
   var interpreter = Interpreter.new(catalog), tests_run = List<Size>()
-  matches = interpreter.run(program, catalog, test => {
+  interpreter.prepare_for(program)
+  tests = List.filled_by(catalog.test_count, test => Size(test))
+  scanned = program.scanned.map(leader => Size(leader.need.slot()))
+  context = Context { tests, catalog, program }
+  matches = interpreter.run(context, scanned, Batch { start: 0, end: 0 }, test => {
     tests_run.push(test)
     Outcome { passed: passing.has(test) }
   })

@@ -15,6 +15,11 @@ pub fn Lists.push_mapped<T: Plain + Copy, U: Any>(edit self, items: [U], convert
   @bounds.push(u32(@items.size))
 }
 
+pub fn Lists.reserve(edit self, list_count: Int, item_count: Int) {
+  @items.reserve_exact(item_count)
+  @bounds.reserve_exact(list_count)
+}
+
 pub fn Lists.shrink_to_fit(edit self) {
   @items.shrink_to_fit()
   @bounds.shrink_to_fit()

@@ -1,142 +1,145 @@
-// Writes the main code, where campaigns that start with the same conditions share those branches.
+// Turns campaigns into paths, and the paths into code.
 //
-// A path is a series of conditions that leads to a campaign's being accepted. The paths are merged
-// into a tree, so one failed branch skips all the campaigns that are behind it.
+// All the paths are planned before any is written, since a leader's rows have to lie together.
 
-import ./bytecode { Address, Campaign, Program }
+import ./bytecode { Address, Campaign, Leader, Program }
 import ./catalog { Catalog, max_path_size }
 import ./estimates { Estimates, max_paths }
+import ./lists { Lists }
 import ./need { Need }
 import ./order
 
-// How many more links a path may get, and how many paths it may become.
-type Room { links: Int, paths: Int }
+// How many more needs a path may get, and how many paths it may become.
+type Room { needs: Int, paths: Int }
 
-// A path is a linked list, and this is the index of its first link.
-type Path = u32
-type Link = need(condition: Need, rest: Path) | accept(Campaign)
-
-type Task =
-  // Write the code for a range of the paths, which all start with the same link.
-  | write(start: Size, end: Size)
-  | close_branch(Address)
+// If it's forked, the leader is an "or" of tests. Then each of those has a row for the same code.
+type Path { campaign: Campaign, leader: Need, is_forked: Bool }
 
 pub type Paths {
-  links: List<Link> = [],
+  paths: List<Path> = [],
+  rests: Lists<Need> = Lists.new(),  // What each path needs after its leader, as a stack.
+  stack: List<Need> = [],            // The same, for the path that's being planned.
 
-  // Paths are gathered by their first conditions as they're added, since sorting them all at once
-  // would hold up a request for milliseconds.
-  bundles: Deque<List<Path>> = Deque(),
-  bundle_positions: Map<Need, Size> = Map(),
-
-  paths: List<Path> = [],  // What's left of each path in the bundle that's being written.
-  tasks: List<Task> = [],  // The last is done first.
+  // For each need, how many rows it leads. Once they're laid out, it's where the next one goes.
+  rows: List<u32>,
+  pub readonly is_called: List<Bool>,  // Whether some branch needs each slot.
 }
 
-pub fn Paths.new() -> Paths { Paths {} }
+pub fn Paths.new(catalog: Catalog) -> Paths {
+  var paths = Paths {
+    rows: List.filled(catalog.slot_count() * 2, u32(0)),
+    is_called: List.filled(catalog.slot_count(), false),
+  }
 
-pub fn Paths.reserve(edit self, link_count: Int) { @links.reserve(link_count) }
-
-pub fn Paths.add_campaign(edit self, campaign: Campaign, catalog: Catalog, estimates: Estimates) {
-  var needs = List<Need>()
-  order.push_needs(edit needs, campaign, catalog, estimates)
-  var tail = @link(:accept(campaign))
-  for need in needs[..needs.size - 1] { tail = @link(:need(need, tail)) }
-  room = Room { links: max_path_size - needs.size, paths: max_paths }
-  @add_paths(needs[needs.size - 1], tail, room, catalog, estimates)
+  // Otherwise these would move as they grew, and some request would wait while they were copied.
+  room = catalog.campaign_count() + catalog.campaign_count() / 4
+  paths.paths.reserve_exact(room)
+  paths.rests.reserve(room, catalog.campaign_need_count())
+  paths
 }
 
-// Writes a little more of the code, or returns false if there's none left. All the campaigns have
-// to be added first.
-pub fn Paths.write_next(edit self, edit program: Program) -> Bool {
-  match @tasks.pop() {
-    some(:write(start, end)) => @write_link(start, end, edit program)
-    some(:close_branch(branch)) => program.close_branch(branch)
-    none => {
-      @paths = @bundles.pop_front() else return false
-      @write_link(0, @paths.size, edit program)
+pub fn Paths.count(self) -> Size { @paths.size }
+
+pub fn Paths.plan(edit self, campaign: Campaign, catalog: Catalog, estimates: Estimates) {
+  @stack.clear()
+  order.push_needs(edit @stack, campaign, catalog, estimates)
+  room = Room { needs: max_path_size - @stack.size, paths: max_paths }
+  @plan_from(@pop(), campaign, room, catalog, estimates)
+}
+
+// Gives each leader its block of rows. All the campaigns have to be planned first.
+pub fn Paths.lay_out(edit self, edit program: Program, catalog: Catalog) {
+  var start: u32 = 0
+  for number, edit rows in @rows {
+    if rows == 0 { continue }
+    need = Need { number: u32(number) }
+    leader = Leader { need, start, end: start + rows }
+    (rows, start) = (leader.start, leader.end)
+
+    slot = need.slot()
+    if need.is_negated() or catalog.is_group(slot) or not catalog.inputs_of(slot).is_empty() {
+      program.other_leaders.push(leader)
+      @is_called[slot] = true
+    } else {
+      program.scanned.push(leader)
     }
   }
 
-  true
+  program.rows = List.filled(start, Address(0))
+  program.routines = List.filled(catalog.slot_count() - catalog.test_count, Address(0))
+  program.code.reserve_exact(@rests.items.size + @paths.size + @paths.size / 4)
 }
 
-// Adds paths that between them need `first` and then `rest`. A group at the front is taken apart if
-// there's room, since its parts are likelier to be shared than it is.
-fn Paths.add_paths(
+pub fn Paths.write_path(edit self, index: Size, edit program: Program, catalog: Catalog) {
+  path = @paths[index]
+  rest = @rests.get(index)
+  for need in rest { @is_called[need.slot()] = true }
+  address = program.add_code(rest, path.campaign)
+  path.for_each_leader(catalog, leader => {
+    program.rows[@rows[leader.number]] = address
+    @rows[leader.number] += 1
+  })
+}
+
+// Routines have to be written after the paths, from the last group to the first.
+pub fn Paths.write_routine(
+  edit self,
+  group: Size,
+  edit program: Program,
+  catalog: Catalog,
+  estimates: Estimates,
+) {
+  @stack.clear()
+  order.push_parts(edit @stack, group, catalog, estimates)
+  for need in @stack { @is_called[need.slot()] = true }
+  program.routines[group - catalog.test_count] = program.add_code(@stack)
+}
+
+// Adds paths that between them need `first` and then what's on the stack. A group at the front is
+// taken apart if there's room, since its parts are likelier to be shared than it is.
+fn Paths.plan_from(
   edit self,
   first: Need,
-  rest: Path,
+  campaign: Campaign,
   room: Room,
   catalog: Catalog,
   estimates: Estimates,
 ) {
   parts = catalog.parts_of(first.slot())
-  if not first.is_negated() and 1 < parts.size <= room.links {
-    var tail = rest, needs = List<Need>()
-    order.push_parts(edit needs, first.slot(), catalog, estimates)
-    for need in needs[..needs.size - 1] { tail = @link(:need(need, tail)) }
+  if not first.is_negated() and 1 < parts.size <= room.needs {
+    size_before = @stack.size
+    order.push_parts(edit @stack, first.slot(), catalog, estimates)
 
     // allow(may-not-terminate): each level has less room than the one above.
-    @add_paths(
-      needs[needs.size - 1],
-      tail,
-      Room { ..room, links: room.links - parts.size },
+    @plan_from(
+      @pop(),
+      campaign,
+      Room { ..room, needs: room.needs - parts.size },
       catalog,
       estimates,
     )
-  } else if parts.size <= room.paths and estimates.is_worth_forking(first, catalog) {
-    share = Room { ..room, paths: room.paths / parts.size }
-    for part in parts { @add_paths(part.negated(), rest, share, catalog, estimates) }
+    @stack.truncate(size_before)
+  } else if parts.size > room.paths or not estimates.is_worth_forking(first, catalog) {
+    @add(Path { campaign, leader: first, is_forked: false }, catalog)
+  } else if catalog.has_only_tests(first.slot()) {
+    @add(Path { campaign, leader: first, is_forked: true }, catalog)
   } else {
-    @add_to_bundle(first, rest)
-  }
-}
-
-fn Paths.add_to_bundle(edit self, first: Need, rest: Path) {
-  path = @link(:need(first, rest))
-  position = @bundle_positions.get_or_insert(first, @bundles.size)
-  if position == @bundles.size { @bundles.push_back([]) }
-  @bundles[position].push(path)
-}
-
-fn Paths.link(edit self, link: Link) -> Path {
-  @links.push(link)
-  Path(@links.size - 1)
-}
-
-// Sorts a range of the paths by their first links, and adds a task for each run that shares one.
-fn Paths.split(edit self, start: Size, end: Size) {
-  @paths[start..end].sort_by_int(path => @links[path].sort_key())
-
-  var run_end = end
-  for at in reverse start..end {
-    if at == start or @links[@paths[at - 1]].sort_key() != @links[@paths[at]].sort_key() {
-      @tasks.push(:write(at, run_end))
-      run_end = at
+    share = Room { ..room, paths: room.paths / parts.size }
+    for part in parts {
+      @plan_from(part.negated(), campaign, share, catalog, estimates)
     }
   }
 }
 
-fn Paths.write_link(edit self, start: Size, end: Size, edit program: Program) {
-  match @links[@paths[start]] {
-    :accept(campaign) => program.add_accept(campaign)
-    :need(condition, _) => {
-      @tasks.push(:close_branch(program.open_branch(condition)))
-      for edit path in @paths[start..end] {
-        :need(_, rest) = @links[path] else panic("the paths of a run start alike")
-        path = rest
-      }
+fn Paths.pop(edit self) -> Need { @stack.pop() else panic("a need was just pushed") }
 
-      @split(start, end)
-    }
-  }
+fn Paths.add(edit self, path: Path, catalog: Catalog) {
+  @paths.push(path)
+  @rests.push(@stack)
+  path.for_each_leader(catalog, leader => { @rows[leader.number] += 1 })
 }
 
-// Two links have the same key if one instruction can serve for both.
-fn Link.sort_key(self) -> Int {
-  match self {
-    :need(condition, _) => Int(condition.number) * 2
-    :accept(campaign) => Int(campaign) * 2 + 1
-  }
+inline fn Path.for_each_leader(self, catalog: Catalog, visit: fn(Need)) {
+  if not @is_forked { return visit(@leader) }
+  for part in catalog.inputs_of(@leader.slot()) { visit(part.negated()) }
 }

@@ -10,26 +10,18 @@ fn main_code(graph: Graph, campaigns: [Condition], passes: Int = 50) -> Text {
   for sample in 0..100 { tally.record(sample < passes, 1) }
   catalog = Catalog.new(graph, campaigns)
   program = compile(catalog, List.filled(graph.test_count(), tally)).program
-  outline(program, program.start, program.code.size - 1)
+  leaders = (program.scanned + program.other_leaders).map(leader => {
+    paths = program.rows[leader.start..leader.end].map(address => outline(program, address))
+    "{leader.need.slot()}({paths.join(" ")})"
+  })
+
+  leaders.join(" ")
 }
 
-fn outline(program: Program, start: Int, end: Int) -> Text {
-  var pieces = List<Text>(), at = start
-  while at < end {
-    match program.code[at] {
-      :branch(slot, _, otherwise) => {
-        pieces.push("{slot}({outline(program, at + 1, otherwise)})")
-        at = otherwise
-      }
-      :accept(campaign) => {
-        pieces.push("#{campaign}")
-        at += 1
-      }
-      :finish(_, _) | :stop => panic("this doesn't belong inside the main code")
-    }
-  }
-
-  pieces.join(" ")
+fn outline(program: Program, address: Int) -> Text {
+  instruction = program.code[address]
+  if instruction.is_accept() { return "#{instruction.campaign()}" }
+  "{instruction.need().slot()}({outline(program, address + 1)})"
 }
 
 test "campaigns start with the test that most of them have, and share its branch" {
@@ -41,7 +33,7 @@ test "campaigns start with the test that most of them have, and share its branch
     graph.all_of([a, c]),
     graph.all_of([a, b, c]),
   ]
-  expect main_code(graph, campaigns) == "2(0(1(#0 #3) #2) 1(#1))"
+  expect main_code(graph, campaigns) == "2(0(1(#0)) 1(#1) 0(#2) 0(1(#3)))"
 }
 
 test "a huge group is called and not copied" {
@@ -55,7 +47,7 @@ test "an or at the front forks only if it's unlikely" {
   var graph = Graph.new()
   (a, b, c) = (graph.add_test(), graph.add_test(), graph.add_test())
   campaigns = [graph.all_of([graph.any_of([a, b]), c.negated()]), graph.any_of([b, c])]
-  expect main_code(graph, campaigns, passes: 1) == "0(2(#0)) 1(#1 2(#0)) 2(#1)"
+  expect main_code(graph, campaigns, passes: 1) == "0(2(#0)) 1(2(#0) #1) 2(#1)"
   expect main_code(graph, campaigns[1..], passes: 30) == "3(#0)"
 }
 
