@@ -2,12 +2,13 @@
 //
 // A path is a series of needs that leads to a campaign's being accepted. Its first need is its
 // leader, and all the paths with the same leader share that branch. If it's met, it opens a block
-// of rows, and each row jumps to the code for the rest of one path.
+// of rows, and each row whose gates are open jumps to the code for the rest of one path.
 //
 // Every test and group has a slot, which remembers its answer for the current request. The first
 // branch to need an answer gets it by running the test or calling the group's routine, and later
 // ones just read the slot.
 
+import ./gates { Gates }
 import ./need { Need }
 
 pub type Address = u32
@@ -36,7 +37,11 @@ pub data Program {
   scanned: List<Leader> = [],
   other_leaders: List<Leader> = [],
 
+  // This many rows, from the first, have a gate in place of a leader. Every request opens them.
+  unled_rows: u32 = 0,
+
   rows: List<Address> = [],
+  gates: Gates = Gates.new(),
   code: List<Instruction> = [],
   routines: List<Address> = [],  // Where each group's routine starts, if some branch calls it.
 }

@@ -71,7 +71,7 @@ inline fn Draft.do_piece(edit self, catalog: Catalog, tallies: [Tally]) -> Piece
       :estimate_group(group + 1)
     }
     :plan_campaign(campaign) if campaign == catalog.campaign_count() => {
-      @paths.lay_out(edit @program, catalog)
+      @paths.lay_out(edit @program, catalog, @estimates)
       :write_path(0)
     }
     :plan_campaign(campaign) => {

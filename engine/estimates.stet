@@ -8,7 +8,7 @@ import ./sampler { Tally }
 const branch_steps: F32 = 1.0
 
 // Calling a group's routine takes about as long as this many branches.
-const call_steps: F32 = 8.0
+const call_steps: F32 = 30.0
 
 // "(a or b) and c" can fork into the paths "a, c" and "b, c". Few campaigns have the same list of
 // topics, but many have each topic, so this lets them share far more. To keep the code small, a
@@ -30,6 +30,7 @@ data Estimate {
   // What it pays at the start of a path, where the branch is shared too. The second is for the
   // condition's opposite, which may fork.
   leading_steps: [F32; 2],
+  opposite_forks: Bool = false,
 }
 
 fn Estimate.new(chance: F32, work: F32, users: u32) -> Estimate {
@@ -84,7 +85,9 @@ pub fn Estimates.add_group(edit self, catalog: Catalog) {
   }
 
   var estimate = Estimate.new(chance, call_steps + work, catalog.users[group])
-  if may_fork(parts.size, 1.0 - chance) {
+  if 1 < parts.size <= max_paths
+      and (1.0 - chance <= max_chance_to_fork or @saves_calls(parts, work, catalog)) {
+    estimate.opposite_forks = true
     forked = parts.sum(part => @slots[part.slot()].leading_steps[0])
     estimate.leading_steps[1] = min(estimate.leading_steps[1], forked)
   }
@@ -96,12 +99,20 @@ pub inline fn Estimates.chance_of(self, need: Need) -> F32 {
   (F32(need.number & 1) - @slots[need.slot()].chance).abs()
 }
 
-pub fn Estimates.is_worth_forking(self, need: Need, catalog: Catalog) -> Bool {
-  need.is_negated() and may_fork(catalog.parts_of(need.slot()).size, @chance_of(need))
+// Returns what a branch on a slot costs if it's the only one. Something has to use the slot.
+pub fn Estimates.unshared_steps(self, slot: Size, catalog: Catalog) -> F32 {
+  @slots[slot].leading_steps[0] * F32(catalog.users[slot])
 }
 
-fn may_fork(alternatives: Size, chance: F32) -> Bool {
-  1 < alternatives <= max_paths and chance <= max_chance_to_fork
+pub fn Estimates.is_worth_forking(self, need: Need) -> Bool {
+  need.is_negated() & @slots[need.slot()].opposite_forks
+}
+
+// A likely "or" of groups still forks if the alternatives that it would have skipped cost less than
+// calling it does.
+fn Estimates.saves_calls(self, parts: [Need], work: F32, catalog: Catalog) -> Bool {
+  parts.all(part => catalog.is_group(part.slot()))
+    and parts.sum(part => @slots[part.slot()].steps) - work <= call_steps
 }
 
 // Puts needs that must all be met in the order to try them. `is_path` says that they start a path.

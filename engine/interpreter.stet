@@ -4,14 +4,17 @@
 // processor has no path's length to guess, and can wait for many paths' memory at once.
 
 import hint
+import masks
 import ./answers { Answers, Context, Outcome }
 import ./bytecode { Address, Campaign, Leader, Program }
 import ./catalog { Catalog }
+import ./gates { rows_at_once }
+import ./need { Need }
 import ./ranking { Ranking }
 
 pub type Interpreter {
   answers: Answers,
-  opened: List<Leader> = [],  // The leaders that the request has met.
+  opened: List<Block> = [],  // The rows of the leaders that the request has met.
 
   // These two have room for all the rows that the request has opened.
   waiting: List<Address> = [],  // The next branch of each path that's still being followed.
@@ -19,6 +22,8 @@ pub type Interpreter {
 
   ranking: Ranking,
 }
+
+type Block { start: u32, end: u32 }
 
 // How much of `waiting` and `accepted` is in use.
 type Counts { waiting: Size = 0, accepted: Size = 0 }
@@ -44,10 +49,11 @@ pub fn Interpreter.run<T>(
 ) -> List<Campaign> {
   @answers.start_request()
   @opened.clear()
+  if context.program.unled_rows > 0 { @open(0, context.program.unled_rows) }
   @scan_leaders(context.program.scanned, scanned, batch, run)
   @try_other_leaders(context, run)
 
-  var counts = @start_paths(context.program)
+  var counts = @start_paths(context, run)
   counts = @follow_paths(counts, context, run)
   @ranking.sorted(@accepted[..counts.accepted])
 }
@@ -95,26 +101,42 @@ simd fn Interpreter.scan<T>(edit self, leaders: [Leader], tests: [T], run: fn(T)
   }
 }
 
+fn Interpreter.open(edit self, start: u32, end: u32) { @opened.push(Block { start, end }) }
+
 fn Interpreter.record_leader(edit self, leader: Leader, outcome: Outcome) {
   @answers.record(leader.need.slot(), outcome)
-  if outcome.passed { @opened.push(leader) }
+  if outcome.passed { @open(leader.start, leader.end) }
 }
 
 simd fn Interpreter.try_other_leaders<T>(edit self, context: Context<T>, run: fn(T) -> Outcome) {
   for leader in context.program.other_leaders {
-    if @answers.meets(leader.need, context, run) { @opened.push(leader) }
+    if @answers.meets(leader.need, context, run) { @open(leader.start, leader.end) }
   }
 }
 
-simd fn Interpreter.start_paths(edit self, program: Program) -> Counts {
-  room = @opened.sum(leader => Int(leader.end) - leader.start) + 1
+simd fn Interpreter.start_paths<T>(
+  edit self,
+  context: Context<T>,
+  run: fn(T) -> Outcome,
+) -> Counts {
+  if @opened.is_empty() { return Counts {} }
+
+  program = context.program
+  shut = program.gates.shut(test => @answers.meets(Need.of(test), context, run))
+  room = @opened.sum(block => Int(block.end) - block.start) + 1
   @waiting.grow_to(room, 0)
   @accepted.grow_to(room, 0)
 
   var counts = Counts {}
-  for leader in @opened {
-    for address in program.rows[leader.start..leader.end] {
-      counts = go_to(address, true, counts, program, edit @waiting, edit @accepted)
+  for block in @opened {
+    for first in Int(block.start)..Int(block.end) by rows_at_once {
+      in_block = (u64(1) << min(block.end - first, rows_at_once)) - 1
+      var open = in_block & program.gates.open_rows(first, shut)
+      while open != 0 {
+        address = program.rows[first + masks.first_set_bit(open)]
+        counts = go_to(address, true, counts, program, edit @waiting, edit @accepted)
+        open = masks.clear_first_set_bit(open)
+      }
     }
   }
 

@@ -5,9 +5,13 @@
 import ./bytecode { Address, Campaign, Leader, Program }
 import ./catalog { Catalog, max_path_size }
 import ./estimates { Estimates, max_paths }
+import ./gates { Gate, gates_per_row, no_gate }
 import ./lists { Lists }
 import ./need { Need }
 import ./order
+
+// Checking this many rows' gates takes no longer than calling a group that would lead them.
+const max_unled_rows = 128
 
 // How many more needs a path may get, and how many paths it may become.
 type Room { needs: Int, paths: Int }
@@ -22,12 +26,17 @@ pub type Paths {
 
   // For each need, how many rows it leads. Once they're laid out, it's where the next one goes.
   rows: List<u32>,
+
+  // For each need, how many of the rows that an average request opens have it after their leaders.
+  demand: List<F32>,
+  gate_of: List<Gate> = [],
   pub readonly is_called: List<Bool>,  // Whether some branch needs each slot.
 }
 
 pub fn Paths.new(catalog: Catalog) -> Paths {
   var paths = Paths {
     rows: List.filled(catalog.slot_count() * 2, u32(0)),
+    demand: List.filled(catalog.slot_count() * 2, F32(0)),
     is_called: List.filled(catalog.slot_count(), false),
   }
 
@@ -47,15 +56,30 @@ pub fn Paths.plan(edit self, campaign: Campaign, catalog: Catalog, estimates: Es
   @plan_from(@pop(), campaign, room, catalog, estimates)
 }
 
-// Gives each leader its block of rows. All the campaigns have to be planned first.
-pub fn Paths.lay_out(edit self, edit program: Program, catalog: Catalog) {
-  var start: u32 = 0
-  for number, edit rows in @rows {
-    if rows == 0 { continue }
-    need = Need { number: u32(number) }
-    leader = Leader { need, start, end: start + rows }
-    (rows, start) = (leader.start, leader.end)
+// Gives each leader its block of rows, and chooses the gates. All the campaigns have to be planned
+// first.
+pub fn Paths.lay_out(edit self, edit program: Program, catalog: Catalog, estimates: Estimates) {
+  var leaders = List<Need>()
+  for number, rows in @rows {
+    if rows > 0 { leaders.push(Need { number: u32(number) }) }
+  }
 
+  for need in leaders {
+    if @leads_few(need, catalog) { @demand[need.number] += F32(@rows[need.number]) }
+  }
+
+  @gate_of = program.gates.choose(@demand.take(), catalog, estimates)
+  var row_count: u32 = 0
+  leaders.retain(need => {
+    if not @leads_few(need, catalog) or @gate_of[need.number] == no_gate { return true }
+    row_count = @place_rows(need, row_count).end
+    false
+  })
+
+  program.unled_rows = row_count
+  for need in leaders {
+    leader = @place_rows(need, row_count)
+    row_count = leader.end
     slot = need.slot()
     if need.is_negated() or catalog.is_group(slot) or not catalog.inputs_of(slot).is_empty() {
       program.other_leaders.push(leader)
@@ -65,19 +89,37 @@ pub fn Paths.lay_out(edit self, edit program: Program, catalog: Catalog) {
     }
   }
 
-  program.rows = List.filled(start, Address(0))
+  program.rows = List.filled(row_count, Address(0))
+  program.gates.make_rows(row_count)
   program.routines = List.filled(catalog.slot_count() - catalog.test_count, Address(0))
   program.code.reserve_exact(@rests.items.size + @paths.size + @paths.size / 4)
 }
 
 pub fn Paths.write_path(edit self, index: Size, edit program: Program, catalog: Catalog) {
   path = @paths[index]
-  rest = @rests.get(index)
-  for need in rest { @is_called[need.slot()] = true }
-  address = program.add_code(rest, path.campaign)
+  var gates = [no_gate; gates_per_row], gate_count = 0
+  if not path.is_forked and @rows[path.leader.number] < program.unled_rows {
+    (gates[0], gate_count) = (@gate_of[path.leader.number], 1)
+  }
+
+  @stack.clear()
+  for need in @rests.get(index) {
+    gate = @gate_of[need.number]
+    if gate != no_gate and gate_count < gates_per_row {
+      gates[gate_count] = gate
+      gate_count += 1
+    } else {
+      @stack.push(need)
+      @is_called[need.slot()] = true
+    }
+  }
+
+  address = program.add_code(@stack, path.campaign)
   path.for_each_leader(catalog, leader => {
-    program.rows[@rows[leader.number]] = address
-    @rows[leader.number] += 1
+    row = @rows[leader.number]
+    program.rows[row] = address
+    program.gates.set_row(row, gates)
+    @rows[leader.number] = row + 1
   })
 }
 
@@ -119,10 +161,10 @@ fn Paths.plan_from(
       estimates,
     )
     @stack.truncate(size_before)
-  } else if parts.size > room.paths or not estimates.is_worth_forking(first, catalog) {
-    @add(Path { campaign, leader: first, is_forked: false }, catalog)
+  } else if parts.size > room.paths or not estimates.is_worth_forking(first) {
+    @add(Path { campaign, leader: first, is_forked: false }, catalog, estimates)
   } else if catalog.has_only_tests(first.slot()) {
-    @add(Path { campaign, leader: first, is_forked: true }, catalog)
+    @add(Path { campaign, leader: first, is_forked: true }, catalog, estimates)
   } else {
     share = Room { ..room, paths: room.paths / parts.size }
     for part in parts {
@@ -131,11 +173,21 @@ fn Paths.plan_from(
   }
 }
 
+fn Paths.leads_few(self, need: Need, catalog: Catalog) -> Bool {
+  catalog.is_group(need.slot()) and @rows[need.number] <= max_unled_rows
+}
+
+fn Paths.place_rows(edit self, need: Need, start: u32) -> Leader {
+  Leader { need, start, end: start + replace(edit @rows[need.number], start) }
+}
+
 fn Paths.pop(edit self) -> Need { @stack.pop() else panic("a need was just pushed") }
 
-fn Paths.add(edit self, path: Path, catalog: Catalog) {
+fn Paths.add(edit self, path: Path, catalog: Catalog, estimates: Estimates) {
   @paths.push(path)
   @rests.push(@stack)
+  chance = estimates.chance_of(path.leader)
+  for need in @stack { @demand[need.number] += chance }
   path.for_each_leader(catalog, leader => { @rows[leader.number] += 1 })
 }
 

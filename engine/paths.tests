@@ -69,3 +69,18 @@ test "a costlier part leads if its alternatives are widely shared" {
   expect main_code(graph, campaigns, passes: 1)
     == "0(4(#0) 5(#1) 6(#2)) 1(4(#0) 7(#3) 8(#4)) 2(5(#1) 7(#3) 9(#5)) 3(6(#2) 8(#4) 9(#5))"
 }
+
+test "a test that many open rows need is a gate, and has no branch" {
+  var graph = Graph.new()
+  (a, b) = (graph.add_test(), graph.add_test())
+  both = graph.all_of([a, b])
+  expect main_code(graph, [both, both]) == "0(1(#0) 1(#1))"
+  expect main_code(graph, List.filled(6, both)) == "0(#0 #1 #2 #3 #4 #5)"
+}
+
+test "a likely or of groups forks, since that saves calling them" {
+  var graph = Graph.new()
+  tests = List.filled_by(4, _ => graph.add_test())
+  either = graph.any_of([graph.all_of(tests[..2]), graph.all_of(tests[2..])])
+  expect main_code(graph, [either], passes: 60) == "0(1(#0)) 2(3(#0))"
+}

@@ -134,6 +134,25 @@ test "it still does with many campaigns, and traffic that changes" (seed: u32, p
   expect_plain_matches(formulas, requests, periods)
 }
 
+// Hundreds of small groups are each used by many campaigns, so there are more of them than can be
+// gates, and some campaigns have more than fit in a row.
+test "it still does when many campaigns share small groups" (seed: u32, periods: Periods) {
+  var rng = random.new(seed), formulas = List<Formula>()
+  group_count = rng.between(1, 300)
+  for earlier in 0..group_count {
+    bits = List.filled_by(rng.between(1, 3), _ => u16(earlier + rng.below(bit_count)))
+    formulas.push(if rng.chance(0.8) { :any_of(bits) } else { :all_of(bits) })
+  }
+
+  for earlier in 0..400 {
+    picks = List.filled_by(rng.between(1, 7), _ => u16(earlier + rng.below(group_count)))
+    formulas.push(:all_of(picks))
+  }
+
+  requests = List.filled_by(40, _ => Request { bits: u32(rng.below(1 << bit_count)) })
+  expect_plain_matches(formulas, requests, periods)
+}
+
 test "the caller may reorder at any time, even partway through a reordering" (
   seed: u32,
   periods: Periods,

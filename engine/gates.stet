@@ -1,0 +1,133 @@
+// Gates let a request skip most rows without following their paths.
+//
+// Some cheap tests, such as those of an ad's size, are needed by so many paths that it pays to run
+// them once the leaders have been tried. Their answers settle all the groups that are made of
+// nothing else. Such a test or group is a gate. A row names the gates that its path needs, in place
+// of branches, and 32 rows are checked against them at once.
+
+import masks
+import ./catalog { Catalog }
+import ./estimates { Estimates }
+import ./need { Need, Slot }
+
+// A path that has more gates than this keeps branches for the others, as it does for any that
+// didn't get a number.
+pub const gates_per_row = 4
+pub const rows_at_once = 32
+
+pub type Gate = u8
+pub const no_gate: Gate = 0  // This one is never shut.
+const gate_count = 256
+
+// There's a bit for each gate.
+pub type GateSet = [u8; gate_count / 8]
+const no_gates: GateSet = [0; gate_count / 8]
+
+// A test, and the gates that have a false part if it fails, and if it passes.
+type Input { test: Slot, spoils: [GateSet; 2] = [no_gates; 2] }
+
+pub type Gates {
+  inputs: List<Input> = [],
+  opposites: GateSet = no_gates,  // The gates that need a false part, and are shut without one.
+
+  // There's a column for each of a row's gates. Each has room to read past its last row.
+  columns: List<Gate> = [],
+  column_size: Size = 0,
+}
+
+pub fn Gates.new() -> Gates { Gates {} }
+
+// Chooses the gates, given how many rows with each need an average request opens. Returns each
+// need's gate.
+pub fn Gates.choose(
+  edit self,
+  demand: [F32],
+  catalog: Catalog,
+  estimates: Estimates,
+) -> List<Gate> {
+  var gate_of = List.filled(demand.size, no_gate), positions = Map<Slot, Size>()
+  for index, need in worthwhile_needs(demand, catalog, estimates).first_items(gate_count - 1) {
+    gate = Gate(index + 1)
+    gate_of[need.number] = gate
+    if need.is_negated() { add_gate(edit @opposites, gate) }
+    for_each_part(need.slot(), catalog, part => {
+      position = positions.get_or_insert(part.slot(), @inputs.size)
+      if position == @inputs.size { @inputs.push(Input { test: part.slot() }) }
+      add_gate(edit @inputs[position].spoils[Int(part.is_negated())], gate)
+    })
+  }
+
+  gate_of
+}
+
+pub fn Gates.make_rows(edit self, row_count: Size) {
+  @column_size = row_count + rows_at_once
+  @columns = List.filled(@column_size * gates_per_row, no_gate)
+}
+
+pub inline fn Gates.set_row(edit self, row: Size, gates: [Gate; gates_per_row]) {
+  for column, gate in gates { @columns[column * @column_size + row] = gate }
+}
+
+// Returns the gates that a request doesn't get through.
+pub inline fn Gates.shut(self, passes: fn(Slot) -> Bool) -> GateSet {
+  var shut = no_gates
+  for input in @inputs {
+    spoiled = input.spoils[Int(passes(input.test))]
+    for at in 0..shut.size { shut[at] |= spoiled[at] }
+  }
+
+  for at in 0..shut.size { shut[at] ^= @opposites[at] }
+  shut
+}
+
+// Returns a bit for each of the next 32 rows, which is set if none of its gates is shut.
+pub inline fn Gates.open_rows(self, first_row: Size, shut: GateSet) -> u32 {
+  var blocked = [u8(0); rows_at_once]
+  for column in 0..gates_per_row {
+    gates = @columns[column * @column_size + first_row..][..rows_at_once]
+    for k in 0..rows_at_once { blocked[k] |= shut[gates[k] >> 3] & bit_of(gates[k]) }
+  }
+
+  masks.bitmask_x32(k => blocked[k] == 0)
+}
+
+inline fn bit_of(gate: Gate) -> u8 {
+  bits: [u8; 8] = [1, 2, 4, 8, 16, 32, 64, 128]
+  bits[gate & 7]
+}
+
+fn add_gate(edit set: GateSet, gate: Gate) { set[gate >> 3] |= bit_of(gate) }
+
+// Returns the needs that could be gates, with the most wanted first. A test is worth running for
+// every request if that takes no more steps than the branches on it would.
+fn worthwhile_needs(demand: [F32], catalog: Catalog, estimates: Estimates) -> List<Need> {
+  var needs = List<Need>(), test_demand = List.filled(catalog.test_count, F32(0))
+  for number, wanted in demand {
+    if wanted == 0.0 { continue }
+    need = Need { number: u32(number) }
+    if catalog.is_group(need.slot()) and not catalog.has_only_tests(need.slot()) { continue }
+    needs.push(need)
+    for_each_part(need.slot(), catalog, part => { test_demand[part.slot()] += wanted })
+  }
+
+  needs.retain(need => {
+    var is_worthwhile = true
+    for_each_part(need.slot(), catalog, part => {
+      if test_demand[part.slot()] <= estimates.unshared_steps(part.slot(), catalog) {
+        is_worthwhile = false
+      }
+    })
+
+    is_worthwhile
+  })
+
+  needs.sort_by(need => -demand[need.number])
+  needs
+}
+
+// A test counts as a group whose only part is itself.
+inline fn for_each_part(slot: Slot, catalog: Catalog, visit: fn(Need)) {
+  if not catalog.is_group(slot) { return visit(Need.of(slot)) }
+  for part in catalog.inputs_of(slot) { visit(part) }
+}
