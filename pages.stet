@@ -4,6 +4,7 @@
 
 pub module
 
+import hint
 import ./engine/search
 import ./sieve { Outcome, Test }
 
@@ -52,7 +53,9 @@ pub inline fn PageTest.run(self, page: Page) -> Outcome {
     :has_url => Outcome { passed: page.url is not none }
     :url_contains(word) => {
       url = page.url else panic("has_url protects this test")
-      search_outcome(search.find_word(url, word).map(at => at + word.size), url.size)
+      if search.rules_out_word(url, word) { return not_found(u32(url.size)) }
+      hint.cold_path()
+      search_url(url, word)
     }
     :has_viewability => Outcome { passed: page.viewability is not none }
     :viewability_at_least(least) => {
@@ -63,10 +66,25 @@ pub inline fn PageTest.run(self, page: Page) -> Outcome {
 }
 
 inline fn topic_outcome(topics: [Topic], topic: Topic) -> Outcome {
-  search_outcome(search.find_number(topics, topic).map(at => at + 1), topics.size)
+  if search.rules_out_number(topics, topic) { return not_found(u32(topics.size)) }
+  hint.cold_path()
+  search_topics(topics, topic)
 }
 
+// The full searches are kept apart, since they would crowd the loops that `run` is copied into.
+fn search_topics(topics: [Topic], topic: Topic) -> Outcome {
+  hint.no_inline()
+  search_outcome(topics.find(topic).map(at => at + 1), topics.size)
+}
+
+fn search_url(url: Str, word: Str) -> Outcome {
+  hint.no_inline()
+  search_outcome(url.find_bytes(word).map(at => at + word.size), url.size)
+}
+
+inline fn not_found(size: u32) -> Outcome { Outcome { passed: false, steps: size } }
+
 // A search takes a step for each item up to the end of what it finds, or else for all of them.
-inline fn search_outcome(end_of_match: Int?, size: Size) -> Outcome {
+fn search_outcome(end_of_match: Int?, size: Size) -> Outcome {
   Outcome { passed: end_of_match is not none, steps: u32(end_of_match else size) }
 }

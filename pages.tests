@@ -1,3 +1,4 @@
+import random
 import ./sieve { Builder, Options }
 
 const bare = Page { topics: [7, 8, 9], width: 300, height: 250, placement: :sidebar }
@@ -24,6 +25,30 @@ test "a search takes a step for each item that it looks at" {
   expect outcome_of(:topic(8)) == (true, 2) and outcome_of(:topic(1)) == (false, 3)
   expect outcome_of(:url_contains("news")) == (true, 4)
   expect outcome_of(:url_contains("Ski")) == (false, 16)
+}
+
+fn plain_search<T: Equal>(items: [T], sought: [T]) -> (Bool, u32) {
+  for end in sought.size..=items.size {
+    if items[..end].ends_with(sought) { return (true, u32(end)) }
+  }
+
+  (false, u32(items.size))
+}
+
+fn random_letters(edit rng: random.Rng, max_size: Int) -> Text {
+  List.filled_by(rng.between(0, max_size), _ => "{rng.below(4)}").join("")
+}
+
+test "searches give a plain search's answers and steps" (seed: u32) {
+  var rng = random.new(seed)
+  topics = List.filled_by(rng.below(7), _ => Topic(rng.below(8)))
+  url = random_letters(edit rng, 80)
+  page = Page { ..bare, topics, url }
+  for topic in 0..8 {
+    expect outcome_of(:topic(Topic(topic)), page) == plain_search(topics, [Topic(topic)])
+    word = random_letters(edit rng, 6)
+    expect outcome_of(:url_contains(word), page) == plain_search(url.bytes, word.bytes)
+  }
 }
 
 test "a test of a missing field fails, and its opposite passes" {

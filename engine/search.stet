@@ -1,48 +1,40 @@
 // Searches of short lists, where what's sought is seldom there.
 //
-// A request makes hundreds of these in the same list. Each starts with a quick check whose branches
-// depend only on that list's size, and leaves whatever it can't rule out to the library.
+// A request makes hundreds of these in the same list. So each starts with a quick check, whose
+// branches depend only on that list's size, and the library only searches if that isn't enough.
 
-import hint
 import masks
 
-pub inline fn find_number(numbers: [u32], number: u32) -> Int? {
-  tested claim result == numbers.find(number)
+// Returns true if a quick look shows that the number isn't in the list.
+pub inline fn rules_out_number(numbers: [u32], number: u32) -> Bool {
+  claim if result { numbers.size <= 4 }
+  tested claim if result { not numbers.has(number) }
 
   last = numbers.size - 1
-  if 0 <= last < 2 {
-    if numbers[0] != number and numbers[last] != number { return none }
-  } else if 2 <= last < 4 {
-    if numbers[0] != number and numbers[1] != number {
-      if numbers[2] != number and numbers[last] != number { return none }
+  if 1 <= last <= 3 {
+    ends = [numbers[0], numbers[1], numbers[last - 1], numbers[last]]
+    var found: u32 = 0
+    for k in 0..4 {
+      found |= if ends[k] == number { u32(1) << k } else { 0 }
     }
-  }
 
-  hint.cold_path()
-  find_number_slowly(numbers, number)
+    found == 0
+  } else {
+    last == 0 and numbers[0] != number
+  }
 }
 
-// This is kept apart, since the library's vector loop would crowd the callers' own loops.
-fn find_number_slowly(numbers: [u32], number: u32) -> Int? {
-  tested claim result == numbers.find(number)
+// Returns true if a quick look shows that the word isn't in the text.
+pub inline fn rules_out_word(text: [u8], word: [u8]) -> Bool {
+  claim if result { text.size <= 64 }
+  tested claim if result { text.find_bytes(word) is none }
 
-  hint.no_inline()
-  numbers.find(number)
-}
-
-pub inline fn find_word(text: [u8], word: [u8]) -> Int? {
-  tested claim result == text.find_bytes(word)
-
-  if 1 <= word.size <= 64 {
-    if 32 <= text.size <= 64 {
-      if likely_starts(word, byte => places_in_64(text, byte)) == 0 { return none }
-    } else if 16 <= text.size < 32 {
-      if likely_starts(word, byte => places_in_32(text, byte)) == 0 { return none }
-    }
+  if not (1 <= word.size <= 64) { return false }
+  if 32 <= text.size <= 64 {
+    return likely_starts(word, byte => places_in_64(text, byte)) == 0
   }
 
-  hint.cold_path()
-  text.find_bytes(word)
+  16 <= text.size < 32 and likely_starts(word, byte => places_in_32(text, byte)) == 0
 }
 
 // Returns a bit for each start at which the word's first, middle and last bytes are all in place.
