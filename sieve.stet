@@ -82,27 +82,24 @@ pub fn Builder.add_campaign(edit self, wanted: Condition) -> ignorable Campaign 
 pub fn Builder.build(take self, options: Options = Options {}) -> Machine<T> uses nothing {
   samples = Sampler.new(@tests.size, options.sample_every)
   catalog = Catalog.new(@graph, @campaigns)
-  var machine = Machine {
-    tests: @tests.keys(),
-    current: compile(catalog, samples.tallies),
-    interpreter: Interpreter.new(catalog),
+  current = compile(catalog, samples.tallies)
+  var runner = Interpreter.new(@tests.keys(), catalog)
+  runner.prepare_for(current.program)
+  Machine {
+    current,
+    interpreter: runner,
     catalog,
     sampler: samples,
     reorder_every: options.reorder_every,
   }
-
-  machine.prepare()
-  machine
 }
 
 // A machine learns from each request, so give each thread its own. It has no clock or other outside
 // input, so the same requests always lead to the same orders.
 pub type Machine<T: Test> {
-  tests: List<T>,
   catalog: Catalog,
   current: Compiled,
-  scanned: List<T> = [],  // Copies of the tests that the program scans, so that they lie together.
-  interpreter: Interpreter,
+  interpreter: Interpreter<T>,
   sampler: Sampler,
   reorder_every: Period?,
   requests_since_reorder: Int = 0,
@@ -115,8 +112,8 @@ pub type Machine<T: Test> {
 pub fn Machine.find_matches(edit self, run: fn(T) -> Outcome) -> List<Campaign> uses nothing {
   (start, end) = @sampler.next_batch()
   batch = Batch { start, end }
-  context = Context { tests: @tests, catalog: @catalog, program: @current.program }
-  matches = @interpreter.run(context, @scanned, batch, run)
+  context = Context { catalog: @catalog, program: @current.program }
+  matches = @interpreter.run(context, batch, run)
   @interpreter.sample(batch, context, run, (test, outcome) => {
     @sampler.record(test, outcome.passed, outcome.steps)
   })
@@ -137,7 +134,7 @@ pub fn Machine.reorder(edit self) uses nothing { @switch_to(compile(@catalog, @s
 pub fn Machine.test_order(self, campaign: Campaign) -> List<T> {
   require campaign < @campaign_count()
 
-  order.tests_of(campaign, @catalog, @current.estimates).map(test => @tests[test])
+  order.tests_of(campaign, @catalog, @current.estimates).map(slot => @interpreter.test(slot))
 }
 
 pub fn Machine.campaign_count(self) -> Size { @catalog.campaign_count() }
@@ -156,10 +153,5 @@ fn Machine.switch_to(edit self, take compiled: Compiled) {
   @current = compiled
   @draft = none
   @requests_since_reorder = 0
-  @prepare()
-}
-
-fn Machine.prepare(edit self) {
-  @scanned = @current.program.scanned.map(leader => @tests[leader.need.slot()])
   @interpreter.prepare_for(@current.program)
 }

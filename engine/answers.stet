@@ -13,40 +13,49 @@ const failed: Answer = 0
 const passed: Answer = 1
 const unknown: Answer = 2
 
-// What it takes to answer for a slot, apart from the request.
-pub data Context<T> { tests: [T], catalog: read Catalog, program: read Program }
+pub data Context { catalog: read Catalog, program: read Program }
+
+type Entry<T: Owned + Copy> {
+  test: T,
+
+  // The slot that shows whether the test may run. That's its protector if it has one, the fixed
+  // `passed` if it has none, and the fixed `unknown` if it has several.
+  permit: Slot,
+
+  steps: u32 = 0,  // What it cost, if it has been recorded for this request.
+}
 
 // A routine that has started, and the instruction that it has reached.
 type Call { group: Slot, at: Address }
 
-pub type Answers {
+pub type Answers<T: Owned + Copy> {
   // There's one for each slot, and then two that never change: `passed` and `unknown`.
   slots: List<Answer>,
 
-  // The slot that shows whether each test may run. That's its protector if it has one, the fixed
-  // `passed` if it has none, and the fixed `unknown` if it has several.
-  permits: List<Slot>,
-
-  steps: List<u32>,             // What each test that has an answer cost, unless it was scanned.
+  entries: List<Entry<T>>,
   first_answers: List<Answer>,  // What each test's slot holds as a request starts.
   answered_groups: List<Slot> = [],
   calls: List<Call> = [],
 }
 
-pub fn Answers.new(catalog: Catalog) -> Answers {
-  var slots = List.filled(catalog.slot_count() + 2, unknown)
+pub fn Answers.new(take tests: List<T>, catalog: Catalog) -> Answers<T> {
+  var slots = List.filled(catalog.slot_count() + 2, unknown), entries = List<Entry<T>>()
   slots[catalog.slot_count()] = passed
-  Answers {
-    slots,
-    permits: List.filled_by(catalog.test_count, test => match catalog.inputs_of(test) {
+  entries.reserve_exact(tests.size)
+  for test in take tests {
+    permit = match catalog.inputs_of(entries.size) {
       [] => Slot(catalog.slot_count())
       [only] => only.slot()
       else => Slot(catalog.slot_count() + 1)
-    }),
-    steps: List.filled(catalog.test_count, u32(0)),
-    first_answers: List.filled(catalog.test_count, unknown),
+    }
+
+    entries.push(Entry { test, permit })
   }
+
+  Answers { slots, entries, first_answers: List.filled(catalog.test_count, unknown) }
 }
+
+pub fn Answers.test(self, slot: Size) -> read T { @entries[slot].test }
 
 // The tests that a program scans start each request as failed, since nearly all of them will. So
 // the scan has to come before anything else reads their slots.
@@ -64,34 +73,34 @@ pub inline fn Answers.start_request(edit self) {
 pub inline fn Answers.record(edit self, test: Size, outcome: Outcome) -> ignorable Answer {
   answer = Answer(Int(outcome.passed))
   @slots[test] = answer
-  @steps[test] = outcome.steps
+  @entries[test].steps = outcome.steps
   answer
 }
 
 // Returns how a test did on the current request, and tries it now if no branch needed it.
-pub inline fn Answers.outcome<T>(
+pub inline fn Answers.outcome(
   edit self,
   test: Size,
-  context: Context<T>,
+  context: Context,
   run: fn(T) -> Outcome,
 ) -> Outcome {
-  Outcome { passed: @meets(Need.of(test), context, run), steps: @steps[test] }
+  Outcome { passed: @meets(Need.of(test), context, run), steps: @entries[test].steps }
 }
 
 // A test's protectors are looked at here, and not by branches of their own, so that no order of the
 // branches can get a test ahead of them.
-pub inline fn Answers.meets<T>(
+pub inline fn Answers.meets(
   edit self,
   need: Need,
-  context: Context<T>,
+  context: Context,
   run: fn(T) -> Outcome,
 ) -> Bool {
   slot = need.slot()
   var answer = @slots[slot]
   if answer == unknown {
-    permit = if slot < context.tests.size { @slots[@permits[slot]] } else { unknown }
+    permit = if slot < @entries.size { @slots[@entries[slot].permit] } else { unknown }
     answer = if permit == passed {
-      @record(slot, run(context.tests[slot]))
+      @record(slot, run(@entries[slot].test))
     } else if permit == failed {
       @record(slot, not_run)
     } else {
@@ -109,12 +118,7 @@ inline fn is_met(need: Need, answer: Answer) -> Bool { u32(answer) != (need.numb
 
 // Calls a group's routine, and those that it needs, with a stack of our own since groups may nest
 // deeply.
-fn Answers.work_out<T>(
-  edit self,
-  slot: Slot,
-  context: Context<T>,
-  run: fn(T) -> Outcome,
-) -> Answer {
+fn Answers.work_out(edit self, slot: Slot, context: Context, run: fn(T) -> Outcome) -> Answer {
   hint.no_inline()
   if not context.catalog.is_group(slot) { return @answer_test(slot, context, run) }
 
@@ -146,21 +150,16 @@ fn Answers.work_out<T>(
   }
 }
 
-fn start_of<T>(group: Slot, context: Context<T>) -> Call {
+fn start_of(group: Slot, context: Context) -> Call {
   Call { group, at: context.program.routines[group - context.catalog.test_count] }
 }
 
-fn Answers.answer_test<T>(
-  edit self,
-  test: Slot,
-  context: Context<T>,
-  run: fn(T) -> Outcome,
-) -> Answer {
+fn Answers.answer_test(edit self, test: Slot, context: Context, run: fn(T) -> Outcome) -> Answer {
   if @slots[test] != unknown { return @slots[test] }
 
   // allow(may-not-terminate): a protector has a smaller slot than the test that it protects.
   may_run = context.catalog.inputs_of(test)
     .all(protector => { @answer_test(protector.slot(), context, run) == passed })
 
-  @record(test, if may_run { run(context.tests[test]) } else { not_run })
+  @record(test, if may_run { run(@entries[test].test) } else { not_run })
 }

@@ -8,15 +8,18 @@
 // branch to need an answer gets it by running the test or calling the group's routine, and later
 // ones just read the slot.
 
-import ./gates { Gates }
+import ./gates { Gates, rows_at_once }
 import ./need { Need }
+import ./pile { lane_count }
 
 pub type Address = u32
 pub type Campaign = u32
 
+// Instructions and rows are odd numbers if they accept, and have their operands in the other bits.
+//
 // A branch goes on to the next instruction if its need is met, and otherwise ends its path or makes
 // its routine fail. An accept ends a path with a match, or a routine with success.
-pub type Instruction { bits: u32 }
+pub type Instruction { pub readonly bits: u32 }
 
 pub fn Instruction.branch(need: Need) -> Instruction { Instruction { bits: need.number * 2 } }
 
@@ -27,6 +30,13 @@ pub fn Instruction.accept(campaign: Campaign) -> Instruction {
 pub fn Instruction.is_accept(self) -> Bool { (@bits & 1) != 0 }
 pub fn Instruction.need(self) -> Need { Need { number: @bits >> 1 } }
 pub fn Instruction.campaign(self) -> Campaign { @bits >> 1 }
+
+// A row either jumps to the rest of its path, or accepts a campaign if there's nothing left to
+// check.
+pub type Row { pub readonly bits: u32 }
+
+pub fn Row.jump(address: Address) -> Row { Row { bits: address * 2 } }
+pub fn Row.accept(campaign: Campaign) -> Row { Row { bits: campaign * 2 + 1 } }
 
 // A branch that paths start with, and the range of rows that it opens.
 pub data Leader { need: Need, start: u32, end: u32 }
@@ -40,11 +50,19 @@ pub data Program {
   // This many rows, from the first, have a gate in place of a leader. Every request opens them.
   unled_rows: u32 = 0,
 
-  rows: List<Address> = [],
+  rows: List<Row> = [],
   gates: Gates = Gates.new(),
   code: List<Instruction> = [],
   routines: List<Address> = [],  // Where each group's routine starts, if some branch calls it.
 }
+
+// The interpreter reads rows and code in blocks, so this and `end_code` leave some room past them.
+pub fn Program.make_rows(edit self, count: Size) {
+  @rows = List.filled(count + rows_at_once, Row.jump(0))
+  @gates.make_rows(count)
+}
+
+pub fn Program.end_code(edit self) { @code.grow_by(lane_count, Instruction.accept(0)) }
 
 // Adds code that accepts a campaign if the needs on a stack are all met, from the top down.
 pub fn Program.add_code(edit self, stack: [Need], campaign: Campaign = 0) -> Address {

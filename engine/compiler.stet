@@ -97,5 +97,6 @@ pub fn Draft.is_done(self) -> Bool { @next is :done }
 pub fn Draft.finish(take self) -> Compiled {
   proved require @is_done()
 
+  @program.end_code()
   Compiled { program: @program, estimates: @estimates }
 }

@@ -1,181 +1,200 @@
 // Runs bytecode for one request at a time, and reuses its memory for the next.
 //
-// The paths that a request opens are followed side by side, one branch of each in a round. Then the
-// processor has no path's length to guess, and can wait for many paths' memory at once.
+// A request follows a few short paths out of thousands. Their branches are first copied end to end,
+// so that the processor has no path's length to guess, and can fetch many paths' memory at once.
 
 import hint
-import masks
 import ./answers { Answers, Context, Outcome }
-import ./bytecode { Address, Campaign, Leader, Program }
+import ./bytecode { Campaign, Leader, Program }
 import ./catalog { Catalog }
-import ./gates { rows_at_once }
+import ./gates { GateSet, rows_at_once }
 import ./need { Need }
+import ./pile { Pile, halved, lane_count, lanes_of, odd_lanes }
 import ./ranking { Ranking }
 
-pub type Interpreter {
-  answers: Answers,
-  opened: List<Block> = [],  // The rows of the leaders that the request has met.
+pub type Interpreter<T: Owned + Copy> {
+  answers: Answers<T>,
+  scanned: List<T> = [],  // Copies of the tests that the program scans, so that they lie together.
 
-  // These two have room for all the rows that the request has opened.
-  waiting: List<Address> = [],  // The next branch of each path that's still being followed.
-  accepted: List<Campaign> = [],
+  // Each of these is filled from the one before it, as a request goes on.
+  opened: List<Block> = [],      // The rows of the leaders that it met.
+  open_rows: Pile = Pile.new(),  // Those of them whose gates are open.
+  jumps: Pile = Pile.new(),      // Where they jump to, unless they accept at once.
+  needs: Pile = Pile.new(),      // What the branches of those paths need.
+  endings: List<Ending> = [],    // There's one for each jump.
+  accepted: Pile = Pile.new(),
 
   ranking: Ranking,
 }
 
 type Block { start: u32, end: u32 }
 
-// How much of `waiting` and `accepted` is in use.
-type Counts { waiting: Size = 0, accepted: Size = 0 }
+// Where a path ends among the needs, and the campaign that it then accepts.
+type Ending { at: u32, campaign: Campaign }
 
 // The range of tests whose outcomes will be asked for after a request.
 pub data Batch { start: Size, end: Size }
 
-pub fn Interpreter.new(catalog: Catalog) -> Interpreter {
-  Interpreter { answers: Answers.new(catalog), ranking: Ranking.new(catalog.campaign_count()) }
+pub fn Interpreter.new(take tests: List<T>, catalog: Catalog) -> Interpreter<T> {
+  Interpreter {
+    answers: Answers.new(tests, catalog),
+    ranking: Ranking.new(catalog.campaign_count()),
+  }
 }
 
+pub fn Interpreter.test(self, slot: Size) -> read T { @answers.test(slot) }
+
 // This has to be called before a new program is run.
-pub fn Interpreter.prepare_for(edit self, program: Program) { @answers.prepare_for(program) }
+pub fn Interpreter.prepare_for(edit self, program: Program) {
+  @scanned = program.scanned.map(leader => @answers.test(leader.need.slot()))
+  @answers.prepare_for(program)
+}
 
 // Starts a new request, and returns the campaigns that the program accepts, in ascending order.
-// `scanned` has the tests of the program's scanned leaders.
-pub fn Interpreter.run<T>(
+pub fn Interpreter.run(
   edit self,
-  context: Context<T>,
-  scanned: [T],
+  context: Context,
   batch: Batch,
   run: fn(T) -> Outcome,
 ) -> List<Campaign> {
   @answers.start_request()
-  @opened.clear()
-  if context.program.unled_rows > 0 { @open(0, context.program.unled_rows) }
-  @scan_leaders(context.program.scanned, scanned, batch, run)
-  @try_other_leaders(context, run)
+  @try_leaders(context, batch, run)
+  if @opened.is_empty() { return [] }
 
-  var counts = @start_paths(context, run)
-  counts = @follow_paths(counts, context, run)
-  @ranking.sorted(@accepted[..counts.accepted])
+  shut = @shut_gates(context, run)
+  @open_paths(context.program, shut)
+  @link_paths(context.program)
+  @follow_paths(context, run)
+  @ranking.sorted(@accepted.items())
 }
 
 // Reports how each test in the batch did on the current request, and tries those that no branch
 // needed.
-pub simd fn Interpreter.sample<T>(
+pub simd fn Interpreter.sample(
   edit self,
   batch: Batch,
-  context: Context<T>,
+  context: Context,
   run: fn(T) -> Outcome,
   report: fn(Size, Outcome),
 ) {
   for test in batch.start..batch.end { report(test, @answers.outcome(test, context, run)) }
 }
 
-// Only the batch's tests have their failures recorded, since only their steps will be wanted.
-simd fn Interpreter.scan_leaders<T>(
-  edit self,
-  leaders: [Leader],
-  tests: [T],
-  batch: Batch,
-  run: fn(T) -> Outcome,
-) {
-  require leaders.size == tests.size
+simd fn Interpreter.try_leaders(edit self, context: Context, batch: Batch, run: fn(T) -> Outcome) {
+  program = context.program
+  @opened.clear()
+  if program.unled_rows > 0 { @opened.push(Block { start: 0, end: program.unled_rows }) }
 
+  // A failure is only recorded if it's in the batch, since no others' steps will be wanted.
+  leaders = program.scanned
   var at = leaders.partition_point(leader => leader.need.slot() < batch.start)
-  @scan(leaders[..at], tests[..at], run)
+  scan(leaders[..at], @scanned[..at], edit @answers, edit @opened, run)
   while at < leaders.size and leaders[at].need.slot() < batch.end {
-    @record_leader(leaders[at], run(tests[at]))
+    record_leader(leaders[at], run(@scanned[at]), edit @answers, edit @opened)
     at += 1
   }
 
-  @scan(leaders[at..], tests[at..], run)
+  scan(leaders[at..], @scanned[at..], edit @answers, edit @opened, run)
+  for leader in program.other_leaders {
+    if @answers.meets(leader.need, context, run) { open(leader, edit @opened) }
+  }
 }
 
-simd fn Interpreter.scan<T>(edit self, leaders: [Leader], tests: [T], run: fn(T) -> Outcome) {
+simd fn scan<T: Owned + Copy>(
+  leaders: [Leader],
+  tests: [T],
+  edit answers: Answers<T>,
+  edit opened: List<Block>,
+  run: fn(T) -> Outcome,
+) {
   hint.no_inline()  // This is the hottest loop, and needs the registers to itself.
   for at, test in tests {
     outcome = run(test)
     if outcome.passed {
       hint.cold_path()
-      @record_leader(leaders[at], outcome)
+      record_leader(leaders[at], outcome, edit answers, edit opened)
     }
   }
 }
 
-fn Interpreter.open(edit self, start: u32, end: u32) { @opened.push(Block { start, end }) }
-
-fn Interpreter.record_leader(edit self, leader: Leader, outcome: Outcome) {
-  @answers.record(leader.need.slot(), outcome)
-  if outcome.passed { @open(leader.start, leader.end) }
+inline fn record_leader<T: Owned + Copy>(
+  leader: Leader,
+  outcome: Outcome,
+  edit answers: Answers<T>,
+  edit opened: List<Block>,
+) {
+  answers.record(leader.need.slot(), outcome)
+  if outcome.passed { open(leader, edit opened) }
 }
 
-simd fn Interpreter.try_other_leaders<T>(edit self, context: Context<T>, run: fn(T) -> Outcome) {
-  for leader in context.program.other_leaders {
-    if @answers.meets(leader.need, context, run) { @open(leader.start, leader.end) }
-  }
+fn open(leader: Leader, edit opened: List<Block>) {
+  opened.push(Block { start: leader.start, end: leader.end })
 }
 
-simd fn Interpreter.start_paths<T>(
-  edit self,
-  context: Context<T>,
-  run: fn(T) -> Outcome,
-) -> Counts {
-  if @opened.is_empty() { return Counts {} }
+simd fn Interpreter.shut_gates(edit self, context: Context, run: fn(T) -> Outcome) -> GateSet {
+  context.program.gates.shut(test => @answers.meets(Need.of(test), context, run))
+}
 
-  program = context.program
-  shut = program.gates.shut(test => @answers.meets(Need.of(test), context, run))
-  room = @opened.sum(block => Int(block.end) - block.start) + 1
-  @waiting.grow_to(room, 0)
-  @accepted.grow_to(room, 0)
-
-  var counts = Counts {}
+// Fills `accepted` and `jumps` from the opened rows that get through their gates.
+simd fn Interpreter.open_paths(edit self, program: Program, shut: GateSet) {
+  @open_rows.reset(@opened.sum(block => Int(block.end) - block.start))
   for block in @opened {
     for first in Int(block.start)..Int(block.end) by rows_at_once {
-      in_block = (u64(1) << min(block.end - first, rows_at_once)) - 1
-      var open = in_block & program.gates.open_rows(first, shut)
-      while open != 0 {
-        address = program.rows[first + masks.first_set_bit(open)]
-        counts = go_to(address, true, counts, program, edit @waiting, edit @accepted)
-        open = masks.clear_first_set_bit(open)
+      in_block = u32((u64(1) << min(block.end - first, rows_at_once)) - 1)
+      open = in_block & program.gates.open_rows(first, shut)
+      rows = program.rows[first..][..rows_at_once]
+      for at in 0..rows_at_once by lane_count {
+        @open_rows.push_chosen(lanes_of(rows[at..], row => row.bits), u8.wrap(open >> at))
       }
     }
   }
 
-  counts
-}
-
-simd fn Interpreter.follow_paths<T>(
-  edit self,
-  started: Counts,
-  context: Context<T>,
-  run: fn(T) -> Outcome,
-) -> Counts {
-  var counts = started
-  while counts.waiting > 0 {
-    for at in 0..replace(edit counts.waiting, 0) {
-      address = @waiting[at]
-      is_met = @answers.meets(context.program.code[address].need(), context, run)
-      counts = go_to(address + 1, is_met, counts, context.program, edit @waiting, edit @accepted)
-    }
+  @accepted.reset(@open_rows.size)
+  @jumps.reset(@open_rows.size)
+  for first in 0..@open_rows.size by lane_count {
+    rows = @open_rows.lanes_at(first)
+    in_pile = u8((1 << min(@open_rows.size - first, lane_count)) - 1)
+    @accepted.push_chosen(halved(rows), in_pile & odd_lanes(rows))
+    @jumps.push_chosen(halved(rows), in_pile & ~odd_lanes(rows))
   }
-
-  counts
 }
 
-// Moves a path on to an instruction, if it's alive. To avoid a guess, this writes to both lists and
-// counts at most one of them.
-inline fn go_to(
-  address: Address,
-  is_alive: Bool,
-  counts: Counts,
-  program: Program,
-  edit waiting: [Address],
-  edit accepted: [Campaign],
-) -> Counts {
-  instruction = program.code[address]
-  waiting[counts.waiting] = address
-  accepted[counts.accepted] = instruction.campaign()
-  Counts {
-    waiting: counts.waiting + Int(is_alive & (not instruction.is_accept())),
-    accepted: counts.accepted + Int(is_alive & instruction.is_accept()),
+// Fills `needs` and `endings` from the code that the jumps lead to.
+simd fn Interpreter.link_paths(edit self, program: Program) {
+  for address in @jumps.items() { program.code.prefetch(address) }
+
+  @needs.reset(@jumps.size * lane_count)
+  @endings.clear()
+  for jump in @jumps.items() {
+    var address = Int(jump)
+    loop {
+      instructions = lanes_of(program.code[address..], instruction => instruction.bits)
+      branch_count = (u32(odd_lanes(instructions)) | (1 << lane_count)).trailing_zeros()
+      @needs.push_first(halved(instructions), branch_count)
+      address += branch_count
+      if branch_count < lane_count { break }
+      @needs.reserve(@jumps.size * lane_count)
+    }
+
+    @endings.push(Ending { at: u32(@needs.size), campaign: program.code[address].campaign() })
+  }
+}
+
+// A need that isn't met skips the rest of its path. Every other path is accepted.
+simd fn Interpreter.follow_paths(edit self, context: Context, run: fn(T) -> Outcome) {
+  needs = @needs.items()
+  var at = 0, path = 0
+  while path < @endings.size {
+    while at < needs.size and @answers.meets(Need { number: needs[at] }, context, run) { at += 1 }
+    while path < @endings.size {
+      ending = @endings[path]
+      path += 1
+      if ending.at > at {
+        at = ending.at
+        break
+      }
+
+      @accepted.push(ending.campaign)
+    }
   }
 }

@@ -9,12 +9,10 @@ data Trace { matches: List<Campaign>, tests_run: List<Size> }
 fn trace_of(graph: Graph, campaigns: [Condition], passing: [Size]) -> Trace {
   catalog = Catalog.new(graph, campaigns)
   program = compile(catalog, List.filled(graph.test_count(), Tally.new())).program
-  var interpreter = Interpreter.new(catalog), tests_run = List<Size>()
+  tests = List.filled_by(catalog.test_count, test => test)
+  var interpreter = Interpreter.new(tests, catalog), tests_run = List<Size>()
   interpreter.prepare_for(program)
-  tests = List.filled_by(catalog.test_count, test => Size(test))
-  scanned = program.scanned.map(leader => Size(leader.need.slot()))
-  context = Context { tests, catalog, program }
-  matches = interpreter.run(context, scanned, Batch { start: 0, end: 0 }, test => {
+  matches = interpreter.run(Context { catalog, program }, Batch { start: 0, end: 0 }, test => {
     tests_run.push(test)
     Outcome { passed: passing.has(test) }
   })
@@ -46,4 +44,17 @@ test "a test only runs after its protectors have passed, and otherwise fails" {
   campaigns = [innermost, innermost.negated()]
   expect trace_of(graph, campaigns, [0, 1, 2, 3]) == Trace { matches: [0], tests_run: [0, 1, 2, 3] }
   expect trace_of(graph, campaigns, [0, 2, 3]) == Trace { matches: [1], tests_run: [0, 1] }
+}
+
+test "a path of any length stops at its first false branch, and the next path still runs" {
+  size = each(2..30)
+  failing = each(0..=size)
+  var graph = Graph.new()
+  tests = List.filled_by(size + 1, _ => graph.add_test())
+  campaigns = [graph.all_of(tests[..size]), graph.all_of([tests[0], tests[size]])]
+  passing = List.filled_by(size + 1, test => Size(test)).filter(test => test != failing)
+  trace = trace_of(graph, campaigns, passing)
+  expect trace.matches == if failing == 0 { [] } else if failing == size { [0] } else { [1] }
+  expect trace.tests_run.filter(test => test < size)
+    == List.filled_by(min(failing + 1, size), test => Size(test))
 }

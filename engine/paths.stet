@@ -2,7 +2,7 @@
 //
 // All the paths are planned before any is written, since a leader's rows have to lie together.
 
-import ./bytecode { Address, Campaign, Leader, Program }
+import ./bytecode { Address, Campaign, Leader, Program, Row }
 import ./catalog { Catalog, max_path_size }
 import ./estimates { Estimates, max_paths }
 import ./gates { Gate, gates_per_row, no_gate }
@@ -89,8 +89,7 @@ pub fn Paths.lay_out(edit self, edit program: Program, catalog: Catalog, estimat
     }
   }
 
-  program.rows = List.filled(row_count, Address(0))
-  program.gates.make_rows(row_count)
+  program.make_rows(row_count)
   program.routines = List.filled(catalog.slot_count() - catalog.test_count, Address(0))
   program.code.reserve_exact(@rests.items.size + @paths.size + @paths.size / 4)
 }
@@ -114,10 +113,15 @@ pub fn Paths.write_path(edit self, index: Size, edit program: Program, catalog: 
     }
   }
 
-  address = program.add_code(@stack, path.campaign)
+  target = if @stack.is_empty() {
+    Row.accept(path.campaign)
+  } else {
+    Row.jump(program.add_code(@stack, path.campaign))
+  }
+
   path.for_each_leader(catalog, leader => {
     row = @rows[leader.number]
-    program.rows[row] = address
+    program.rows[row] = target
     program.gates.set_row(row, gates)
     @rows[leader.number] = row + 1
   })

@@ -11,7 +11,10 @@ fn main_code(graph: Graph, campaigns: [Condition], passes: Int = 50) -> Text {
   catalog = Catalog.new(graph, campaigns)
   program = compile(catalog, List.filled(graph.test_count(), tally)).program
   leaders = (program.scanned + program.other_leaders).map(leader => {
-    paths = program.rows[leader.start..leader.end].map(address => outline(program, address))
+    paths = program.rows[leader.start..leader.end].map(row => {
+      if row.bits % 2 == 1 { "#{row.bits / 2}" } else { outline(program, row.bits / 2) }
+    })
+
     "{leader.need.slot()}({paths.join(" ")})"
   })
 

@@ -1,0 +1,79 @@
+// A list of numbers that's refilled for each request, eight at a time.
+//
+// It always copies all eight, and then counts just those that are wanted. That takes no branch that
+// the processor could guess wrong.
+
+pub const lane_count = 8
+pub type Lanes = [u32; lane_count]
+
+// For each mask, the positions of its set bits.
+const positions: List<[u8; lane_count]> =
+  List.filled_by(1 << lane_count, mask => positions_in(mask))
+
+pub type Pile { room: List<u32> = [], pub readonly size: Size = 0 }
+
+pub fn Pile.new() -> Pile { Pile {} }
+
+pub inline fn Pile.items(self) -> [u32] { @room[..@size] }
+
+// Empties the pile, and makes room for this many numbers.
+pub inline fn Pile.reset(edit self, count: Int) {
+  @size = 0
+  @reserve(count)
+}
+
+pub inline fn Pile.reserve(edit self, more: Int) { @room.grow_to(@size + more + lane_count, 0) }
+
+// Returns eight numbers, of which those past the end mean nothing.
+pub inline fn Pile.lanes_at(self, start: Int) -> Lanes {
+  lanes_of(@room[start..], number => number)
+}
+
+pub inline fn Pile.push(edit self, number: u32) {
+  @room[@size] = number
+  @size += 1
+}
+
+pub inline fn Pile.push_first(edit self, lanes: Lanes, count: Int) {
+  edit end = @room[@size..][..lane_count]
+  for k in 0..lane_count { end[k] = lanes[k] }
+  @size += count
+}
+
+// Adds the lanes whose bits are set in the mask.
+pub inline fn Pile.push_chosen(edit self, lanes: Lanes, mask: u8) {
+  from = positions[mask]
+  var chosen: Lanes = [0; lane_count]
+  for k in 0..lane_count { chosen[k] = lanes[from[k] & 7] }
+  @push_first(chosen, mask.count_ones())
+}
+
+pub inline fn lanes_of<T: Any>(items: [T], number_of: fn(T) -> u32) -> Lanes {
+  eight = items[..lane_count]
+  var lanes: Lanes = [0; lane_count]
+  for k in 0..lane_count { lanes[k] = number_of(eight[k]) }
+  lanes
+}
+
+// Returns a bit for each lane whose number is odd.
+pub inline fn odd_lanes(lanes: Lanes) -> u8 {
+  var mask: u32 = 0
+  for k in 0..lane_count {
+    mask |= if (lanes[k] & 1) != 0 { u32(1) << k } else { 0 }
+  }
+
+  u8.wrap(mask)
+}
+
+pub inline fn halved(lanes: Lanes) -> Lanes { lanes_of(lanes, number => number >> 1) }
+
+fn positions_in(mask: Int) -> [u8; lane_count] {
+  var found = [u8(0); lane_count], count = 0
+  for position in 0..lane_count {
+    if ((mask >> position) & 1) == 0 { continue }
+    found[count] = u8(position)
+    count += 1
+  }
+
+  found
+}
