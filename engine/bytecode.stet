@@ -8,7 +8,7 @@
 // branch to need an answer gets it by running the test or calling the group's routine, and later
 // ones just read the slot.
 
-import ./gates { Gates, rows_at_once }
+import ./gates { Gates }
 import ./need { Need }
 import ./pile { lane_count }
 
@@ -58,8 +58,8 @@ pub data Program {
 
 // The interpreter reads rows and code in blocks, so this and `end_code` leave some room past them.
 pub fn Program.make_rows(edit self, count: Size) {
-  @rows = List.filled(count + rows_at_once, Row.jump(0))
-  @gates.make_rows(count)
+  @rows = List.filled(count + lane_count, Row.jump(0))
+  @gates.make_rows(count + lane_count)
 }
 
 pub fn Program.end_code(edit self) { @code.grow_by(lane_count, Instruction.accept(0)) }

@@ -1,6 +1,7 @@
 // Works out from the samples what each condition is likely to cost and how likely it is to be true,
 // and so which should be tried first. It supposes that tests pass independently of each other.
 
+import hint
 import ./catalog { Catalog }
 import ./need { Need }
 import ./sampler { Tally }
@@ -78,8 +79,8 @@ pub fn Estimates.add_group(edit self, catalog: Catalog) {
   if 1.0 - chance > max_chance_to_fork {
     var sorted = @scratch.take()
     sorted.clear()
-    sorted.extend(parts)
-    @sort(edit sorted)
+    @push_in_order(edit sorted, parts, false)
+    sorted.reverse()
     work = @in_sequence(sorted).1
     @scratch = sorted
   }
@@ -115,20 +116,15 @@ fn Estimates.saves_calls(self, parts: [Need], work: F32, catalog: Catalog) -> Bo
     and parts.sum(part => @slots[part.slot()].steps) - work <= call_steps
 }
 
-// Puts needs that must all be met in the order to try them. `is_path` says that they start a path.
-pub fn Estimates.put_in_order(self, edit needs: [Need], is_path: Bool) {
-  tested claim is_permutation(needs, old needs)
+// Pushes needs that must all be met on a stack, so that the first to try is on top. `is_path` says
+// that they start a path.
+pub inline fn Estimates.push_in_order(self, edit stack: List<Need>, needs: [Need], is_path: Bool) {
+  tested claim is_permutation(stack, old stack + needs)
 
-  @sort(edit needs)
-  if is_path {
-    for at in reverse 0..@best_leader(needs) { needs.swap(at, at + 1) }
+  if needs.size > max_short_list {
+    hint.cold_path()
+    return @push_sorted(edit stack, needs.map(need => @sort_key(need)).sorted(), is_path)
   }
-}
-
-fn Estimates.sort(self, edit needs: [Need]) {
-  tested claim is_permutation(needs, old needs)
-
-  if needs.size > max_short_list { return needs.sort_by(need => @sort_key(need)) }
 
   var keys = [u64(0); max_short_list]
   for count, need in needs {
@@ -137,8 +133,17 @@ fn Estimates.sort(self, edit needs: [Need]) {
     keys[count] = key
   }
 
-  for at, edit need in needs { need = Need { number: u32.wrap(keys[at]) } }
+  @push_sorted(edit stack, keys[..needs.size], is_path)
 }
+
+inline fn Estimates.push_sorted(self, edit stack: List<Need>, keys: [u64], is_path: Bool) {
+  if keys.is_empty() { return }
+  leader = if is_path { @best_leader(keys) } else { 0 }
+  for at in reverse 1..keys.size { stack.push(need_in(keys[at - Int(at <= leader)])) }
+  stack.push(need_in(keys[leader]))
+}
+
+fn need_in(key: u64) -> Need { Need { number: u32.wrap(key) } }
 
 // A group ends at its first false part, so a part's rank is what it costs for each time that it
 // settles the matter. Trying the parts in ascending order of rank gives the lowest expected cost.
@@ -150,9 +155,10 @@ inline fn Estimates.sort_key(self, need: Need) -> u64 {
 
 // Returns the position of the need that saves the most steps by moving to the start of a path, or 0
 // if none saves any. There it's cheaper, and whenever it fails it skips the needs that it overtook.
-fn Estimates.best_leader(self, needs: [Need]) -> Size {
+inline fn Estimates.best_leader(self, keys: [u64]) -> Size {
   var best: Size = 0, best_saving = F32(0), chance_of_reaching = F32(1), steps_before = F32(0)
-  for at, need in needs {
+  for at, key in keys {
+    need = need_in(key)
     estimate = @slots[need.slot()]
     chance = @chance_of(need)
     steps_here = chance_of_reaching * estimate.steps

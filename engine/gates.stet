@@ -3,21 +3,23 @@
 // Some cheap tests, such as those of an ad's size, are needed by so many paths that it pays to run
 // them once the leaders have been tried. Their answers settle all the groups that are made of
 // nothing else. Such a test or group is a gate. A row names the gates that its path needs, in place
-// of branches, and 32 rows are checked against them at once.
+// of branches, and eight rows are checked against them at once.
 
-import masks
 import ./catalog { Catalog }
 import ./estimates { Estimates }
 import ./need { Need, Slot }
+import ./pile { lane_count }
 
 // A path that has more gates than this keeps branches for the others, as it does for any that
 // didn't get a number.
 pub const gates_per_row = 4
-pub const rows_at_once = 32
 
 pub type Gate = u8
 pub const no_gate: Gate = 0  // This one is never shut.
 const gate_count = 256
+
+// A row's gates, with one in each byte.
+pub type RowGates = u32
 
 // There's a bit for each gate.
 pub type GateSet = [u8; gate_count / 8]
@@ -29,10 +31,7 @@ type Input { test: Slot, spoils: [GateSet; 2] = [no_gates; 2] }
 pub type Gates {
   inputs: List<Input> = [],
   opposites: GateSet = no_gates,  // The gates that need a false part, and are shut without one.
-
-  // There's a column for each of a row's gates. Each has room to read past its last row.
-  columns: List<Gate> = [],
-  column_size: Size = 0,
+  rows: List<Gate> = [],          // There are `gates_per_row` for each row.
 }
 
 pub fn Gates.new() -> Gates { Gates {} }
@@ -60,13 +59,12 @@ pub fn Gates.choose(
   gate_of
 }
 
-pub fn Gates.make_rows(edit self, row_count: Size) {
-  @column_size = row_count + rows_at_once
-  @columns = List.filled(@column_size * gates_per_row, no_gate)
+pub fn Gates.make_rows(edit self, count: Size) {
+  @rows = List.filled(count * gates_per_row, no_gate)
 }
 
-pub inline fn Gates.set_row(edit self, row: Size, gates: [Gate; gates_per_row]) {
-  for column, gate in gates { @columns[column * @column_size + row] = gate }
+pub inline fn Gates.set_row(edit self, row: Size, gates: RowGates) {
+  @rows.store_le32(row * gates_per_row, gates)
 }
 
 // Returns the gates that a request doesn't get through.
@@ -81,15 +79,23 @@ pub inline fn Gates.shut(self, passes: fn(Slot) -> Bool) -> GateSet {
   shut
 }
 
-// Returns a bit for each of the next 32 rows, which is set if none of its gates is shut.
-pub inline fn Gates.open_rows(self, first_row: Size, shut: GateSet) -> u32 {
-  var blocked = [u8(0); rows_at_once]
-  for column in 0..gates_per_row {
-    gates = @columns[column * @column_size + first_row..][..rows_at_once]
-    for k in 0..rows_at_once { blocked[k] |= shut[gates[k] >> 3] & bit_of(gates[k]) }
+pub inline fn Gates.of_rows(self, start: Size, end: Size) -> [Gate] {
+  @rows[start * gates_per_row..end * gates_per_row]
+}
+
+// Returns a bit for each of eight rows, which is set if none of its gates is shut.
+pub inline fn open_lanes(gates: [Gate], shut: GateSet) -> u8 {
+  require gates.size == lane_count * gates_per_row
+
+  var blocked = [u8(0); lane_count * gates_per_row]
+  for k in 0..blocked.size { blocked[k] = shut[gates[k] >> 3] & bit_of(gates[k]) }
+
+  var open: u32 = 0
+  for k in 0..lane_count {
+    open |= if blocked.load_le32(k * gates_per_row) == 0 { u32(1) << k } else { 0 }
   }
 
-  masks.bitmask_x32(k => blocked[k] == 0)
+  u8.wrap(open)
 }
 
 inline fn bit_of(gate: Gate) -> u8 {

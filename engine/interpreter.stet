@@ -7,9 +7,9 @@ import hint
 import ./answers { Answers, Context, Outcome }
 import ./bytecode { Campaign, Leader, Program }
 import ./catalog { Catalog }
-import ./gates { GateSet, rows_at_once }
+import ./gates { GateSet, gates_per_row, open_lanes }
 import ./need { Need }
-import ./pile { Pile, halved, lane_count, lanes_of, odd_lanes }
+import ./pile { Pile, first_lanes, halved, lane_count, lanes_of, odd_lanes }
 import ./ranking { Ranking }
 
 pub type Interpreter<T: Owned + Copy> {
@@ -139,13 +139,18 @@ simd fn Interpreter.shut_gates(edit self, context: Context, run: fn(T) -> Outcom
 simd fn Interpreter.open_paths(edit self, program: Program, shut: GateSet) {
   @open_rows.reset(@opened.sum(block => Int(block.end) - block.start))
   for block in @opened {
-    for first in Int(block.start)..Int(block.end) by rows_at_once {
-      in_block = u32((u64(1) << min(block.end - first, rows_at_once)) - 1)
-      open = in_block & program.gates.open_rows(first, shut)
-      rows = program.rows[first..][..rows_at_once]
-      for at in 0..rows_at_once by lane_count {
-        @open_rows.push_chosen(lanes_of(rows[at..], row => row.bits), u8.wrap(open >> at))
-      }
+    size = Int(block.end) - block.start
+    end = block.start + size.round_up(lane_count)
+    rows = program.rows[block.start..end]
+    gates = program.gates.of_rows(block.start, end)
+    var first = 0
+    while first < size {
+      open = open_lanes(gates[first * gates_per_row..][..lane_count * gates_per_row], shut)
+      @open_rows.push_chosen(
+        lanes_of(rows[first..], row => row.bits),
+        open & first_lanes(size - first),
+      )
+      first += lane_count
     }
   }
 
@@ -153,7 +158,7 @@ simd fn Interpreter.open_paths(edit self, program: Program, shut: GateSet) {
   @jumps.reset(@open_rows.size)
   for first in 0..@open_rows.size by lane_count {
     rows = @open_rows.lanes_at(first)
-    in_pile = u8((1 << min(@open_rows.size - first, lane_count)) - 1)
+    in_pile = first_lanes(@open_rows.size - first)
     @accepted.push_chosen(halved(rows), in_pile & odd_lanes(rows))
     @jumps.push_chosen(halved(rows), in_pile & ~odd_lanes(rows))
   }

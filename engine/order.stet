@@ -6,12 +6,12 @@ import ./need { Need, Slot }
 
 // Pushes a campaign's needs on a stack, so that the first to try is on top.
 pub fn push_needs(edit stack: List<Need>, campaign: Size, catalog: Catalog, estimates: Estimates) {
-  push_in_order(edit stack, catalog.needs_of(campaign), true, estimates)
+  estimates.push_in_order(edit stack, catalog.needs_of(campaign), true)
 }
 
 // Pushes a group's parts on a stack, so that the first to try is on top.
 pub fn push_parts(edit stack: List<Need>, group: Size, catalog: Catalog, estimates: Estimates) {
-  push_in_order(edit stack, catalog.inputs_of(group), catalog.is_alternative[group], estimates)
+  estimates.push_in_order(edit stack, catalog.inputs_of(group), catalog.is_alternative[group])
 }
 
 // Returns a campaign's tests and their protectors, each once, in the order that they're tried.
@@ -27,13 +27,6 @@ pub fn tests_of(campaign: Size, catalog: Catalog, estimates: Estimates) -> Set<S
   }
 
   tests
-}
-
-fn push_in_order(edit stack: List<Need>, needs: [Need], is_path: Bool, estimates: Estimates) {
-  start = stack.size
-  stack.extend(needs)
-  estimates.put_in_order(edit stack[start..], is_path)
-  stack[start..].reverse()
 }
 
 fn add_with_protectors(edit tests: Set<Slot>, test: Slot, catalog: Catalog) {

@@ -2,10 +2,10 @@
 //
 // All the paths are planned before any is written, since a leader's rows have to lie together.
 
-import ./bytecode { Address, Campaign, Leader, Program, Row }
+import ./bytecode { Address, Campaign, Instruction, Leader, Program, Row }
 import ./catalog { Catalog, max_path_size }
 import ./estimates { Estimates, max_paths }
-import ./gates { Gate, gates_per_row, no_gate }
+import ./gates { Gate, RowGates, gates_per_row, no_gate }
 import ./lists { Lists }
 import ./need { Need }
 import ./order
@@ -96,27 +96,26 @@ pub fn Paths.lay_out(edit self, edit program: Program, catalog: Catalog, estimat
 
 pub fn Paths.write_path(edit self, index: Size, edit program: Program, catalog: Catalog) {
   path = @paths[index]
-  var gates = [no_gate; gates_per_row], gate_count = 0
-  if not path.is_forked and @rows[path.leader.number] < program.unled_rows {
-    (gates[0], gate_count) = (@gate_of[path.leader.number], 1)
-  }
+  is_unled = (not path.is_forked) & (@rows[path.leader.number] < program.unled_rows)
+  var gates: RowGates = if is_unled { @gate_of[path.leader.number] } else { no_gate }
+  var gate_count = Int(is_unled)
 
-  @stack.clear()
-  for need in @rests.get(index) {
+  start = Address(program.code.size)
+  for need in reverse @rests.get(index) {
     gate = @gate_of[need.number]
     if gate != no_gate and gate_count < gates_per_row {
-      gates[gate_count] = gate
+      gates = (gates << 8) | gate
       gate_count += 1
     } else {
-      @stack.push(need)
+      program.code.push(Instruction.branch(need))
       @is_called[need.slot()] = true
     }
   }
 
-  target = if @stack.is_empty() {
-    Row.accept(path.campaign)
-  } else {
-    Row.jump(program.add_code(@stack, path.campaign))
+  var target = Row.accept(path.campaign)
+  if program.code.size > start {
+    program.code.push(Instruction.accept(path.campaign))
+    target = Row.jump(start)
   }
 
   path.for_each_leader(catalog, leader => {

@@ -65,6 +65,9 @@ pub inline fn odd_lanes(lanes: Lanes) -> u8 {
   u8.wrap(mask)
 }
 
+// Returns a bit for each of the first lanes, or for all of them if there aren't so many.
+pub inline fn first_lanes(count: Size) -> u8 { u8((1 << min(count, lane_count)) - 1) }
+
 pub inline fn halved(lanes: Lanes) -> Lanes { lanes_of(lanes, number => number >> 1) }
 
 fn positions_in(mask: Int) -> [u8; lane_count] {
