@@ -43,20 +43,16 @@ pub PageTest is Test {
 
 // Tries a test on a page. Its protectors must have passed, which a Machine sees to.
 pub inline fn PageTest.run(self, page: Page) -> Outcome {
-  // Most of the tests that a request runs are of topics, so those don't wait for the jump table.
+  // Most of the tests that a request runs are searches, so those don't wait for the jump table.
   if self is :topic(topic) { return topic_outcome(page.topics, topic) }
+  if self is :url_contains(word) { return url_outcome(page.url, word) }
 
   match self {
     :topic(topic) => topic_outcome(page.topics, topic)
     :size(width, height) => Outcome { passed: page.width == width and page.height == height }
     :placement(placement) => Outcome { passed: page.placement == placement }
     :has_url => Outcome { passed: page.url is not none }
-    :url_contains(word) => {
-      url = page.url else panic("has_url protects this test")
-      if search.rules_out_word(url, word) { return not_found(u32(url.size)) }
-      hint.cold_path()
-      search_url(url, word)
-    }
+    :url_contains(word) => url_outcome(page.url, word)
     :has_viewability => Outcome { passed: page.viewability is not none }
     :viewability_at_least(least) => {
       viewability = page.viewability else panic("has_viewability protects this test")
@@ -69,6 +65,13 @@ inline fn topic_outcome(topics: [Topic], topic: Topic) -> Outcome {
   if search.rules_out_number(topics, topic) { return not_found(u32(topics.size)) }
   hint.cold_path()
   search_topics(topics, topic)
+}
+
+inline fn url_outcome(page_url: Text?, word: Str) -> Outcome {
+  url = page_url else panic("has_url protects this test")
+  if search.rules_out_word(url, word) { return not_found(u32(url.size)) }
+  hint.cold_path()
+  search_url(url, word)
 }
 
 // The full searches are kept apart, since they would crowd the loops that `run` is copied into.

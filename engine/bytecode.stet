@@ -62,6 +62,15 @@ pub fn Program.make_rows(edit self, count: Size) {
   @gates.make_rows(count + lane_count)
 }
 
+// Starts to fetch a range of rows, which are seldom in the cache. The processor sees for itself
+// where a long one goes on.
+pub inline fn Program.prefetch_rows(self, start: Size, end: Size) {
+  for row in start..min(end, start + 256) by 16 {
+    @rows.prefetch(row)
+    @gates.prefetch_row(row)
+  }
+}
+
 pub fn Program.end_code(edit self) { @code.grow_by(lane_count, Instruction.accept(0)) }
 
 // Adds code that accepts a campaign if the needs on a stack are all met, from the top down.

@@ -79,6 +79,8 @@ pub inline fn Gates.shut(self, passes: fn(Slot) -> Bool) -> GateSet {
   shut
 }
 
+pub inline fn Gates.prefetch_row(self, row: Size) { @rows.prefetch(row * gates_per_row) }
+
 pub inline fn Gates.of_rows(self, start: Size, end: Size) -> [Gate] {
   @rows[start * gates_per_row..end * gates_per_row]
 }

@@ -61,6 +61,7 @@ pub fn Interpreter.run(
   @try_leaders(context, batch, run)
   if @opened.is_empty() { return [] }
 
+  for block in @opened { context.program.prefetch_rows(block.start, block.end) }
   shut = @shut_gates(context, run)
   @open_paths(context.program, shut)
   @link_paths(context.program)

@@ -30,8 +30,8 @@ pub inline fn rules_out_word(text: [u8], word: [u8]) -> Bool {
   tested claim if result { text.find_bytes(word) is none }
 
   if not (1 <= word.size <= 64) { return false }
-  if 32 <= text.size <= 64 {
-    return likely_starts(word, byte => places_in_64(text, byte)) == 0
+  if 32 <= text.size <= 65 - word.size {
+    return likely_starts(word, byte => places_in_ends(text, byte)) == 0
   }
 
   16 <= text.size < 32 and likely_starts(word, byte => places_in_32(text, byte)) == 0
@@ -46,15 +46,19 @@ inline fn likely_starts(word: [u8], places_of: fn(u8) -> u64) -> u64 {
   places_of(word[0]) & (places_of(word[middle]) >> middle) & (places_of(word[last]) >> last)
 }
 
-// Returns a bit for each place where the text has the byte. It reads two blocks, which may overlap.
-inline fn places_in_64(text: [u8], byte: u8) -> u64 {
-  require 32 <= text.size <= 64
+// Returns a bit for each place that has the byte, in the text's first 32 bytes and then its
+// last 32. If those overlap by a word's size less one, then one of them holds all of any such word.
+inline fn places_in_ends(text: [u8], byte: u8) -> u64 {
+  require text.size >= 32
 
   back = text.size - 32
-  u64(masks.bitmask_x32(k => text[k] == byte))
-    | (u64(masks.bitmask_x32(k => text[back + k] == byte)) << back)
+  var row = [u8(0); 64]
+  for k in 0..32 { row[k] = text[k] }
+  for k in 0..32 { row[32 + k] = text[back + k] }
+  masks.bitmask_x64(k => row[k] == byte)
 }
 
+// Returns a bit for each place where the text has the byte.
 inline fn places_in_32(text: [u8], byte: u8) -> u64 {
   require 16 <= text.size <= 32
 

@@ -10,7 +10,8 @@ test "a number is never ruled out of a list that has it, and otherwise is if the
 test "a word is never ruled out, at any place in a text of any size" {
   word = "abcdefghij".repeat(7)[..each(0, 1, 2, 5, 17, 33, 64, 65)]
   for size in 0..70 {
-    expect rules_out_word("-".repeat(size), word) == (1 <= word.size <= 64 and 16 <= size <= 64)
+    is_quick = 1 <= word.size <= 64 and (16 <= size < 32 or 32 <= size <= 65 - word.size)
+    expect rules_out_word("-".repeat(size), word) == is_quick
     for before in 0..=size - word.size {
       text = "-".repeat(before) + word + "-".repeat(size - word.size - before)
       expect not rules_out_word(text, word)
