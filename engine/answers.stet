@@ -55,6 +55,7 @@ pub fn Answers.new(take tests: List<T>, catalog: Catalog) -> Answers<T> {
   Answers { slots, entries, first_answers: List.filled(catalog.test_count, unknown) }
 }
 
+pub fn Answers.test_count(self) -> Size { @entries.size }
 pub fn Answers.test(self, slot: Size) -> read T { @entries[slot].test }
 
 // The tests that a program scans start each request as failed, since nearly all of them will. So

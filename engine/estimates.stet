@@ -109,10 +109,10 @@ pub fn Estimates.is_worth_forking(self, need: Need) -> Bool {
   need.is_negated() & @slots[need.slot()].opposite_forks
 }
 
-// A likely "or" of groups still forks if the alternatives that it would have skipped cost less than
-// calling it does.
+// A likely "or" that has a group in it still forks if the alternatives that it would have skipped
+// cost less than calling it does.
 fn Estimates.saves_calls(self, parts: [Need], work: F32, catalog: Catalog) -> Bool {
-  parts.all(part => catalog.is_group(part.slot()))
+  parts.any(part => catalog.is_group(part.slot()))
     and parts.sum(part => @slots[part.slot()].steps) - work <= call_steps
 }
 

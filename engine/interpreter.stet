@@ -15,6 +15,7 @@ import ./ranking { Ranking }
 pub type Interpreter<T: Owned + Copy> {
   answers: Answers<T>,
   scanned: List<T> = [],  // Copies of the tests that the program scans, so that they lie together.
+  scanned_before: List<u32> = [],  // How many of those come before each test, and before the end.
 
   // Each of these is filled from the one before it, as a request goes on.
   opened: List<Block> = [],      // The rows of the leaders that it met.
@@ -47,6 +48,12 @@ pub fn Interpreter.test(self, slot: Size) -> read T { @answers.test(slot) }
 // This has to be called before a new program is run.
 pub fn Interpreter.prepare_for(edit self, program: Program) {
   @scanned = program.scanned.map(leader => @answers.test(leader.need.slot()))
+  @scanned_before.clear()
+  for count, leader in program.scanned {
+    @scanned_before.grow_to(leader.need.slot() + 1, u32(count))
+  }
+
+  @scanned_before.grow_to(@answers.test_count() + 1, u32(program.scanned.size))
   @answers.prepare_for(program)
 }
 
@@ -88,7 +95,7 @@ simd fn Interpreter.try_leaders(edit self, context: Context, batch: Batch, run: 
 
   // A failure is only recorded if it's in the batch, since no others' steps will be wanted.
   leaders = program.scanned
-  var at = leaders.partition_point(leader => leader.need.slot() < batch.start)
+  var at = Int(@scanned_before[batch.start])
   scan(leaders[..at], @scanned[..at], edit @answers, edit @opened, run)
   while at < leaders.size and leaders[at].need.slot() < batch.end {
     record_leader(leaders[at], run(@scanned[at]), edit @answers, edit @opened)

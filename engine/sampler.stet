@@ -63,7 +63,7 @@ pub fn Sampler.next_batch(edit self) -> (Size, Size) {
   }
 
   @left_in_round -= 1
-  @batch = (@batch + 1) % @period
+  @batch = if @batch + 1 == @period { 0 } else { @batch + 1 }
   (@start_of(@batch), @start_of(@batch + 1))
 }
 
@@ -71,4 +71,8 @@ pub fn Sampler.record(edit self, test: Size, passed: Bool, steps: u32) {
   @tallies[test].record(passed, steps)
 }
 
-fn Sampler.start_of(self, batch: Int) -> Size { Size(i128(batch) * @tallies.size / @period) }
+fn Sampler.start_of(self, batch: Int) -> Size {
+  // Only a huge period needs the slower division of an i128.
+  product = batch.checked_mul(@tallies.size) else return Size(i128(batch) * @tallies.size / @period)
+  product / @period
+}
