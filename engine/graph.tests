@@ -19,5 +19,19 @@ test "a large group isn't copied into the groups that use it" {
   tests = List.filled_by(max_merged_parts + 2, _ => graph.add_test())
   large = graph.all_of(tests[1..])
   outer = graph.all_of([tests[0], large])
-  expect graph.groups[outer.index()] == [tests[0], large]
+  expect graph.parts_of(outer.index()) == [tests[0], large]
+}
+
+test "groups are shared exactly when their parts are the same, however many there are" {
+  var graph = Graph.new()
+  tests = List.filled_by(40, _ => graph.add_test())
+  for _ in 0..2 {
+    var index = 0
+    for at, first in tests {
+      for second in tests[..at] {
+        expect graph.all_of([first, second]) == Condition.of_group(index)
+        index += 1
+      }
+    }
+  }
 }
