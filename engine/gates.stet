@@ -10,8 +10,8 @@ import ./estimates { Estimates }
 import ./need { Need, Slot }
 import ./pile { lane_count }
 
-// A path that has more gates than this keeps branches for the others, as it does for any that
-// didn't get a number.
+// If a path has more gates than this, one more gate is made to stand for them all. Once the numbers
+// have run out, paths keep branches instead.
 pub const gates_per_row = 4
 
 pub type Gate = u8
@@ -31,7 +31,9 @@ type Input { test: Slot, spoils: [GateSet; 2] = [no_gates; 2] }
 pub type Gates {
   inputs: List<Input> = [],
   opposites: GateSet = no_gates,  // The gates that need a false part, and are shut without one.
-  rows: List<Gate> = [],          // There are `gates_per_row` for each row.
+  count: Int = 1,
+  combined: Map<GateSet, Gate> = Map(),  // Each of these is shut if any in its set is.
+  rows: List<Gate> = [],                 // There are `gates_per_row` for each row.
 }
 
 pub fn Gates.new() -> Gates { Gates {} }
@@ -45,8 +47,8 @@ pub fn Gates.choose(
   estimates: Estimates,
 ) -> List<Gate> {
   var gate_of = List.filled(demand.size, no_gate), positions = Map<Slot, Size>()
-  for index, need in worthwhile_needs(demand, catalog, estimates).first_items(gate_count - 1) {
-    gate = Gate(index + 1)
+  for need in worthwhile_needs(demand, catalog, estimates).first_items(gate_count - 1) {
+    gate = @new_gate()
     gate_of[need.number] = gate
     if need.is_negated() { add_gate(edit @opposites, gate) }
     for_each_part(need.slot(), catalog, part => {
@@ -57,6 +59,23 @@ pub fn Gates.choose(
   }
 
   gate_of
+}
+
+// Returns a gate that's open when all of these are, unless the numbers have run out.
+pub fn Gates.combine(edit self, gates: [Gate]) -> Gate? {
+  var set = no_gates
+  for gate in gates { add_gate(edit set, gate) }
+  if @combined.get(set) is some(known) { return known }
+  if @count == gate_count { return none }
+
+  gate = @new_gate()
+  @combined[set] = gate
+  gate
+}
+
+fn Gates.new_gate(edit self) -> Gate {
+  @count += 1
+  Gate(@count - 1)
 }
 
 pub fn Gates.make_rows(edit self, count: Size) {
@@ -76,6 +95,12 @@ pub inline fn Gates.shut(self, passes: fn(Slot) -> Bool) -> GateSet {
   }
 
   for at in 0..shut.size { shut[at] ^= @opposites[at] }
+  for set, gate in @combined {
+    var shared: u8 = 0
+    for at in 0..shut.size { shared |= shut[at] & set[at] }
+    if shared != 0 { add_gate(edit shut, gate) }
+  }
+
   shut
 }
 

@@ -2,6 +2,7 @@
 //
 // All the paths are planned before any is written, since a leader's rows have to lie together.
 
+import hint
 import ./bytecode { Address, Campaign, Instruction, Leader, Program, Row }
 import ./catalog { Catalog, max_path_size }
 import ./estimates { Estimates, max_paths }
@@ -101,6 +102,7 @@ pub fn Paths.write_path(edit self, index: Size, edit program: Program, catalog: 
   var gate_count = Int(is_unled)
 
   start = Address(program.code.size)
+  var has_too_many = false
   for need in reverse @rests.get(index) {
     gate = @gate_of[need.number]
     if gate != no_gate and gate_count < gates_per_row {
@@ -109,7 +111,13 @@ pub fn Paths.write_path(edit self, index: Size, edit program: Program, catalog: 
     } else {
       program.code.push(Instruction.branch(need))
       @is_called[need.slot()] = true
+      has_too_many = has_too_many | (gate != no_gate)
     }
+  }
+
+  if has_too_many {
+    hint.cold_path()
+    gates = @combine_gates(gates, start, edit program)
   }
 
   var target = Row.accept(path.campaign)
@@ -174,6 +182,16 @@ fn Paths.plan_from(
       @plan_from(part.negated(), campaign, share, catalog, estimates)
     }
   }
+}
+
+// Moves the gates that are still branches, in the code from `start` on, into a row that's full.
+fn Paths.combine_gates(self, row: RowGates, start: Address, edit program: Program) -> RowGates {
+  branches = program.code[start..].list()
+  gates = row.le_bytes().list() + branches.map(branch => @gate_of[branch.need().number])
+  combined = program.gates.combine(gates.filter(gate => gate != no_gate)) else return row
+  program.code.truncate(start)
+  program.code.extend(branches.filter(branch => @gate_of[branch.need().number] == no_gate))
+  combined
 }
 
 fn Paths.leads_few(self, need: Need, catalog: Catalog) -> Bool {

@@ -87,3 +87,9 @@ test "a likely or of groups forks, since that saves calling them" {
   either = graph.any_of([graph.all_of(tests[..2]), graph.all_of(tests[2..])])
   expect main_code(graph, [either], passes: 60) == "0(1(#0)) 2(3(#0))"
 }
+
+test "a path has no branches on gates, even if they don't fit in its row" {
+  var graph = Graph.new()
+  all = graph.all_of(List.filled_by(10, _ => graph.add_test()))
+  expect main_code(graph, List.filled(6, all))[1..] == "(#0 #1 #2 #3 #4 #5)"  // Any may lead.
+}
