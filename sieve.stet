@@ -80,10 +80,11 @@ pub fn Builder.add_campaign(edit self, wanted: Condition) -> ignorable Campaign 
 }
 
 pub fn Builder.build(take self, options: Options = Options {}) -> Machine<T> uses nothing {
-  samples = Sampler.new(@tests.size, options.sample_every)
-  catalog = Catalog.new(@graph, @campaigns)
+  // The builder's memory is given up as soon as it can be, for the compiler to use.
+  catalog = Catalog.new(replace(edit @graph, Graph.new()), @campaigns.take())
+  var runner = Interpreter.new(replace(edit @tests, Map()).keys(), catalog)
+  samples = Sampler.new(catalog.test_count, options.sample_every)
   current = compile(catalog, samples.tallies)
-  var runner = Interpreter.new(@tests.keys(), catalog)
   runner.prepare_for(current.program)
   Machine {
     current,

@@ -69,6 +69,7 @@ pub inline fn Answers.start_request(edit self) {
   @slots[..@first_answers.size].copy_from(@first_answers)
   for group in @answered_groups { @slots[group] = unknown }
   @answered_groups.clear()
+  @calls.clear()  // A test that panicked may have left some.
 }
 
 pub inline fn Answers.record(edit self, test: Size, outcome: Outcome) -> ignorable Answer {

@@ -26,12 +26,10 @@ const max_short_list = 16
 // A condition is only worked out once for a request, so its users divide that cost between them.
 data Estimate {
   chance: F32,
-  steps: F32,  // What one user pays, with a branch of its own.
-
-  // What it pays at the start of a path, where the branch is shared too. The second is for the
-  // condition's opposite, which may fork.
-  leading_steps: [F32; 2],
-  opposite_forks: Bool = false,
+  steps: F32,          // What one user pays, with a branch of its own.
+  leading_steps: F32,  // What it pays at the start of a path, where the branch is shared too.
+  // What its opposite pays there, if that's an "or" that forks.
+  forked_steps: F32 = F32.infinity(),
 }
 
 fn Estimate.new(chance: F32, work: F32, users: u32) -> Estimate {
@@ -39,7 +37,7 @@ fn Estimate.new(chance: F32, work: F32, users: u32) -> Estimate {
   Estimate {
     chance,
     steps: branch_steps + work * share,
-    leading_steps: [(branch_steps + work) * share; 2],
+    leading_steps: (branch_steps + work) * share,
   }
 }
 
@@ -88,9 +86,7 @@ pub fn Estimates.add_group(edit self, catalog: Catalog) {
   var estimate = Estimate.new(chance, call_steps + work, catalog.users[group])
   if 1 < parts.size <= max_paths
       and (1.0 - chance <= max_chance_to_fork or @saves_calls(parts, work, catalog)) {
-    estimate.opposite_forks = true
-    forked = parts.sum(part => @slots[part.slot()].leading_steps[0])
-    estimate.leading_steps[1] = min(estimate.leading_steps[1], forked)
+    estimate.forked_steps = parts.sum(part => @slots[part.slot()].leading_steps)
   }
 
   @slots.push(estimate)
@@ -102,11 +98,11 @@ pub inline fn Estimates.chance_of(self, need: Need) -> F32 {
 
 // Returns what a branch on a slot costs if it's the only one. Something has to use the slot.
 pub fn Estimates.unshared_steps(self, slot: Size, catalog: Catalog) -> F32 {
-  @slots[slot].leading_steps[0] * F32(catalog.users[slot])
+  @slots[slot].leading_steps * F32(catalog.users[slot])
 }
 
 pub fn Estimates.is_worth_forking(self, need: Need) -> Bool {
-  need.is_negated() & @slots[need.slot()].opposite_forks
+  need.is_negated() & @slots[need.slot()].forked_steps.is_finite()
 }
 
 // A likely "or" that has a group in it still forks if the alternatives that it would have skipped
@@ -162,7 +158,8 @@ inline fn Estimates.best_leader(self, keys: [u64]) -> Size {
     estimate = @slots[need.slot()]
     chance = @chance_of(need)
     steps_here = chance_of_reaching * estimate.steps
-    saving = steps_here + (1.0 - chance) * steps_before - estimate.leading_steps[need.number & 1]
+    forked_steps = if need.is_negated() { estimate.forked_steps } else { F32.infinity() }
+    saving = steps_here + (1.0 - chance) * steps_before - min(estimate.leading_steps, forked_steps)
     if saving > best_saving { (best, best_saving) = (at, saving) }
     steps_before += steps_here
     chance_of_reaching *= chance
