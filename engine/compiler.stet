@@ -27,9 +27,9 @@ type Piece =
 // Roughly how long each piece takes, in units of the quickest.
 table effort_of(piece: Piece) -> Int {
   :estimate_test(_) or :write_routine(_) or :done => 1
-  :estimate_group(_)                              => 2
-  :plan_campaign(_)                               => 10
-  :write_path(_)                                  => 5
+  :estimate_group(_)                              => 3
+  :plan_campaign(_)                               => 14
+  :write_path(_)                                  => 7
 }
 
 // Writes a whole program at once.

@@ -7,7 +7,7 @@ pub type Slot = u32
 pub data Need { number: u32 }
 
 pub fn Need.of(slot: Size, is_negated: Bool = false) -> Need {
-  tested claim result.slot() == slot and result.is_negated() == is_negated
+  claim result.slot() == slot and result.is_negated() == is_negated
 
   Need { number: u32(slot * 2 + Int(is_negated)) }
 }

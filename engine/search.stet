@@ -8,7 +8,7 @@ import masks
 // Returns true if a quick look shows that the number isn't in the list.
 pub inline fn rules_out_number(numbers: [u32], number: u32) -> Bool {
   claim if result { numbers.size <= 4 }
-  tested claim if result { not numbers.has(number) }
+  claim if result { not numbers.has(number) }
 
   last = numbers.size - 1
   if 1 <= last <= 3 {
