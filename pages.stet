@@ -4,7 +4,6 @@
 
 pub module
 
-import hint
 import ./engine/search
 import ./sieve { Outcome, Test }
 
@@ -63,25 +62,21 @@ pub inline fn PageTest.run(self, page: Page) -> Outcome {
 
 inline fn topic_outcome(topics: [Topic], topic: Topic) -> Outcome {
   if search.rules_out_number(topics, topic) { return not_found(u32(topics.size)) }
-  hint.cold_path()
   search_topics(topics, topic)
 }
 
 inline fn url_outcome(page_url: Text?, word: Str) -> Outcome {
   url = page_url else panic("has_url protects this test")
   if search.rules_out_word(url, word) { return not_found(u32(url.size)) }
-  hint.cold_path()
   search_url(url, word)
 }
 
 // The full searches are kept apart, since they would crowd the loops that `run` is copied into.
 fn search_topics(topics: [Topic], topic: Topic) -> Outcome {
-  hint.no_inline()
   search_outcome(topics.find(topic).map(at => at + 1), topics.size)
 }
 
 fn search_url(url: Str, word: Str) -> Outcome {
-  hint.no_inline()
   search_outcome(url.find_bytes(word).map(at => at + word.size), url.size)
 }
 

@@ -1,6 +1,5 @@
 // Works out the answers of tests and groups, and remembers them until the next request.
 
-import hint
 import ./bytecode { Address, Program }
 import ./catalog { Catalog }
 import ./need { Need, Slot }
@@ -106,7 +105,6 @@ pub inline fn Answers.meets(
     } else if permit == failed {
       @record(slot, not_run)
     } else {
-      hint.cold_path()
       @work_out(slot, context, run)
     }
   }
@@ -121,7 +119,6 @@ inline fn is_met(need: Need, answer: Answer) -> Bool { u32(answer) != (need.numb
 // Calls a group's routine, and those that it needs, with a stack of our own since groups may nest
 // deeply.
 fn Answers.work_out(edit self, slot: Slot, context: Context, run: fn(T) -> Outcome) -> Answer {
-  hint.no_inline()
   if not context.catalog.is_group(slot) { return @answer_test(slot, context, run) }
 
   var call = start_of(slot, context)

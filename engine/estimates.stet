@@ -1,7 +1,6 @@
 // Works out from the samples what each condition is likely to cost and how likely it is to be true,
 // and so which should be tried first. It supposes that tests pass independently of each other.
 
-import hint
 import ./catalog { Catalog }
 import ./need { Need }
 import ./sampler { Tally }
@@ -118,7 +117,6 @@ pub inline fn Estimates.push_in_order(self, edit stack: List<Need>, needs: [Need
   tested claim is_permutation(stack, old stack + needs)
 
   if needs.size > max_short_list {
-    hint.cold_path()
     return @push_sorted(edit stack, needs.map(need => @sort_key(need)).sorted(), is_path)
   }
 

@@ -3,7 +3,6 @@
 // A request follows a few short paths out of thousands. Their branches are first copied end to end,
 // so that the processor has no path's length to guess, and can fetch many paths' memory at once.
 
-import hint
 import ./answers { Answers, Context, Outcome }
 import ./bytecode { Campaign, Leader, Program }
 import ./catalog { Catalog }
@@ -115,11 +114,9 @@ simd fn scan<T: Owned + Copy>(
   edit opened: List<Block>,
   run: fn(T) -> Outcome,
 ) {
-  hint.no_inline()  // This is the hottest loop, and needs the registers to itself.
   for at, test in tests {
     outcome = run(test)
     if outcome.passed {
-      hint.cold_path()
       record_leader(leaders[at], outcome, edit answers, edit opened)
     }
   }

@@ -2,7 +2,6 @@
 //
 // All the paths are planned before any is written, since a leader's rows have to lie together.
 
-import hint
 import ./bytecode { Address, Campaign, Instruction, Leader, Program, Row }
 import ./catalog { Catalog, max_path_size }
 import ./estimates { Estimates, max_paths }
@@ -115,10 +114,7 @@ pub fn Paths.write_path(edit self, index: Size, edit program: Program, catalog: 
     }
   }
 
-  if has_too_many {
-    hint.cold_path()
-    gates = @combine_gates(gates, start, edit program)
-  }
+  if has_too_many { gates = @combine_gates(gates, start, edit program) }
 
   var target = Row.accept(path.campaign)
   if program.code.size > start {
