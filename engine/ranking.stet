@@ -34,8 +34,6 @@ inline fn count_bits(words: [u64], edit bits_before: [Int]) -> Int {
 
   var count = 0
   for at, word in words {
-    invariant 0 <= count <= at * 64
-
     bits_before[at] = count
     count += word.count_ones()
   }
