@@ -2,7 +2,8 @@
 
 ## Open questions
 - **What is a step?** SPEC.md doesn't say. A clock would break rule 4, so each test counts its own
-  steps, at about one for each comparison, and the machine adds one for each branch.
+  steps, at about one for each comparison, and the machine adds one for each branch and 30 for
+  calling a nested group.
 - **What does a protected test answer when its protector fails?** Here it fails too, without being
   run. So "the URL doesn't contain `crash`" is true of a page that has no URL.
 
@@ -17,5 +18,8 @@
 ## Other rules
 - An "and" of nothing is always true, and an "or" of nothing is never true.
 - The order in which parts are written protects nothing. Only a test's `protectors` do.
+- A test may run for a request that doesn't need its answer. Besides sampling, that happens to the
+  alternatives of a leading "or" that's unlikely or cheap, and to a cheap test that many campaigns
+  are waiting on. Its protectors still run first.
 - Samples fade: a test's counts are halved whenever it has 256 samples.
 - Protectors that lead back to themselves are the caller's bug, and `passes` panics on them.

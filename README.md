@@ -72,28 +72,40 @@ fn main() {
 A test counts its own steps, at about one for each comparison. Its outcome should depend only on the request.
 
 ## How it works
-- Every test and group has a slot for its answer, which is filled the first time that a request needs it (engine/interpreter.stet).
-- A group's parts are sorted by what they cost for each time that they decide it. The users of a shared test divide its cost between them (engine/estimates.stet).
-- Campaigns that start with the same tests share those branches, so one failed test skips them all (engine/paths.stet).
+- Every test and group has a slot for its answer, which is filled the first time that a request needs it (engine/answers.stet).
+- A group's parts are sorted by what they cost for each time that they decide it. The users of a shared test divide its cost between them. Until a test has been sampled, it's guessed to be rare if few campaigns ask about it (engine/estimates.stet).
+- Campaigns that start with the same test share that branch, so one failed test skips them all (engine/bytecode.stet, engine/paths.stet).
+- Cheap tests that many of the remaining campaigns need, such as those of size, run next. Their answers rule campaigns out eight at a time (engine/gates.stet). The few that are left follow their own branches (engine/interpreter.stet).
 - Each request samples a few tests, and does a little of any reordering that's under way. The old code stays in use until the new code is complete (engine/compiler.stet).
 
 ## Speed
-`stet build bench/main.stet -o tmp/bench && tmp/bench` times 20,000 made-up campaigns, of which about 200 suit an average page. On one core of a shared x86-64 machine, a request took:
+Run a benchmark as `stet build bench/load.stet -o tmp/load && tmp/load`. These times are from one core of a shared x86-64 machine with AVX-512, and vary by a fifth from run to run.
+
+bench/load.stet builds 20,000 made-up campaigns, of which about 200 suit an average page. It then answers 200,000 requests from a cold start, while the traffic shifts. That takes about 0.85 s in all, of which building is 20 ms. The machine needs about 5 MB at its peak, which is during a reordering.
+
+bench/main.stet times each request, on the same kind of campaigns:
 
 | | Median | 99th percentile |
 |-|-:|-:|
-| Walking each condition as it was written | 1,130 µs | 1,450 µs |
-| A machine that's never reordered | 380 µs | 770 µs |
-| A machine that's sampling and reordering | 30 µs | 80 µs |
+| Walking each condition as it was written | 920 µs | 1,200 µs |
+| A machine that's sampling and reordering | 4 µs | 10 µs |
 
-Building that machine takes about 30 ms. It runs at the second row's speed until its first reordering is done, after some 6,000 requests. To skip that, replay a thousand recent requests and call `reorder()`.
+In that market a new machine's guesses are good, so it's as fast from its first request. Where they're bad, it's slower until its first reordering is done, after some 6,000 requests. To skip that, replay a thousand recent requests and call `reorder()`.
+
+bench/unusual.stet times tiny, huge and oddly shaped loads.
+
+About half of a request's time goes on the tests themselves, so mark the `run` of your own test type `inline`, as pages.stet does.
+
+package.counts tells the compiler which branches are common. After rewriting the engine, take it again with `stet build bench/load.stet -o tmp/load --profile --for-package -- tmp/load`.
 
 ## What's proved, and what's tested
 Proved:
-- The two operations that reorder a group, sorting it and moving a part to its front, never lose or add a part, and never change a test's protectors.
 - A condition's handle gives back what was packed into it, and `negated()` changes only its sense.
 - A test's sample counts can't overflow, however long the machine runs.
+- The quick check that comes before a search of a page's topics never rules out a topic that's there.
 
 The compiler checks that the machine uses no clock, outside randomness or other input.
 
-The main rules are only tested. Generated conditions and traffic are compared with a plain model before, during and after reorderings, to see that the matches are right, that protectors run first, and that no test runs twice. The matches are also compared for 20,000 campaigns. Examples check which orders are chosen, and that the same requests give the same ones.
+Two claims are only tested so far: that putting a group's parts in order never loses or adds one, and that the quick check of a URL never rules out a word that's there.
+
+The main rules are only tested too. Generated conditions and traffic are compared with a plain model before, during and after reorderings, to see that the matches are right, that protectors run first, and that no test runs twice. The matches are also compared for 20,000 campaigns, and the searches of topics and URLs are compared with a plain search. Examples check which orders are chosen, and that the same requests give the same ones.
