@@ -14,6 +14,7 @@
 3. No test runs twice for one request, however many campaigns share it.
 4. The same campaigns and the same sequence of requests always give the same orders.
 5. Cheap, decisive tests move to the front, and the order follows the traffic when that changes.
+6. A builder never takes another builder's condition to mean something else. It panics instead.
 
 ## Other rules
 - An "and" of nothing is always true, and an "or" of nothing is never true.

@@ -27,7 +27,7 @@ fn main() {
 
 | Call | What it does |
 |-|-|
-| `passes(test)`, `all_of(parts)`, `any_of(parts)`, `negated()` | Make conditions. Equal ones are shared. Use a condition only with the builder that made it. |
+| `passes(test)`, `all_of(parts)`, `any_of(parts)`, `negated()` | Make conditions. Equal ones are shared. Use a condition with the builder that made it. Another builder panics, unless it means the same there. |
 | `add_campaign(condition)` | Returns the campaign's number. They count up from 0. |
 | `build(options)` | Compiles the machine. To change the campaigns, build another. |
 | `find_matches(run)` | Returns the campaigns that suit one request, in ascending order. `run` tries a test on that request. |
@@ -42,7 +42,7 @@ fn main() {
 A machine learns from each request, so give each thread its own. To watch an order change with the traffic, run `stet build demo/main.stet -o tmp/demo && tmp/demo`.
 
 ### Your own tests
-pages.stet has tests of a page's topic, size, placement, URL and viewability, but any type can be a `Test`. It only has to say which tests protect each of its values. The machine runs those first, even if no condition mentions them. If one fails, the protected test fails without being run.
+pages.stet has tests of a page's topic, size, placement, URL and viewability, but any type that can be a Map's key and can be printed can be a `Test`. Different values should print differently, since a builder knows its own conditions by a 64-bit hash of that text. The type has to say which tests protect each of its values. The machine runs those first, even if no condition mentions them. If one fails, the protected test fails without being run.
 
 ```stet
 import ads/sieve { Builder, Outcome, Test }

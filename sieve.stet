@@ -12,12 +12,14 @@ import ./engine/catalog { Catalog }
 import ./engine/compiler { Compiled, Draft, compile }
 import ./engine/condition
 import ./engine/graph { Graph }
+import ./engine/handle { Fingerprints }
 import ./engine/interpreter { Batch, Interpreter }
 import ./engine/order
 import ./engine/sampler { Sampler }
 
 // A small question about a request. Two values that are equal are the same test, and are shared.
-pub trait Test: Owned + Copy + Key {
+// Different tests should print differently, since that's how a builder knows its own conditions.
+pub trait Test: Owned + Copy + Key + Shown {
   // The tests that have to pass before this one may run, in the order to try them. If one of them
   // fails, so does this test. They may have protectors too, as long as none leads back to itself.
   protectors(self) -> List<Self> uses nothing
@@ -41,41 +43,44 @@ pub data Options {
   reorder_every: Period? = 4096,
 }
 
-// A handle that only means something to the Builder that made it. `negated()` gives its opposite.
-pub type Condition = condition.Condition
+// A handle for use with the Builder that made it. Another builder panics if it's given one that
+// would mean something else there. `negated()` gives its opposite.
+pub type Condition = handle.Handle
 
 // Campaigns are numbered from 0, in the order that they were added.
 pub type Campaign = bytecode.Campaign
 
 pub type Builder<T: Test> {
-  tests: Map<T, Condition> = Map(),  // These are in the same order as the graph's.
+  tests: Map<T, condition.Condition> = Map(),  // These are in the same order as the graph's.
   graph: Graph = Graph.new(),
-  campaigns: List<Condition> = [],
+  fingerprints: Fingerprints = Fingerprints.new(),
+  campaigns: List<condition.Condition> = [],
 }
 
 pub fn Builder.new() -> Builder<T> { Builder {} }
 
 // Returns a condition that's true if the test's protectors pass, and then the test does.
 pub fn Builder.passes(edit self, test: T) -> Condition {
-  if @tests.get(test) is some(known) { return known }
-
-  // allow(may-not-terminate): Test asks that no protector leads back to itself.
-  protectors = test.protectors().map(protector => @passes(protector))
-  added = @graph.add_test(protectors)
-  @tests[test] = added
-  added
+  added = @add_test(test)
+  @fingerprints.handle_of(added)
 }
 
 // Joins conditions with "and". With no parts, the result is always true.
-pub fn Builder.all_of(edit self, parts: [Condition]) -> Condition { @graph.all_of(parts) }
+pub fn Builder.all_of(edit self, parts: [Condition]) -> Condition {
+  joined = @graph.all_of(parts.map(part => @fingerprints.condition_of(part)))
+  @fingerprints.add_new_groups(@graph)
+  @fingerprints.handle_of(joined)
+}
 
 // Joins conditions with "or". With no parts, the result is never true.
-pub fn Builder.any_of(edit self, parts: [Condition]) -> Condition { @graph.any_of(parts) }
+pub fn Builder.any_of(edit self, parts: [Condition]) -> Condition {
+  joined = @graph.any_of(parts.map(part => @fingerprints.condition_of(part)))
+  @fingerprints.add_new_groups(@graph)
+  @fingerprints.handle_of(joined)
+}
 
 pub fn Builder.add_campaign(edit self, wanted: Condition) -> ignorable Campaign {
-  require @graph.has(wanted)
-
-  @campaigns.push(wanted)
+  @campaigns.push(@fingerprints.condition_of(wanted))
   Campaign(@campaigns.size - 1)
 }
 
@@ -93,6 +98,17 @@ pub fn Builder.build(take self, options: Options = Options {}) -> Machine<T> use
     sampler: samples,
     reorder_every: options.reorder_every,
   }
+}
+
+fn Builder.add_test(edit self, test: T) -> condition.Condition {
+  if @tests.get(test) is some(known) { return known }
+
+  // allow(may-not-terminate): Test asks that no protector leads back to itself.
+  protectors = test.protectors().map(protector => @add_test(protector))
+  added = @graph.add_test(protectors)
+  @tests[test] = added
+  @fingerprints.add_test("{test}")
+  added
 }
 
 // A machine learns from each request, so give each thread its own. It has no clock or other outside

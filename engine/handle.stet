@@ -1,0 +1,52 @@
+// A handle is what a caller gets for a condition. It lets a builder refuse another builder's.
+//
+// A builder has no identity to put in it, since it uses no randomness and can be copied. So a
+// handle has a fingerprint of what its condition says, and is only taken where it still says that.
+
+import splitmix
+import xxh
+import ./condition { Condition }
+import ./graph { Graph }
+
+pub type Handle { condition: Condition, fingerprint: u64 }
+
+pub Handle is Equal
+
+// Returns the condition that's true exactly when this one is false.
+pub fn Handle.negated(self) -> Handle { Handle { ..self, condition: @condition.negated() } }
+
+// There's one for each of a graph's tests and groups.
+pub type Fingerprints { tests: List<u64> = [], groups: List<u64> = [] }
+
+pub fn Fingerprints.new() -> Fingerprints { Fingerprints {} }
+
+pub fn Fingerprints.add_test(edit self, text: Str) { @tests.push(xxh.xxh64(text)) }
+
+pub fn Fingerprints.add_new_groups(edit self, graph: Graph) {
+  for group in @groups.size..graph.group_count() {
+    var hash = splitmix.increment
+    for part in graph.parts_of(group) {
+      hash = splitmix.mix(hash ^ @of(part)) +% u64(Int(part.is_negated()))
+    }
+
+    @groups.push(splitmix.mix(hash))
+  }
+}
+
+pub fn Fingerprints.handle_of(self, condition: Condition) -> Handle {
+  Handle { condition, fingerprint: @of(condition) }
+}
+
+pub fn Fingerprints.condition_of(self, handle: Handle) -> Condition {
+  if @list_for(handle.condition).get(handle.condition.index()) != handle.fingerprint {
+    panic("this condition was made by another builder")
+  }
+
+  handle.condition
+}
+
+fn Fingerprints.of(self, condition: Condition) -> u64 { @list_for(condition)[condition.index()] }
+
+fn Fingerprints.list_for(self, condition: Condition) -> [u64] {
+  if condition.is_group() { @groups } else { @tests }
+}
