@@ -114,35 +114,80 @@ fn Estimates.saves_calls(self, parts: [Need], work: F32, catalog: Catalog) -> Bo
 // Pushes needs that must all be met on a stack, so that the first to try is on top. `is_path` says
 // that they start a path.
 pub inline fn Estimates.push_in_order(self, edit stack: List<Need>, needs: [Need], is_path: Bool) {
-  tested claim is_permutation(stack, old stack + needs)
+  // Reordering never loses or adds a part.
+  claim is_pushed(stack, old stack, needs)
 
   if needs.size > max_short_list {
-    return @push_sorted(edit stack, needs.map(need => @sort_key(need)).sorted(), is_path)
+    var sorted = needs.map(need => @sort_key(need))
+    spec unsorted = sorted
+    prove needs_in(unsorted) == needs
+    sorted.sort()
+    proof permutation_map(sorted, unsorted, key => need_in(key))
+    return @push_sorted(edit stack, sorted, is_path)
   }
 
   var keys = [u64(0); max_short_list]
   for count, need in needs {
-    var key = @sort_key(need)
-    for at in 0..count { (keys[at], key) = (min(keys[at], key), max(keys[at], key)) }
-    keys[count] = key
+    invariant is_permutation(needs_in(keys[..count]), needs[..count])
+
+    insert_key(edit keys, count, @sort_key(need))
   }
 
   @push_sorted(edit stack, keys[..needs.size], is_path)
 }
 
+// The stack has just these needs, in some order, on top of what it had before.
+pub spec fn is_pushed(stack: [Need], before: [Need], needs: [Need]) -> Bool {
+  stack.size == before.size + needs.size
+    and stack[..before.size] == before
+    and is_permutation(stack[before.size..], needs)
+}
+
+inline fn insert_key(edit keys: [u64; max_short_list], count: Size, new_key: u64) {
+  require count < max_short_list
+  claim is_permutation(
+    needs_in(keys[..count + 1]),
+    needs_in(old keys[..count]) + [need_in(new_key)],
+  )
+
+  spec all = keys[..count] + [new_key]
+  var key = new_key
+  for at in 0..count {
+    invariant is_permutation(keys[..count] + [key], all)
+
+    (keys[at], key) = (min(keys[at], key), max(keys[at], key))
+  }
+
+  keys[count] = key
+  prove is_permutation(keys[..count + 1], all)
+  proof permutation_map(keys[..count + 1], all, each => need_in(each))
+}
+
 inline fn Estimates.push_sorted(self, edit stack: List<Need>, keys: [u64], is_path: Bool) {
+  claim is_pushed(stack, old stack, needs_in(keys))
+
   if keys.is_empty() { return }
+  spec before = stack
+  spec needs = needs_in(keys)
   leader = if is_path { @best_leader(keys) } else { 0 }
-  for at in reverse 1..keys.size { stack.push(need_in(keys[at - Int(at <= leader)])) }
+  for at in reverse 1..keys.size {
+    invariant is_pushed(stack, before, needs.without(leader)[at - 1..])
+
+    stack.push(need_in(keys[at - Int(at <= leader)]))
+  }
+
   stack.push(need_in(keys[leader]))
 }
 
 fn need_in(key: u64) -> Need { Need { number: u32.wrap(key) } }
+spec fn needs_in(keys: [u64]) -> [Need] { keys.map(key => need_in(key)) }
 
 // A group ends at its first false part, so a part's rank is what it costs for each time that it
 // settles the matter. Trying the parts in ascending order of rank gives the lowest expected cost.
 // Ties go by the needs' numbers, so that all groups agree on which of two parts comes first.
 inline fn Estimates.sort_key(self, need: Need) -> u64 {
+  claim need_in(result) == need
+
   rank = @slots[need.slot()].steps / @chance_of(need.negated())
   (u64(rank.bits()) << 32) | u64(need.number)  // Positive floats sort as their bits do.
 }
@@ -150,6 +195,8 @@ inline fn Estimates.sort_key(self, need: Need) -> u64 {
 // Returns the position of the need that saves the most steps by moving to the start of a path, or 0
 // if none saves any. There it's cheaper, and whenever it fails it skips the needs that it overtook.
 inline fn Estimates.best_leader(self, keys: [u64]) -> Size {
+  claim result == 0 or result < keys.size
+
   var best: Size = 0, best_saving = F32(0), chance_of_reaching = F32(1), steps_before = F32(0)
   for at, key in keys {
     need = need_in(key)
