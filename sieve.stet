@@ -11,11 +11,14 @@ import ./engine/bytecode
 import ./engine/catalog { Catalog }
 import ./engine/compiler { Compiled, Draft, compile }
 import ./engine/condition
-import ./engine/graph { Graph }
-import ./engine/handle { Fingerprints }
+import ./engine/graph { Graph, holds, is_test }
+import ./engine/handle { Fingerprints, named_by }
 import ./engine/interpreter { Batch, Interpreter }
+import ./engine/need { Truths }
 import ./engine/order
 import ./engine/sampler { Sampler }
+
+part proofs/sieve
 
 // A small question about a request. Two values that are equal are the same test, and are shared.
 // Different tests should print differently, since that's how a builder knows its own conditions.
@@ -56,31 +59,86 @@ pub type Builder<T: Test> {
   fingerprints: Fingerprints = Fingerprints.new(),
   campaigns: List<condition.Condition> = [],
 }
+  claim names_tests(@tests, @graph.protectors.all) and @graph.has_all(@campaigns)
+
+  // Nothing that's added later changes what a condition or a campaign means.
+  claim every pub method { @keeps_meanings(old self) }
+
+// For claims: whether a condition is true of a request on which just these tests pass.
+pub spec fn Builder.is_true(self, wanted: Condition, passing: [T]) -> Bool {
+  holds(@graph.groups.all, named_by(wanted), truths_of(@tests, passing))
+}
+
+// The same, for a campaign's condition.
+pub spec fn Builder.suits(self, campaign: Int, passing: [T]) -> Bool {
+  0 <= campaign < @campaigns.size
+    and holds(@graph.groups.all, @campaigns[campaign], truths_of(@tests, passing))
+}
+
+spec fn Builder.keeps_meanings(self, before: Builder<T>) -> Bool {
+  before.campaigns.is_prefix_of(@campaigns) and every known: condition.Condition {
+    if before.graph.has_all([known]) {
+      @graph.has_all([known]) and every passing: List<T> {
+        holds(@graph.groups.all, known, truths_of(@tests, passing))
+          == holds(before.graph.groups.all, known, truths_of(before.tests, passing))
+      }
+    }
+  }
+}
+
+pub proof fn negated_is_the_opposite<T: Test>(
+  builder: Builder<T>,
+  wanted: Condition,
+  passing: [T],
+) {
+  claim builder.is_true(wanted.negated(), passing) != builder.is_true(wanted, passing)
+}
 
 pub fn Builder.new() -> Builder<T> { Builder {} }
 
 // Returns a condition that's true if the test's protectors pass, and then the test does.
 pub fn Builder.passes(edit self, test: T) -> Condition {
+  claim every passing: List<T> { @is_true(result, passing) == passing.has(test) }
+  claim @graph.has(named_by(result)) and @campaigns == old @campaigns
+
   added = @add_test(test)
+  proof growing_keeps_meanings(old self, self)
   @fingerprints.handle_of(added)
 }
 
 // Joins conditions with "and". With no parts, the result is always true.
 pub fn Builder.all_of(edit self, parts: [Condition]) -> Condition {
-  joined = @graph.all_of(parts.map(part => @fingerprints.condition_of(part)))
+  claim every passing: List<T> {
+    @is_true(result, passing) == every part in parts { (old self).is_true(part, passing) }
+  }
+
+  claim @graph.has(named_by(result)) and @campaigns == old @campaigns
+
+  joined = @graph.all_of(@conditions_of(parts))
   @fingerprints.add_new_groups(@graph)
+  proof growing_keeps_meanings(old self, self)
   @fingerprints.handle_of(joined)
 }
 
 // Joins conditions with "or". With no parts, the result is never true.
 pub fn Builder.any_of(edit self, parts: [Condition]) -> Condition {
-  joined = @graph.any_of(parts.map(part => @fingerprints.condition_of(part)))
+  claim every passing: List<T> {
+    @is_true(result, passing) == any part in parts { (old self).is_true(part, passing) }
+  }
+
+  claim @graph.has(named_by(result)) and @campaigns == old @campaigns
+
+  joined = @graph.any_of(@conditions_of(parts))
   @fingerprints.add_new_groups(@graph)
+  proof growing_keeps_meanings(old self, self)
   @fingerprints.handle_of(joined)
 }
 
 pub fn Builder.add_campaign(edit self, wanted: Condition) -> ignorable Campaign {
-  @campaigns.push(@fingerprints.condition_of(wanted))
+  claim result == old @campaigns.size and @campaigns.size == result + 1
+  claim every passing: List<T> { @suits(result, passing) == @is_true(wanted, passing) }
+
+  @campaigns.push(@fingerprints.condition_of(wanted, @graph))
   Campaign(@campaigns.size - 1)
 }
 
@@ -101,14 +159,30 @@ pub fn Builder.build(take self, options: Options = Options {}) -> Machine<T> use
 }
 
 fn Builder.add_test(edit self, test: T) -> condition.Condition {
+  claim @tests.get(test) == result and @has_more_tests(old self)
+
   if @tests.get(test) is some(known) { return known }
 
-  // allow(may-not-terminate): Test asks that no protector leads back to itself.
-  protectors = test.protectors().map(protector => @add_test(protector))
+  wanted = test.protectors()
+  var protectors = List<condition.Condition>()
+  for at, protector in wanted {
+    invariant @has_more_tests(old self) and are_named(wanted[..at], protectors, @tests)
+
+    // allow(may-not-terminate): Test asks that no protector leads back to itself.
+    protectors.push(@add_test(protector))
+  }
+
+  if @tests.has(test) { panic("a test's protectors lead back to it") }
+  @fingerprints.add_test("{test}")
   added = @graph.add_test(protectors)
   @tests[test] = added
-  @fingerprints.add_test("{test}")
   added
+}
+
+fn Builder.conditions_of(self, handles: [Condition]) -> List<condition.Condition> {
+  claim result == handles.map(each => named_by(each))
+
+  handles.map(each => @fingerprints.condition_of(each, @graph))
 }
 
 // A machine learns from each request, so give each thread its own. It has no clock or other outside

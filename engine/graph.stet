@@ -6,6 +6,9 @@
 
 import ./condition { Condition }
 import ./lists { Lists }
+import ./need { Truths }
+
+part proofs/graph
 
 // A group of up to this many parts is merged into a group of the same kind that contains it, so
 // that all their parts can be reordered together. A larger one, such as a shared block list, would
@@ -13,8 +16,8 @@ import ./lists { Lists }
 const max_merged_parts = 8
 
 pub type Graph {
-  protectors: Lists<Condition> = Lists.new(),  // There's a list for each test.
-  groups: Lists<Condition> = Lists.new(),
+  pub readonly protectors: Lists<Condition> = Lists.new(),  // There's a list for each test.
+  pub readonly groups: Lists<Condition> = Lists.new(),
 
   // A hash table of the groups' indexes, which is at most half full. A Map would need a second copy
   // of each group's parts.
@@ -22,6 +25,10 @@ pub type Graph {
 
   parts: List<Condition> = [],  // The group that's being put together.
 }
+  claim every test, protectors in @protectors.all { are_tests_below(protectors, test) }
+  claim every group, parts in @groups.all {
+    every part in parts { is_among(part, @protectors.all.size, group) }
+  }
 
 const vacant: u32 = 0xffff_ffff
 
@@ -38,27 +45,65 @@ pub fn Graph.protectors_of(self, test: Size) -> [Condition] { @protectors.get(te
 pub fn Graph.parts_of(self, group: Size) -> [Condition] { @groups.get(group) }
 
 pub fn Graph.add_test(edit self, protectors: [Condition] = []) -> Condition {
+  proved require are_tests_below(protectors, @protectors.all.size)
+  claim @protectors.all == old @protectors.all + [protectors] and @groups.all == old @groups.all
+  claim is_test(result, old @protectors.all.size)
+
   @protectors.push(protectors)
   Condition.of_test(@protectors.count() - 1)
 }
 
 pub fn Graph.all_of(edit self, conditions: [Condition]) -> Condition {
   require conditions.all(condition => @has(condition))
+  claim @has(result) and @has_more_groups(old self)
+  claim every tests: Truths {
+    holds(@groups.all, result, tests) == all_hold(old @groups.all, conditions, tests)
+  }
 
   @parts.clear()
-  for condition in conditions { @add_part(condition) }
+  for at, condition in conditions {
+    invariant @has_all(@parts)
+    invariant every tests: Truths {
+      all_hold(@groups.all, @parts, tests) == all_hold(@groups.all, conditions[..at], tests)
+    }
+
+    @add_part(condition)
+  }
+
   @group_of_parts()
 }
 
 pub fn Graph.any_of(edit self, conditions: [Condition]) -> Condition {
   require conditions.all(condition => @has(condition))
+  claim @has(result) and @has_more_groups(old self)
+  claim every tests: Truths {
+    holds(@groups.all, result, tests)
+      == any condition in conditions { holds(old @groups.all, condition, tests) }
+  }
 
   @parts.clear()
-  for condition in conditions { @add_part(condition.negated()) }
+  for at, condition in conditions {
+    invariant @has_all(@parts)
+    invariant every tests: Truths {
+      all_hold(@groups.all, @parts, tests)
+        == every each in conditions[..at] { not holds(@groups.all, each, tests) }
+    }
+
+    @add_part(condition.negated())
+  }
+
   @group_of_parts().negated()
 }
 
 fn Graph.add_part(edit self, condition: Condition) {
+  proved require @has(condition), @has_all(@parts)
+  claim @has_all(@parts)
+  claim every tests: Truths {
+    all_hold(@groups.all, @parts, tests)
+      == (all_hold(@groups.all, old @parts, tests) and holds(@groups.all, condition, tests))
+  }
+
+  proof group_needs_its_parts(self, condition)
   if @can_merge(condition) {
     @parts.extend(@groups.get(condition.index()))
   } else {
@@ -67,6 +112,14 @@ fn Graph.add_part(edit self, condition: Condition) {
 }
 
 fn Graph.group_of_parts(edit self) -> Condition {
+  proved require @has_all(@parts)
+  claim @has(result) and @has_more_groups(old self)
+  claim every tests: Truths {
+    holds(@groups.all, result, tests) == all_hold(old @groups.all, old @parts, tests)
+  } by {
+    group_needs_its_parts(old self, result)
+  }
+
   // Sorting lets groups be shared even if their parts were written in different orders.
   @parts.sort_by_int(part => part.sort_key())
   @parts.dedup()
@@ -84,6 +137,9 @@ fn Graph.group_of_parts(edit self) -> Condition {
 
 // Returns where the table has the group with these parts, or else where it should go.
 fn Graph.place_for(self, parts: [Condition]) -> Size {
+  claim result < @known_groups.size
+  claim @known_groups[result] == vacant or @groups.all.get(@known_groups[result]) == parts
+
   var hash: u64 = 0
   for part in parts {
     hash = (hash.rotate_left(26) ^ u64(part.sort_key() + 1)) *% 0x9e37_79b9_7f4a_7c15
@@ -106,4 +162,43 @@ fn Graph.can_merge(self, condition: Condition) -> Bool {
   condition.is_group()
     and not condition.is_negated()
     and @groups.get(condition.index()).size <= max_merged_parts
+}
+
+// What a condition means, given a graph's groups and which of its tests are true.
+pub spec fn holds(groups: [List<Condition>], condition: Condition, tests: Truths) -> Bool {
+  decreases groups.size
+
+  index = condition.index()
+  is_true = if condition.is_group() {
+    index < groups.size and every part in groups[index] { holds(groups[..index], part, tests) }
+  } else {
+    tests.is_true(index)
+  }
+
+  is_true != condition.is_negated()
+}
+
+pub spec fn all_hold(groups: [List<Condition>], conditions: [Condition], tests: Truths) -> Bool {
+  every condition in conditions { holds(groups, condition, tests) }
+}
+
+pub spec fn is_test(condition: Condition, index: Int) -> Bool {
+  not condition.is_group() and not condition.is_negated() and condition.index() == index
+}
+
+pub spec fn are_tests_below(conditions: [Condition], limit: Int) -> Bool {
+  every each in conditions { is_test(each, each.index()) and each.index() < limit }
+}
+
+pub spec fn is_among(condition: Condition, test_count: Int, group_count: Int) -> Bool {
+  condition.index() < if condition.is_group() { group_count } else { test_count }
+}
+
+pub spec fn Graph.has_all(self, conditions: [Condition]) -> Bool {
+  every condition in conditions { is_among(condition, @protectors.all.size, @groups.all.size) }
+}
+
+// All that has changed is that groups may have been added.
+pub spec fn Graph.has_more_groups(self, before: Graph) -> Bool {
+  @protectors.all == before.protectors.all and before.groups.all.is_prefix_of(@groups.all)
 }

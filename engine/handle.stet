@@ -12,6 +12,8 @@ pub type Handle { condition: Condition, fingerprint: u64 }
 
 pub Handle is Equal
 
+pub spec fn named_by(handle: Handle) -> Condition { handle.condition }
+
 // Returns the condition that's true exactly when this one is false.
 pub fn Handle.negated(self) -> Handle { Handle { ..self, condition: @condition.negated() } }
 
@@ -37,16 +39,16 @@ pub fn Fingerprints.handle_of(self, condition: Condition) -> Handle {
   Handle { condition, fingerprint: @of(condition) }
 }
 
-pub fn Fingerprints.condition_of(self, handle: Handle) -> Condition {
-  if @list_for(handle.condition).get(handle.condition.index()) != handle.fingerprint {
+pub fn Fingerprints.condition_of(self, handle: Handle, graph: Graph) -> Condition {
+  claim result == named_by(handle) and graph.has(result)
+
+  if not graph.has(handle.condition) or @of(handle.condition) != handle.fingerprint {
     panic("this condition was made by another builder")
   }
 
   handle.condition
 }
 
-fn Fingerprints.of(self, condition: Condition) -> u64 { @list_for(condition)[condition.index()] }
-
-fn Fingerprints.list_for(self, condition: Condition) -> [u64] {
-  if condition.is_group() { @groups } else { @tests }
+fn Fingerprints.of(self, condition: Condition) -> u64 {
+  if condition.is_group() { @groups[condition.index()] } else { @tests[condition.index()] }
 }

@@ -15,3 +15,13 @@ pub fn Need.of(slot: Size, is_negated: Bool = false) -> Need {
 pub fn Need.slot(self) -> Slot { @number >> 1 }
 pub fn Need.is_negated(self) -> Bool { (@number & 1) != 0 }
 pub fn Need.negated(self) -> Need { Need { number: @number ^ 1 } }
+
+// For claims: which tests and groups are true of some request, by their numbers.
+pub spec data Truths { slots: List<Bool> }
+
+pub spec fn Truths.is_true(self, slot: Int) -> Bool { 0 <= slot < @slots.size and @slots[slot] }
+pub spec fn Truths.meets(self, need: Need) -> Bool { @is_true(need.slot()) != need.is_negated() }
+
+pub spec fn Truths.meets_all(self, needs: [Need]) -> Bool {
+  every need in needs { @meets(need) }
+}
