@@ -4,9 +4,11 @@
 // groups inside those get a slot. As in the graph, a slot comes after all the slots that it uses.
 
 import ./condition { Condition }
-import ./graph { Graph }
+import ./graph { Graph, all_hold, holds }
 import ./lists { Lists }
-import ./need { Need, Slot }
+import ./need { Need, Slot, Truths }
+
+part proofs/catalog
 
 // A group that would make a path longer than this is called instead of being copied into the path.
 // That keeps the code small if many campaigns share a huge group.
@@ -14,8 +16,8 @@ pub const max_path_size = 64
 
 pub type Catalog {
   pub readonly test_count: Size,
-  inputs: Lists<Need> = Lists.new(),  // For each slot, a test's protectors or a group's parts.
-  campaigns: Lists<Need> = Lists.new(),
+  pub readonly inputs: Lists<Need>,  // For each slot, a test's protectors or a group's parts.
+  pub readonly campaigns: Lists<Need>,
 
   // How many campaigns, groups and protected tests use each slot directly.
   pub readonly users: List<u32> = [],
@@ -26,34 +28,48 @@ pub type Catalog {
   // Roughly what share of the campaigns use each test, directly or through groups.
   pub readonly popularity: List<F32> = [],
 }
+  claim is_bottom_up(@inputs.all, @test_count)
+
+// Each group is true just when all of its parts are.
+pub spec fn Catalog.allows(self, truths: Truths) -> Bool {
+  every group in @test_count..@inputs.all.size {
+    truths.is_true(group) == truths.meets_all(@inputs.all[group])
+  }
+}
+
+pub spec fn Catalog.suits(self, campaign: Int, truths: Truths) -> Bool {
+  0 <= campaign < @campaigns.all.size and truths.meets_all(@campaigns.all[campaign])
+}
+
+// The catalog has the graph's tests and protectors, and its campaigns mean what these conditions
+// do.
+pub spec fn Catalog.stands_for(self, graph: Graph, campaigns: [Condition]) -> Bool {
+  @test_count == graph.protectors.all.size
+    and @campaigns.all.size == campaigns.size
+    and has_protectors(@inputs.all, graph.protectors.all)
+    and every tests: Truths {
+      any truths: Truths {
+        @allows(truths)
+          and (every test in 0..@test_count { truths.is_true(test) == tests.is_true(test) })
+          and every campaign, condition in campaigns {
+            @suits(campaign, truths) == holds(graph.groups.all, condition, tests)
+          }
+      }
+    }
+}
 
 pub fn Catalog.new(graph: Graph, campaigns: [Condition]) -> Catalog {
-  var catalog = Catalog { test_count: graph.test_count() }
-  var group_slots = List.filled(graph.group_count(), Slot(0))
-  for test in 0..graph.test_count() {
-    catalog.inputs.push_mapped(graph.protectors_of(test), each => need_for(each, group_slots))
-  }
+  proved require graph.has_all(campaigns)
+  claim result.stands_for(graph, campaigns)
 
-  for group, is_used in used_groups(graph, campaigns) {
-    if not is_used { continue }
-    group_slots[group] = Slot(catalog.slot_count())
-    catalog.inputs.push_mapped(graph.parts_of(group), part => need_for(part, group_slots))
-  }
-
-  for condition in campaigns {
-    if is_taken_apart(condition, graph) {
-      parts = graph.parts_of(condition.index())
-      catalog.campaigns.push_mapped(parts, part => need_for(part, group_slots))
-    } else {
-      catalog.campaigns.push([need_for(condition, group_slots)])
-    }
-  }
-
-  catalog.inputs.shrink_to_fit()
-  catalog.campaigns.shrink_to_fit()
+  var numbering = Numbering { group_slots: List.filled(graph.group_count(), Slot(0)) }
+  inputs = numbering.give_slots(graph, used_groups(graph, campaigns))
+  needs = numbering.needs_of_campaigns(campaigns, graph)
+  var catalog = Catalog { test_count: graph.test_count(), inputs, campaigns: needs }
   catalog.count_users()
   catalog.find_alternatives()
   catalog.find_popularity()
+  proof numbering_keeps_meanings(numbering, catalog, graph, campaigns)
   catalog
 }
 
@@ -83,15 +99,87 @@ fn is_taken_apart(condition: Condition, graph: Graph) -> Bool {
     and 1 < graph.parts_of(condition.index()).size <= max_path_size
 }
 
-fn need_for(condition: Condition, group_slots: [Slot]) -> Need {
-  slot = if condition.is_group() { group_slots[condition.index()] } else { condition.index() }
-  Need.of(slot, condition.is_negated())
+type Numbering {
+  group_slots: List<Slot>,  // The slot of each of the graph's groups, if it has one.
+  groups: ProofOnly<List<Size>> = proof_only([]),  // The groups that do, in order.
+}
+
+// Gives a slot to each test and each group that's used, and returns their inputs.
+fn Numbering.give_slots(edit self, graph: Graph, is_used: [Bool]) -> Lists<Need> {
+  proved require @groups.size == 0, has_parts_marked(graph, is_used, 0)
+  claim @describes(result.all, graph)
+  claim every group in 0..is_used.size {
+    if is_used[group] { @has_slot(group, graph) }
+  }
+
+  var inputs = Lists<Need>.new()
+  for test in 0..graph.test_count() {
+    invariant inputs.all.size == test and has_protectors(inputs.all, graph.protectors.all[..test])
+
+    @push_needs(edit inputs, graph.protectors_of(test))
+  }
+
+  for group, has_user in is_used {
+    invariant @describes(inputs.all, graph) and every earlier in @groups { earlier < group }
+    invariant every earlier in 0..group {
+      if is_used[earlier] { @has_slot(earlier, graph) }
+    }
+
+    if not has_user { continue }
+    slot = Slot(inputs.count())
+    @push_needs(edit inputs, graph.parts_of(group))
+    prove @names_all(inputs.all[slot], graph.groups.all[group], graph)
+    @group_slots[group] = slot
+    @groups = proof_only(@groups + [group])
+  }
+
+  inputs.shrink_to_fit()
+  inputs
+}
+
+fn Numbering.needs_of_campaigns(self, campaigns: [Condition], graph: Graph) -> Lists<Need> {
+  proved require every condition in campaigns { @has_slots(parts_needed(condition, graph), graph) }
+  claim @names_campaigns(result.all, campaigns, graph)
+
+  var needs = Lists<Need>.new()
+  for at, condition in campaigns {
+    invariant @names_campaigns(needs.all, campaigns[..at], graph)
+
+    if is_taken_apart(condition, graph) {
+      @push_needs(edit needs, graph.parts_of(condition.index()))
+    } else {
+      @push_needs(edit needs, [condition])
+    }
+
+    prove @names_all(needs.all[at], parts_needed(condition, graph), graph)
+  }
+
+  needs.shrink_to_fit()
+  needs
+}
+
+fn Numbering.push_needs(self, edit lists: Lists<Need>, conditions: [Condition]) {
+  claim lists.all.size == old lists.all.size + 1 and (old lists.all).is_prefix_of(lists.all)
+  claim lists.all[old lists.all.size].size == conditions.size
+  claim every at, need in lists.all[old lists.all.size] {
+    need.slot() == @slot_of(conditions[at]) and need.is_negated() == conditions[at].is_negated()
+  }
+
+  lists.push_mapped(conditions, condition => {
+    slot = if condition.is_group() { @group_slots[condition.index()] } else { condition.index() }
+    Need.of(slot, condition.is_negated())
+  })
 }
 
 // Returns whether each of the graph's groups needs a slot.
 fn used_groups(graph: Graph, campaigns: [Condition]) -> List<Bool> {
+  claim has_parts_marked(graph, result, 0)
+  claim every condition in campaigns { are_marked(parts_needed(condition, graph), result) }
+
   var is_used = List.filled(graph.group_count(), false)
-  for condition in campaigns {
+  for at, condition in campaigns {
+    invariant every done in 0..at { are_marked(parts_needed(campaigns[done], graph), is_used) }
+
     if is_taken_apart(condition, graph) {
       mark_groups(graph.parts_of(condition.index()), edit is_used)
     } else {
@@ -100,6 +188,9 @@ fn used_groups(graph: Graph, campaigns: [Condition]) -> List<Bool> {
   }
 
   for group in reverse 0..graph.group_count() {
+    invariant has_parts_marked(graph, is_used, group)
+    invariant every condition in campaigns { are_marked(parts_needed(condition, graph), is_used) }
+
     if is_used[group] { mark_groups(graph.parts_of(group), edit is_used) }
   }
 
@@ -107,6 +198,13 @@ fn used_groups(graph: Graph, campaigns: [Condition]) -> List<Bool> {
 }
 
 fn mark_groups(conditions: [Condition], edit is_used: [Bool]) {
+  claim are_marked(conditions, is_used)
+  claim every group in 0..is_used.size {
+    is_used[group]
+      == ((old is_used)[group]
+        or any each in conditions { each.is_group() and each.index() == group })
+  }
+
   for condition in conditions {
     if condition.is_group() { is_used[condition.index()] = true }
   }
