@@ -6,7 +6,7 @@
 import ./answers { Answers, Context, Outcome }
 import ./bytecode { Campaign, Leader, Program }
 import ./catalog { Catalog }
-import ./gates { GateSet, gates_per_row, open_lanes }
+import ./gates { GateSet, add_gates, gates_per_row, no_gates, open_lanes }
 import ./need { Need }
 import ./pile { Pile, first_lanes, halved, lane_count, lanes_of, odd_lanes }
 import ./ranking { Ranking }
@@ -137,7 +137,12 @@ fn open(leader: Leader, edit opened: List<Block>) {
 }
 
 simd fn Interpreter.shut_gates(edit self, context: Context, run: fn(T) -> Outcome) -> GateSet {
-  context.program.gates.shut(test => @answers.meets(Need.of(test), context, run))
+  var spoiled = no_gates
+  for input in context.program.gates.inputs {
+    add_gates(edit spoiled, input.spoils[Int(@answers.meets(Need.of(input.test), context, run))])
+  }
+
+  context.program.gates.shut(spoiled)
 }
 
 // Fills `accepted` and `jumps` from the opened rows that get through their gates.
