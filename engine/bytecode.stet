@@ -8,9 +8,12 @@
 // branch to need an answer gets it by running the test or calling the group's routine, and later
 // ones just read the slot.
 
+import ./catalog { Catalog }
 import ./gates { Gates }
-import ./need { Need }
+import ./need { Need, Truths }
 import ./pile { lane_count }
+
+part proofs/bytecode
 
 pub type Address = u32
 pub type Campaign = u32
@@ -21,9 +24,15 @@ pub type Campaign = u32
 // its routine fail. An accept ends a path with a match, or a routine with success.
 pub type Instruction { pub readonly bits: u32 }
 
-pub fn Instruction.branch(need: Need) -> Instruction { Instruction { bits: need.number * 2 } }
+pub fn Instruction.branch(need: Need) -> Instruction {
+  claim not result.is_accept() and result.need() == need
+
+  Instruction { bits: need.number * 2 }
+}
 
 pub fn Instruction.accept(campaign: Campaign) -> Instruction {
+  claim result.is_accept() and result.campaign() == campaign
+
   Instruction { bits: campaign * 2 + 1 }
 }
 
@@ -56,6 +65,17 @@ pub data Program {
   routines: List<Address> = [],  // Where each group's routine starts, if some branch calls it.
 }
 
+// The program accepts just the campaigns that suit a request, whichever tests pass on it.
+pub spec fn Program.is_right(self, catalog: Catalog) -> Bool {
+  @can_run(catalog) and every truths: Truths {
+    every campaign: Campaign {
+      if catalog.allows(truths) {
+        @accepts(campaign, truths) == catalog.suits(campaign, truths)
+      }
+    }
+  }
+}
+
 // The interpreter reads rows and code in blocks, so this and `end_code` leave some room past them.
 pub fn Program.make_rows(edit self, count: Size) {
   @rows = List.filled(count + lane_count, Row.jump(0))
@@ -75,8 +95,29 @@ pub fn Program.end_code(edit self) { @code.grow_by(lane_count, Instruction.accep
 
 // Adds code that accepts a campaign if the needs on a stack are all met, from the top down.
 pub fn Program.add_code(edit self, stack: [Need], campaign: Campaign = 0) -> Address {
+  claim result < @code.size and (old @code).is_prefix_of(@code) and is_closed(@code)
+  claim every at in old @code.size..@code.size {
+    @code[at].is_accept() or stack.has(@code[at].need())
+  }
+
+  claim every truths: Truths {
+    accepted_from(@code, result, truths) == if truths.meets_all(stack) { campaign } else { none }
+  }
+
   start = Address(@code.size)
-  for need in reverse stack { @code.push(Instruction.branch(need)) }
+  for at, need in reverse stack {
+    invariant (old @code).is_prefix_of(@code) and are_branches(@code[start..])
+    invariant every address in start..@code.size { stack.has(@code[address].need()) }
+    invariant every truths: Truths {
+      are_taken(@code[start..], truths) == truths.meets_all(stack[at..])
+    }
+
+    @code.push(Instruction.branch(need))
+  }
+
+  spec branches = @code[start..]
   @code.push(Instruction.accept(campaign))
+  prove @code[start..@code.size - 1] == branches
+  proof branches_need_all(@code, start, @code.size - 1)
   start
 }

@@ -14,7 +14,12 @@ pub fn Need.of(slot: Size, is_negated: Bool = false) -> Need {
 
 pub fn Need.slot(self) -> Slot { @number >> 1 }
 pub fn Need.is_negated(self) -> Bool { (@number & 1) != 0 }
-pub fn Need.negated(self) -> Need { Need { number: @number ^ 1 } }
+
+pub fn Need.negated(self) -> Need {
+  claim result.slot() == @slot() and result.is_negated() != @is_negated()
+
+  Need { number: @number ^ 1 }
+}
 
 // For claims: which tests and groups are true of some request, by their numbers.
 pub spec data Truths { slots: List<Bool> }

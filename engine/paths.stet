@@ -7,8 +7,10 @@ import ./catalog { Catalog, max_path_size }
 import ./estimates { Estimates, max_paths }
 import ./gates { Gate, RowGates, gates_per_row, no_gate }
 import ./lists { Lists }
-import ./need { Need }
+import ./need { Need, Truths }
 import ./order
+
+part proofs/planning
 
 // Checking this many rows' gates takes no longer than calling a group that would lead them.
 const max_unled_rows = 128
@@ -34,6 +36,8 @@ pub type Paths {
 }
 
 pub fn Paths.new(catalog: Catalog) -> Paths {
+  claim result.are_counted(catalog) and result.size() == 0
+
   var paths = Paths {
     rows: List.filled(catalog.slot_count() * 2, u32(0)),
     demand: List.filled(catalog.slot_count() * 2, F32(0)),
@@ -50,6 +54,10 @@ pub fn Paths.new(catalog: Catalog) -> Paths {
 pub fn Paths.count(self) -> Size { @paths.size }
 
 pub fn Paths.plan(edit self, campaign: Campaign, catalog: Catalog, estimates: Estimates) {
+  proved require @are_counted(catalog)
+  claim @are_counted(catalog) and campaign < catalog.campaigns.all.size
+  claim @have_added(old self, campaign, catalog.campaigns.all[campaign], catalog)
+
   @stack.clear()
   order.push_needs(edit @stack, campaign, catalog, estimates)
   room = Room { needs: max_path_size - @stack.size, paths: max_paths }
@@ -154,6 +162,10 @@ fn Paths.plan_from(
   catalog: Catalog,
   estimates: Estimates,
 ) {
+  proved require @are_counted(catalog)
+  claim @are_counted(catalog) and @stack == old @stack
+  claim @have_added(old self, campaign, old @stack + [first], catalog)
+
   parts = catalog.parts_of(first.slot())
   if not first.is_negated() and 1 < parts.size <= room.needs {
     size_before = @stack.size
@@ -168,13 +180,26 @@ fn Paths.plan_from(
       estimates,
     )
     @stack.truncate(size_before)
-  } else if parts.size > room.paths or not estimates.is_worth_forking(first) {
+  } else if not 1 < parts.size <= room.paths or not estimates.is_worth_forking(first) {
     @add(Path { campaign, leader: first, is_forked: false }, catalog, estimates)
   } else if catalog.has_only_tests(first.slot()) {
     @add(Path { campaign, leader: first, is_forked: true }, catalog, estimates)
   } else {
     share = Room { ..room, paths: room.paths / parts.size }
-    for part in parts {
+    for at, part in parts {
+      invariant @are_counted(catalog) and @stack == old @stack
+      invariant every truths: Truths {
+        every each: Campaign {
+          if catalog.allows(truths) {
+            @lead_to(each, @size(), truths)
+              == ((old self).lead_to(each, (old self).size(), truths)
+                or (each == campaign
+                  and truths.meets_all(@stack)
+                  and not truths.meets_all(parts[..at])))
+          }
+        }
+      }
+
       @plan_from(part.negated(), campaign, share, catalog, estimates)
     }
   }
@@ -201,11 +226,35 @@ fn Paths.place_rows(edit self, need: Need, start: u32) -> Leader {
 fn Paths.pop(edit self) -> Need { @stack.pop() else panic("a need was just pushed") }
 
 fn Paths.add(edit self, path: Path, catalog: Catalog, estimates: Estimates) {
+  proved require @are_counted(catalog), path.is_valid(catalog)
+  claim @are_counted(catalog)
+  claim @have_added(old self, path.campaign, old @stack + [path.leader], catalog)
+
   @paths.push(path)
   @rests.push(@stack)
   chance = estimates.chance_of(path.leader)
   for need in @stack { @demand[need.number] += chance }
-  path.for_each_leader(catalog, leader => { @rows[leader.number] += 1 })
+  path.count_rows(edit @rows, catalog)
+  prove leaders_of(@paths, catalog) == leaders_of(old @paths, catalog) + path.leaders(catalog)
+}
+
+inline fn Path.count_rows(self, edit rows: [u32], catalog: Catalog) {
+  claim every need: Need {
+    rows_of(rows, need) == rows_of(old rows, need) + @leaders(catalog).count_of(need)
+  }
+
+  if not @is_forked {
+    rows[@leader.number] += 1
+    return
+  }
+
+  for at, part in catalog.inputs_of(@leader.slot()) {
+    invariant every need: Need {
+      rows_of(rows, need) == rows_of(old rows, need) + @leaders(catalog)[..at].count_of(need)
+    }
+
+    rows[part.negated().number] += 1
+  }
 }
 
 inline fn Path.for_each_leader(self, catalog: Catalog, visit: fn(Need)) {

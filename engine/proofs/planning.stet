@@ -1,0 +1,66 @@
+// What the planned paths mean.
+
+part of paths
+
+// One of the first `count` paths is this campaign's, and has all of its needs met.
+pub spec fn Paths.lead_to(self, campaign: Campaign, count: Int, truths: Truths) -> Bool {
+  any at in 0..min(count, min(@paths.size, @rests.all.size)) {
+    @paths[at].campaign == campaign
+      and truths.meets(@paths[at].leader)
+      and truths.meets_all(@rests.all[at])
+  }
+}
+
+pub spec fn Paths.size(self) -> Int { @paths.size }
+
+// The paths that have been added lead to this campaign just when these needs are met.
+pub spec fn Paths.have_added(
+  self,
+  before: Paths,
+  added: Campaign,
+  needs: [Need],
+  catalog: Catalog,
+) -> Bool {
+  every truths: Truths {
+    every campaign: Campaign {
+      if catalog.allows(truths) {
+        @lead_to(campaign, @size(), truths)
+          == (before.lead_to(campaign, before.size(), truths)
+            or (campaign == added and truths.meets_all(needs)))
+      }
+    }
+  }
+}
+
+spec fn Path.leaders(self, catalog: Catalog) -> [Need] {
+  if not @is_forked or @leader.slot() >= catalog.inputs.all.size { return [@leader] }
+  catalog.inputs.all[@leader.slot()].map(part => part.negated())
+}
+
+// There's one for each row that these paths need.
+spec fn leaders_of(paths: [Path], catalog: Catalog) -> [Need] {
+  paths.flat_map(path => path.leaders(catalog))
+}
+
+spec fn Path.is_valid(self, catalog: Catalog) -> Bool {
+  if @is_forked {
+    @leader.is_negated() and catalog.test_count <= @leader.slot() < catalog.inputs.all.size
+  }
+}
+
+spec fn rows_of(rows: [u32], need: Need) -> Int {
+  if need.number < rows.size { rows[need.number] } else { 0 }
+}
+
+spec fn are_counts(rows: [u32], leaders: [Need]) -> Bool {
+  every need: Need { rows_of(rows, need) == leaders.count_of(need) }
+}
+
+spec fn Paths.are_valid(self, catalog: Catalog) -> Bool {
+  @rests.all.size == @paths.size and every path in @paths { path.is_valid(catalog) }
+}
+
+// This holds until the rows are laid out.
+pub spec fn Paths.are_counted(self, catalog: Catalog) -> Bool {
+  @are_valid(catalog) and are_counts(@rows, leaders_of(@paths, catalog))
+}
