@@ -196,6 +196,8 @@ pub type Machine<T: Test> {
   requests_since_reorder: Int = 0,
   draft: Draft? = none,  // The next program, while it's being written.
 }
+  claim @current.program.is_right(@catalog)
+  claim if @draft is some(draft) { draft.is_right(@catalog) }
 
 // Returns the campaigns that suit one request, in ascending order. `run` tries a test on that
 // request. It's called at most once for each test, and only after the test's protectors have
@@ -233,7 +235,7 @@ pub fn Machine.campaign_count(self) -> Size { @catalog.campaign_count() }
 fn Machine.continue_reordering(edit self) {
   var draft = @draft.take() else Draft.new(@catalog)
   draft.advance(@catalog, @sampler.tallies, effort_per_request(@campaign_count()))
-  if draft.is_done() { @switch_to(draft.finish()) } else { @draft = draft }
+  if draft.is_done() { @switch_to(draft.finish(@catalog)) } else { @draft = draft }
 }
 
 // How much of a reordering one request does. It grows with the campaigns, as the request's own cost
@@ -241,6 +243,8 @@ fn Machine.continue_reordering(edit self) {
 fn effort_per_request(campaign_count: Size) -> Size { max(320, campaign_count / 64) }
 
 fn Machine.switch_to(edit self, take compiled: Compiled) {
+  proved require compiled.program.is_right(@catalog)
+
   @current = compiled
   @draft = none
   @requests_since_reorder = 0

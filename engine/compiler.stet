@@ -34,12 +34,21 @@ table effort_of(piece: Piece) -> Int {
 
 // Writes a whole program at once.
 pub fn compile(catalog: Catalog, tallies: [Tally]) -> Compiled {
+  claim result.program.is_right(catalog)
+
   var draft = Draft.new(catalog)
-  while not draft.is_done() { draft.advance(catalog, tallies, Int.max_value()) }
-  draft.finish()
+  while not draft.is_done() {
+    invariant draft.is_right(catalog)
+
+    draft.advance(catalog, tallies, Int.max_value())
+  }
+
+  draft.finish(catalog)
 }
 
 pub fn Draft.new(catalog: Catalog) -> Draft {
+  claim result.is_right(catalog)
+
   Draft {
     next: :estimate_test(0),
     program: Program {},
@@ -50,8 +59,13 @@ pub fn Draft.new(catalog: Catalog) -> Draft {
 
 // Does pieces of the work until it has spent this much effort.
 pub simd fn Draft.advance(edit self, catalog: Catalog, tallies: [Tally], effort: Int) {
+  proved require @is_right(catalog)
+  claim @is_right(catalog)
+
   var left = effort
   while left > 0 and not @is_done() {
+    invariant @is_right(catalog)
+
     left -= effort_of(@next)
     @next = @do_piece(catalog, tallies)
   }
@@ -59,6 +73,9 @@ pub simd fn Draft.advance(edit self, catalog: Catalog, tallies: [Tally], effort:
 
 // Returns the piece to do after it.
 inline fn Draft.do_piece(edit self, catalog: Catalog, tallies: [Tally]) -> Piece {
+  proved require @is_right(catalog)
+  claim @is_ready_for(result, catalog)
+
   match @next {
     :estimate_test(test) if test == catalog.test_count => :estimate_group(test)
     :estimate_test(test) => {
@@ -94,9 +111,28 @@ inline fn Draft.do_piece(edit self, catalog: Catalog, tallies: [Tally]) -> Piece
 
 pub fn Draft.is_done(self) -> Bool { @next is :done }
 
-pub fn Draft.finish(take self) -> Compiled {
-  proved require @is_done()
+pub fn Draft.finish(take self, catalog: Catalog) -> Compiled {
+  proved require @is_done(), @is_right(catalog)
+  claim result.program.is_right(catalog)
 
+  spec before = @program
   @program.end_code()
+  proof paths.written_program_is_right(@paths, @program, before, catalog)
   Compiled { program: @program, estimates: @estimates }
+}
+
+// The work so far is right. That says nothing of the estimates, so no samples can make it wrong.
+pub spec fn Draft.is_right(self, catalog: Catalog) -> Bool { @is_ready_for(@next, catalog) }
+
+spec fn Draft.is_ready_for(self, piece: Piece, catalog: Catalog) -> Bool {
+  is_planning = @paths.are_counted(catalog) and @program.is_empty()
+  is_planned = @paths.cover(catalog.campaigns.all.size, catalog)
+  has_paths = is_planned and @paths.are_written(@paths.size(), @program, catalog)
+  @paths.is_called.size == catalog.inputs.all.size and match piece {
+    :estimate_test(_) | :estimate_group(_) => is_planning and @paths.cover(0, catalog)
+    :plan_campaign(campaign) => is_planning and @paths.cover(campaign, catalog)
+    :write_path(path) => is_planned and @paths.are_written(path, @program, catalog)
+    :write_routine(below) => has_paths and @paths.have_routines(below, @program, catalog)
+    :done => has_paths and @paths.have_routines(0, @program, catalog)
+  }
 }

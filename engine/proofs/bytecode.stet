@@ -72,6 +72,10 @@ pub spec fn Program.can_run(self, catalog: Catalog) -> Bool {
     and every each in @code { each.is_accept() or @can_answer(each.need().slot(), catalog) }
 }
 
+pub spec fn Program.is_empty(self) -> Bool {
+  @scanned.size == 0 and @other_leaders.size == 0 and @code.size == 0 and @gates.is_empty()
+}
+
 // No path runs off the end of the code.
 pub spec fn is_closed(code: [Instruction]) -> Bool {
   code.size == 0 or code[code.size - 1].is_accept()

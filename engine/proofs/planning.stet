@@ -13,6 +13,18 @@ pub spec fn Paths.lead_to(self, campaign: Campaign, count: Int, truths: Truths) 
 
 pub spec fn Paths.size(self) -> Int { @paths.size }
 
+// The paths lead to just those of the first `count` campaigns that suit a request.
+pub spec fn Paths.cover(self, count: Int, catalog: Catalog) -> Bool {
+  every truths: Truths {
+    every campaign: Campaign {
+      if catalog.allows(truths) {
+        @lead_to(campaign, @size(), truths)
+          == (campaign < count and catalog.suits(campaign, truths))
+      }
+    }
+  }
+}
+
 // The paths that have been added lead to this campaign just when these needs are met.
 pub spec fn Paths.have_added(
   self,
@@ -42,9 +54,12 @@ spec fn leaders_of(paths: [Path], catalog: Catalog) -> [Need] {
   paths.flat_map(path => path.leaders(catalog))
 }
 
+// Only an "or" of tests is forked.
 spec fn Path.is_valid(self, catalog: Catalog) -> Bool {
   if @is_forked {
-    @leader.is_negated() and catalog.test_count <= @leader.slot() < catalog.inputs.all.size
+    @leader.is_negated()
+      and catalog.test_count <= @leader.slot() < catalog.inputs.all.size
+      and every part in catalog.inputs.all[@leader.slot()] { part.slot() < catalog.test_count }
   }
 }
 
