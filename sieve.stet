@@ -13,6 +13,7 @@ import ./engine/compiler { Compiled, Draft, compile }
 import ./engine/condition
 import ./engine/graph { Graph, holds, is_test }
 import ./engine/handle { Fingerprints, named_by }
+import ./engine/history
 import ./engine/interpreter { Batch, Interpreter }
 import ./engine/need { Truths }
 import ./engine/order
@@ -31,7 +32,7 @@ pub trait Test: Owned + Copy + Key + Shown {
 // What a test reports when it has run: `Outcome { passed: Bool, steps: u32 = 1 }`. Count about one
 // step for each comparison, such as each item or byte that the test looked at. Counting time
 // instead would make the orders unrepeatable.
-pub type Outcome = answers.Outcome
+pub type Outcome = history.Outcome
 
 // A number of requests, which is at least 1.
 pub type Period = sampler.Period

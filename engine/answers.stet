@@ -1,10 +1,11 @@
 // Works out the answers of tests and groups, and remembers them until the next request.
 
-import ./bytecode { Address, Program }
+import ./bytecode { Address, Leader, Program, accepted_from }
 import ./catalog { Catalog }
-import ./need { Need, Slot }
+import ./history { History, Outcome, has_passed, has_run, have_passed }
+import ./need { Need, Slot, Truths }
 
-pub data Outcome { passed: Bool, steps: u32 = 1 }
+part proofs/answers
 
 // A need is met by the answer that differs from its lowest bit.
 pub type Answer = u8
@@ -35,23 +36,34 @@ pub type Answers<T: Owned + Copy> {
   first_answers: List<Answer>,  // What each test's slot holds as a request starts.
   answered_groups: List<Slot> = [],
   calls: List<Call> = [],
+  pub readonly history: History<T>,
 }
 
 pub fn Answers.new(take tests: List<T>, catalog: Catalog) -> Answers<T> {
+  require tests.size == catalog.test_count
+  claim result.fit(catalog) and identical(result.history.tests, tests)
+
+  new_history = History<T>.new(proof_only(tests), proof_only(catalog.inputs.all[..tests.size]))
   var slots = List.filled(catalog.slot_count() + 2, unknown), entries = List<Entry<T>>()
   slots[catalog.slot_count()] = passed
   entries.reserve_exact(tests.size)
   for test in take tests {
-    permit = match catalog.inputs_of(entries.size) {
-      [] => Slot(catalog.slot_count())
-      [only] => only.slot()
-      else => Slot(catalog.slot_count() + 1)
-    }
-
-    entries.push(Entry { test, permit })
+    entries.push(Entry { test, permit: permit_of(entries.size, catalog) })
   }
 
-  Answers { slots, entries, first_answers: List.filled(catalog.test_count, unknown) }
+  first_answers = List.filled(catalog.test_count, unknown)
+  Answers { slots, entries, first_answers, history: new_history }
+}
+
+fn permit_of(test: Size, catalog: Catalog) -> Slot {
+  claim test < catalog.inputs.all.size
+    and is_permit(result, catalog.inputs.all[test], catalog.inputs.all.size)
+
+  match catalog.inputs_of(test) {
+    [] => Slot(catalog.slot_count())
+    [only] => only.slot()
+    else => Slot(catalog.slot_count() + 1)
+  }
 }
 
 pub fn Answers.test_count(self) -> Size { @entries.size }
@@ -60,18 +72,57 @@ pub fn Answers.test(self, slot: Size) -> read T { @entries[slot].test }
 // The tests that a program scans start each request as failed, since nearly all of them will. So
 // the scan has to come before anything else reads their slots.
 pub fn Answers.prepare_for(edit self, program: Program) {
+  claim @are_prepared_for(program.scanned)
+
   @first_answers.fill(unknown)
-  for leader in program.scanned { @first_answers[leader.need.slot()] = failed }
+  for at, leader in program.scanned {
+    invariant @are_prepared_for(program.scanned[..at])
+
+    @first_answers[leader.need.slot()] = failed
+  }
 }
 
-pub inline fn Answers.start_request(edit self) {
+pub inline fn Answers.start_request(edit self, context: Context) {
+  proved require @fit(context.catalog), @are_prepared_for(context.program.scanned)
+  claim @are_sound(context.catalog) and @are_idle() and @history.runs.size == 0
+
+  @history.start_request()
   @slots[..@first_answers.size].copy_from(@first_answers)
-  for group in @answered_groups { @slots[group] = unknown }
+  spec before = @slots
+  for at, group in @answered_groups {
+    invariant every slot in 0..@slots.size {
+      @slots[slot]
+        == if any done in 0..at { @answered_groups[done] == slot } { unknown } else { before[slot] }
+    }
+
+    @slots[group] = unknown
+  }
+
   @answered_groups.clear()
   @calls.clear()  // A test that panicked may have left some.
 }
 
-pub inline fn Answers.record(edit self, test: Size, outcome: Outcome) -> ignorable Answer {
+// Runs a test that has been presumed to fail, and returns whether it passed. A failure is only
+// recorded if it's sampled, since no others' steps will be wanted.
+pub inline fn Answers.scan(
+  edit self,
+  slot: Size,
+  test: T,
+  is_sampled: Bool,
+  catalog: Catalog,
+  run: fn(T) -> Outcome,
+) -> Bool {
+  proved require @are_sound(catalog), @is_presumed(slot), catalog.inputs.all[slot].size == 0
+  proved require identical(test, @history.tests[slot])
+  claim @are_sound(catalog) and @follow(old self)
+  claim @history.runs == old @history.runs + [history.Run { slot, passed: result }]
+
+  outcome = @history.run(slot, test, run)
+  if outcome.passed or is_sampled { @record(slot, outcome) }
+  outcome.passed
+}
+
+inline fn Answers.record(edit self, test: Size, outcome: Outcome) -> ignorable Answer {
   answer = Answer(Int(outcome.passed))
   @slots[test] = answer
   @entries[test].steps = outcome.steps
@@ -85,6 +136,9 @@ pub inline fn Answers.outcome(
   context: Context,
   run: fn(T) -> Outcome,
 ) -> Outcome {
+  proved require @are_ready(context), test < context.catalog.test_count
+  claim @are_ready(context) and @follow(old self)
+
   Outcome { passed: @meets(Need.of(test), context, run), steps: @entries[test].steps }
 }
 
@@ -96,14 +150,20 @@ pub inline fn Answers.meets(
   context: Context,
   run: fn(T) -> Outcome,
 ) -> Bool {
+  proved require @are_ready(context), context.program.can_answer(need.slot(), context.catalog)
+  claim @are_ready(context) and @follow(old self)
+  claim every truths: Truths {
+    if @allow(truths, context.catalog) { result == truths.meets(need) }
+  }
+
   slot = need.slot()
   var answer = @slots[slot]
   if answer == unknown {
     permit = if slot < @entries.size { @slots[@entries[slot].permit] } else { unknown }
     answer = if permit == passed {
-      @record(slot, run(@entries[slot].test))
+      @run_test(slot, context.catalog, run)
     } else if permit == failed {
-      @record(slot, not_run)
+      @refuse_test(slot, context.catalog)
     } else {
       @work_out(slot, context, run)
     }
@@ -112,17 +172,45 @@ pub inline fn Answers.meets(
   is_met(need, answer)
 }
 
-const not_run = Outcome { passed: false, steps: 0 }
+inline fn Answers.run_test(
+  edit self,
+  test: Slot,
+  catalog: Catalog,
+  run: fn(T) -> Outcome,
+) -> Answer {
+  proved require @are_right(catalog), test < catalog.test_count, @slots[test] == unknown
+  proved require have_passed(@history.runs, catalog.inputs.all[test])
+  claim @have_answered(test, result, catalog) and @follow(old self)
+
+  outcome = @history.run(test, @entries[test].test, run)
+  @record(test, outcome)
+}
+
+// A test fails without being run if one of its protectors has failed.
+inline fn Answers.refuse_test(edit self, test: Slot, catalog: Catalog) -> Answer {
+  proved require @are_right(catalog), test < catalog.test_count
+  proved require any protector in catalog.inputs.all[test] { @slots[protector.slot()] == failed }
+  claim @have_answered(test, result, catalog) and @follow(old self)
+
+  @record(test, Outcome { passed: false, steps: 0 })
+}
 
 inline fn is_met(need: Need, answer: Answer) -> Bool { u32(answer) != (need.number & 1) }
 
 // Calls a group's routine, and those that it needs, with a stack of our own since groups may nest
 // deeply.
 fn Answers.work_out(edit self, slot: Slot, context: Context, run: fn(T) -> Outcome) -> Answer {
+  proved require @are_ready(context), context.program.can_answer(slot, context.catalog)
+  claim @have_answered(slot, result, context.catalog) and @are_idle() and @follow(old self)
+
   if not context.catalog.is_group(slot) { return @answer_test(slot, context, run) }
 
   var call = start_of(slot, context)
   loop {
+    invariant @are_right(context.catalog) and @follow(old self)
+    invariant @is_under_way(call, context) and every each in @calls { @is_under_way(each, context) }
+    invariant (@calls.first() else call).group == slot
+
     instruction = context.program.code[call.at]
     if not instruction.is_accept() {
       need = instruction.need()
@@ -143,10 +231,21 @@ fn Answers.work_out(edit self, slot: Slot, context: Context, run: fn(T) -> Outco
       }
     }
 
-    @slots[call.group] = if instruction.is_accept() { passed } else { failed }
-    @answered_groups.push(call.group)
+    @answer_group(call.group, instruction.is_accept(), context.catalog)
     call = @calls.pop() else return @slots[slot]
   }
+}
+
+inline fn Answers.answer_group(edit self, group: Slot, is_true: Bool, catalog: Catalog) {
+  proved require @are_right(catalog), catalog.test_count <= group < catalog.inputs.all.size
+  proved require every truths: Truths {
+    if @allow(truths, catalog) { truths.is_true(group) == is_true }
+  }
+
+  claim @are_right(catalog) and @slots[group] != unknown
+
+  @slots[group] = if is_true { passed } else { failed }
+  @answered_groups.push(group)
 }
 
 fn start_of(group: Slot, context: Context) -> Call {
@@ -154,11 +253,22 @@ fn start_of(group: Slot, context: Context) -> Call {
 }
 
 fn Answers.answer_test(edit self, test: Slot, context: Context, run: fn(T) -> Outcome) -> Answer {
+  proved require @are_right(context.catalog), test < context.catalog.test_count
+  claim @have_answered(test, result, context.catalog) and @follow(old self)
+  claim every later in Int(test) + 1..@slots.size { @slots[later] == (old @slots)[later] }
+
   if @slots[test] != unknown { return @slots[test] }
 
-  // allow(may-not-terminate): a protector has a smaller slot than the test that it protects.
-  may_run = context.catalog.inputs_of(test)
-    .all(protector => { @answer_test(protector.slot(), context, run) == passed })
+  protectors = context.catalog.inputs_of(test)
+  for at, protector in protectors {
+    invariant @are_right(context.catalog) and @follow(old self)
+    invariant have_passed(@history.runs, protectors[..at])
+    invariant every later in test..@slots.size { @slots[later] == (old @slots)[later] }
 
-  @record(test, if may_run { run(@entries[test].test) } else { not_run })
+    // allow(may-not-terminate): a protector has a smaller slot than the test that it protects.
+    answer = @answer_test(protector.slot(), context, run)
+    if answer != passed { return @refuse_test(test, context.catalog) }
+  }
+
+  @run_test(test, context.catalog, run)
 }

@@ -3,10 +3,11 @@
 // A request follows a few short paths out of thousands. Their branches are first copied end to end,
 // so that the processor has no path's length to guess, and can fetch many paths' memory at once.
 
-import ./answers { Answers, Context, Outcome }
+import ./answers { Answers, Context }
 import ./bytecode { Campaign, Leader, Program }
 import ./catalog { Catalog }
 import ./gates { GateSet, add_gates, gates_per_row, no_gates, open_lanes }
+import ./history { Outcome }
 import ./need { Need }
 import ./pile { Pile, first_lanes, halved, lane_count, lanes_of, odd_lanes }
 import ./ranking { Ranking }
@@ -63,7 +64,7 @@ pub fn Interpreter.run(
   batch: Batch,
   run: fn(T) -> Outcome,
 ) -> List<Campaign> {
-  @answers.start_request()
+  @answers.start_request(context)
   @try_leaders(context, batch, run)
   if @opened.is_empty() { return [] }
 
@@ -92,16 +93,15 @@ simd fn Interpreter.try_leaders(edit self, context: Context, batch: Batch, run: 
   @opened.clear()
   if program.unled_rows > 0 { @opened.push(Block { start: 0, end: program.unled_rows }) }
 
-  // A failure is only recorded if it's in the batch, since no others' steps will be wanted.
   leaders = program.scanned
   var at = Int(@scanned_before[batch.start])
-  scan(leaders[..at], @scanned[..at], edit @answers, edit @opened, run)
+  scan(leaders[..at], @scanned[..at], edit @answers, edit @opened, context.catalog, run)
   while at < leaders.size and leaders[at].need.slot() < batch.end {
-    record_leader(leaders[at], run(@scanned[at]), edit @answers, edit @opened)
+    try_leader(leaders[at], @scanned[at], true, edit @answers, edit @opened, context.catalog, run)
     at += 1
   }
 
-  scan(leaders[at..], @scanned[at..], edit @answers, edit @opened, run)
+  scan(leaders[at..], @scanned[at..], edit @answers, edit @opened, context.catalog, run)
   for leader in program.other_leaders {
     if @answers.meets(leader.need, context, run) { open(leader, edit @opened) }
   }
@@ -112,24 +112,26 @@ simd fn scan<T: Owned + Copy>(
   tests: [T],
   edit answers: Answers<T>,
   edit opened: List<Block>,
+  catalog: Catalog,
   run: fn(T) -> Outcome,
 ) {
+  require leaders.size == tests.size
+
   for at, test in tests {
-    outcome = run(test)
-    if outcome.passed {
-      record_leader(leaders[at], outcome, edit answers, edit opened)
-    }
+    try_leader(leaders[at], test, false, edit answers, edit opened, catalog, run)
   }
 }
 
-inline fn record_leader<T: Owned + Copy>(
+inline fn try_leader<T: Owned + Copy>(
   leader: Leader,
-  outcome: Outcome,
+  test: T,
+  is_sampled: Bool,
   edit answers: Answers<T>,
   edit opened: List<Block>,
+  catalog: Catalog,
+  run: fn(T) -> Outcome,
 ) {
-  answers.record(leader.need.slot(), outcome)
-  if outcome.passed { open(leader, edit opened) }
+  if answers.scan(leader.need.slot(), test, is_sampled, catalog, run) { open(leader, edit opened) }
 }
 
 fn open(leader: Leader, edit opened: List<Block>) {

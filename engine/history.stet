@@ -1,0 +1,65 @@
+// The one place where a caller's test is run.
+//
+// For the proofs, it remembers what has been run for the current request. None of that is built.
+
+import ./need { Need, Truths }
+
+pub data Outcome { passed: Bool, steps: u32 = 1 }
+
+pub data Run { slot: Size, passed: Bool }
+
+pub type History<T: Owned + Copy> {
+  pub readonly tests: ProofOnly<List<T>>,  // Each is at its slot, and so are its protectors.
+  pub readonly protectors: ProofOnly<List<List<Need>>>,
+  pub readonly runs: ProofOnly<List<Run>> = proof_only([]),
+}
+  claim @protectors.size == @tests.size
+  claim every each in @runs { each.slot < @tests.size }
+
+  // No test has run twice.
+  claim every at, each in @runs { not has_run(@runs[..at], each.slot) }
+
+  // No test has run before its protectors had passed.
+  claim every at, each in @runs { have_passed(@runs[..at], @protectors.get(each.slot) else []) }
+
+pub fn History.new(
+  tests: ProofOnly<List<T>>,
+  protectors: ProofOnly<List<List<Need>>>,
+) -> History<T> {
+  proved require protectors.size == tests.size
+
+  History { tests, protectors }
+}
+
+pub inline fn History.start_request(edit self) { @runs = proof_only([]) }
+
+pub inline fn History.run(edit self, slot: Size, test: T, run: fn(T) -> Outcome) -> Outcome {
+  proved require slot < @tests.size and identical(test, @tests[slot])
+  proved require not has_run(@runs, slot) and have_passed(@runs, @protectors[slot])
+  claim @runs == old @runs + [Run { slot, passed: result.passed }]
+  claim result == run(test)
+
+  outcome = run(test)
+  @runs = proof_only(@runs + [Run { slot, passed: outcome.passed }])
+  outcome
+}
+
+pub spec fn has_run(runs: [Run], slot: Int) -> Bool {
+  any each in runs { each.slot == slot }
+}
+
+pub spec fn has_passed(runs: [Run], slot: Int) -> Bool {
+  any each in runs { each.slot == slot and each.passed }
+}
+
+pub spec fn have_passed(runs: [Run], tests: [Need]) -> Bool {
+  every test in tests { has_passed(runs, test.slot()) }
+}
+
+// A test that has run is true if it passed, and no test is true unless its protectors are.
+pub spec fn History.allows(self, truths: Truths) -> Bool {
+  (every each in @runs { truths.is_true(each.slot) == each.passed })
+    and every test, protectors in @protectors {
+      if truths.is_true(test) { truths.meets_all(protectors) }
+    }
+}
