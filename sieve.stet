@@ -198,6 +198,7 @@ pub type Machine<T: Test> {
   draft: Draft? = none,  // The next program, while it's being written.
 }
   claim @current.program.is_right(@catalog)
+  claim @interpreter.is_prepared_for(@current.program, @catalog)
   claim if @draft is some(draft) { draft.is_right(@catalog) }
 
 // Returns the campaigns that suit one request, in ascending order. `run` tries a test on that

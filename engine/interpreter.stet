@@ -4,16 +4,22 @@
 // so that the processor has no path's length to guess, and can fetch many paths' memory at once.
 
 import ./answers { Answers, Context }
-import ./bytecode { Campaign, Leader, Program }
+import ./bytecode {
+  Campaign, Leader, Program, accepted_by_row, accepted_from, any_opens, can_be_scanned,
+}
 import ./catalog { Catalog }
-import ./gates { GateSet, add_gates, gates_per_row, no_gates, open_lanes }
+import ./gates { GateSet, add_gates, gates_per_row, has_gate, is_spoiled, no_gates, open_lanes }
 import ./history { Outcome }
-import ./need { Need }
-import ./pile { Pile, first_lanes, halved, lane_count, lanes_of, odd_lanes }
-import ./ranking { Ranking }
+import ./need { Need, Truths }
+import ./pile {
+  Pile, among_first, count_until_odd, even_lanes, halved, lane_count, lanes_of, odd_lanes,
+}
+import ./ranking { Ranking, is_ascending }
+
+part proofs/interpreter
 
 pub type Interpreter<T: Owned + Copy> {
-  answers: Answers<T>,
+  pub readonly answers: Answers<T>,
   scanned: List<T> = [],  // Copies of the tests that the program scans, so that they lie together.
   scanned_before: List<u32> = [],  // How many of those come before each test, and before the end.
 
@@ -37,6 +43,8 @@ type Ending { at: u32, campaign: Campaign }
 pub data Batch { start: Size, end: Size }
 
 pub fn Interpreter.new(take tests: List<T>, catalog: Catalog) -> Interpreter<T> {
+  claim result.answers.fit(catalog) and identical(result.answers.history.tests, tests)
+
   Interpreter {
     answers: Answers.new(tests, catalog),
     ranking: Ranking.new(catalog.campaign_count()),
@@ -47,6 +55,10 @@ pub fn Interpreter.test(self, slot: Size) -> read T { @answers.test(slot) }
 
 // This has to be called before a new program is run.
 pub fn Interpreter.prepare_for(edit self, program: Program) {
+  claim every catalog: Catalog {
+    if (old @answers).fit(catalog) { @is_prepared_for(program, catalog) }
+  }
+
   @scanned = program.scanned.map(leader => @answers.test(leader.need.slot()))
   @scanned_before.clear()
   for count, leader in program.scanned {
@@ -64,15 +76,32 @@ pub fn Interpreter.run(
   batch: Batch,
   run: fn(T) -> Outcome,
 ) -> List<Campaign> {
+  proved require @is_prepared_for(context.program, context.catalog),
+    context.program.can_run(context.catalog)
+  claim @is_prepared_for(context.program, context.catalog) and @answers.are_ready(context)
+  claim is_ascending(result)
+  claim every truths: Truths {
+    every campaign: Campaign {
+      if @answers.allow(truths, context.catalog) {
+        result.has(campaign) == context.program.accepts(campaign, truths)
+      }
+    }
+  }
+
   @answers.start_request(context)
   @try_leaders(context, batch, run)
   if @opened.is_empty() { return [] }
 
   for block in @opened { context.program.prefetch_rows(block.start, block.end) }
   shut = @shut_gates(context, run)
-  @open_paths(context.program, shut)
-  @link_paths(context.program)
-  @follow_paths(context, run)
+  @find_open_rows(context.program, shut)
+  prove every truths: Truths {
+    if @answers.allow(truths, context.catalog) {
+      are_reached(@open_rows.numbers(), context.program, truths)
+    }
+  }
+
+  @follow_open_rows(context, run)
   @ranking.sorted(@accepted.items())
 }
 
@@ -85,53 +114,84 @@ pub simd fn Interpreter.sample(
   run: fn(T) -> Outcome,
   report: fn(Size, Outcome),
 ) {
-  for test in batch.start..batch.end { report(test, @answers.outcome(test, context, run)) }
+  require batch.end <= context.catalog.test_count
+  proved require @is_prepared_for(context.program, context.catalog), @answers.are_ready(context)
+  claim @is_prepared_for(context.program, context.catalog) and @answers.follow(old @answers)
+
+  for test in batch.start..batch.end {
+    invariant @answers.are_ready(context) and @answers.follow(old @answers)
+
+    report(test, @answers.outcome(test, context, run))
+  }
 }
 
 simd fn Interpreter.try_leaders(edit self, context: Context, batch: Batch, run: fn(T) -> Outcome) {
+  proved require @is_prepared_for(context.program, context.catalog),
+    context.program.can_run(context.catalog)
+  proved require @answers.are_sound(context.catalog),
+    @answers.are_idle(),
+    @answers.history.runs.size == 0
+  claim @has_opened(context.program.other_leaders, context)
+
   program = context.program
   @opened.clear()
   if program.unled_rows > 0 { @opened.push(Block { start: 0, end: program.unled_rows }) }
 
-  leaders = program.scanned
   var at = Int(@scanned_before[batch.start])
-  scan(leaders[..at], @scanned[..at], edit @answers, edit @opened, context.catalog, run)
-  while at < leaders.size and leaders[at].need.slot() < batch.end {
-    try_leader(leaders[at], @scanned[at], true, edit @answers, edit @opened, context.catalog, run)
+  scan(0, at, @scanned, edit @answers, edit @opened, context, run)
+  while at < program.scanned.size and program.scanned[at].need.slot() < batch.end {
+    invariant has_scanned(@answers, @opened, at, context)
+
+    try_scanned(at, @scanned, true, edit @answers, edit @opened, context, run)
     at += 1
   }
 
-  scan(leaders[at..], @scanned[at..], edit @answers, edit @opened, context.catalog, run)
-  for leader in program.other_leaders {
+  scan(at, @scanned.size, @scanned, edit @answers, edit @opened, context, run)
+  for done, leader in program.other_leaders {
+    invariant @has_opened(program.other_leaders[..done], context)
+
     if @answers.meets(leader.need, context, run) { open(leader, edit @opened) }
   }
 }
 
 simd fn scan<T: Owned + Copy>(
-  leaders: [Leader],
+  start: Size,
+  end: Size,
   tests: [T],
   edit answers: Answers<T>,
   edit opened: List<Block>,
-  catalog: Catalog,
+  context: Context,
   run: fn(T) -> Outcome,
 ) {
-  require leaders.size == tests.size
+  require start <= end <= tests.size, tests.size == context.program.scanned.size
+  proved require are_tests_of(tests, context.program.scanned, answers.history.tests)
+  proved require has_scanned(answers, opened, start, context)
+  claim has_scanned(answers, opened, end, context)
 
-  for at, test in tests {
-    try_leader(leaders[at], test, false, edit answers, edit opened, catalog, run)
+  for at in start..end {
+    invariant has_scanned(answers, opened, at, context)
+
+    try_scanned(at, tests, false, edit answers, edit opened, context, run)
   }
 }
 
-inline fn try_leader<T: Owned + Copy>(
-  leader: Leader,
-  test: T,
+inline fn try_scanned<T: Owned + Copy>(
+  at: Size,
+  tests: [T],
   is_sampled: Bool,
   edit answers: Answers<T>,
   edit opened: List<Block>,
-  catalog: Catalog,
+  context: Context,
   run: fn(T) -> Outcome,
 ) {
-  if answers.scan(leader.need.slot(), test, is_sampled, catalog, run) { open(leader, edit opened) }
+  proved require are_tests_of(tests, context.program.scanned, answers.history.tests)
+  proved require has_scanned(answers, opened, at, context)
+  claim has_scanned(answers, opened, at + 1, context)
+
+  leader = context.program.scanned[at]
+  if answers.scan(leader.need.slot(), tests[at], is_sampled, context.catalog, run) {
+    open(leader, edit opened)
+  }
 }
 
 fn open(leader: Leader, edit opened: List<Block>) {
@@ -139,72 +199,191 @@ fn open(leader: Leader, edit opened: List<Block>) {
 }
 
 simd fn Interpreter.shut_gates(edit self, context: Context, run: fn(T) -> Outcome) -> GateSet {
+  proved require @answers.are_ready(context)
+  claim @answers.are_ready(context) and @answers.follow(old @answers)
+  claim every truths: Truths {
+    if @answers.allow(truths, context.catalog) { context.program.gates.are_shut(result, truths) }
+  }
+
+  inputs = context.program.gates.inputs
   var spoiled = no_gates
-  for input in context.program.gates.inputs {
+  for at, input in inputs {
+    invariant @answers.are_ready(context) and @answers.follow(old @answers)
+    invariant every truths: Truths {
+      every gate: gates.Gate {
+        if @answers.allow(truths, context.catalog) {
+          has_gate(spoiled, gate) == is_spoiled(inputs[..at], gate, truths)
+        }
+      }
+    }
+
     add_gates(edit spoiled, input.spoils[Int(@answers.meets(Need.of(input.test), context, run))])
   }
 
   context.program.gates.shut(spoiled)
 }
 
-// Fills `accepted` and `jumps` from the opened rows that get through their gates.
-simd fn Interpreter.open_paths(edit self, program: Program, shut: GateSet) {
+// Fills `open_rows` from the opened rows that get through their gates.
+simd fn Interpreter.find_open_rows(edit self, program: Program, shut: GateSet) {
+  claim are_open_rows(@open_rows.numbers(), @opened, program, shut)
+
   @open_rows.reset(@opened.sum(block => Int(block.end) - block.start))
-  for block in @opened {
-    size = Int(block.end) - block.start
-    end = block.start + size.round_up(lane_count)
-    rows = program.rows[block.start..end]
-    gates = program.gates.of_rows(block.start, end)
-    var first = 0
-    while first < size {
-      open = open_lanes(gates[first * gates_per_row..][..lane_count * gates_per_row], shut)
-      @open_rows.push_chosen(
-        lanes_of(rows[first..], row => row.bits),
-        open & first_lanes(size - first),
-      )
-      first += lane_count
+  for at, block in @opened {
+    invariant are_open_rows(@open_rows.numbers(), @opened[..at], program, shut)
+
+    push_open_rows(edit @open_rows, block, program, shut)
+  }
+}
+
+inline fn push_open_rows(edit pile: Pile, block: Block, program: Program, shut: GateSet) {
+  claim every bits: u32 {
+    pile.numbers().has(bits)
+      == ((old pile).numbers().has(bits)
+        or has_open_row(program, block.start, block.end, bits, shut))
+  }
+
+  size = Int(block.end) - block.start
+  end = block.start + size.round_up(lane_count)
+  rows = program.rows[block.start..end]
+  gates = program.gates.of_rows(block.start, end)
+  var first = 0
+  while first < size {
+    invariant every bits: u32 {
+      pile.numbers().has(bits)
+        == ((old pile).numbers().has(bits)
+          or has_open_row(program, block.start, block.start + min(first, size), bits, shut))
+    }
+
+    open = open_lanes(gates[first * gates_per_row..][..lane_count * gates_per_row], shut)
+    lanes = lanes_of(rows[first..], row => row.bits)
+    prove every row in block.start + first..block.start + first + lane_count {
+      every bits: u32 {
+        is_open_row(program, row, bits, shut)
+          == (has_bit(open, row - block.start - first) and lanes[row - block.start - first] == bits)
+      }
+    }
+
+    pile.push_chosen(lanes, among_first(open, size - first))
+    first += lane_count
+  }
+}
+
+// Fills `accepted` from the open rows.
+inline fn Interpreter.follow_open_rows(edit self, context: Context, run: fn(T) -> Outcome) {
+  proved require @answers.are_ready(context)
+  claim @answers.are_ready(context) and @answers.follow(old @answers)
+  claim every truths: Truths {
+    every campaign: Campaign {
+      if @answers.allow(truths, context.catalog) {
+        @accepted.numbers().has(campaign) == any bits in @open_rows.numbers() {
+          accepted_by_row(bits, context.program.code, truths) == campaign
+        }
+      }
     }
   }
 
+  @split_open_rows()
+  @link_paths(context)
+  proof linked_paths_stand_for_rows(self, context)
+  @follow_paths(context, run)
+}
+
+// Fills `accepted` and `jumps` from the open rows.
+simd fn Interpreter.split_open_rows(edit self) {
+  claim are_split(@open_rows.numbers(), @accepted.numbers(), @jumps.numbers())
+
   @accepted.reset(@open_rows.size)
   @jumps.reset(@open_rows.size)
-  for first in 0..@open_rows.size by lane_count {
+  var first = 0
+  while first < @open_rows.size {
+    invariant are_split(
+      @open_rows.numbers()[..min(first, @open_rows.size)],
+      @accepted.numbers(),
+      @jumps.numbers(),
+    )
+
     rows = @open_rows.lanes_at(first)
-    in_pile = first_lanes(@open_rows.size - first)
-    @accepted.push_chosen(halved(rows), in_pile & odd_lanes(rows))
-    @jumps.push_chosen(halved(rows), in_pile & ~odd_lanes(rows))
+    left = @open_rows.size - first
+    @accepted.push_chosen(halved(rows), among_first(odd_lanes(rows), left))
+    @jumps.push_chosen(halved(rows), among_first(even_lanes(rows), left))
+    first += lane_count
   }
 }
 
 // Fills `needs` and `endings` from the code that the jumps lead to.
-simd fn Interpreter.link_paths(edit self, program: Program) {
-  for address in @jumps.items() { program.code.prefetch(address) }
+simd fn Interpreter.link_paths(edit self, context: Context) {
+  proved require context.program.can_run(context.catalog)
+  claim are_linked(@needs.numbers(), @endings, @jumps.numbers(), context)
 
-  @needs.reset(@jumps.size * lane_count)
+  for address in @jumps.items() { context.program.code.prefetch(address) }
+
+  room = @jumps.size * lane_count
+  @needs.reset(room)
   @endings.clear()
-  for jump in @jumps.items() {
-    var address = Int(jump)
-    loop {
-      instructions = lanes_of(program.code[address..], instruction => instruction.bits)
-      branch_count = (u32(odd_lanes(instructions)) | (1 << lane_count)).trailing_zeros()
-      @needs.push_first(halved(instructions), branch_count)
-      address += branch_count
-      if branch_count < lane_count { break }
-      @needs.reserve(@jumps.size * lane_count)
-    }
+  for at, jump in @jumps.items() {
+    invariant are_linked(@needs.numbers(), @endings, @jumps.numbers()[..at], context)
 
-    @endings.push(Ending { at: u32(@needs.size), campaign: program.code[address].campaign() })
+    campaign = copy_path(edit @needs, jump, room, context)
+    @endings.push(Ending { at: u32(@needs.size), campaign })
   }
+}
+
+// Copies what a path's branches need, and returns the campaign that it then accepts.
+inline fn copy_path(edit needs: Pile, start: u32, room: Int, context: Context) -> Campaign {
+  proved require context.program.can_run(context.catalog), can_answer_all(needs.numbers(), context)
+  claim (old needs).numbers().is_prefix_of(needs.numbers())
+    and can_answer_all(needs.numbers(), context)
+  claim every truths: Truths {
+    accepted_from(context.program.code, start, truths)
+      == if are_met(needs.numbers(), old needs.size, needs.size, truths) { result } else { none }
+  }
+
+  code = context.program.code
+  var address = Int(start)
+  loop {
+    invariant has_copied(needs.numbers(), (old needs).numbers(), code, start, address)
+
+    instructions = lanes_of(code[address..], instruction => instruction.bits)
+    branch_count = count_until_odd(instructions)
+    needs.push_first(halved(instructions), branch_count)
+    address += branch_count
+    prove has_copied(needs.numbers(), (old needs).numbers(), code, start, address)
+    if branch_count < lane_count { break }
+    needs.reserve(room)
+  }
+
+  proof copy_needs_the_same(needs.numbers(), (old needs).numbers(), code, start, address)
+  code[address].campaign()
 }
 
 // A need that isn't met skips the rest of its path. Every other path is accepted.
 simd fn Interpreter.follow_paths(edit self, context: Context, run: fn(T) -> Outcome) {
+  proved require @answers.are_ready(context), can_be_followed(@needs.numbers(), @endings, context)
+  claim @answers.are_ready(context) and @answers.follow(old @answers)
+  claim @has_followed(@endings.size, (old @accepted).numbers(), context.catalog)
+
   needs = @needs.items()
   var at = 0, path = 0
   while path < @endings.size {
-    while at < needs.size and @answers.meets(Need { number: needs[at] }, context, run) { at += 1 }
+    invariant @answers.are_ready(context) and @answers.follow(old @answers)
+    invariant @has_followed(path, (old @accepted).numbers(), context.catalog)
+    invariant path == @endings.size or at == start_of(@endings, path)
+
+    spec start = at
+    at = first_unmet(edit @answers, needs, at, context, run)
+    spec stop = at
     while path < @endings.size {
+      invariant @has_followed(path, (old @accepted).numbers(), context.catalog)
+      invariant at == stop and start <= start_of(@endings, path) <= at
+
       ending = @endings[path]
+      prove every truths: Truths {
+        if @answers.allow(truths, context.catalog) {
+          accepted_at(needs, @endings, path, truths)
+            == if ending.at > at { none } else { ending.campaign }
+        }
+      }
+
       path += 1
       if ending.at > at {
         at = ending.at
@@ -214,4 +393,35 @@ simd fn Interpreter.follow_paths(edit self, context: Context, run: fn(T) -> Outc
       @accepted.push(ending.campaign)
     }
   }
+}
+
+// Returns where the first need from `start` on is that isn't met, or else where they end.
+inline fn first_unmet<T: Owned + Copy>(
+  edit answers: Answers<T>,
+  needs: [u32],
+  start: Size,
+  context: Context,
+  run: fn(T) -> Outcome,
+) -> Size {
+  proved require answers.are_ready(context), can_answer_all(needs, context)
+  claim answers.are_ready(context) and answers.follow(old answers) and result >= start
+  claim every truths: Truths {
+    if answers.allow(truths, context.catalog) {
+      are_met(needs, start, result, truths)
+        and (result >= needs.size or not truths.meets(Need { number: needs[result] }))
+    }
+  }
+
+  var at = start
+  while at < needs.size {
+    invariant answers.are_ready(context) and answers.follow(old answers)
+    invariant every truths: Truths {
+      if answers.allow(truths, context.catalog) { are_met(needs, start, at, truths) }
+    }
+
+    if not answers.meets(Need { number: needs[at] }, context, run) { break }
+    at += 1
+  }
+
+  at
 }

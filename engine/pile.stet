@@ -94,11 +94,27 @@ pub inline fn odd_lanes(lanes: Lanes) -> u8 {
   u8.wrap(mask)
 }
 
-// Returns a bit for each of the first lanes, or for all of them if there aren't so many.
-pub inline fn first_lanes(count: Size) -> u8 {
-  claim every k in 0..lane_count { has_bit(result, k) == (k < count) }
+pub inline fn even_lanes(lanes: Lanes) -> u8 {
+  claim every k in 0..lane_count { has_bit(result, k) == (lanes[k] % 2 == 0) }
 
-  u8((1 << min(count, lane_count)) - 1)
+  ~odd_lanes(lanes)
+}
+
+// Returns how many lanes come before the first whose number is odd.
+pub inline fn count_until_odd(lanes: Lanes) -> Int {
+  claim 0 <= result <= lane_count
+  claim every k in 0..lane_count {
+    if k <= result { (lanes[k] % 2 == 1) == (k == result) }
+  }
+
+  (u32(odd_lanes(lanes)) | (1 << lane_count)).trailing_zeros()
+}
+
+// Keeps a mask's bits for the first lanes, or for all of them if there aren't so many.
+pub inline fn among_first(mask: u8, count: Size) -> u8 {
+  claim every k in 0..lane_count { has_bit(result, k) == (k < count and has_bit(mask, k)) }
+
+  mask & u8((1 << min(count, lane_count)) - 1)
 }
 
 pub inline fn halved(lanes: Lanes) -> Lanes {

@@ -11,8 +11,8 @@ pub spec fn accepted_from(code: [Instruction], address: Int, truths: Truths) -> 
   if truths.meets(code[address].need()) { accepted_from(code, address + 1, truths) } else { none }
 }
 
-pub spec fn Row.accepted(self, code: [Instruction], truths: Truths) -> Campaign? {
-  if @bits % 2 == 1 { @bits / 2 } else { accepted_from(code, @bits / 2, truths) }
+pub spec fn accepted_by_row(bits: u32, code: [Instruction], truths: Truths) -> Campaign? {
+  if bits % 2 == 1 { bits / 2 } else { accepted_from(code, bits / 2, truths) }
 }
 
 pub spec fn any_opens(leaders: [Leader], row: Int, truths: Truths) -> Bool {
@@ -32,7 +32,7 @@ pub spec fn Program.reaches(self, row: Int, truths: Truths) -> Bool {
 }
 
 pub spec fn Program.accepted_by(self, row: Int, truths: Truths) -> Campaign? {
-  if @reaches(row, truths) { @rows[row].accepted(@code, truths) } else { none }
+  if @reaches(row, truths) { accepted_by_row(@rows[row].bits, @code, truths) } else { none }
 }
 
 pub spec fn Program.accepts(self, campaign: Campaign, truths: Truths) -> Bool {

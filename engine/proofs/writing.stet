@@ -204,7 +204,7 @@ spec fn extends(program: Program, before: Program) -> Bool {
 // What a row with this target and these gates accepts, once it's opened.
 spec fn accepted_with(target: Row, gates: RowGates, program: Program, truths: Truths) -> Campaign? {
   if program.gates.are_open(gates_in(gates), truths) {
-    target.accepted(program.code, truths)
+    bytecode.accepted_by_row(target.bits, program.code, truths)
   } else {
     none
   }
