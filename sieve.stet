@@ -17,6 +17,7 @@ import ./engine/history
 import ./engine/interpreter { Batch, Interpreter }
 import ./engine/need { Truths }
 import ./engine/order
+import ./engine/ranking { is_ascending }
 import ./engine/sampler { Sampler }
 
 part proofs/sieve
@@ -144,7 +145,12 @@ pub fn Builder.add_campaign(edit self, wanted: Condition) -> ignorable Campaign 
 }
 
 pub fn Builder.build(take self, options: Options = Options {}) -> Machine<T> uses nothing {
+  claim identical(result.source, self)
+
+  source: ProofOnly<Builder<T>> = proof_only(self)
+
   // The builder's memory is given up as soon as it can be, for the compiler to use.
+  @fingerprints = Fingerprints.new()
   catalog = Catalog.new(replace(edit @graph, Graph.new()), @campaigns.take())
   var runner = Interpreter.new(replace(edit @tests, Map()).keys(), catalog)
   samples = Sampler.new(catalog.test_count, options.sample_every)
@@ -156,6 +162,7 @@ pub fn Builder.build(take self, options: Options = Options {}) -> Machine<T> use
     catalog,
     sampler: samples,
     reorder_every: options.reorder_every,
+    source,
   }
 }
 
@@ -196,15 +203,69 @@ pub type Machine<T: Test> {
   reorder_every: Period?,
   requests_since_reorder: Int = 0,
   draft: Draft? = none,  // The next program, while it's being written.
+  source: ProofOnly<Builder<T>>,
 }
+  claim @catalog.stands_for(@source.graph, @source.campaigns)
+  claim identical(@interpreter.answers.history.tests, tests_in(@source.tests))
   claim @current.program.is_right(@catalog)
   claim @interpreter.is_prepared_for(@current.program, @catalog)
   claim if @draft is some(draft) { draft.is_right(@catalog) }
+
+  // Neither requests nor reorderings change what the campaigns mean.
+  claim every method { identical(@source, old @source) }
+
+// For claims: what the machine's builder says of a campaign.
+pub spec fn Machine.suits(self, campaign: Int, passing: [T]) -> Bool {
+  @source.suits(campaign, passing)
+}
+
+// The tests that the latest request ran, in order, and whether each passed.
+pub spec fn Machine.runs(self) -> [(T, Bool)] {
+  known = @interpreter.answers.history
+  known.runs.map(each => (known.tests[each.slot], each.passed))
+}
+
+// These could be all the tests that pass on the latest request. They agree with those that were
+// run, and none passes unless its protectors do.
+pub spec fn Machine.could_pass(self, passing: [T]) -> Bool {
+  (every each in @runs() { passing.has(each.0) == each.1 }) and every test in passing {
+    if protectors_of(test) is some(protectors) {
+      every each in protectors { passing.has(each) }
+    }
+  }
+}
 
 // Returns the campaigns that suit one request, in ascending order. `run` tries a test on that
 // request. It's called at most once for each test, and only after the test's protectors have
 // passed.
 pub fn Machine.find_matches(edit self, run: fn(T) -> Outcome) -> List<Campaign> uses nothing {
+  // The matches depend only on the conditions and the request, and not on the order or the samples.
+  claim is_ascending(result)
+  claim every passing: List<T> {
+    if @could_pass(passing) {
+      every campaign: Campaign { result.has(campaign) == @suits(campaign, passing) }
+    }
+  } by {
+    slots_stand_for_tests(self, passing)
+  }
+
+  // No test runs twice.
+  claim every at, each in @runs() {
+    every earlier in 0..at { @runs()[earlier].0 != each.0 }
+  }
+
+  // A test only runs once its protectors have run and passed.
+  claim every at, each in @runs() {
+    protectors_of(each.0) is some(protectors)
+      and every protector in protectors { @runs()[..at].has((protector, true)) }
+  } by {
+    protectors_ran_first(self, at)
+  }
+
+  // Those runs are this call's, from its start.
+  claim history.History.start_request.calls.size == 1 except [run]
+  claim before history.History.run { history.History.start_request called } except [run]
+
   (start, end) = @sampler.next_batch()
   batch = Batch { start, end }
   context = Context { catalog: @catalog, program: @current.program }

@@ -61,3 +61,63 @@ proof fn growing_keeps_meanings<T: Test>(before: Builder<T>, after: Builder<T>) 
     )
   }
 }
+
+spec fn tests_in<T: Test>(tests: Map<T, condition.Condition>) -> [T] {
+  tests.entry_list().map(entry => entry.key)
+}
+
+// A test's protectors are the tests in its protectors' slots.
+proof fn protectors_have_slots<T: Test>(machine: Machine<T>, slot: Int) {
+  spec known = machine.interpreter.answers.history
+
+  require 0 <= slot < known.tests.size
+
+  claim protectors_of(known.tests[slot]) is some(protectors)
+    and protectors.size == known.protectors[slot].size
+    and every at in 0..protectors.size {
+      need = known.protectors[slot][at]
+      not need.is_negated() and need.slot() < slot and known.tests[need.slot()] == protectors[at]
+    }
+
+  if protectors_of(known.tests[slot]) is some(wanted) {
+    named = machine.source.graph.protectors.all[slot]
+    prove are_named(wanted, named, machine.source.tests)
+    prove every at in 0..wanted.size {
+      known.tests.get(known.protectors[slot][at].slot()) == wanted[at]
+    } by {
+      test_is_at_its_index(machine.source, wanted[at], named[at])
+    }
+  }
+}
+
+proof fn test_is_at_its_index<T: Test>(builder: Builder<T>, test: T, named: condition.Condition) {
+  require builder.tests.get(test) == named
+  claim any slot, each in tests_in(builder.tests) { each == test and is_test(named, slot) }
+}
+
+proof fn protectors_ran_first<T: Test>(machine: Machine<T>, at: Int) {
+  require 0 <= at < machine.runs().size
+  claim protectors_of(machine.runs()[at].0) is some(protectors)
+    and every protector in protectors { machine.runs()[..at].has((protector, true)) }
+
+  protectors_have_slots(machine, machine.interpreter.answers.history.runs[at].slot)
+}
+
+proof fn slots_stand_for_tests<T: Test>(machine: Machine<T>, passing: [T]) {
+  require machine.could_pass(passing)
+  claim any truths: Truths {
+    machine.interpreter.answers.allow(truths, machine.catalog) and every campaign: Campaign {
+      machine.catalog.suits(campaign, truths) == machine.suits(campaign, passing)
+    }
+  }
+
+  known = machine.interpreter.answers.history
+  tests = truths_of(machine.source.tests, passing)
+  prove every slot, test in known.tests { tests.is_true(slot) == passing.has(test) }
+  prove every at, each in known.runs { tests.is_true(each.slot) == machine.runs()[at].1 }
+  prove every slot in 0..known.tests.size {
+    if tests.is_true(slot) { tests.meets_all(known.protectors[slot]) }
+  } by {
+    protectors_have_slots(machine, slot)
+  }
+}
