@@ -96,10 +96,14 @@ pub proof fn negated_is_the_opposite<T: Test>(
   claim builder.is_true(wanted.negated(), passing) != builder.is_true(wanted, passing)
 }
 
-pub fn Builder.new() -> Builder<T> { Builder {} }
+pub fn Builder.new() -> Builder<T> uses nothing {
+  claim result.campaigns.size == 0
+
+  Builder {}
+}
 
 // Returns a condition that's true if the test's protectors pass, and then the test does.
-pub fn Builder.passes(edit self, test: T) -> Condition {
+pub fn Builder.passes(edit self, test: T) -> Condition uses nothing {
   claim every passing: List<T> { @is_true(result, passing) == passing.has(test) }
   claim @graph.has(named_by(result)) and @campaigns == old @campaigns
 
@@ -109,7 +113,7 @@ pub fn Builder.passes(edit self, test: T) -> Condition {
 }
 
 // Joins conditions with "and". With no parts, the result is always true.
-pub fn Builder.all_of(edit self, parts: [Condition]) -> Condition {
+pub fn Builder.all_of(edit self, parts: [Condition]) -> Condition uses nothing {
   claim every passing: List<T> {
     @is_true(result, passing) == every part in parts { (old self).is_true(part, passing) }
   }
@@ -123,7 +127,7 @@ pub fn Builder.all_of(edit self, parts: [Condition]) -> Condition {
 }
 
 // Joins conditions with "or". With no parts, the result is never true.
-pub fn Builder.any_of(edit self, parts: [Condition]) -> Condition {
+pub fn Builder.any_of(edit self, parts: [Condition]) -> Condition uses nothing {
   claim every passing: List<T> {
     @is_true(result, passing) == any part in parts { (old self).is_true(part, passing) }
   }
@@ -136,7 +140,7 @@ pub fn Builder.any_of(edit self, parts: [Condition]) -> Condition {
   @fingerprints.handle_of(joined)
 }
 
-pub fn Builder.add_campaign(edit self, wanted: Condition) -> ignorable Campaign {
+pub fn Builder.add_campaign(edit self, wanted: Condition) -> ignorable Campaign uses nothing {
   claim result == old @campaigns.size and @campaigns.size == result + 1
   claim every passing: List<T> { @suits(result, passing) == @is_true(wanted, passing) }
 
@@ -235,6 +239,24 @@ pub spec fn Machine.could_pass(self, passing: [T]) -> Bool {
   }
 }
 
+// There's always such a list, so the claim on `find_matches` never holds for want of one.
+pub proof fn those_that_passed_could_pass<T: Test>(machine: Machine<T>) {
+  claim machine.could_pass(machine.runs().filter(each => each.1).map(each => each.0))
+
+  runs = machine.runs()
+  passed_are_listed(runs)
+  prove every at, each in runs {
+    protectors_of(each.0) is some(protectors)
+      and every protector in protectors { runs.has((protector, true)) }
+  } by {
+    protectors_ran_first(machine, at)
+  }
+
+  prove every at, each in runs {
+    every earlier in 0..at { runs[earlier].0 != each.0 }
+  }
+}
+
 // Returns the campaigns that suit one request, in ascending order. `run` tries a test on that
 // request. It's called at most once for each test, and only after the test's protectors have
 // passed.
@@ -287,7 +309,7 @@ pub fn Machine.reorder(edit self) uses nothing { @switch_to(compile(@catalog, @s
 
 // Returns a campaign's tests and their protectors, each once, in the order that they're now tried.
 // A shared test may run sooner than this says, if another campaign needs it first.
-pub fn Machine.test_order(self, campaign: Campaign) -> List<T> {
+pub fn Machine.test_order(self, campaign: Campaign) -> List<T> uses nothing {
   require campaign < @campaign_count()
 
   order.tests_of(campaign, @catalog, @current.estimates).map(slot => @interpreter.test(slot))

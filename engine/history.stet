@@ -31,7 +31,11 @@ pub fn History.new(
   History { tests, protectors }
 }
 
-pub inline fn History.start_request(edit self) { @runs = proof_only([]) }
+pub inline fn History.start_request(edit self) {
+  claim @runs.size == 0
+
+  @runs = proof_only([])
+}
 
 pub inline fn History.run(edit self, slot: Size, test: T, run: fn(T) -> Outcome) -> Outcome {
   proved require slot < @tests.size and identical(test, @tests[slot])

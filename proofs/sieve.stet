@@ -121,3 +121,12 @@ proof fn slots_stand_for_tests<T: Test>(machine: Machine<T>, passing: [T]) {
     protectors_have_slots(machine, slot)
   }
 }
+
+proof fn passed_are_listed<T: Test>(runs: [(T, Bool)]) {
+  spec passed = runs.filter(each => each.1).map(each => each.0)
+  claim every each in runs {
+    if each.1 { passed.has(each.0) }
+  }
+
+  claim every test in passed { runs.has((test, true)) }
+}
