@@ -40,8 +40,24 @@ pub PageTest is Test {
   }
 }
 
+// What each test asks of a page.
+pub spec fn PageTest.is_true_of(self, page: Page) -> Bool {
+  match self {
+    :topic(topic) => page.topics.has(topic)
+    :size(width, height) => (page.width, page.height) == (width, height)
+    :placement(placement) => page.placement == placement
+    :has_url => page.url is not none
+    :url_contains(word) => page.url is some(url)
+      and any at in 0..url.size + 1 { appears_at(url, word, at) }
+    :has_viewability => page.viewability is not none
+    :viewability_at_least(least) => page.viewability is some(share) and share >= least
+  }
+}
+
 // Tries a test on a page. Its protectors must have passed, which a Machine sees to.
 pub inline fn PageTest.run(self, page: Page) -> Outcome {
+  claim result.passed == @is_true_of(page)
+
   // Most of the tests that a request runs are searches, so those don't wait for the jump table.
   if self is :topic(topic) { return topic_outcome(page.topics, topic) }
   if self is :url_contains(word) { return url_outcome(page.url, word) }

@@ -1,4 +1,4 @@
-// Rules that are about several calls of a machine. Nothing calls these, but a release proves them.
+// Rules that are about several calls. Nothing calls these, but a release proves them.
 
 import ./pages { Page, PageTest }
 import ./sieve { Builder, Campaign, Machine, Options }
@@ -23,6 +23,15 @@ pub fn same_requests_give_same_orders(
   }
 
   first.test_order(campaign) == second.test_order(campaign)
+}
+
+// Once a page test's protectors have passed, the field that it reads is there. And they never hold
+// back a test that's true.
+pub proof fn page_protectors_are_right(test: PageTest, page: Page) {
+  spec may_run = test.protectors().all(protector => protector.is_true_of(page))
+  claim if may_run and test is :url_contains(_) { page.url is not none }
+  claim if may_run and test is :viewability_at_least(_) { page.viewability is not none }
+  claim if test.is_true_of(page) { may_run }
 }
 
 fn apply(edit machine: Machine<PageTest>, event: Event) {
