@@ -1,3 +1,4 @@
+import random
 import ./compiler { compile }
 import ./condition { Condition }
 import ./graph { Graph }
@@ -57,4 +58,47 @@ test "a path of any length stops at its first false branch, and the next path st
   expect trace.matches == if failing == 0 { [] } else if failing == size { [0] } else { [1] }
   expect trace.tests_run.filter(test => test < size)
     == List.filled_by(min(failing + 1, size), test => Size(test))
+}
+
+// Some tests lead and are scanned, some are protected, and no campaign asks about the rest.
+test "each sample has its own request's outcome and steps" (seed: u32) {
+  var rng = random.new(seed), graph = Graph.new(), tests = List<Condition>()
+  protectors = List.filled_by(rng.between(1, 40), test => {
+    List.filled_by(
+      if test > 0 and rng.chance(0.3) { rng.between(1, 2) } else { 0 },
+      _ => rng.below(test),
+    )
+  })
+
+  for own in protectors {
+    tests.push(graph.add_test(own.map(protector => tests[protector])))
+  }
+
+  catalog = Catalog.new(graph, tests.filter(_ => rng.chance(0.7)))
+  program = compile(catalog, List.filled(tests.size, Tally.new())).program
+  context = Context { catalog, program }
+  var interpreter = Interpreter.new(List.filled_by(tests.size, test => test), catalog)
+  interpreter.prepare_for(program)
+  for _ in 0..10 {
+    outcomes = tests.map(_ => Outcome { passed: rng.chance(0.5), steps: u32(rng.between(1, 1000)) })
+    var expected = List<(Size, Outcome)>(), samples = List<(Size, Outcome)>()
+    for test, own in protectors {
+      may_run = own.all(protector => expected[protector].1.passed)
+      expected.push(
+        (test, if may_run { outcomes[test] } else { Outcome { passed: false, steps: 0 } })
+      )
+    }
+
+    start = rng.between(0, tests.size)
+    batch = Batch { start, end: rng.between(start, tests.size) }
+    _ = interpreter.run(context, batch, test => outcomes[test])
+    interpreter.sample(
+      batch,
+      context,
+      test => outcomes[test],
+      (test, outcome) => { samples.push((test, outcome)) },
+    )
+
+    expect samples == expected[batch.start..batch.end]
+  }
 }

@@ -2,6 +2,8 @@
 
 import random { Rng }
 import sieve { Builder, Campaign, Condition, Machine, Options, Outcome, Test }
+import sim
+import tasks
 
 // A test's protectors follow from its value. They have smaller numbers, so none leads back to it.
 data Probe { number: Size, seed: u32 }
@@ -153,4 +155,37 @@ test "two machines that get the same requests run the same tests in the same ord
   for campaign in 0..first.campaign_count() {
     expect first.test_order(Campaign(campaign)) == second.test_order(Campaign(campaign))
   }
+}
+
+// Each link is protected by the one before it, and the first by `last`, if there is one.
+data Link { number: Size, last: Size? = none }
+
+Link is Test {
+  fn protectors(self) -> List<Link> {
+    if @number > 0 { return [Link { ..self, number: @number - 1 }] }
+    if @last is some(number) { [Link { ..self, number }] } else { [] }
+  }
+}
+
+test "a chain of 5,000 protectors runs in order, up to the first that fails" {
+  var builder = Builder<Link>.new(), run_count = 0
+  builder.add_campaign(builder.passes(Link { number: 5000 }))
+  var machine = builder.build(Options { sample_every: 1, reorder_every: 1 })
+  failing = each(0, 1, 4999, 5000, 5001)
+  matches = machine.find_matches(link => {
+    expect link.number == run_count
+    run_count += 1
+    Outcome { passed: link.number != failing }
+  })
+
+  expect run_count == min(failing + 1, 5001) and matches == if failing > 5000 { [0] } else { [] }
+}
+
+test "protectors that lead back to themselves are refused" {
+  sim.allow_panics(1)
+  link = Link { number: 0, last: each(0, 3) }
+  expect tasks.isolated(() => {
+    var builder = Builder<Link>.new()
+    _ = builder.passes(link)
+  }) fails _
 }
