@@ -40,6 +40,21 @@ pub PageTest is Test {
   }
 }
 
+// Without this line, other packages couldn't print a PageTest, and so couldn't use it as a Test.
+pub PageTest is Shown {
+  fn text(self) -> Text {
+    match self {
+      :topic(topic) => "topic({topic})"
+      :size(width, height) => "size({width}, {height})"
+      :placement(placement) => "placement({placement})"
+      :has_url => "has_url"
+      :url_contains(word) => "url_contains(\"{word}\")"
+      :has_viewability => "has_viewability"
+      :viewability_at_least(least) => "viewability_at_least({least})"
+    }
+  }
+}
+
 // What each test asks of a page.
 pub spec fn PageTest.is_true_of(self, page: Page) -> Bool {
   match self {

@@ -61,3 +61,7 @@ test "a test of a missing field fails, and its opposite passes" {
   expect machine.find_matches(page_test => page_test.run(full)) == [0]
   expect machine.find_matches(page_test => page_test.run(bare)) == [1]
 }
+
+test "different tests print differently" (first: PageTest, second: PageTest) {
+  expect ("{first}" == "{second}") == (first == second)
+}

@@ -1,0 +1,45 @@
+#!/bin/sh
+# Uses the package from another project, which is allowed less than this one's own tests are.
+set -e
+package=$PWD
+folder=$(mktemp -d)
+trap 'rm -rf "$folder"' EXIT
+
+stet new "$folder/bidder" tool empty
+cd "$folder/bidder"
+stet add "$package" ads/sieve
+cat > src/main.stet <<'END'
+import ads/sieve { Builder, Outcome, Test }
+import ads/sieve/pages { Page, PageTest }
+
+type UserTest = is_known | lives_in(Text)
+
+UserTest is Test {
+  fn protectors(self) -> List<UserTest> { if self is :lives_in(_) { [:is_known] } else { [] } }
+}
+
+fn main() {
+  var builder = Builder<PageTest>.new()
+  builder.add_campaign(builder.passes(:url_contains("crash")))
+  builder.add_campaign(builder.passes(:topic(2)).negated())
+  var machine = builder.build()
+  page = Page { topics: [1], width: 300, height: 250, placement: :sidebar }
+  Console.print("{machine.find_matches(test => test.run(page))}")
+
+  var own_builder = Builder<UserTest>.new(), tests_run = List<UserTest>()
+  own_builder.add_campaign(own_builder.passes(:lives_in("Oslo")))
+  var own_machine = own_builder.build()
+  matches = own_machine.find_matches(test => {
+    tests_run.push(test)
+    Outcome { passed: true }
+  })
+
+  Console.print("{matches} after {tests_run}")
+}
+END
+
+stet run src/main.stet > printed
+diff - printed <<'END'
+[1]
+[0] after [is_known, lives_in("Oslo")]
+END
