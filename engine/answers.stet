@@ -102,23 +102,28 @@ pub inline fn Answers.start_request(edit self, context: Context) {
   @calls.clear()  // A test that panicked may have left some.
 }
 
-// Runs a test that has been presumed to fail, and returns whether it passed. A failure is only
-// recorded if it's sampled, since no others' steps will be wanted.
+// Runs a leader's test, which has been presumed to fail, and returns whether it passed. A failure
+// is only recorded if it's sampled, since no others' steps will be wanted.
 pub inline fn Answers.scan(
   edit self,
-  slot: Size,
+  leaders: [Leader],
+  at: Size,
   test: T,
   is_sampled: Bool,
   catalog: Catalog,
   run: fn(T) -> Outcome,
 ) -> Bool {
+  spec slot = leaders[at].need.slot()
+  proved require at < leaders.size
   proved require @are_sound(catalog), @is_presumed(slot), catalog.inputs.all[slot].size == 0
   proved require identical(test, @history.tests[slot])
   claim @are_sound(catalog) and @follow(old self)
   claim @history.runs == old @history.runs + [history.Run { slot, passed: result }]
 
-  outcome = @history.run(slot, test, run)
-  if outcome.passed or is_sampled { @record(slot, outcome) }
+  outcome = @history.run(proof_only(slot), test, run)
+
+  // The leader is only fetched here, since nearly all of them are never needed.
+  if outcome.passed or is_sampled { @record(leaders[at].need.slot(), outcome) }
   outcome.passed
 }
 
@@ -182,7 +187,7 @@ inline fn Answers.run_test(
   proved require have_passed(@history.runs, catalog.inputs.all[test])
   claim @have_answered(test, result, catalog) and @follow(old self)
 
-  outcome = @history.run(test, @entries[test].test, run)
+  outcome = @history.run(proof_only(test), @entries[test].test, run)
   @record(test, outcome)
 }
 

@@ -37,7 +37,12 @@ pub inline fn History.start_request(edit self) {
   @runs = proof_only([])
 }
 
-pub inline fn History.run(edit self, slot: Size, test: T, run: fn(T) -> Outcome) -> Outcome {
+pub inline fn History.run(
+  edit self,
+  slot: ProofOnly<Size>,
+  test: T,
+  run: fn(T) -> Outcome,
+) -> Outcome {
   proved require slot < @tests.size and identical(test, @tests[slot])
   proved require not has_run(@runs, slot) and have_passed(@runs, @protectors[slot])
   claim @runs == old @runs + [Run { slot, passed: result.passed }]

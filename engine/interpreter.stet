@@ -137,16 +137,27 @@ simd fn Interpreter.try_leaders(edit self, context: Context, batch: Batch, run: 
   @opened.clear()
   if program.unled_rows > 0 { @opened.push(Block { start: 0, end: program.unled_rows }) }
 
+  leaders = program.scanned
   var at = Int(@scanned_before[batch.start])
-  scan(0, at, @scanned, edit @answers, edit @opened, context, run)
-  while at < program.scanned.size and program.scanned[at].need.slot() < batch.end {
+  scan(leaders[..at], @scanned[..at], proof_only(0), edit @answers, edit @opened, context, run)
+  while at < leaders.size and leaders[at].need.slot() < batch.end {
     invariant has_scanned(@answers, @opened, at, context)
 
-    try_scanned(at, @scanned, true, edit @answers, edit @opened, context, run)
+    try_scanned(
+      leaders,
+      at,
+      @scanned[at],
+      proof_only(at),
+      true,
+      edit @answers,
+      edit @opened,
+      context,
+      run,
+    )
     at += 1
   }
 
-  scan(at, @scanned.size, @scanned, edit @answers, edit @opened, context, run)
+  scan(leaders[at..], @scanned[at..], proof_only(at), edit @answers, edit @opened, context, run)
   for done, leader in program.other_leaders {
     invariant @has_opened(program.other_leaders[..done], context)
 
@@ -154,43 +165,57 @@ simd fn Interpreter.try_leaders(edit self, context: Context, batch: Batch, run: 
   }
 }
 
+// Tries the program's scanned leaders from `start` on, given their tests.
 simd fn scan<T: Owned + Copy>(
-  start: Size,
-  end: Size,
+  leaders: [Leader],
   tests: [T],
+  start: ProofOnly<Size>,
   edit answers: Answers<T>,
   edit opened: List<Block>,
   context: Context,
   run: fn(T) -> Outcome,
 ) {
-  require start <= end <= tests.size, tests.size == context.program.scanned.size
-  proved require are_tests_of(tests, context.program.scanned, answers.history.tests)
+  spec end = start + tests.size
+  proved require end <= context.program.scanned.size, leaders == context.program.scanned[start..end]
+  proved require are_tests_of(tests, leaders, answers.history.tests)
   proved require has_scanned(answers, opened, start, context)
   claim has_scanned(answers, opened, end, context)
 
-  for at in start..end {
-    invariant has_scanned(answers, opened, at, context)
+  for at, test in tests {
+    invariant has_scanned(answers, opened, start + at, context)
 
-    try_scanned(at, tests, false, edit answers, edit opened, context, run)
+    try_scanned(
+      leaders,
+      at,
+      test,
+      proof_only(start + at),
+      false,
+      edit answers,
+      edit opened,
+      context,
+      run,
+    )
   }
 }
 
 inline fn try_scanned<T: Owned + Copy>(
+  leaders: [Leader],
   at: Size,
-  tests: [T],
+  test: T,
+  tried: ProofOnly<Size>,
   is_sampled: Bool,
   edit answers: Answers<T>,
   edit opened: List<Block>,
   context: Context,
   run: fn(T) -> Outcome,
 ) {
-  proved require are_tests_of(tests, context.program.scanned, answers.history.tests)
-  proved require has_scanned(answers, opened, at, context)
-  claim has_scanned(answers, opened, at + 1, context)
+  proved require at < leaders.size, context.program.scanned.get(tried) == leaders[at]
+  proved require are_tests_of([test], [leaders[at]], answers.history.tests)
+  proved require has_scanned(answers, opened, tried, context)
+  claim has_scanned(answers, opened, tried + 1, context)
 
-  leader = context.program.scanned[at]
-  if answers.scan(leader.need.slot(), tests[at], is_sampled, context.catalog, run) {
-    open(leader, edit opened)
+  if answers.scan(leaders, at, test, is_sampled, context.catalog, run) {
+    open(leaders[at], edit opened)
   }
 }
 
