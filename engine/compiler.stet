@@ -127,7 +127,7 @@ pub spec fn Draft.is_right(self, catalog: Catalog) -> Bool { @is_ready_for(@next
 spec fn Draft.is_ready_for(self, piece: Piece, catalog: Catalog) -> Bool {
   is_planning = @paths.are_counted(catalog) and @program.is_empty()
   is_planned = @paths.cover(catalog.campaigns.all.size, catalog)
-  has_paths = is_planned and @paths.are_written(@paths.size(), @program, catalog)
+  has_paths = is_planned and @paths.are_written(@paths.count(), @program, catalog)
   @paths.is_called.size == catalog.inputs.all.size and match piece {
     :estimate_test(_) | :estimate_group(_) => is_planning and @paths.cover(0, catalog)
     :plan_campaign(campaign) => is_planning and @paths.cover(campaign, catalog)

@@ -42,7 +42,7 @@ pub type Paths {
 }
 
 pub fn Paths.new(catalog: Catalog) -> Paths {
-  claim result.are_counted(catalog) and result.size() == 0
+  claim result.are_counted(catalog) and result.count() == 0
   claim result.is_called.size == catalog.inputs.all.size
 
   var paths = Paths {
@@ -122,9 +122,9 @@ pub fn Paths.write_routine(
   catalog: Catalog,
   estimates: Estimates,
 ) {
-  proved require @are_written(@size(), program, catalog),
+  proved require @are_written(@count(), program, catalog),
     @have_routines(group + 1, program, catalog)
-  claim @are_written(@size(), program, catalog) and @have_routines(group, program, catalog)
+  claim @are_written(@count(), program, catalog) and @have_routines(group, program, catalog)
 
   @stack.clear()
   order.push_parts(edit @stack, group, catalog, estimates)
@@ -180,8 +180,8 @@ fn Paths.plan_from(
       invariant every truths: Truths {
         every each: Campaign {
           if catalog.allows(truths) {
-            @lead_to(each, @size(), truths)
-              == ((old self).lead_to(each, (old self).size(), truths)
+            @lead_to(each, @count(), truths)
+              == ((old self).lead_to(each, (old self).count(), truths)
                 or (each == campaign
                   and truths.meets_all(@stack)
                   and not truths.meets_all(parts[..at])))

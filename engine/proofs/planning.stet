@@ -11,14 +11,12 @@ pub spec fn Paths.lead_to(self, campaign: Campaign, count: Int, truths: Truths) 
   }
 }
 
-pub spec fn Paths.size(self) -> Int { @paths.size }
-
 // The paths lead to just those of the first `count` campaigns that suit a request.
 pub spec fn Paths.cover(self, count: Int, catalog: Catalog) -> Bool {
   every truths: Truths {
     every campaign: Campaign {
       if catalog.allows(truths) {
-        @lead_to(campaign, @size(), truths)
+        @lead_to(campaign, @count(), truths)
           == (campaign < count and catalog.suits(campaign, truths))
       }
     }
@@ -36,8 +34,8 @@ pub spec fn Paths.have_added(
   every truths: Truths {
     every campaign: Campaign {
       if catalog.allows(truths) {
-        @lead_to(campaign, @size(), truths)
-          == (before.lead_to(campaign, before.size(), truths)
+        @lead_to(campaign, @count(), truths)
+          == (before.lead_to(campaign, before.count(), truths)
             or (campaign == added and truths.meets_all(needs)))
       }
     }

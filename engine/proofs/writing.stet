@@ -252,7 +252,7 @@ pub proof fn written_program_is_right(
   before: Program,
   catalog: Catalog,
 ) {
-  require paths.are_written(paths.size(), before, catalog), paths.have_routines(0, before, catalog)
+  require paths.are_written(paths.count(), before, catalog), paths.have_routines(0, before, catalog)
   require paths.cover(catalog.campaigns.all.size, catalog)
   require identical(program, Program { ..before, code: program.code })
   require before.code.is_prefix_of(program.code)
