@@ -67,6 +67,24 @@ test "of equally likely tests, the cheapest comes first" {
   expect learned_order(each(Shape.all), [("a", 0.5, 90), ("b", 0.5, 1), ("c", 0.5, 9)]) == "b c a"
 }
 
+// Short and long lists are sorted in different ways.
+test "any number of equally likely tests are put in order of cost" (seed: u32) {
+  var rng = random.new(seed), costs = List.filled_by(rng.between(2, 80), cost => cost)
+  sorted = costs.map(cost => "{cost}").join(" ")
+  rng.shuffle(edit costs)
+  shape = Shape.all[rng.below(3)]
+  names = costs.map(cost => "{cost}").join(" ")
+  var machine = machine_for(shape, names, Options { sample_every: 1, reorder_every: none })
+  for passed in [false, true] {
+    _ = machine.find_matches(named => {
+      Outcome { passed, steps: u32(named.name.to_int() else panic("it's named by its cost")) }
+    })
+  }
+
+  machine.reorder()
+  expect order_of(machine) == sorted
+}
+
 test "of equally cheap tests, the most decisive comes first" {
   traffic: List<Behavior> = [("a", 0.5, 1), ("b", 0.9, 1), ("c", 0.1, 1)]
   expect learned_order(:all_of, traffic) == "c a b"
