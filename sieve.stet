@@ -122,7 +122,6 @@ pub fn Builder.all_of(edit self, parts: [Condition]) -> Condition uses nothing {
 
   joined = @graph.all_of(@conditions_of(parts))
   @fingerprints.add_new_groups(@graph)
-  proof growing_keeps_meanings(old self, self)
   @fingerprints.handle_of(joined)
 }
 

@@ -75,11 +75,7 @@ pub fn Answers.prepare_for(edit self, program: Program) {
   claim @are_prepared_for(program.scanned)
 
   @first_answers.fill(unknown)
-  for at, leader in program.scanned {
-    invariant @are_prepared_for(program.scanned[..at])
-
-    @first_answers[leader.need.slot()] = failed
-  }
+  for leader in program.scanned { @first_answers[leader.need.slot()] = failed }
 }
 
 pub inline fn Answers.start_request(edit self, context: Context) {

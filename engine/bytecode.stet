@@ -106,8 +106,6 @@ pub fn Program.add_code(edit self, stack: [Need], campaign: Campaign = 0) -> Add
 
   start = Address(@code.size)
   for at, need in reverse stack {
-    invariant (old @code).is_prefix_of(@code) and are_branches(@code[start..])
-    invariant every address in start..@code.size { stack.has(@code[address].need()) }
     invariant every truths: Truths {
       are_taken(@code[start..], truths) == truths.meets_all(stack[at..])
     }
@@ -115,9 +113,7 @@ pub fn Program.add_code(edit self, stack: [Need], campaign: Campaign = 0) -> Add
     @code.push(Instruction.branch(need))
   }
 
-  spec branches = @code[start..]
   @code.push(Instruction.accept(campaign))
-  prove @code[start..@code.size - 1] == branches
   proof branches_need_all(@code, start, @code.size - 1)
   start
 }

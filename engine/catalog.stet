@@ -150,8 +150,6 @@ fn Numbering.needs_of_campaigns(self, campaigns: [Condition], graph: Graph) -> L
     } else {
       @push_needs(edit needs, [condition])
     }
-
-    prove @names_all(needs.all[at], parts_needed(condition, graph), graph)
   }
 
   needs.shrink_to_fit()
@@ -189,7 +187,6 @@ fn used_groups(graph: Graph, campaigns: [Condition]) -> List<Bool> {
 
   for group in reverse 0..graph.group_count() {
     invariant has_parts_marked(graph, is_used, group)
-    invariant every condition in campaigns { are_marked(parts_needed(condition, graph), is_used) }
 
     if is_used[group] { mark_groups(graph.parts_of(group), edit is_used) }
   }

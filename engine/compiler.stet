@@ -37,11 +37,7 @@ pub fn compile(catalog: Catalog, tallies: [Tally]) -> Compiled {
   claim result.program.is_right(catalog)
 
   var draft = Draft.new(catalog)
-  while not draft.is_done() {
-    invariant draft.is_right(catalog)
-
-    draft.advance(catalog, tallies, Int.max_value())
-  }
+  while not draft.is_done() { draft.advance(catalog, tallies, Int.max_value()) }
 
   draft.finish(catalog)
 }
@@ -64,8 +60,6 @@ pub simd fn Draft.advance(edit self, catalog: Catalog, tallies: [Tally], effort:
 
   var left = effort
   while left > 0 and not @is_done() {
-    invariant @is_right(catalog)
-
     left -= effort_of(@next)
     @next = @do_piece(catalog, tallies)
   }

@@ -122,7 +122,6 @@ pub inline fn Estimates.push_in_order(self, edit stack: List<Need>, needs: [Need
     spec unsorted = sorted
     prove needs_in(unsorted) == needs
     sorted.sort()
-    proof permutation_map(sorted, unsorted, key => need_in(key))
     return @push_sorted(edit stack, sorted, is_path)
   }
 

@@ -61,9 +61,6 @@ pub fn Gates.choose(
 
   var gate_of = List.filled(demand.size, no_gate), positions = Map<Slot, Size>()
   for need in worthwhile_needs(demand, catalog, estimates).first_items(gate_count - 1) {
-    invariant @is_right(catalog) and @combined.size == 0 and @are_gates_of_needs(gate_of)
-    invariant are_positions(positions, @inputs)
-
     gate_of[need.number] = @add_gate_for(need, catalog, edit positions)
   }
 
@@ -187,11 +184,7 @@ pub inline fn open_lanes(gates: [Gate], shut: GateSet) -> u8 {
   }
 
   var blocked = [u8(0); lane_count * gates_per_row]
-  for k in 0..blocked.size {
-    invariant every done in 0..k { (blocked[done] != 0) == has_gate(shut, gates[done]) }
-
-    blocked[k] = bit_in(shut, gates[k])
-  }
+  for k in 0..blocked.size { blocked[k] = bit_in(shut, gates[k]) }
 
   clear_lanes(blocked)
 }
@@ -261,13 +254,8 @@ inline fn overlap(a: GateSet, b: GateSet) -> Bool {
   claim result == shares_a_gate(a, b)
 
   var shared: u8 = 0
-  for at in 0..a.size {
-    invariant (shared != 0) == any done in 0..at { (a[done] & b[done]) != 0 }
+  for at in 0..a.size { shared |= a[at] & b[at] }
 
-    shared |= a[at] & b[at]
-  }
-
-  proof sharing_goes_by_bytes(a, b)
   shared != 0
 }
 

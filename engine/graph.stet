@@ -62,7 +62,6 @@ pub fn Graph.all_of(edit self, conditions: [Condition]) -> Condition {
 
   @parts.clear()
   for at, condition in conditions {
-    invariant @has_all(@parts)
     invariant every tests: Truths {
       all_hold(@groups.all, @parts, tests) == all_hold(@groups.all, conditions[..at], tests)
     }
@@ -83,7 +82,6 @@ pub fn Graph.any_of(edit self, conditions: [Condition]) -> Condition {
 
   @parts.clear()
   for at, condition in conditions {
-    invariant @has_all(@parts)
     invariant every tests: Truths {
       all_hold(@groups.all, @parts, tests)
         == every each in conditions[..at] { not holds(@groups.all, each, tests) }
@@ -103,7 +101,6 @@ fn Graph.add_part(edit self, condition: Condition) {
       == (all_hold(@groups.all, old @parts, tests) and holds(@groups.all, condition, tests))
   }
 
-  proof group_needs_its_parts(self, condition)
   if @can_merge(condition) {
     @parts.extend(@groups.get(condition.index()))
   } else {

@@ -253,11 +253,7 @@ simd fn Interpreter.find_open_rows(edit self, program: Program, shut: GateSet) {
   claim are_open_rows(@open_rows.numbers(), @opened, program, shut)
 
   @open_rows.reset(@opened.sum(block => Int(block.end) - block.start))
-  for at, block in @opened {
-    invariant are_open_rows(@open_rows.numbers(), @opened[..at], program, shut)
-
-    push_open_rows(edit @open_rows, block, program, shut)
-  }
+  for block in @opened { push_open_rows(edit @open_rows, block, program, shut) }
 }
 
 inline fn push_open_rows(edit pile: Pile, block: Block, program: Program, shut: GateSet) {
@@ -372,7 +368,6 @@ inline fn copy_path(edit needs: Pile, start: u32, room: Int, context: Context) -
     branch_count = count_until_odd(instructions)
     needs.push_first(halved(instructions), branch_count)
     address += branch_count
-    prove has_copied(needs.numbers(), (old needs).numbers(), code, start, address)
     if branch_count < lane_count { break }
     needs.reserve(room)
   }

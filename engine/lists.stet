@@ -3,7 +3,7 @@
 pub type Lists<T: Plain + Copy> {
   pub readonly items: List<T> = [],
   bounds: List<u32> = [0],
-  pub readonly all: ProofOnly<List<List<T>>> = proof_only([]),
+  pub readonly all: ProofOnly<List<List<T>>> = proof_only([]),  // The lists that these stand for.
 }
   claim @bounds.size == @all.size + 1 and @bounds[@all.size] == @items.size
   claim every at in 0..@all.size {

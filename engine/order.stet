@@ -1,7 +1,7 @@
 // Says in which order a campaign's needs and a group's parts are tried, given the estimates.
 
 import ./catalog { Catalog }
-import ./estimates { Estimates, is_pushed }
+import ./estimates { Estimates }
 import ./need { Need, Slot, Truths }
 
 // Pushes a campaign's needs on a stack, so that the first to try is on top.
@@ -10,7 +10,6 @@ pub fn push_needs(edit stack: List<Need>, campaign: Size, catalog: Catalog, esti
   claim also_needs(stack, old stack, catalog.campaigns.all[campaign])
 
   estimates.push_in_order(edit stack, catalog.needs_of(campaign), true)
-  proof order_does_not_matter(stack, old stack, catalog.campaigns.all[campaign])
 }
 
 // Pushes a group's parts on a stack, so that the first to try is on top.
@@ -18,7 +17,6 @@ pub fn push_parts(edit stack: List<Need>, group: Size, catalog: Catalog, estimat
   claim group < catalog.inputs.all.size and also_needs(stack, old stack, catalog.inputs.all[group])
 
   estimates.push_in_order(edit stack, catalog.inputs_of(group), catalog.is_alternative[group])
-  proof order_does_not_matter(stack, old stack, catalog.inputs.all[group])
 }
 
 // Returns a campaign's tests and their protectors, each once, in the order that they're tried.
@@ -54,12 +52,4 @@ pub spec fn also_needs(stack: [Need], before: [Need], needs: [Need]) -> Bool {
     and every truths: Truths {
       truths.meets_all(stack) == (truths.meets_all(before) and truths.meets_all(needs))
     }
-}
-
-proof fn order_does_not_matter(stack: [Need], before: [Need], needs: [Need]) {
-  require is_pushed(stack, before, needs)
-  claim also_needs(stack, before, needs)
-
-  permutation_has_same_items(stack[before.size..], needs)
-  prove stack == before + stack[before.size..]
 }

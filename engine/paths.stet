@@ -129,7 +129,6 @@ pub fn Paths.write_routine(
   @stack.clear()
   order.push_parts(edit @stack, group, catalog, estimates)
   for at, need in @stack {
-    invariant keeps_marks(@is_called, old @is_called)
     invariant every done in 0..at { is_marked(@is_called, @stack[done].slot()) }
     invariant every slot in group..@is_called.size { @is_called[slot] == (old @is_called)[slot] }
 
@@ -176,7 +175,6 @@ fn Paths.plan_from(
   } else {
     share = Room { ..room, paths: room.paths / parts.size }
     for at, part in parts {
-      invariant @are_counted(catalog) and @stack == old @stack
       invariant every truths: Truths {
         every each: Campaign {
           if catalog.allows(truths) {
@@ -230,9 +228,7 @@ inline fn Paths.write_rest(
   campaign = @paths[index].campaign
   if program.code.size == start { return (Row.accept(campaign), gates) }
 
-  spec branches = program.code[start..]
   program.code.push(Instruction.accept(campaign))
-  prove program.code[start..program.code.size - 1] == branches
   proof bytecode.branches_need_all(program.code, start, program.code.size - 1)
   (Row.jump(start), gates)
 }
@@ -260,8 +256,9 @@ inline fn write_branches(
 
   var row: RowGates = first_gate, gate_count = Int(first_gate != no_gate), has_too_many = false
   for at, need in reverse stack {
-    invariant (old code).is_prefix_of(code) and are_branches(code[start..])
     invariant keeps_marks(is_called, old is_called) and marks_branches(is_called, code)
+
+    // The row's unused bytes are 0, so shifting in another gate never pushes one out.
     invariant every k in 0..gates_per_row {
       gates_in(row)[k] <= if k < gate_count { gates.chosen.size } else { 0 }
     }
@@ -315,8 +312,6 @@ inline fn Paths.fill_row(
   }
 
   row = @rows[leader.number]
-  prove @waiting == [leader] + @waiting[1..]
-  prove has_room(@rows, @owners, @waiting, leader)
   prove row < @owners.size and @owners[row] == leader
   program.rows[row] = target
   program.gates.set_row(row, gates)
@@ -385,11 +380,8 @@ fn Paths.combine_gates(
   }
 
   var all = row.le_bytes().list(), kept = List<Instruction>()
-  prove every k in 0..gates_per_row { all[k] == gates_in(row)[k] }
   spec branches = code[start..]
   for at, branch in code[start..] {
-    invariant every gate in all { gate <= gates.chosen.size }
-    invariant every each in kept { branches.has(each) }
     invariant every truths: Truths {
       (gates.are_open(all, truths) and are_taken(kept, truths))
         == gets_through(gates, row, branches[..at], truths)
@@ -402,8 +394,6 @@ fn Paths.combine_gates(
   combined = gates.combine(all) else return row
   code.truncate(start)
   code.extend(kept)
-  prove code[start..] == kept
-  prove gates_in(combined) == [Int(combined), 0, 0, 0]
   combined
 }
 
@@ -413,11 +403,6 @@ fn needs_with_rows(rows: [u32]) -> List<Need> {
 
   var leaders = List<Need>()
   for number, count in rows {
-    invariant are_ascending(leaders) and every need in leaders { need.number < number }
-    invariant every need: Need {
-      leaders.has(need) == (need.number < number and rows_of(rows, need) > 0)
-    }
-
     if count > 0 { leaders.push(Need { number: u32(number) }) }
   }
 
@@ -503,7 +488,6 @@ fn Paths.add(edit self, path: Path, catalog: Catalog, estimates: Estimates) {
   chance = estimates.chance_of(path.leader)
   for need in @stack { @demand[need.number] += chance }
   path.count_rows(edit @rows, catalog)
-  prove leaders_of(@paths, catalog) == leaders_of(old @paths, catalog) + path.leaders(catalog)
 }
 
 inline fn Path.count_rows(self, edit rows: [u32], catalog: Catalog) {

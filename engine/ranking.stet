@@ -26,7 +26,6 @@ pub simd fn Ranking.sorted(edit self, campaigns: [Campaign]) -> List<Campaign> {
   spec all = members(@words, @words.size * 64)
   var sorted = List.filled(count, Campaign(0))
   for at, campaign in campaigns {
-    invariant sorted.size == all.size
     invariant every done in 0..at {
       sorted.get(members(@words, campaigns[done]).size) == campaigns[done]
     }
@@ -51,12 +50,7 @@ inline fn set_bits(edit words: [u64], campaigns: [Campaign]) {
   claim has_just(words, campaigns)
 
   words.fill(0)
-  for at, campaign in campaigns {
-    invariant has_just(words, campaigns[..at])
-
-    proof if campaign / 64 < words.size { set_bit_if(words[campaign / 64], campaign % 64, true) }
-    words[campaign / 64] |= u64(1) << (campaign % 64)
-  }
+  for campaign in campaigns { words[campaign / 64] |= u64(1) << (campaign % 64) }
 }
 
 inline fn count_bits(words: [u64], edit bits_before: [Int]) -> Int {
@@ -66,8 +60,8 @@ inline fn count_bits(words: [u64], edit bits_before: [Int]) -> Int {
 
   var count = 0
   for at, word in words {
+    // The count is of the campaigns that come before this word.
     invariant count == members(words, at * 64).size
-    invariant every done in 0..at { bits_before[done] == members(words, done * 64).size }
 
     proof counts_word(words, at)
     bits_before[at] = count

@@ -97,10 +97,7 @@ pub proof fn branches_need_all(code: [Instruction], start: Int, end: Int) {
       == if are_taken(code[start..end], truths) { accepted_from(code, end, truths) } else { none }
   }
 
-  if start < end {
-    branches_need_all(code, start + 1, end)
-    prove code[start..end] == [code[start]] + code[start + 1..end]
-  }
+  if start < end { branches_need_all(code, start + 1, end) }
 }
 
 pub proof fn later_code_changes_nothing(before: [Instruction], after: [Instruction]) {

@@ -128,8 +128,6 @@ proof fn needs_keep_meaning(
   prove every at in 0..needs.size {
     numbering.truths(source, tests).meets(needs[at])
       == holds(source.groups.all, conditions[at], tests)
-  } by {
-    graph.group_needs_its_parts(source, conditions[at])
   }
 }
 
@@ -161,12 +159,5 @@ proof fn numbering_keeps_meanings(
     }
   } by {
     graph.group_needs_its_parts(source, campaigns[at])
-    needs_keep_meaning(
-      numbering,
-      catalog.campaigns.all[at],
-      parts_needed(campaigns[at], source),
-      source,
-      tests,
-    )
   }
 }

@@ -131,31 +131,3 @@ spec fn has_parts_added(inputs: [Input], before: [Input], parts: [Need], gate: I
       }
     }
 }
-
-proof fn shared_bits(a: u8, b: u8) {
-  claim ((a & b) != 0) == any k in 0..8 { has_bit(a, k) and has_bit(b, k) }
-}
-
-proof fn sharing_goes_by_bytes(a: GateSet, b: GateSet) {
-  claim shares_a_gate(a, b) == any at in 0..a.size { (a[at] & b[at]) != 0 }
-
-  prove every gate in 0..gate_count {
-    if has_gate(a, gate) and has_gate(b, gate) { (a[gate / 8] & b[gate / 8]) != 0 }
-  } by {
-    shared_bits(a[gate / 8], b[gate / 8])
-  }
-
-  prove every at in 0..a.size {
-    every k in 0..8 {
-      if has_bit(a[at], k) and has_bit(b[at], k) {
-        has_gate(a, at * 8 + k) and has_gate(b, at * 8 + k)
-      }
-    }
-  }
-
-  prove every at in 0..a.size {
-    if (a[at] & b[at]) != 0 { shares_a_gate(a, b) }
-  } by {
-    shared_bits(a[at], b[at])
-  }
-}

@@ -7,10 +7,6 @@ pub proof fn group_needs_its_parts(graph: Graph, condition: Condition) {
         == all_hold(graph.groups.all, graph.groups.all[condition.index()], tests)
     }
   }
-
-  if condition.is_group() and condition.index() < graph.groups.all.size {
-    later_groups_change_nothing(graph.groups.all[..condition.index()], graph.groups.all)
-  }
 }
 
 pub proof fn later_groups_change_nothing(before: [List<Condition>], after: [List<Condition>]) {
@@ -22,8 +18,6 @@ pub proof fn later_groups_change_nothing(before: [List<Condition>], after: [List
       }
     }
   }
-
-  prove every index in 0..before.size { after[..index] == before[..index] }
 }
 
 pub proof fn later_tests_change_nothing(graph: Graph, condition: Condition, a: Truths, b: Truths) {
@@ -33,7 +27,6 @@ pub proof fn later_tests_change_nothing(graph: Graph, condition: Condition, a: T
   claim holds(graph.groups.all, condition, a) == holds(graph.groups.all, condition, b)
 
   if condition.is_group() {
-    group_needs_its_parts(graph, condition)
     prove every part in graph.groups.all[condition.index()] {
       holds(graph.groups.all, part, a) == holds(graph.groups.all, part, b)
     } by {

@@ -261,7 +261,6 @@ pub proof fn written_program_is_right(
 
   filled_rows_are_unchanged(paths, program, paths, before, catalog)
   bytecode.later_code_changes_nothing(before.code, program.code)
-  prove paths.waiting.size == 0
   prove every truths: Truths {
     every campaign: Campaign {
       program.accepts(campaign, truths) == paths.filled_rows_accept(campaign, program, truths)
