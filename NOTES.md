@@ -6,6 +6,8 @@
   calling a nested group.
 - **What does a protected test answer when its protector fails?** Here it fails too, without being
   run. So "the URL doesn't contain `crash`" is true of a page that has no URL.
+- **May a test's type be required to print?** It is here. A builder knows its own conditions by a
+  hash of their tests' text, since a random id would make every user grant the package `Random`.
 
 ## Rules that must always hold
 1. A request matches exactly the campaigns whose conditions are true of it, however the branches have
@@ -15,6 +17,7 @@
 4. The same campaigns and the same sequence of requests always give the same orders.
 5. Cheap, decisive tests move to the front, and the order follows the traffic when that changes.
 6. A builder never takes another builder's condition to mean something else. It panics instead.
+   That relies on different tests printing differently.
 
 ## Other rules
 - An "and" of nothing is always true, and an "or" of nothing is never true.
@@ -24,3 +27,5 @@
   are waiting on. Its protectors still run first.
 - Samples fade: a test's counts are halved whenever it has 256 samples.
 - Protectors that lead back to themselves are the caller's bug, and `passes` panics on them.
+- A condition from another builder is taken if it has the same place and meaning in this one. So a
+  copy of a builder takes the conditions from before it was made.

@@ -42,7 +42,9 @@ fn main() {
 A machine learns from each request, so give each thread its own. To watch an order change with the traffic, run `stet build demo/main.stet -o tmp/demo && tmp/demo`.
 
 ### Your own tests
-pages.stet has tests of a page's topic, size, placement, URL and viewability, but any type that can be a Map's key and can be printed can be a `Test`. Different values should print differently, since a builder knows its own conditions by a 64-bit hash of that text. The type has to say which tests protect each of its values. The machine runs those first, even if no condition mentions them. If one fails, the protected test fails without being run.
+pages.stet has tests of a page's topic, size, placement, URL and viewability, but any type that can be a Map's key and can be printed can be a `Test`. Different values should print differently, since a builder knows its own conditions by a 64-bit hash of that text. If Stet can't print your type by itself, as when it has private fields, give it a line for `Shown`, as pages.stet does.
+
+The type has to say which tests protect each of its values. The machine runs those first, even if no condition mentions them. If one fails, the protected test fails without being run.
 
 ```stet
 import ads/sieve { Builder, Outcome, Test }
@@ -99,13 +101,29 @@ About half of a request's time goes on the tests themselves, so mark the `run` o
 package.counts tells the compiler which branches are common. After rewriting the engine, take it again with `stet build bench/load.stet -o tmp/load --profile --for-package -- tmp/load`.
 
 ## What's proved, and what's tested
-Proved:
-- A condition's handle gives back what was packed into it, and `negated()` changes only its sense.
+### Proved
+These hold for any conditions, protectors, options and samples, before, during and after a reordering.
+- **The matches are right in any order.** `find_matches` returns just the campaigns whose conditions are true, once each and in ascending order. The proof runs from the builder's calls, through the compiler, to the interpreter. It assumes nothing about the estimates, so a bad one can cost time but can't change a match.
+- **Protectors come first.** A test only runs once all of its protectors have run and passed on the same request.
+- **No test runs twice** for one request, even if it's sampled.
+- **The same requests give the same orders.** That's proved of two machines with page tests (proved.stet). It rests on the machine's using no clock, outside randomness or other input, which the compiler checks for every type of test.
+- Each page test passes just when what it asks is true of the page, so a quick check never hides a topic or a word that's there. Its protectors see to it that the field it reads is there.
+- Putting a group's parts in order never loses or adds one.
 - A test's sample counts can't overflow, however long the machine runs.
-- The quick check that comes before a search of a page's topics never rules out a topic that's there.
 
-The compiler checks that the machine uses no clock, outside randomness or other input.
+The main claims are in sieve.stet, and `stet prove --list-claims` prints them. engine/proofs/bytecode.stet says what a program means, and the compiler and the interpreter are each proved against that.
 
-Two claims are only tested so far: that putting a group's parts in order never loses or adds one, and that the quick check of a URL never rules out a word that's there.
+### Where the proofs stop
+- They're about calls that return. Apart from the sample counts, nothing is proved not to panic, or to end.
+- They know which tests ran, and what each reported, from `History.run` (engine/history.stet). That your `run` reaches it unchanged, and is called nowhere else, is only tested.
+- They're made for page tests, and for a sample type of test about which only its trait is known. They suppose that its `protectors` returns. If your own proofs rely on a claim, your release proves it again for your type.
 
-The main rules are only tested too. Generated conditions and traffic are compared with a plain model before, during and after reorderings, to see that the matches are right, that protectors run first, and that no test runs twice. The matches are also compared for 20,000 campaigns, and the searches of topics and URLs are compared with a plain search. Examples check which orders are chosen, and that the same requests give the same ones.
+### Checked as it runs
+A builder checks each condition that it's given against a fingerprint of what the condition says, and panics if that differs. It could miss another builder's condition if two different tests print alike, or if two 64-bit hashes collide.
+
+### Only tested
+- Which orders are chosen: that cheap, decisive tests come first, that the order follows the traffic, and that a reordering finishes.
+- Which tests are sampled, the steps that they report, and what `test_order` lists.
+- That a builder refuses another's conditions and takes its own, and that it refuses protectors that lead back to themselves.
+- That calls return. Generated conditions and traffic, with up to 1,024 tests and generated protectors, are compared with a plain model while each test that runs is watched. Other tests have 20,000 campaigns, conditions nested 100,000 deep and a chain of 5,000 protectors.
+- That another project can import and use the package (test/importing.sh).
