@@ -126,4 +126,4 @@ A builder checks each condition that it's given against a fingerprint of what th
 - Which tests are sampled, the steps that they report, and what `test_order` lists.
 - That a builder refuses another's conditions and takes its own, and that it refuses protectors that lead back to themselves.
 - That calls return. Generated conditions and traffic, with up to 1,024 tests and generated protectors, are compared with a plain model while each test that runs is watched. Other tests have 20,000 campaigns, conditions nested 100,000 deep and a chain of 5,000 protectors.
-- That another project can import and use the package (test/importing.sh).
+- That another project can import and use the package, and isn't left to prove anything about it (test/importing.sh).

@@ -6,15 +6,13 @@
 
 pub module
 
-import ./engine/answers { Context }
 import ./engine/bytecode
 import ./engine/catalog { Catalog }
-import ./engine/compiler { Compiled, Draft, compile }
 import ./engine/condition
 import ./engine/graph { Graph, holds, is_test }
 import ./engine/handle { Fingerprints, named_by }
 import ./engine/history
-import ./engine/interpreter { Batch, Interpreter }
+import ./engine/matcher { Matcher }
 import ./engine/need { Truths }
 import ./engine/order
 import ./engine/ranking { is_ascending }
@@ -155,14 +153,10 @@ pub fn Builder.build(take self, options: Options = Options {}) -> Machine<T> use
   // The builder's memory is given up as soon as it can be, for the compiler to use.
   @fingerprints = Fingerprints.new()
   catalog = Catalog.new(replace(edit @graph, Graph.new()), @campaigns.take())
-  var runner = Interpreter.new(replace(edit @tests, Map()).keys(), catalog)
+  tests = replace(edit @tests, Map()).keys()
   samples = Sampler.new(catalog.test_count, options.sample_every)
-  current = compile(catalog, samples.tallies)
-  runner.prepare_for(current.program)
   Machine {
-    current,
-    interpreter: runner,
-    catalog,
+    matcher: Matcher.new(tests, catalog, samples.tallies),
     sampler: samples,
     reorder_every: options.reorder_every,
     source,
@@ -185,6 +179,8 @@ fn Builder.add_test(edit self, test: T) -> condition.Condition {
 
   if @tests.has(test) { panic("a test's protectors lead back to it") }
   @fingerprints.add_test("{test}")
+
+  // allow(slow-guard): it only looks at this test's own protectors.
   added = @graph.add_test(protectors)
   @tests[test] = added
   added
@@ -199,20 +195,14 @@ fn Builder.conditions_of(self, handles: [Condition]) -> List<condition.Condition
 // A machine learns from each request, so give each thread its own. It has no clock or other outside
 // input, so the same requests always lead to the same orders.
 pub type Machine<T: Test> {
-  catalog: Catalog,
-  current: Compiled,
-  interpreter: Interpreter<T>,
+  matcher: Matcher<T>,
   sampler: Sampler,
   reorder_every: Period?,
   requests_since_reorder: Int = 0,
-  draft: Draft? = none,  // The next program, while it's being written.
   source: ProofOnly<Builder<T>>,
 }
-  claim @catalog.stands_for(@source.graph, @source.campaigns)
-  claim identical(@interpreter.answers.history.tests, tests_in(@source.tests))
-  claim @current.program.is_right(@catalog)
-  claim @interpreter.is_prepared_for(@current.program, @catalog)
-  claim if @draft is some(draft) { draft.is_right(@catalog) }
+  claim @matcher.catalog.stands_for(@source.graph, @source.campaigns)
+  claim identical(@matcher.history().tests, tests_in(@source.tests))
 
   // Neither requests nor reorderings change what the campaigns mean.
   claim every method { identical(@source, old @source) }
@@ -224,7 +214,7 @@ pub spec fn Machine.suits(self, campaign: Int, passing: [T]) -> Bool {
 
 // The tests that the latest request ran, in order, and whether each passed.
 pub spec fn Machine.runs(self) -> [(T, Bool)] {
-  known = @interpreter.answers.history
+  known = @matcher.history()
   known.runs.map(each => (known.tests[each.slot], each.passed))
 }
 
@@ -287,14 +277,7 @@ pub fn Machine.find_matches(edit self, run: fn(T) -> Outcome) -> List<Campaign> 
   claim history.History.start_request.calls.size == 1 except [run]
   claim before history.History.run { history.History.start_request called } except [run]
 
-  (start, end) = @sampler.next_batch()
-  batch = Batch { start, end }
-  context = Context { catalog: @catalog, program: @current.program }
-  matches = @interpreter.run(context, batch, run)
-  @interpreter.sample(batch, context, run, (test, outcome) => {
-    @sampler.record(test, outcome.passed, outcome.steps)
-  })
-
+  matches = @matcher.run(edit @sampler, run)
   if @reorder_every is some(period) {
     @requests_since_reorder += 1
     if @requests_since_reorder >= period { @continue_reordering() }
@@ -304,33 +287,27 @@ pub fn Machine.find_matches(edit self, run: fn(T) -> Outcome) -> List<Campaign> 
 }
 
 // Rewires all the branches now, by the samples so far. That takes as long as hundreds of requests.
-pub fn Machine.reorder(edit self) uses nothing { @switch_to(compile(@catalog, @sampler.tallies)) }
+pub fn Machine.reorder(edit self) uses nothing {
+  @matcher.reorder(@sampler.tallies)
+  @requests_since_reorder = 0
+}
 
 // Returns a campaign's tests and their protectors, each once, in the order that they're now tried.
 // A shared test may run sooner than this says, if another campaign needs it first.
 pub fn Machine.test_order(self, campaign: Campaign) -> List<T> uses nothing {
   require campaign < @campaign_count()
 
-  order.tests_of(campaign, @catalog, @current.estimates).map(slot => @interpreter.test(slot))
+  slots = order.tests_of(campaign, @matcher.catalog, @matcher.current.estimates)
+  slots.map(slot => @matcher.interpreter.test(slot))
 }
 
-pub fn Machine.campaign_count(self) -> Size { @catalog.campaign_count() }
+pub fn Machine.campaign_count(self) -> Size { @matcher.catalog.campaign_count() }
 
 fn Machine.continue_reordering(edit self) {
-  var draft = @draft.take() else Draft.new(@catalog)
-  draft.advance(@catalog, @sampler.tallies, effort_per_request(@campaign_count()))
-  if draft.is_done() { @switch_to(draft.finish(@catalog)) } else { @draft = draft }
+  effort = effort_per_request(@campaign_count())
+  if @matcher.continue_reordering(@sampler.tallies, effort) { @requests_since_reorder = 0 }
 }
 
 // How much of a reordering one request does. It grows with the campaigns, as the request's own cost
 // does, so that a larger machine takes no more requests to reorder.
 fn effort_per_request(campaign_count: Size) -> Size { max(320, campaign_count / 64) }
-
-fn Machine.switch_to(edit self, take compiled: Compiled) {
-  proved require compiled.program.is_right(@catalog)
-
-  @current = compiled
-  @draft = none
-  @requests_since_reorder = 0
-  @interpreter.prepare_for(@current.program)
-}

@@ -78,7 +78,7 @@ pub fn Answers.prepare_for(edit self, program: Program) {
   for leader in program.scanned { @first_answers[leader.need.slot()] = failed }
 }
 
-pub inline fn Answers.start_request(edit self, context: Context) {
+internal inline fn Answers.start_request(edit self, context: Context) {
   proved require @fit(context.catalog), @are_prepared_for(context.program.scanned)
   claim @are_sound(context.catalog) and @are_idle() and @history.runs.size == 0
 
@@ -100,7 +100,7 @@ pub inline fn Answers.start_request(edit self, context: Context) {
 
 // Runs a leader's test, which has been presumed to fail, and returns whether it passed. A failure
 // is only recorded if it's sampled, since no others' steps will be wanted.
-pub inline fn Answers.scan(
+internal inline fn Answers.scan(
   edit self,
   leaders: [Leader],
   at: Size,
@@ -131,7 +131,7 @@ inline fn Answers.record(edit self, test: Size, outcome: Outcome) -> ignorable A
 }
 
 // Returns how a test did on the current request, and tries it now if no branch needed it.
-pub inline fn Answers.outcome(
+internal inline fn Answers.outcome(
   edit self,
   test: Size,
   context: Context,
@@ -145,7 +145,7 @@ pub inline fn Answers.outcome(
 
 // A test's protectors are looked at here, and not by branches of their own, so that no order of the
 // branches can get a test ahead of them.
-pub inline fn Answers.meets(
+internal inline fn Answers.meets(
   edit self,
   need: Need,
   context: Context,

@@ -59,7 +59,7 @@ pub spec fn Catalog.stands_for(self, graph: Graph, campaigns: [Condition]) -> Bo
 }
 
 pub fn Catalog.new(graph: Graph, campaigns: [Condition]) -> Catalog {
-  proved require graph.has_all(campaigns)
+  require campaigns.all(condition => graph.has(condition))
   claim result.stands_for(graph, campaigns)
 
   var numbering = Numbering { group_slots: List.filled(graph.group_count(), Slot(0)) }

@@ -54,7 +54,7 @@ pub fn Draft.new(catalog: Catalog) -> Draft {
 }
 
 // Does pieces of the work until it has spent this much effort.
-pub simd fn Draft.advance(edit self, catalog: Catalog, tallies: [Tally], effort: Int) {
+internal simd fn Draft.advance(edit self, catalog: Catalog, tallies: [Tally], effort: Int) {
   proved require @is_right(catalog)
   claim @is_right(catalog)
 
@@ -105,7 +105,7 @@ inline fn Draft.do_piece(edit self, catalog: Catalog, tallies: [Tally]) -> Piece
 
 pub fn Draft.is_done(self) -> Bool { @next is :done }
 
-pub fn Draft.finish(take self, catalog: Catalog) -> Compiled {
+internal fn Draft.finish(take self, catalog: Catalog) -> Compiled {
   proved require @is_done(), @is_right(catalog)
   claim result.program.is_right(catalog)
 

@@ -50,7 +50,7 @@ pub fn Gates.new() -> Gates { Gates {} }
 
 // Chooses the gates, given how many rows with each need an average request opens. Returns each
 // need's gate.
-pub fn Gates.choose(
+internal fn Gates.choose(
   edit self,
   demand: [F32],
   catalog: Catalog,
@@ -113,7 +113,7 @@ fn add_inputs(
 }
 
 // Returns a gate that's open when all of these are, unless the numbers have run out.
-pub fn Gates.combine(edit self, gates: [Gate]) -> Gate? {
+internal fn Gates.combine(edit self, gates: [Gate]) -> Gate? {
   proved require @is_numbered(), every gate in gates { gate <= @chosen.size }
   claim @extends(old self)
   claim if result is some(gate) {
@@ -146,7 +146,7 @@ pub inline fn Gates.set_row(edit self, row: Size, gates: RowGates) {
 }
 
 // Returns the gates that a request doesn't get through, given those that its inputs spoil.
-pub inline fn Gates.shut(self, spoiled: GateSet) -> GateSet {
+internal inline fn Gates.shut(self, spoiled: GateSet) -> GateSet {
   proved require @is_numbered()
   claim every truths: Truths {
     if @are_spoiled(spoiled, truths) { @are_shut(result, truths) }

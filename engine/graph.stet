@@ -45,7 +45,7 @@ pub fn Graph.protectors_of(self, test: Size) -> [Condition] { @protectors.get(te
 pub fn Graph.parts_of(self, group: Size) -> [Condition] { @groups.get(group) }
 
 pub fn Graph.add_test(edit self, protectors: [Condition] = []) -> Condition {
-  proved require are_tests_below(protectors, @protectors.all.size)
+  require protectors.all(each => @has(each) and not each.is_group() and not each.is_negated())
   claim @protectors.all == old @protectors.all + [protectors] and @groups.all == old @groups.all
   claim is_test(result, old @protectors.all.size)
 

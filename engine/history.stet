@@ -22,7 +22,7 @@ pub type History<T: Owned + Copy> {
   // No test has run before its protectors had passed.
   claim every at, each in @runs { have_passed(@runs[..at], @protectors.get(each.slot) else []) }
 
-pub fn History.new(
+internal fn History.new(
   tests: ProofOnly<List<T>>,
   protectors: ProofOnly<List<List<Need>>>,
 ) -> History<T> {
@@ -37,7 +37,7 @@ pub inline fn History.start_request(edit self) {
   @runs = proof_only([])
 }
 
-pub inline fn History.run(
+internal inline fn History.run(
   edit self,
   slot: ProofOnly<Size>,
   test: T,

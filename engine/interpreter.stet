@@ -70,7 +70,7 @@ pub fn Interpreter.prepare_for(edit self, program: Program) {
 }
 
 // Starts a new request, and returns the campaigns that the program accepts, in ascending order.
-pub fn Interpreter.run(
+internal fn Interpreter.run(
   edit self,
   context: Context,
   batch: Batch,
@@ -107,7 +107,7 @@ pub fn Interpreter.run(
 
 // Reports how each test in the batch did on the current request, and tries those that no branch
 // needed.
-pub simd fn Interpreter.sample(
+internal simd fn Interpreter.sample(
   edit self,
   batch: Batch,
   context: Context,

@@ -60,7 +60,7 @@ pub fn Paths.new(catalog: Catalog) -> Paths {
 
 pub fn Paths.count(self) -> Size { @paths.size }
 
-pub fn Paths.plan(edit self, campaign: Campaign, catalog: Catalog, estimates: Estimates) {
+internal fn Paths.plan(edit self, campaign: Campaign, catalog: Catalog, estimates: Estimates) {
   proved require @are_counted(catalog)
   claim @are_counted(catalog) and campaign < catalog.campaigns.all.size
   claim @have_added(old self, campaign, catalog.campaigns.all[campaign], catalog)
@@ -73,7 +73,12 @@ pub fn Paths.plan(edit self, campaign: Campaign, catalog: Catalog, estimates: Es
 
 // Gives each leader its block of rows, and chooses the gates. All the campaigns have to be planned
 // first.
-pub fn Paths.lay_out(edit self, edit program: Program, catalog: Catalog, estimates: Estimates) {
+internal fn Paths.lay_out(
+  edit self,
+  edit program: Program,
+  catalog: Catalog,
+  estimates: Estimates,
+) {
   proved require @are_counted(catalog), program.is_empty()
   claim @are_written(0, program, catalog)
 
@@ -94,7 +99,7 @@ pub fn Paths.lay_out(edit self, edit program: Program, catalog: Catalog, estimat
   program.code.reserve_exact(@rests.items.size + @paths.size + @paths.size / 4)
 }
 
-pub fn Paths.write_path(edit self, index: Size, edit program: Program, catalog: Catalog) {
+internal fn Paths.write_path(edit self, index: Size, edit program: Program, catalog: Catalog) {
   proved require @are_written(index, program, catalog)
   claim @are_written(index + 1, program, catalog)
 
@@ -115,7 +120,7 @@ pub fn Paths.write_path(edit self, index: Size, edit program: Program, catalog: 
 }
 
 // Routines have to be written after the paths, from the last group to the first.
-pub fn Paths.write_routine(
+internal fn Paths.write_routine(
   edit self,
   group: Size,
   edit program: Program,

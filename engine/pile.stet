@@ -52,7 +52,7 @@ pub inline fn Pile.push(edit self, number: u32) {
   @size += 1
 }
 
-pub inline fn Pile.push_first(edit self, lanes: Lanes, count: Int) {
+internal inline fn Pile.push_first(edit self, lanes: Lanes, count: Int) {
   proved require 0 <= count <= lane_count
   claim @numbers() == (old self).numbers() + lanes[..count]
 

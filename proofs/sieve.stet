@@ -68,7 +68,7 @@ spec fn tests_in<T: Test>(tests: Map<T, condition.Condition>) -> [T] {
 
 // A test's protectors are the tests in its protectors' slots.
 proof fn protectors_have_slots<T: Test>(machine: Machine<T>, slot: Int) {
-  spec known = machine.interpreter.answers.history
+  spec known = machine.matcher.history()
 
   require 0 <= slot < known.tests.size
 
@@ -100,18 +100,19 @@ proof fn protectors_ran_first<T: Test>(machine: Machine<T>, at: Int) {
   claim protectors_of(machine.runs()[at].0) is some(protectors)
     and every protector in protectors { machine.runs()[..at].has((protector, true)) }
 
-  protectors_have_slots(machine, machine.interpreter.answers.history.runs[at].slot)
+  protectors_have_slots(machine, machine.matcher.history().runs[at].slot)
 }
 
 proof fn slots_stand_for_tests<T: Test>(machine: Machine<T>, passing: [T]) {
   require machine.could_pass(passing)
   claim any truths: Truths {
-    machine.interpreter.answers.allow(truths, machine.catalog) and every campaign: Campaign {
-      machine.catalog.suits(campaign, truths) == machine.suits(campaign, passing)
-    }
+    machine.matcher.interpreter.answers.allow(truths, machine.matcher.catalog)
+      and every campaign: Campaign {
+        machine.matcher.catalog.suits(campaign, truths) == machine.suits(campaign, passing)
+      }
   }
 
-  known = machine.interpreter.answers.history
+  known = machine.matcher.history()
   tests = truths_of(machine.source.tests, passing)
   prove every slot, test in known.tests { tests.is_true(slot) == passing.has(test) }
   prove every at, each in known.runs { tests.is_true(each.slot) == machine.runs()[at].1 }
