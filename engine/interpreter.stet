@@ -118,11 +118,7 @@ internal simd fn Interpreter.sample(
   proved require @is_prepared_for(context.program, context.catalog), @answers.are_ready(context)
   claim @is_prepared_for(context.program, context.catalog) and @answers.follow(old @answers)
 
-  for test in batch.start..batch.end {
-    invariant @answers.are_ready(context) and @answers.follow(old @answers)
-
-    report(test, @answers.outcome(test, context, run))
-  }
+  for test in batch.start..batch.end { report(test, @answers.outcome(test, context, run)) }
 }
 
 simd fn Interpreter.try_leaders(edit self, context: Context, batch: Batch, run: fn(T) -> Outcome) {

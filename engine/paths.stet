@@ -322,9 +322,6 @@ inline fn Paths.fill_row(
   program.gates.set_row(row, gates)
   @rows[leader.number] = row + 1
   @waiting = proof_only(@waiting[1..])
-  prove every other in 0..@owners.size {
-    @is_filled(other) == (other == row or (old self).is_filled(other))
-  }
 
   prove every truths: Truths {
     every other in 0..@owners.size {

@@ -236,6 +236,8 @@ proof fn filled_rows_are_unchanged(
   }
 
   bytecode.later_code_changes_nothing(before.code, program.code)
+
+  // Each filled row is complete, so it still does what it did.
   prove every truths: Truths {
     every row in 0..paths.owners.size {
       if paths.is_filled(row) {
