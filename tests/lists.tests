@@ -1,5 +1,6 @@
 // Checks what long lists of tests cost, such as blocked words or wanted postcodes.
 
+import random
 import sieve { Builder, Condition, Machine, Options, Outcome, Test }
 
 data Numbered { number: Int }
@@ -38,4 +39,29 @@ test "a long list whose tests never pass is decisive if it's wanted, and not if 
 
   machine.reorder()
   expect (machine.test_order(0)[0] == other) == (kind is :blocked)
+}
+
+// The other test passes half the time, and its steps make it three times as good a start as the
+// list, or a third as good.
+test "a list is weighed by what it costs and how often it's true, however long it is" (seed: u32) {
+  var rng = random.new(seed)
+  (kind, size) = (Kind.all[rng.below(2)], rng.between(20, 25 << rng.below(7)))
+  (requests, hit_every) = (rng.between(40, 300), rng.between(3, 20))
+  hit_rate = F64(requests.ceil_div(hit_every)) / F64(requests)
+  list_steps = F64(size * 10) * (1.0 - hit_rate / 2.0)
+  even_steps = 0.5 * list_steps / if kind is :wanted { 1.0 - hit_rate } else { hit_rate }
+  is_other_better = rng.chance(0.5)
+  other_steps = if is_other_better { even_steps / 3.0 } else { even_steps * 3.0 }
+
+  var machine = list_and_other(kind, size)
+  for request in 0..requests {
+    hit = if request % hit_every == 0 { rng.below(size) } else { size }
+    _ = machine.find_matches(numbered => {
+      if numbered != other { return Outcome { passed: numbered.number == hit, steps: 10 } }
+      Outcome { passed: request % 2 == 0, steps: u32(other_steps.to_int_clamped(0, 0xffff_ffff)) }
+    })
+  }
+
+  machine.reorder()
+  expect (machine.test_order(0)[0] == other) == is_other_better
 }
