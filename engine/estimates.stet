@@ -19,6 +19,10 @@ pub const max_paths = 16
 // unlikely to be true, which means that they would usually all be tried anyway.
 const max_chance_to_fork: F32 = 0.25
 
+// A part is ranked as if it decided its group at least this often, which is about as seldom as the
+// samples can show. So parts that have never decided it still go in order of cost.
+const min_chance_to_decide: F32 = 0.002
+
 // A list of up to this many needs is sorted without a branch that depends on their ranks.
 const max_short_list = 16
 
@@ -187,7 +191,7 @@ spec fn needs_in(keys: [u64]) -> [Need] { keys.map(key => need_in(key)) }
 inline fn Estimates.sort_key(self, need: Need) -> u64 {
   claim need_in(result) == need
 
-  rank = @slots[need.slot()].steps / @chance_of(need.negated())
+  rank = @slots[need.slot()].steps / max(@chance_of(need.negated()), min_chance_to_decide)
   (u64(rank.bits()) << 32) | u64(need.number)  // Positive floats sort as their bits do.
 }
 

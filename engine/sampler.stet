@@ -8,10 +8,13 @@ import random { Rng }
 // A tally is halved when it has this many samples, so that old traffic fades away.
 const max_samples = 256
 
+// Passes are counted in fractions, so that halving a tally doesn't lose a rare test's only pass.
+const one_pass = 0x1_0000
+
 pub type Period = Int where it >= 1
 
 pub type Tally { samples: Int = 0, passes: Int = 0, steps: Int = 0 }
-  claim 0 <= @passes <= @samples < max_samples
+  claim 0 <= @samples < max_samples and 0 <= @passes <= @samples * one_pass
   claim 0 <= @steps <= @samples * 0xffff_ffff
 
 pub fn Tally.new() -> Tally { Tally {} }
@@ -21,7 +24,7 @@ pub fn Tally.record(edit self, passed: Bool, steps: u32) {
   claim never panics
 
   @samples += 1
-  @passes += Int(passed)
+  @passes += Int(passed) * one_pass
   @steps += steps
   if @samples == max_samples {
     @samples /= 2
@@ -32,8 +35,11 @@ pub fn Tally.record(edit self, passed: Bool, steps: u32) {
 
 pub fn Tally.is_empty(self) -> Bool { @samples == 0 }
 
-// This starts at a half, and is never quite 0 or 1.
-pub fn Tally.chance(self) -> F64 { (F64(@passes) + 0.5) / F64(@samples + 1) }
+// The share of the samples that passed. It allows nothing for passes that haven't been seen, since
+// that would add up over a long list of tests, until one that's never true seemed sure to be.
+pub fn Tally.chance(self) -> F64 {
+  if @samples == 0 { 0.5 } else { F64(@passes) / F64(@samples * one_pass) }
+}
 
 pub fn Tally.mean_steps(self) -> F64 {
   if @samples == 0 { 0.0 } else { F64(@steps) / F64(@samples) }

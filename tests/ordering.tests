@@ -67,6 +67,11 @@ test "of equally likely tests, the cheapest comes first" {
   expect learned_order(each(Shape.all), [("a", 0.5, 90), ("b", 0.5, 1), ("c", 0.5, 9)]) == "b c a"
 }
 
+test "of tests that have never decided anything, the cheapest comes first" {
+  (shape, chance) = each((Shape.all_of, 1.0), (Shape.none_of, 0.0))
+  expect learned_order(shape, [("a", chance, 90), ("b", chance, 1), ("c", chance, 9)]) == "b c a"
+}
+
 // Short and long lists are sorted in different ways.
 test "any number of equally likely tests are put in order of cost" (seed: u32) {
   var rng = random.new(seed), costs = List.filled_by(rng.between(2, 80), cost => cost)
