@@ -65,3 +65,37 @@ test "a list is weighed by what it costs and how often it's true, however long i
   machine.reorder()
   expect (machine.test_order(0)[0] == other) == is_other_better
 }
+
+// A machine with the default options samples each test once in this many requests.
+const round = Options {}.sample_every
+
+// Lets a machine learn what each test reports, and returns the steps that a request then takes,
+// apart from the samples'.
+fn learned_steps(take builder: Builder<Numbered>, outcomes: [Outcome]) -> Int {
+  var machine = builder.build(), steps = 0
+  for _ in 0..round {
+    _ = machine.find_matches(numbered => outcomes[numbered.number])
+  }
+
+  machine.reorder()
+  for _ in 0..round {
+    _ = machine.find_matches(numbered => {
+      steps += outcomes[numbered.number].steps
+      outcomes[numbered.number]
+    })
+  }
+
+  (steps - outcomes.sum(outcome => Int(outcome.steps))) / round
+}
+
+test "a list stops at the cheap test that decides it, even if many campaigns share it" {
+  var outcomes = List.filled(1001, Outcome { passed: false, steps: 40 })
+  outcomes[500] = Outcome { passed: true }
+  outcomes[1000] = Outcome { passed: true }
+
+  var builder = Builder<Numbered>.new()
+  list = add_list(edit builder, :wanted, 1000)
+  both = builder.all_of([list, builder.passes(Numbered { number: 1000 })])
+  for _ in 0..each(1, 100, 2000) { builder.add_campaign(both) }
+  expect learned_steps(builder, outcomes) <= 2
+}
