@@ -15,8 +15,8 @@ const other = Numbered { number: -1 }
 // A campaign may want one of a list's tests to pass, or none of them.
 type Kind = wanted | blocked
 
-fn add_list(edit builder: Builder<Numbered>, kind: Kind, size: Size) -> Condition {
-  any = builder.any_of(List.filled_by(size, number => builder.passes(Numbered { number })))
+fn add_list(edit builder: Builder<Numbered>, kind: Kind, size: Size, first: Size = 0) -> Condition {
+  any = builder.any_of(List.filled_by(size, at => builder.passes(Numbered { number: first + at })))
   if kind is :wanted { any } else { any.negated() }
 }
 
@@ -98,4 +98,38 @@ test "a list stops at the cheap test that decides it, even if many campaigns sha
   both = builder.all_of([list, builder.passes(Numbered { number: 1000 })])
   for _ in 0..each(1, 100, 2000) { builder.add_campaign(both) }
   expect learned_steps(builder, outcomes) <= 2
+}
+
+// The fewest steps that could show whether any of a list's tests passes.
+fn fewest_steps(outcomes: [Outcome]) -> Int {
+  passing = outcomes.filter(outcome => outcome.passed).map(outcome => Int(outcome.steps))
+  passing.min() else outcomes.sum(outcome => Int(outcome.steps))
+}
+
+// Every campaign needs all the lists. A test that isn't needed may be run if that saves a branch
+// for each of its steps, and a campaign has at most eight branches for a list.
+test "however many campaigns share some lists, few more steps are taken than are needed" (
+  seed: u32,
+) {
+  var rng = random.new(seed), builder = Builder<Numbered>.new(), outcomes = List<Outcome>()
+  var lists = List<Condition>(), steps_to_accept = 0, ways_to_refuse = List<Int>()
+  for _ in 0..rng.between(1, 4) {
+    (size, max_steps) = (rng.between(1, 1 << rng.below(10)), 1 << rng.below(10))
+    (first, chance) = (outcomes.size, [0.0, 0.05, 0.5][rng.below(3)])
+    for _ in 0..size {
+      outcomes.push(Outcome { passed: rng.chance(chance), steps: u32(rng.between(1, max_steps)) })
+    }
+
+    any = add_list(edit builder, :wanted, size, first)
+    has_pass = outcomes[first..].any(outcome => outcome.passed)
+    is_met = rng.chance(0.8)
+    lists.push(if is_met == has_pass { any } else { any.negated() })
+    steps = fewest_steps(outcomes[first..])
+    if is_met { steps_to_accept += steps } else { ways_to_refuse.push(steps) }
+  }
+
+  (all, campaign_count) = (builder.all_of(lists), 1 << rng.below(12))
+  for _ in 0..campaign_count { builder.add_campaign(all) }
+  needed = ways_to_refuse.min() else steps_to_accept
+  expect learned_steps(builder, outcomes) <= 2 * needed + campaign_count * lists.size * 8
 }
