@@ -259,29 +259,36 @@ inline fn overlap(a: GateSet, b: GateSet) -> Bool {
   shared != 0
 }
 
-// Returns the needs that could be gates, with the most wanted first. A test is worth running for
-// every request if that takes no more steps than the branches on it would.
+// Returns the needs that could be gates, with the most wanted first.
+//
+// A gate saves the branches on its need, but all of its tests are then run, even those that a group
+// would have skipped. So each need pays for the same share of each of its tests, as far as the
+// steps that it saves will go, and can only be a gate if they're all paid for.
 fn worthwhile_needs(demand: [F32], catalog: Catalog, estimates: Estimates) -> List<Need> {
   claim every need in result { can_be_gate(need, catalog) }
 
-  var needs = List<Need>(), test_demand = List.filled(catalog.test_count, F32(0))
+  var needs = List<Need>(), share_paid = List.filled(catalog.test_count, F32(0))
   for number, wanted in demand {
     if wanted == 0.0 { continue }
     need = Need { number: u32(number) }
     if catalog.is_group(need.slot()) and not catalog.has_only_tests(need.slot()) { continue }
     needs.push(need)
-    for_each_part(need.slot(), catalog, part => { test_demand[part.slot()] += wanted })
+
+    var steps = F32(0)
+    for_each_part(need.slot(), catalog, part => {
+      steps += estimates.unshared_steps(part.slot(), catalog)
+    })
+
+    for_each_part(need.slot(), catalog, part => { share_paid[part.slot()] += wanted / steps })
   }
 
   needs.retain(need => {
-    var is_worthwhile = true
+    var is_paid_for = true
     for_each_part(need.slot(), catalog, part => {
-      if test_demand[part.slot()] <= estimates.unshared_steps(part.slot(), catalog) {
-        is_worthwhile = false
-      }
+      if share_paid[part.slot()] <= 1.0 { is_paid_for = false }
     })
 
-    is_worthwhile
+    is_paid_for
   })
 
   needs.sort_by(need => -demand[need.number])
