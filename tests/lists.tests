@@ -2,6 +2,7 @@
 
 import random
 import sieve { Builder, Condition, Machine, Options, Outcome, Test }
+import tasks
 
 data Numbered { number: Int }
 
@@ -132,4 +133,18 @@ test "however many campaigns share some lists, few more steps are taken than are
   for _ in 0..campaign_count { builder.add_campaign(all) }
   needed = ways_to_refuse.min() else steps_to_accept
   expect learned_steps(builder, outcomes) <= 2 * needed + campaign_count * lists.size * 8
+}
+
+// This is ample for reading a list and the campaigns, but not for reading the list once for each.
+const build_limits = tasks.Limits { cpu: :total(500ms) }
+
+fn expect_quick_build(builder: Builder<Numbered>) {
+  expect tasks.isolated(limits: build_limits, () => builder.build().campaign_count()) == 20_000
+}
+
+test "many campaigns that are just one long list are built quickly" {
+  var builder = Builder<Numbered>.new()
+  list = add_list(edit builder, :wanted, 50_000)
+  for _ in 0..20_000 { builder.add_campaign(list) }
+  expect_quick_build(builder)
 }
