@@ -148,3 +148,28 @@ test "many campaigns that are just one long list are built quickly" {
   for _ in 0..20_000 { builder.add_campaign(list) }
   expect_quick_build(builder)
 }
+
+// What's put around a list to make a campaign's condition.
+type Wrapper = nothing | opposite | and_a_test | or_a_test
+
+test "a long list is built quickly, wherever it is in the campaigns that share it" {
+  wrappers = [each(Wrapper.all), each(Wrapper.all)]
+  var builder = Builder<Numbered>.new()
+  list = add_list(edit builder, :wanted, 50_000)
+  for campaign in 0..20_000 {
+    var condition = list
+    for at, wrapper in wrappers {
+      own = builder.passes(Numbered { number: -(campaign * 2 + at + 1) })
+      condition = match wrapper {
+        :nothing => condition
+        :opposite => condition.negated()
+        :and_a_test => builder.all_of([condition, own])
+        :or_a_test => builder.any_of([condition, own])
+      }
+    }
+
+    builder.add_campaign(condition)
+  }
+
+  expect_quick_build(builder)
+}
