@@ -215,8 +215,9 @@ fn Catalog.count_users(edit self) {
 
 fn Catalog.find_alternatives(edit self) {
   var is_alternative = List.filled(@slot_count(), false)
+  var seen = Set<Slot>()  // Many campaigns may be the same long "or".
   for campaign in 0..@campaign_count() {
-    if @needs_of(campaign) is [only] and only.is_negated() {
+    if @needs_of(campaign) is [only] and only.is_negated() and seen.add(only.slot()) {
       for part in @parts_of(only.slot()) {
         if part.is_negated() and @is_group(part.slot()) { is_alternative[part.slot()] = true }
       }
