@@ -1,6 +1,16 @@
 # Notes
 
 ## Open questions
+- **Is a shared test cheap if its sharers seldom reach it?** Here all its users divide its cost, so
+  rule 5 can fail. Say that one campaign needs a 10,000-step test and a rare 40-step one. It takes
+  about 300 steps a request, but 10,000 once 1,000 seldom-reached campaigns share the costly test.
+  The machine could instead measure how often other campaigns run a test anyway.
+- **Should groups be sampled, as well as tests?** SPEC.md only samples tests, so they're supposed to
+  be independent, and rule 5 can fail if they aren't. An "or" of 300 tests that pass together on 2%
+  of requests is taken to be nearly always true, and so goes last.
+- **Should a condition carry its test's type?** It doesn't, so rule 6 can fail between two types. If
+  each builder's first test prints as `is_known`, each silently takes the other's condition. A
+  `Condition<T>` would make that a compile error, but would break callers that name `Condition`.
 - **What is a step?** SPEC.md doesn't say. A clock would break rule 4, so each test counts its own
   steps, at about one for each comparison, and the machine adds one for each branch and 30 for
   calling a nested group.
@@ -25,7 +35,9 @@
 - A test may run for a request that doesn't need its answer. Besides sampling, that happens to the
   alternatives of a leading "or" that's unlikely or cheap, and to a cheap test that many campaigns
   are waiting on. Its protectors still run first.
+- A test's chance is the share of its samples that passed, so it can be 0 or 1.
 - Samples fade: a test's counts are halved whenever it has 256 samples.
-- Protectors that lead back to themselves are the caller's bug, and `passes` panics on them.
+- Protectors that lead back to themselves are the caller's bug. `passes` follows them until it runs
+  out of stack, and panics.
 - A condition from another builder is taken if it has the same place and meaning in this one. So a
   copy of a builder takes the conditions from before it was made.

@@ -32,7 +32,7 @@ fn main() {
 | `build(options)` | Compiles the machine. To change the campaigns, build another. |
 | `find_matches(run)` | Returns the campaigns that suit one request, in ascending order. `run` tries a test on that request. |
 | `reorder()` | Rewires all the branches now. |
-| `test_order(campaign)` | Lists a campaign's tests in the order that it now tries them. |
+| `test_order(campaign)` | Lists a campaign's tests in the order that it now prefers. Shared tests may run sooner, and the alternatives of a leading "or" may run in any order. |
 
 | In `Options` | Default | |
 |-|-|-|
@@ -42,7 +42,7 @@ fn main() {
 A machine learns from each request, so give each thread its own. To watch an order change with the traffic, run `stet build demo/main.stet -o tmp/demo && tmp/demo`.
 
 ### Your own tests
-pages.stet has tests of a page's topic, size, placement, URL and viewability, but any type that can be a Map's key and can be printed can be a `Test`. Different values should print differently, since a builder knows its own conditions by a 64-bit hash of that text. If Stet can't print your type by itself, as when it has private fields, give it a line for `Shown`, as pages.stet does.
+pages.stet has tests of a page's topic, size, placement, URL and viewability, but any type that can be a Map's key and can be printed can be a `Test`. Different tests should print differently, even if their types differ, since a builder knows its own conditions by a 64-bit hash of that text. If Stet can't print your type by itself, as when it has private fields, give it a line for `Shown`, as pages.stet does.
 
 The type has to say which tests protect each of its values. The machine runs those first, even if no condition mentions them. If one fails, the protected test fails without being run.
 
@@ -94,6 +94,10 @@ bench/main.stet times each request, on the same kind of campaigns:
 
 In that market a new machine's guesses are good, so it's as fast from its first request. Where they're bad, it's slower until its first reordering is done, after some 6,000 requests. To skip that, replay a thousand recent requests and call `reorder()`.
 
+The order can stay poor in two cases. Tests are supposed to pass independently, so a long list of tests that pass together is misjudged. And a costly test looks cheap if many campaigns share it, even if they seldom get as far as that test.
+
+An "or" of more than 16 alternatives is tried campaign by campaign. So 20,000 campaigns that each have their own 17 topics take about 20 times as long as with 16.
+
 bench/unusual.stet times tiny, huge and oddly shaped loads.
 
 About half of a request's time goes on the tests themselves, so mark the `run` of your own test type `inline`, as pages.stet does.
@@ -106,7 +110,7 @@ These hold for any conditions, protectors, options and samples, before, during a
 - **The matches are right in any order.** `find_matches` returns just the campaigns whose conditions are true, once each and in ascending order. The proof runs from the builder's calls, through the compiler, to the interpreter. It assumes nothing about the estimates, so a bad one can cost time but can't change a match.
 - **Protectors come first.** A test only runs once all of its protectors have run and passed on the same request.
 - **No test runs twice** for one request, even if it's sampled.
-- **The same requests give the same orders.** That's proved of two machines with page tests (proved.stet). It rests on the machine's using no clock, outside randomness or other input, which the compiler checks for every type of test.
+- **The same requests give the same orders.** That's proved of two machines with page tests, built from one builder (proved.stet). It rests on the machine's using no clock, outside randomness or other input, which the compiler checks for every type of test.
 - Each page test passes just when what it asks is true of the page, so a quick check never hides a topic or a word that's there. Its protectors see to it that the field it reads is there.
 - Putting a group's parts in order never loses or adds one.
 - A test's sample counts can't overflow, however long the machine runs.
@@ -119,10 +123,11 @@ The main claims are in sieve.stet, and `stet prove --list-claims` prints them. e
 - They're made for page tests, and for a sample type of test about which only its trait is known. They suppose that its `protectors` returns. If your own proofs rely on a claim, your release proves it again for your type.
 
 ### Checked as it runs
-A builder checks each condition that it's given against a fingerprint of what the condition says, and panics if that differs. It could miss another builder's condition if two different tests print alike, or if two 64-bit hashes collide.
+A builder checks each condition that it's given against a fingerprint of what the condition says, and panics if that differs. It could miss another builder's condition if two different tests print alike, as the `is_known` of two types would, or if two 64-bit hashes collide.
 
 ### Only tested
 - Which orders are chosen: that cheap, decisive tests come first, that the order follows the traffic, and that a reordering finishes.
+- That a long list of tests is weighed rightly, stops early and is built quickly, however many campaigns share it.
 - Which tests are sampled, the steps that they report, and what `test_order` lists.
 - That a builder refuses another's conditions and takes its own, and that it refuses protectors that lead back to themselves.
 - That calls return. Generated conditions and traffic, with up to 1,024 tests and generated protectors, are compared with a plain model while each test that runs is watched. Other tests have 20,000 campaigns, conditions nested 100,000 deep and a chain of 5,000 protectors.
