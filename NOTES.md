@@ -11,13 +11,6 @@
 - **Should a condition carry its test's type?** It doesn't, so rule 6 can fail between two types. If
   each builder's first test prints as `is_known`, each silently takes the other's condition. A
   `Condition<T>` would make that a compile error, but would break callers that name `Condition`.
-- **What is a step?** SPEC.md doesn't say. A clock would break rule 4, so each test counts its own
-  steps, at about one for each comparison, and the machine adds one for each branch and 30 for
-  calling a nested group.
-- **What does a protected test answer when its protector fails?** Here it fails too, without being
-  run. So "the URL doesn't contain `crash`" is true of a page that has no URL.
-- **May a test's type be required to print?** It is here. A builder knows its own conditions by a
-  hash of their tests' text, since a random id would make every user grant the package `Random`.
 
 ## Rules that must always hold
 1. A request matches exactly the campaigns whose conditions are true of it, however the branches have
@@ -30,6 +23,11 @@
    That relies on different tests printing differently.
 
 ## Other rules
+- Each test counts its own steps, at about one for each comparison, and no clock is used. The machine
+  adds one for each branch, and 30 for calling a nested group.
+- A test whose protector fails is false without being run, and its opposite is true. So "the URL
+  doesn't contain `crash`" is true of a page that has no URL.
+- A test's type has to print.
 - An "and" of nothing is always true, and an "or" of nothing is never true.
 - The order in which parts are written protects nothing. Only a test's `protectors` do.
 - A test may run for a request that doesn't need its answer. Besides sampling, that happens to the

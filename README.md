@@ -41,6 +41,14 @@ fn main() {
 
 A machine learns from each request, so give each thread its own. To watch an order change with the traffic, run `stet build demo/main.stet -o tmp/demo && tmp/demo`.
 
+### Pages with no URL
+A test whose protector fails is false, so its opposite is true. That's why the page above, which has no URL, counts as safe. To have a block list keep out such pages, also ask for `has_url`:
+
+```stet
+blocked = ["crash", "fraud"].map(word => builder.passes(:url_contains(word)))
+is_safe = builder.all_of([builder.passes(:has_url), builder.any_of(blocked).negated()])
+```
+
 ### Your own tests
 pages.stet has tests of a page's topic, size, placement, URL and viewability, but any type that can be a Map's key and can be printed can be a `Test`. Different tests should print differently, even if their types differ, since a builder knows its own conditions by a 64-bit hash of that text. If Stet can't print your type by itself, as when it has private fields, give it a line for `Shown`, as pages.stet does.
 

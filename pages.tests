@@ -62,6 +62,17 @@ test "a test of a missing field fails, and its opposite passes" {
   expect machine.find_matches(page_test => page_test.run(bare)) == [1]
 }
 
+test "a block list keeps out pages with no URL if it also asks for one" {
+  var builder = Builder<PageTest>.new()
+  blocked = ["crash", "fraud"].map(word => builder.passes(:url_contains(word)))
+  is_safe = builder.all_of([builder.passes(:has_url), builder.any_of(blocked).negated()])
+  builder.add_campaign(is_safe)
+
+  var machine = builder.build()
+  page = each(full, bare, Page { ..full, url: "news.example/crash" })
+  expect machine.find_matches(page_test => page_test.run(page)).has(0) == (page == full)
+}
+
 test "different tests print differently" (first: PageTest, second: PageTest) {
   expect ("{first}" == "{second}") == (first == second)
 }
