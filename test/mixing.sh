@@ -10,7 +10,7 @@ cd "$folder/bidder"
 rm -f src/main.tests
 stet add "$package" ads/sieve
 
-# Writes a program in which the builder $1 makes the condition `known`, and the line $2 uses it.
+# Writes a program in which `maker` is a builder of the type $1, and the line $2 uses its conditions.
 write_program() {
   cat > src/main.stet <<END
 import ads/sieve { Builder, Test }
@@ -27,20 +27,20 @@ PlaceTest is Test {
 }
 
 fn main() {
-  var ages = Builder<AgeTest>.new(), places = Builder<PlaceTest>.new()
-  _ = ages.passes(:is_known)
+  var maker = Builder<$1>.new(), places = Builder<PlaceTest>.new()
   _ = places.passes(:is_known)
-  known = $1.passes(:is_known)
+  known = maker.passes(:is_known)
+  maker.add_campaign(known)
   _ = $2
 }
 END
 }
 
-# The line has to compile with the builder's own condition, so nothing else can be wrong with it.
+# The line has to compile if the two types are the same, so nothing else can be wrong with it.
 expect_refused() {
-  write_program places "$1"
+  write_program PlaceTest "$1"
   stet check
-  write_program ages "$1"
+  write_program AgeTest "$1"
   if stet check; then
     echo "this compiles with a condition of another type: $1"
     exit 1
@@ -48,3 +48,8 @@ expect_refused() {
 }
 
 expect_refused 'places.add_campaign(known)'
+expect_refused 'places.add_campaign(known.negated())'
+for join in all_of any_of; do
+  expect_refused "places.$join([known])"
+  expect_refused "places.add_campaign(maker.$join([]))"
+done
