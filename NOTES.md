@@ -8,9 +8,6 @@
 - **Should groups be sampled, as well as tests?** SPEC.md only samples tests, so they're supposed to
   be independent, and rule 5 can fail if they aren't. An "or" of 300 tests that pass together on 2%
   of requests is taken to be nearly always true, and so goes last.
-- **Should a condition carry its test's type?** It doesn't, so rule 6 can fail between two types. If
-  each builder's first test prints as `is_known`, each silently takes the other's condition. A
-  `Condition<T>` would make that a compile error, but would break callers that name `Condition`.
 
 ## Rules that must always hold
 1. A request matches exactly the campaigns whose conditions are true of it, however the branches have
@@ -19,8 +16,9 @@
 3. No test runs twice for one request, however many campaigns share it.
 4. The same campaigns and the same sequence of requests always give the same orders.
 5. Cheap, decisive tests move to the front, and the order follows the traffic when that changes.
-6. A builder never takes another builder's condition to mean something else. It panics instead.
-   That relies on different tests printing differently.
+6. A builder never takes another builder's condition to mean something else. If their types of test
+   differ, the program doesn't compile. Otherwise the builder panics, which relies on a type's
+   different tests printing differently.
 
 ## Other rules
 - Each test counts its own steps, at about one for each comparison, and no clock is used. The machine
@@ -37,5 +35,5 @@
 - Samples fade: a test's counts are halved whenever it has 256 samples.
 - Protectors that lead back to themselves are the caller's bug. `passes` follows them until it runs
   out of stack, and panics.
-- A condition from another builder is taken if it has the same place and meaning in this one. So a
-  copy of a builder takes the conditions from before it was made.
+- A condition from another builder of the same type is taken if it has the same place and meaning in
+  this one. So a copy of a builder takes the conditions from before it was made.

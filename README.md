@@ -27,7 +27,7 @@ fn main() {
 
 | Call | What it does |
 |-|-|
-| `passes(test)`, `all_of(parts)`, `any_of(parts)`, `negated()` | Make conditions. Equal ones are shared. Use a condition with the builder that made it. Another builder panics, unless it means the same there. |
+| `passes(test)`, `all_of(parts)`, `any_of(parts)`, `negated()` | Make a `Condition<T>`, where T is the type of test. Equal ones are shared. Use a condition with the builder that made it. Giving it to a builder of another type doesn't compile. Another of the same type panics, unless it means the same there. |
 | `add_campaign(condition)` | Returns the campaign's number. They count up from 0. |
 | `build(options)` | Compiles the machine. To change the campaigns, build another. |
 | `find_matches(run)` | Returns the campaigns that suit one request, in ascending order. `run` tries a test on that request. |
@@ -50,7 +50,7 @@ is_safe = builder.all_of([builder.passes(:has_url), builder.any_of(blocked).nega
 ```
 
 ### Your own tests
-pages.stet has tests of a page's topic, size, placement, URL and viewability, but any type that can be a Map's key and can be printed can be a `Test`. Different tests should print differently, even if their types differ, since a builder knows its own conditions by a 64-bit hash of that text. If Stet can't print your type by itself, as when it has private fields, give it a line for `Shown`, as pages.stet does.
+pages.stet has tests of a page's topic, size, placement, URL and viewability, but any type that can be a Map's key and can be printed can be a `Test`. Different tests should print differently, since a builder knows its own conditions by a 64-bit hash of that text. If Stet can't print your type by itself, as when it has private fields, give it a line for `Shown`, as pages.stet does.
 
 The type has to say which tests protect each of its values. The machine runs those first, even if no condition mentions them. If one fails, the protected test fails without being run.
 
@@ -131,12 +131,13 @@ The main claims are in sieve.stet, and `stet prove --list-claims` prints them. e
 - They're made for page tests, and for a sample type of test about which only its trait is known. They suppose that its `protectors` returns. If your own proofs rely on a claim, your release proves it again for your type.
 
 ### Checked as it runs
-A builder checks each condition that it's given against a fingerprint of what the condition says, and panics if that differs. It could miss another builder's condition if two different tests print alike, as the `is_known` of two types would, or if two 64-bit hashes collide.
+A builder checks each condition that it's given against a fingerprint of what the condition says, and panics if that differs. It could miss another builder's condition if two different tests of one type print alike, or if two 64-bit hashes collide.
 
 ### Only tested
 - Which orders are chosen: that cheap, decisive tests come first, that the order follows the traffic, and that a reordering finishes.
 - That a long list of tests is weighed rightly, stops early and is built quickly, however many campaigns share it.
 - Which tests are sampled, the steps that they report, and what `test_order` lists.
 - That a builder refuses another's conditions and takes its own, and that it refuses protectors that lead back to themselves.
+- That a program doesn't compile if it gives a builder a condition for another type of test (test/mixing.sh).
 - That calls return. Generated conditions and traffic, with up to 1,024 tests and generated protectors, are compared with a plain model while each test that runs is watched. Other tests have 20,000 campaigns, conditions nested 100,000 deep and a chain of 5,000 protectors.
 - That another project can import and use the package, and isn't left to prove anything about it (test/importing.sh).

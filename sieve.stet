@@ -46,9 +46,9 @@ pub data Options {
   reorder_every: Period? = 4096,
 }
 
-// A handle for use with the Builder that made it. Another builder panics if it's given one that
-// would mean something else there. `negated()` gives its opposite.
-pub type Condition = handle.Handle
+// A handle for use with the Builder that made it. Another builder of the same type panics if it's
+// given one that would mean something else there. `negated()` gives its opposite.
+pub type Condition<T: Test> = handle.Handle<T>
 
 // Campaigns are numbered from 0, in the order that they were added.
 pub type Campaign = bytecode.Campaign
@@ -65,7 +65,7 @@ pub type Builder<T: Test> {
   claim every pub method { @keeps_meanings(old self) }
 
 // For claims: whether a condition is true of a request on which just these tests pass.
-pub spec fn Builder.is_true(self, wanted: Condition, passing: [T]) -> Bool {
+pub spec fn Builder.is_true(self, wanted: Condition<T>, passing: [T]) -> Bool {
   holds(@graph.groups.all, named_by(wanted), truths_of(@tests, passing))
 }
 
@@ -88,7 +88,7 @@ spec fn Builder.keeps_meanings(self, before: Builder<T>) -> Bool {
 
 pub proof fn negated_is_the_opposite<T: Test>(
   builder: Builder<T>,
-  wanted: Condition,
+  wanted: Condition<T>,
   passing: [T],
 ) {
   claim builder.is_true(wanted.negated(), passing) != builder.is_true(wanted, passing)
@@ -101,7 +101,7 @@ pub fn Builder.new() -> Builder<T> uses nothing {
 }
 
 // Returns a condition that's true if the test's protectors pass, and then the test does.
-pub fn Builder.passes(edit self, test: T) -> Condition uses nothing {
+pub fn Builder.passes(edit self, test: T) -> Condition<T> uses nothing {
   claim every passing: List<T> { @is_true(result, passing) == passing.has(test) }
   claim @graph.has(named_by(result)) and @campaigns == old @campaigns
 
@@ -111,7 +111,7 @@ pub fn Builder.passes(edit self, test: T) -> Condition uses nothing {
 }
 
 // Joins conditions with "and". With no parts, the result is always true.
-pub fn Builder.all_of(edit self, parts: [Condition]) -> Condition uses nothing {
+pub fn Builder.all_of(edit self, parts: [Condition<T>]) -> Condition<T> uses nothing {
   claim every passing: List<T> {
     @is_true(result, passing) == every part in parts { (old self).is_true(part, passing) }
   }
@@ -124,7 +124,7 @@ pub fn Builder.all_of(edit self, parts: [Condition]) -> Condition uses nothing {
 }
 
 // Joins conditions with "or". With no parts, the result is never true.
-pub fn Builder.any_of(edit self, parts: [Condition]) -> Condition uses nothing {
+pub fn Builder.any_of(edit self, parts: [Condition<T>]) -> Condition<T> uses nothing {
   claim every passing: List<T> {
     @is_true(result, passing) == any part in parts { (old self).is_true(part, passing) }
   }
@@ -137,7 +137,7 @@ pub fn Builder.any_of(edit self, parts: [Condition]) -> Condition uses nothing {
   @fingerprints.handle_of(joined)
 }
 
-pub fn Builder.add_campaign(edit self, wanted: Condition) -> ignorable Campaign uses nothing {
+pub fn Builder.add_campaign(edit self, wanted: Condition<T>) -> ignorable Campaign uses nothing {
   claim result == old @campaigns.size and @campaigns.size == result + 1
   claim every passing: List<T> { @suits(result, passing) == @is_true(wanted, passing) }
 
@@ -186,7 +186,7 @@ fn Builder.add_test(edit self, test: T) -> condition.Condition {
   added
 }
 
-fn Builder.conditions_of(self, handles: [Condition]) -> List<condition.Condition> {
+fn Builder.conditions_of(self, handles: [Condition<T>]) -> List<condition.Condition> {
   claim result == handles.map(each => named_by(each))
 
   handles.map(each => @fingerprints.condition_of(each, @graph))

@@ -72,7 +72,7 @@ fn Rule.is_true_of(self, page: Page) -> Bool {
   }
 }
 
-fn Rule.add_to(self, edit builder: Builder<PageTest>) -> Condition {
+fn Rule.add_to(self, edit builder: Builder<PageTest>) -> Condition<PageTest> {
   match self {
     :passes(test) => builder.passes(test)
     :all_of(parts) => builder.all_of(parts.map(part => part.add_to(edit builder)))

@@ -8,14 +8,15 @@ import xxh
 import ./condition { Condition }
 import ./graph { Graph }
 
-pub type Handle { condition: Condition, fingerprint: u64 }
+// T is the type of its tests. Two types' tests may print alike, so only that tells them apart.
+pub type Handle<T: Any> { condition: Condition, fingerprint: u64 }
 
 pub Handle is Equal
 
-pub spec fn named_by(handle: Handle) -> Condition { handle.condition }
+pub spec fn named_by<T: Any>(handle: Handle<T>) -> Condition { handle.condition }
 
 // Returns the condition that's true exactly when this one is false.
-pub fn Handle.negated(self) -> Handle { Handle { ..self, condition: @condition.negated() } }
+pub fn Handle.negated(self) -> Handle<T> { Handle { ..self, condition: @condition.negated() } }
 
 // There's one for each of a graph's tests and groups.
 pub type Fingerprints { tests: List<u64> = [], groups: List<u64> = [] }
@@ -35,11 +36,11 @@ pub fn Fingerprints.add_new_groups(edit self, graph: Graph) {
   }
 }
 
-pub fn Fingerprints.handle_of(self, condition: Condition) -> Handle {
+pub fn Fingerprints.handle_of<T: Any>(self, condition: Condition) -> Handle<T> {
   Handle { condition, fingerprint: @of(condition) }
 }
 
-pub fn Fingerprints.condition_of(self, handle: Handle, graph: Graph) -> Condition {
+pub fn Fingerprints.condition_of<T: Any>(self, handle: Handle<T>, graph: Graph) -> Condition {
   claim result == named_by(handle) and graph.has(result)
 
   if not graph.has(handle.condition) or @of(handle.condition) != handle.fingerprint {

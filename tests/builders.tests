@@ -7,7 +7,7 @@ import ../pages { Page, PageTest, Topic }
 
 type Use = campaign | all_of | any_of
 
-fn is_refused(builder: Builder<PageTest>, condition: Condition) -> Bool {
+fn is_refused(builder: Builder<PageTest>, condition: Condition<PageTest>) -> Bool {
   use = each(Use.all)
   given = if each(false, true) { condition.negated() } else { condition }
   tasks.isolated(() => {

@@ -16,7 +16,12 @@ const other = Numbered { number: -1 }
 // A campaign may want one of a list's tests to pass, or none of them.
 type Kind = wanted | blocked
 
-fn add_list(edit builder: Builder<Numbered>, kind: Kind, size: Size, first: Size = 0) -> Condition {
+fn add_list(
+  edit builder: Builder<Numbered>,
+  kind: Kind,
+  size: Size,
+  first: Size = 0,
+) -> Condition<Numbered> {
   any = builder.any_of(List.filled_by(size, at => builder.passes(Numbered { number: first + at })))
   if kind is :wanted { any } else { any.negated() }
 }
@@ -113,7 +118,7 @@ test "however many campaigns share some lists, few more steps are taken than are
   seed: u32,
 ) {
   var rng = random.new(seed), builder = Builder<Numbered>.new(), outcomes = List<Outcome>()
-  var lists = List<Condition>(), steps_to_accept = 0, ways_to_refuse = List<Int>()
+  var lists = List<Condition<Numbered>>(), steps_to_accept = 0, ways_to_refuse = List<Int>()
   for _ in 0..rng.between(1, 4) {
     (size, max_steps) = (rng.between(1, 1 << rng.below(10)), 1 << rng.below(10))
     (first, chance) = (outcomes.size, [0.0, 0.05, 0.5][rng.below(3)])

@@ -72,7 +72,7 @@ fn random_requests(edit rng: Rng, world: World) -> List<Request> {
   })
 }
 
-fn Rule.add_to(self, edit builder: Builder<Probe>, probes: [Probe]) -> Condition {
+fn Rule.add_to(self, edit builder: Builder<Probe>, probes: [Probe]) -> Condition<Probe> {
   match self {
     :passes(number) => builder.passes(probes[number])
     :all_of(parts) => builder.all_of(parts.map(part => part.add_to(edit builder, probes)))
