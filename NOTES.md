@@ -29,8 +29,8 @@
 - An "and" of nothing is always true, and an "or" of nothing is never true.
 - The order in which parts are written protects nothing. Only a test's `protectors` do.
 - A test may run for a request that doesn't need its answer. Besides sampling, that happens to the
-  alternatives of a leading "or" that's unlikely or cheap, and to a cheap test that many campaigns
-  are waiting on. Its protectors still run first.
+  alternatives of a leading "or" that's unlikely, cheap or made of widely shared tests, and to a
+  cheap test that many campaigns are waiting on. Its protectors still run first.
 - A test's chance is the share of its samples that passed, so it can be 0 or 1.
 - Samples fade: a test's counts are halved whenever it has 256 samples.
 - Protectors that lead back to themselves are the caller's bug. `passes` follows them until it runs

@@ -104,7 +104,9 @@ In that market a new machine's guesses are good, so it's as fast from its first 
 
 The order can stay poor in two cases. Tests are supposed to pass independently, so a long list of tests that pass together is misjudged. And a costly test looks cheap if many campaigns share it, even if they seldom get as far as that test.
 
-An "or" of more than 16 alternatives is tried campaign by campaign. So 20,000 campaigns that each have their own 17 topics take about 20 times as long as with 16.
+The time grows no faster than the campaigns' lists of topics. If 20,000 campaigns each have their own, out of 5,000, a request takes 6 µs with 16 or 17 topics a campaign, 9 µs with 64 and 24 µs with 256. The code takes 8 bytes for each topic of each campaign.
+
+One limit keeps that code small. If an "or" has more than 16 alternatives, and their number times the campaigns that use it is over 65,536, it's tried as a whole, once for all of those campaigns. That costs a request about 1 ns for each alternative of each such list. So if each list of 256 topics is shared by 260 campaigns and not 250, a request takes 33 µs and not 22.
 
 bench/unusual.stet times tiny, huge and oddly shaped loads.
 

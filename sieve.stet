@@ -294,7 +294,7 @@ pub fn Machine.reorder(edit self) uses nothing {
 
 // Returns a campaign's tests and their protectors, each once, in the order that they're now tried.
 // A shared test may run sooner than this says, if another campaign needs it first. The alternatives
-// of a leading "or" that's unlikely or cheap are all started, in no particular order.
+// of a leading "or" may all be started, in no particular order.
 pub fn Machine.test_order(self, campaign: Campaign) -> List<T> uses nothing {
   require campaign < @campaign_count()
 

@@ -57,4 +57,15 @@ fn main() {
   unwanted = List.filled_by(30, number => Rule.opposite(topic(1000 + number)))
   alike = List.filled_by(5000, number => Rule.all_of(unwanted + [topic(number % 10)]))
   time("long conditions, nearly the same", alike, pages, 100_000)
+
+  topical_pages =
+    pages.map(page => Page { ..page, topics: List.filled_by(3, _ => Topic(rng.below(5000))) })
+  for (size, sharers) in [(16, 1), (17, 1), (32, 1), (64, 1), (256, 1), (256, 250), (256, 260)] {
+    lists = List.filled_by(20_000 / sharers, _ => {
+      Rule.any_of(List.filled_by(size, _ => topic(rng.below(5000))))
+    })
+
+    shared = List.filled_by(20_000, campaign => lists[campaign % lists.size])
+    time("{lists.size} lists of {size} topics", shared, topical_pages, 100_000)
+  }
 }

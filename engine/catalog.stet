@@ -14,6 +14,10 @@ part proofs/catalog
 // That keeps the code small if many campaigns share a huge group.
 pub const max_path_size = 64
 
+// Forking an "or" takes a row for each alternative in each campaign that uses it. A long one that
+// would take more than this is called instead, and that one call serves all of those campaigns.
+const max_forked_rows: F32 = 65_536.0
+
 pub type Catalog {
   pub readonly test_count: Size,
   pub readonly inputs: Lists<Need>,  // For each slot, a test's protectors or a group's parts.
@@ -25,7 +29,7 @@ pub type Catalog {
   // Whether each slot is a group that's the whole of one of a campaign's alternatives.
   pub readonly is_alternative: List<Bool> = [],
 
-  // Roughly what share of the campaigns use each test, directly or through groups.
+  // Roughly what share of the campaigns use each slot, directly or through groups.
   pub readonly popularity: List<F32> = [],
 }
   claim is_bottom_up(@inputs.all, @test_count)
@@ -89,6 +93,10 @@ pub inline fn Catalog.parts_of(self, slot: Size) -> [Need] {
 // A group's parts aren't in order, so this looks at them all.
 pub fn Catalog.has_only_tests(self, group: Size) -> Bool {
   @inputs_of(group).all(part => not @is_group(part.slot()))
+}
+
+pub fn Catalog.forks_into_few_rows(self, group: Size) -> Bool {
+  @popularity[group] * F32(@campaign_count()) * F32(@inputs_of(group).size) <= max_forked_rows
 }
 
 pub inline fn Catalog.needs_of(self, campaign: Size) -> [Need] { @campaigns.get(campaign) }
@@ -237,5 +245,5 @@ fn Catalog.find_popularity(edit self) {
     for input in @inputs_of(slot) { shares[input.slot()] += share }
   }
 
-  @popularity = shares[..@test_count].list()
+  @popularity = shares
 }

@@ -1,7 +1,7 @@
 // Works out from the samples what each condition is likely to cost and how likely it is to be true,
 // and so which should be tried first. It supposes that tests pass independently of each other.
 
-import ./catalog { Catalog }
+import ./catalog { Catalog, max_path_size }
 import ./need { Need }
 import ./sampler { Tally }
 
@@ -12,11 +12,11 @@ const call_steps: F32 = 30.0
 
 // "(a or b) and c" can fork into the paths "a, c" and "b, c". Few campaigns have the same list of
 // topics, but many have each topic, so this lets them share far more. To keep the code small, a
-// campaign has at most this many paths.
+// campaign has at most this many paths, unless they come from an "or" that takes few rows in all.
 pub const max_paths = 16
 
-// A fork tries every alternative, even after one has passed. So an "or" only forks if it's this
-// unlikely to be true, which means that they would usually all be tried anyway.
+// A fork tries every alternative, even after one has passed. That costs little if an "or" is this
+// unlikely to be true, since they would usually all be tried anyway.
 const max_chance_to_fork: F32 = 0.25
 
 // A part is ranked as if it decided its group at least this often, which is about as seldom as the
@@ -87,9 +87,13 @@ pub fn Estimates.add_group(edit self, catalog: Catalog) {
   }
 
   var estimate = Estimate.new(chance, call_steps + work, catalog.users[group])
-  if 1 < parts.size <= max_paths
-      and (1.0 - chance <= max_chance_to_fork or @saves_calls(parts, work, catalog)) {
-    estimate.forked_steps = parts.sum(part => @slots[part.slot()].leading_steps)
+  if parts.size > 1 and (parts.size <= max_paths or catalog.forks_into_few_rows(group)) {
+    forked_steps = parts.sum(part => @steps_as_alternative(part.negated(), catalog))
+    if 1.0 - chance <= max_chance_to_fork
+        or @saves_calls(parts, work, catalog)
+        or forked_steps + @repeats(parts, chance) * F32(catalog.users[group]) < work {
+      estimate.forked_steps = forked_steps
+    }
   }
 
   @slots.push(estimate)
@@ -108,11 +112,44 @@ pub fn Estimates.is_worth_forking(self, need: Need) -> Bool {
   need.is_negated() & @slots[need.slot()].forked_steps.is_finite()
 }
 
+// Returns what one alternative of a forked "or" costs. An "and" is taken apart, and a part leads.
+inline fn Estimates.steps_as_alternative(self, need: Need, catalog: Catalog) -> F32 {
+  if not catalog.is_group(need.slot()) { return @slots[need.slot()].leading_steps }
+
+  var least = @steps_as_leader(need)
+  parts = catalog.inputs_of(need.slot())
+  if need.is_negated() or parts.size > max_path_size { return least }
+
+  total = @steps_of_all(parts)
+  for part in parts {
+    others = total - @slots[part.slot()].steps
+    least = min(least, @steps_as_leader(part) + @chance_of(part) * others)
+  }
+
+  least
+}
+
+inline fn Estimates.steps_as_leader(self, need: Need) -> F32 {
+  estimate = @slots[need.slot()]
+  min(
+    estimate.leading_steps,
+    if need.is_negated() { estimate.forked_steps } else { F32.infinity() },
+  )
+}
+
+fn Estimates.steps_of_all(self, needs: [Need]) -> F32 {
+  needs.sum(need => @slots[need.slot()].steps)
+}
+
+// A fork opens a row for each alternative that's true. Returns how many that is, after the first.
+fn Estimates.repeats(self, parts: [Need], chance_of_none: F32) -> F32 {
+  parts.sum(part => @chance_of(part.negated())) - (1.0 - chance_of_none)
+}
+
 // A likely "or" that has a group in it still forks if the alternatives that it would have skipped
 // cost less than calling it does.
 fn Estimates.saves_calls(self, parts: [Need], work: F32, catalog: Catalog) -> Bool {
-  parts.any(part => catalog.is_group(part.slot()))
-    and parts.sum(part => @slots[part.slot()].steps) - work <= call_steps
+  parts.any(part => catalog.is_group(part.slot())) and @steps_of_all(parts) - work <= call_steps
 }
 
 // Pushes needs that must all be met on a stack, so that the first to try is on top. `is_path` says
@@ -203,11 +240,9 @@ inline fn Estimates.best_leader(self, keys: [u64]) -> Size {
   var best: Size = 0, best_saving = F32(0), chance_of_reaching = F32(1), steps_before = F32(0)
   for at, key in keys {
     need = need_in(key)
-    estimate = @slots[need.slot()]
     chance = @chance_of(need)
-    steps_here = chance_of_reaching * estimate.steps
-    forked_steps = if need.is_negated() { estimate.forked_steps } else { F32.infinity() }
-    saving = steps_here + (1.0 - chance) * steps_before - min(estimate.leading_steps, forked_steps)
+    steps_here = chance_of_reaching * @slots[need.slot()].steps
+    saving = steps_here + (1.0 - chance) * steps_before - @steps_as_leader(need)
     if saving > best_saving { (best, best_saving) = (at, saving) }
     steps_before += steps_here
     chance_of_reaching *= chance

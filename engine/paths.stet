@@ -21,6 +21,14 @@ const max_unled_rows = 128
 // How many more needs a path may get, and how many paths it may become.
 type Room { needs: Int, paths: Int }
 
+// An "or" of tests stays one path, however long it is. Any other may only outgrow the room if it's
+// the campaign's first fork, or else the paths would multiply.
+inline fn Room.can_fork(self, slot: Size, catalog: Catalog) -> Bool {
+  size = catalog.parts_of(slot).size
+  if size <= max(@paths, 1) { return size > 1 }
+  catalog.forks_into_few_rows(slot) and (@paths == max_paths or catalog.has_only_tests(slot))
+}
+
 // If it's forked, the leader is an "or" of tests. Then each of those has a row for the same code.
 type Path { campaign: Campaign, leader: Need, is_forked: Bool }
 
@@ -173,7 +181,7 @@ fn Paths.plan_from(
       estimates,
     )
     @stack.truncate(size_before)
-  } else if not 1 < parts.size <= room.paths or not estimates.is_worth_forking(first) {
+  } else if not (estimates.is_worth_forking(first) and room.can_fork(first.slot(), catalog)) {
     @add(Path { campaign, leader: first, is_forked: false }, catalog, estimates)
   } else if catalog.has_only_tests(first.slot()) {
     @add(Path { campaign, leader: first, is_forked: true }, catalog, estimates)

@@ -54,11 +54,12 @@ test "an or at the front forks only if it's unlikely" {
   expect main_code(graph, campaigns[1..], passes: 30) == "3(#0)"
 }
 
-test "a huge or doesn't fork" {
+test "a long or forks, unless so many campaigns share it that the code would be huge" {
   var graph = Graph.new()
-  tests = List.filled_by(20, _ => graph.add_test())
-  huge = graph.any_of(tests)
-  expect main_code(graph, [huge], passes: 0) == "20(#0)"
+  long = graph.any_of(List.filled_by(20, _ => graph.add_test()))
+  expect main_code(graph, [long], passes: 0) == List.filled_by(20, test => "{test}(#0)").join(" ")
+  expect main_code(graph, List.filled(4000, long), passes: 0)
+    == "20({List.filled_by(4000, campaign => "#{campaign}").join(" ")})"
 }
 
 test "a costlier part leads if its alternatives are widely shared" {
