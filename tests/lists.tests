@@ -3,6 +3,7 @@
 import random
 import sieve { Builder, Condition, Machine, Options, Outcome, Test }
 import tasks
+import ./traffic { settled_steps }
 
 data Numbered { number: Int }
 
@@ -70,6 +71,30 @@ test "a list is weighed by what it costs and how often it's true, however long i
 
   machine.reorder()
   expect (machine.test_order(0)[0] == other) == is_other_better
+}
+
+// Either way, each word passes on 2% of requests.
+type Words = together | in_turn
+
+test "a list of words that pass together goes first, but only while they do" {
+  var builder = Builder<Numbered>.new(), rng = random.new(1)
+  scan = builder.passes(other)
+  builder.add_campaign(builder.all_of([scan, add_list(edit builder, :wanted, 300)]))
+  var machine = builder.build()
+  for words in [Words.together, :in_turn, :together] {
+    steps = settled_steps(
+      edit machine,
+      () => (rng.chance(0.5), rng.below(50)),
+      (word, request) => {
+        (is_safe, drawn) = request
+        if word == other { return Outcome { passed: is_safe, steps: 10_000 } }
+        Outcome { passed: drawn == if words is :together { 0 } else { word.number % 50 } }
+      },
+    )
+
+    expect steps < if words is :together { 1000.0 } else { 10_100.0 }
+    if words is :together { expect machine.test_order(0)[0] != other }
+  }
 }
 
 // A machine with the default options samples each test once in this many requests.
