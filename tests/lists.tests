@@ -97,6 +97,49 @@ test "a list of words that pass together goes first, but only while they do" {
   }
 }
 
+// When the list is true, one in each `stride` of its words passes. It may have a phrase among them,
+// and other campaigns may have long lists too. The other test is a rival, as it is above.
+test "a long list is weighed rightly, however its tests go together" (seed: u32) {
+  var rng = random.new(seed), builder = Builder<Numbered>.new()
+  (kind, size) = (Kind.all[rng.below(2)], rng.between(17, 17 << rng.below(6)))
+  (stride, hits_in_20) = ([1, 2, 5, size][rng.below(4)], [1, 2, 5, 10, 19][rng.below(5)])
+  hit_rate = F64(hits_in_20) / 20.0
+  list_steps = 100.0 * (F64(size) * (1.0 - hit_rate) + F64(stride + 1) / 2.0 * hit_rate)
+  even_steps = 0.5 * list_steps / if kind is :wanted { 1.0 - hit_rate } else { hit_rate }
+  is_other_better = rng.chance(0.5)
+  other_steps = if is_other_better { even_steps / 2.0 } else { even_steps * 2.0 }
+
+  var words = List.filled_by(size, number => builder.passes(Numbered { number }))
+  if rng.chance(0.5) {
+    words[0] = builder.all_of([words[0], builder.passes(Numbered { number: size * stride })])
+  }
+
+  list = if kind is :wanted { builder.any_of(words) } else { builder.any_of(words).negated() }
+  builder.add_campaign(builder.all_of([list, builder.passes(other)]))
+  for at in 0..[0, 300][rng.below(2)] {
+    builder.add_campaign(add_list(edit builder, :wanted, 100, size * stride + 1 + at))
+  }
+
+  var machine = builder.build(Options { sample_every: 1, reorder_every: 20 })
+  for request in 0..200 {
+    (is_hit, drawn) = (request % 20 < hits_in_20, rng.below(stride))
+    _ = machine.find_matches(word => {
+      if word == other {
+        return Outcome {
+          passed: request % 2 == 0,
+          steps: u32(other_steps.to_int_clamped(0, 1 << 30)),
+        }
+      }
+
+      passed = is_hit and word.number <= size * stride and word.number % stride == drawn
+      Outcome { passed, steps: 100 }
+    })
+  }
+
+  machine.reorder()
+  expect (machine.test_order(0)[0] == other) == is_other_better
+}
+
 // A machine with the default options samples each test once in this many requests.
 const round = Options {}.sample_every
 
