@@ -5,9 +5,6 @@
   rule 5 can fail. Say that one campaign needs a 10,000-step test and a rare 40-step one. It takes
   about 300 steps a request, but 10,000 once 1,000 seldom-reached campaigns share the costly test.
   The machine could instead measure how often other campaigns run a test anyway.
-- **Should groups be sampled, as well as tests?** SPEC.md only samples tests, so they're supposed to
-  be independent, and rule 5 can fail if they aren't. An "or" of 300 tests that pass together on 2%
-  of requests is taken to be nearly always true, and so goes last.
 
 ## Rules that must always hold
 1. A request matches exactly the campaigns whose conditions are true of it, however the branches have
@@ -32,7 +29,10 @@
   alternatives of a leading "or" that's unlikely, cheap or made of widely shared tests, and to a
   cheap test that many campaigns are waiting on. Its protectors still run first.
 - A test's chance is the share of its samples that passed, so it can be 0 or 1.
-- Samples fade: a test's counts are halved whenever it has 256 samples.
+- A long list's chance comes from its own samples. The chance that it would have if its parts were
+  independent counts as one more sample.
+- Samples fade: a test's counts are halved whenever it has 256 samples. So are a list's, or sooner if
+  lists are taking turns, though not before it has 16.
 - Protectors that lead back to themselves are the caller's bug. `passes` follows them until it runs
   out of stack, and panics.
 - A condition from another builder of the same type is taken if it has the same place and meaning in

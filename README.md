@@ -36,7 +36,7 @@ fn main() {
 
 | In `Options` | Default | |
 |-|-|-|
-| `sample_every` | 64 | Each test is sampled once in this many requests, even if no campaign needs its answer. |
+| `sample_every` | 64 | Each test is sampled once in this many requests, even if no campaign needs its answer. A long list is sampled at most that often. |
 | `reorder_every` | 4096 | The requests between one reordering and the next. With `none`, only `reorder()` changes the order. |
 
 A machine learns from each request, so give each thread its own. To watch an order change with the traffic, run `stet build demo/main.stet -o tmp/demo && tmp/demo`.
@@ -86,7 +86,7 @@ A test counts its own steps, at about one for each comparison. Its outcome shoul
 - A group's parts are sorted by what they cost for each time that they decide it. The users of a shared test divide its cost between them. Until a test has been sampled, it's guessed to be rare if few campaigns ask about it (engine/estimates.stet).
 - Campaigns that start with the same test share that branch, so one failed test skips them all (engine/bytecode.stet, engine/paths.stet).
 - Cheap tests that many of the remaining campaigns need, such as those of size, run next. Their answers rule campaigns out eight at a time (engine/gates.stet). The few that are left follow their own branches (engine/interpreter.stet).
-- Each request samples a few tests, and does a little of any reordering that's under way. The old code stays in use until the new code is complete (engine/compiler.stet).
+- Each request samples a few tests and long lists, and does a little of any reordering that's under way. The old code stays in use until the new code is complete (engine/compiler.stet).
 
 ## Speed
 Run a benchmark as `stet build bench/load.stet -o tmp/load && tmp/load`. These times are from one core of a shared x86-64 machine with AVX-512, and vary by a fifth from run to run.
@@ -102,7 +102,9 @@ bench/main.stet times each request, on the same kind of campaigns:
 
 In that market a new machine's guesses are good, so it's as fast from its first request. Where they're bad, it's slower until its first reordering is done, after some 6,000 requests. To skip that, replay a thousand recent requests and call `reorder()`.
 
-The order can stay poor in two cases. Tests are supposed to pass independently, so a long list of tests that pass together is misjudged. And a costly test looks cheap if many campaigns share it, even if they seldom get as far as that test.
+A list of more than 16 parts is sampled as a whole, so it's judged by how often it's really true. The machine supposes that the tests of a shorter list are independent, and so are the separate parts of a condition. Where they aren't, the order can stay poor. A long list isn't sampled while its parts seem to decide it on under a tenth of requests, since they can't then be far out. If sampling all the lists would cost much more than sampling the tests, they take turns, and follow the traffic more slowly.
+
+A costly test looks cheap if many campaigns share it, even if they seldom get as far as that test.
 
 The time grows no faster than the campaigns' lists of topics. If 20,000 campaigns each have their own, out of 5,000, a request takes 6 µs with 16 or 17 topics a campaign, 9 µs with 64 and 24 µs with 256. The code takes 8 bytes for each topic of each campaign.
 
@@ -137,8 +139,9 @@ A builder checks each condition that it's given against a fingerprint of what th
 
 ### Only tested
 - Which orders are chosen: that cheap, decisive tests come first, that the order follows the traffic, and that a reordering finishes.
-- That a long list of tests is weighed rightly, stops early and is built quickly, however many campaigns share it.
-- Which tests are sampled, the steps that they report, and what `test_order` lists.
+- That a long list of tests is weighed rightly, even if they pass together, and that it stops early and is built quickly, however many campaigns share it.
+- That a request's time doesn't jump as the campaigns' lists of topics grow.
+- Which tests and lists are sampled, the steps that they report, and what `test_order` lists.
 - That a builder refuses another's conditions and takes its own, and that it refuses protectors that lead back to themselves.
 - That a program doesn't compile if it gives a builder a condition for another type of test (test/mixing.sh).
 - That calls return. Generated conditions and traffic, with up to 1,024 tests and generated protectors, are compared with a plain model while each test that runs is watched. Other tests have 20,000 campaigns, conditions nested 100,000 deep and a chain of 5,000 protectors.

@@ -37,7 +37,8 @@ pub type Outcome = history.Outcome
 pub type Period = sampler.Period
 
 pub data Options {
-  // Each test is sampled once in this many requests, even if no campaign needs its answer.
+  // Each test is sampled once in this many requests, even if no campaign needs its answer. A long
+  // list is sampled at most that often.
   sample_every: Period = 64,
 
   // How many requests to wait between one reordering and the next. The work is then spread over the

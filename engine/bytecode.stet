@@ -12,6 +12,7 @@ import ./catalog { Catalog }
 import ./gates { Gates }
 import ./need { Need, Truths }
 import ./pile { lane_count }
+import ./sampler { Rota }
 
 part proofs/bytecode
 
@@ -62,7 +63,8 @@ pub data Program {
   rows: List<Row> = [],
   gates: Gates = Gates.new(),
   code: List<Instruction> = [],
-  routines: List<Address> = [],  // Where each group's routine starts, if some branch calls it.
+  routines: List<Address> = [],  // Where each group's routine starts, if it's ever called.
+  rota: Rota = Rota {},
 }
 
 // The program accepts just the campaigns that suit a request, whichever tests pass on it.

@@ -78,7 +78,7 @@ inline fn Draft.do_piece(edit self, catalog: Catalog, tallies: [Tally]) -> Piece
     }
     :estimate_group(group) if group == catalog.slot_count() => :plan_campaign(0)
     :estimate_group(group) => {
-      @estimates.add_group(catalog)
+      @estimates.add_group(tallies, catalog)
       :estimate_group(group + 1)
     }
     :plan_campaign(campaign) if campaign == catalog.campaign_count() => {

@@ -1,9 +1,10 @@
 // Works out from the samples what each condition is likely to cost and how likely it is to be true,
-// and so which should be tried first. It supposes that tests pass independently of each other.
+// and so which should be tried first. It supposes that tests pass independently of each other,
+// except in a long list, which is sampled as a whole.
 
 import ./catalog { Catalog, max_path_size }
-import ./need { Need }
-import ./sampler { Tally }
+import ./need { Need, Slot }
+import ./sampler { Rota, Tally }
 
 const branch_steps: F32 = 1.0
 
@@ -26,6 +27,16 @@ const min_chance_to_decide: F32 = 0.002
 // A list of up to this many needs is sorted without a branch that depends on their ranks.
 const max_short_list = 16
 
+// A group with more parts than this is a long list.
+const max_independent_parts = 16
+
+// Parts that go together can't decide a list more often than their chances add up to. So one that
+// seems to be decided this seldom can't be far misjudged, and isn't sampled.
+const max_chance_to_trust: F32 = 0.1
+
+// In each round, the lists' samples may take this many more steps than the tests' samples do.
+const extra_sample_steps: F32 = 8192.0
+
 // A condition is only worked out once for a request, so its users divide that cost between them.
 data Estimate {
   chance: F32,
@@ -44,12 +55,21 @@ fn Estimate.new(chance: F32, work: F32, users: u32) -> Estimate {
   }
 }
 
-// There's one for each slot, and they're filled in from the first.
-pub type Estimates { slots: List<Estimate> = [], scratch: List<Need> = [] }
+pub type Estimates {
+  // These have an item for each slot, and are filled in from the first.
+  slots: List<Estimate> = [],
+  full_steps: List<F32> = [],  // What it costs if nothing is shared, and all its inputs are tried.
+
+  lists_to_sample: List<Slot> = [],
+  test_steps: F32 = 0.0,  // What it costs to try every test.
+  has_guesses: Bool = false,
+  scratch: List<Need> = [],
+}
 
 pub fn Estimates.new(catalog: Catalog) -> Estimates {
   var estimates = Estimates {}
   estimates.slots.reserve_exact(catalog.slot_count())
+  estimates.full_steps.reserve_exact(catalog.slot_count())
   estimates
 }
 
@@ -63,6 +83,9 @@ pub fn Estimates.add_test(edit self, tally: Tally, catalog: Catalog) {
   }
 
   @slots.push(Estimate.new(chance, protectors_steps + steps, catalog.users[test]))
+  @test_steps += branch_steps + steps
+  @has_guesses = @has_guesses or tally.is_empty()
+  @add_full_steps(steps, catalog)
 }
 
 // Until a test has been sampled, the best clue is that campaigns tend to ask about what's common.
@@ -71,7 +94,7 @@ fn guessed_chance(test: Size, catalog: Catalog) -> F32 {
   min(catalog.popularity[test] + 8.0 / F32(catalog.campaign_count() + 1), 0.5)
 }
 
-pub fn Estimates.add_group(edit self, catalog: Catalog) {
+pub fn Estimates.add_group(edit self, tallies: [Tally], catalog: Catalog) {
   group = @slots.size
   parts = catalog.inputs_of(group)
   var (chance, work) = @in_sequence(parts)
@@ -86,6 +109,15 @@ pub fn Estimates.add_group(edit self, catalog: Catalog) {
     @scratch = sorted
   }
 
+  if parts.size > max_independent_parts {
+    is_in_doubt = 1.0 - chance > max_chance_to_trust
+    if is_in_doubt or @has_guesses { @lists_to_sample.push(Slot(group)) }
+    if is_in_doubt and tallies.get(group) is some(tally) {
+      chance = F32(tally.chance_with(chance))
+      work = max(work, chance * @steps_of_all(parts))  // If it's true, every part has been tried.
+    }
+  }
+
   var estimate = Estimate.new(chance, call_steps + work, catalog.users[group])
   if parts.size > 1 and (parts.size <= max_paths or catalog.forks_into_few_rows(group)) {
     forked_steps = parts.sum(part => @steps_as_alternative(part.negated(), catalog))
@@ -97,6 +129,22 @@ pub fn Estimates.add_group(edit self, catalog: Catalog) {
   }
 
   @slots.push(estimate)
+  @add_full_steps(0.0, catalog)
+}
+
+// An input may be counted many times over, but no slot can cost more than the whole catalog does.
+inline fn Estimates.add_full_steps(edit self, own_steps: F32, catalog: Catalog) {
+  inputs_steps = catalog.inputs_of(@full_steps.size).sum(input => @full_steps[input.slot()])
+  most = @test_steps + F32(catalog.inputs.items.size)
+  @full_steps.push(min(branch_steps + own_steps + inputs_steps, most))
+}
+
+// A costly test may be in many lists, and sampling them all in each round would run it on every
+// request. So they take turns.
+pub fn Estimates.rota(self) -> Rota {
+  steps = @lists_to_sample.sum(group => @full_steps[group])
+  rounds = (steps / (@test_steps + extra_sample_steps)).to_int() else panic("steps are finite")
+  Rota { groups: @lists_to_sample, rounds: rounds + 1 }
 }
 
 pub inline fn Estimates.chance_of(self, need: Need) -> F32 {

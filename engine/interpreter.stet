@@ -117,8 +117,27 @@ internal simd fn Interpreter.sample(
   require batch.end <= context.catalog.test_count
   proved require @is_prepared_for(context.program, context.catalog), @answers.are_ready(context)
   claim @is_prepared_for(context.program, context.catalog) and @answers.follow(old @answers)
+  claim @answers.are_ready(context)
 
   for test in batch.start..batch.end { report(test, @answers.outcome(test, context, run)) }
+}
+
+// Reports whether each group in a range of the program's rota is true of the current request.
+internal fn Interpreter.sample_groups(
+  edit self,
+  start: Size,
+  end: Size,
+  context: Context,
+  run: fn(T) -> Outcome,
+  report: fn(Size, Bool),
+) {
+  proved require @is_prepared_for(context.program, context.catalog), @answers.are_ready(context)
+  claim @is_prepared_for(context.program, context.catalog) and @answers.follow(old @answers)
+
+  for at in start..end {
+    group = context.program.rota.groups[at]
+    report(group, @answers.meets(Need.of(group), context, run))
+  }
 }
 
 simd fn Interpreter.try_leaders(edit self, context: Context, batch: Batch, run: fn(T) -> Outcome) {

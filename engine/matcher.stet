@@ -35,7 +35,7 @@ pub fn Matcher.new(take tests: List<T>, take catalog: Catalog, tallies: [Tally])
 
 pub spec fn Matcher.history(self) -> history.History<T> { @interpreter.answers.history }
 
-// Returns the campaigns that suit one request, and samples the next batch of tests on it.
+// Returns the campaigns that suit one request, and samples the next tests and groups on it.
 pub fn Matcher.run(edit self, edit sampler: Sampler, run: fn(T) -> Outcome) -> List<Campaign> {
   claim is_ascending(result)
   claim every truths: Truths {
@@ -52,6 +52,11 @@ pub fn Matcher.run(edit self, edit sampler: Sampler, run: fn(T) -> Outcome) -> L
   matches = @interpreter.run(context, batch, run)
   @interpreter.sample(batch, context, run, (test, outcome) => {
     sampler.record(test, outcome.passed, outcome.steps)
+  })
+
+  (first, after) = sampler.groups_in_batch(context.program.rota)
+  @interpreter.sample_groups(first, after, context, run, (group, is_true) => {
+    sampler.record_group(group, is_true, context.program.rota)
   })
 
   matches

@@ -10,7 +10,7 @@ import ./catalog { Catalog, max_path_size }
 import ./estimates { Estimates, max_paths }
 import ./gates { Gate, Gates, RowGates, gates_in, gates_per_row, no_gate }
 import ./lists { Lists }
-import ./need { Need, Truths }
+import ./need { Need, Slot, Truths }
 import ./order
 
 part proofs/planning, proofs/writing
@@ -43,7 +43,7 @@ pub type Paths {
   // For each need, how many of the rows that an average request opens have it after their leaders.
   demand: List<F32>,
   gate_of: List<Gate> = [],
-  pub readonly is_called: List<Bool>,  // Whether some branch needs each slot.
+  pub readonly is_called: List<Bool>,  // Whether some branch or sample needs each slot.
 
   owners: ProofOnly<List<Need>> = proof_only([]),   // The leader of each row that's laid out.
   waiting: ProofOnly<List<Need>> = proof_only([]),  // The leader of each row that's still to fill.
@@ -101,6 +101,8 @@ internal fn Paths.lay_out(
   (unled_rows, others) = @place_unled(leaders, catalog)
   program.unled_rows = unled_rows
   row_count = @place_led(others, edit program, catalog)
+  program.rota = estimates.rota()
+  mark_all(edit @is_called, program.rota.groups)
 
   program.make_rows(row_count)
   program.routines = List.filled(catalog.slot_count() - catalog.test_count, Address(0))
@@ -405,6 +407,13 @@ fn Paths.combine_gates(
   code.truncate(start)
   code.extend(kept)
   combined
+}
+
+fn mark_all(edit is_called: [Bool], slots: [Slot]) {
+  claim keeps_marks(is_called, old is_called)
+  claim every slot in slots { is_marked(is_called, slot) }
+
+  for slot in slots { is_called[slot] = true }
 }
 
 // Returns the needs that lead some rows, in ascending order.

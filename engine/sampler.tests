@@ -35,3 +35,21 @@ test "a tally forgets old traffic" {
   for _ in 0..1000 { tally.record(false, 2) }
   expect tally.chance() < 0.01 and tally.mean_steps() < 3.0
 }
+
+test "a rota samples each of its groups once in its rounds" (count: u8, period: u8, rounds: u8) {
+  rota = Rota { groups: List.filled(count, Slot(0)), rounds: Int(rounds) % 20 + 1 }
+  var sampler = Sampler.new(1, Int(period) + 1), counts = List.filled(count, 0)
+  for _ in 0..rota.rounds * (Int(period) + 1) {
+    _ = sampler.next_batch()
+    (start, end) = sampler.groups_in_batch(rota)
+    for at in start..end { counts[at] += 1 }
+  }
+
+  expect counts.all(samples => samples == 1)
+}
+
+test "a group that's seldom sampled forgets old traffic in fewer samples" {
+  var sampler = Sampler.new(0, 1)
+  for sample in 0..1040 { sampler.record_group(0, sample < 1000, Rota { rounds: 100 }) }
+  expect sampler.tallies[0].chance() < 0.05
+}

@@ -140,6 +140,26 @@ test "a long list is weighed rightly, however its tests go together" (seed: u32)
   expect (machine.test_order(0)[0] == other) == is_other_better
 }
 
+test "sampling many lists seldom runs a costly test that's in them all" {
+  var builder = Builder<Numbered>.new(), rng = random.new(1)
+  for campaign in 0..100 {
+    words = List.filled_by(20, at => builder.passes(Numbered { number: 1 + campaign + at }))
+    list = builder.any_of(words + [builder.passes(other)])
+    builder.add_campaign(builder.all_of([builder.passes(Numbered { number: 0 }), list]))
+  }
+
+  var machine = builder.build()
+  steps = settled_steps(
+    edit machine,
+    () => rng.chance(0.5),
+    (word, passed) => {
+      if word == other { Outcome { passed, steps: 10_000 } } else { Outcome { passed: false } }
+    },
+  )
+
+  expect steps < 500.0
+}
+
 // A machine with the default options samples each test once in this many requests.
 const round = Options {}.sample_every
 

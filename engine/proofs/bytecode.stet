@@ -69,6 +69,7 @@ pub spec fn Program.can_run(self, catalog: Catalog) -> Bool {
   can_be_scanned(@scanned, catalog)
     and @gates.is_right(catalog)
     and (every leader in @other_leaders { @can_answer(leader.need.slot(), catalog) })
+    and (every group in @rota.groups { @can_answer(group, catalog) })
     and every each in @code { each.is_accept() or @can_answer(each.need().slot(), catalog) }
 }
 

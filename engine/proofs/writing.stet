@@ -125,6 +125,7 @@ spec fn Paths.are_laid_out(self, program: Program, catalog: Catalog) -> Bool {
     and is_closed(program.code)
     and marks_leaders(@is_called, program.other_leaders)
     and marks_branches(@is_called, program.code)
+    and (every group in program.rota.groups { is_marked(@is_called, group) })
     and every row in 0..@owners.size {
       if @is_filled(row) {
         row < program.rows.size
@@ -196,6 +197,7 @@ spec fn extends(program: Program, before: Program) -> Bool {
     and program.other_leaders == before.other_leaders
     and program.unled_rows == before.unled_rows
     and program.rows == before.rows
+    and program.rota.groups == before.rota.groups
     and program.gates.extends(before.gates)
     and before.code.is_prefix_of(program.code)
     and is_closed(program.code)
