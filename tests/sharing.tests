@@ -1,7 +1,7 @@
 // Checks when a costly test counts as cheap because campaigns share it.
 
 import random
-import sieve { Builder, Outcome, Test }
+import sieve { Builder, Condition, Options, Outcome, Test }
 import ./traffic { settled_steps }
 
 type Check = scan | rare | own(Int)
@@ -46,5 +46,101 @@ test "a scan goes last if its sharers seldom reach it, even after a time when th
     } else {
       expect steps < 2000.0 and machine.test_order(0)[0] == :rare
     }
+  }
+}
+
+type Part = costly(Int) | protected(Int) | decisive(Int) | guard(Int) | filler(Int) | likely
+
+Part is Test {
+  fn protectors(self) -> List<Part> {
+    if self is :protected(_) { [:costly(0)] } else { [] }
+  }
+}
+
+// Where the cost that campaigns share is, and how many tests it's divided among.
+table Form  | test_count: Int {
+  one_test  | 1
+  protector | 1
+  one_list  | 20
+  own_lists | 20
+}
+
+fn Form.add_to(self, edit builder: Builder<Part>, campaign: Int) -> Condition<Part> {
+  tests = List.filled_by(@test_count, number => builder.passes(:costly(number)))
+  match self {
+    :one_test | :one_list => builder.any_of(tests)
+    :protector => builder.passes(:protected(campaign))
+    :own_lists => builder.any_of(tests + [builder.passes(:filler(campaign))])
+  }
+}
+
+// What keeps most of the campaigns from reaching the cost, on all but one request in 20.
+type Guards = in_turn | together | shared
+
+// A few campaigns have a decisive test in place of a guard, and mustn't count on each other either.
+test "a shared cost is only paid about as often as it's needed, wherever it is" (seed: u32) {
+  var rng = random.new(seed), builder = Builder<Part>.new()
+  (form, guards, cost) = (Form.all[rng.below(4)], Guards.all[rng.below(3)], 1000 << rng.below(5))
+  (few, many) =
+    (rng.between(1, 4), rng.between(10, if guards is :shared { 3000 } else { cost / 8 }))
+  decisive_steps = rng.between(1, cost / 10 / few)
+  (is_negated, has_likely) = (rng.chance(0.3), rng.chance(0.5))
+  for campaign in 0..few + many {
+    first: Part = if campaign < few {
+      :decisive(campaign)
+    } else {
+      :guard(if guards is :shared { 0 } else { campaign - few })
+    }
+
+    var parts: List<Condition<Part>> = [form.add_to(edit builder, campaign), builder.passes(first)]
+    if has_likely { parts.push(builder.passes(:likely)) }
+    all = builder.all_of(parts)
+    builder.add_campaign(if is_negated { all.negated() } else { all })
+  }
+
+  var machine = builder.build(Options { sample_every: 16, reorder_every: none }), paid = 0
+  for request in 0..2400 {
+    if request == 2000 { machine.reorder() }
+    (is_safe, is_rare, is_likely) = (rng.chance(0.5), rng.chance(0.02), rng.chance(0.6))
+    (is_reached, turn, hit) = (request % 20 == 0, rng.below(many), rng.below(form.test_count))
+    _ = machine.find_matches(part => match part {
+      :costly(number) => {
+        if request >= 2000 { paid += cost / form.test_count }
+        Outcome { passed: is_safe and number == hit, steps: u32(cost / form.test_count) }
+      }
+      :protected(_) => Outcome { passed: true }
+      :decisive(_) => Outcome { passed: is_rare, steps: u32(decisive_steps) }
+      :guard(number) => Outcome {
+        passed: is_reached and (guards is not :in_turn or number == turn),
+      }
+      :filler(_) => Outcome { passed: false }
+      :likely => Outcome { passed: is_likely }
+    })
+  }
+
+  // It's needed on 7% of requests and sampled on 6%. Many lists' samples may take 1,000 steps more.
+  expect paid / 400 <= cost / 4 + if form is :own_lists { 1000 } else { 0 }
+}
+
+test "a shared scan goes ahead of the campaigns' own tests just while that saves them more" {
+  var builder = Builder<Check>.new(), rng = random.new(1)
+  for number in 0..200 {
+    parts = [Check.own(number), :scan, :rare].map(check => builder.passes(check))
+    builder.add_campaign(builder.all_of(parts))
+  }
+
+  reach = each(0.05, 1.0)
+  var machine = builder.build(Options { sample_every: 2, reorder_every: 100 })
+  for safe_chance in [0.99, 0.1, 0.99] {
+    for _ in 0..2000 {
+      _ = machine.find_matches(check => match check {
+        :scan => Outcome { passed: rng.chance(safe_chance), steps: 10_000 }
+        :rare => Outcome { passed: rng.chance(reach) }
+        :own(_) => Outcome { passed: false, steps: 100 }
+      })
+    }
+
+    order = machine.test_order(0).filter(check => check != :rare)
+    expect (order[0] == :scan) == (safe_chance < 0.5)
   }
 }
