@@ -1,10 +1,9 @@
 # Notes
 
 ## Open questions
-- **Is a shared test cheap if its sharers seldom reach it?** Here all its users divide its cost, so
-  rule 5 can fail. Say that one campaign needs a 10,000-step test and a rare 40-step one. It takes
-  about 300 steps a request, but 10,000 once 1,000 seldom-reached campaigns share the costly test.
-  The machine could instead measure how often other campaigns run a test anyway.
+- **May a protected test be sampled less often, to spare a costly protector?** Here each test is
+  sampled once in `sample_every` requests, which runs its protectors too. So a scan that protects
+  hundreds of tests runs on nearly every request, wherever it is in the order.
 
 ## Rules that must always hold
 1. A request matches exactly the campaigns whose conditions are true of it, however the branches have
@@ -12,7 +11,8 @@
 2. A test never runs until the tests that protect it have run and passed, on the same request.
 3. No test runs twice for one request, however many campaigns share it.
 4. The same campaigns and the same sequence of requests always give the same orders.
-5. Cheap, decisive tests move to the front, and the order follows the traffic when that changes.
+5. Cheap, decisive tests move to the front, however many campaigns share a costly one, and the order
+   follows the traffic when that changes.
 6. A builder never takes another builder's condition to mean something else. If their types of test
    differ, the program doesn't compile. Otherwise the builder panics, which relies on a type's
    different tests printing differently.
@@ -28,6 +28,9 @@
 - A test may run for a request that doesn't need its answer. Besides sampling, that happens to the
   alternatives of a leading "or" that's unlikely, cheap or made of widely shared tests, and to a
   cheap test that many campaigns are waiting on. Its protectors still run first.
+- Sharing only makes a costly test cheap so far as campaigns reach it on the same requests. It may
+  still go first if that saves those campaigns, together, about as much as it costs. The branches and
+  calls that it saves count too.
 - A test's chance is the share of its samples that passed, so it can be 0 or 1.
 - A long list's chance comes from its own samples. The chance that it would have if its parts were
   independent counts as one more sample.

@@ -8,17 +8,30 @@ import ./catalog { Catalog }
 import ./estimates { Estimates }
 import ./paths { Paths }
 import ./sampler { Tally }
+import ./survey { Survey }
+
+// A higher price can drive some users away, and so raise itself again. It seldom takes this long.
+const max_surveys = 8
 
 // A program, and the estimates that decided its order.
 pub data Compiled { program: Program, estimates: Estimates }
 
 // A program that's partly written.
-pub type Draft { next: Piece, program: Program, estimates: Estimates, paths: Paths }
+pub type Draft {
+  next: Piece,
+  program: Program,
+  estimates: Estimates,
+  survey: Survey,
+  surveys_done: Int = 0,
+  paths: Paths,
+}
 
 // The pieces of the work, in the order that they're done.
 type Piece =
   | estimate_test(Size)
   | estimate_group(Size)
+  | survey_campaign(Size)
+  | survey_slot(below: Size)
   | plan_campaign(Size)
   | write_path(Size)
   | write_routine(below: Size)
@@ -28,6 +41,8 @@ type Piece =
 table effort_of(piece: Piece) -> Int {
   :estimate_test(_) or :write_routine(_) or :done => 1
   :estimate_group(_)                              => 3
+  :survey_campaign(_)                             => 3
+  :survey_slot(_)                                 => 5
   :plan_campaign(_)                               => 14
   :write_path(_)                                  => 7
 }
@@ -49,6 +64,7 @@ pub fn Draft.new(catalog: Catalog) -> Draft {
     next: :estimate_test(0),
     program: Program {},
     estimates: Estimates.new(catalog),
+    survey: Survey.new(catalog),
     paths: Paths.new(catalog),
   }
 }
@@ -76,10 +92,24 @@ inline fn Draft.do_piece(edit self, catalog: Catalog, tallies: [Tally]) -> Piece
       @estimates.add_test(tallies[test], catalog)
       :estimate_test(test + 1)
     }
-    :estimate_group(group) if group == catalog.slot_count() => :plan_campaign(0)
+    :estimate_group(group) if group == catalog.slot_count() => {
+      if @surveys_done < max_surveys { :survey_campaign(0) } else { :plan_campaign(0) }
+    }
     :estimate_group(group) => {
       @estimates.add_group(tallies, catalog)
       :estimate_group(group + 1)
+    }
+    :survey_campaign(campaign) if campaign == catalog.campaign_count() => {
+      :survey_slot(catalog.slot_count())
+    }
+    :survey_campaign(campaign) => {
+      @survey.add_campaign(campaign, catalog, @estimates)
+      :survey_campaign(campaign + 1)
+    }
+    :survey_slot(below) => {
+      slot = @survey.last_visited(below) else return @end_survey(catalog)
+      @survey.add_slot(slot, catalog, edit @estimates)
+      :survey_slot(slot)
     }
     :plan_campaign(campaign) if campaign == catalog.campaign_count() => {
       @paths.lay_out(edit @program, catalog, @estimates)
@@ -103,6 +133,15 @@ inline fn Draft.do_piece(edit self, catalog: Catalog, tallies: [Tally]) -> Piece
   }
 }
 
+// Returns the piece to do next.
+fn Draft.end_survey(edit self, catalog: Catalog) -> Piece {
+  @surveys_done += 1
+  if not replace(edit @survey, Survey.new(catalog)).has_raised_prices { return :plan_campaign(0) }
+
+  @estimates.start_again(catalog)
+  :estimate_test(0)
+}
+
 pub fn Draft.is_done(self) -> Bool { @next is :done }
 
 internal fn Draft.finish(take self, catalog: Catalog) -> Compiled {
@@ -123,7 +162,9 @@ spec fn Draft.is_ready_for(self, piece: Piece, catalog: Catalog) -> Bool {
   is_planned = @paths.cover(catalog.campaigns.all.size, catalog)
   has_paths = is_planned and @paths.are_written(@paths.count(), @program, catalog)
   @paths.is_called.size == catalog.inputs.all.size and match piece {
-    :estimate_test(_) | :estimate_group(_) => is_planning and @paths.cover(0, catalog)
+    :estimate_test(_) | :estimate_group(_) | :survey_campaign(_) | :survey_slot(_) => {
+      is_planning and @paths.cover(0, catalog)
+    }
     :plan_campaign(campaign) => is_planning and @paths.cover(campaign, catalog)
     :write_path(path) => is_planned and @paths.are_written(path, @program, catalog)
     :write_routine(below) => has_paths and @paths.have_routines(below, @program, catalog)

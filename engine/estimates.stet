@@ -37,7 +37,17 @@ const max_chance_to_trust: F32 = 0.1
 // In each round, the lists' samples may take this many more steps than the tests' samples do.
 const extra_sample_steps: F32 = 8192.0
 
-// A condition is only worked out once for a request, so its users divide that cost between them.
+// A slot that takes more steps than this is costly. A cheaper one's users are all taken to share
+// it.
+const max_cheap_steps: F32 = 16.0
+
+// A price is left alone unless a slot has less than this share of the sharers that it supposes.
+const min_share_of_sharers: F32 = 0.7
+
+// A condition is only worked out once for a request, so the users that reach it divide that cost
+// between them. This is how many they are, and how many of them start a path with it.
+pub data Sharers { anywhere: F32, leading: F32 }
+
 data Estimate {
   chance: F32,
   steps: F32,          // What one user pays, with a branch of its own.
@@ -46,32 +56,62 @@ data Estimate {
   forked_steps: F32 = F32.infinity(),
 }
 
-fn Estimate.new(chance: F32, work: F32, users: u32) -> Estimate {
-  share = if users == 0 { F32(0) } else { 1.0 / F32(users) }
-  Estimate {
-    chance,
-    steps: branch_steps + work * share,
-    leading_steps: (branch_steps + work) * share,
-  }
+// What a slot costs before its users divide that. Sorting doesn't read this, so it's kept apart.
+data Cost {
+  work: F32,
+  full_steps: F32,      // What it would cost if it tried all its inputs, and shared none of them.
+  is_discounted: Bool,  // It's costly and has several users, or the same goes for an input.
 }
 
 pub type Estimates {
   // These have an item for each slot, and are filled in from the first.
   slots: List<Estimate> = [],
-  full_steps: List<F32> = [],  // What it costs if nothing is shared, and all its inputs are tried.
+  costs: List<Cost> = [],
 
+  sharers: Map<Slot, Sharers>,  // For the slots that aren't shared by all of their users.
   lists_to_sample: List<Slot> = [],
-  test_steps: F32 = 0.0,  // What it costs to try every test.
-  has_guesses: Bool = false,
+  all_tests_steps: F32 = 0.0,
+  has_guesses: Bool = false,  // Whether some test has no samples yet.
   scratch: List<Need> = [],
 }
 
 pub fn Estimates.new(catalog: Catalog) -> Estimates {
-  var estimates = Estimates {}
+  var estimates = Estimates { sharers: Map() }
   estimates.slots.reserve_exact(catalog.slot_count())
-  estimates.full_steps.reserve_exact(catalog.slot_count())
+  estimates.costs.reserve_exact(catalog.slot_count())
   estimates
 }
+
+// Forgets everything but the slots' sharers.
+pub fn Estimates.start_again(edit self, catalog: Catalog) {
+  self = Estimates { ..Estimates.new(catalog), sharers: replace(edit @sharers, Map()) }
+}
+
+// Returns true if these are so few that the estimates have to be made again.
+pub fn Estimates.limit_sharers(edit self, slot: Size, found: Sharers, catalog: Catalog) -> Bool {
+  supposed = @sharers_of(slot, catalog)
+  share = min(found.anywhere / supposed.anywhere, found.leading / supposed.leading)
+  if share >= min_share_of_sharers { return false }
+
+  @sharers[Slot(slot)] = Sharers {
+    anywhere: min(found.anywhere, supposed.anywhere),
+    leading: min(found.leading, supposed.leading),
+  }
+
+  true
+}
+
+inline fn Estimates.sharers_of(self, slot: Size, catalog: Catalog) -> Sharers {
+  if @is_discounted(slot) and @sharers.get(Slot(slot)) is some(known) { return known }
+  users = F32(max(catalog.users[slot], 1))
+  Sharers { anywhere: users, leading: users }
+}
+
+pub inline fn Estimates.is_costly(self, slot: Size) -> Bool {
+  @costs[slot].full_steps > max_cheap_steps
+}
+
+pub inline fn Estimates.is_discounted(self, slot: Size) -> Bool { @costs[slot].is_discounted }
 
 pub fn Estimates.add_test(edit self, tally: Tally, catalog: Catalog) {
   test = @slots.size
@@ -82,10 +122,9 @@ pub fn Estimates.add_test(edit self, tally: Tally, catalog: Catalog) {
     (F32(tally.chance()), F32(tally.mean_steps()))
   }
 
-  @slots.push(Estimate.new(chance, protectors_steps + steps, catalog.users[test]))
-  @test_steps += branch_steps + steps
+  @all_tests_steps += branch_steps + steps
   @has_guesses = @has_guesses or tally.is_empty()
-  @add_full_steps(steps, catalog)
+  @add_slot(chance, protectors_steps + steps, steps, catalog)
 }
 
 // Until a test has been sampled, the best clue is that campaigns tend to ask about what's common.
@@ -118,32 +157,46 @@ pub fn Estimates.add_group(edit self, tallies: [Tally], catalog: Catalog) {
     }
   }
 
-  var estimate = Estimate.new(chance, call_steps + work, catalog.users[group])
+  @add_slot(chance, call_steps + work, 0.0, catalog)
   if parts.size > 1 and (parts.size <= max_paths or catalog.forks_into_few_rows(group)) {
     forked_steps = parts.sum(part => @steps_as_alternative(part.negated(), catalog))
     if 1.0 - chance <= max_chance_to_fork
         or @saves_calls(parts, work, catalog)
         or forked_steps + @repeats(parts, chance) * F32(catalog.users[group]) < work {
-      estimate.forked_steps = forked_steps
+      @slots[group].forked_steps = forked_steps
     }
   }
-
-  @slots.push(estimate)
-  @add_full_steps(0.0, catalog)
 }
 
-// An input may be counted many times over, but no slot can cost more than the whole catalog does.
-inline fn Estimates.add_full_steps(edit self, own_steps: F32, catalog: Catalog) {
-  inputs_steps = catalog.inputs_of(@full_steps.size).sum(input => @full_steps[input.slot()])
-  most = @test_steps + F32(catalog.inputs.items.size)
-  @full_steps.push(min(branch_steps + own_steps + inputs_steps, most))
+inline fn Estimates.add_slot(edit self, chance: F32, work: F32, test_steps: F32, catalog: Catalog) {
+  slot = @slots.size
+  var full_steps = branch_steps + test_steps, is_discounted = false
+  for input in catalog.inputs_of(slot) {
+    full_steps += @costs[input.slot()].full_steps
+    is_discounted = is_discounted | @is_discounted(input.slot())
+  }
+
+  @costs.push(Cost {
+    work,
+
+    // An input may be counted many times over, but nothing costs more than the whole catalog.
+    full_steps: min(full_steps, @all_tests_steps + F32(catalog.inputs.items.size + 1)),
+    is_discounted: is_discounted or (full_steps > max_cheap_steps and catalog.users[slot] > 1),
+  })
+
+  sharers = @sharers_of(slot, catalog)
+  @slots.push(Estimate {
+    chance,
+    steps: branch_steps + work / sharers.anywhere,
+    leading_steps: (branch_steps + work) / sharers.leading,
+  })
 }
 
 // A costly test may be in many lists, and sampling them all in each round would run it on every
 // request. So they take turns.
 pub fn Estimates.rota(self) -> Rota {
-  steps = @lists_to_sample.sum(group => @full_steps[group])
-  rounds = (steps / (@test_steps + extra_sample_steps)).to_int() else panic("steps are finite")
+  steps = @lists_to_sample.sum(group => @costs[group].full_steps)
+  rounds = (steps / (@all_tests_steps + extra_sample_steps)).to_int() else panic("steps are finite")
   Rota { groups: @lists_to_sample, rounds: rounds + 1 }
 }
 
@@ -151,10 +204,8 @@ pub inline fn Estimates.chance_of(self, need: Need) -> F32 {
   (F32(need.number & 1) - @slots[need.slot()].chance).abs()
 }
 
-// Returns what a branch on a slot costs if it's the only one. Something has to use the slot.
-pub fn Estimates.unshared_steps(self, slot: Size, catalog: Catalog) -> F32 {
-  @slots[slot].leading_steps * F32(catalog.users[slot])
-}
+// Returns what a branch on a slot costs if it's the only one.
+pub fn Estimates.unshared_steps(self, slot: Size) -> F32 { branch_steps + @costs[slot].work }
 
 pub fn Estimates.is_worth_forking(self, need: Need) -> Bool {
   need.is_negated() & @slots[need.slot()].forked_steps.is_finite()
@@ -280,12 +331,13 @@ inline fn Estimates.sort_key(self, need: Need) -> u64 {
   (u64(rank.bits()) << 32) | u64(need.number)  // Positive floats sort as their bits do.
 }
 
-// Returns the position of the need that saves the most steps by moving to the start of a path, or 0
-// if none saves any. There it's cheaper, and whenever it fails it skips the needs that it overtook.
+// Returns the position of the need that saves the most steps by moving to the start of a path.
+// There it has another price, and whenever it fails it skips the needs that it overtook.
 inline fn Estimates.best_leader(self, keys: [u64]) -> Size {
   claim result == 0 or result < keys.size
 
-  var best: Size = 0, best_saving = F32(0), chance_of_reaching = F32(1), steps_before = F32(0)
+  var best: Size = 0, best_saving = -F32.infinity()
+  var chance_of_reaching = F32(1), steps_before = F32(0)
   for at, key in keys {
     need = need_in(key)
     chance = @chance_of(need)

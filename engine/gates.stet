@@ -275,9 +275,7 @@ fn worthwhile_needs(demand: [F32], catalog: Catalog, estimates: Estimates) -> Li
     needs.push(need)
 
     var steps = F32(0)
-    for_each_part(need.slot(), catalog, part => {
-      steps += estimates.unshared_steps(part.slot(), catalog)
-    })
+    for_each_part(need.slot(), catalog, part => { steps += estimates.unshared_steps(part.slot()) })
 
     for_each_part(need.slot(), catalog, part => { share_paid[part.slot()] += wanted / steps })
   }

@@ -41,6 +41,7 @@ pub type Paths {
   rows: List<u32>,
 
   // For each need, how many of the rows that an average request opens have it after their leaders.
+  // A costly need only counts the rows that get as far as it.
   demand: List<F32>,
   gate_of: List<Gate> = [],
   pub readonly is_called: List<Bool>,  // Whether some branch or sample needs each slot.
@@ -505,7 +506,12 @@ fn Paths.add(edit self, path: Path, catalog: Catalog, estimates: Estimates) {
   @paths.push(path)
   @rests.push(@stack)
   chance = estimates.chance_of(path.leader)
-  for need in @stack { @demand[need.number] += chance }
+  var reach = chance
+  for _, need in reverse @stack {
+    @demand[need.number] += if estimates.is_costly(need.slot()) { reach } else { chance }
+    reach *= estimates.chance_of(need)
+  }
+
   path.count_rows(edit @rows, catalog)
 }
 

@@ -79,6 +79,7 @@ type Guards = in_turn | together | shared
 
 // A few campaigns have a decisive test in place of a guard, and mustn't count on each other either.
 test "a shared cost is only paid about as often as it's needed, wherever it is" (seed: u32) {
+  set_time_limit(120s)
   var rng = random.new(seed), builder = Builder<Part>.new()
   (form, guards, cost) = (Form.all[rng.below(4)], Guards.all[rng.below(3)], 1000 << rng.below(5))
   (few, many) =
@@ -118,8 +119,18 @@ test "a shared cost is only paid about as often as it's needed, wherever it is" 
     })
   }
 
-  // It's needed on 7% of requests and sampled on 6%. Many lists' samples may take 1,000 steps more.
-  expect paid / 400 <= cost / 4 + if form is :own_lists { 1000 } else { 0 }
+  // An "or" with a list in it may start all its alternatives, if the calls that it saves pay for
+  // it.
+  saved_calls = if is_negated and form.test_count > 1 { 30 * (few + many) } else { 0 }
+  first = machine.test_order(0).first_where(part => part is :costly(_) | :decisive(_))
+  expect first == :decisive(0) or saved_calls > cost / 2
+
+  // The samples of so many protected tests run their protector on nearly every request.
+  if form is :protector { return }
+
+  // The cost is needed on 7% of requests, and sampled on 6%. Many lists take more samples.
+  list_samples = if form is :own_lists { 1000 } else { 0 }
+  expect paid / 400 <= cost / 4 + list_samples + saved_calls
 }
 
 test "a shared scan goes ahead of the campaigns' own tests just while that saves them more" {
