@@ -84,7 +84,7 @@ A test counts its own steps, at about one for each comparison. Its outcome shoul
 ## How it works
 - Every test and group has a slot for its answer, which is filled the first time that a request needs it (engine/answers.stet).
 - A group's parts are sorted by what they cost for each time that they decide it. Until a test has been sampled, it's guessed to be rare if few campaigns ask about it (engine/estimates.stet).
-- A shared test's cost is divided among the campaigns that would reach it on the same request. Each reordering works those out afresh from the samples, and raises the test's price until those that keep it early gain enough to pay for it (engine/survey.stet).
+- A shared test's cost is divided among the campaigns that would reach it on the same request. Each reordering works those out afresh from the samples, and raises the test's price, up to eight times, until those that keep it early gain enough to pay for it (engine/survey.stet).
 - Campaigns that start with the same test share that branch, so one failed test skips them all (engine/bytecode.stet, engine/paths.stet).
 - Cheap tests that many of the remaining campaigns need, such as those of size, run next. Their answers rule campaigns out eight at a time (engine/gates.stet). The few that are left follow their own branches (engine/interpreter.stet).
 - Each request samples a few tests and long lists, and does a little of any reordering that's under way. The old code stays in use until the new code is complete (engine/compiler.stet).
@@ -105,7 +105,7 @@ In that market a new machine's guesses are good, so it's as fast from its first 
 
 A list of more than 16 parts is sampled as a whole, so it's judged by how often it's really true. The machine supposes that the tests of a shorter list are independent, and so are the separate parts of a condition. Where they aren't, the order can stay poor. A long list isn't sampled while its parts seem to decide it on under a tenth of requests, since they can't then be far out. If sampling all the lists would cost much more than sampling the tests, they take turns, and follow the traffic more slowly.
 
-In pricing a shared test, the machine supposes that campaigns that wait on different tests reach it independently. It takes all of a test's users to share it if it costs under 16 steps, or if moving it could save an average request under 4. Sampling a test runs its protectors, so one that protects hundreds of tests runs on nearly every request, and should be cheap.
+A campaign doesn't count on sharers that each reach a test far less often than it does, since they may all come on the same requests. If between them they do always run the test, that campaign may try its other parts first for nothing. All of a test's users are taken to share it if it costs under 16 steps, or if moving it could save an average request under 4. Sampling a test runs its protectors, so one that protects hundreds of tests runs on nearly every request, and should be cheap.
 
 The time grows no faster than the campaigns' lists of topics. If 20,000 campaigns each have their own, out of 5,000, a request takes 6 µs with 16 or 17 topics a campaign, 9 µs with 64 and 24 µs with 256. The code takes 8 bytes for each topic of each campaign.
 

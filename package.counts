@@ -58,10 +58,9 @@
 =Condition_of_test#2b4cf042 524981bd 2048 5af980
 =Condition_sort_key#707d4703 aa687522 524288 3f5280
 @./engine/estimates
-=Estimates_add_group#a05ebef4 13af9b23 524288 d5ea801b7484220b8454c8801b747a0001011b7401c4e301abc3010001010002015364011b7401d94201000101cb520179fc01a7bc010001010001011b7401d7b001585b0100010100017a1b747e60387e1b7481146a80bb347e10dd7a00010100027a5364011b7401d94201000101cb520179fc01a7bc0100010100017a1b747ed7b07d585b7a00017adbd37a1b747d22737b00017a1b747e220b7e00017a1b748054c801000201fc7201000201cb10011b7401153e01000101f89f801b7484149b840d54801b7480b99e7c000180174f80deaf7800010190a08001d880cb10803e80010001801b748464648419047c000101cb527ca3477c1b747c000101585b7c1b74815ef98000017fcb527a1b9a8000017c5bdb833f7e8470f6803e807a2a5978000180000180000080
+=Estimates_add_group#a05ebef4 dac6a870 524288 d5ea801b7484220b8454c8801b747a0001011b7401c4e301abc3010001010002010001011b7401d94201000101cb520179fc01a7bc010001010001011b7401d7b001585b0100010100017a1b747e60387e1b7481146a80bb347e10dd7a00010100027a0001011b7401d94201000101cb520179fc01a7bc0100010100017a1b747ed7b07d585b7a00017adbd37a1b747d22737b00017a1b747e220b7e00017a1b748054c801000201fc7201000201cb10011b7401153e01000101f89f801b7484149b840d54801b7480b99e7c000180174f80deaf7800010190a08001d880cb10803e80010001801b748464648419047c000101cb527ca3477c1b747c000101585b7c1b74815ef98000017fcb527a1b9a8000017c5bdb833f7e8470f6803e807a2a5978000180000180000080
 =Estimates_add_test#ac00cb4a 2da018b9 65536 d5ea801b7482220b7f3e8080585b76bcc580146680585b80f89f801b7482149b7f0d54801b7480b99e7f000180174f80deaf7f00010190a080c5d680
 =Estimates_is_worth_forking#e30f6924 28afd3c1 524288 085880
-=Estimates_limit_sharers#cb6c3d67 70ca1331 256 174f80deaf8000010190a080b7c1800000807a2d01
 =Estimates_repeats#82d8193c 4f210f0f 32768 0001801b7485690285e64e80
 =Estimates_saves_calls#b7e03564 5cae1cb9 65536 0001801b74837ab982000180bb3481000179000280894080000079
 =Estimates_steps_of_all#596859f6 4c00f7a2 131072 0001801b7484ecbd84000080
@@ -126,8 +125,8 @@
 =Need_of#0c89bf7f 0a65c8a2 8388608 187880
 =Need_slot#433a8014 fca69ad8 134217728 03df80
 @./engine/order
-=push_needs#d0873e1f 7bfafcd1 524288 a6b8800001011b7401c4e301abc3010001010002015364011b7401d7df01000101cb520179fc01a7bc010001010001011b7401d7b001585b010001010001801b74856038841b7488146a87bb348410dd800001010002805364801b7485d7df84000184cb528079fc84a7bc840001800001801b7484d7b084585b80000180000080
-=push_parts#b407fc52 2506aea1 65536 3611800001011b7401c4e301abc3010001010002015364011b7401d7df01000101cb520179fc01a7bc010001010001011b7401d7b001585b010001010001801b74856038841b7488146a87bb348410dd8000010100028053647f1b7484d7df84000183cb528079fc84a7bc8400017f0001801b7484d7b083585b80000180000080
+=push_needs#d0873e1f 61d7da72 524288 a6b8800001011b7401c4e301abc3010001010002010001011b7401d7df01000101cb520179fc01a7bc010001010001011b7401d7b001585b010001010001801b74856038841b7488146a87bb348410dd800001010002800001801b7485d7df84000184cb528079fc84a7bc840001800001801b7484d7b084585b80000180000080
+=push_parts#b407fc52 2b03c9a8 65536 3611800001011b7401c4e301abc3010001010002010001011b7401d7df01000101cb520179fc01a7bc010001010001011b7401d7b001585b010001010001801b74856038841b7488146a87bb348410dd8000010100028000017f1b7484d7df84000183cb528079fc84a7bc8400017f0001801b7484d7b083585b80000180000080
 @./engine/paths
 =Paths_add#2d51ecd5 493cf1eb 524288 3896801b7484d772836f2c830002808c947f1b7484ce358300017f5a3d7c000080
 =Paths_count#df5338da 00000000 524288 000080
@@ -154,15 +153,16 @@
 =Tally_mean_steps#4a9b321a ac37c61e 65536 10dd800000012ef080
 =Tally_record#ae733311 82128e4e 8388608 0de480e8fb72eb8a72000080
 @./engine/survey
-=Survey_add_campaign#d970aea4 ebdb8c13 524288 79188043af7d1b7483f1f88200017d1b7483a65582d97d8151388295b801585b8200018200007d00007f
-=Survey_add_slot#6d85df1c fdfbed90 131072 9234803e80803e807d75c2700001013e807d585b7ddbd3011b7401227301000101841f7d585b7b00027d00017b1b747e3e5b7dd2607d585b7b10dd7d00017d43af0122af7d1b7482f1f88100017d1b7482a65581d97d8051388195b87d585b8100018100007d00007f
+=Survey_add_campaign#d970aea4 f98c12f2 524288 79188043af7d1b7483f1f88200017d1b7483a65582cc168151388295b801585b8200018200007d00007f
+=Survey_add_slot#6d85df1c c055aefb 131072 9234803e80803e807d585b703e807d585b7ddbd3011b7401227301000101841f7d585b7b00027d00017b1b747e3e5b7dd2607d585b7b10dd7d00017d43af0122af7d1b7482f1f88100017d1b7482a65581cc168051388195b87d585b8100018100007d00007f
+=Survey_check_price#11e22398 71c3e1ca 256 174f80deaf8000010190a0804f548010dd82bf0d800001801b748257bf80000180bb3480bebe801b748000010100018028da80585b01000080
 =Survey_crowds_at#cc6b027c 2f122a14 32768 9e65806e57803f5280585b0110dd01dbb5010001010001010b41010001011b7401067e011b74010001011b74015f2601cdcb017d97018e5201000101bb34010001010001012a3201
 =Survey_last_visited#f442f79c b64b70ad 131072 f368801b7485f5788500018000016810dd80000180000168000080
 =Survey_start_path#8536e344 1bfa98a0 262144 1b7480885580000080
 =Visit_after#bbb030a7 04f5d413 1048576 80bb8000007f2b607b
 =has_discount#c3462fc1 618c8716 524288 0001801b7483b02b8300017dbb348200017f000080
-=reach_of#fa85861a 6f779cbf 256 0001801b7482ab2580000080
-=sharers_among#d19385ac 16442f37 256 cb52801b7482f86b80000180000180070e80
+=reach_of#fa85861a 6f779cbf 512 0001801b7482ab2580000080
+=sharers_among#d19385ac f0659ea7 512 0001801b748236e780992f80
 @./pages
 =PageTest_protectors_for_Test#9f1df2a8 9cc069c8 2048 00088000007f00006f00007b000001
 =PageTest_text_for_Shown#54eda6c1 5f042de6 2048 000880baeb7bb1876f2a326d00006904ba7f000069baeb6f000001

@@ -37,17 +37,11 @@ const max_chance_to_trust: F32 = 0.1
 // In each round, the lists' samples may take this many more steps than the tests' samples do.
 const extra_sample_steps: F32 = 8192.0
 
-// A slot that takes more steps than this is costly. A cheaper one's users are all taken to share
-// it.
+// A slot that takes more steps than this is costly. All of a cheaper one's users share it.
 const max_cheap_steps: F32 = 16.0
 
-// A price is left alone unless a slot has less than this share of the sharers that it supposes.
-const min_share_of_sharers: F32 = 0.7
-
-// A condition is only worked out once for a request, so the users that reach it divide that cost
-// between them. This is how many they are, and how many of them start a path with it.
-pub data Sharers { anywhere: F32, leading: F32 }
-
+// A condition is only worked out once for a request, so its sharers divide that cost between them.
+// They're the users that reach it on the same request.
 data Estimate {
   chance: F32,
   steps: F32,          // What one user pays, with a branch of its own.
@@ -68,7 +62,7 @@ pub type Estimates {
   slots: List<Estimate> = [],
   costs: List<Cost> = [],
 
-  sharers: Map<Slot, Sharers>,  // For the slots that aren't shared by all of their users.
+  sharers: Map<Slot, F32>,  // For the slots that aren't shared by all of their users.
   lists_to_sample: List<Slot> = [],
   all_tests_steps: F32 = 0.0,
   has_guesses: Bool = false,  // Whether some test has no samples yet.
@@ -87,24 +81,12 @@ pub fn Estimates.start_again(edit self, catalog: Catalog) {
   self = Estimates { ..Estimates.new(catalog), sharers: replace(edit @sharers, Map()) }
 }
 
-// Returns true if these are so few that the estimates have to be made again.
-pub fn Estimates.limit_sharers(edit self, slot: Size, found: Sharers, catalog: Catalog) -> Bool {
-  supposed = @sharers_of(slot, catalog)
-  share = min(found.anywhere / supposed.anywhere, found.leading / supposed.leading)
-  if share >= min_share_of_sharers { return false }
+// This has no effect on the slot's price until the estimates are made again.
+pub fn Estimates.set_sharers(edit self, slot: Size, count: F32) { @sharers[Slot(slot)] = count }
 
-  @sharers[Slot(slot)] = Sharers {
-    anywhere: min(found.anywhere, supposed.anywhere),
-    leading: min(found.leading, supposed.leading),
-  }
-
-  true
-}
-
-inline fn Estimates.sharers_of(self, slot: Size, catalog: Catalog) -> Sharers {
+pub inline fn Estimates.sharers_of(self, slot: Size, catalog: Catalog) -> F32 {
   if @is_discounted(slot) and @sharers.get(Slot(slot)) is some(known) { return known }
-  users = F32(max(catalog.users[slot], 1))
-  Sharers { anywhere: users, leading: users }
+  F32(max(catalog.users[slot], 1))
 }
 
 pub inline fn Estimates.is_costly(self, slot: Size) -> Bool {
@@ -187,8 +169,8 @@ inline fn Estimates.add_slot(edit self, chance: F32, work: F32, test_steps: F32,
   sharers = @sharers_of(slot, catalog)
   @slots.push(Estimate {
     chance,
-    steps: branch_steps + work / sharers.anywhere,
-    leading_steps: (branch_steps + work) / sharers.leading,
+    steps: branch_steps + work / sharers,
+    leading_steps: (branch_steps + work) / sharers,
   })
 }
 
@@ -331,13 +313,12 @@ inline fn Estimates.sort_key(self, need: Need) -> u64 {
   (u64(rank.bits()) << 32) | u64(need.number)  // Positive floats sort as their bits do.
 }
 
-// Returns the position of the need that saves the most steps by moving to the start of a path.
-// There it has another price, and whenever it fails it skips the needs that it overtook.
+// Returns the position of the need that saves the most steps by moving to the start of a path, or 0
+// if none saves any. There it's cheaper, and whenever it fails it skips the needs that it overtook.
 inline fn Estimates.best_leader(self, keys: [u64]) -> Size {
   claim result == 0 or result < keys.size
 
-  var best: Size = 0, best_saving = -F32.infinity()
-  var chance_of_reaching = F32(1), steps_before = F32(0)
+  var best: Size = 0, best_saving = F32(0), chance_of_reaching = F32(1), steps_before = F32(0)
   for at, key in keys {
     need = need_in(key)
     chance = @chance_of(need)

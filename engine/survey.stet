@@ -9,12 +9,19 @@
 // users would go on taking it to be paid for by the others.
 
 import ./catalog { Catalog }
-import ./estimates { Estimates, Sharers }
+import ./estimates { Estimates }
 import ./need { Need }
 import ./order
 
 // A slot's price only matters if putting it last could save an average request this many steps.
 const min_steps_to_save: F32 = 4.0
+
+// A price is left alone unless a slot has less than this share of the sharers that it supposes.
+const min_share_of_sharers: F32 = 0.7
+
+// Where the sharers are only in doubt, a survey raises the price by at most this factor. That way
+// it stops rising soon after the users that can't count on them have left.
+const max_rise_for_doubt: F32 = 4.0
 
 // A user that reaches a slot this often counts as starting with it.
 const min_chance_to_lead: F32 = 0.75
@@ -38,7 +45,7 @@ fn Visit.after(self, need: Need, chance_of_need: F32) -> Visit {
 data Crowd { visit: Visit, size: F32 }
 
 // A slot's visits are chained together, which saves a list for each slot.
-type Link { visit: Visit, previous: u32? }
+type Link { visit: Visit, needless_chance: F32, previous: u32? }
 
 pub type Survey {
   links: List<Link> = [],
@@ -83,9 +90,7 @@ pub fn Survey.add_slot(edit self, slot: Size, catalog: Catalog, edit estimates: 
   if not matters and not has_discount(inputs, estimates) { return }
 
   crowds = @crowds_at(slot)
-  if matters and estimates.limit_sharers(slot, sharers_among(crowds), catalog) {
-    @has_raised_prices = true
-  }
+  if matters { @check_price(slot, crowds, catalog, edit estimates) }
 
   @stack.clear()
   if catalog.is_group(slot) {
@@ -101,8 +106,41 @@ pub fn Survey.add_slot(edit self, slot: Size, catalog: Catalog, edit estimates: 
   }
 
   if @starts_path[all.number] { @start_path() }
+
+  // The slot is only worked out once, so its inputs get one visit between all of its crowds.
   visit = if crowds is [only] { only.visit } else { Visit {}.after(all, reach_of(crowds)) }
   @follow(visit, 1.0 - min(@needless_visits[slot] / visit.chance, 1.0), is_forked, estimates)
+}
+
+fn Survey.check_price(
+  edit self,
+  slot: Size,
+  crowds: [Crowd],
+  catalog: Catalog,
+  edit estimates: Estimates,
+) {
+  supposed = estimates.sharers_of(slot, catalog)
+  likely = min(sharers_among(crowds), supposed)
+
+  // Many rare crowds may really all come on the same requests. So a user that would otherwise do
+  // without the slot can only be sure of those that come about as often as it does.
+  var most_needless = F32(0)
+  @for_each_link(slot, link => { most_needless = max(most_needless, link.needless_chance) })
+  sure = sharers_among(crowds.filter(crowd => crowd.visit.chance >= most_needless / 2.0))
+
+  found = sure.clamp(likely / max_rise_for_doubt, likely)
+  if found < supposed * min_share_of_sharers {
+    estimates.set_sharers(slot, found)
+    @has_raised_prices = true
+  }
+}
+
+inline fn Survey.for_each_link(self, slot: Size, use: fn(Link)) {
+  var next = @last_links[slot]
+  while next is some(at) {
+    use(@links[at])
+    next = @links[at].previous
+  }
 }
 
 fn has_discount(needs: [Need], estimates: Estimates) -> Bool {
@@ -132,9 +170,10 @@ inline fn Survey.follow(
   for at, need in reverse @stack {
     slot = need.slot()
     if estimates.is_discounted(slot) {
-      @links.push(Link { visit, previous: @last_links[slot] })
+      needless_chance = visit.chance * (1.0 - share_needed * above * @chances_below[at])
+      @links.push(Link { visit, needless_chance, previous: @last_links[slot] })
       @last_links[slot] = u32(@links.size - 1)
-      @needless_visits[slot] += visit.chance * (1.0 - share_needed * above * @chances_below[at])
+      @needless_visits[slot] += needless_chance
     }
 
     chance = estimates.chance_of(need)
@@ -144,18 +183,15 @@ inline fn Survey.follow(
 
 // Returns the crowds that reach a slot, with the largest first.
 fn Survey.crowds_at(self, slot: Size) -> List<Crowd> {
-  var next = @last_links[slot]
-  if next is some(only) and @links[only].previous is none {
+  if @last_links[slot] is some(only) and @links[only].previous is none {
     return [Crowd { visit: @links[only].visit, size: 1.0 }]
   }
 
   var totals = Map<Need?, Visit>()
-  while next is some(at) {
-    visit = @links[at].visit
-    kind = if visit.is_leading() { Visit {} } else { visit }
-    totals.get_or_insert(kind.guard, Visit { ..kind, chance: 0.0 }).chance += visit.chance
-    next = @links[at].previous
-  }
+  @for_each_link(slot, link => {
+    kind = if link.visit.is_leading() { Visit {} } else { link.visit }
+    totals.get_or_insert(kind.guard, Visit { ..kind, chance: 0.0 }).chance += link.visit.chance
+  })
 
   var crowds = totals.map((_, total) => {
     chance = min(total.chance, total.guard_chance)
@@ -176,17 +212,13 @@ fn reach_of(crowds: [Crowd]) -> F32 {
 // Averages a user's share of a slot's cost over the requests that run it, and not over the visits,
 // since a large crowd that seldom comes is no help on the other requests. Each crowd in turn is
 // taken to be the largest that comes, with the usual number from the smaller ones.
-//
-// Leaders only count on each other, in case the rest come together and so less often than it seems.
-fn sharers_among(crowds: [Crowd]) -> Sharers {
-  var share = F32(0), from_smaller = F32(0), leading = F32.infinity()
+fn sharers_among(crowds: [Crowd]) -> F32 {
+  var share = F32(0), from_smaller = F32(0)
   for _, crowd in reverse crowds {
     chance = crowd.visit.chance
     share = chance / (crowd.size + from_smaller) + (1.0 - chance) * share
     from_smaller += chance * crowd.size
-    if crowd.visit.guard is none { leading = crowd.size }
   }
 
-  anywhere = reach_of(crowds) / share
-  Sharers { anywhere, leading: min(leading, anywhere) }
+  reach_of(crowds) / share
 }

@@ -78,8 +78,7 @@ fn Form.add_to(self, edit builder: Builder<Part>, campaign: Int) -> Condition<Pa
 type Guards = in_turn | together | shared
 
 // A few campaigns have a decisive test in place of a guard, and mustn't count on each other either.
-test "a shared cost is only paid about as often as it's needed, wherever it is" (seed: u32) {
-  set_time_limit(120s)
+fn expect_seldom_paid(seed: u32) {
   var rng = random.new(seed), builder = Builder<Part>.new()
   (form, guards, cost) = (Form.all[rng.below(4)], Guards.all[rng.below(3)], 1000 << rng.below(5))
   (few, many) =
@@ -119,9 +118,10 @@ test "a shared cost is only paid about as often as it's needed, wherever it is" 
     })
   }
 
-  // An "or" with a list in it may start all its alternatives, if the calls that it saves pay for
-  // it.
-  saved_calls = if is_negated and form.test_count > 1 { 30 * (few + many) } else { 0 }
+  // The cost may be paid early if that saves as much in calls. An "or" with a list in it would be
+  // called on every request, and a campaign's own list on one in 20, with a branch for each test.
+  var saved_calls = if is_negated and form.test_count > 1 { 30 * (few + many) } else { 0 }
+  if form is :own_lists { saved_calls += (30 + form.test_count) * many / 20 }
   first = machine.test_order(0).first_where(part => part is :costly(_) | :decisive(_))
   expect first == :decisive(0) or saved_calls > cost / 2
 
@@ -132,6 +132,19 @@ test "a shared cost is only paid about as often as it's needed, wherever it is" 
   list_samples = if form is :own_lists { 1000 } else { 0 }
   expect paid / 400 <= cost / 4 + list_samples + saved_calls
 }
+
+test "a shared cost is only paid about as often as it's needed, wherever it is" (seed: u32) {
+  set_time_limit(120s)
+  expect_seldom_paid(seed)
+}
+
+// In these, a thousand or so guards pass together, and the cost isn't at the start of a path.
+test "a campaign doesn't count on rare sharers, which may all come on the same requests" {
+  expect_seldom_paid(each(9397, 9662, 10_422))
+}
+
+// In this, 2,903 campaigns have their own lists, and calling them would cost more than the tests.
+test "a cost that's paid early saves as much in calls" { expect_seldom_paid(65_539) }
 
 test "a shared scan goes ahead of the campaigns' own tests just while that saves them more" {
   var builder = Builder<Check>.new(), rng = random.new(1)
