@@ -108,7 +108,7 @@ test "no length of list makes the time jump, however likely it is and wherever i
   (long, sharers) = (rng.between(5, 100), rng.between(1, 2))
   times = [4, long].map(list_size => {
     lists = List.filled_by(1000 / sharers, _ => market.random_topics(edit rng, list_size))
-    market.time_of(market.machine_for(List.filled_by(1000, at => lists[at / sharers]), 640))
+    market.time_of(market.machine_for(List.filled_by(1000, at => lists[at / sharers]), 8000))
   })
 
   expect times[1] <= times[0] * long / 4 * 3 / 2
