@@ -1,21 +1,31 @@
 # Notes
 
 ## Open questions
-- **May a protected test be sampled less often, to spare a costly protector?** Here each test is
-  sampled once in `sample_every` requests, which runs its protectors too. So a scan that protects
-  hundreds of tests runs on nearly every request, wherever it is in the order.
+There are none.
 
 ## Rules that must always hold
-1. A request matches exactly the campaigns whose conditions are true of it, however the branches have
-   been reordered.
+1. A request matches exactly the active campaigns whose present conditions are true of it, each under
+   the number that it was given, however the branches have been reordered. A paused or removed
+   campaign never matches. A change holds from the very next request.
 2. A test never runs until the tests that protect it have run and passed, on the same request.
-3. No test runs twice for one request, however many campaigns share it.
-4. The same campaigns and the same sequence of requests always give the same orders.
+3. No test runs twice for one request, however many campaigns share it, and whenever they arrived.
+4. The same campaigns, and the same changes and requests in the same sequence, always give the same
+   orders.
 5. Cheap, decisive tests move to the front, however many campaigns share a costly one, and the order
    follows the traffic when that changes.
 6. A builder never takes another builder's condition to mean something else. If their types of test
    differ, the program doesn't compile. Otherwise the builder panics, which relies on a type's
-   different tests printing differently.
+   different tests printing differently. The same goes for a condition that's given to a machine,
+   with the builder that made it.
+7. A campaign's number never shifts, and is never given twice. A change to a removed campaign, or to
+   a number that was never given, is refused with an error that says which, and changes nothing.
+8. A test keeps its samples while any active or paused campaign uses it, and a new condition is at
+   once ordered by them. Reorderings finish, however often changes come.
+9. Once a reordering that began after a change has finished, paused and removed campaigns don't count
+   as sharers, and a test that no active campaign needs, even as a protector, isn't run at all.
+10. Among 20,000 ordinary campaigns, a change takes on average under a hundredth of a build's time,
+    and neither a change nor a request stalls for a tenth of it. After a reordering that the caller
+    asks for, memory and time depend on the campaigns that remain, and not on those that have gone.
 
 ## Other rules
 - Each test counts its own steps, at about one for each comparison, and no clock is used. The machine
@@ -31,6 +41,7 @@
 - Sharing only makes a costly test cheap so far as campaigns reach it on the same requests. It may
   still go first if that saves those campaigns, together, about as much as it costs. The branches and
   calls that it saves count too.
+- A protected test is sampled as often as any other, however costly its protector.
 - A test's chance is the share of its samples that passed, so it can be 0 or 1.
 - A long list's chance comes from its own samples. The chance that it would have if its parts were
   independent counts as one more sample.
@@ -40,3 +51,11 @@
   out of stack, and panics.
 - A condition from another builder of the same type is taken if it has the same place and meaning in
   this one. So a copy of a builder takes the conditions from before it was made.
+- A change that's refused is refused before its condition is looked at, so it doesn't panic for
+  another builder's.
+- A machine samples the tests that its builder made and no campaign uses, until the first reordering
+  after a change drops them.
+- Until it has been reordered, a changed campaign is ordered as if it shared nothing. A test with no
+  samples is then guessed to take one step, and to pass half the time. A paused campaign's order is
+  worked out in the same way, whenever it's asked for.
+- The samples of a test that only paused campaigns use don't fade, since it gets no new ones.
