@@ -9,7 +9,7 @@ pub module
 import ./engine/bytecode
 import ./engine/catalog { Catalog }
 import ./engine/condition
-import ./engine/graph { Graph, holds, is_test }
+import ./engine/conditions { Conditions, protectors_of }
 import ./engine/handle { Fingerprints, named_by }
 import ./engine/history
 import ./engine/matcher { Matcher }
@@ -55,36 +55,27 @@ pub type Condition<T: Test> = handle.Handle<T>
 pub type Campaign = bytecode.Campaign
 
 pub type Builder<T: Test> {
-  tests: Map<T, condition.Condition> = Map(),  // These are in the same order as the graph's.
-  graph: Graph = Graph.new(),
+  conditions: Conditions<T> = Conditions.new(),
   fingerprints: Fingerprints = Fingerprints.new(),
   campaigns: List<condition.Condition> = [],
 }
-  claim names_tests(@tests, @graph.protectors.all) and @graph.has_all(@campaigns)
+  claim @conditions.graph.has_all(@campaigns)
 
   // Nothing that's added later changes what a condition or a campaign means.
   claim every pub method { @keeps_meanings(old self) }
 
 // For claims: whether a condition is true of a request on which just these tests pass.
 pub spec fn Builder.is_true(self, wanted: Condition<T>, passing: [T]) -> Bool {
-  holds(@graph.groups.all, named_by(wanted), truths_of(@tests, passing))
+  @conditions.is_true(named_by(wanted), passing)
 }
 
 // The same, for a campaign's condition.
 pub spec fn Builder.suits(self, campaign: Int, passing: [T]) -> Bool {
-  0 <= campaign < @campaigns.size
-    and holds(@graph.groups.all, @campaigns[campaign], truths_of(@tests, passing))
+  0 <= campaign < @campaigns.size and @conditions.is_true(@campaigns[campaign], passing)
 }
 
 spec fn Builder.keeps_meanings(self, before: Builder<T>) -> Bool {
-  before.campaigns.is_prefix_of(@campaigns) and every known: condition.Condition {
-    if before.graph.has_all([known]) {
-      @graph.has_all([known]) and every passing: List<T> {
-        holds(@graph.groups.all, known, truths_of(@tests, passing))
-          == holds(before.graph.groups.all, known, truths_of(before.tests, passing))
-      }
-    }
-  }
+  before.campaigns.is_prefix_of(@campaigns) and @conditions.extends(before.conditions)
 }
 
 pub proof fn negated_is_the_opposite<T: Test>(
@@ -104,11 +95,9 @@ pub fn Builder.new() -> Builder<T> uses nothing {
 // Returns a condition that's true if the test's protectors pass, and then the test does.
 pub fn Builder.passes(edit self, test: T) -> Condition<T> uses nothing {
   claim every passing: List<T> { @is_true(result, passing) == passing.has(test) }
-  claim @graph.has(named_by(result)) and @campaigns == old @campaigns
+  claim @conditions.graph.has(named_by(result)) and @campaigns == old @campaigns
 
-  added = @add_test(test)
-  proof growing_keeps_meanings(old self, self)
-  @fingerprints.handle_of(added)
+  @handle_of(@conditions.passes(test))
 }
 
 // Joins conditions with "and". With no parts, the result is always true.
@@ -117,11 +106,9 @@ pub fn Builder.all_of(edit self, parts: [Condition<T>]) -> Condition<T> uses not
     @is_true(result, passing) == every part in parts { (old self).is_true(part, passing) }
   }
 
-  claim @graph.has(named_by(result)) and @campaigns == old @campaigns
+  claim @conditions.graph.has(named_by(result)) and @campaigns == old @campaigns
 
-  joined = @graph.all_of(@conditions_of(parts))
-  @fingerprints.add_new_groups(@graph)
-  @fingerprints.handle_of(joined)
+  @handle_of(@conditions.all_of(@conditions_of(parts)))
 }
 
 // Joins conditions with "or". With no parts, the result is never true.
@@ -130,19 +117,16 @@ pub fn Builder.any_of(edit self, parts: [Condition<T>]) -> Condition<T> uses not
     @is_true(result, passing) == any part in parts { (old self).is_true(part, passing) }
   }
 
-  claim @graph.has(named_by(result)) and @campaigns == old @campaigns
+  claim @conditions.graph.has(named_by(result)) and @campaigns == old @campaigns
 
-  joined = @graph.any_of(@conditions_of(parts))
-  @fingerprints.add_new_groups(@graph)
-  proof growing_keeps_meanings(old self, self)
-  @fingerprints.handle_of(joined)
+  @handle_of(@conditions.any_of(@conditions_of(parts)))
 }
 
 pub fn Builder.add_campaign(edit self, wanted: Condition<T>) -> ignorable Campaign uses nothing {
   claim result == old @campaigns.size and @campaigns.size == result + 1
   claim every passing: List<T> { @suits(result, passing) == @is_true(wanted, passing) }
 
-  @campaigns.push(@fingerprints.condition_of(wanted, @graph))
+  @campaigns.push(@fingerprints.condition_of(wanted, @conditions.graph))
   Campaign(@campaigns.size - 1)
 }
 
@@ -153,8 +137,8 @@ pub fn Builder.build(take self, options: Options = Options {}) -> Machine<T> use
 
   // The builder's memory is given up as soon as it can be, for the compiler to use.
   @fingerprints = Fingerprints.new()
-  catalog = Catalog.new(replace(edit @graph, Graph.new()), @campaigns.take())
-  tests = replace(edit @tests, Map()).keys()
+  catalog = Catalog.new(@conditions.graph, @campaigns.take())
+  tests = replace(edit @conditions, Conditions.new()).tests.keys()
   samples = Sampler.new(catalog.test_count, options.sample_every)
   Machine {
     matcher: Matcher.new(tests, catalog, samples.tallies),
@@ -164,33 +148,15 @@ pub fn Builder.build(take self, options: Options = Options {}) -> Machine<T> use
   }
 }
 
-fn Builder.add_test(edit self, test: T) -> condition.Condition {
-  claim @tests.get(test) == result and @has_more_tests(old self)
-
-  if @tests.get(test) is some(known) { return known }
-
-  wanted = test.protectors()
-  var protectors = List<condition.Condition>()
-  for at, protector in wanted {
-    invariant @has_more_tests(old self) and are_named(wanted[..at], protectors, @tests)
-
-    // allow(may-not-terminate): Test asks that no protector leads back to itself.
-    protectors.push(@add_test(protector))
-  }
-
-  if @tests.has(test) { panic("a test's protectors lead back to it") }
-  @fingerprints.add_test("{test}")
-
-  // allow(slow-guard): it only looks at this test's own protectors.
-  added = @graph.add_test(protectors)
-  @tests[test] = added
-  added
+fn Builder.handle_of(edit self, made: condition.Condition) -> Condition<T> {
+  @fingerprints.add_new(@conditions)
+  @fingerprints.handle_of(made)
 }
 
 fn Builder.conditions_of(self, handles: [Condition<T>]) -> List<condition.Condition> {
   claim result == handles.map(each => named_by(each))
 
-  handles.map(each => @fingerprints.condition_of(each, @graph))
+  handles.map(each => @fingerprints.condition_of(each, @conditions.graph))
 }
 
 // A machine learns from each request, so give each thread its own. It has no clock or other outside
@@ -202,8 +168,8 @@ pub type Machine<T: Test> {
   requests_since_reorder: Int = 0,
   source: ProofOnly<Builder<T>>,
 }
-  claim @matcher.catalog.stands_for(@source.graph, @source.campaigns)
-  claim identical(@matcher.history().tests, tests_in(@source.tests))
+  claim @matcher.catalog.stands_for(@source.conditions.graph, @source.campaigns)
+  claim identical(@matcher.history().tests, @source.conditions.all_tests())
 
   // Neither requests nor reorderings change what the campaigns mean.
   claim every method { identical(@source, old @source) }

@@ -199,3 +199,9 @@ pub spec fn Graph.has_all(self, conditions: [Condition]) -> Bool {
 pub spec fn Graph.has_more_groups(self, before: Graph) -> Bool {
   @protectors.all == before.protectors.all and before.groups.all.is_prefix_of(@groups.all)
 }
+
+// The same, for tests too.
+pub spec fn Graph.extends(self, before: Graph) -> Bool {
+  before.protectors.all.is_prefix_of(@protectors.all)
+    and before.groups.all.is_prefix_of(@groups.all)
+}

@@ -5,7 +5,9 @@
 
 import splitmix
 import xxh
+import ../sieve { Test }
 import ./condition { Condition }
+import ./conditions { Conditions }
 import ./graph { Graph }
 
 // T is the type of its tests. Two types' tests may print alike, so only that tells them apart.
@@ -23,9 +25,9 @@ pub type Fingerprints { tests: List<u64> = [], groups: List<u64> = [] }
 
 pub fn Fingerprints.new() -> Fingerprints { Fingerprints {} }
 
-pub fn Fingerprints.add_test(edit self, text: Str) { @tests.push(xxh.xxh64(text)) }
-
-pub fn Fingerprints.add_new_groups(edit self, graph: Graph) {
+pub fn Fingerprints.add_new<T: Test>(edit self, source: Conditions<T>) {
+  graph = source.graph
+  for test in @tests.size..graph.test_count() { @tests.push(xxh.xxh64("{source.test(test)}")) }
   for group in @groups.size..graph.group_count() {
     var hash = splitmix.increment
     for part in graph.parts_of(group) {
