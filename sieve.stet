@@ -7,18 +7,14 @@
 pub module
 
 import ./engine/bytecode
-import ./engine/catalog { Catalog }
 import ./engine/condition
-import ./engine/conditions { Conditions, protectors_of }
+import ./engine/conditions { Conditions, are_safe, protectors_of }
+import ./engine/edition { Edition }
 import ./engine/handle { Fingerprints, named_by }
 import ./engine/history
-import ./engine/matcher { Matcher }
-import ./engine/need { Truths }
-import ./engine/order
 import ./engine/ranking { is_ascending }
-import ./engine/sampler { Sampler }
-
-part proofs/sieve
+import ./engine/roster { Entry, State }
+import ./engine/sampler
 
 // A small question about a request. Two values that are equal are the same test, and are shared.
 // Different tests should print differently, since that's how a builder knows its own conditions.
@@ -51,8 +47,24 @@ pub data Options {
 // given one that would mean something else there. `negated()` gives its opposite.
 pub type Condition<T: Test> = handle.Handle<T>
 
-// Campaigns are numbered from 0, in the order that they were added.
+// Campaigns are numbered from 0, in the order that they were added. A number never shifts, and is
+// never given twice.
 pub type Campaign = bytecode.Campaign
+
+// Only an active campaign can match.
+pub type Status = active | paused | removed | never_given
+
+// Why a change to a campaign was refused.
+pub type ChangeError = removed | never_given
+
+pub ChangeError is Shown {
+  fn text(self) -> Text {
+    match self {
+      :removed => "that campaign has been removed"
+      :never_given => "no campaign has been given that number"
+    }
+  }
+}
 
 pub type Builder<T: Test> {
   conditions: Conditions<T> = Conditions.new(),
@@ -131,20 +143,28 @@ pub fn Builder.add_campaign(edit self, wanted: Condition<T>) -> ignorable Campai
 }
 
 pub fn Builder.build(take self, options: Options = Options {}) -> Machine<T> uses nothing {
-  claim identical(result.source, self)
+  claim result.campaign_count() == @campaigns.size
+  claim every campaign: Campaign {
+    result.status(campaign) == if campaign < @campaigns.size { :active } else { :never_given }
+  }
 
-  source: ProofOnly<Builder<T>> = proof_only(self)
+  claim every campaign: Campaign {
+    every passing: List<T> {
+      result.is_true(campaign, passing) == @suits(campaign, passing)
+    }
+  }
 
-  // The builder's memory is given up as soon as it can be, for the compiler to use.
+  // This memory is given up as soon as it can be, for the compiler to use.
   @fingerprints = Fingerprints.new()
-  catalog = Catalog.new(@conditions.graph, @campaigns.take())
-  tests = replace(edit @conditions, Conditions.new()).tests.keys()
-  samples = Sampler.new(catalog.test_count, options.sample_every)
+  numbers_given = @campaigns.size
   Machine {
-    matcher: Matcher.new(tests, catalog, samples.tallies),
-    sampler: samples,
+    edition: Edition.new(
+      replace(edit @conditions, Conditions.new()),
+      @campaigns.take(),
+      options.sample_every,
+    ),
+    numbers_given,
     reorder_every: options.reorder_every,
-    source,
   }
 }
 
@@ -160,30 +180,55 @@ fn Builder.conditions_of(self, handles: [Condition<T>]) -> List<condition.Condit
 }
 
 // A machine learns from each request, so give each thread its own. It has no clock or other outside
-// input, so the same requests always lead to the same orders.
+// input, so the same changes and requests always lead to the same orders.
 pub type Machine<T: Test> {
-  matcher: Matcher<T>,
-  sampler: Sampler,
+  edition: Edition<T>,
+  numbers_given: Size,
   reorder_every: Period?,
   requests_since_reorder: Int = 0,
-  source: ProofOnly<Builder<T>>,
+  latest_runs: ProofOnly<List<(T, Bool)>> = proof_only([]),
 }
-  claim @matcher.catalog.stands_for(@source.conditions.graph, @source.campaigns)
-  claim identical(@matcher.history().tests, @source.conditions.all_tests())
+  claim are_safe(@latest_runs)
+  claim every campaign: Campaign {
+    campaign < @numbers_given or @edition.roster.state(campaign) == :removed
+  }
 
-  // Neither requests nor reorderings change what the campaigns mean.
-  claim every method { identical(@source, old @source) }
+// For claims: whether an active or paused campaign's present condition is true of a request on
+// which just these tests pass.
+pub spec fn Machine.is_true(self, campaign: Campaign, passing: [T]) -> Bool {
+  @edition.roster.is_true(campaign, passing)
+}
 
-// For claims: what the machine's builder says of a campaign.
 pub spec fn Machine.suits(self, campaign: Int, passing: [T]) -> Bool {
-  @source.suits(campaign, passing)
+  Campaign.of(campaign) is some(number) and @status(number) == :active and @is_true(number, passing)
+}
+
+// The campaign's condition means what it did before.
+pub spec fn Machine.keeps_condition(self, campaign: Campaign, before: Machine<T>) -> Bool {
+  every passing: List<T> {
+    @is_true(campaign, passing) == before.is_true(campaign, passing)
+  }
+}
+
+// Every campaign has the status and the condition that it had before, unless it's `changed`.
+pub spec fn Machine.keeps_others(self, changed: Campaign?, before: Machine<T>) -> Bool {
+  every campaign: Campaign {
+    campaign == changed
+      or (@status(campaign) == before.status(campaign) and @keeps_condition(campaign, before))
+  }
+}
+
+// The error that a change to this campaign fails with, if it does.
+pub spec fn Machine.refusal(self, campaign: Campaign) -> ChangeError? {
+  match @status(campaign) {
+    :active | :paused => none
+    :removed => :removed
+    :never_given => :never_given
+  }
 }
 
 // The tests that the latest request ran, in order, and whether each passed.
-pub spec fn Machine.runs(self) -> [(T, Bool)] {
-  known = @matcher.history()
-  known.runs.map(each => (known.tests[each.slot], each.passed))
-}
+pub spec fn Machine.runs(self) -> [(T, Bool)] { @latest_runs }
 
 // These could be all the tests that pass on the latest request. They agree with those that were
 // run, and none passes unless its protectors do.
@@ -199,22 +244,11 @@ pub spec fn Machine.could_pass(self, passing: [T]) -> Bool {
 pub proof fn those_that_passed_could_pass<T: Test>(machine: Machine<T>) {
   claim machine.could_pass(machine.runs().filter(each => each.1).map(each => each.0))
 
-  runs = machine.runs()
-  passed_are_listed(runs)
-  prove every at, each in runs {
-    protectors_of(each.0) is some(protectors)
-      and every protector in protectors { runs.has((protector, true)) }
-  } by {
-    protectors_ran_first(machine, at)
-  }
-
-  prove every at, each in runs {
-    every earlier in 0..at { runs[earlier].0 != each.0 }
-  }
+  conditions.passed_are_listed(machine.runs())
 }
 
-// Returns the campaigns that suit one request, in ascending order. `run` tries a test on that
-// request. It's called at most once for each test, and only after the test's protectors have
+// Returns the active campaigns that suit one request, in ascending order. `run` tries a test on
+// that request. It's called at most once for each test, and only after the test's protectors have
 // passed.
 pub fn Machine.find_matches(edit self, run: fn(T) -> Outcome) -> List<Campaign> uses nothing {
   // The matches depend only on the conditions and the request, and not on the order or the samples.
@@ -223,9 +257,9 @@ pub fn Machine.find_matches(edit self, run: fn(T) -> Outcome) -> List<Campaign> 
     if @could_pass(passing) {
       every campaign: Campaign { result.has(campaign) == @suits(campaign, passing) }
     }
-  } by {
-    slots_stand_for_tests(self, passing)
   }
+
+  claim @keeps_others(none, old self) and @campaign_count() == old @campaign_count()
 
   // No test runs twice.
   claim every at, each in @runs() {
@@ -236,15 +270,14 @@ pub fn Machine.find_matches(edit self, run: fn(T) -> Outcome) -> List<Campaign> 
   claim every at, each in @runs() {
     protectors_of(each.0) is some(protectors)
       and every protector in protectors { @runs()[..at].has((protector, true)) }
-  } by {
-    protectors_ran_first(self, at)
   }
 
   // Those runs are this call's, from its start.
   claim history.History.start_request.calls.size == 1 except [run]
   claim before history.History.run { history.History.start_request called } except [run]
 
-  matches = @matcher.run(edit @sampler, run)
+  matches = @edition.run(run)
+  @latest_runs = proof_only(@edition.runs())
   if @reorder_every is some(period) {
     @requests_since_reorder += 1
     if @requests_since_reorder >= period { @continue_reordering() }
@@ -253,27 +286,96 @@ pub fn Machine.find_matches(edit self, run: fn(T) -> Outcome) -> List<Campaign> 
   matches
 }
 
+// Stops a campaign from matching until it's resumed. Pausing a paused one does nothing.
+pub fn Machine.pause(edit self, campaign: Campaign) fails ChangeError uses nothing {
+  claim if succeeds {
+    @status(campaign) == :paused and @keeps_condition(campaign, old self)
+  }
+
+  claim @keeps_others(campaign, old self) and @campaign_count() == old @campaign_count()
+  claim if (old self).refusal(campaign) is some(reason) {
+    fails reason and identical(self, old self)
+  } else {
+    succeeds
+  }
+
+  @set_state(campaign, :paused)
+}
+
+// Resuming an active campaign does nothing.
+pub fn Machine.resume(edit self, campaign: Campaign) fails ChangeError uses nothing {
+  claim if succeeds {
+    @status(campaign) == :active and @keeps_condition(campaign, old self)
+  }
+
+  claim @keeps_others(campaign, old self) and @campaign_count() == old @campaign_count()
+  claim if (old self).refusal(campaign) is some(reason) {
+    fails reason and identical(self, old self)
+  } else {
+    succeeds
+  }
+
+  @set_state(campaign, :active)
+}
+
+// Removes an active or paused campaign for good.
+pub fn Machine.remove(edit self, campaign: Campaign) fails ChangeError uses nothing {
+  claim if succeeds { @status(campaign) == :removed }
+  claim @keeps_others(campaign, old self) and @campaign_count() == old @campaign_count()
+  claim if (old self).refusal(campaign) is some(reason) {
+    fails reason and identical(self, old self)
+  } else {
+    succeeds
+  }
+
+  @set_state(campaign, :removed)
+}
+
 // Rewires all the branches now, by the samples so far. That takes as long as hundreds of requests.
 pub fn Machine.reorder(edit self) uses nothing {
-  @matcher.reorder(@sampler.tallies)
+  claim @keeps_others(none, old self) and @campaign_count() == old @campaign_count()
+
+  @edition.reorder()
   @requests_since_reorder = 0
 }
 
 // Returns a campaign's tests and their protectors, each once, in the order that they're now tried.
 // A shared test may run sooner than this says, if another campaign needs it first. The alternatives
-// of a leading "or" may all be started, in no particular order.
+// of a leading "or" may all be started, in no particular order. A removed campaign has no tests.
 pub fn Machine.test_order(self, campaign: Campaign) -> List<T> uses nothing {
   require campaign < @campaign_count()
 
-  slots = order.tests_of(campaign, @matcher.catalog, @matcher.current.estimates)
-  slots.map(slot => @matcher.interpreter.test(slot))
+  @edition.test_order(campaign)
 }
 
-pub fn Machine.campaign_count(self) -> Size { @matcher.catalog.campaign_count() }
+pub fn Machine.status(self, campaign: Campaign) -> Status uses nothing {
+  if campaign >= @numbers_given { return :never_given }
+  match @edition.roster.state(campaign) {
+    :active => :active
+    :paused => :paused
+    :removed => :removed
+  }
+}
+
+// Returns how many numbers have been given, which counts the campaigns that have been removed.
+pub fn Machine.campaign_count(self) -> Size { @numbers_given }
+
+fn Machine.entry_to_change(self, campaign: Campaign) -> Entry {
+  match @status(campaign) {
+    :active | :paused => @edition.roster.entries[campaign]
+    :removed => fail ChangeError.removed
+    :never_given => fail ChangeError.never_given
+  }
+}
+
+fn Machine.set_state(edit self, campaign: Campaign, state: State) {
+  entry = @entry_to_change(campaign)
+  if entry.state != state { @edition.set(campaign, Entry { ..entry, state }) }
+}
 
 fn Machine.continue_reordering(edit self) {
   effort = effort_per_request(@campaign_count())
-  if @matcher.continue_reordering(@sampler.tallies, effort) { @requests_since_reorder = 0 }
+  if @edition.continue_reordering(effort) { @requests_since_reorder = 0 }
 }
 
 // How much of a reordering one request does. It grows with the campaigns, as the request's own cost

@@ -3,9 +3,10 @@
 import ../sieve { Test }
 import ./condition { Condition }
 import ./graph { Graph, holds, is_test }
+import ./history { History }
 import ./need { Truths }
 
-part proofs/conditions
+part proofs/conditions, proofs/runs
 
 pub type Conditions<T: Test> {
   pub readonly tests: Map<T, Condition> = Map(),  // These are in the same order as the graph's.

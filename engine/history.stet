@@ -2,6 +2,7 @@
 //
 // For the proofs, it remembers what has been run for the current request. None of that is built.
 
+import ./condition { Condition }
 import ./need { Need, Truths }
 
 pub data Outcome { passed: Bool, steps: u32 = 1 }
@@ -71,4 +72,13 @@ pub spec fn History.allows(self, truths: Truths) -> Bool {
     and every test, protectors in @protectors {
       if truths.is_true(test) { truths.meets_all(protectors) }
     }
+}
+
+// Its tests have the protectors that a graph's do.
+pub spec fn History.has_protectors(self, protectors: [List<Condition>]) -> Bool {
+  @protectors.size == protectors.size and every test, conditions in protectors {
+    @protectors[test].size == conditions.size and every at, need in @protectors[test] {
+      need.slot() == conditions[at].index() and not need.is_negated()
+    }
+  }
 }

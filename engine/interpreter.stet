@@ -51,8 +51,6 @@ pub fn Interpreter.new(take tests: List<T>, catalog: Catalog) -> Interpreter<T> 
   }
 }
 
-pub fn Interpreter.test(self, slot: Size) -> read T { @answers.test(slot) }
-
 // This has to be called before a new program is run.
 pub fn Interpreter.prepare_for(edit self, program: Program) {
   claim every catalog: Catalog {

@@ -1,0 +1,94 @@
+// Restates a request's history in terms of the caller's tests.
+
+part of conditions
+
+pub spec fn runs_in<T: Test>(known: History<T>) -> [(T, Bool)] {
+  known.runs.map(each => (known.tests[each.slot], each.passed))
+}
+
+// No test ran twice, or before its protectors had passed.
+pub spec fn are_safe<T: Test>(runs: [(T, Bool)]) -> Bool {
+  (every at, each in runs {
+    every earlier in 0..at { runs[earlier].0 != each.0 }
+  })
+    and every at, each in runs {
+      protectors_of(each.0) is some(protectors)
+        and every protector in protectors { runs[..at].has((protector, true)) }
+    }
+}
+
+// These agree with the tests that were run, and none passes unless its protectors do.
+pub spec fn could_pass<T: Test>(runs: [(T, Bool)], passing: [T]) -> Bool {
+  (every each in runs { passing.has(each.0) == each.1 }) and every test in passing {
+    if protectors_of(test) is some(protectors) {
+      every each in protectors { passing.has(each) }
+    }
+  }
+}
+
+// The history is of these tests, each with its own protectors.
+pub spec fn Conditions.are_tests_of(self, known: History<T>) -> Bool {
+  identical(known.tests, @all_tests()) and known.has_protectors(@graph.protectors.all)
+}
+
+// A test's protectors are the tests in its protectors' slots.
+proof fn protectors_have_slots<T: Test>(source: Conditions<T>, known: History<T>, slot: Int) {
+  require source.are_tests_of(known), 0 <= slot < known.tests.size
+
+  claim protectors_of(known.tests[slot]) is some(protectors)
+    and protectors.size == known.protectors[slot].size
+    and every at in 0..protectors.size {
+      need = known.protectors[slot][at]
+      not need.is_negated() and need.slot() < slot and known.tests[need.slot()] == protectors[at]
+    }
+
+  if protectors_of(known.tests[slot]) is some(wanted) {
+    named = source.graph.protectors.all[slot]
+    prove are_named(wanted, named, source.tests)
+    prove every at in 0..wanted.size {
+      known.tests.get(known.protectors[slot][at].slot()) == wanted[at]
+    } by {
+      test_is_at_its_index(source, wanted[at], named[at])
+    }
+  }
+}
+
+pub proof fn runs_are_safe<T: Test>(source: Conditions<T>, known: History<T>) {
+  require source.are_tests_of(known)
+  claim are_safe(runs_in(known))
+
+  runs = runs_in(known)
+  prove every at, each in runs {
+    protectors_of(each.0) is some(protectors)
+      and every protector in protectors { runs[..at].has((protector, true)) }
+  } by {
+    protectors_have_slots(source, known, known.runs[at].slot)
+  }
+}
+
+pub proof fn slots_stand_for_tests<T: Test>(
+  source: Conditions<T>,
+  known: History<T>,
+  passing: [T],
+) {
+  require source.are_tests_of(known), could_pass(runs_in(known), passing)
+  claim known.allows(source.truths(passing))
+
+  tests = source.truths(passing)
+  prove every slot, test in known.tests { tests.is_true(slot) == passing.has(test) }
+  prove every at, each in known.runs { tests.is_true(each.slot) == runs_in(known)[at].1 }
+  prove every slot in 0..known.tests.size {
+    if tests.is_true(slot) { tests.meets_all(known.protectors[slot]) }
+  } by {
+    protectors_have_slots(source, known, slot)
+  }
+}
+
+pub proof fn passed_are_listed<T: Test>(runs: [(T, Bool)]) {
+  spec passed = runs.filter(each => each.1).map(each => each.0)
+  claim every each in runs {
+    if each.1 { passed.has(each.0) }
+  }
+
+  claim every test in passed { runs.has((test, true)) }
+}

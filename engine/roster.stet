@@ -1,0 +1,62 @@
+// Says what each campaign's condition now is, and whether it's active.
+
+import ../sieve { Test }
+import ./bytecode { Campaign }
+import ./condition { Condition }
+import ./conditions { Conditions }
+
+pub type State = active | paused | removed
+pub data Entry { condition: Condition, state: State = :active }
+
+// An entry keeps its place, even if its campaign is removed. A number with no entry counts as
+// removed too.
+pub type Roster<T: Test> {
+  pub readonly conditions: Conditions<T>,
+  pub readonly entries: Map<Campaign, Entry>,
+}
+  claim every _, entry in @entries { @conditions.graph.has(entry.condition) }
+
+// Whether a campaign's condition is true of a request on which just these tests pass.
+pub spec fn Roster.is_true(self, campaign: Campaign, passing: [T]) -> Bool {
+  @entries.get(campaign) is some(entry)
+    and entry.state != :removed
+    and @conditions.is_true(entry.condition, passing)
+}
+
+pub spec fn Roster.suits(self, campaign: Campaign, passing: [T]) -> Bool {
+  @state(campaign) == :active and @is_true(campaign, passing)
+}
+
+// The campaign has the same state in both, and its condition means the same.
+pub spec fn Roster.agrees_on(self, campaign: Campaign, other: Roster<T>) -> Bool {
+  @state(campaign) == other.state(campaign) and every passing: List<T> {
+    @is_true(campaign, passing) == other.is_true(campaign, passing)
+  }
+}
+
+// Makes an active campaign of each condition, and numbers them from 0.
+pub fn Roster.new(take conditions: Conditions<T>, campaigns: [Condition]) -> Roster<T> {
+  require campaigns.all(condition => conditions.graph.has(condition))
+  claim identical(result.conditions, conditions) and result.is_numbered(campaigns)
+
+  var entries = Map<Campaign, Entry>()
+  entries.reserve(campaigns.size)
+  for campaign, condition in campaigns { entries[Campaign(campaign)] = Entry { condition } }
+  Roster { conditions, entries }
+}
+
+pub spec fn Roster.is_numbered(self, campaigns: [Condition]) -> Bool {
+  @entries.size == campaigns.size and every at, entry in @entries.entry_list() {
+    entry.key == at and entry.value == Entry { condition: campaigns[at] }
+  }
+}
+
+pub fn Roster.state(self, campaign: Campaign) -> State {
+  @entries.get(campaign)?.state else :removed
+}
+
+pub fn Roster.set(edit self, campaign: Campaign, entry: Entry) {
+  require @conditions.graph.has(entry.condition)
+
+  @entries[campaign] = entry
+}
