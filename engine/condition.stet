@@ -28,6 +28,13 @@ pub fn Condition.negated(self) -> Condition {
   Condition { bits: @bits ^ negated_bit }
 }
 
+// Returns the test or group itself, which is called a node.
+internal fn Condition.node(self) -> Condition {
+  claim result.index() == @index() and result.is_group() == @is_group() and not result.is_negated()
+
+  Condition { bits: @bits & ~negated_bit }
+}
+
 // Tests and groups are numbered separately, each from 0.
 internal fn Condition.index(self) -> Size { @bits >> 2 }
 internal fn Condition.is_group(self) -> Bool { (@bits & group_bit) != 0 }

@@ -44,6 +44,11 @@ pub fn Graph.group_count(self) -> Size { @groups.count() }
 pub fn Graph.protectors_of(self, test: Size) -> [Condition] { @protectors.get(test) }
 pub fn Graph.parts_of(self, group: Size) -> [Condition] { @groups.get(group) }
 
+// Returns a test's protectors, or a group's parts.
+pub inline fn Graph.inputs_of(self, node: Condition) -> [Condition] {
+  if node.is_group() { @parts_of(node.index()) } else { @protectors_of(node.index()) }
+}
+
 pub fn Graph.add_test(edit self, protectors: [Condition] = []) -> Condition {
   require protectors.all(each => @has(each) and not each.is_group() and not each.is_negated())
   claim @protectors.all == old @protectors.all + [protectors] and @groups.all == old @groups.all
