@@ -286,6 +286,51 @@ pub fn Machine.find_matches(edit self, run: fn(T) -> Outcome) -> List<Campaign> 
   matches
 }
 
+// Adds an active campaign, and returns the next number. The condition is copied from `maker`, which
+// has to be the builder that made it, and which the machine has no more need of.
+pub fn Machine.add_campaign(
+  edit self,
+  wanted: Condition<T>,
+  maker: Builder<T>,
+) -> ignorable Campaign uses nothing {
+  claim result == old @campaign_count() and @campaign_count() == result + 1
+  claim @status(result) == :active and @keeps_others(result, old self)
+  claim every passing: List<T> { @is_true(result, passing) == maker.is_true(wanted, passing) }
+
+  campaign = Campaign(@numbers_given)
+  entry = Entry { condition: @adopt(wanted, maker) }
+  @numbers_given += 1
+  @edition.set(campaign, entry)
+  campaign
+}
+
+// Gives a campaign another condition, which is copied as for `add_campaign`. It stays paused if it
+// was.
+pub fn Machine.replace_condition(
+  edit self,
+  campaign: Campaign,
+  wanted: Condition<T>,
+  maker: Builder<T>,
+) fails ChangeError uses nothing {
+  claim if succeeds {
+    every passing: List<T> {
+      @is_true(campaign, passing) == maker.is_true(wanted, passing)
+    }
+  }
+
+  claim @status(campaign) == (old self).status(campaign)
+  claim @keeps_others(campaign, old self) and @campaign_count() == old @campaign_count()
+  claim if (old self).refusal(campaign) is some(reason) {
+    fails reason and identical(self, old self)
+  } else {
+    succeeds
+  }
+
+  state = @entry_to_change(campaign).state
+  entry = Entry { condition: @adopt(wanted, maker), state }
+  @edition.set(campaign, entry)
+}
+
 // Stops a campaign from matching until it's resumed. Pausing a paused one does nothing.
 pub fn Machine.pause(edit self, campaign: Campaign) fails ChangeError uses nothing {
   claim if succeeds {
@@ -366,6 +411,10 @@ fn Machine.entry_to_change(self, campaign: Campaign) -> Entry {
     :removed => fail ChangeError.removed
     :never_given => fail ChangeError.never_given
   }
+}
+
+fn Machine.adopt(edit self, wanted: Condition<T>, maker: Builder<T>) -> condition.Condition {
+  @edition.adopt(maker.fingerprints.condition_of(wanted, maker.conditions.graph), maker.conditions)
 }
 
 fn Machine.set_state(edit self, campaign: Campaign, state: State) {

@@ -9,9 +9,9 @@ part proofs/answers
 
 // A need is met by the answer that differs from its lowest bit.
 pub type Answer = u8
-const failed: Answer = 0
-const passed: Answer = 1
-const unknown: Answer = 2
+pub const failed: Answer = 0
+pub const passed: Answer = 1
+pub const unknown: Answer = 2
 
 pub data Context { catalog: read Catalog, program: read Program }
 
@@ -68,6 +68,9 @@ fn permit_of(test: Size, catalog: Catalog) -> Slot {
 
 pub fn Answers.test_count(self) -> Size { @entries.size }
 pub fn Answers.test(self, slot: Size) -> read T { @entries[slot].test }
+
+// Returns what's known of each test on the current request.
+pub fn Answers.of_tests(self) -> [Answer] { @slots[..@entries.size] }
 
 // The tests that a program scans start each request as failed, since nearly all of them will. So
 // the scan has to come before anything else reads their slots.

@@ -101,7 +101,7 @@ pub fn Catalog.forks_into_few_rows(self, group: Size) -> Bool {
 
 pub inline fn Catalog.needs_of(self, campaign: Size) -> [Need] { @campaigns.get(campaign) }
 
-fn is_taken_apart(condition: Condition, graph: Graph) -> Bool {
+pub fn is_taken_apart(condition: Condition, graph: Graph) -> Bool {
   condition.is_group()
     and not condition.is_negated()
     and 1 < graph.parts_of(condition.index()).size <= max_path_size

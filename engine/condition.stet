@@ -40,5 +40,12 @@ internal fn Condition.index(self) -> Size { @bits >> 2 }
 internal fn Condition.is_group(self) -> Bool { (@bits & group_bit) != 0 }
 internal fn Condition.is_negated(self) -> Bool { (@bits & negated_bit) != 0 }
 
+// This numbers the nodes of both kinds together.
+internal fn Condition.number(self) -> Size {
+  claim result == @index() * 2 + Int(@is_group())
+
+  @bits >> 1
+}
+
 // Different conditions have different keys, and an earlier test has a smaller one.
 internal fn Condition.sort_key(self) -> Int { @bits }

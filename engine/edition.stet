@@ -1,16 +1,19 @@
 // Matches the campaigns as they are now, with a program that was compiled for them as they were.
 //
-// A change leaves that program alone. What it accepts is passed over if the campaign has changed.
+// A change leaves that program alone. What it accepts is passed over if the campaign has changed,
+// and a patch matches the campaign instead.
 
 import ../sieve { Test }
 import ./bytecode { Campaign }
 import ./catalog { Catalog }
 import ./condition { Condition }
 import ./conditions { Conditions, are_safe, could_pass, runs_in }
+import ./copies { Copies }
 import ./graph { Graph }
 import ./history { Outcome }
 import ./matcher { Matcher }
 import ./order
+import ./patches { Patches }
 import ./ranking { is_ascending }
 import ./roster { Entry, Roster }
 import ./sampler { Period, Sampler }
@@ -24,6 +27,7 @@ pub type Edition<T: Test> {
   compiled_from: ProofOnly<Graph>,
   matcher: Matcher<T>,
   sampler: Sampler,
+  patches: Patches<T>,
 
   is_as_built: Bool = true,  // Nothing has changed, and each campaign's place is its number.
 }
@@ -31,7 +35,9 @@ pub type Edition<T: Test> {
   claim if @is_as_built { @roster.is_numbered(@compiled) }
 
 // The tests that the latest request ran, in order, and whether each passed.
-pub spec fn Edition.runs(self) -> [(T, Bool)] { runs_in(@matcher.history()) }
+pub spec fn Edition.runs(self) -> [(T, Bool)] {
+  runs_in(if @is_as_built { @matcher.history() } else { @patches.walker.history })
+}
 
 pub fn Edition.new(
   take conditions: Conditions<T>,
@@ -45,6 +51,7 @@ pub fn Edition.new(
   Edition {
     matcher: Matcher.new(conditions.tests.keys(), catalog, samples.tallies),
     sampler: samples,
+    patches: Patches<T>.new(),
     compiled_from: proof_only(conditions.graph),
     roster: Roster.new(conditions, campaigns),
     compiled: campaigns,
@@ -61,12 +68,23 @@ pub inline fn Edition.run(edit self, run: fn(T) -> Outcome) -> List<Campaign> {
   }
 
   places = @matcher.run(edit @sampler, run)
-  if @is_as_built { places } else { @current_campaigns(places) }
+  if @is_as_built { places } else { @bring_up_to_date(places, run) }
+}
+
+// Returns the edition's own condition that means what one of the source's does.
+pub fn Edition.adopt(edit self, wanted: Condition, source: Conditions<T>) -> Condition {
+  var made = Copies.new()
+  @is_as_built = false
+  @roster.adopt(wanted, source, edit made)
 }
 
 pub fn Edition.set(edit self, campaign: Campaign, entry: Entry) {
   @is_as_built = false
+  @patches.remove(campaign)
   @roster.set(campaign, entry)
+  if entry.state == :active and compiled_place(campaign, @roster.entries, @compiled) is none {
+    @patches.add(campaign, entry.condition, @roster.conditions.graph)
+  }
 }
 
 pub fn Edition.reorder(edit self) { @matcher.reorder(@sampler.tallies) }
@@ -77,24 +95,42 @@ pub fn Edition.continue_reordering(edit self, effort: Int) -> Bool {
 }
 
 pub fn Edition.test_order(self, campaign: Campaign) -> List<T> {
-  place = @roster.entries.position(campaign) else return []
   if @roster.state(campaign) == :removed { return [] }
 
-  slots = order.tests_of(place, @matcher.catalog, @matcher.current.estimates)
-  slots.map(slot => @roster.conditions.test(slot))
+  source = @roster.conditions
+  if compiled_place(campaign, @roster.entries, @compiled) is some(place) {
+    slots = order.tests_of(place, @matcher.catalog, @matcher.current.estimates)
+    return slots.map(slot => source.test(slot))
+  }
+
+  tests = @patches.test_order(campaign, @roster.entries[campaign].condition, source.graph)
+  tests.map(index => source.test(index))
 }
 
-// Returns the campaigns at these places, apart from those that the program is out of date for.
-fn Edition.current_campaigns(self, places: [u32]) -> List<Campaign> {
-  var campaigns = List<Campaign>()
-  campaigns.reserve(places.size)
+// Returns a request's matches, given the places that the program accepted.
+fn Edition.bring_up_to_date(edit self, places: [u32], run: fn(T) -> Outcome) -> List<Campaign> {
+  var matches = List<Campaign>()
+  matches.reserve(places.size)
   for place in places {
     if is_compiled(place, @roster.entries, @compiled) {
-      campaigns.push(@roster.entries.key_at(place))
+      matches.push(@roster.entries.key_at(place))
     }
   }
 
-  campaigns
+  known = @matcher.interpreter.answers
+  @patches.run(edit matches, @roster.conditions, known.history, known.of_tests(), run)
+  matches.sort()
+  matches.dedup()
+  matches
+}
+
+fn compiled_place(
+  campaign: Campaign,
+  entries: Map<Campaign, Entry>,
+  compiled: [Condition],
+) -> Size? {
+  place = try entries.position(campaign)
+  if is_compiled(place, entries, compiled) { place } else { none }
 }
 
 // The campaign at this place is active, and has the condition that it was compiled with.

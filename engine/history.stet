@@ -32,6 +32,19 @@ internal fn History.new(
   History { tests, protectors }
 }
 
+// Carries on the same request, with more tests to choose from.
+internal inline fn History.with_more_tests(
+  self,
+  tests: ProofOnly<List<T>>,
+  protectors: ProofOnly<List<List<Condition>>>,
+) -> History<T> {
+  History {
+    tests,
+    protectors: proof_only(protectors.map(own => own.map(each => Need.of(each.index())))),
+    runs: @runs,
+  }
+}
+
 pub inline fn History.start_request(edit self) {
   claim @runs.size == 0
 

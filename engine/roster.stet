@@ -4,6 +4,7 @@ import ../sieve { Test }
 import ./bytecode { Campaign }
 import ./condition { Condition }
 import ./conditions { Conditions }
+import ./copies { Copies, is_copy }
 
 pub type State = active | paused | removed
 pub data Entry { condition: Condition, state: State = :active }
@@ -59,4 +60,18 @@ pub fn Roster.set(edit self, campaign: Campaign, entry: Entry) {
   require @conditions.graph.has(entry.condition)
 
   @entries[campaign] = entry
+}
+
+// Returns the roster's own condition that means what one of the source's does.
+internal fn Roster.adopt(
+  edit self,
+  wanted: Condition,
+  source: Conditions<T>,
+  edit made: Copies,
+) -> Condition {
+  proved require made.are_right(source, @conditions)
+  claim made.are_right(source, @conditions) and is_copy(result, @conditions, wanted, source)
+  claim @conditions.extends(old @conditions)
+
+  made.make(wanted, source, edit @conditions)
 }

@@ -5,7 +5,7 @@ import sim
 import tasks
 import ../pages { Page, PageTest, Topic }
 
-type Use = campaign | all_of | any_of
+type Use = campaign | all_of | any_of | new_campaign | replacement
 
 fn is_refused(builder: Builder<PageTest>, condition: Condition<PageTest>) -> Bool {
   use = each(Use.all)
@@ -16,6 +16,14 @@ fn is_refused(builder: Builder<PageTest>, condition: Condition<PageTest>) -> Boo
       :campaign => { _ = own.add_campaign(given) }
       :all_of => { _ = own.all_of([given]) }
       :any_of => { _ = own.any_of([given]) }
+      :new_campaign => {
+        var machine = Builder<PageTest>.new().build()
+        _ = machine.add_campaign(given, own)
+      }
+      :replacement => {
+        var machine = Builder<PageTest>.new().build()
+        machine.replace_condition(machine.add_campaign(own.all_of([]), own), given, own)
+      }
     }
   }) catch _ {
     return true
@@ -69,4 +77,15 @@ test "a copy of a builder takes the conditions from before it was made" {
   var second = copy first
   second.add_campaign(both)
   expect matches_of(second, [1, 2]) == [0] and matches_of(second, [2]).is_empty()
+}
+
+test "a machine takes a condition to mean what its maker does, whatever its own builder had" {
+  var builder = Builder<PageTest>.new(), maker = Builder<PageTest>.new()
+  builder.add_campaign(builder.all_of([builder.passes(:topic(1)), builder.passes(:topic(2))]))
+  var machine = builder.build()
+  machine.add_campaign(maker.all_of([maker.passes(:topic(3)), maker.passes(:topic(1))]), maker)
+
+  (topic, expected) = each((Topic(2), Campaign(0)), (Topic(3), Campaign(1)))
+  page = Page { topics: [1, topic], width: 300, height: 250, placement: :sidebar }
+  expect machine.find_matches(test => test.run(page)) == [expected]
 }

@@ -25,6 +25,22 @@ fn Server.after(edit self, change: fn(edit Machine<PageTest>) fails ChangeError)
   @matches(none)
 }
 
+// Returns the condition that these tests all pass, and the new builder that made it.
+fn all_of(tests: [PageTest]) -> (Condition<PageTest>, Builder<PageTest>) {
+  var maker = Builder<PageTest>.new()
+  (maker.all_of(tests.map(test => maker.passes(test))), maker)
+}
+
+fn Server.after_adding(edit self, tests: [PageTest], number: Campaign) -> List<Campaign> {
+  (wanted, maker) = all_of(tests)
+  @after(machine => { expect machine.add_campaign(wanted, maker) == number })
+}
+
+fn Server.after_replacing(edit self, campaign: Campaign, tests: [PageTest]) -> List<Campaign> {
+  (wanted, maker) = all_of(tests)
+  @after(machine => machine.replace_condition(campaign, wanted, maker))
+}
+
 fn Server.matches(edit self, url: Text?) -> List<Campaign> {
   page = Page { topics: [1], width: 300, height: 250, placement: :sidebar, url }
   @machine.find_matches(test => test.run(page))
@@ -43,6 +59,8 @@ fn three_campaigns() -> Server {
 }
 
 fn expect_refused(edit machine: Machine<PageTest>, campaign: Campaign, reason: ChangeError) {
+  (is_sports, maker) = all_of([sports])
+  expect machine.replace_condition(campaign, is_sports, maker) fails reason
   expect machine.pause(campaign) fails reason
   expect machine.resume(campaign) fails reason
   expect machine.remove(campaign) fails reason
@@ -65,4 +83,58 @@ test "an active or paused campaign is removed for good, and the others keep thei
   expect_refused(edit server.machine, 0, :removed)
   expect_refused(edit server.machine, 3, :never_given)
   expect server.matches(none) == [2] and server.machine.campaign_count() == 3
+}
+
+fn server_after_each_kind_of_change() -> Server {
+  var server = three_campaigns()
+  expect server.matches(none) == [0, 2]
+  expect server.after(machine => machine.pause(2)) == [0]
+  expect server.after_adding([sports, box], 3) == [0, 3]
+  expect server.after(machine => machine.remove(0)) == [3]
+  expect server.after(machine => machine.resume(2)) == [2, 3]
+  expect server.after_replacing(1, [sports]) == [1, 2, 3]
+  expect server.after_adding([box], 4) == [1, 2, 3, 4]
+  server
+}
+
+test "each kind of change holds from the next request" { _ = server_after_each_kind_of_change() }
+
+test "a new condition leaves a campaign paused, and a number is never given twice" {
+  var server = server_after_each_kind_of_change()
+  for _ in 0..2 { _ = server.after(machine => machine.pause(1)) }
+  expect server.after_replacing(1, [box]) == [2, 3, 4]
+  expect server.machine.status(1) == :paused and server.machine.test_order(1) == [box]
+  expect server.after(machine => machine.resume(1)) == [1, 2, 3, 4]
+
+  expect_refused(edit server.machine, 0, :removed)
+  expect_refused(edit server.machine, 5, :never_given)
+  expect server.matches(none) == [1, 2, 3, 4]
+  expect server.machine.campaign_count() == 5 and server.machine.test_order(0).is_empty()
+
+  _ = server.after(machine => machine.remove(4))
+  expect server.after_adding([travel], 5) == [1, 2, 3]
+}
+
+// Returns what a page matches, and the tests that it runs.
+fn Server.trace(edit self, url: Text?) -> (List<Campaign>, List<PageTest>) {
+  page = Page { topics: [], width: 300, height: 250, placement: :sidebar, url }
+  var tests = List<PageTest>()
+  matches = @machine.find_matches(test => {
+    tests.push(test)
+    test.run(page)
+  })
+
+  (matches, tests)
+}
+
+test "a protector goes on protecting after its own campaign is removed" {
+  var server = Server.new(Builder<PageTest>.new())
+  ski = PageTest.url_contains("ski")
+  _ = server.after_adding([ski], 0)
+  _ = server.after_adding([:has_url], 1)
+  (has_ski, maker) = all_of([ski])
+  _ = server.after(machine => { expect machine.add_campaign(has_ski.negated(), maker) == 2 })
+  _ = server.after(machine => machine.remove(1))
+  expect server.trace(none) == ([2], [:has_url])
+  expect server.trace("ski.example") == ([0], [:has_url, ski])
 }

@@ -1,7 +1,7 @@
 // Watches machines whose tests and protectors are generated, as well as their conditions.
 
 import random { Rng }
-import sieve { Builder, Campaign, Condition, Machine, Options, Outcome, Test }
+import sieve { Builder, Campaign, Condition, Machine, Options, Outcome, Status, Test }
 import sim
 import tasks
 
@@ -155,6 +155,99 @@ test "two machines that get the same requests run the same tests in the same ord
   for campaign in 0..first.campaign_count() {
     expect first.test_order(Campaign(campaign)) == second.test_order(Campaign(campaign))
   }
+}
+
+// A plain record of the campaigns, beside a machine that gets the same changes.
+type Ledger { world: World, statuses: List<Status>, machine: Machine<Probe>, maker: Builder<Probe> }
+
+fn Ledger.new(world: World) -> Ledger {
+  statuses = world.rules.map(_ => Status.active)
+  Ledger { world, statuses, machine: world.machine(), maker: Builder<Probe>.new() }
+}
+
+// A few campaigns get most of the changes, and a new rule is often one that some campaign has.
+fn Ledger.make_random_change(edit self, edit rng: Rng) {
+  if rng.chance(0.3) { @maker = Builder<Probe>.new() }
+  known = if rng.chance(0.3) { rng.choice(@world.rules) } else { none }
+  rule = known else random_rule(edit rng, @world.probes.size, 3)
+  wanted = rule.add_to(edit @maker, @world.probes)
+  kind = rng.below(6)
+  if kind == 0 {
+    expect @machine.add_campaign(wanted, @maker) == @statuses.size
+    @world.rules.push(rule)
+    return @statuses.push(:active)
+  }
+
+  campaign = Campaign(rng.below(if rng.chance(0.5) { 8 } else { @statuses.size + 1 }))
+  before = @statuses.get(campaign) else :never_given
+  after: Status = [before, before, :paused, :active, :removed][kind - 1]
+  match kind {
+    3 => @machine.pause(campaign)
+    4 => @machine.resume(campaign)
+    5 => @machine.remove(campaign)
+    else => @machine.replace_condition(campaign, wanted, @maker)
+  } catch reason {
+    expect reason.name == before.name
+    return
+  }
+
+  expect before is :active | :paused
+  @statuses[campaign] = after
+  if kind <= 2 { @world.rules[campaign] = rule }
+}
+
+fn Rule.add_tests(self, edit numbers: List<Size>) {
+  match self {
+    :passes(number) => numbers.push(number)
+    :all_of(parts) | :any_of(parts) => {
+      for part in parts { part.add_tests(edit numbers) }
+    }
+    :opposite(rule) => rule.add_tests(edit numbers)
+  }
+}
+
+// Returns the tests that a campaign needs, even as protectors.
+fn World.tests_of(self, campaign: Size) -> Set<Size> {
+  var found = Set<Size>(), waiting = List<Size>()
+  @rules[campaign].add_tests(edit waiting)
+  while waiting.pop() is some(number) {
+    if found.add(number) { waiting.extend(@protectors[number]) }
+  }
+
+  found
+}
+
+// Makes changes and requests in a drawn sequence, and returns what each request did.
+fn Ledger.serve(edit self, edit rng: Rng) -> List<Trace> {
+  most_changes = [1, 1, 4, 20][rng.below(4)]
+  (random_requests(edit rng, @world) + random_requests(edit rng, @world)).map(request => {
+    for _ in 0..rng.between(0, most_changes) { @make_random_change(edit rng) }
+    if rng.chance(0.03) { @machine.reorder() }
+    traced = trace_of(edit @machine, request)
+    expect traced.matches == @world.plain_matches(request).filter(at => @statuses[at] == :active)
+    @world.expect_safe_order(traced.tests_run, number => request[number].passed)
+    traced
+  })
+}
+
+test "after any changes, matches are right, protectors lead and no test runs twice" (seed: u32) {
+  var rng = random.new(seed)
+  var ledger = Ledger.new(random_world(edit rng))
+  _ = ledger.serve(edit rng)
+  expect ledger.machine.campaign_count() == ledger.statuses.size
+  for campaign, status in ledger.statuses {
+    expect ledger.machine.status(Campaign(campaign)) == status
+    order = ledger.machine.test_order(Campaign(campaign)).map(probe => probe.number)
+    ledger.world.expect_safe_order(order, _ => true)
+    expect Set.of(order) == if status is :removed { Set() } else { ledger.world.tests_of(campaign) }
+  }
+}
+
+test "the same changes and requests run the same tests in the same order" (seed: u32) {
+  var rng = random.new(seed)
+  world = random_world(edit rng)
+  var first = Ledger.new(world), second = Ledger.new(world), same_rng = copy rng
+  expect first.serve(edit rng) == second.serve(edit same_rng)
 }
 
 // Each link is protected by the one before it, and the first by `last`, if there is one.
