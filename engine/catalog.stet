@@ -18,10 +18,13 @@ pub const max_path_size = 64
 // would take more than this is called instead, and that one call serves all of those campaigns.
 const max_forked_rows: F32 = 65_536.0
 
+const no_slot: Slot = 0xffff_ffff
+
 pub type Catalog {
   pub readonly test_count: Size,
   pub readonly inputs: Lists<Need>,  // For each slot, a test's protectors or a group's parts.
   pub readonly campaigns: Lists<Need>,
+  group_slots: List<Slot>,  // There's one for each of the graph's groups, which may be `no_slot`.
 
   // How many campaigns, groups and protected tests use each slot directly.
   pub readonly users: List<u32> = [],
@@ -66,14 +69,21 @@ pub fn Catalog.new(graph: Graph, campaigns: [Condition]) -> Catalog {
   require campaigns.all(condition => graph.has(condition))
   claim result.stands_for(graph, campaigns)
 
-  var numbering = Numbering { group_slots: List.filled(graph.group_count(), Slot(0)) }
+  var numbering = Numbering { group_slots: List.filled(graph.group_count(), no_slot) }
   inputs = numbering.give_slots(graph, used_groups(graph, campaigns))
   needs = numbering.needs_of_campaigns(campaigns, graph)
-  var catalog = Catalog { test_count: graph.test_count(), inputs, campaigns: needs }
+  spec numbered = numbering
+  var catalog = Catalog {
+    test_count: graph.test_count(),
+    inputs,
+    campaigns: needs,
+    group_slots: numbering.group_slots,
+  }
+
   catalog.count_users()
   catalog.find_alternatives()
   catalog.find_popularity()
-  proof numbering_keeps_meanings(numbering, catalog, graph, campaigns)
+  proof numbering_keeps_meanings(numbered, catalog, graph, campaigns)
   catalog
 }
 
@@ -81,6 +91,16 @@ pub fn Catalog.slot_count(self) -> Size { @inputs.count() }
 pub fn Catalog.campaign_count(self) -> Size { @campaigns.count() }
 pub fn Catalog.campaign_need_count(self) -> Size { @campaigns.items.size }
 pub fn Catalog.is_group(self, slot: Size) -> Bool { slot >= @test_count }
+
+// The graph may have grown since the catalog was made, and its later nodes have no slots.
+pub fn Catalog.slot_of(self, node: Condition) -> Slot? {
+  if not node.is_group() {
+    return if node.index() < @test_count { Slot(node.index()) } else { none }
+  }
+
+  slot = try @group_slots.get(node.index())
+  if slot == no_slot { none } else { slot }
+}
 
 // Returns a test's protectors, or a group's parts.
 pub inline fn Catalog.inputs_of(self, slot: Size) -> [Need] { @inputs.get(slot) }

@@ -16,7 +16,8 @@ import ./order
 import ./patches { Patches }
 import ./ranking { is_ascending }
 import ./roster { Entry, Roster }
-import ./sampler { Period, Sampler }
+import ./sampler { Period }
+import ./samples { Samples }
 
 pub type Edition<T: Test> {
   pub readonly roster: Roster<T>,
@@ -26,7 +27,7 @@ pub type Edition<T: Test> {
   compiled: List<Condition>,
   compiled_from: ProofOnly<Graph>,
   matcher: Matcher<T>,
-  sampler: Sampler,
+  samples: Samples,
   patches: Patches<T>,
 
   is_as_built: Bool = true,  // Nothing has changed, and each campaign's place is its number.
@@ -47,10 +48,10 @@ pub fn Edition.new(
   claim identical(result.roster.conditions, conditions) and result.roster.is_numbered(campaigns)
 
   catalog = Catalog.new(conditions.graph, campaigns)
-  samples = Sampler.new(catalog.test_count, sample_every)
+  known = Samples.new(catalog, sample_every)
   Edition {
-    matcher: Matcher.new(conditions.tests.keys(), catalog, samples.tallies),
-    sampler: samples,
+    matcher: Matcher.new(conditions.tests.keys(), catalog, known.sampler.tallies),
+    samples: known,
     patches: Patches<T>.new(),
     compiled_from: proof_only(conditions.graph),
     roster: Roster.new(conditions, campaigns),
@@ -67,7 +68,7 @@ pub inline fn Edition.run(edit self, run: fn(T) -> Outcome) -> List<Campaign> {
     }
   }
 
-  places = @matcher.run(edit @sampler, run)
+  places = @matcher.run(edit @samples.sampler, run)
   if @is_as_built { places } else { @bring_up_to_date(places, run) }
 }
 
@@ -80,18 +81,18 @@ pub fn Edition.adopt(edit self, wanted: Condition, source: Conditions<T>) -> Con
 
 pub fn Edition.set(edit self, campaign: Campaign, entry: Entry) {
   @is_as_built = false
-  @patches.remove(campaign)
+  @patches.remove(campaign, @roster.conditions.graph)
   @roster.set(campaign, entry)
   if entry.state == :active and compiled_place(campaign, @roster.entries, @compiled) is none {
-    @patches.add(campaign, entry.condition, @roster.conditions.graph)
+    @patches.add(campaign, entry.condition, @roster.conditions.graph, @matcher.catalog, @samples)
   }
 }
 
-pub fn Edition.reorder(edit self) { @matcher.reorder(@sampler.tallies) }
+pub fn Edition.reorder(edit self) { @matcher.reorder(@samples.sampler.tallies) }
 
 // Does some of a reordering, and returns true if that finished it.
 pub fn Edition.continue_reordering(edit self, effort: Int) -> Bool {
-  @matcher.continue_reordering(@sampler.tallies, effort)
+  @matcher.continue_reordering(@samples.sampler.tallies, effort)
 }
 
 pub fn Edition.test_order(self, campaign: Campaign) -> List<T> {
@@ -103,7 +104,13 @@ pub fn Edition.test_order(self, campaign: Campaign) -> List<T> {
     return slots.map(slot => source.test(slot))
   }
 
-  tests = @patches.test_order(campaign, @roster.entries[campaign].condition, source.graph)
+  tests = @patches.test_order(
+    campaign,
+    @roster.entries[campaign].condition,
+    source.graph,
+    @matcher.catalog,
+    @samples,
+  )
   tests.map(index => source.test(index))
 }
 
@@ -118,7 +125,14 @@ fn Edition.bring_up_to_date(edit self, places: [u32], run: fn(T) -> Outcome) -> 
   }
 
   known = @matcher.interpreter.answers
-  @patches.run(edit matches, @roster.conditions, known.history, known.of_tests(), run)
+  @patches.run(
+    edit matches,
+    edit @samples,
+    @roster.conditions,
+    known.history,
+    known.of_tests(),
+    run,
+  )
   matches.sort()
   matches.dedup()
   matches

@@ -6,10 +6,10 @@ import ./catalog { Catalog, max_path_size }
 import ./need { Need, Slot }
 import ./sampler { Rota, Tally }
 
-const branch_steps: F32 = 1.0
+pub const branch_steps: F32 = 1.0
 
 // Calling a group's routine takes about as long as this many branches.
-const call_steps: F32 = 30.0
+pub const call_steps: F32 = 30.0
 
 // "(a or b) and c" can fork into the paths "a, c" and "b, c". Few campaigns have the same list of
 // topics, but many have each topic, so this lets them share far more. To keep the code small, a
@@ -28,7 +28,7 @@ const min_chance_to_decide: F32 = 0.002
 const max_short_list = 16
 
 // A group with more parts than this is a long list.
-const max_independent_parts = 16
+pub const max_independent_parts = 16
 
 // Parts that go together can't decide a list more often than their chances add up to. So one that
 // seems to be decided this seldom can't be far misjudged, and isn't sampled.
@@ -131,9 +131,8 @@ pub fn Estimates.add_group(edit self, tallies: [Tally], catalog: Catalog) {
   }
 
   if parts.size > max_independent_parts {
-    is_in_doubt = 1.0 - chance > max_chance_to_trust
-    if is_in_doubt or @has_guesses { @lists_to_sample.push(Slot(group)) }
-    if is_in_doubt and tallies.get(group) is some(tally) {
+    if is_in_doubt(chance) or @has_guesses { @lists_to_sample.push(Slot(group)) }
+    if is_in_doubt(chance) and tallies.get(group) is some(tally) {
       chance = F32(tally.chance_with(chance))
       work = max(work, chance * @steps_of_all(parts))  // If it's true, every part has been tried.
     }
@@ -149,6 +148,9 @@ pub fn Estimates.add_group(edit self, tallies: [Tally], catalog: Catalog) {
     }
   }
 }
+
+// Whether a long list needs its own samples, given the chance that its parts suggest.
+pub fn is_in_doubt(chance: F32) -> Bool { 1.0 - chance > max_chance_to_trust }
 
 inline fn Estimates.add_slot(edit self, chance: F32, work: F32, test_steps: F32, catalog: Catalog) {
   slot = @slots.size
@@ -305,11 +307,15 @@ spec fn needs_in(keys: [u64]) -> [Need] { keys.map(key => need_in(key)) }
 
 // A group ends at its first false part, so a part's rank is what it costs for each time that it
 // settles the matter. Trying the parts in ascending order of rank gives the lowest expected cost.
+pub inline fn rank_of(steps: F32, chance_to_decide: F32) -> F32 {
+  steps / max(chance_to_decide, min_chance_to_decide)
+}
+
 // Ties go by the needs' numbers, so that all groups agree on which of two parts comes first.
 inline fn Estimates.sort_key(self, need: Need) -> u64 {
   claim need_in(result) == need
 
-  rank = @slots[need.slot()].steps / max(@chance_of(need.negated()), min_chance_to_decide)
+  rank = rank_of(@slots[need.slot()].steps, @chance_of(need.negated()))
   (u64(rank.bits()) << 32) | u64(need.number)  // Positive floats sort as their bits do.
 }
 

@@ -49,6 +49,17 @@ pub inline fn Graph.inputs_of(self, node: Condition) -> [Condition] {
   if node.is_group() { @parts_of(node.index()) } else { @protectors_of(node.index()) }
 }
 
+// Returns the tests, protectors and groups that a condition is made of, each after its inputs.
+pub fn Graph.nodes_of(self, condition: Condition) -> List<Condition> {
+  var found = Set.of([condition.node()]), at = 0
+  while at < found.size {
+    for input in @inputs_of(found.key_at(at)) { found.add(input.node()) }
+    at += 1
+  }
+
+  found.into_list().sorted_by(node => (node.is_group(), node.index()))
+}
+
 pub fn Graph.add_test(edit self, protectors: [Condition] = []) -> Condition {
   require protectors.all(each => @has(each) and not each.is_group() and not each.is_negated())
   claim @protectors.all == old @protectors.all + [protectors] and @groups.all == old @groups.all

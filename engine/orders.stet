@@ -1,23 +1,95 @@
 // Says in which order to try the parts of conditions that haven't been compiled.
+//
+// Each condition is ordered as if it shared nothing, so that a change takes no longer among many
+// campaigns than among few.
 
 import ./catalog { is_taken_apart }
 import ./condition { Condition }
+import ./estimates { branch_steps, call_steps, is_in_doubt, rank_of }
 import ./graph { Graph }
+import ./sampler { Tally }
+
+pub type Orders { groups: Map<Size, List<Condition>> = Map() }
+
+type Estimate { chance: F32, steps: F32 }
+type Estimates = Map<Condition, Estimate>
+
+pub fn Orders.new() -> Orders { Orders {} }
+
+// Orders the parts of each group among these nodes, which each come after their inputs.
+pub fn Orders.arrange(
+  edit self,
+  nodes: [Condition],
+  graph: Graph,
+  tally_of: fn(Condition) -> Tally,
+) {
+  var estimates = Estimates()
+  for node in nodes {
+    tally = tally_of(node)
+    estimates[node] = if node.is_group() {
+      parts = graph.parts_of(node.index()).sorted_by(part => {
+        rank_of(estimates[part.node()].steps, chance_of(part.negated(), estimates))
+      })
+
+      @groups[node.index()] = parts
+      estimate_group(parts, tally, estimates)
+    } else {
+      estimate_test(graph.protectors_of(node.index()), tally, estimates)
+    }
+  }
+}
+
+fn estimate_test(protectors: [Condition], tally: Tally, estimates: Estimates) -> Estimate {
+  own_steps = if tally.is_empty() { F32(1) } else { F32(tally.mean_steps()) }
+  steps = branch_steps + in_sequence(protectors, estimates).steps + own_steps
+  Estimate { chance: F32(tally.chance()), steps }
+}
+
+// Only a long list has samples. If it's true, every part has been tried.
+fn estimate_group(parts: [Condition], tally: Tally, estimates: Estimates) -> Estimate {
+  var Estimate { chance, steps } = in_sequence(parts, estimates)
+  if is_in_doubt(chance) and not tally.is_empty() {
+    chance = F32(tally.chance_with(chance))
+    steps = max(steps, chance * parts.sum(part => estimates[part.node()].steps))
+  }
+
+  Estimate { chance, steps: branch_steps + call_steps + steps }
+}
+
+fn chance_of(need: Condition, estimates: Estimates) -> F32 {
+  chance = estimates[need.node()].chance
+  if need.is_negated() { 1.0 - chance } else { chance }
+}
+
+// Returns the chance that these are all true, and the steps to try them until one isn't.
+fn in_sequence(needs: [Condition], estimates: Estimates) -> Estimate {
+  var all = Estimate { chance: 1.0, steps: 0.0 }
+  for need in needs {
+    all.steps += all.chance * estimates[need.node()].steps
+    all.chance *= chance_of(need, estimates)
+  }
+
+  all
+}
+
+pub inline fn Orders.parts_of(self, group: Size) -> [Condition] {
+  @groups.get(group) else panic("a group is arranged before it's used")
+}
 
 // Returns conditions that are all true just when this one is, in the order to try them.
-pub fn needs_of(condition: Condition, graph: Graph) -> List<Condition> {
-  if is_taken_apart(condition, graph) { graph.parts_of(condition.index()) } else { [condition] }
+pub fn Orders.needs_of(self, condition: Condition, graph: Graph) -> List<Condition> {
+  if is_taken_apart(condition, graph) { @parts_of(condition.index()) } else { [condition] }
 }
 
 // Returns the tests of these needs and their protectors, each once, in the order that they're
 // tried.
-pub fn tests_of(needs: [Condition], graph: Graph) -> Set<Size> {
+pub fn Orders.tests_of(self, needs: [Condition], graph: Graph) -> Set<Size> {
   var tests = Set<Size>(), seen_groups = Set<Size>(), stack = needs.reversed()
   while stack.pop() is some(need) {
     if not need.is_group() {
       add_with_protectors(edit tests, need.index(), graph)
     } else if seen_groups.add(need.index()) {
-      stack.extend(graph.parts_of(need.index()).reversed())
+      stack.extend(@parts_of(need.index()).reversed())
     }
   }
 

@@ -87,7 +87,12 @@ pub fn Sampler.next_batch(edit self) -> (Size, Size) {
 
   @left_in_round -= 1
   @batch = if @batch + 1 == @period { 0 } else { @batch + 1 }
-  (@start_of(@batch, @test_count), @start_of(@batch + 1, @test_count))
+  @batch_among(@test_count)
+}
+
+// Returns the same share of some other things to sample as the latest batch is of the tests.
+pub inline fn Sampler.batch_among(self, count: Size) -> (Size, Size) {
+  (@start_of(@batch, count), @start_of(@batch + 1, count))
 }
 
 // Returns the start and end of the range of a rota's groups that go with the latest batch.

@@ -8,9 +8,11 @@ import ./answers { Answer, failed, passed, unknown }
 import ./condition { Condition }
 import ./conditions { Conditions }
 import ./history { History, Outcome }
+import ./orders { Orders }
 
 pub data Scene<T: Test> {
   source: read Conditions<T>,
+  orders: read Orders,
   earlier: [Answer],  // What the program found out about its tests, which are the graph's first.
 }
 
@@ -20,6 +22,7 @@ type Call { group: Condition, at: Size = 0 }
 pub type Walker<T: Test> {
   answers: List<Answer> = [],  // There's one for each node, by its number.
   answered: List<Size> = [],
+  steps: List<u32> = [],  // What each test cost, if it has been answered here.
   calls: List<Call> = [],
   pub readonly history: History<T>,
 }
@@ -35,6 +38,7 @@ internal fn Walker.take_over(edit self, so_far: History<T>, scene: Scene<T>) {
   for number in @answered { @answers[number] = unknown }
   @answered.clear()
   @answers.grow_to(2 * max(graph.test_count(), graph.group_count()), unknown)
+  @steps.grow_to(graph.test_count(), 0)
 }
 
 // Tries these in order, until one is false.
@@ -67,6 +71,18 @@ internal inline fn Walker.meets(
   }
 
   is_met(need, answer)
+}
+
+// Returns how a node that has no slot did on this request, and tries it now if nothing needed it. A
+// group's steps aren't counted, since they depend on what other campaigns have already run.
+internal fn Walker.outcome(
+  edit self,
+  node: Condition,
+  scene: Scene<T>,
+  run: fn(T) -> Outcome,
+) -> Outcome {
+  is_true = @meets(node, scene, run)
+  Outcome { passed: is_true, steps: if node.is_group() { 0 } else { @steps[node.index()] } }
 }
 
 // This and the functions below answer for a condition's node, even if the condition is its
@@ -111,7 +127,7 @@ inline fn Walker.go_on(
   scene: Scene<T>,
   run: fn(T) -> Outcome,
 ) -> Condition? {
-  parts = scene.source.graph.parts_of(call.group.index())
+  parts = scene.orders.parts_of(call.group.index())
   while call.at < parts.size {
     part = parts[call.at]
     var answer = @answer_to(part, scene)
@@ -137,11 +153,13 @@ fn Walker.answer_test(
   known = @answer_to(test, scene)
   if known != unknown { return known }
 
+  @steps[test.index()] = 0
   for protector in scene.source.graph.protectors_of(test.index()) {
     // allow(may-not-terminate): a protector comes before the test that it protects.
     if @answer_test(protector, scene, run) != passed { return @record(test, false) }
   }
 
   outcome = @history.run(proof_only(test.index()), scene.source.test(test.index()), run)
+  @steps[test.index()] = outcome.steps
   @record(test, outcome.passed)
 }

@@ -1,0 +1,31 @@
+// Keeps what's known of each of a graph's tests and long lists, whether or not it has a slot.
+
+import ./catalog { Catalog }
+import ./condition { Condition }
+import ./estimates { max_independent_parts }
+import ./graph { Graph }
+import ./history { Outcome }
+import ./sampler { Period, Sampler, Tally }
+
+pub type Samples {
+  pub sampler: Sampler,  // This has the tallies of those that do.
+  others: Map<Condition, Tally> = Map(),
+}
+
+pub fn Samples.new(catalog: Catalog, period: Period) -> Samples {
+  Samples { sampler: Sampler.new(catalog.test_count, period) }
+}
+
+pub fn is_sampled(node: Condition, graph: Graph) -> Bool {
+  not node.is_group() or graph.parts_of(node.index()).size > max_independent_parts
+}
+
+pub fn Samples.tally_of(self, node: Condition, catalog: Catalog) -> Tally {
+  if catalog.slot_of(node) is some(slot) { return @sampler.tallies.get(slot) else Tally.new() }
+  @others.get(node) else Tally.new()
+}
+
+// Records a sample of a node that has no slot.
+pub fn Samples.record(edit self, node: Condition, outcome: Outcome) {
+  @others.get_or_insert(node, Tally.new()).record(outcome.passed, outcome.steps)
+}

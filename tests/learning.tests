@@ -1,0 +1,116 @@
+// Checks what a machine keeps, learns and forgets as its campaigns change.
+
+import random { Rng }
+import sieve { Builder, Campaign, Condition, Machine, Options, Outcome, Test }
+
+// A detail is protected by the scan.
+type Check = scan | rare | detail | word(Int)
+
+Check is Test {
+  fn protectors(self) -> List<Check> {
+    if self is :detail { [:scan] } else { [] }
+  }
+}
+
+type Request { is_safe: Bool, is_rare: Bool, has_words: Bool }
+
+fn random_request(edit rng: Rng) -> Request {
+  Request { is_safe: rng.chance(0.5), is_rare: rng.chance(0.02), has_words: rng.chance(0.02) }
+}
+
+fn Check.run(self, request: Request) -> Outcome {
+  match self {
+    :scan => Outcome { passed: request.is_safe, steps: 10_000 }
+    :rare => Outcome { passed: request.is_rare, steps: 40 }
+    :detail => Outcome { passed: request.has_words }
+    :word(_) => Outcome { passed: request.has_words }
+  }
+}
+
+// Returns the steps that each of some requests takes.
+fn serve(edit machine: Machine<Check>, count: Size, seed: Int = 1) -> ignorable List<Int> {
+  var rng = random.new(seed)
+  List.filled_by(count, _ => {
+    request = random_request(edit rng)
+    var steps = 0
+    _ = machine.find_matches(check => {
+      outcome = check.run(request)
+      steps += outcome.steps
+      outcome
+    })
+
+    steps
+  })
+}
+
+fn all_of(edit maker: Builder<Check>, checks: [Check]) -> Condition<Check> {
+  maker.all_of(checks.map(check => maker.passes(check)))
+}
+
+// Makes a campaign of each list, which needs all of its tests.
+fn machine_for(lists: [List<Check>], options: Options = Options {}) -> Machine<Check> {
+  var builder = Builder<Check>.new()
+  for checks in lists { builder.add_campaign(all_of(edit builder, checks)) }
+  builder.build(options)
+}
+
+fn add(edit machine: Machine<Check>, checks: [Check]) -> ignorable Campaign {
+  var maker = Builder<Check>.new()
+  machine.add_campaign(all_of(edit maker, checks), maker)
+}
+
+test "a new condition is at once ordered by what's known of its tests" {
+  var machine = machine_for([[:scan, :rare]]), maker = Builder<Check>.new()
+  serve(edit machine, 60_000)
+  wanted = maker.all_of([maker.passes(:scan).negated(), maker.passes(:rare)])
+  campaign = each(Campaign(0), Campaign(1))
+  if campaign == 0 {
+    machine.replace_condition(0, wanted, maker)
+  } else {
+    machine.add_campaign(wanted, maker)
+  }
+
+  expect machine.test_order(campaign) == [:rare, :scan]
+  expect serve(edit machine, 4000, seed: 2).sum() < 4000 * 600
+}
+
+test "a new test is sampled before any reordering, no more often for having many users" {
+  var machine = machine_for([], Options { reorder_every: none })
+  add(edit machine, [:scan, :rare])
+  serve(edit machine, 6400)
+  for _ in 0..100 {
+    expect machine.test_order(add(edit machine, [:scan, :rare])) == [:rare, :scan]
+  }
+
+  machine.remove(0)
+  expect serve(edit machine, 6400).sum() < 6400 * 600
+}
+
+test "a new test stops being sampled with its last active campaign" {
+  var machine = machine_for([[:rare]], Options { reorder_every: none })
+  for _ in 0..2 { add(edit machine, [:scan]) }
+  machine.pause(1)
+  machine.remove(2)
+  expect serve(edit machine, 200).all(steps => steps == 40)
+}
+
+test "a new condition's order allows for what a test's protectors cost" {
+  var machine = machine_for([[:detail], [:rare]])
+  serve(edit machine, 6400)
+  expect machine.test_order(add(edit machine, [:detail, :rare])) == [:rare, :scan, :detail]
+}
+
+// If its 3,000 words were independent, the list would nearly always be true.
+fn add_scan_and_list(edit machine: Machine<Check>) -> ignorable Campaign {
+  var maker = Builder<Check>.new()
+  scan = maker.passes(:scan)
+  list = maker.any_of(List.filled_by(3000, number => maker.passes(:word(number))))
+  machine.add_campaign(maker.all_of([scan, list]), maker)
+}
+
+test "a new list of words that pass together is sampled as a whole" {
+  var machine = machine_for([], Options { sample_every: 4, reorder_every: none })
+  add_scan_and_list(edit machine)
+  serve(edit machine, 1000)
+  expect machine.test_order(add_scan_and_list(edit machine))[0] != :scan
+}
