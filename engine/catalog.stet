@@ -65,26 +65,68 @@ pub spec fn Catalog.stands_for(self, graph: Graph, campaigns: [Condition]) -> Bo
     }
 }
 
+// Makes a whole catalog at once.
 pub fn Catalog.new(graph: Graph, campaigns: [Condition]) -> Catalog {
   require campaigns.all(condition => graph.has(condition))
   claim result.stands_for(graph, campaigns)
 
-  var numbering = Numbering { group_slots: List.filled(graph.group_count(), no_slot) }
-  inputs = numbering.give_slots(graph, used_groups(graph, campaigns))
-  needs = numbering.needs_of_campaigns(campaigns, graph)
-  spec numbered = numbering
-  var catalog = Catalog {
-    test_count: graph.test_count(),
-    inputs,
-    campaigns: needs,
-    group_slots: numbering.group_slots,
-  }
+  var outline = Outline.start
+  loop {
+    invariant outline.is_right(graph, campaigns)
 
-  catalog.count_users()
-  catalog.find_alternatives()
-  catalog.find_popularity()
-  proof numbering_keeps_meanings(numbered, catalog, graph, campaigns)
-  catalog
+    match take outline {
+      :done(catalog) => return catalog
+      partial => outline = partial.after_pass(graph, campaigns)
+    }
+  }
+}
+
+// A catalog that's partly made. It's made in passes, so that no request has to wait for them all.
+pub type Outline =
+  | start
+  | marked(is_used: List<Bool>)
+  | numbered(Numbering, inputs: Lists<Need>)
+  | listed(Catalog)
+  | counted(Catalog)
+  | done(Catalog)
+
+internal fn Outline.after_pass(take self, graph: Graph, campaigns: [Condition]) -> Outline {
+  proved require @is_right(graph, campaigns)
+  claim result.is_right(graph, campaigns)
+
+  match take self {
+    :start => :marked(used_groups(graph, campaigns))
+    :marked(is_used) => {
+      var numbering = Numbering { group_slots: List.filled(graph.group_count(), no_slot) }
+      inputs = numbering.give_slots(graph, is_used)
+      :numbered(numbering, inputs)
+    }
+    :numbered(numbering, inputs) => {
+      spec numbered = numbering
+      needs = numbering.needs_of_campaigns(campaigns, graph)
+      catalog = Catalog {
+        test_count: graph.test_count(),
+        inputs,
+        campaigns: needs,
+        group_slots: numbering.group_slots,
+      }
+
+      proof numbering_keeps_meanings(numbered, catalog, graph, campaigns)
+      :listed(catalog)
+    }
+    :listed(listed) => {
+      var catalog = listed
+      catalog.count_users()
+      catalog.find_alternatives()
+      :counted(catalog)
+    }
+    :counted(counted) => {
+      var catalog = counted
+      catalog.find_popularity()
+      :done(catalog)
+    }
+    :done(catalog) => :done(catalog)
+  }
 }
 
 pub fn Catalog.slot_count(self) -> Size { @inputs.count() }
@@ -127,7 +169,7 @@ pub fn is_taken_apart(condition: Condition, graph: Graph) -> Bool {
     and 1 < graph.parts_of(condition.index()).size <= max_path_size
 }
 
-type Numbering {
+pub type Numbering {
   group_slots: List<Slot>,  // The slot of each of the graph's groups, if it has one.
   groups: ProofOnly<List<Size>> = proof_only([]),  // The groups that do, in order.
 }

@@ -161,3 +161,17 @@ proof fn numbering_keeps_meanings(
     graph.group_needs_its_parts(source, campaigns[at])
   }
 }
+
+// The passes so far are right.
+pub spec fn Outline.is_right(self, source: Graph, campaigns: [Condition]) -> Bool {
+  source.has_all(campaigns) and match self {
+    :start => true
+    :marked(is_used) => has_parts_marked(source, is_used, 0)
+      and every condition in campaigns { are_marked(parts_needed(condition, source), is_used) }
+    :numbered(numbering, inputs) => numbering.describes(inputs.all, source)
+      and every condition in campaigns {
+        numbering.has_slots(parts_needed(condition, source), source)
+      }
+    :listed(catalog) | :counted(catalog) | :done(catalog) => catalog.stands_for(source, campaigns)
+  }
+}
