@@ -10,6 +10,7 @@ import ./engine/bytecode
 import ./engine/condition
 import ./engine/conditions { Conditions, are_safe, protectors_of }
 import ./engine/edition { Edition }
+import ./engine/editions { Editions }
 import ./engine/handle { Fingerprints, named_by }
 import ./engine/history
 import ./engine/ranking { is_ascending }
@@ -157,15 +158,12 @@ pub fn Builder.build(take self, options: Options = Options {}) -> Machine<T> use
   // This memory is given up as soon as it can be, for the compiler to use.
   @fingerprints = Fingerprints.new()
   numbers_given = @campaigns.size
-  Machine {
-    edition: Edition.new(
-      replace(edit @conditions, Conditions.new()),
-      @campaigns.take(),
-      options.sample_every,
-    ),
-    numbers_given,
-    reorder_every: options.reorder_every,
-  }
+  first = Edition.new(
+    replace(edit @conditions, Conditions.new()),
+    @campaigns.take(),
+    options.sample_every,
+  )
+  Machine { editions: Editions.new(first), numbers_given, reorder_every: options.reorder_every }
 }
 
 fn Builder.handle_of(edit self, made: condition.Condition) -> Condition<T> {
@@ -182,7 +180,7 @@ fn Builder.conditions_of(self, handles: [Condition<T>]) -> List<condition.Condit
 // A machine learns from each request, so give each thread its own. It has no clock or other outside
 // input, so the same changes and requests always lead to the same orders.
 pub type Machine<T: Test> {
-  edition: Edition<T>,
+  editions: Editions<T>,
   numbers_given: Size,
   reorder_every: Period?,
   requests_since_reorder: Int = 0,
@@ -190,13 +188,13 @@ pub type Machine<T: Test> {
 }
   claim are_safe(@latest_runs)
   claim every campaign: Campaign {
-    campaign < @numbers_given or @edition.roster.state(campaign) == :removed
+    campaign < @numbers_given or @editions.current.roster.state(campaign) == :removed
   }
 
 // For claims: whether an active or paused campaign's present condition is true of a request on
 // which just these tests pass.
 pub spec fn Machine.is_true(self, campaign: Campaign, passing: [T]) -> Bool {
-  @edition.roster.is_true(campaign, passing)
+  @editions.current.roster.is_true(campaign, passing)
 }
 
 pub spec fn Machine.suits(self, campaign: Int, passing: [T]) -> Bool {
@@ -276,8 +274,8 @@ pub fn Machine.find_matches(edit self, run: fn(T) -> Outcome) -> List<Campaign> 
   claim history.History.start_request.calls.size == 1 except [run]
   claim before history.History.run { history.History.start_request called } except [run]
 
-  matches = @edition.run(run)
-  @latest_runs = proof_only(@edition.runs())
+  matches = @editions.run(run)
+  @latest_runs = proof_only(@editions.current.runs())
   if @reorder_every is some(period) {
     @requests_since_reorder += 1
     if @requests_since_reorder >= period { @continue_reordering() }
@@ -300,7 +298,7 @@ pub fn Machine.add_campaign(
   campaign = Campaign(@numbers_given)
   entry = Entry { condition: @adopt(wanted, maker) }
   @numbers_given += 1
-  @edition.set(campaign, entry)
+  @editions.set(campaign, entry)
   campaign
 }
 
@@ -328,7 +326,7 @@ pub fn Machine.replace_condition(
 
   state = @entry_to_change(campaign).state
   entry = Entry { condition: @adopt(wanted, maker), state }
-  @edition.set(campaign, entry)
+  @editions.set(campaign, entry)
 }
 
 // Stops a campaign from matching until it's resumed. Pausing a paused one does nothing.
@@ -377,10 +375,11 @@ pub fn Machine.remove(edit self, campaign: Campaign) fails ChangeError uses noth
 }
 
 // Rewires all the branches now, by the samples so far. That takes as long as hundreds of requests.
+// After a change it can take as long as a build, and gives up what no campaign needs any more.
 pub fn Machine.reorder(edit self) uses nothing {
   claim @keeps_others(none, old self) and @campaign_count() == old @campaign_count()
 
-  @edition.reorder()
+  @editions.reorder()
   @requests_since_reorder = 0
 }
 
@@ -390,12 +389,12 @@ pub fn Machine.reorder(edit self) uses nothing {
 pub fn Machine.test_order(self, campaign: Campaign) -> List<T> uses nothing {
   require campaign < @campaign_count()
 
-  @edition.test_order(campaign)
+  @editions.current.test_order(campaign)
 }
 
 pub fn Machine.status(self, campaign: Campaign) -> Status uses nothing {
   if campaign >= @numbers_given { return :never_given }
-  match @edition.roster.state(campaign) {
+  match @editions.current.roster.state(campaign) {
     :active => :active
     :paused => :paused
     :removed => :removed
@@ -407,24 +406,24 @@ pub fn Machine.campaign_count(self) -> Size { @numbers_given }
 
 fn Machine.entry_to_change(self, campaign: Campaign) -> Entry {
   match @status(campaign) {
-    :active | :paused => @edition.roster.entries[campaign]
+    :active | :paused => @editions.current.roster.entries[campaign]
     :removed => fail ChangeError.removed
     :never_given => fail ChangeError.never_given
   }
 }
 
 fn Machine.adopt(edit self, wanted: Condition<T>, maker: Builder<T>) -> condition.Condition {
-  @edition.adopt(maker.fingerprints.condition_of(wanted, maker.conditions.graph), maker.conditions)
+  @editions.adopt(maker.fingerprints.condition_of(wanted, maker.conditions.graph), maker.conditions)
 }
 
 fn Machine.set_state(edit self, campaign: Campaign, state: State) {
   entry = @entry_to_change(campaign)
-  if entry.state != state { @edition.set(campaign, Entry { ..entry, state }) }
+  if entry.state != state { @editions.set(campaign, Entry { ..entry, state }) }
 }
 
 fn Machine.continue_reordering(edit self) {
   effort = effort_per_request(@campaign_count())
-  if @edition.continue_reordering(effort) { @requests_since_reorder = 0 }
+  if @editions.continue_reordering(effort) { @requests_since_reorder = 0 }
 }
 
 // How much of a reordering one request does. It grows with the campaigns, as the request's own cost

@@ -17,7 +17,7 @@ import ./patches { Patches }
 import ./ranking { is_ascending }
 import ./roster { Entry, Roster }
 import ./sampler { Period }
-import ./samples { Samples }
+import ./samples { Samples, is_sampled }
 
 pub type Edition<T: Test> {
   pub readonly roster: Roster<T>,
@@ -59,6 +59,24 @@ pub fn Edition.new(
   }
 }
 
+// The matcher is for these conditions, which are those of the roster's campaigns.
+internal fn Edition.renewed(
+  take next: Roster<T>,
+  take compiled: List<Condition>,
+  take running: Matcher<T>,
+  take known: Samples,
+) -> Edition<T> {
+  Edition {
+    compiled_from: proof_only(next.conditions.graph),
+    roster: next,
+    compiled,
+    matcher: running,
+    samples: known,
+    patches: Patches<T>.new(),
+    is_as_built: false,
+  }
+}
+
 // Returns the campaigns that suit one request, and takes the next samples on it.
 pub inline fn Edition.run(edit self, run: fn(T) -> Outcome) -> List<Campaign> {
   claim is_ascending(result) and are_safe(@runs())
@@ -86,6 +104,55 @@ pub fn Edition.set(edit self, campaign: Campaign, entry: Entry) {
   if entry.state == :active and compiled_place(campaign, @roster.entries, @compiled) is none {
     @patches.add(campaign, entry.condition, @roster.conditions.graph, @matcher.catalog, @samples)
   }
+}
+
+// Makes a campaign what it is in the edition that this one is to replace.
+internal fn Edition.catch_up(
+  edit self,
+  campaign: Campaign,
+  current: Edition<T>,
+  edit made: Copies,
+) {
+  state = current.roster.state(campaign)
+  if state == :removed {
+    if @roster.entries.get(campaign) is some(own) { @set(campaign, Entry { ..own, state }) }
+    return
+  }
+
+  wanted = current.roster.entries[campaign].condition
+  own = @roster.adopt(wanted, current.roster.conditions, edit made)
+
+  // Its patch is ordered by the latest samples.
+  if state == :active {
+    for node in current.roster.conditions.graph.nodes_of(wanted) {
+      current.pass_on_tally(node, made.nodes[node], edit @samples, @matcher.catalog)
+    }
+  }
+
+  @set(campaign, Entry { condition: own, state })
+}
+
+// Returns what's known of the nodes that have been copied, for the next edition's catalog.
+pub fn Edition.samples_for(self, catalog: Catalog, made: Copies) -> Samples {
+  var known = @samples.successor(catalog)
+  for node, its_copy in made.nodes { @pass_on_tally(node, its_copy, edit known, catalog) }
+  known
+}
+
+pub fn Edition.take_samples(edit self, current: Edition<T>, made: Copies) {
+  @samples = current.samples_for(@matcher.catalog, made)
+}
+
+inline fn Edition.pass_on_tally(
+  self,
+  node: Condition,
+  its_copy: Condition,
+  edit known: Samples,
+  catalog: Catalog,
+) {
+  if not is_sampled(node, @roster.conditions.graph) { return }
+  tally = @samples.tally_of(node, @matcher.catalog)
+  if not tally.is_empty() { known.set_tally(its_copy, tally, catalog) }
 }
 
 pub fn Edition.reorder(edit self) { @matcher.reorder(@samples.sampler.tallies) }

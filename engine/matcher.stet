@@ -27,8 +27,19 @@ pub type Matcher<T: Owned + Copy> {
 pub fn Matcher.new(take tests: List<T>, take catalog: Catalog, tallies: [Tally]) -> Matcher<T> {
   claim identical(result.catalog, catalog) and identical(result.history().tests, tests)
 
-  var runner = Interpreter.new(tests, catalog)
   current = compile(catalog, tallies)
+  Matcher.with_program(tests, catalog, current)
+}
+
+internal fn Matcher.with_program(
+  take tests: List<T>,
+  take catalog: Catalog,
+  take current: Compiled,
+) -> Matcher<T> {
+  proved require current.program.is_right(catalog)
+  claim identical(result.catalog, catalog) and identical(result.history().tests, tests)
+
+  var runner = Interpreter.new(tests, catalog)
   runner.prepare_for(current.program)
   Matcher { current, interpreter: runner, catalog }
 }

@@ -35,6 +35,8 @@ pub spec fn Roster.agrees_on(self, campaign: Campaign, other: Roster<T>) -> Bool
   }
 }
 
+pub fn Roster.empty() -> Roster<T> { Roster { conditions: Conditions<T>.new(), entries: Map() } }
+
 // Makes an active campaign of each condition, and numbers them from 0.
 pub fn Roster.new(take conditions: Conditions<T>, campaigns: [Condition]) -> Roster<T> {
   require campaigns.all(condition => conditions.graph.has(condition))
@@ -54,6 +56,11 @@ pub spec fn Roster.is_numbered(self, campaigns: [Condition]) -> Bool {
 
 pub fn Roster.state(self, campaign: Campaign) -> State {
   @entries.get(campaign)?.state else :removed
+}
+
+// Returns the active and paused campaigns.
+pub fn Roster.remaining(self) -> List<Campaign> {
+  @entries.filter_map((campaign, entry) => if entry.state == :removed { none } else { campaign })
 }
 
 pub fn Roster.set(edit self, campaign: Campaign, entry: Entry) {

@@ -75,6 +75,17 @@ pub fn Sampler.new(test_count: Size, period: Period) -> Sampler {
   Sampler { tallies: List.filled(test_count, Tally.new()), test_count, period }
 }
 
+// Returns a sampler for other tests, which goes on with this one's round. If each began afresh, and
+// they were replaced often, they might only ever reach the same few batches.
+pub fn Sampler.successor(self, test_count: Size) -> Sampler {
+  Sampler { ..self, tallies: List.filled(test_count, Tally.new()), test_count }
+}
+
+pub fn Sampler.set_tally(edit self, slot: Size, tally: Tally) {
+  @tallies.grow_to(slot + 1, Tally.new())
+  @tallies[slot] = tally
+}
+
 // Returns the start and end of the range of tests that the next request should sample.
 pub fn Sampler.next_batch(edit self) -> (Size, Size) {
   if @left_in_round == 0 {

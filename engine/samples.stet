@@ -16,6 +16,11 @@ pub fn Samples.new(catalog: Catalog, period: Period) -> Samples {
   Samples { sampler: Sampler.new(catalog.test_count, period) }
 }
 
+// Returns samples for another catalog, which has none yet.
+pub fn Samples.successor(self, catalog: Catalog) -> Samples {
+  Samples { sampler: @sampler.successor(catalog.test_count) }
+}
+
 pub fn is_sampled(node: Condition, graph: Graph) -> Bool {
   not node.is_group() or graph.parts_of(node.index()).size > max_independent_parts
 }
@@ -23,6 +28,14 @@ pub fn is_sampled(node: Condition, graph: Graph) -> Bool {
 pub fn Samples.tally_of(self, node: Condition, catalog: Catalog) -> Tally {
   if catalog.slot_of(node) is some(slot) { return @sampler.tallies.get(slot) else Tally.new() }
   @others.get(node) else Tally.new()
+}
+
+pub fn Samples.set_tally(edit self, node: Condition, tally: Tally, catalog: Catalog) {
+  if catalog.slot_of(node) is some(slot) {
+    @sampler.set_tally(slot, tally)
+  } else {
+    @others[node] = tally
+  }
 }
 
 // Records a sample of a node that has no slot.

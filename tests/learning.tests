@@ -114,3 +114,79 @@ test "a new list of words that pass together is sampled as a whole" {
   serve(edit machine, 1000)
   expect machine.test_order(add_scan_and_list(edit machine))[0] != :scan
 }
+
+test "a list keeps its samples through reorderings, even while it's paused" {
+  var machine = machine_for([[:rare]], Options { sample_every: 4, reorder_every: none })
+  add_scan_and_list(edit machine)
+  if each(false, true) { machine.reorder() }
+  serve(edit machine, 1000)
+  machine.pause(1)
+  machine.reorder()
+  expect machine.test_order(1)[0] != :scan
+
+  machine.resume(1)
+  machine.reorder()
+  expect machine.test_order(1)[0] != :scan
+}
+
+test "after a reordering, a paused or removed campaign's test isn't run at all" {
+  var machine = machine_for([[:scan], [:rare]]), rng = random.new(1)
+  machine.pause(0)
+  machine.reorder()
+  expect serve(edit machine, 1000).all(steps => steps == 40)
+
+  machine.resume(0)
+  for _ in 0..1000 {
+    request = random_request(edit rng)
+    expect machine.find_matches(check => check.run(request)).has(0) == request.is_safe
+  }
+
+  machine.remove(0)
+  machine.reorder()
+  expect serve(edit machine, 1000).all(steps => steps == 40)
+}
+
+test "a test keeps its samples while only a paused campaign uses it" {
+  var machine = machine_for([[:scan], [:rare]])
+  serve(edit machine, 6400)
+  machine.pause(0)
+  for number in 0..3 {
+    add(edit machine, [:word(number)])
+    machine.reorder()
+    serve(edit machine, 100)
+  }
+
+  expect machine.test_order(add(edit machine, [:scan, :rare])) == [:rare, :scan]
+}
+
+test "paused and removed campaigns don't count as sharers" {
+  var machine =
+    machine_for(List.filled_by(1001, at => if at == 0 { [:scan, :rare] } else { [:scan] }))
+  serve(edit machine, 6400)
+  expect machine.test_order(0) == [:scan, :rare]
+
+  for campaign in 1..=1000 {
+    if campaign % 2 == 0 {
+      machine.pause(Campaign(campaign))
+    } else {
+      machine.remove(Campaign(campaign))
+    }
+  }
+
+  machine.reorder()
+  expect machine.test_order(0) == [:rare, :scan]
+}
+
+test "every test is still sampled if each request has a change and a reordering" {
+  var machine = machine_for([[:scan, :rare]]), counts = [0, 0]
+  for _ in 0..6400 {
+    machine.remove(add(edit machine, []))
+    machine.reorder()
+    _ = machine.find_matches(check => {
+      counts[Int(check == :rare)] += 1
+      check.run(Request { is_safe: true, is_rare: false, has_words: false })
+    })
+  }
+
+  expect machine.test_order(0) == [:rare, :scan] and 99 <= counts[0] < 200
+}

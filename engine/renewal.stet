@@ -1,0 +1,138 @@
+// Makes the next edition, from just the campaigns that remain. That's how a reordering goes once
+// something has changed, and it's cut into pieces as compiling is.
+//
+// The active campaigns are copied into a new graph and compiled, so the program has only the tests
+// that they need. The paused ones are copied afterward.
+
+import ../sieve { Test }
+import ./bytecode { Campaign }
+import ./catalog { Catalog, Outline }
+import ./compiler { Draft }
+import ./condition { Condition }
+import ./copies { Copies }
+import ./edition { Edition }
+import ./matcher { Matcher }
+import ./roster { Entry, Roster }
+import ./samples { Samples }
+
+// Roughly how long it takes to copy a campaign or one of its nodes, and to make a patch. These are
+// in the compiler's units.
+const copy_effort = 10
+const patch_effort = 200
+
+pub type Renewal<T: Test> {
+  copies: Copies,                 // These are from the current edition's graph to the next one's.
+  behind: Set<Campaign> = Set(),  // The campaigns to bring up to date once it's compiled.
+  stage: Stage<T>,
+}
+
+// The stages of the work, in the order that they're done.
+type Stage<T: Test> =
+  | copying(Roster<T>, uncopied: List<Campaign>)
+  | cataloging(Roster<T>, compiled: List<Condition>, Outline)
+  | compiling(Roster<T>, compiled: List<Condition>, Catalog, Samples, Draft)
+  | catching_up(Edition<T>)
+
+pub fn Renewal.new(current: Edition<T>) -> Renewal<T> {
+  var uncopied = current.roster.remaining()
+  uncopied.sort()
+  uncopied.reverse()
+  Renewal { copies: Copies.new(), stage: :copying(Roster<T>.empty(), uncopied) }
+}
+
+// Does pieces of the work until it has spent this much effort.
+internal fn Renewal.after(take self, effort: Int, current: Edition<T>) -> Renewal<T> {
+  var renewal = self, left = effort
+  while left > 0 and not renewal.is_done() {
+    renewal.stage =
+      (take renewal.stage).after(edit left, current, edit renewal.copies, edit renewal.behind)
+  }
+
+  renewal
+}
+
+pub fn Renewal.is_done(self) -> Bool { @stage is :catching_up(_) and @behind.is_empty() }
+
+internal fn Renewal.finish(take self, current: Edition<T>) -> Edition<T> {
+  :catching_up(made) = take @stage else panic("it's done")
+  var next = made
+  next.take_samples(current, @copies)
+  next
+}
+
+// Works on one stage until that's over, or there's no effort left.
+fn Stage.after(
+  take self,
+  edit left: Int,
+  current: Edition<T>,
+  edit made: Copies,
+  edit behind: Set<Campaign>,
+) -> Stage<T> {
+  match take self {
+    :copying(next, uncopied) =>
+      after_copying(next, uncopied, edit left, current.roster, edit made, edit behind)
+    :cataloging(next, compiled, :done(catalog)) => {
+      left -= catalog.slot_count()
+      (known, draft) = (current.samples_for(catalog, made), Draft.new(catalog))
+      :compiling(next, compiled, catalog, known, draft)
+    }
+    :cataloging(next, compiled, outline) => {
+      left -= compiled.size + next.conditions.graph.group_count()
+      further = outline.after_pass(next.conditions.graph, compiled)
+      :cataloging(next, compiled, further)
+    }
+    :compiling(next, compiled, catalog, known, draft) => {
+      var further = draft
+      further.advance(catalog, known.sampler.tallies, left)
+      if not further.is_done() {
+        left = 0
+        return :compiling(next, compiled, catalog, known, further)
+      }
+
+      left -= catalog.slot_count()
+      program = further.finish(catalog)
+      running = Matcher.with_program(next.conditions.tests.keys(), catalog, program)
+      :catching_up(Edition.renewed(next, compiled, running, known))
+    }
+    :catching_up(compiled) => {
+      var next = compiled
+      while left > 0 and not behind.is_empty() {
+        campaign = behind.key_at(behind.size - 1)
+        behind.swap_remove(campaign)
+        next.catch_up(campaign, current, edit made)
+        left -= if next.roster.state(campaign) == :active { patch_effort } else { 4 * copy_effort }
+      }
+
+      :catching_up(next)
+    }
+  }
+}
+
+fn after_copying<T: Test>(
+  take next: Roster<T>,
+  take uncopied: List<Campaign>,
+  edit left: Int,
+  current: Roster<T>,
+  edit made: Copies,
+  edit behind: Set<Campaign>,
+) -> Stage<T> {
+  while left > 0 {
+    campaign = uncopied.pop() else {
+      compiled = next.entries.map((_, entry) => entry.condition)
+      return :cataloging(next, compiled, :start)
+    }
+
+    entry = current.entries[campaign]
+    nodes_before = made.nodes.size
+    if entry.state == :active {
+      own = next.adopt(entry.condition, current.conditions, edit made)
+      next.set(campaign, Entry { condition: own })
+    } else {
+      behind.add(campaign)
+    }
+
+    left -= copy_effort * (1 + made.nodes.size - nodes_before)
+  }
+
+  :copying(next, uncopied)
+}
