@@ -278,7 +278,9 @@ pub fn Machine.find_matches(edit self, run: fn(T) -> Outcome) -> List<Campaign> 
   @latest_runs = proof_only(@editions.current.runs())
   if @reorder_every is some(period) {
     @requests_since_reorder += 1
-    if @requests_since_reorder >= period { @continue_reordering() }
+    if @requests_since_reorder >= period and @editions.continue_reordering() {
+      @requests_since_reorder = 0
+    }
   }
 
   matches
@@ -420,12 +422,3 @@ fn Machine.set_state(edit self, campaign: Campaign, state: State) {
   entry = @entry_to_change(campaign)
   if entry.state != state { @editions.set(campaign, Entry { ..entry, state }) }
 }
-
-fn Machine.continue_reordering(edit self) {
-  effort = effort_per_request(@campaign_count())
-  if @editions.continue_reordering(effort) { @requests_since_reorder = 0 }
-}
-
-// How much of a reordering one request does. It grows with the campaigns, as the request's own cost
-// does, so that a larger machine takes no more requests to reorder.
-fn effort_per_request(campaign_count: Size) -> Size { max(320, campaign_count / 64) }

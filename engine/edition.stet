@@ -162,6 +162,9 @@ pub fn Edition.continue_reordering(edit self, effort: Int) -> Bool {
   @matcher.continue_reordering(@samples.sampler.tallies, effort)
 }
 
+pub fn Edition.is_reordering(self) -> Bool { @matcher.is_reordering() }
+pub fn Edition.patch_count(self) -> Size { @patches.all.size }
+
 pub fn Edition.test_order(self, campaign: Campaign) -> List<T> {
   if @roster.state(campaign) == :removed { return [] }
 

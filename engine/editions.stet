@@ -11,6 +11,7 @@ import ./roster { Entry }
 
 pub type Editions<T: Test> {
   pub readonly current: Edition<T>,
+  renewal: Renewal<T>? = none,
   has_changed: Bool = false,  // Whether a campaign has, since the latest renewal began.
 }
 
@@ -25,16 +26,38 @@ pub fn Editions.adopt(edit self, wanted: Condition, source: Conditions<T>) -> Co
 pub fn Editions.set(edit self, campaign: Campaign, entry: Entry) {
   @current.set(campaign, entry)
   @has_changed = true
+  if edit @renewal is some(renewal) { renewal.follow_change(campaign, @current) }
 }
 
 pub fn Editions.reorder(edit self) {
-  if not @has_changed { return @current.reorder() }
+  if not @has_changed and @renewal is none { return @current.reorder() }
 
-  @has_changed = false
-  @current = Renewal.new(@current).after(Int.max_value(), @current).finish(@current)
+  // One that's under way may be out of date, so it starts again.
+  @renewal = none
+  while not @continue_renewal(Int.max_value()) {}
 }
 
-// Does some of a reordering, and returns true if that finished it.
-pub fn Editions.continue_reordering(edit self, effort: Int) -> Bool {
-  @current.continue_reordering(effort)
+// Does one request's share of a reordering, and returns true if that finished it.
+pub fn Editions.continue_reordering(edit self) -> Bool {
+  effort = @effort_per_request()
+  if @renewal is not none or (@has_changed and not @current.is_reordering()) {
+    @continue_renewal(effort)
+  } else {
+    @current.continue_reordering(effort)
+  }
+}
+
+// Returns true if that finished it.
+fn Editions.continue_renewal(edit self, effort: Int) -> Bool {
+  if @renewal is none { @has_changed = false }
+  renewal = (@renewal.take() else Renewal.new(@current)).after(effort, @current)
+  is_done = renewal.is_done()
+  if is_done { @current = renewal.finish(@current) } else { @renewal = renewal }
+  is_done
+}
+
+// This grows with the campaigns and the patches, as the request's own cost does. So a larger
+// machine takes no more requests to reorder, and one that has had many changes takes fewer.
+fn Editions.effort_per_request(self) -> Int {
+  max(320, @current.roster.entries.size / 64) + @current.patch_count()
 }

@@ -75,6 +75,8 @@ pub fn Matcher.run(edit self, edit sampler: Sampler, run: fn(T) -> Outcome) -> L
 
 pub fn Matcher.reorder(edit self, tallies: [Tally]) { @switch_to(compile(@catalog, tallies)) }
 
+pub fn Matcher.is_reordering(self) -> Bool { @draft is not none }
+
 // Does some of a reordering, and returns true if that finished it.
 pub fn Matcher.continue_reordering(edit self, tallies: [Tally], effort: Int) -> Bool {
   var draft = @draft.take() else Draft.new(@catalog)

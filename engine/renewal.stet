@@ -2,7 +2,8 @@
 // something has changed, and it's cut into pieces as compiling is.
 //
 // The active campaigns are copied into a new graph and compiled, so the program has only the tests
-// that they need. The paused ones are copied afterward.
+// that they need. Then the new edition catches up with the paused ones, and with any that have
+// changed since. So a change never makes the work start again.
 
 import ../sieve { Test }
 import ./bytecode { Campaign }
@@ -49,6 +50,16 @@ internal fn Renewal.after(take self, effort: Int, current: Edition<T>) -> Renewa
   }
 
   renewal
+}
+
+// This has to be called after each change. Once the next edition is catching up, it takes a change
+// at once, since it could otherwise fall behind faster than it caught up.
+internal fn Renewal.follow_change(edit self, campaign: Campaign, current: Edition<T>) {
+  if edit @stage is :catching_up(next) {
+    next.catch_up(campaign, current, edit @copies)
+  } else {
+    @behind.add(campaign)
+  }
 }
 
 pub fn Renewal.is_done(self) -> Bool { @stage is :catching_up(_) and @behind.is_empty() }

@@ -146,6 +146,18 @@ test "after a reordering, a paused or removed campaign's test isn't run at all" 
   expect serve(edit machine, 1000).all(steps => steps == 40)
 }
 
+// The other campaigns make each reordering take many requests, so the change may come at any point
+// of one.
+test "a reordering that the machine starts by itself drops a paused or removed campaign's test" {
+  lists = List.filled_by(300, at => if at == 0 { [Check.scan].list() } else { [:rare, :word(at)] })
+  var machine = machine_for(lists, Options { sample_every: 1, reorder_every: 10 })
+  if each(false, true) { machine.remove(299) }
+  serve(edit machine, each(0..100))
+  if each(false, true) { machine.pause(0) } else { machine.remove(0) }
+  serve(edit machine, 200)
+  expect serve(edit machine, 100).all(steps => steps < 10_000)
+}
+
 test "a test keeps its samples while only a paused campaign uses it" {
   var machine = machine_for([[:scan], [:rare]])
   serve(edit machine, 6400)
