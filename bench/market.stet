@@ -61,6 +61,81 @@ pub fn plain_matches(rules: [Rule], page: Page) -> List<Campaign> {
   matches
 }
 
+// Makes the changes of a busy day, and keeps a plain record of the campaigns.
+pub type Desk {
+  rules: List<Rule>,
+  is_active: List<Bool>,
+  rng: Rng,
+  turn: Int = 0,
+  paused: Campaign = 0,
+}
+
+pub type Change =
+  | add(Rule)
+  | pause(Campaign)
+  | resume(Campaign)
+  | replace(Campaign, Rule)
+  | remove(Campaign)
+
+pub fn Desk.new(take rules: List<Rule>) -> Desk {
+  Desk { is_active: rules.map(_ => true), rules, rng: random.new(7) }
+}
+
+// The kinds of change take turns, and a paused campaign is resumed by the next.
+pub fn Desk.next_change(edit self) -> Change {
+  @turn += 1
+  match @turn % 5 {
+    1 => {
+      rule = random_rule(edit @rng)
+      @rules.push(rule)
+      @is_active.push(true)
+      :add(rule)
+    }
+    2 => {
+      @paused = @stop_one()
+      :pause(@paused)
+    }
+    3 => {
+      @is_active[@paused] = true
+      :resume(@paused)
+    }
+    4 => {
+      campaign = @random_active()
+      @rules[campaign] = random_rule(edit @rng)
+      :replace(campaign, @rules[campaign])
+    }
+    else => :remove(@stop_one())
+  }
+}
+
+pub fn Desk.plain_matches(self, page: Page) -> List<Campaign> {
+  plain_matches(@rules, page).filter(campaign => @is_active[campaign])
+}
+
+fn Desk.random_active(edit self) -> Campaign {
+  loop {
+    campaign = @rng.below(@rules.size)
+    if @is_active[campaign] { return Campaign(campaign) }
+  }
+}
+
+fn Desk.stop_one(edit self) -> Campaign {
+  campaign = @random_active()
+  @is_active[campaign] = false
+  campaign
+}
+
+pub fn Change.apply(self, edit machine: Machine<PageTest>) {
+  var maker = Builder<PageTest>.new()
+  match self {
+    :add(rule) => { _ = machine.add_campaign(rule.add_to(edit maker), maker) }
+    :pause(campaign) => machine.pause(campaign)
+    :resume(campaign) => machine.resume(campaign)
+    :replace(campaign, rule) => machine.replace_condition(campaign, rule.add_to(edit maker), maker)
+    :remove(campaign) => machine.remove(campaign)
+  }
+}
+
 fn Rule.is_true_of(self, page: Page) -> Bool {
   match self {
     :passes(:url_contains(_)) if page.url is none => false

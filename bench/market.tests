@@ -68,3 +68,17 @@ test "reordering halves the steps that a market's tests take" {
   machine.reorder()
   expect steps_for(edit machine, requests) < before / 2
 }
+
+// A plain walk is too slow for all the requests, so it checks the one after each change.
+test "20,000 campaigns match as their present rules say, with a change every 100 requests" {
+  set_time_limit(120s)
+  var rng = random.new(5)
+  rules = List.filled_by(20_000, _ => random_rule(edit rng))
+  var machine = machine_for(rules, Options {}), desk = Desk.new(rules)
+  for request in 0..200_000 {
+    if request % 100 == 0 { desk.next_change().apply(edit machine) }
+    page = random_page(edit rng, request / 50_000)
+    matches = machine.find_matches(test => test.run(page))
+    if request % 100 == 0 { expect matches == desk.plain_matches(page) }
+  }
+}
