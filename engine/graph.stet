@@ -23,6 +23,10 @@ pub type Graph {
   // of each group's parts.
   known_groups: List<u32> = List.filled(16, vacant),
 
+  // The table that will replace it, and how many of the groups that has so far.
+  larger_table: List<u32> = [],
+  groups_moved: Size = 0,
+
   parts: List<Condition> = [],  // The group that's being put together.
 }
   claim every test, protectors in @protectors.all { are_tests_below(protectors, test) }
@@ -31,6 +35,9 @@ pub type Graph {
   }
 
 const vacant: u32 = 0xffff_ffff
+
+// The table starts to grow when it's three eighths full, and this is enough to finish in time.
+const groups_moved_at_once = 64
 
 pub fn Graph.new() -> Graph { Graph {} }
 
@@ -138,37 +145,47 @@ fn Graph.group_of_parts(edit self) -> Condition {
   @parts.dedup()
   if @parts is [only] { return only }
 
-  place = @place_for(@parts)
+  place = @place_for(@parts, @known_groups)
   if @known_groups[place] != vacant { return Condition.of_group(@known_groups[place]) }
 
   group = @groups.count()
   @groups.push(@parts)
   @known_groups[place] = u32(group)
-  if @groups.count() * 2 > @known_groups.size { @grow_table() }
+  if @groups.count() * 8 > @known_groups.size * 3 { @grow_table() }
   Condition.of_group(group)
 }
 
-// Returns where the table has the group with these parts, or else where it should go.
-fn Graph.place_for(self, parts: [Condition]) -> Size {
-  claim result < @known_groups.size
-  claim @known_groups[result] == vacant or @groups.all.get(@known_groups[result]) == parts
+// Returns where a table has the group with these parts, or else where it should go.
+fn Graph.place_for(self, parts: [Condition], known: [u32]) -> Size {
+  claim result < known.size
+  claim known[result] == vacant or @groups.all.get(known[result]) == parts
 
   var hash: u64 = 0
   for part in parts {
     hash = (hash.rotate_left(26) ^ u64(part.sort_key() + 1)) *% 0x9e37_79b9_7f4a_7c15
   }
 
-  var place = Int(hash.mul_high(u64(@known_groups.size)))
-  while @known_groups[place] != vacant and @groups.get(@known_groups[place]) != parts {
-    place = if place + 1 == @known_groups.size { 0 } else { place + 1 }
+  var place = Int(hash.mul_high(u64(known.size)))
+  while known[place] != vacant and @groups.get(known[place]) != parts {
+    place = if place + 1 == known.size { 0 } else { place + 1 }
   }
 
   place
 }
 
+// Moves a few groups to the larger table, so that no change to a machine has to wait for them all.
 fn Graph.grow_table(edit self) {
-  @known_groups = List.filled(@known_groups.size * 2, vacant)
-  for group in 0..@groups.count() { @known_groups[@place_for(@groups.get(group))] = u32(group) }
+  @larger_table.grow_to(@known_groups.size * 2, vacant)
+  end = min(@groups_moved + groups_moved_at_once, @groups.count())
+  for group in @groups_moved..end {
+    @larger_table[@place_for(@groups.get(group), @larger_table)] = u32(group)
+  }
+
+  @groups_moved = end
+  if end == @groups.count() {
+    @known_groups = @larger_table.take()
+    @groups_moved = 0
+  }
 }
 
 fn Graph.can_merge(self, condition: Condition) -> Bool {

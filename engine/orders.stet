@@ -7,9 +7,14 @@ import ./catalog { is_taken_apart }
 import ./condition { Condition }
 import ./estimates { branch_steps, call_steps, is_in_doubt, rank_of }
 import ./graph { Graph }
+import ./lists { Lists }
 import ./sampler { Tally }
 
-pub type Orders { groups: Map<Size, List<Condition>> = Map() }
+pub type Orders {
+  // Where each group's parts are among the lists, unless they're in the order that the graph has.
+  places: List<u32?> = [],
+  lists: Lists<Condition> = Lists.new(),
+}
 
 type Estimate { chance: F32, steps: F32 }
 type Estimates = Map<Condition, Estimate>
@@ -31,12 +36,18 @@ pub fn Orders.arrange(
         rank_of(estimates[part.node()].steps, chance_of(part.negated(), estimates))
       })
 
-      @groups[node.index()] = parts
+      if parts != @parts_of(node.index(), graph) { @set_parts(node.index(), parts) }
       estimate_group(parts, tally, estimates)
     } else {
       estimate_test(graph.protectors_of(node.index()), tally, estimates)
     }
   }
+}
+
+fn Orders.set_parts(edit self, group: Size, parts: [Condition]) {
+  @places.grow_to(group + 1, none)
+  @places[group] = u32(@lists.count())
+  @lists.push(parts)
 }
 
 fn estimate_test(protectors: [Condition], tally: Tally, estimates: Estimates) -> Estimate {
@@ -72,13 +83,14 @@ fn in_sequence(needs: [Condition], estimates: Estimates) -> Estimate {
   all
 }
 
-pub inline fn Orders.parts_of(self, group: Size) -> [Condition] {
-  @groups.get(group) else panic("a group is arranged before it's used")
+pub inline fn Orders.parts_of(self, group: Size, graph: Graph) -> [Condition] {
+  if group < @places.size and @places[group] is some(place) { return @lists.get(place) }
+  graph.parts_of(group)
 }
 
 // Returns conditions that are all true just when this one is, in the order to try them.
 pub fn Orders.needs_of(self, condition: Condition, graph: Graph) -> List<Condition> {
-  if is_taken_apart(condition, graph) { @parts_of(condition.index()) } else { [condition] }
+  if is_taken_apart(condition, graph) { @parts_of(condition.index(), graph) } else { [condition] }
 }
 
 // Returns the tests of these needs and their protectors, each once, in the order that they're
@@ -89,7 +101,7 @@ pub fn Orders.tests_of(self, needs: [Condition], graph: Graph) -> Set<Size> {
     if not need.is_group() {
       add_with_protectors(edit tests, need.index(), graph)
     } else if seen_groups.add(need.index()) {
-      stack.extend(@parts_of(need.index()).reversed())
+      stack.extend(@parts_of(need.index(), graph).reversed())
     }
   }
 

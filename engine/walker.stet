@@ -127,7 +127,7 @@ inline fn Walker.go_on(
   scene: Scene<T>,
   run: fn(T) -> Outcome,
 ) -> Condition? {
-  parts = scene.orders.parts_of(call.group.index())
+  parts = scene.orders.parts_of(call.group.index(), scene.source.graph)
   while call.at < parts.size {
     part = parts[call.at]
     var answer = @answer_to(part, scene)
