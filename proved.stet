@@ -1,9 +1,17 @@
 // Rules that are about several calls. Nothing calls these, but a release proves them.
 
 import ./pages { Page, PageTest }
-import ./sieve { Builder, Campaign, Machine, Options }
+import ./sieve { Builder, Campaign, Condition, Machine, Options }
 
-pub type Event = request(Page) | reorder
+// A new condition comes with the builder that made it.
+pub type Event =
+  | request(Page)
+  | reorder
+  | add(Condition<PageTest>, Builder<PageTest>)
+  | replace(Campaign, Condition<PageTest>, Builder<PageTest>)
+  | pause(Campaign)
+  | resume(Campaign)
+  | remove(Campaign)
 
 // Two machines that are built alike and then used alike end with the same order for every campaign.
 pub fn same_requests_give_same_orders(
@@ -38,5 +46,10 @@ fn apply(edit machine: Machine<PageTest>, event: Event) {
   match event {
     :request(page) => { _ = machine.find_matches(test => test.run(page)) }
     :reorder => machine.reorder()
-  }
+    :add(wanted, maker) => { _ = machine.add_campaign(wanted, maker) }
+    :replace(campaign, wanted, maker) => machine.replace_condition(campaign, wanted, maker)
+    :pause(campaign) => machine.pause(campaign)
+    :resume(campaign) => machine.resume(campaign)
+    :remove(campaign) => machine.remove(campaign)
+  } catch _ {}  // Both machines go on after a change that's refused.
 }

@@ -4,10 +4,11 @@
 import ../sieve { Test }
 import ./condition { Condition }
 import ./conditions { Conditions }
+import ./graph
 
 // These are for one pair of graphs, so that what several conditions share is only copied once.
 pub type Copies {
-  pub readonly nodes: Map<Condition, Condition> = Map(),  // Each has its copy, in the order made.
+  pub readonly nodes: Map<Condition, Condition> = Map(),  // Each node has its copy.
 
   stack: List<Condition> = [],   // The nodes still to copy, since groups may nest deeply.
   inputs: List<Condition> = [],  // The copies of the inputs of the one on top.
@@ -29,7 +30,44 @@ pub spec fn is_copy<T: Test>(
   }
 }
 
-pub fn Copies.new() -> Copies { Copies {} }
+// `inputs` has a copy of each of these, from the last to the first.
+spec fn Copies.has_copied(self, originals: [Condition]) -> Bool {
+  @inputs.size == originals.size
+    and every at, made in @inputs { @copy_of(originals[originals.size - 1 - at]) == made }
+}
+
+proof fn inputs_are_copies<T: Test>(
+  made: Copies,
+  node: Condition,
+  source: Conditions<T>,
+  target: Conditions<T>,
+) {
+  require made.are_right(source, target), source.graph.has(node), not node.is_negated()
+  require if node.is_group() { made.has_copied(source.graph.groups.all[node.index()]) }
+  claim if node.is_group() {
+    every passing: List<T> {
+      source.is_true(node, passing) == every part in made.inputs { target.is_true(part, passing) }
+    }
+  }
+
+  if node.is_group() {
+    parts = source.graph.groups.all[node.index()]
+    graph.group_needs_its_parts(source.graph, node)
+    prove every at, part in parts {
+      is_copy(made.inputs[parts.size - 1 - at], target, part, source)
+    }
+
+    prove every at, part in made.inputs {
+      is_copy(part, target, parts[parts.size - 1 - at], source)
+    }
+  }
+}
+
+pub fn Copies.new() -> Copies {
+  claim result.nodes.size == 0
+
+  Copies {}
+}
 
 // Returns the target's condition that means what one of the source's does.
 internal fn Copies.make<T: Test>(
@@ -46,10 +84,12 @@ internal fn Copies.make<T: Test>(
   @stack.push(wanted.node())
   while @stack.last() is some(node) {
     invariant @are_right(source, target) and target.extends(old target)
+    invariant every each in @stack { not each.is_negated() }
 
     if @nodes.has(node) {
       @stack.pop()
     } else if @find_inputs(source.graph.inputs_of(node)) {
+      proof inputs_are_copies(self, node, source, target)
       @stack.pop()
       @nodes[node] = if node.is_group() {
         target.all_of(@inputs)
@@ -65,8 +105,18 @@ internal fn Copies.make<T: Test>(
 // Returns whether these have all been copied, and puts any that haven't on the stack. The first
 // goes on top, so that tests keep their order.
 inline fn Copies.find_inputs(edit self, inputs: [Condition]) -> Bool {
+  claim if result { @has_copied(inputs) and @stack == old @stack }
+  claim every each in @stack { (old @stack).has(each) or not each.is_negated() }
+
   @inputs.clear()
-  for _, input in reverse inputs {
+  for at, input in reverse inputs {
+    invariant @inputs.size <= inputs.size - at
+    invariant if @inputs.size == inputs.size - at {
+      @has_copied(inputs[at..]) and @stack == old @stack
+    }
+
+    invariant every each in @stack { (old @stack).has(each) or not each.is_negated() }
+
     if @copy_of(input) is some(made) { @inputs.push(made) } else { @stack.push(input.node()) }
   }
 

@@ -4,20 +4,24 @@
 // and a patch matches the campaign instead.
 
 import ../sieve { Test }
+import ./answers { are_answers, passed, unknown }
 import ./bytecode { Campaign }
 import ./catalog { Catalog }
 import ./condition { Condition }
 import ./conditions { Conditions, are_safe, could_pass, runs_in }
-import ./copies { Copies }
-import ./graph { Graph }
-import ./history { Outcome }
+import ./copies { Copies, is_copy }
+import ./graph { Graph, holds }
+import ./history { History, Outcome }
 import ./matcher { Matcher }
+import ./need { Truths }
 import ./order
-import ./patches { Patches }
+import ./patches { Patch, Patches }
 import ./ranking { is_ascending }
-import ./roster { Entry, Roster }
+import ./roster { Entry, Roster, are_numbered }
 import ./sampler { Period }
 import ./samples { Samples, is_sampled }
+
+part proofs/edition
 
 pub type Edition<T: Test> {
   pub readonly roster: Roster<T>,
@@ -32,12 +36,24 @@ pub type Edition<T: Test> {
 
   is_as_built: Bool = true,  // Nothing has changed, and each campaign's place is its number.
 }
-  claim @matcher.catalog.stands_for(@compiled_from, @compiled)
-  claim if @is_as_built { @roster.is_numbered(@compiled) }
+  claim is_made_for(@matcher, @compiled, @compiled_from, @roster.conditions)
+  claim @patches.are_right(@roster.conditions.graph)
+  claim are_covered(@roster.entries, @compiled, @patches.all)
+  claim if @is_as_built {
+    are_numbered(@roster.entries, @compiled)
+      and @matcher.catalog.test_count == @roster.conditions.tests.size
+  }
 
 // The tests that the latest request ran, in order, and whether each passed.
-pub spec fn Edition.runs(self) -> [(T, Bool)] {
-  runs_in(if @is_as_built { @matcher.history() } else { @patches.walker.history })
+pub spec fn Edition.runs(self) -> [(T, Bool)] { runs_in(@history()) }
+
+// These are the latest request's matches, and its tests ran as they should.
+pub spec fn Edition.has_matched(self, matches: [Campaign]) -> Bool {
+  is_ascending(matches) and are_safe(@runs()) and every passing: List<T> {
+    if could_pass(@runs(), passing) {
+      every campaign: Campaign { matches.has(campaign) == @roster.suits(campaign, passing) }
+    }
+  }
 }
 
 pub fn Edition.new(
@@ -45,7 +61,8 @@ pub fn Edition.new(
   take campaigns: List<Condition>,
   sample_every: Period,
 ) -> Edition<T> {
-  claim identical(result.roster.conditions, conditions) and result.roster.is_numbered(campaigns)
+  claim identical(result.roster.conditions, conditions)
+    and are_numbered(result.roster.entries, campaigns)
 
   catalog = Catalog.new(conditions.graph, campaigns)
   known = Samples.new(catalog, sample_every)
@@ -66,6 +83,10 @@ internal fn Edition.renewed(
   take running: Matcher<T>,
   take known: Samples,
 ) -> Edition<T> {
+  proved require next.are_all_active(compiled),
+    is_made_for(running, compiled, next.conditions.graph, next.conditions)
+  claim identical(result.roster, next)
+
   Edition {
     compiled_from: proof_only(next.conditions.graph),
     roster: next,
@@ -79,25 +100,27 @@ internal fn Edition.renewed(
 
 // Returns the campaigns that suit one request, and takes the next samples on it.
 pub inline fn Edition.run(edit self, run: fn(T) -> Outcome) -> List<Campaign> {
-  claim is_ascending(result) and are_safe(@runs())
-  claim every passing: List<T> {
-    if could_pass(@runs(), passing) {
-      every campaign: Campaign { result.has(campaign) == @roster.suits(campaign, passing) }
-    }
-  }
+  claim @has_matched(result) and identical(@roster, old @roster)
 
   places = @matcher.run(edit @samples.sampler, run)
-  if @is_as_built { places } else { @bring_up_to_date(places, run) }
+  proof program_answers_for_graph(self, places)
+  matches = if @is_as_built { places } else { @bring_up_to_date(places, run) }
+  proof matches_are_the_callers(self, matches)
+  matches
 }
 
 // Returns the edition's own condition that means what one of the source's does.
 pub fn Edition.adopt(edit self, wanted: Condition, source: Conditions<T>) -> Condition {
+  claim @roster.has_grown(old @roster) and is_copy(result, @roster.conditions, wanted, source)
+
   var made = Copies.new()
   @is_as_built = false
   @roster.adopt(wanted, source, edit made)
 }
 
 pub fn Edition.set(edit self, campaign: Campaign, entry: Entry) {
+  claim @roster.has_set(campaign, entry, old @roster)
+
   @is_as_built = false
   @patches.remove(campaign, @roster.conditions.graph)
   @roster.set(campaign, entry)
@@ -113,6 +136,11 @@ internal fn Edition.catch_up(
   current: Edition<T>,
   edit made: Copies,
 ) {
+  proved require made.are_right(current.roster.conditions, @roster.conditions)
+  claim made.are_right(current.roster.conditions, @roster.conditions)
+  claim @roster.agrees_on(campaign, current.roster)
+  claim every other: Campaign { other == campaign or @roster.agrees_on(other, old @roster) }
+
   state = current.roster.state(campaign)
   if state == :removed {
     if @roster.entries.get(campaign) is some(own) { @set(campaign, Entry { ..own, state }) }
@@ -120,6 +148,7 @@ internal fn Edition.catch_up(
   }
 
   wanted = current.roster.entries[campaign].condition
+  @is_as_built = false
   own = @roster.adopt(wanted, current.roster.conditions, edit made)
 
   // Its patch is ordered by the latest samples.
@@ -186,9 +215,21 @@ pub fn Edition.test_order(self, campaign: Campaign) -> List<T> {
 
 // Returns a request's matches, given the places that the program accepted.
 fn Edition.bring_up_to_date(edit self, places: [u32], run: fn(T) -> Outcome) -> List<Campaign> {
+  spec found = old @matcher.interpreter.answers
+  proved require are_answers(found.of_tests(), found.history)
+  proved require are_accepted(places, @compiled, @roster.conditions.graph, found.history)
+  claim is_ascending(result) and @roster.conditions.are_tests_of(@patches.walker.history)
+  claim are_matches(result, @roster, @patches.walker.history)
+
   var matches = List<Campaign>()
   matches.reserve(places.size)
-  for place in places {
+  for at, place in places {
+    invariant every campaign: Campaign {
+      matches.has(campaign)
+        == (compiled_place(campaign, @roster.entries, @compiled) is some(own)
+          and any done in 0..at { places[done] == own })
+    }
+
     if is_compiled(place, @roster.entries, @compiled) {
       matches.push(@roster.entries.key_at(place))
     }

@@ -4,8 +4,9 @@ import ../sieve { Test }
 import ./bytecode { Campaign }
 import ./condition { Condition }
 import ./conditions { Conditions }
+import ./copies { is_copy }
 import ./edition { Edition }
-import ./history { Outcome }
+import ./history { History, Outcome }
 import ./renewal { Renewal }
 import ./roster { Entry }
 
@@ -14,31 +15,48 @@ pub type Editions<T: Test> {
   renewal: Renewal<T>? = none,
   has_changed: Bool = false,  // Whether a campaign has, since the latest renewal began.
 }
+  claim if @renewal is some(renewal) { renewal.is_right(@current.roster, none) }
 
 pub fn Editions.new(take first: Edition<T>) -> Editions<T> { Editions { current: first } }
 
-pub inline fn Editions.run(edit self, run: fn(T) -> Outcome) -> List<Campaign> { @current.run(run) }
+pub inline fn Editions.run(edit self, run: fn(T) -> Outcome) -> List<Campaign> {
+  claim @current.has_matched(result) and identical(@current.roster, old @current.roster)
+
+  // This is also claimed of `find_matches`, which would otherwise take far longer to prove.
+  claim History.start_request.calls.size == 1 except [run]
+
+  @current.run(run)
+}
 
 pub fn Editions.adopt(edit self, wanted: Condition, source: Conditions<T>) -> Condition {
+  claim @current.roster.has_grown(old @current.roster)
+  claim is_copy(result, @current.roster.conditions, wanted, source)
+
   @current.adopt(wanted, source)
 }
 
 pub fn Editions.set(edit self, campaign: Campaign, entry: Entry) {
+  claim @current.roster.has_set(campaign, entry, old @current.roster)
+
   @current.set(campaign, entry)
   @has_changed = true
   if edit @renewal is some(renewal) { renewal.follow_change(campaign, @current) }
 }
 
 pub fn Editions.reorder(edit self) {
+  claim @current.roster.agrees_with(old @current.roster)
+
   if not @has_changed and @renewal is none { return @current.reorder() }
 
   // One that's under way may be out of date, so it starts again.
   @renewal = none
-  while not @continue_renewal(Int.max_value()) {}
+  _ = @continue_renewal(Int.max_value())
 }
 
 // Does one request's share of a reordering, and returns true if that finished it.
 pub fn Editions.continue_reordering(edit self) -> Bool {
+  claim @current.roster.agrees_with(old @current.roster)
+
   effort = @effort_per_request()
   if @renewal is not none or (@has_changed and not @current.is_reordering()) {
     @continue_renewal(effort)
@@ -49,6 +67,8 @@ pub fn Editions.continue_reordering(edit self) -> Bool {
 
 // Returns true if that finished it.
 fn Editions.continue_renewal(edit self, effort: Int) -> Bool {
+  claim @current.roster.agrees_with(old @current.roster)
+
   if @renewal is none { @has_changed = false }
   renewal = (@renewal.take() else Renewal.new(@current)).after(effort, @current)
   is_done = renewal.is_done()

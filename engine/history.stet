@@ -38,9 +38,16 @@ internal inline fn History.with_more_tests(
   tests: ProofOnly<List<T>>,
   protectors: ProofOnly<List<List<Condition>>>,
 ) -> History<T> {
+  proved require protectors.size == tests.size, @tests.size <= tests.size
+  proved require @has_protectors(protectors[..@tests.size])
+  claim identical(result.tests, tests) and result.has_protectors(protectors)
+  claim result.runs == @runs and result.follows(self)
+
   History {
     tests,
-    protectors: proof_only(protectors.map(own => own.map(each => Need.of(each.index())))),
+    protectors: proof_only(
+      protectors.map(own => own.map(each => Need { number: u32(each.index() * 2) }))
+    ),
     runs: @runs,
   }
 }
@@ -93,5 +100,12 @@ pub spec fn History.has_protectors(self, protectors: [List<Condition>]) -> Bool 
     @protectors[test].size == conditions.size and every at, need in @protectors[test] {
       need.slot() == conditions[at].index() and not need.is_negated()
     }
+  }
+}
+
+// It's the same request, though more of its tests may have been run.
+pub spec fn History.follows(self, before: History<T>) -> Bool {
+  before.runs.is_prefix_of(@runs) and every truths: Truths {
+    if @allows(truths) { before.allows(truths) }
   }
 }

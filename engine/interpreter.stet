@@ -131,6 +131,7 @@ internal fn Interpreter.sample_groups(
 ) {
   proved require @is_prepared_for(context.program, context.catalog), @answers.are_ready(context)
   claim @is_prepared_for(context.program, context.catalog) and @answers.follow(old @answers)
+  claim @answers.are_ready(context)
 
   for at in start..end {
     group = context.program.rota.groups[at]

@@ -48,7 +48,7 @@ pub spec fn Matcher.history(self) -> history.History<T> { @interpreter.answers.h
 
 // Returns the campaigns that suit one request, and samples the next tests and groups on it.
 pub fn Matcher.run(edit self, edit sampler: Sampler, run: fn(T) -> Outcome) -> List<Campaign> {
-  claim is_ascending(result)
+  claim is_ascending(result) and @interpreter.answers.are_right(@catalog)
   claim every truths: Truths {
     every campaign: Campaign {
       if @interpreter.answers.allow(truths, @catalog) {

@@ -6,8 +6,9 @@
 import ./catalog { is_taken_apart }
 import ./condition { Condition }
 import ./estimates { branch_steps, call_steps, is_in_doubt, rank_of }
-import ./graph { Graph }
+import ./graph { Graph, all_hold, group_needs_its_parts, holds }
 import ./lists { Lists }
+import ./need { Truths }
 import ./sampler { Tally }
 
 pub type Orders {
@@ -19,7 +20,53 @@ pub type Orders {
 type Estimate { chance: F32, steps: F32 }
 type Estimates = Map<Condition, Estimate>
 
-pub fn Orders.new() -> Orders { Orders {} }
+pub spec fn Orders.parts(self, group: Int, graph: Graph) -> [Condition] {
+  if 0 <= group < @places.size and @places[group] is some(place) {
+    return @lists.all.get(place) else []
+  }
+
+  graph.groups.all.get(group) else []
+}
+
+// Putting a group's parts in order never loses or adds one.
+pub spec fn Orders.are_right(self, graph: Graph) -> Bool {
+  every group, found in @places {
+    if found is some(place) {
+      group < graph.groups.all.size
+        and place < @lists.all.size
+        and are_the_same(@lists.all[place], graph.groups.all[group])
+    }
+  }
+}
+
+// They may be in any order.
+pub spec fn are_the_same(some_parts: [Condition], others: [Condition]) -> Bool {
+  (every part in some_parts { others.has(part) }) and every part in others { some_parts.has(part) }
+}
+
+// The needs are the condition itself, or else the parts of its group.
+pub spec fn are_needs_of(needs: [Condition], condition: Condition, graph: Graph) -> Bool {
+  needs == [condition]
+    or (condition.is_group()
+      and not condition.is_negated()
+      and condition.index() < graph.groups.all.size
+      and are_the_same(needs, graph.groups.all[condition.index()]))
+}
+
+pub proof fn needs_make_the_condition(needs: [Condition], condition: Condition, source: Graph) {
+  require are_needs_of(needs, condition, source)
+  claim every tests: Truths {
+    all_hold(source.groups.all, needs, tests) == holds(source.groups.all, condition, tests)
+  }
+
+  group_needs_its_parts(source, condition)
+}
+
+pub fn Orders.new() -> Orders {
+  claim every graph: Graph { result.are_right(graph) }
+
+  Orders {}
+}
 
 // Orders the parts of each group among these nodes, which each come after their inputs.
 pub fn Orders.arrange(
@@ -28,8 +75,12 @@ pub fn Orders.arrange(
   graph: Graph,
   tally_of: fn(Condition) -> Tally,
 ) {
+  claim if (old self).are_right(graph) { @are_right(graph) }
+
   var estimates = Estimates()
   for node in nodes {
+    invariant if (old self).are_right(graph) { @are_right(graph) }
+
     tally = tally_of(node)
     estimates[node] = if node.is_group() {
       parts = graph.parts_of(node.index()).sorted_by(part => {
@@ -84,12 +135,19 @@ fn in_sequence(needs: [Condition], estimates: Estimates) -> Estimate {
 }
 
 pub inline fn Orders.parts_of(self, group: Size, graph: Graph) -> [Condition] {
+  claim result == @parts(group, graph)
+  claim if @are_right(graph) {
+    group < graph.groups.all.size and are_the_same(result, graph.groups.all[group])
+  }
+
   if group < @places.size and @places[group] is some(place) { return @lists.get(place) }
   graph.parts_of(group)
 }
 
 // Returns conditions that are all true just when this one is, in the order to try them.
 pub fn Orders.needs_of(self, condition: Condition, graph: Graph) -> List<Condition> {
+  claim if @are_right(graph) { are_needs_of(result, condition, graph) }
+
   if is_taken_apart(condition, graph) { @parts_of(condition.index(), graph) } else { [condition] }
 }
 

@@ -1,14 +1,15 @@
 // Matches the active campaigns that the program doesn't have, or has with an earlier condition.
 
 import ../sieve { Test }
-import ./answers { Answer }
+import ./answers { Answer, are_answers }
 import ./bytecode { Campaign }
 import ./catalog { Catalog }
 import ./condition { Condition }
 import ./conditions { Conditions }
-import ./graph { Graph }
+import ./graph { Graph, holds }
 import ./history { History, Outcome }
-import ./orders { Orders }
+import ./need { Truths }
+import ./orders { Orders, are_needs_of }
 import ./samples { Samples, is_sampled }
 import ./walker { Scene, Walker }
 
@@ -25,7 +26,16 @@ pub type Patches<T: Test> {
   pub readonly walker: Walker<T>,
 }
 
-pub fn Patches.new() -> Patches<T> { Patches { walker: Walker<T>.new() } }
+pub spec fn Patches.are_right(self, source: Graph) -> Bool {
+  @orders.are_right(source)
+    and every _, patch in @all { are_needs_of(patch.needs, patch.condition, source) }
+}
+
+pub fn Patches.new() -> Patches<T> {
+  claim result.all.size == 0 and every source: Graph { result.are_right(source) }
+
+  Patches { walker: Walker<T>.new() }
+}
 
 pub fn Patches.add(
   edit self,
@@ -35,6 +45,12 @@ pub fn Patches.add(
   catalog: Catalog,
   known: Samples,
 ) {
+  claim if (old self).are_right(graph) { @are_right(graph) }
+  claim @all.get(campaign) is some(patch) and patch.condition == condition
+  claim every other: Campaign {
+    other == campaign or @all.get(other) == (old @all).get(other)
+  }
+
   nodes = graph.nodes_of(condition)
   @orders.arrange(nodes, graph, node => known.tally_of(node, catalog))
   @all[campaign] = Patch { condition, needs: @orders.needs_of(condition, graph) }
@@ -44,6 +60,12 @@ pub fn Patches.add(
 }
 
 pub fn Patches.remove(edit self, campaign: Campaign, graph: Graph) {
+  claim if (old self).are_right(graph) { @are_right(graph) }
+  claim not @all.has(campaign)
+  claim every other: Campaign {
+    other == campaign or @all.get(other) == (old @all).get(other)
+  }
+
   patch = @all.swap_remove(campaign) else return
   for node in graph.nodes_of(patch.condition) {
     users = @watched.get(node) else continue
@@ -62,14 +84,44 @@ internal fn Patches.run(
   earlier: [Answer],
   run: fn(T) -> Outcome,
 ) {
+  proved require source.start_with(so_far), are_answers(earlier, so_far), @are_right(source.graph)
+  claim source.are_tests_of(@walker.history) and @walker.history.follows(so_far)
+  claim every tests: Truths {
+    every campaign: Campaign {
+      if @walker.history.allows(tests) {
+        matches.has(campaign)
+          == ((old matches).has(campaign)
+            or (@all.get(campaign) is some(patch)
+              and holds(source.graph.groups.all, patch.condition, tests)))
+      }
+    }
+  }
+
   scene = Scene { source, orders: @orders, earlier }
   @walker.take_over(so_far, scene)
   for campaign, patch in @all {
+    invariant @walker.is_sound(scene) and @walker.history.follows(so_far)
+    invariant every tests: Truths {
+      every each: Campaign {
+        if @walker.history.allows(tests) {
+          matches.has(each)
+            == ((old matches).has(each)
+              or (not _rest.has(each)
+                and @all.get(each) is some(own)
+                and holds(source.graph.groups.all, own.condition, tests)))
+        }
+      }
+    }
+
+    proof orders.needs_make_the_condition(patch.needs, patch.condition, source.graph)
     if @walker.meets_all(patch.needs, scene, run) { matches.push(campaign) }
   }
 
+  spec matched = @walker.history
   (start, end) = known.sampler.batch_among(@watched.size)
   for at in start..end {
+    invariant @walker.is_sound(scene) and @walker.history.follows(matched)
+
     node = @watched.key_at(at)
     known.record(node, @walker.outcome(node, scene, run))
   }

@@ -16,6 +16,8 @@ import ./matcher { Matcher }
 import ./roster { Entry, Roster }
 import ./samples { Samples }
 
+part proofs/renewal
+
 // Roughly how long it takes to copy a campaign or one of its nodes, and to make a patch. These are
 // in the compiler's units.
 const copy_effort = 10
@@ -35,6 +37,8 @@ type Stage<T: Test> =
   | catching_up(Edition<T>)
 
 pub fn Renewal.new(current: Edition<T>) -> Renewal<T> {
+  claim result.is_right(current.roster, none)
+
   var uncopied = current.roster.remaining()
   uncopied.sort()
   uncopied.reverse()
@@ -43,8 +47,13 @@ pub fn Renewal.new(current: Edition<T>) -> Renewal<T> {
 
 // Does pieces of the work until it has spent this much effort.
 internal fn Renewal.after(take self, effort: Int, current: Edition<T>) -> Renewal<T> {
+  proved require @is_right(current.roster, none)
+  claim result.is_right(current.roster, none)
+
   var renewal = self, left = effort
   while left > 0 and not renewal.is_done() {
+    invariant renewal.is_right(current.roster, none)
+
     renewal.stage =
       (take renewal.stage).after(edit left, current, edit renewal.copies, edit renewal.behind)
   }
@@ -55,6 +64,9 @@ internal fn Renewal.after(take self, effort: Int, current: Edition<T>) -> Renewa
 // This has to be called after each change. Once the next edition is catching up, it takes a change
 // at once, since it could otherwise fall behind faster than it caught up.
 internal fn Renewal.follow_change(edit self, campaign: Campaign, current: Edition<T>) {
+  proved require @is_right(current.roster, campaign)
+  claim @is_right(current.roster, none)
+
   if edit @stage is :catching_up(next) {
     next.catch_up(campaign, current, edit @copies)
   } else {
@@ -65,6 +77,9 @@ internal fn Renewal.follow_change(edit self, campaign: Campaign, current: Editio
 pub fn Renewal.is_done(self) -> Bool { @stage is :catching_up(_) and @behind.is_empty() }
 
 internal fn Renewal.finish(take self, current: Edition<T>) -> Edition<T> {
+  proved require @is_right(current.roster, none), @is_done()
+  claim result.roster.agrees_with(current.roster)
+
   :catching_up(made) = take @stage else panic("it's done")
   var next = made
   next.take_samples(current, @copies)
@@ -79,6 +94,9 @@ fn Stage.after(
   edit made: Copies,
   edit behind: Set<Campaign>,
 ) -> Stage<T> {
+  proved require @is_right(current.roster, made, behind, none)
+  claim result.is_right(current.roster, made, behind, none)
+
   match take self {
     :copying(next, uncopied) =>
       after_copying(next, uncopied, edit left, current.roster, edit made, edit behind)
@@ -108,6 +126,11 @@ fn Stage.after(
     :catching_up(compiled) => {
       var next = compiled
       while left > 0 and not behind.is_empty() {
+        invariant made.are_right(current.roster.conditions, next.roster.conditions)
+        invariant every each: Campaign {
+          behind.has(each) or next.roster.agrees_on(each, current.roster)
+        }
+
         campaign = behind.key_at(behind.size - 1)
         behind.swap_remove(campaign)
         next.catch_up(campaign, current, edit made)
@@ -127,7 +150,12 @@ fn after_copying<T: Test>(
   edit made: Copies,
   edit behind: Set<Campaign>,
 ) -> Stage<T> {
+  proved require Stage.copying(next, uncopied).is_right(current, made, behind, none)
+  claim result.is_right(current, made, behind, none)
+
   while left > 0 {
+    invariant Stage.copying(next, uncopied).is_right(current, made, behind, none)
+
     campaign = uncopied.pop() else {
       compiled = next.entries.map((_, entry) => entry.condition)
       return :cataloging(next, compiled, :start)

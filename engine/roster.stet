@@ -35,21 +35,53 @@ pub spec fn Roster.agrees_on(self, campaign: Campaign, other: Roster<T>) -> Bool
   }
 }
 
+pub spec fn Roster.agrees_with(self, other: Roster<T>) -> Bool {
+  every campaign: Campaign { @agrees_on(campaign, other) }
+}
+
+// Each campaign is active, and has the condition at its place.
+pub spec fn Roster.are_all_active(self, compiled: [Condition]) -> Bool {
+  @entries.size == compiled.size and every place, entry in @entries.entry_list() {
+    entry.value == Entry { condition: compiled[place] }
+  }
+}
+
+// All that has changed is that tests and groups may have been added.
+pub spec fn Roster.has_grown(self, before: Roster<T>) -> Bool {
+  @conditions.extends(before.conditions)
+    and identical(@entries, before.entries)
+    and @agrees_with(before)
+}
+
+// All that has changed is this campaign's entry.
+pub spec fn Roster.has_set(self, campaign: Campaign, entry: Entry, before: Roster<T>) -> Bool {
+  identical(@conditions, before.conditions)
+    and @entries.get(campaign) == entry
+    and every other: Campaign {
+      other == campaign or @entries.get(other) == before.entries.get(other)
+    }
+}
+
 pub fn Roster.empty() -> Roster<T> { Roster { conditions: Conditions<T>.new(), entries: Map() } }
 
 // Makes an active campaign of each condition, and numbers them from 0.
 pub fn Roster.new(take conditions: Conditions<T>, campaigns: [Condition]) -> Roster<T> {
   require campaigns.all(condition => conditions.graph.has(condition))
-  claim identical(result.conditions, conditions) and result.is_numbered(campaigns)
+  claim identical(result.conditions, conditions) and are_numbered(result.entries, campaigns)
 
   var entries = Map<Campaign, Entry>()
   entries.reserve(campaigns.size)
-  for campaign, condition in campaigns { entries[Campaign(campaign)] = Entry { condition } }
+  for campaign, condition in campaigns {
+    invariant are_numbered(entries, campaigns[..campaign])
+
+    entries[Campaign(campaign)] = Entry { condition }
+  }
+
   Roster { conditions, entries }
 }
 
-pub spec fn Roster.is_numbered(self, campaigns: [Condition]) -> Bool {
-  @entries.size == campaigns.size and every at, entry in @entries.entry_list() {
+pub spec fn are_numbered(entries: Map<Campaign, Entry>, campaigns: [Condition]) -> Bool {
+  entries.size == campaigns.size and every at, entry in entries.entry_list() {
     entry.key == at and entry.value == Entry { condition: campaigns[at] }
   }
 }
@@ -60,11 +92,14 @@ pub fn Roster.state(self, campaign: Campaign) -> State {
 
 // Returns the active and paused campaigns.
 pub fn Roster.remaining(self) -> List<Campaign> {
+  claim every campaign: Campaign { result.has(campaign) or @state(campaign) == :removed }
+
   @entries.filter_map((campaign, entry) => if entry.state == :removed { none } else { campaign })
 }
 
 pub fn Roster.set(edit self, campaign: Campaign, entry: Entry) {
   require @conditions.graph.has(entry.condition)
+  claim @has_set(campaign, entry, old self)
 
   @entries[campaign] = entry
 }
@@ -78,7 +113,7 @@ internal fn Roster.adopt(
 ) -> Condition {
   proved require made.are_right(source, @conditions)
   claim made.are_right(source, @conditions) and is_copy(result, @conditions, wanted, source)
-  claim @conditions.extends(old @conditions)
+  claim @has_grown(old self)
 
   made.make(wanted, source, edit @conditions)
 }

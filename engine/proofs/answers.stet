@@ -67,7 +67,7 @@ pub spec fn Answers.are_sound(self, catalog: Catalog) -> Bool {
 }
 
 // The scan is over, so each answer is unknown or right.
-spec fn Answers.are_right(self, catalog: Catalog) -> Bool {
+pub spec fn Answers.are_right(self, catalog: Catalog) -> Bool {
   @are_sound(catalog) and every test in 0..catalog.test_count { not @is_presumed(test) }
 }
 
@@ -77,12 +77,7 @@ pub spec fn Answers.are_ready(self, context: Context) -> Bool {
 
 pub spec fn Answers.are_idle(self) -> Bool { @calls.size == 0 }
 
-// It's the same request, though more of its tests may have been run.
-pub spec fn Answers.follow(self, before: Answers<T>) -> Bool {
-  before.history.runs.is_prefix_of(@history.runs) and every truths: Truths {
-    if @history.allows(truths) { before.history.allows(truths) }
-  }
-}
+pub spec fn Answers.follow(self, before: Answers<T>) -> Bool { @history.follows(before.history) }
 
 spec fn Answers.have_answered(self, slot: Int, answer: Answer, catalog: Catalog) -> Bool {
   @are_right(catalog)
@@ -100,4 +95,22 @@ spec fn Answers.is_under_way(self, call: Call, context: Context) -> Bool {
           == (accepted_from(context.program.code, call.at, truths) is not none)
       }
     }
+}
+
+// There's an answer for each of the first tests, which is unknown or right.
+pub spec fn are_right_so_far<T: Owned + Copy>(answers: [Answer], known: History<T>) -> Bool {
+  (every test, answer in answers {
+    if answer == passed { has_passed(known.runs, test) }
+  })
+    and every tests: Truths {
+      every test, answer in answers {
+        if known.allows(tests) and answer != unknown { (answer == passed) == tests.is_true(test) }
+      }
+    }
+}
+
+// The same, and no other test has run.
+pub spec fn are_answers<T: Owned + Copy>(answers: [Answer], known: History<T>) -> Bool {
+  are_right_so_far(answers, known)
+    and every each in known.runs { each.slot < answers.size and answers[each.slot] != unknown }
 }

@@ -31,6 +31,13 @@ pub spec fn Conditions.are_tests_of(self, known: History<T>) -> Bool {
   identical(known.tests, @all_tests()) and known.has_protectors(@graph.protectors.all)
 }
 
+// The history is of the first of these tests.
+pub spec fn Conditions.start_with(self, known: History<T>) -> Bool {
+  known.tests.is_prefix_of(@all_tests())
+    and known.tests.size <= @graph.protectors.all.size
+    and known.has_protectors(@graph.protectors.all[..known.tests.size])
+}
+
 // A test's protectors are the tests in its protectors' slots.
 proof fn protectors_have_slots<T: Test>(source: Conditions<T>, known: History<T>, slot: Int) {
   require source.are_tests_of(known), 0 <= slot < known.tests.size

@@ -1,0 +1,145 @@
+// How an edition's program and patches cover its roster between them.
+
+part of edition
+
+// The matcher was made for these conditions, from a graph that may have grown since.
+pub spec fn is_made_for<T: Test>(
+  running: Matcher<T>,
+  compiled: [Condition],
+  from: Graph,
+  source: Conditions<T>,
+) -> Bool {
+  running.catalog.stands_for(from, compiled)
+    and from.has_all(compiled)
+    and source.graph.extends(from)
+    and running.history().tests.is_prefix_of(source.all_tests())
+}
+
+// Only an active campaign has a patch, and it does have one unless it was compiled as it now is.
+spec fn are_covered(
+  entries: Map<Campaign, Entry>,
+  compiled: [Condition],
+  patched: Map<Campaign, Patch>,
+) -> Bool {
+  compiled.size <= entries.size
+    and (every campaign, patch in patched {
+      entries.get(campaign) == Entry { condition: patch.condition }
+    })
+    and every place, entry in entries.entry_list() {
+      if entry.value.state == :active {
+        patched.has(entry.key)
+          or (place < compiled.size and compiled[place] == entry.value.condition)
+      }
+    }
+}
+
+// These are the places whose compiled conditions are true of the request.
+spec fn are_accepted<T: Test>(
+  places: [u32],
+  compiled: [Condition],
+  source: Graph,
+  known: History<T>,
+) -> Bool {
+  every tests: Truths {
+    every place: u32 {
+      if known.allows(tests) {
+        places.has(place)
+          == (place < compiled.size and holds(source.groups.all, compiled[place], tests))
+      }
+    }
+  }
+}
+
+// These are the active campaigns whose present conditions are true of the request.
+spec fn are_matches<T: Test>(matches: [Campaign], present: Roster<T>, known: History<T>) -> Bool {
+  every tests: Truths {
+    every campaign: Campaign {
+      if known.allows(tests) {
+        matches.has(campaign)
+          == (present.entries.get(campaign) is some(entry)
+            and entry.state == :active
+            and holds(present.conditions.graph.groups.all, entry.condition, tests))
+      }
+    }
+  }
+}
+
+// The program's claims are about its own slots. This restates them for the graph's tests.
+proof fn program_answers_for_graph<T: Test>(running: Edition<T>, places: [u32]) {
+  spec found = running.matcher.interpreter.answers
+  spec slots = running.matcher.catalog
+
+  require found.are_right(slots),
+    every truths: Truths {
+      every place: u32 {
+        if found.allow(truths, slots) { places.has(place) == slots.suits(place, truths) }
+      }
+    }
+
+  claim are_answers(found.of_tests(), found.history)
+  claim are_accepted(places, running.compiled, running.roster.conditions.graph, found.history)
+
+  graph.later_groups_change_nothing(
+    running.compiled_from.groups.all, running.roster.conditions.graph.groups.all,
+  )
+  prove every tests: Truths {
+    if found.history.allows(tests) {
+      (every test, answer in found.of_tests() {
+        answer == unknown or (answer == passed) == tests.is_true(test)
+      })
+        and every place: u32 {
+          places.has(place)
+            == (place < running.compiled.size
+              and holds(running.compiled_from.groups.all, running.compiled[place], tests))
+        }
+    }
+  } by {
+    tests_have_slots(running, tests)
+  }
+}
+
+proof fn tests_have_slots<T: Test>(running: Edition<T>, tests: Truths) {
+  spec found = running.matcher.interpreter.answers
+  spec slots = running.matcher.catalog
+
+  require found.history.allows(tests)
+
+  claim any truths: Truths {
+    found.allow(truths, slots)
+      and (every test in 0..slots.test_count { truths.is_true(test) == tests.is_true(test) })
+      and every place, condition in running.compiled {
+        slots.suits(place, truths) == holds(running.compiled_from.groups.all, condition, tests)
+      }
+  }
+
+  prove every truths: Truths {
+    if every test in 0..slots.test_count { truths.is_true(test) == tests.is_true(test) } {
+      found.history.allows(truths)
+    }
+  }
+}
+
+spec fn Edition.history(self) -> History<T> {
+  if @is_as_built { @matcher.history() } else { @patches.walker.history }
+}
+
+// This restates a request's claims for the caller's tests.
+proof fn matches_are_the_callers<T: Test>(running: Edition<T>, matches: [Campaign]) {
+  spec source = running.roster.conditions
+
+  require is_ascending(matches), source.are_tests_of(running.history())
+  require are_matches(matches, running.roster, running.history())
+
+  claim running.has_matched(matches)
+
+  conditions.runs_are_safe(source, running.history())
+  prove every passing: List<T> {
+    if could_pass(running.runs(), passing) {
+      every campaign: Campaign {
+        matches.has(campaign) == running.roster.suits(campaign, passing)
+      }
+    }
+  } by {
+    conditions.slots_stand_for_tests(source, running.history(), passing)
+  }
+}
