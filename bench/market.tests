@@ -1,4 +1,6 @@
 import sieve { Outcome }
+import sim
+import tasks
 
 fn some_orders(machine: Machine<PageTest>) -> List<List<PageTest>> {
   List.filled_by(100, campaign => machine.test_order(Campaign(campaign)))
@@ -81,4 +83,47 @@ test "20,000 campaigns match as their present rules say, with a change every 100
     matches = machine.find_matches(test => test.run(page))
     if request % 100 == 0 { expect matches == desk.plain_matches(page) }
   }
+}
+
+// Returns a time that a build takes more than, and less than half as much again. A test's CPU time
+// is counted in steps, so it's the same on any computer.
+fn least_build_time(rules: [Rule]) -> Duration {
+  var limit = 1ms
+  sim.allow_panics(100)
+  loop {
+    tasks.isolated(limits: tasks.Limits { cpu: :total(limit * 3 / 2) }, () => {
+      _ = machine_for(rules, Options {})
+    }) catch tasks.StopReport(report) {
+      expect report.reason is :cpu
+      limit = limit * 3 / 2
+      continue
+    }
+
+    return limit
+  }
+}
+
+test "a change takes under a hundredth of a build, and nothing stalls for a tenth of one" {
+  set_time_limit(120s)
+  var rng = random.new(6)
+  rules = List.filled_by(20_000, _ => random_rule(edit rng))
+  var desk = Desk.new(rules)
+  changes = List.filled_by(2000, _ => desk.next_change())
+  requests = List.filled_by(100, _ => random_page(edit rng))
+  (built, build_time) = (machine_for(rules, Options {}), least_build_time(rules))
+
+  tasks.isolated(limits: tasks.Limits { cpu: :total(build_time / 100 * changes.size) }, () => {
+    var machine = copy built
+    for change in changes { change.apply(edit machine) }
+  })
+
+  // These requests are enough for two reorderings.
+  tasks.isolated(limits: tasks.Limits { cpu: :per_slice(build_time / 10) }, () => {
+    var machine = copy built
+    for request in 0..20_000 {
+      if request % 10 == 0 { changes[request / 10].apply(edit machine) }
+      _ = machine.find_matches(test => test.run(requests[request % 100]))
+      _ = tasks.sleep(1ms)
+    }
+  })
 }

@@ -26,6 +26,12 @@ fn main() {
   page = Page { topics: [1], width: 300, height: 250, placement: :sidebar }
   Console.print("{machine.find_matches(test => test.run(page))}")
 
+  var maker = Builder<PageTest>.new()
+  added = machine.add_campaign(maker.passes(:topic(1)), maker)
+  machine.remove(1)
+  machine.pause(1) catch e { Console.print("{e}, so it's {machine.status(1)}") }
+  Console.print("{added} in {machine.find_matches(test => test.run(page))}")
+
   var own_builder = Builder<UserTest>.new(), tests_run = List<UserTest>()
   own_builder.add_campaign(own_builder.passes(:lives_in("Oslo")))
   var own_machine = own_builder.build()
@@ -41,6 +47,8 @@ END
 stet run src/main.stet > printed
 diff - printed <<'END'
 [1]
+that campaign has been removed, so it's removed
+2 in [2]
 [0] after [is_known, lives_in("Oslo")]
 END
 

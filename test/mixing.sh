@@ -28,6 +28,8 @@ PlaceTest is Test {
 
 fn main() {
   var maker = Builder<$1>.new(), places = Builder<PlaceTest>.new()
+  var machine = places.build()
+  machine.reorder()
   _ = places.passes(:is_known)
   known = maker.passes(:is_known)
   maker.add_campaign(known)
@@ -53,3 +55,6 @@ for join in all_of any_of; do
   expect_refused "places.$join([known])"
   expect_refused "places.add_campaign(maker.$join([]))"
 done
+expect_refused 'machine.add_campaign(known, places)'
+expect_refused 'machine.add_campaign(known, maker)'
+expect_refused 'machine.replace_condition(0, known, maker)'
