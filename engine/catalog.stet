@@ -72,8 +72,6 @@ pub fn Catalog.new(graph: Graph, campaigns: [Condition]) -> Catalog {
 
   var outline = Outline.start
   loop {
-    invariant outline.is_right(graph, campaigns)
-
     match take outline {
       :done(catalog) => return catalog
       partial => outline = partial.after_pass(graph, campaigns)

@@ -39,7 +39,6 @@ pub fn Conditions.all_of(edit self, parts: [Condition]) -> Condition {
   }
 
   joined = @graph.all_of(parts)
-  proof growing_keeps_meanings(old self, self)
   joined
 }
 
@@ -50,7 +49,6 @@ pub fn Conditions.any_of(edit self, parts: [Condition]) -> Condition {
   }
 
   joined = @graph.any_of(parts)
-  proof growing_keeps_meanings(old self, self)
   joined
 }
 

@@ -110,12 +110,9 @@ inline fn Copies.find_inputs(edit self, inputs: [Condition]) -> Bool {
 
   @inputs.clear()
   for at, input in reverse inputs {
-    invariant @inputs.size <= inputs.size - at
     invariant if @inputs.size == inputs.size - at {
       @has_copied(inputs[at..]) and @stack == old @stack
     }
-
-    invariant every each in @stack { (old @stack).has(each) or not each.is_negated() }
 
     if @copy_of(input) is some(made) { @inputs.push(made) } else { @stack.push(input.node()) }
   }

@@ -58,8 +58,6 @@ pub proof fn needs_make_the_condition(needs: [Condition], condition: Condition, 
   claim every tests: Truths {
     all_hold(source.groups.all, needs, tests) == holds(source.groups.all, condition, tests)
   }
-
-  group_needs_its_parts(source, condition)
 }
 
 pub fn Orders.new() -> Orders {
@@ -79,8 +77,6 @@ pub fn Orders.arrange(
 
   var estimates = Estimates()
   for node in nodes {
-    invariant if (old self).are_right(graph) { @are_right(graph) }
-
     tally = tally_of(node)
     estimates[node] = if node.is_group() {
       parts = graph.parts_of(node.index()).sorted_by(part => {

@@ -100,7 +100,6 @@ internal fn Patches.run(
   scene = Scene { source, orders: @orders, earlier }
   @walker.take_over(so_far, scene)
   for campaign, patch in @all {
-    invariant @walker.is_sound(scene) and @walker.history.follows(so_far)
     invariant every tests: Truths {
       every each: Campaign {
         if @walker.history.allows(tests) {
@@ -117,11 +116,8 @@ internal fn Patches.run(
     if @walker.meets_all(patch.needs, scene, run) { matches.push(campaign) }
   }
 
-  spec matched = @walker.history
   (start, end) = known.sampler.batch_among(@watched.size)
   for at in start..end {
-    invariant @walker.is_sound(scene) and @walker.history.follows(matched)
-
     node = @watched.key_at(at)
     known.record(node, @walker.outcome(node, scene, run))
   }

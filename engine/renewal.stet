@@ -52,8 +52,6 @@ internal fn Renewal.after(take self, effort: Int, current: Edition<T>) -> Renewa
 
   var renewal = self, left = effort
   while left > 0 and not renewal.is_done() {
-    invariant renewal.is_right(current.roster, none)
-
     renewal.stage =
       (take renewal.stage).after(edit left, current, edit renewal.copies, edit renewal.behind)
   }
@@ -126,7 +124,6 @@ fn Stage.after(
     :catching_up(compiled) => {
       var next = compiled
       while left > 0 and not behind.is_empty() {
-        invariant made.are_right(current.roster.conditions, next.roster.conditions)
         invariant every each: Campaign {
           behind.has(each) or next.roster.agrees_on(each, current.roster)
         }

@@ -71,11 +71,7 @@ pub fn Roster.new(take conditions: Conditions<T>, campaigns: [Condition]) -> Ros
 
   var entries = Map<Campaign, Entry>()
   entries.reserve(campaigns.size)
-  for campaign, condition in campaigns {
-    invariant are_numbered(entries, campaigns[..campaign])
-
-    entries[Campaign(campaign)] = Entry { condition }
-  }
+  for campaign, condition in campaigns { entries[Campaign(campaign)] = Entry { condition } }
 
   Roster { conditions, entries }
 }

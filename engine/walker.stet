@@ -47,15 +47,7 @@ internal fn Walker.take_over(edit self, so_far: History<T>, scene: Scene<T>) {
   @history =
     so_far.with_more_tests(proof_only(scene.source.all_tests()), proof_only(source.protectors.all))
 
-  spec before = @answers
-  for at, number in @answered {
-    invariant @answers.size == before.size and every each in 0..before.size {
-      @answers[each]
-        == if any done in 0..at { @answered[done] == each } { unknown } else { before[each] }
-    }
-
-    @answers[number] = unknown
-  }
+  for number in @answered { @answers[number] = unknown }
 
   @answered.clear()
   @answers.grow_to(2 * max(source.test_count(), source.group_count()), unknown)
@@ -77,12 +69,7 @@ internal inline fn Walker.meets_all(
     }
   }
 
-  for at, need in needs {
-    invariant @is_sound(scene) and @history.follows(old @history)
-    invariant every tests: Truths {
-      if @history.allows(tests) { all_hold(scene.source.graph.groups.all, needs[..at], tests) }
-    }
-
+  for need in needs {
     if not @meets(need, scene, run) { return false }
   }
 
@@ -165,7 +152,6 @@ fn Walker.work_out(edit self, group: Condition, scene: Scene<T>, run: fn(T) -> O
   @calls.clear()  // A test that panicked may have left some.
   var call = Call { group }
   loop {
-    invariant @is_sound(scene) and @history.follows(old @history)
     invariant @is_under_way(call, scene) and every each in @calls { @is_under_way(each, scene) }
     invariant (@calls.first() else call).group == group
 

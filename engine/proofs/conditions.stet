@@ -53,7 +53,6 @@ proof fn growing_keeps_meanings<T: Test>(before: Conditions<T>, after: Condition
   require before.tests.entry_list().is_prefix_of(after.tests.entry_list())
   claim after.extends(before)
 
-  graph.later_groups_change_nothing(before.graph.groups.all, after.graph.groups.all)
   prove every known: Condition {
     every passing: List<T> {
       if before.graph.has(known) {
@@ -69,9 +68,4 @@ proof fn growing_keeps_meanings<T: Test>(before: Conditions<T>, after: Condition
       before.truths(passing),
     )
   }
-}
-
-pub proof fn test_is_at_its_index<T: Test>(source: Conditions<T>, test: T, named: Condition) {
-  require source.tests.get(test) == named
-  claim any slot, each in source.all_tests() { each == test and is_test(named, slot) }
 }

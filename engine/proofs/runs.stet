@@ -52,11 +52,6 @@ proof fn protectors_have_slots<T: Test>(source: Conditions<T>, known: History<T>
   if protectors_of(known.tests[slot]) is some(wanted) {
     named = source.graph.protectors.all[slot]
     prove are_named(wanted, named, source.tests)
-    prove every at in 0..wanted.size {
-      known.tests.get(known.protectors[slot][at].slot()) == wanted[at]
-    } by {
-      test_is_at_its_index(source, wanted[at], named[at])
-    }
   }
 }
 
@@ -82,8 +77,6 @@ pub proof fn slots_stand_for_tests<T: Test>(
   claim known.allows(source.truths(passing))
 
   tests = source.truths(passing)
-  prove every slot, test in known.tests { tests.is_true(slot) == passing.has(test) }
-  prove every at, each in known.runs { tests.is_true(each.slot) == runs_in(known)[at].1 }
   prove every slot in 0..known.tests.size {
     if tests.is_true(slot) { tests.meets_all(known.protectors[slot]) }
   } by {

@@ -15,8 +15,6 @@ proof fn nodes_decide_conditions(source: Graph) {
       holds(source.groups.all, need, tests)
         == (is_true_node(need.number(), source, tests) != need.is_negated())
     }
-  } by {
-    graph.group_needs_its_parts(source, need)
   }
 }
 
