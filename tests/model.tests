@@ -60,8 +60,7 @@ fn plain_matches(formulas: [Formula], request: Request) -> List<Campaign> {
 type ShortPeriod = Int where 1 <= it <= 12
 type Periods { sample_every: ShortPeriod, reorder_every: ShortPeriod }
 
-fn machine_for(formulas: [Formula], periods: Periods) -> Machine<Bit> {
-  var builder = Builder<Bit>.new()
+fn conditions_for(formulas: [Formula], edit builder: Builder<Bit>) -> List<Condition<Bit>> {
   var conditions = List.filled_by(bit_count, position => builder.passes(Bit { position }))
   for formula in formulas {
     conditions.push(match formula {
@@ -71,7 +70,12 @@ fn machine_for(formulas: [Formula], periods: Periods) -> Machine<Bit> {
     })
   }
 
-  for condition in conditions { builder.add_campaign(condition) }
+  conditions
+}
+
+fn machine_for(formulas: [Formula], periods: Periods) -> Machine<Bit> {
+  var builder = Builder<Bit>.new()
+  for condition in conditions_for(formulas, edit builder) { builder.add_campaign(condition) }
   builder.build(Options {
     sample_every: periods.sample_every,
     reorder_every: periods.reorder_every,
@@ -175,6 +179,27 @@ test "conditions may nest deeply, and share parts that would make a huge tree" {
 
   requests = [0, 0xff_ffff, 0xa5_5a5a, 0x7f_ffff].map(bits => Request { bits: u32(bits) })
   expect_plain_matches(formulas, requests, Periods { sample_every: 2, reorder_every: 2 })
+}
+
+test "so may one that's added to a machine, even if its tests have never passed" {
+  formulas = List.filled_by(100_000, at => if at % 2 == 0 {
+    Formula.all_of([0, 2])
+  } else {
+    :any_of([0, 2])
+  })
+
+  var machine = machine_for([], Periods { sample_every: 1, reorder_every: 2 })
+  var maker = Builder<Bit>.new()
+  _ = watched_matches(edit machine, Request { bits: 0 })
+  conditions = conditions_for(formulas, edit maker)
+  added = machine.add_campaign(conditions[conditions.size - 1], maker)
+  for at, bits in [0, 0xff_ffff, 0xa5_5a5a, 0x7f_ffff, 0, 0xff_ffff] {
+    if at == 4 { machine.reorder() }
+    request = Request { bits: u32(bits) }
+    expect watched_matches(edit machine, request).has(added)
+      == plain_matches(formulas, request).has(Campaign(conditions.size - 1))
+    expect not machine.test_order(added).is_empty()
+  }
 }
 
 test "a machine with no campaigns matches nothing" {

@@ -262,8 +262,17 @@ Link is Test {
 
 test "a chain of 5,000 protectors runs in order, up to the first that fails" {
   var builder = Builder<Link>.new(), run_count = 0
-  builder.add_campaign(builder.passes(Link { number: 5000 }))
-  var machine = builder.build(Options { sample_every: 1, reorder_every: 1 })
+  last = builder.passes(Link { number: 5000 })
+  is_added_later = each(false, true)
+  if not is_added_later { builder.add_campaign(last) }
+  options = Options { sample_every: 1, reorder_every: 1 }
+  var machine = if is_added_later {
+    Builder<Link>.new().build(options)
+  } else {
+    builder.build(options)
+  }
+
+  if is_added_later { machine.add_campaign(last, builder) }
   failing = each(0, 1, 4999, 5000, 5001)
   matches = machine.find_matches(link => {
     expect link.number == run_count
