@@ -24,7 +24,8 @@ There are none.
 9. Once a reordering that began after a change has finished, paused and removed campaigns don't count
    as sharers, and a test that no active campaign needs, even as a protector, isn't run at all.
 10. Among 20,000 ordinary campaigns, a change takes on average under a hundredth of a build's time,
-    and neither a change nor a request stalls for a tenth of it. After a reordering that the caller
+    and neither a change nor a request stalls for a tenth of it. Until it has been reordered, a
+    changed campaign may cost a request what it would cost alone. After a reordering that the caller
     asks for, memory and time depend on the campaigns that remain, and not on those that have gone.
 
 ## Other rules

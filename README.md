@@ -1,5 +1,5 @@
 # sieve
-A Stet package that decides which of thousands of advertising campaigns suit a request. You build each campaign's condition from ands, ors and small tests. They're compiled into branching bytecode that runs each test at most once for a request. The machine samples how often each test passes and how many steps it costs, and keeps rewiring its branches so that cheap, decisive tests come first.
+A Stet package that decides which of thousands of advertising campaigns suit a request. You build each campaign's condition from ands, ors and small tests. They're compiled into branching bytecode that runs each test at most once for a request. The machine samples how often each test passes and how many steps it costs, and keeps rewiring its branches so that cheap, decisive tests come first. Campaigns can be added, changed, paused and removed while it runs.
 
 ## Using it
 Add this folder to your project with `stet add DIR ads/sieve`.
@@ -29,8 +29,8 @@ fn main() {
 |-|-|
 | `passes(test)`, `all_of(parts)`, `any_of(parts)`, `negated()` | Make a `Condition<T>`, where T is the type of test. Equal ones are shared. Use a condition with the builder that made it. Giving it to a builder of another type doesn't compile. Another of the same type panics, unless it means the same there. |
 | `add_campaign(condition)` | Returns the campaign's number. They count up from 0. |
-| `build(options)` | Compiles the machine. To change the campaigns, build another. |
-| `find_matches(run)` | Returns the campaigns that suit one request, in ascending order. `run` tries a test on that request. |
+| `build(options)` | Compiles the machine. |
+| `find_matches(run)` | Returns the active campaigns that suit one request, in ascending order. `run` tries a test on that request. |
 | `reorder()` | Rewires all the branches now. |
 | `test_order(campaign)` | Lists a campaign's tests in the order that it now prefers. Shared tests may run sooner, and the alternatives of a leading "or" may run in any order. |
 
@@ -40,6 +40,48 @@ fn main() {
 | `reorder_every` | 4096 | The requests between one reordering and the next. With `none`, only `reorder()` changes the order. |
 
 A machine learns from each request, so give each thread its own. To watch an order change with the traffic, run `stet build demo/main.stet -o tmp/demo && tmp/demo`.
+
+### Changing campaigns
+Make a change between any two requests, and it holds from the next one. Make a new condition with any builder, and give the machine both. It copies what it needs, so the builder can then be dropped or used again.
+
+```stet
+import ads/sieve { Builder }
+import ads/sieve/pages { Page, PageTest }
+
+fn main() {
+  var builder = Builder<PageTest>.new()
+  skis = builder.add_campaign(builder.passes(:topic(1)))
+  flights = builder.add_campaign(builder.passes(:topic(2)))
+  var machine = builder.build()
+  page = Page { topics: [1], width: 300, height: 250, placement: :sidebar }
+
+  var maker = Builder<PageTest>.new()
+  is_box = maker.passes(:size(300, 250))
+  boots = machine.add_campaign(maker.all_of([maker.passes(:topic(1)), is_box]), maker)
+  machine.replace_condition(flights, is_box, maker)
+  machine.pause(skis)
+  Console.print("{machine.find_matches(test => test.run(page))}")  // [1, 2]
+
+  machine.resume(skis)
+  machine.remove(boots)
+  Console.print("{machine.find_matches(test => test.run(page))}")  // [0, 1]
+
+  machine.pause(boots) catch e { Console.print("{e}") }  // that campaign has been removed
+}
+```
+
+| On a machine | What it does |
+|-|-|
+| `add_campaign(condition, maker)` | Adds an active campaign, and returns the next number. Numbers never shift, and are never given twice. `maker` is the builder that made the condition, and any other is refused as above. |
+| `replace_condition(campaign, condition, maker)` | The campaign keeps its number, and stays paused if it was. |
+| `pause(campaign)`, `resume(campaign)` | Pausing a paused campaign, or resuming an active one, does nothing. A paused one's `test_order` still lists its tests. |
+| `remove(campaign)` | Removes it for good. Its `test_order` is then empty. |
+| `status(campaign)` | Returns `:active`, `:paused`, `:removed` or `:never_given`. |
+| `campaign_count()` | Returns how many numbers have been given. |
+
+Changing a removed campaign, or a number that was never given, fails with a `ChangeError` of `:removed` or `:never_given`, and changes nothing.
+
+Equal tests are shared whenever they arrived, and a test keeps its samples while any active or paused campaign uses it. A new condition is at once ordered by them. The next reordering to begin compiles it with the rest, and drops the tests that no active campaign needs. Until then, those may still run. So with `reorder_every: none`, call `reorder()` now and then if you make changes.
 
 ### Pages with no URL
 A test whose protector fails is false, so its opposite is true. That's why the page above, which has no URL, counts as safe. To have a block list keep out such pages, also ask for `has_url`:
@@ -88,11 +130,13 @@ A test counts its own steps, at about one for each comparison. Its outcome shoul
 - Campaigns that start with the same test share that branch, so one failed test skips them all (engine/bytecode.stet, engine/paths.stet).
 - Cheap tests that many of the remaining campaigns need, such as those of size, run next. Their answers rule campaigns out eight at a time (engine/gates.stet). The few that are left follow their own branches (engine/interpreter.stet).
 - Each request samples a few tests and long lists, and does a little of any reordering that's under way. The old code stays in use until the new code is complete (engine/compiler.stet).
+- A change leaves the code alone. Its matches are passed over for a campaign that has changed, and a new condition is walked after it, with the same answers (engine/edition.stet, engine/walker.stet).
+- A reordering after a change copies the remaining campaigns and their samples into a new graph, and compiles that. It then catches up with any changes that came meanwhile, so they never make it start again (engine/renewal.stet).
 
 ## Speed
 Run a benchmark as `stet build bench/load.stet -o tmp/load && tmp/load`. These times are from one core of a shared x86-64 machine with AVX-512, and vary by a fifth from run to run.
 
-bench/load.stet builds 20,000 made-up campaigns, of which about 200 suit an average page. It then answers 200,000 requests from a cold start, while the traffic shifts. That takes about 0.85 s in all, of which building is 20 ms. The machine needs about 6.5 MB at its peak, which is during a reordering.
+bench/load.stet builds 20,000 made-up campaigns, of which about 200 suit an average page. It then answers 200,000 requests from a cold start, while the traffic shifts. That takes about 0.85 s in all, of which building is 20 ms. The machine needs about 9 MB at its peak, which is during a reordering.
 
 bench/main.stet times each request, on the same kind of campaigns:
 
@@ -111,6 +155,16 @@ The time grows no faster than the campaigns' lists of topics. If 20,000 campaign
 
 One limit keeps that code small. If an "or" has more than 16 alternatives, and their number times the campaigns that use it is over 65,536, it's tried as a whole, once for all of those campaigns. That costs a request about 1 ns for each alternative of each such list. So if each list of 256 topics is shared by 260 campaigns and not 250, a request takes 33 µs and not 22.
 
+bench/changes.stet times bench/load.stet's day with changes, which take turns to add, pause, resume, replace and remove a campaign. A change's time includes making its condition. The build takes about 16,000 µs.
+
+| Changes | The whole day | A request | The slowest request | A change | The slowest change | `reorder()` |
+|-|-:|-:|-:|-:|-:|-:|
+| None | 0.85 s | 4 µs | 200 µs | | | 4,000 µs |
+| Before every 100th request | 1.3 s | 6.5 µs | 750 µs | 4.5 µs | 40 µs | 12,000 µs |
+| Before every request | 5 s | 22 µs | 800 µs | 2.5 µs | 700 µs | 15,000 µs |
+
+Until it has been reordered, each changed campaign adds a few tens of nanoseconds to a request. A change takes time in proportion to its condition's size, counting any long list that it shares. A reordering after a change holds two machines' worth of memory, which here is about 16 MB at the peak. It keeps nothing of the campaigns that were removed before it began.
+
 bench/unusual.stet times tiny, huge and oddly shaped loads.
 
 About half of a request's time goes on the tests themselves, so mark the `run` of your own test type `inline`, as pages.stet does.
@@ -119,11 +173,12 @@ package.counts tells the compiler which branches are common. After rewriting the
 
 ## What's proved, and what's tested
 ### Proved
-These hold for any conditions, protectors, options and samples, before, during and after a reordering.
-- **The matches are right in any order.** `find_matches` returns just the campaigns whose conditions are true, once each and in ascending order. The proof runs from the builder's calls, through the compiler, to the interpreter. It assumes nothing about the estimates, so a bad one can cost time but can't change a match.
+These hold for any conditions, protectors, changes, options and samples, before, during and after a reordering.
+- **The matches are right in any order.** `find_matches` returns just the active campaigns whose present conditions are true, once each and in ascending order. The proof runs from the builder's calls and the changes, through the compiler, to the interpreter and the walker. It assumes nothing about the estimates, so a bad one can cost time but can't change a match.
+- **A change does just what it says.** An added campaign gets the next number, and a new condition means what it did to its builder. No change, request or reordering alters another campaign's status or meaning. A change fails just when its campaign is removed or was never given, says which, and then leaves the machine as it was.
 - **Protectors come first.** A test only runs once all of its protectors have run and passed on the same request.
 - **No test runs twice** for one request, even if it's sampled.
-- **The same requests give the same orders.** That's proved of two machines with page tests, built from one builder (proved.stet). It rests on the machine's using no clock, outside randomness or other input, which the compiler checks for every type of test.
+- **The same changes and requests give the same orders.** That's proved of two machines with page tests, built from one builder (proved.stet). It rests on the machine's using no clock, outside randomness or other input, which the compiler checks for every type of test.
 - Each page test passes just when what it asks is true of the page, so a quick check never hides a topic or a word that's there. Its protectors see to it that the field it reads is there.
 - Putting a group's parts in order never loses or adds one.
 - A test's sample counts can't overflow, however long the machine runs.
@@ -136,14 +191,16 @@ The main claims are in sieve.stet, and `stet prove --list-claims` prints them. e
 - They're made for page tests, and for a sample type of test about which only its trait is known. They suppose that its `protectors` returns. If your own proofs rely on a claim, your release proves it again for your type.
 
 ### Checked as it runs
-A builder checks each condition that it's given against a fingerprint of what the condition says, and panics if that differs. It could miss another builder's condition if two different tests of one type print alike, or if two 64-bit hashes collide.
+A builder checks each condition that it's given against a fingerprint of what the condition says, and panics if that differs. A machine has a new condition's maker check it in the same way. It could miss another builder's condition if two different tests of one type print alike, or if two 64-bit hashes collide.
 
 ### Only tested
-- Which orders are chosen: that cheap, decisive tests come first, even if many campaigns share a costly one, that the order follows the traffic, and that a reordering finishes.
+- Which orders are chosen: that cheap, decisive tests come first, even if many campaigns share a costly one, that the order follows the traffic, and that a reordering finishes, however often changes come.
+- That samples outlast changes, that a new condition is ordered by them, and that paused and removed campaigns stop counting as sharers and having their tests run.
+- That a change is quick, that nothing stalls, and that memory and time don't grow with the campaigns that have gone. The tests count steps, and the times above are measured by hand.
 - That a long list of tests is weighed rightly, even if they pass together, and that it stops early and is built quickly, however many campaigns share it.
 - That a request's time doesn't jump as the campaigns' lists of topics grow.
 - Which tests and lists are sampled, the steps that they report, and what `test_order` lists.
 - That a builder refuses another's conditions and takes its own, and that it refuses protectors that lead back to themselves.
-- That a program doesn't compile if it gives a builder a condition for another type of test (test/mixing.sh).
-- That calls return. Generated conditions and traffic, with up to 1,024 tests and generated protectors, are compared with a plain model while each test that runs is watched. Other tests have 20,000 campaigns, conditions nested 100,000 deep and a chain of 5,000 protectors.
+- That a program doesn't compile if it gives a builder or a machine a condition for another type of test (test/mixing.sh).
+- That calls return. Generated conditions, changes and traffic, with up to 1,024 tests and generated protectors, are compared with a plain model while each test that runs is watched. Other tests have 20,000 campaigns, conditions nested 100,000 deep and a chain of 5,000 protectors.
 - That another project can import and use the package, and isn't left to prove anything about it (test/importing.sh).
