@@ -25,14 +25,24 @@ There are none.
    as sharers, and a test that no active campaign needs, even as a protector, isn't run at all.
 10. Among 20,000 ordinary campaigns, a change takes on average under a hundredth of a build's time,
     and neither a change nor a request stalls for a tenth of it. Until it has been reordered, a
-    changed campaign may cost a request what it would cost alone. After a reordering that the caller
-    asks for, memory and time depend on the campaigns that remain, and not on those that have gone.
+    changed campaign may cost a request what it would cost alone. That isn't a stall, however many
+    are waiting. After a reordering that the caller asks for, memory and time depend on the campaigns
+    that remain, and not on those that have gone.
+11. A report on an active campaign has a line for each test in its order, as that stood just before the
+    request, with the test's own answer. The campaign is among the request's matches just when its
+    present condition is true of those answers. A report on any other number is empty.
+12. A request with a report counts as one ordinary request, so rules 2 and 3 cover the report's tests
+    too. Asking for one changes neither that request's matches nor any later match or order.
+13. Among 20,000 ordinary campaigns, a report with every 100th request makes a run at most a quarter
+    longer. A request without one pays nothing for them.
 
 ## Other rules
 - Each test counts its own steps, at about one for each comparison, and no clock is used. The machine
   adds one for each branch, and 30 for calling a nested group.
 - A test whose protector fails is false without being run, and its opposite is true. So "the URL
   doesn't contain `crash`" is true of a page that has no URL.
+- A report doesn't run such a test either, since rule 2 outranks trying every test. Its line says that
+  it failed, and comes after its protector's.
 - A test's type has to print.
 - An "and" of nothing is always true, and an "or" of nothing is never true.
 - The order in which parts are written protects nothing. Only a test's `protectors` do.
