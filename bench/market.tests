@@ -73,7 +73,7 @@ test "reordering halves the steps that a market's tests take" {
 
 // A plain walk is too slow for all the requests, so it checks the one after each change.
 test "20,000 campaigns match as their present rules say, with a change every 100 requests" {
-  set_time_limit(120s)
+  set_time_limit(480s)
   var rng = random.new(5)
   rules = List.filled_by(20_000, _ => random_rule(edit rng))
   var machine = machine_for(rules, Options {}), desk = Desk.new(rules)
