@@ -14,6 +14,7 @@ import ./engine/editions { Editions }
 import ./engine/handle { Fingerprints, named_by }
 import ./engine/history
 import ./engine/ranking { is_ascending }
+import ./engine/report
 import ./engine/roster { Entry, State }
 import ./engine/sampler
 
@@ -54,6 +55,10 @@ pub type Campaign = bytecode.Campaign
 
 // Only an active campaign can match.
 pub type Status = active | paused | removed | never_given
+
+// How a test did on a request: `ReportLine { test: T, passed: Bool }`. That's the test's own
+// answer, even where a condition asks for its opposite.
+pub type ReportLine<T: Test> = report.Line<T>
 
 // Why a change to a campaign was refused.
 pub type ChangeError = removed | never_given
@@ -276,14 +281,23 @@ pub fn Machine.find_matches(edit self, run: fn(T) -> Outcome) -> List<Campaign> 
 
   matches = @editions.run(run)
   @latest_runs = proof_only(@editions.current.runs())
-  if @reorder_every is some(period) {
-    @requests_since_reorder += 1
-    if @requests_since_reorder >= period and @editions.continue_reordering() {
-      @requests_since_reorder = 0
-    }
-  }
-
+  @count_request()
   matches
+}
+
+// Answers one request as `find_matches` does, and also returns a report on one campaign. That has a
+// line for each test in its `test_order` from just before the request, even those that weren't
+// needed to settle it. A test whose protector fails has failed too, without being run. The report
+// is empty unless the campaign is active.
+pub fn Machine.find_matches_with_report(
+  edit self,
+  campaign: Campaign,
+  run: fn(T) -> Outcome,
+) -> (List<Campaign>, List<ReportLine<T>>) uses nothing {
+  tests = if @status(campaign) == :active { @test_order(campaign) } else { [] }
+  answer = @editions.run_with_report(tests, run)
+  @count_request()
+  answer
 }
 
 // Adds an active campaign, and returns the next number. The condition is copied from `maker`, which
@@ -405,6 +419,16 @@ pub fn Machine.status(self, campaign: Campaign) -> Status uses nothing {
 
 // Returns how many numbers have been given, which counts the campaigns that have been removed.
 pub fn Machine.campaign_count(self) -> Size { @numbers_given }
+
+// This ends a request. It may finish a reordering, which can drop the request's answers.
+inline fn Machine.count_request(edit self) {
+  if @reorder_every is some(period) {
+    @requests_since_reorder += 1
+    if @requests_since_reorder >= period and @editions.continue_reordering() {
+      @requests_since_reorder = 0
+    }
+  }
+}
 
 fn Machine.entry_to_change(self, campaign: Campaign) -> Entry {
   match @status(campaign) {

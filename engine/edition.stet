@@ -17,9 +17,11 @@ import ./need { Truths }
 import ./order
 import ./patches { Patch, Patches }
 import ./ranking { is_ascending }
+import ./report { Line, lines_for }
 import ./roster { Entry, Roster, are_numbered }
 import ./sampler { Period }
 import ./samples { Samples, is_sampled }
+import ./walker { Scene }
 
 part proofs/edition
 
@@ -107,6 +109,16 @@ pub inline fn Edition.run(edit self, run: fn(T) -> Outcome) -> List<Campaign> {
   matches = if @is_as_built { places } else { @bring_up_to_date(places, run) }
   proof matches_are_the_callers(self, matches)
   matches
+}
+
+// Says how these tests did on the request that has just been run, and tries any that it didn't
+// need.
+internal fn Edition.report(self, tests: [T], run: fn(T) -> Outcome) -> List<Line<T>> {
+  known = @matcher.interpreter.answers
+  scene = Scene { source: @roster.conditions, orders: @patches.orders, earlier: known.of_tests() }
+  var own = copy @patches.walker
+  if @is_as_built { own.take_over(known.history, scene) }  // Otherwise it already has.
+  lines_for(tests, edit own, scene, run)
 }
 
 // Returns the edition's own condition that means what one of the source's does.

@@ -8,6 +8,7 @@ import ./copies { is_copy }
 import ./edition { Edition }
 import ./history { History, Outcome }
 import ./renewal { Renewal }
+import ./report { Line }
 import ./roster { Entry }
 
 pub type Editions<T: Test> {
@@ -26,6 +27,16 @@ pub inline fn Editions.run(edit self, run: fn(T) -> Outcome) -> List<Campaign> {
   claim History.start_request.calls.size == 1 except [run]
 
   @current.run(run)
+}
+
+// Runs a request, and also says how each of these tests did on it.
+pub fn Editions.run_with_report(
+  edit self,
+  tests: [T],
+  run: fn(T) -> Outcome,
+) -> (List<Campaign>, List<Line<T>>) {
+  matches = @run(run)
+  (matches, @current.report(tests, run))
 }
 
 pub fn Editions.adopt(edit self, wanted: Condition, source: Conditions<T>) -> Condition {

@@ -18,7 +18,7 @@ pub data Patch { condition: Condition, needs: List<Condition> }
 
 pub type Patches<T: Test> {
   pub readonly all: Map<Campaign, Patch> = Map(),
-  orders: Orders = Orders.new(),
+  pub readonly orders: Orders = Orders.new(),
 
   // The tests and long lists that the program can't sample, and how many patches use each.
   watched: Map<Condition, Int> = Map(),

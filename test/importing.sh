@@ -9,7 +9,7 @@ stet new "$folder/bidder" tool empty
 cd "$folder/bidder"
 stet add "$package" ads/sieve
 cat > src/main.stet <<'END'
-import ads/sieve { Builder, Outcome, Test }
+import ads/sieve { Builder, Outcome, ReportLine, Test }
 import ads/sieve/pages { Page, PageTest }
 
 type UserTest = is_known | lives_in(Text)
@@ -32,6 +32,9 @@ fn main() {
   machine.pause(1) catch e { Console.print("{e}, so it's {machine.status(1)}") }
   Console.print("{added} in {machine.find_matches(test => test.run(page))}")
 
+  (_, report) = machine.find_matches_with_report(0, test => test.run(page))
+  Console.print("{report.map(line => (line.test, line.passed))}")
+
   var own_builder = Builder<UserTest>.new(), tests_run = List<UserTest>()
   own_builder.add_campaign(own_builder.passes(:lives_in("Oslo")))
   var own_machine = own_builder.build()
@@ -41,6 +44,9 @@ fn main() {
   })
 
   Console.print("{matches} after {tests_run}")
+
+  (_, own_report) = own_machine.find_matches_with_report(0, _ => Outcome { passed: true })
+  Console.print("{own_report.has(ReportLine { test: UserTest.is_known, passed: true })}")
 }
 END
 
@@ -49,7 +55,9 @@ diff - printed <<'END'
 [1]
 that campaign has been removed, so it's removed
 2 in [2]
+[(has_url, false), (url_contains("crash"), false)]
 [0] after [is_known, lives_in("Oslo")]
+true
 END
 
 # The package's proofs mustn't hold up its users' releases.

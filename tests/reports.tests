@@ -1,0 +1,111 @@
+// Checks what a report says about a campaign.
+
+import sieve { Builder, Campaign, Machine, Options }
+import ../pages { Page, PageTest }
+
+const sports = PageTest.topic(1)
+const travel = PageTest.topic(2)
+const box = PageTest.size(300, 250)
+const sidebar = PageTest.placement(:sidebar)
+const crash = PageTest.url_contains("crash")
+
+const ski_page = Page {
+  topics: [1],
+  width: 300,
+  height: 250,
+  placement: :sidebar,
+  url: "news.example/ski",
+}
+
+// These are README.md's campaigns. Sampling either runs every test before a report can, or few.
+fn three_campaigns() -> Machine<PageTest> {
+  var builder = Builder<PageTest>.new()
+  (is_sports, is_travel, is_box) =
+    (builder.passes(sports), builder.passes(travel), builder.passes(box))
+  is_safe = builder.passes(crash).negated()
+  builder.add_campaign(builder.all_of([is_safe, builder.any_of([is_sports, is_travel])]))
+  builder.add_campaign(builder.all_of([is_travel, is_box]))
+  builder.add_campaign(is_box)
+  builder.build(Options { sample_every: each(1, 64), reorder_every: each(1, 4096) })
+}
+
+// The lines may be given in any order, but the report has to be in the campaign's.
+fn expect_report(
+  edit machine: Machine<PageTest>,
+  page: Page,
+  campaign: Campaign,
+  matches: [Campaign],
+  lines: [(PageTest, Bool)],
+) {
+  order = if machine.status(campaign) == :active { machine.test_order(campaign) } else { [] }
+  var tests_run = Set<PageTest>()
+  (found, report) = machine.find_matches_with_report(campaign, test => {
+    expect tests_run.add(test)
+    test.run(page)
+  })
+
+  expect found == matches
+  expect report.map(line => line.test) == order and report.size == lines.size
+  expect Set.of(report.map(line => (line.test, line.passed))) == Set.of(lines)
+}
+
+test "a report shows why a campaign missed" {
+  var machine = three_campaigns()
+  expect_report(edit machine, ski_page, 1, [0, 2], [(travel, false), (box, true)])
+}
+
+test "a campaign that matched gets a full report, of its tests' own answers" {
+  var machine = three_campaigns()
+  lines = [(PageTest.has_url, true), (crash, false), (sports, true), (travel, false)]
+  expect_report(edit machine, ski_page, 0, [0, 2], lines)
+}
+
+test "a report shows all that's wrong at once" {
+  var machine = three_campaigns()
+  page = Page { ..ski_page, topics: [3], width: 728, height: 90, url: "news.example/crash" }
+  lines = [(PageTest.has_url, true), (crash, true), (sports, false), (travel, false)]
+  expect_report(edit machine, page, 0, [], lines)
+  expect_report(edit machine, page, 1, [], [(travel, false), (box, false)])
+}
+
+// Running `crash` on this page would panic.
+test "a test whose protector fails is reported as failed, without being run" {
+  var machine = three_campaigns()
+  lines = [(PageTest.has_url, false), (crash, false), (sports, true), (travel, false)]
+  expect_report(edit machine, Page { ..ski_page, url: none }, 0, [0, 2], lines)
+}
+
+fn machine_after_changes(reorders: Bool) -> Machine<PageTest> {
+  var machine = three_campaigns(), maker = Builder<PageTest>.new()
+  wanted = maker.all_of([maker.passes(:topic(9)), maker.passes(sidebar)])
+  expect machine.add_campaign(wanted, maker) == 3
+  if reorders { machine.reorder() }
+  expect_report(edit machine, ski_page, 3, [0, 2], [(:topic(9), false), (sidebar, true)])
+
+  machine.replace_condition(1, maker.passes(sports), maker)
+  if reorders { machine.reorder() }
+  expect_report(edit machine, ski_page, 1, [0, 1, 2], [(sports, true)])
+  machine
+}
+
+test "an added or replaced campaign is reported by its present condition" {
+  _ = machine_after_changes(each(false, true))
+}
+
+test "a report is empty unless its campaign is active, and has tests" {
+  reorders = each(false, true)
+  var machine = machine_after_changes(reorders), maker = Builder<PageTest>.new()
+  machine.pause(2)
+  machine.remove(0)
+  if reorders { machine.reorder() }
+  for campaign in [Campaign(2), 0, 4, 0xffff_ffff] {
+    expect_report(edit machine, ski_page, campaign, [1], [])
+  }
+
+  machine.resume(2)
+  expect_report(edit machine, ski_page, 2, [1, 2], [(box, true)])
+
+  expect machine.add_campaign(maker.all_of([]), maker) == 4
+  if reorders { machine.reorder() }
+  expect_report(edit machine, ski_page, 4, [1, 2, 4], [])
+}
