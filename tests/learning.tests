@@ -202,3 +202,26 @@ test "every test is still sampled if each request has a change and a reordering"
 
   expect machine.test_order(0) == [:rare, :scan] and 99 <= counts[0] < 200
 }
+
+test "reports teach a machine nothing, and have the costly test even where it wasn't needed" {
+  var plain = machine_for([[:scan, :rare]]), asked = machine_for([[:scan, :rare]])
+  var rng = random.new(1), last_reported = List<Check>()
+  for at in 1..=60_000 {
+    request = random_request(edit rng)
+    expected = plain.find_matches(check => check.run(request))
+    if at % 10 == 0 {
+      order = asked.test_order(0)
+      (matches, report) = asked.find_matches_with_report(0, check => check.run(request))
+      last_reported = report.map(line => line.test)
+      expect matches == expected and last_reported == order
+      expect Set.of(report.map(line => (line.test, line.passed)))
+        == Set.of([(Check.scan, request.is_safe), (:rare, request.is_rare)])
+    } else {
+      expect asked.find_matches(check => check.run(request)) == expected
+    }
+
+    expect asked.test_order(0) == plain.test_order(0)
+  }
+
+  expect last_reported == [:rare, :scan]
+}

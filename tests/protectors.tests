@@ -96,12 +96,18 @@ fn World.machine(self) -> Machine<Probe> {
   builder.build(@options)
 }
 
-fn World.plain_matches(self, request: Request) -> List<Campaign> {
+// Returns whether each test passes.
+fn World.plain_answers(self, request: Request) -> List<Bool> {
   var passes = List<Bool>()
   for number, protectors in @protectors {
     passes.push(request[number].passed and protectors.all(protector => passes[protector]))
   }
 
+  passes
+}
+
+fn World.plain_matches(self, request: Request) -> List<Campaign> {
+  passes = @plain_answers(request)
   List.filled_by(@rules.size, at => Campaign(at)).filter(at => @rules[at].is_true(passes))
 }
 
@@ -250,6 +256,65 @@ test "the same changes and requests run the same tests in the same order" (seed:
   expect first.serve(edit rng) == second.serve(edit same_rng)
 }
 
+// Runs a request with a report, and compares that with the plain record.
+fn Ledger.trace_with_report(edit self, campaign: Campaign, request: Request) -> Trace {
+  is_active = @statuses.get(campaign) == Status.active
+  order = if is_active { @machine.test_order(campaign) } else { [] }
+  var tests_run = List<Size>()
+  (matches, report) = @machine.find_matches_with_report(campaign, probe => {
+    tests_run.push(probe.number)
+    request[probe.number]
+  })
+
+  answers = @world.plain_answers(request)
+  expect report.map(line => line.test) == order
+  expect report.all(line => line.passed == answers[line.test.number])
+  @world.expect_safe_order(tests_run, number => request[number].passed)
+
+  if is_active {
+    // A test that the report left out would keep the wrong answer.
+    var reported = answers.map(answer => not answer)
+    for line in report { reported[line.test.number] = line.passed }
+    expect matches.has(campaign) == @world.rules[campaign].is_true(reported)
+  }
+
+  Trace { matches, tests_run }
+}
+
+test "after any changes, reports are right and safe, and alter no match or order" (seed: u32) {
+  var rng = random.new(seed)
+  world = random_world(edit rng)
+  var plain = Ledger.new(world), asked = Ledger.new(world)
+  most_changes = [0, 1, 1, 4][rng.below(4)]
+  for request in random_requests(edit rng, world) + random_requests(edit rng, world) {
+    for _ in 0..rng.between(0, most_changes) {
+      var same_rng = copy rng
+      plain.make_random_change(edit same_rng)
+      asked.make_random_change(edit rng)
+    }
+
+    expected = trace_of(edit plain.machine, request)
+    if rng.chance(0.3) {
+      expect trace_of(edit asked.machine, request) == expected
+      continue
+    }
+
+    campaign = Campaign(rng.below(if rng.chance(0.5) { 8 } else { asked.statuses.size + 1 }))
+    is_active = asked.statuses.get(campaign) == Status.active
+    traced = asked.trace_with_report(campaign, request)
+    expect traced.matches == expected.matches
+
+    // It runs what any request would, and then only the campaign's own tests.
+    own_tests = if is_active { asked.world.tests_of(campaign) } else { Set() }
+    expect traced.tests_run[..expected.tests_run.size] == expected.tests_run
+    expect traced.tests_run[expected.tests_run.size..].all(number => own_tests.has(number))
+  }
+
+  for at in 0..plain.statuses.size {
+    expect asked.machine.test_order(Campaign(at)) == plain.machine.test_order(Campaign(at))
+  }
+}
+
 // Each link is protected by the one before it, and the first by `last`, if there is one.
 data Link { number: Size, last: Size? = none }
 
@@ -281,6 +346,23 @@ test "a chain of 5,000 protectors runs in order, up to the first that fails" {
   })
 
   expect run_count == min(failing + 1, 5001) and matches == if failing > 5000 { [0] } else { [] }
+}
+
+test "a report follows a chain of 5,000 protectors, up to the first that fails" {
+  var builder = Builder<Link>.new(), run_count = 0
+  never_true = builder.any_of([])
+  builder.add_campaign(builder.all_of([never_true, builder.passes(Link { number: 5000 })]))
+  var machine = builder.build()
+  failing = each(0, 4999, 5001)
+  (matches, report) = machine.find_matches_with_report(0, link => {
+    expect link.number == run_count
+    run_count += 1
+    Outcome { passed: link.number != failing }
+  })
+
+  expect matches.is_empty() and run_count == min(failing + 1, 5001)
+  expect report.map(line => (Int(line.test.number), line.passed))
+    == List.filled_by(5001, number => (number, number < failing))
 }
 
 test "protectors that lead back to themselves are refused" {
