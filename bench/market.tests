@@ -85,14 +85,14 @@ test "20,000 campaigns match as their present rules say, with a change every 100
   }
 }
 
-// Returns a time that a build takes more than, and less than half as much again. A test's CPU time
+// Returns a time that the work takes more than, and less than half as much again. A test's CPU time
 // is counted in steps, so it's the same on any computer.
-fn least_build_time(rules: [Rule]) -> Duration {
+fn least_time(work: fn()) -> Duration {
   var limit = 1ms
   sim.allow_panics(100)
   loop {
     tasks.isolated(limits: tasks.Limits { cpu: :total(limit * 3 / 2) }, () => {
-      _ = machine_for(rules, Options {})
+      work()
     }) catch tasks.StopReport(report) {
       expect report.reason is :cpu
       limit = limit * 3 / 2
@@ -110,7 +110,8 @@ test "a change takes under a hundredth of a build, and nothing stalls for a tent
   var desk = Desk.new(rules)
   changes = List.filled_by(2000, _ => desk.next_change())
   requests = List.filled_by(100, _ => random_page(edit rng))
-  (built, build_time) = (machine_for(rules, Options {}), least_build_time(rules))
+  built = machine_for(rules, Options {})
+  build_time = least_time(() => { _ = machine_for(rules, Options {}) })
 
   tasks.isolated(limits: tasks.Limits { cpu: :total(build_time / 100 * changes.size) }, () => {
     var machine = copy built
@@ -126,4 +127,43 @@ test "a change takes under a hundredth of a build, and nothing stalls for a tent
       _ = tasks.sleep(1ms)
     }
   })
+}
+
+test "20,000 campaigns match as before, with a report every 100 requests" {
+  set_time_limit(480s)
+  var rng = random.new(7)
+  rules = List.filled_by(20_000, _ => random_rule(edit rng))
+  var plain = machine_for(rules, Options {}), asked = machine_for(rules, Options {})
+  for request in 0..200_000 {
+    page = random_page(edit rng, request / 50_000)
+    matches = if request % 100 == 0 {
+      asked.find_matches_with_report(Campaign(rng.below(20_000)), test => test.run(page)).0
+    } else {
+      asked.find_matches(test => test.run(page))
+    }
+
+    expect matches == plain.find_matches(test => test.run(page))
+  }
+
+  expect some_orders(asked) == some_orders(plain)
+}
+
+test "2,000 requests with reports take under a quarter as long as 200,000 without" {
+  set_time_limit(120s)
+  var rng = random.new(8)
+  built = machine_for(List.filled_by(20_000, _ => random_rule(edit rng)), Options {})
+  requests = List.filled_by(2000, _ => (random_page(edit rng), Campaign(rng.below(20_000))))
+  most_with_reports = least_time(() => {
+    var machine = copy built
+    for (page, campaign) in requests {
+      _ = machine.find_matches_with_report(campaign, test => test.run(page))
+    }
+  }) * 3 / 2
+
+  expect tasks.isolated(limits: tasks.Limits { cpu: :total(most_with_reports * 4) }, () => {
+    var machine = copy built
+    for at in 0..200_000 {
+      _ = machine.find_matches(test => test.run(requests[at % 2000].0))
+    }
+  }) fails tasks.StopReport { reason: :cpu, .. }
 }
