@@ -294,10 +294,32 @@ pub fn Machine.find_matches_with_report(
   campaign: Campaign,
   run: fn(T) -> Outcome,
 ) -> (List<Campaign>, List<ReportLine<T>>) uses nothing {
+  claim is_ascending(result.0)
+  claim every passing: List<T> {
+    if @could_pass(passing) {
+      (every other: Campaign { result.0.has(other) == @suits(other, passing) })
+        and every line in result.1 { line.passed == passing.has(line.test) }
+    }
+  }
+
+  claim if (old self).status(campaign) == :active {
+    result.1.map(line => line.test) == (old self).test_order(campaign)
+  } else {
+    result.1.size == 0
+  }
+
+  claim @keeps_others(none, old self) and @campaign_count() == old @campaign_count()
+
+  // Even for a report, no test runs twice, or before its protectors have passed.
+  claim are_safe(@runs())
+  claim history.History.start_request.calls.size == 1 except [run]
+  claim before history.History.run { history.History.start_request called } except [run]
+
   tests = if @status(campaign) == :active { @test_order(campaign) } else { [] }
-  answer = @editions.run_with_report(tests, run)
+  (matches, made) = @editions.run_with_report(tests, run)
+  @latest_runs = made.runs
   @count_request()
-  answer
+  (matches, made.lines)
 }
 
 // Adds an active campaign, and returns the next number. The condition is copied from `maker`, which

@@ -17,7 +17,7 @@ import ./need { Truths }
 import ./order
 import ./patches { Patch, Patches }
 import ./ranking { is_ascending }
-import ./report { Line, lines_for }
+import ./report { Report }
 import ./roster { Entry, Roster, are_numbered }
 import ./sampler { Period }
 import ./samples { Samples, is_sampled }
@@ -103,6 +103,7 @@ internal fn Edition.renewed(
 // Returns the campaigns that suit one request, and takes the next samples on it.
 pub inline fn Edition.run(edit self, run: fn(T) -> Outcome) -> List<Campaign> {
   claim @has_matched(result) and identical(@roster, old @roster)
+  claim @can_carry_on()
 
   places = @matcher.run(edit @samples.sampler, run)
   proof program_answers_for_graph(self, places)
@@ -113,12 +114,15 @@ pub inline fn Edition.run(edit self, run: fn(T) -> Outcome) -> List<Campaign> {
 
 // Says how these tests did on the request that has just been run, and tries any that it didn't
 // need.
-internal fn Edition.report(self, tests: [T], run: fn(T) -> Outcome) -> List<Line<T>> {
+internal fn Edition.report(self, tests: [T], run: fn(T) -> Outcome) -> Report<T> {
+  proved require @can_carry_on()
+  claim result.is_right(tests, @runs())
+
   known = @matcher.interpreter.answers
   scene = Scene { source: @roster.conditions, orders: @patches.orders, earlier: known.of_tests() }
   var own = copy @patches.walker
   if @is_as_built { own.take_over(known.history, scene) }  // Otherwise it already has.
-  lines_for(tests, edit own, scene, run)
+  Report.new(tests, own, scene, run)
 }
 
 // Returns the edition's own condition that means what one of the source's does.
@@ -232,6 +236,7 @@ fn Edition.bring_up_to_date(edit self, places: [u32], run: fn(T) -> Outcome) -> 
   proved require are_accepted(places, @compiled, @roster.conditions.graph, found.history)
   claim is_ascending(result) and @roster.conditions.are_tests_of(@patches.walker.history)
   claim are_matches(result, @roster, @patches.walker.history)
+  claim @is_as_built or @can_carry_on()
 
   var matches = List<Campaign>()
   matches.reserve(places.size)

@@ -8,7 +8,7 @@ import ./copies { is_copy }
 import ./edition { Edition }
 import ./history { History, Outcome }
 import ./renewal { Renewal }
-import ./report { Line }
+import ./report { Report }
 import ./roster { Entry }
 
 pub type Editions<T: Test> {
@@ -34,8 +34,12 @@ pub fn Editions.run_with_report(
   edit self,
   tests: [T],
   run: fn(T) -> Outcome,
-) -> (List<Campaign>, List<Line<T>>) {
-  matches = @run(run)
+) -> (List<Campaign>, Report<T>) {
+  claim @current.has_matched(result.0) and identical(@current.roster, old @current.roster)
+  claim result.1.is_right(tests, @current.runs())
+  claim History.start_request.calls.size == 1 except [run]
+
+  matches = @current.run(run)
   (matches, @current.report(tests, run))
 }
 

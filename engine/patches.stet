@@ -86,6 +86,7 @@ internal fn Patches.run(
 ) {
   proved require source.start_with(so_far), are_answers(earlier, so_far), @are_right(source.graph)
   claim source.are_tests_of(@walker.history) and @walker.history.follows(so_far)
+  claim @walker.is_sound(Scene { source, orders: @orders, earlier })
   claim every tests: Truths {
     every campaign: Campaign {
       if @walker.history.allows(tests) {

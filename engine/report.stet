@@ -4,22 +4,56 @@
 // behind in the machine, and can't count as samples.
 
 import ../sieve { Test }
+import ./conditions { are_safe, could_pass, runs_in }
 import ./history { Outcome }
 import ./walker { Scene, Walker }
 
 pub data Line<T: Test> { test: T, passed: Bool }
 
-// Tries those of the tests that the request hasn't yet answered, and returns a line for each.
-internal fn lines_for<T: Test>(
+// The runs are the whole request's, with the report's own at the end.
+pub data Report<T: Test> { lines: List<Line<T>>, runs: ProofOnly<List<(T, Bool)>> }
+
+// Each line is right about a request on which just these tests pass.
+pub spec fn agree<T: Test>(lines: [Line<T>], passing: [T]) -> Bool {
+  every line in lines { line.passed == passing.has(line.test) }
+}
+
+// It has these tests' answers, and safely carried on a request that had made these runs.
+pub spec fn Report.is_right(self, tests: [T], earlier: [(T, Bool)]) -> Bool {
+  @lines.map(line => line.test) == tests and are_safe(@runs) and every passing: List<T> {
+    if could_pass(@runs, passing) { could_pass(earlier, passing) and agree(@lines, passing) }
+  }
+}
+
+// Tries those of the tests that the request hasn't yet answered, and makes a line for each.
+internal fn Report.new(
   tests: [T],
-  edit walker: Walker<T>,
+  take walker: Walker<T>,
   scene: Scene<T>,
   run: fn(T) -> Outcome,
-) -> List<Line<T>> {
+) -> Report<T> {
+  proved require walker.is_sound(scene)
+  claim result.is_right(tests, runs_in(walker.history))
+
+  spec earlier = walker.history
   var lines = List<Line<T>>()
-  for test in tests {
+  for at, test in tests {
+    invariant walker.is_sound(scene) and walker.history.follows(earlier)
+    invariant lines.map(line => line.test) == tests[..at]
+    invariant every passing: List<T> {
+      if walker.history.allows(scene.source.truths(passing)) { agree(lines, passing) }
+    }
+
     lines.push(Line { test, passed: walker.meets(scene.source.tests[test], scene, run) })
   }
 
-  lines
+  proof conditions.runs_are_safe(scene.source, walker.history)
+  prove runs_in(earlier).is_prefix_of(runs_in(walker.history))
+  prove every passing: List<T> {
+    if could_pass(runs_in(walker.history), passing) { agree(lines, passing) }
+  } by {
+    conditions.slots_stand_for_tests(scene.source, walker.history, passing)
+  }
+
+  Report { lines, runs: proof_only(runs_in(walker.history)) }
 }

@@ -123,6 +123,13 @@ spec fn Edition.history(self) -> History<T> {
   if @is_as_built { @matcher.history() } else { @patches.walker.history }
 }
 
+// The latest request's answers still stand, so more of its tests can be tried.
+pub spec fn Edition.can_carry_on(self) -> Bool {
+  earlier = @matcher.interpreter.answers.of_tests()
+  if @is_as_built { return are_answers(earlier, @matcher.history()) }
+  @patches.walker.is_sound(Scene { source: @roster.conditions, orders: @patches.orders, earlier })
+}
+
 // This restates a request's claims for the caller's tests.
 proof fn matches_are_the_callers<T: Test>(running: Edition<T>, matches: [Campaign]) {
   spec source = running.roster.conditions
