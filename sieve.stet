@@ -302,6 +302,13 @@ pub fn Machine.find_matches_with_report(
     }
   }
 
+  // A report agrees with its request, whatever the tests that it leaves out would have said.
+  claim every passing: List<T> {
+    if every line in result.1 { line.passed == passing.has(line.test) } {
+      result.0.has(campaign) == @suits(campaign, passing)
+    }
+  }
+
   claim if (old self).status(campaign) == :active {
     result.1.map(line => line.test) == (old self).test_order(campaign)
   } else {
@@ -317,6 +324,7 @@ pub fn Machine.find_matches_with_report(
 
   tests = if @status(campaign) == :active { @test_order(campaign) } else { [] }
   (matches, made) = @editions.run_with_report(tests, run)
+  proof edition.report_agrees(@editions.current, matches, made, campaign, tests)
   @latest_runs = made.runs
   @count_request()
   (matches, made.lines)

@@ -15,6 +15,7 @@ import ./history { History, Outcome }
 import ./matcher { Matcher }
 import ./need { Truths }
 import ./order
+import ./orders
 import ./patches { Patch, Patches }
 import ./ranking { is_ascending }
 import ./report { Report }
@@ -211,22 +212,28 @@ pub fn Edition.is_reordering(self) -> Bool { @matcher.is_reordering() }
 pub fn Edition.patch_count(self) -> Size { @patches.all.size }
 
 pub fn Edition.test_order(self, campaign: Campaign) -> List<T> {
+  claim @roster.is_decided_by(campaign, result)
+
   if @roster.state(campaign) == :removed { return [] }
 
   source = @roster.conditions
   if compiled_place(campaign, @roster.entries, @compiled) is some(place) {
     slots = order.tests_of(place, @matcher.catalog, @matcher.current.estimates)
-    return slots.map(slot => source.test(slot))
+    tests: List<T> = slots.map(slot => source.test(slot))
+    proof slots_decide_campaign(self, campaign, place, slots, tests)
+    return tests
   }
 
-  tests = @patches.test_order(
+  indexes = @patches.test_order(
     campaign,
     @roster.entries[campaign].condition,
     source.graph,
     @matcher.catalog,
     @samples,
   )
-  tests.map(index => source.test(index))
+  tests: List<T> = indexes.map(index => source.test(index))
+  proof indexes_decide_campaign(@roster, campaign, indexes, tests)
+  tests
 }
 
 // Returns a request's matches, given the places that the program accepted.

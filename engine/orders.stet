@@ -11,6 +11,8 @@ import ./lists { Lists }
 import ./need { Truths }
 import ./sampler { Tally }
 
+part proofs/orders
+
 pub type Orders {
   // Where each group's parts are among the lists, unless they're in the order that the graph has.
   places: List<u32?> = [],
@@ -150,8 +152,15 @@ pub fn Orders.needs_of(self, condition: Condition, graph: Graph) -> List<Conditi
 // Returns the tests of these needs and their protectors, each once, in the order that they're
 // tried.
 pub fn Orders.tests_of(self, needs: [Condition], graph: Graph) -> Set<Size> {
+  claim if @are_right(graph) {
+    every need in needs { is_decided_by(need, result, graph) }
+  }
+
   var tests = Set<Size>(), seen_groups = Set<Size>(), stack = needs.reversed()
   while stack.pop() is some(need) {
+    invariant are_found(needs, tests, seen_groups, stack)
+    invariant if @are_right(graph) { parts_are_found(graph, tests, seen_groups, stack) }
+
     if not need.is_group() {
       add_with_protectors(edit tests, need.index(), graph)
     } else if seen_groups.add(need.index()) {
@@ -159,10 +168,18 @@ pub fn Orders.tests_of(self, needs: [Condition], graph: Graph) -> Set<Size> {
     }
   }
 
+  prove every need in needs {
+    if @are_right(graph) { is_decided_by(need, tests, graph) }
+  } by {
+    tests_decide_need(graph, tests, seen_groups, need)
+  }
+
   tests
 }
 
 fn add_with_protectors(edit tests: Set<Size>, test: Size, graph: Graph) {
+  claim tests.has(test) and tests.has_all(old tests)
+
   if tests.has(test) { return }
   for protector in graph.protectors_of(test) {
     // allow(may-not-terminate): a protector comes before the test that it protects.

@@ -6,10 +6,10 @@ import ./bytecode { Campaign }
 import ./catalog { Catalog }
 import ./condition { Condition }
 import ./conditions { Conditions }
-import ./graph { Graph, holds }
+import ./graph { Graph, group_needs_its_parts, holds }
 import ./history { History, Outcome }
 import ./need { Truths }
-import ./orders { Orders, are_needs_of }
+import ./orders { Orders, are_needs_of, is_decided_by }
 import ./samples { Samples, is_sampled }
 import ./walker { Scene, Walker }
 
@@ -134,7 +134,14 @@ pub fn Patches.test_order(
   catalog: Catalog,
   known: Samples,
 ) -> Set<Size> {
-  if @all.get(campaign) is some(patch) { return @orders.tests_of(patch.needs, graph) }
+  claim if @are_right(graph) {
+    is_decided_by(@all.get(campaign)?.condition else condition, result, graph)
+  }
+
+  if @all.get(campaign) is some(patch) {
+    proof group_needs_its_parts(graph, patch.condition)
+    return @orders.tests_of(patch.needs, graph)
+  }
 
   var own = Orders.new()
   own.arrange(graph.nodes_of(condition), graph, node => known.tally_of(node, catalog))

@@ -20,9 +20,12 @@ pub spec fn agree<T: Test>(lines: [Line<T>], passing: [T]) -> Bool {
 
 // It has these tests' answers, and safely carried on a request that had made these runs.
 pub spec fn Report.is_right(self, tests: [T], earlier: [(T, Bool)]) -> Bool {
-  @lines.map(line => line.test) == tests and are_safe(@runs) and every passing: List<T> {
-    if could_pass(@runs, passing) { could_pass(earlier, passing) and agree(@lines, passing) }
-  }
+  @lines.map(line => line.test) == tests
+    and are_safe(@runs)
+    and (any passing: List<T> { could_pass(@runs, passing) })
+    and every passing: List<T> {
+      if could_pass(@runs, passing) { could_pass(earlier, passing) and agree(@lines, passing) }
+    }
 }
 
 // Tries those of the tests that the request hasn't yet answered, and makes a line for each.
@@ -48,6 +51,7 @@ internal fn Report.new(
   }
 
   proof conditions.runs_are_safe(scene.source, walker.history)
+  proof conditions.some_tests_could_pass(scene.source, walker.history)
   prove runs_in(earlier).is_prefix_of(runs_in(walker.history))
   prove every passing: List<T> {
     if could_pass(runs_in(walker.history), passing) { agree(lines, passing) }

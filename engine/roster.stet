@@ -28,6 +28,17 @@ pub spec fn Roster.suits(self, campaign: Campaign, passing: [T]) -> Bool {
   @state(campaign) == :active and @is_true(campaign, passing)
 }
 
+// The campaign's condition depends on no other tests.
+pub spec fn Roster.is_decided_by(self, campaign: Campaign, tests: [T]) -> Bool {
+  every a: List<T> {
+    every b: List<T> {
+      if every test in tests { a.has(test) == b.has(test) } {
+        @is_true(campaign, a) == @is_true(campaign, b)
+      }
+    }
+  }
+}
+
 // The campaign has the same state in both, and its condition means the same.
 pub spec fn Roster.agrees_on(self, campaign: Campaign, other: Roster<T>) -> Bool {
   @state(campaign) == other.state(campaign) and every passing: List<T> {

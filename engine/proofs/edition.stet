@@ -150,3 +150,81 @@ proof fn matches_are_the_callers<T: Test>(running: Edition<T>, matches: [Campaig
     conditions.slots_stand_for_tests(source, running.history(), passing)
   }
 }
+
+// These two restate what an order claims, for the caller's tests.
+proof fn slots_decide_campaign<T: Test>(
+  running: Edition<T>,
+  campaign: Campaign,
+  place: Size,
+  slots: Set<u32>,
+  tests: [T],
+) {
+  spec source = running.roster.conditions
+  spec listed = running.matcher.catalog
+
+  require compiled_place(campaign, running.roster.entries, running.compiled) == place
+  require every slot in slots {
+    slot < listed.test_count and tests.has(source.all_tests()[slot])
+  }
+
+  require every a: Truths {
+    every b: Truths {
+      if order.are_alike(a, b, slots, listed) { listed.suits(place, a) == listed.suits(place, b) }
+    }
+  }
+
+  claim running.roster.is_decided_by(campaign, tests)
+
+  groups = running.compiled_from.groups.all
+  wanted = running.compiled[place]
+  graph.later_groups_change_nothing(groups, source.graph.groups.all)
+  prove every a: Truths {
+    every b: Truths {
+      if every slot in slots { a.is_true(slot) == b.is_true(slot) } {
+        holds(groups, wanted, a) == holds(groups, wanted, b)
+      }
+    }
+  }
+}
+
+proof fn indexes_decide_campaign<T: Test>(
+  present: Roster<T>,
+  campaign: Campaign,
+  indexes: Set<Size>,
+  tests: [T],
+) {
+  spec source = present.conditions
+
+  require present.entries.get(campaign) is some(entry)
+    and orders.is_decided_by(entry.condition, indexes, source.graph)
+  require every index in indexes {
+    index < source.tests.size and tests.has(source.all_tests()[index])
+  }
+
+  claim present.is_decided_by(campaign, tests)
+}
+
+// A report that has all of a campaign's tests is enough to say whether the campaign matched.
+pub proof fn report_agrees<T: Test>(
+  running: Edition<T>,
+  matches: [Campaign],
+  made: Report<T>,
+  campaign: Campaign,
+  tests: [T],
+) {
+  require running.has_matched(matches), made.is_right(tests, running.runs())
+  require running.roster.state(campaign) != :active or running.roster.is_decided_by(campaign, tests)
+  claim every passing: List<T> {
+    if report.agree(made.lines, passing) {
+      matches.has(campaign) == running.roster.suits(campaign, passing)
+    }
+  }
+
+  prove every actual: List<T> {
+    every passing: List<T> {
+      if could_pass(made.runs, actual) and report.agree(made.lines, passing) {
+        every test in tests { actual.has(test) == passing.has(test) }
+      }
+    }
+  }
+}

@@ -92,3 +92,17 @@ pub proof fn passed_are_listed<T: Test>(runs: [(T, Bool)]) {
 
   claim every test in passed { runs.has((test, true)) }
 }
+
+pub proof fn some_tests_could_pass<T: Test>(source: Conditions<T>, known: History<T>) {
+  require source.are_tests_of(known)
+  claim any passing: List<T> { could_pass(runs_in(known), passing) }
+
+  runs = runs_in(known)
+  runs_are_safe(source, known)
+  passed = source.tests.keys().filter(test => runs.has((test, true)))
+  prove every each in runs {
+    if each.1 { passed.has(each.0) }
+  }
+
+  prove could_pass(runs, passed)
+}
