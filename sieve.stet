@@ -221,6 +221,11 @@ pub spec fn Machine.keeps_others(self, changed: Campaign?, before: Machine<T>) -
   }
 }
 
+// They differ at most in `runs`, which only proofs can see.
+pub spec fn Machine.is_same_as(self, other: Machine<T>) -> Bool {
+  identical(Machine { ..self, latest_runs: other.latest_runs }, other)
+}
+
 // The error that a change to this campaign fails with, if it does.
 pub spec fn Machine.refusal(self, campaign: Campaign) -> ChangeError? {
   match @status(campaign) {

@@ -185,6 +185,16 @@ proof fn slots_decide_campaign<T: Test>(
       }
     }
   }
+
+  prove every passing: List<T> {
+    running.roster.is_true(campaign, passing) == holds(groups, wanted, source.truths(passing))
+  }
+
+  prove every passing: List<T> {
+    every slot in slots {
+      source.truths(passing).is_true(slot) == passing.has(source.all_tests()[slot])
+    }
+  }
 }
 
 proof fn indexes_decide_campaign<T: Test>(
