@@ -1,5 +1,5 @@
 # sieve
-A Stet package that decides which of thousands of advertising campaigns suit a request. You build each campaign's condition from ands, ors and small tests. They're compiled into branching bytecode that runs each test at most once for a request. The machine samples how often each test passes and how many steps it costs, and keeps rewiring its branches so that cheap, decisive tests come first. Campaigns can be added, changed, paused and removed while it runs.
+A Stet package that decides which of thousands of advertising campaigns suit a request. You build each campaign's condition from ands, ors and small tests. They're compiled into branching bytecode that runs each test at most once for a request. The machine samples how often each test passes and how many steps it costs, and keeps rewiring its branches so that cheap, decisive tests come first. Campaigns can be added, changed, paused and removed while it runs, and it can report why one missed a request.
 
 ## Using it
 Add this folder to your project with `stet add DIR ads/sieve`.
@@ -31,6 +31,7 @@ fn main() {
 | `add_campaign(condition)` | Returns the campaign's number. They count up from 0. |
 | `build(options)` | Compiles the machine. |
 | `find_matches(run)` | Returns the active campaigns that suit one request, in ascending order. `run` tries a test on that request. |
+| `find_matches_with_report(campaign, run)` | Returns the same matches, and a report of how each of one campaign's tests did. |
 | `reorder()` | Rewires all the branches now. |
 | `test_order(campaign)` | Lists a campaign's tests in the order that it now prefers. Shared tests may run sooner, and the alternatives of a leading "or" may run in any order. |
 
@@ -83,6 +84,35 @@ Changing a removed campaign, or a number that was never given, fails with a `Cha
 
 Equal tests are shared whenever they arrived, and a test keeps its samples while any active or paused campaign uses it. A new condition is at once ordered by them. The next reordering to begin compiles it with the rest, and drops the tests that no active campaign needs. Until then, those may still run. So with `reorder_every: none`, call `reorder()` now and then if you make changes.
 
+### Why a campaign missed
+Name one campaign with a request, to get a report on it along with the matches.
+
+```stet
+import ads/sieve { Builder }
+import ads/sieve/pages { Page, PageTest }
+
+fn main() {
+  var builder = Builder<PageTest>.new()
+  is_travel = builder.passes(:topic(2))
+  is_box = builder.passes(:size(300, 250))
+  flights = builder.add_campaign(builder.all_of([is_travel, is_box]))
+  builder.add_campaign(is_box)
+  var machine = builder.build()
+
+  page = Page { topics: [1], width: 300, height: 250, placement: :sidebar }
+  (matches, report) = machine.find_matches_with_report(flights, test => test.run(page))
+  answers = report.map(line => (line.test, line.passed))
+  Console.print("{matches}")  // [1]
+  Console.print("{answers}")  // [(size(300, 250), true), (topic(2), false)]
+}
+```
+
+A report has a `ReportLine { test, passed }` for each test in the campaign's `test_order`, as that stood just before the request. `passed` is the test's own answer, even where the condition asks for its opposite. The report is empty if the campaign is paused or removed, or its number was never given.
+
+Every test is tried, even once an earlier one has settled the campaign, and whether or not it matched. The exception is a test whose protector fails, which is reported as failed without being run. Its protector has an earlier line.
+
+The call counts as one ordinary request, and still runs no test twice. The machine learns nothing from the extra tests, so a report changes no match or order.
+
 ### Pages with no URL
 A test whose protector fails is false, so its opposite is true. That's why the page above, which has no URL, counts as safe. To have a block list keep out such pages, also ask for `has_url`:
 
@@ -132,6 +162,7 @@ A test counts its own steps, at about one for each comparison. Its outcome shoul
 - Each request samples a few tests and long lists, and does a little of any reordering that's under way. The old code stays in use until the new code is complete (engine/compiler.stet).
 - A change leaves the code alone. Its matches are passed over for a campaign that has changed, and a new condition is walked after it, with the same answers (engine/edition.stet, engine/walker.stet).
 - A reordering after a change copies the remaining campaigns and their samples into a new graph, and compiles that. It then catches up with any changes that came meanwhile, so they never make it start again (engine/renewal.stet).
+- A report comes after the request's samples, and before its share of any reordering. It reads the request's answers, and tries the remaining tests with a walker of its own (engine/report.stet).
 
 ## Speed
 Run a benchmark as `stet build bench/load.stet -o tmp/load && tmp/load`. These times are from one core of a shared x86-64 machine with AVX-512, and vary by a fifth from run to run.
@@ -165,6 +196,8 @@ bench/changes.stet times bench/load.stet's day with changes, which take turns to
 
 Until it has been reordered, each changed campaign adds a few tens of nanoseconds to a request. A change takes time in proportion to its condition's size, counting any long list that it shares. A reordering after a change holds two machines' worth of memory, which here is about 16 MB at the peak. It keeps nothing of the campaigns that were removed before it began.
 
+bench/reports.stet asks for a report on a drawn campaign with every 100th request of bench/load.stet's day. Such a request takes about four times as long as another, which adds 1 to 3% to the day.
+
 bench/unusual.stet times tiny, huge and oddly shaped loads.
 
 About half of a request's time goes on the tests themselves, so mark the `run` of your own test type `inline`, as pages.stet does.
@@ -177,7 +210,9 @@ These hold for any conditions, protectors, changes, options and samples, before,
 - **The matches are right in any order.** `find_matches` returns just the active campaigns whose present conditions are true, once each and in ascending order. The proof runs from the builder's calls and the changes, through the compiler, to the interpreter and the walker. It assumes nothing about the estimates, so a bad one can cost time but can't change a match.
 - **A change does just what it says.** An added campaign gets the next number, and a new condition means what it did to its builder. No change, request or reordering alters another campaign's status or meaning. A change fails just when its campaign is removed or was never given, says which, and then leaves the machine as it was.
 - **Protectors come first.** A test only runs once all of its protectors have run and passed on the same request.
-- **No test runs twice** for one request, even if it's sampled.
+- **No test runs twice** for one request, even if it's sampled or reported.
+- **A report agrees with its request.** An active campaign is among the matches just when its condition is true of the reported answers. The report has the tests that `test_order` listed before the request, in that order. A test that ran is reported with the answer that it gave, and any other only as failed, when a protector has failed. A report on any other number is empty.
+- **A report changes nothing else.** The request has the same matches as it would without one, and leaves the machine the same. That's proved of a machine with page tests (proved.stet).
 - **The same changes and requests give the same orders.** That's proved of two machines with page tests, built from one builder (proved.stet). It rests on the machine's using no clock, outside randomness or other input, which the compiler checks for every type of test.
 - Each page test passes just when what it asks is true of the page, so a quick check never hides a topic or a word that's there. Its protectors see to it that the field it reads is there.
 - Putting a group's parts in order never loses or adds one.
@@ -199,8 +234,10 @@ A builder checks each condition that it's given against a fingerprint of what th
 - That a change is quick, that nothing stalls, and that memory and time don't grow with the campaigns that have gone. The tests count steps, and the times above are measured by hand.
 - That a long list of tests is weighed rightly, even if they pass together, and that it stops early and is built quickly, however many campaigns share it.
 - That a request's time doesn't jump as the campaigns' lists of topics grow.
-- Which tests and lists are sampled, the steps that they report, and what `test_order` lists.
+- Which tests and lists are sampled, and the steps that they report.
+- That `test_order`, and so a report, lists each protector ahead of its test, and no test twice or that isn't the campaign's.
+- That reports add little to a run's time. That a request without one is no slower is measured by hand.
 - That a builder refuses another's conditions and takes its own, and that it refuses protectors that lead back to themselves.
 - That a program doesn't compile if it gives a builder or a machine a condition for another type of test (test/mixing.sh).
 - That calls return. Generated conditions, changes and traffic, with up to 1,024 tests and generated protectors, are compared with a plain model while each test that runs is watched. Other tests have 20,000 campaigns, conditions nested 100,000 deep and a chain of 5,000 protectors.
-- That another project can import and use the package, and isn't left to prove anything about it (test/importing.sh).
+- That another project can import and use the package, and isn't left to prove anything about it, and that the example of a report prints what it says (test/importing.sh).

@@ -8,6 +8,12 @@ trap 'rm -rf "$folder"' EXIT
 stet new "$folder/bidder" tool empty
 cd "$folder/bidder"
 stet add "$package" ads/sieve
+
+# README.md's example of a report prints what its comments say.
+sed -n '/^### Why a campaign missed/,/^}/p' "$package/README.md" | sed '1,/^```stet/d' > src/main.stet
+stet run src/main.stet > printed
+sed -n 's|.*  // ||p' src/main.stet | diff - printed
+
 cat > src/main.stet <<'END'
 import ads/sieve { Builder, Outcome, ReportLine, Test }
 import ads/sieve/pages { Page, PageTest }
