@@ -177,7 +177,6 @@ proof fn slots_decide_campaign<T: Test>(
 
   groups = running.compiled_from.groups.all
   wanted = running.compiled[place]
-  graph.later_groups_change_nothing(groups, source.graph.groups.all)
   prove every a: Truths {
     every b: Truths {
       if every slot in slots { a.is_true(slot) == b.is_true(slot) } {
