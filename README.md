@@ -210,8 +210,9 @@ These hold for any conditions, protectors, changes, options and samples, before,
 - **The matches are right in any order.** `find_matches` returns just the active campaigns whose present conditions are true, once each and in ascending order. The proof runs from the builder's calls and the changes, through the compiler, to the interpreter and the walker. It assumes nothing about the estimates, so a bad one can cost time but can't change a match.
 - **A change does just what it says.** An added campaign gets the next number, and a new condition means what it did to its builder. No change, request or reordering alters another campaign's status or meaning. A change fails just when its campaign is removed or was never given, says which, and then leaves the machine as it was.
 - **Protectors come first.** A test only runs once all of its protectors have run and passed on the same request.
-- **No test runs twice** for one request, even if it's sampled or reported.
-- **A report agrees with its request.** An active campaign is among the matches just when its condition is true of the reported answers. The report has the tests that `test_order` listed before the request, in that order. A test that ran is reported with the answer that it gave, and any other only as failed, when a protector has failed. A report on any other number is empty.
+- **No test runs twice** for one request, even if it's sampled or reported. This rule and the one before are proved of the runs that the machine records, as explained below.
+- **A report agrees with its request.** An active campaign is among the matches just when its condition is true of the reported answers.
+- **A report's lines are right.** They're the tests that `test_order` listed before the request, in that order. Each has the answer that its test gave, or says that it failed if one of its protectors did. The report is empty if the campaign isn't active.
 - **A report changes nothing else.** The request has the same matches as it would without one, and leaves the machine the same. That's proved of a machine with page tests (proved.stet).
 - **The same changes and requests give the same orders.** That's proved of two machines with page tests, built from one builder (proved.stet). It rests on the machine's using no clock, outside randomness or other input, which the compiler checks for every type of test.
 - Each page test passes just when what it asks is true of the page, so a quick check never hides a topic or a word that's there. Its protectors see to it that the field it reads is there.
@@ -222,8 +223,8 @@ The main claims are in sieve.stet, and `stet prove --list-claims` prints them. e
 
 ### Where the proofs stop
 - They're about calls that return. Apart from the sample counts, nothing is proved not to panic, or to end.
-- They know which tests ran, and what each reported, from `History.run` (engine/history.stet). That your `run` reaches it unchanged, and is called nowhere else, is only tested.
-- They're made for page tests, and for a sample type of test about which only its trait is known. They suppose that its `protectors` returns. If your own proofs rely on a claim, your release proves it again for your type.
+- They rely on a record of which tests ran for a request, and what each answered (engine/history.stet). It's only tested that this record is of your `run`, and has every call of it. So the proofs wouldn't notice if the machine ran a test again and threw that work away, as by making a report twice.
+- They're made for page tests, and for a stand-in for any other type of test, whose `protectors` is assumed to return. If your own proofs rely on a claim, your release proves it again for your type.
 
 ### Checked as it runs
 A builder checks each condition that it's given against a fingerprint of what the condition says, and panics if that differs. A machine has a new condition's maker check it in the same way. It could miss another builder's condition if two different tests of one type print alike, or if two 64-bit hashes collide.
