@@ -1,0 +1,72 @@
+// Checks that each way of writing a condition costs about what its fast counterpart does.
+
+import sim
+import tasks
+
+// A test's CPU time is counted in steps, so it's the same on any computer.
+fn is_done_within(limit: Duration, work: fn()) -> Bool {
+  sim.allow_panics(1000)
+  tasks.isolated(limits: tasks.Limits { cpu: :total(limit) }, () => {
+    work()
+  }) catch tasks.StopReport(report) {
+    expect report.reason is :cpu
+    return false
+  }
+
+  true
+}
+
+// Returns a time that the work is done within, which is at most an eighth too long.
+fn time_of(work: fn()) -> Duration {
+  var limit = 1ms
+  while not is_done_within(limit, work) { limit = limit * 2 }
+  for cut in [limit / 4, limit / 8, limit / 16] {
+    if is_done_within(limit - cut, work) { limit -= cut }
+  }
+
+  limit
+}
+
+// Serves enough requests for the machine to reorder itself, and checks some of their matches.
+fn Market.settled_machine(self) -> Machine<PageTest> {
+  var machine = @machine()
+  wishes = @wishes()
+  for at, page in @requests(8000) {
+    matches = machine.find_matches(test => test.run(page))
+    if at % 100 == 0 { expect matches == @plain_matches(wishes, page) }
+  }
+
+  // This leaves no reordering under way.
+  if @options.reorder_every is not none { machine.reorder() }
+  machine
+}
+
+fn serve_copy(machine: Machine<PageTest>, requests: [Page]) {
+  var own = copy machine
+  serve(edit own, requests)
+}
+
+fn expect_as_fast(markets: [Market], counterpart: Market) {
+  requests = counterpart.requests(200)
+  fast = counterpart.settled_machine()
+  limit = time_of(() => serve_copy(fast, requests)) * 2
+  for market in markets {
+    machine = market.settled_machine()
+    expect is_done_within(limit, () => serve_copy(machine, requests))
+  }
+}
+
+const never_reordered = Options { reorder_every: none }
+
+test "reordering doesn't slow down alternatives that each have a topic and a size" {
+  set_time_limit(240s)
+  (length, topic_count) = (each(2, 4), each(700, 2000, 5000))
+  market = Market { shape: :any_topic_in_its_size, length, topic_count }
+  expect_as_fast([market], Market { ..market, options: never_reordered })
+}
+
+test "one topic and a size is as fast as two topics and a size" {
+  set_time_limit(240s)
+  market = Market { shape: :any_topic_in_one_size, length: 1, topic_count: each(700, 2000, 5000) }
+  expect_as_fast([market], Market { ..market, length: 2 })
+}
