@@ -8,6 +8,7 @@ const size_count = 4
 
 // What a campaign asks of its own topics.
 pub type Shape =
+  | any_topic
   | any_topic_in_one_size
   | any_topic_in_its_size  // This topic in one size, or that topic in another.
 
@@ -66,6 +67,7 @@ pub fn Market.plain_matches(self, wishes: [List<Wish>], page: Page) -> List<Camp
 
 fn Shape.is_true_of(self, wishes: [Wish], page: Page) -> Bool {
   match self {
+    :any_topic => has_any(page, wishes)
     :any_topic_in_one_size => wishes[0].width == page.width and has_any(page, wishes)
     :any_topic_in_its_size => {
       wishes.any(wish => wish.width == page.width and page.topics.has(wish.topic))
@@ -84,6 +86,7 @@ fn Market.random_topics(self, edit rng: Rng, count: Size) -> List<Topic> {
 fn Market.condition(self, wishes: [Wish], edit builder: Builder<PageTest>) -> Condition<PageTest> {
   topics = wishes.map(wish => builder.passes(:topic(wish.topic)))
   match @shape {
+    :any_topic => builder.any_of(topics)
     :any_topic_in_one_size => {
       wanted = builder.any_of(topics)
       builder.all_of([wanted, builder.passes(:size(wishes[0].width, 250))])

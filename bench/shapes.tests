@@ -70,3 +70,18 @@ test "one topic and a size is as fast as two topics and a size" {
   market = Market { shape: :any_topic_in_one_size, length: 1, topic_count: each(700, 2000, 5000) }
   expect_as_fast([market], Market { ..market, length: 2 })
 }
+
+// Few pages have a campaign's topics, so its sizes and placements should cost next to nothing.
+test "common tests add little to the cost of rare ones, wherever they are" (seed: u32) {
+  set_time_limit(240s)
+  var rng = random.new(seed)
+  market = Market {
+    shape: [Shape.any_topic_in_one_size, :any_topic_in_its_size][rng.below(2)],
+    length: rng.between(1, 1 << rng.below(4)),
+    setting: Setting.all[rng.below(3)],
+    topic_count: 250 << rng.below(6),
+    campaign_count: rng.between(500, 4000),
+  }
+
+  expect_as_fast([market], Market { ..market, shape: :any_topic, setting: :alone })
+}
