@@ -39,6 +39,9 @@ There are none.
 ## Other rules
 - Each test counts its own steps, at about one for each comparison, and no clock is used. The machine
   adds one for each branch, and 30 for calling a nested group.
+- Where steps and time disagree, it's the time that matters. Among more than 128 campaigns and groups,
+  getting past a campaign's first test counts as 40 steps. So a rare test may go ahead of a common one
+  though that runs more tests, but only if it adds under 8 steps to what the campaign pays.
 - A test whose protector fails is false without being run, and its opposite is true. So "the URL
   doesn't contain `crash`" is true of a page that has no URL.
 - A report doesn't run such a test either, since rule 2 outranks trying every test. Its line says that

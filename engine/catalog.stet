@@ -29,11 +29,9 @@ pub type Catalog {
   // How many campaigns, groups and protected tests use each slot directly.
   pub readonly users: List<u32> = [],
 
-  // Whether each slot is a group that's the whole of one of a campaign's alternatives.
-  pub readonly is_alternative: List<Bool> = [],
-
-  // Roughly what share of the campaigns use each slot, directly or through groups.
-  pub readonly popularity: List<F32> = [],
+  // How often each need would appear if every campaign's condition were written out in full, with
+  // "not" only on its tests. That can be far too many for an integer.
+  mentions: List<F32> = [],
 }
   claim is_bottom_up(@inputs.all, @test_count)
 
@@ -115,12 +113,11 @@ internal fn Outline.after_pass(take self, graph: Graph, campaigns: [Condition]) 
     :listed(listed) => {
       var catalog = listed
       catalog.count_users()
-      catalog.find_alternatives()
       :counted(catalog)
     }
     :counted(counted) => {
       var catalog = counted
-      catalog.find_popularity()
+      catalog.count_mentions()
       :done(catalog)
     }
     :done(catalog) => :done(catalog)
@@ -155,8 +152,16 @@ pub fn Catalog.has_only_tests(self, group: Size) -> Bool {
   @inputs_of(group).all(part => not @is_group(part.slot()))
 }
 
+pub fn Catalog.mentions_of(self, slot: Size) -> F32 {
+  @mentions[Need.of(slot).number] + @mentions[Need.of(slot, true).number]
+}
+
+// Whether some campaign wants a group to be true, so that one of its parts may start a path.
+pub fn Catalog.is_wanted(self, group: Size) -> Bool { @mentions[Need.of(group).number] > 0.0 }
+
 pub fn Catalog.forks_into_few_rows(self, group: Size) -> Bool {
-  @popularity[group] * F32(@campaign_count()) * F32(@inputs_of(group).size) <= max_forked_rows
+  campaigns = min(@mentions_of(group), F32(@campaign_count()))
+  campaigns * F32(@inputs_of(group).size) <= max_forked_rows
 }
 
 pub inline fn Catalog.needs_of(self, campaign: Size) -> [Need] { @campaigns.get(campaign) }
@@ -281,29 +286,17 @@ fn Catalog.count_users(edit self) {
   for need in @campaigns.items { @users[need.slot()] += 1 }
 }
 
-fn Catalog.find_alternatives(edit self) {
-  var is_alternative = List.filled(@slot_count(), false)
-  var seen = Set<Slot>()  // Many campaigns may be the same long "or".
-  for campaign in 0..@campaign_count() {
-    if @needs_of(campaign) is [only] and only.is_negated() and seen.add(only.slot()) {
-      for part in @parts_of(only.slot()) {
-        if part.is_negated() and @is_group(part.slot()) { is_alternative[part.slot()] = true }
-      }
+fn Catalog.count_mentions(edit self) {
+  var mentions = List.filled(@slot_count() * 2, F32(0))
+  for need in @campaigns.items { mentions[need.number] += 1.0 }
+  for slot in reverse 0..@slot_count() {
+    (as_itself, as_opposite) =
+      (mentions[Need.of(slot).number], mentions[Need.of(slot, true).number])
+    for input in @inputs_of(slot) {
+      mentions[input.number] += as_itself
+      mentions[input.negated().number] += as_opposite
     }
   }
 
-  @is_alternative = is_alternative
-}
-
-fn Catalog.find_popularity(edit self) {
-  var shares = List.filled(@slot_count(), F32(0))
-  each_share = 1.0 / F32(@campaign_count())
-  for need in @campaigns.items { shares[need.slot()] += each_share }
-  for slot in reverse 0..@slot_count() {
-    share = min(shares[slot], 1.0)
-    shares[slot] = share
-    for input in @inputs_of(slot) { shares[input.slot()] += share }
-  }
-
-  @popularity = shares
+  @mentions = mentions
 }

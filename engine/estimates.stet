@@ -11,6 +11,21 @@ pub const branch_steps: F32 = 1.0
 // Calling a group's routine takes about as long as this many branches.
 pub const call_steps: F32 = 30.0
 
+// Opening a path, once its leader is met, takes a little longer. Without that, a size that opens
+// thousands of paths on every request would seem a better leader than their rare topics.
+const opening_steps: F32 = 40.0
+
+// A leader is charged at most this much for the times that it opens a path, so that only cheap
+// tests move ahead to save them.
+const max_opening_charge: F32 = 8.0
+
+// Guesses can tell a common leader from a rare one, but not two rare ones apart. So this much of a
+// guessed chance isn't charged for.
+const guessing_error: F32 = 0.1
+
+// A machine of up to this many campaigns and groups has too few paths for opening them to matter.
+const max_small_machine = 128
+
 // "(a or b) and c" can fork into the paths "a, c" and "b, c". Few campaigns have the same list of
 // topics, but many have each topic, so this lets them share far more. To keep the code small, a
 // campaign has at most this many paths, unless they come from an "or" that takes few rows in all.
@@ -65,12 +80,14 @@ pub type Estimates {
   sharers: Map<Slot, F32>,  // For the slots that aren't shared by all of their users.
   lists_to_sample: List<Slot> = [],
   all_tests_steps: F32 = 0.0,
-  has_guesses: Bool = false,  // Whether some test has no samples yet.
+  share_guessed: F32 = 0.0,  // The share of the tests that have no samples yet.
+  is_small: Bool,
   scratch: List<Need> = [],
 }
 
 pub fn Estimates.new(catalog: Catalog) -> Estimates {
-  var estimates = Estimates { sharers: Map() }
+  size = catalog.campaign_count() + catalog.slot_count() - catalog.test_count
+  var estimates = Estimates { sharers: Map(), is_small: size <= max_small_machine }
   estimates.slots.reserve_exact(catalog.slot_count())
   estimates.costs.reserve_exact(catalog.slot_count())
   estimates
@@ -105,14 +122,15 @@ pub fn Estimates.add_test(edit self, tally: Tally, catalog: Catalog) {
   }
 
   @all_tests_steps += branch_steps + steps
-  @has_guesses = @has_guesses or tally.is_empty()
+  if tally.is_empty() { @share_guessed += 1.0 / F32(catalog.test_count) }
   @add_slot(chance, protectors_steps + steps, steps, catalog)
 }
 
 // Until a test has been sampled, the best clue is that campaigns tend to ask about what's common.
 // That means little if there are only a few campaigns, so then the guess stays at a half.
 fn guessed_chance(test: Size, catalog: Catalog) -> F32 {
-  min(catalog.popularity[test] + 8.0 / F32(catalog.campaign_count() + 1), 0.5)
+  share = catalog.mentions_of(test) / F32(max(catalog.campaign_count(), 1))
+  min(share + 8.0 / F32(catalog.campaign_count() + 1), 0.5)
 }
 
 pub fn Estimates.add_group(edit self, tallies: [Tally], catalog: Catalog) {
@@ -131,7 +149,7 @@ pub fn Estimates.add_group(edit self, tallies: [Tally], catalog: Catalog) {
   }
 
   if parts.size > max_independent_parts {
-    if is_in_doubt(chance) or @has_guesses { @lists_to_sample.push(Slot(group)) }
+    if is_in_doubt(chance) or @share_guessed > 0.0 { @lists_to_sample.push(Slot(group)) }
     if is_in_doubt(chance) and tallies.get(group) is some(tally) {
       chance = F32(tally.chance_with(chance))
       work = max(work, chance * @steps_of_all(parts))  // If it's true, every part has been tried.
@@ -210,6 +228,12 @@ inline fn Estimates.steps_as_alternative(self, need: Need, catalog: Catalog) -> 
   }
 
   least
+}
+
+// Returns what a path is charged for being opened this often.
+inline fn Estimates.steps_to_open(self, chance: F32) -> F32 {
+  if @is_small { return 0.0 }
+  ((chance - @share_guessed * guessing_error) * opening_steps).clamp(0.0, max_opening_charge)
 }
 
 inline fn Estimates.steps_as_leader(self, need: Need) -> F32 {
@@ -319,17 +343,19 @@ inline fn Estimates.sort_key(self, need: Need) -> u64 {
   (u64(rank.bits()) << 32) | u64(need.number)  // Positive floats sort as their bits do.
 }
 
-// Returns the position of the need that saves the most steps by moving to the start of a path, or 0
-// if none saves any. There it's cheaper, and whenever it fails it skips the needs that it overtook.
+// Returns the position of the need that saves the most steps by moving to the start of a path.
+// There it's cheaper, and whenever it fails it skips the needs that it overtook.
 inline fn Estimates.best_leader(self, keys: [u64]) -> Size {
   claim result == 0 or result < keys.size
 
-  var best: Size = 0, best_saving = F32(0), chance_of_reaching = F32(1), steps_before = F32(0)
+  var best: Size = 0, best_saving = -F32.infinity()
+  var chance_of_reaching = F32(1), steps_before = F32(0)
   for at, key in keys {
     need = need_in(key)
     chance = @chance_of(need)
     steps_here = chance_of_reaching * @slots[need.slot()].steps
-    saving = steps_here + (1.0 - chance) * steps_before - @steps_as_leader(need)
+    steps_there = @steps_as_leader(need) + @steps_to_open(chance)
+    saving = steps_here + (1.0 - chance) * steps_before - steps_there
     if saving > best_saving { (best, best_saving) = (at, saving) }
     steps_before += steps_here
     chance_of_reaching *= chance
