@@ -12,12 +12,20 @@ pub type Shape =
   | any_topic_in_one_size
   | any_topic_in_its_size  // This topic in one size, or that topic in another.
 
+// How the parts of an "and" or an "or" are put together.
+pub type Joining =
+  | at_once
+  | in_lists_of(Size)
+  | appending(Size)  // This many at a time are joined to all that came before.
+  | prepending(Size)
+
 // What's put around the shape. Half of all pages have a sidebar.
 pub type Setting = alone | in_a_sidebar | in_a_sidebar_or_a_footer
 
 pub data Market {
   shape: Shape,
   length: Size,  // How many topics each campaign has.
+  joining: Joining = :at_once,
   setting: Setting = :alone,
   topic_count: Size = 5000,
   campaign_count: Size = 20_000,
@@ -86,9 +94,9 @@ fn Market.random_topics(self, edit rng: Rng, count: Size) -> List<Topic> {
 fn Market.condition(self, wishes: [Wish], edit builder: Builder<PageTest>) -> Condition<PageTest> {
   topics = wishes.map(wish => builder.passes(:topic(wish.topic)))
   match @shape {
-    :any_topic => builder.any_of(topics)
+    :any_topic => @joining.join(topics, parts => builder.any_of(parts))
     :any_topic_in_one_size => {
-      wanted = builder.any_of(topics)
+      wanted = @joining.join(topics, parts => builder.any_of(parts))
       builder.all_of([wanted, builder.passes(:size(wishes[0].width, 250))])
     }
     :any_topic_in_its_size => {
@@ -96,9 +104,31 @@ fn Market.condition(self, wishes: [Wish], edit builder: Builder<PageTest>) -> Co
         builder.all_of([builder.passes(:topic(wish.topic)), builder.passes(:size(wish.width, 250))])
       })
 
-      builder.any_of(pairs)
+      @joining.join(pairs, parts => builder.any_of(parts))
     }
   }
+}
+
+fn Joining.join(
+  self,
+  parts: [Condition<PageTest>],
+  group: fn([Condition<PageTest>]) -> Condition<PageTest>,
+) -> Condition<PageTest> {
+  var joined: List<Condition<PageTest>> = [parts[0]]
+  match self {
+    :at_once => joined.extend(parts[1..])
+    :in_lists_of(size) => {
+      for list in parts[1..].chunks(size) { joined.push(group(list)) }
+    }
+    :appending(size) => {
+      for list in parts[1..].chunks(size) { joined = [group(joined + list)] }
+    }
+    :prepending(size) => {
+      for list in parts[1..].chunks(size) { joined = [group(list.list() + joined)] }
+    }
+  }
+
+  group(joined)
 }
 
 fn Setting.around(
@@ -110,6 +140,21 @@ fn Setting.around(
   both = builder.all_of([wanted, builder.passes(:placement(:sidebar))])
   if self is :in_a_sidebar { return both }
   builder.any_of([both, builder.passes(:placement(:footer))])
+}
+
+// Campaign 0 is topic 0, and each later one is the one before or its own topic.
+pub fn ladder(campaign_count: Size) -> Machine<PageTest> {
+  var builder = Builder<PageTest>.new(), wanted = builder.any_of([])
+  for topic in 0..campaign_count {
+    wanted = builder.any_of([wanted, builder.passes(:topic(Topic(topic)))])
+    builder.add_campaign(wanted)
+  }
+
+  builder.build()
+}
+
+pub fn page_on(topics: [Int]) -> Page {
+  Page { topics: topics.map(topic => Topic(topic)), width: 0, height: 250, placement: :sidebar }
 }
 
 pub fn serve(edit machine: Machine<PageTest>, requests: [Page]) {

@@ -85,3 +85,10 @@ test "common tests add little to the cost of rare ones, wherever they are" (seed
 
   expect_as_fast([market], Market { ..market, shape: :any_topic, setting: :alone })
 }
+
+test "an or that's built one topic at a time is as fast as one list" {
+  set_time_limit(240s)
+  list = Market { shape: :any_topic, length: each(17, 18, 64, 256), campaign_count: 2000 }
+  joinings = [Joining.appending(1), :prepending(1)]
+  expect_as_fast(joinings.map(joining => Market { ..list, joining }), list)
+}
