@@ -31,7 +31,7 @@ fn time_of(work: fn()) -> Duration {
 fn Market.settled_machine(self) -> Machine<PageTest> {
   var machine = @machine()
   wishes = @wishes()
-  for at, page in @requests(8000) {
+  for at, page in @requests(2 * (@options.reorder_every else 1000)) {
     matches = machine.find_matches(test => test.run(page))
     if at % 100 == 0 { expect matches == @plain_matches(wishes, page) }
   }
@@ -58,6 +58,9 @@ fn expect_as_fast(markets: [Market], counterpart: Market) {
 
 const never_reordered = Options { reorder_every: none }
 
+// This makes the drawn tests cheaper.
+const soon_settled = Options { sample_every: 16, reorder_every: 500 }
+
 test "reordering doesn't slow down alternatives that each have a topic and a size" {
   set_time_limit(240s)
   (length, topic_count) = (each(2, 4), each(700, 2000, 5000))
@@ -81,6 +84,7 @@ test "common tests add little to the cost of rare ones, wherever they are" (seed
     setting: Setting.all[rng.below(3)],
     topic_count: 250 << rng.below(6),
     campaign_count: rng.between(500, 4000),
+    options: soon_settled,
   }
 
   expect_as_fast([market], Market { ..market, shape: :any_topic, setting: :alone })
@@ -91,4 +95,41 @@ test "an or that's built one topic at a time is as fast as one list" {
   list = Market { shape: :any_topic, length: each(17, 18, 64, 256), campaign_count: 2000 }
   joinings = [Joining.appending(1), :prepending(1)]
   expect_as_fast(joinings.map(joining => Market { ..list, joining }), list)
+}
+
+fn random_joining(edit rng: Rng) -> Joining {
+  size = rng.between(1, 1 << rng.below(6))
+  [Joining.at_once, :in_lists_of(size), :appending(size), :prepending(size)][rng.below(4)]
+}
+
+fn random_market(edit rng: Rng, choices: [Shape]) -> Market {
+  Market {
+    shape: choices[rng.below(choices.size)],
+    length: rng.between(2, 20 << rng.below(4)),
+    setting: Setting.all[rng.below(3)],
+    topic_count: 700 << rng.below(3),
+    campaign_count: 500,
+    options: soon_settled,
+  }
+}
+
+test "an or is as fast as one list, however it's put together and wherever it is" (seed: u32) {
+  set_time_limit(240s)
+  var rng = random.new(seed)
+  list = random_market(edit rng, [:any_topic, :any_topic_in_one_size, :any_topic_in_its_size])
+  expect_as_fast([Market { ..list, joining: random_joining(edit rng) }], list)
+}
+
+// Written out as lists, these campaigns would have 12 million topics. The limits are twice what
+// they take if nothing is merged.
+test "campaigns that each extend the one before still share it" {
+  set_time_limit(240s)
+  page = page_on([4997])
+  tasks.isolated(limits: tasks.Limits { cpu: :total(2400ms), memory: 12 << 20 }, () => {
+    var machine = ladder(5000)
+    for request in 0..=10_000 {
+      if request == 10_000 { machine.reorder() }
+      expect machine.find_matches(test => test.run(page)) == [4997, 4998, 4999]
+    }
+  })
 }
