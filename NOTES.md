@@ -56,6 +56,8 @@ There are none.
   still go first if that saves those campaigns, together, about as much as it costs. The branches and
   calls that it saves count too.
 - A protected test is sampled as often as any other, however costly its protector.
+- An "and" inside an "and", or an "or" inside an "or", is ordered and sampled as part of the outer one
+  if nothing else uses it, unless it's a long list itself.
 - A test's chance is the share of its samples that passed, so it can be 0 or 1.
 - A long list's chance comes from its own samples. The chance that it would have if its parts were
   independent counts as one more sample.

@@ -1,11 +1,13 @@
 // What a machine keeps of its builder's graph. It never changes once it's made.
 //
 // Each campaign has a list of needs, which is usually the parts of its outermost group. So only the
-// groups inside those get a slot. As in the graph, a slot comes after all the slots that it uses.
+// groups inside those get a slot, unless they're merged. As in the graph, a slot comes after all
+// the slots that it uses.
 
 import ./condition { Condition }
 import ./graph { Graph, all_hold, holds }
 import ./lists { Lists }
+import ./merges { Merges }
 import ./need { Need, Slot, Truths }
 
 part proofs/catalog
@@ -80,7 +82,8 @@ pub fn Catalog.new(graph: Graph, campaigns: [Condition]) -> Catalog {
 // A catalog that's partly made. It's made in passes, so that no request has to wait for them all.
 pub type Outline =
   | start
-  | marked(is_used: List<Bool>)
+  | merged(Merges)
+  | marked(Merges, is_used: List<Bool>)
   | numbered(Numbering, inputs: Lists<Need>)
   | listed(Catalog)
   | counted(Catalog)
@@ -91,9 +94,13 @@ internal fn Outline.after_pass(take self, graph: Graph, campaigns: [Condition]) 
   claim result.is_right(graph, campaigns)
 
   match take self {
-    :start => :marked(used_groups(graph, campaigns))
-    :marked(is_used) => {
-      var numbering = Numbering { group_slots: List.filled(graph.group_count(), no_slot) }
+    :start => :merged(Merges.new(graph, campaigns))
+    :merged(merged) => {
+      is_used = used_groups(graph, merged, campaigns)
+      :marked(merged, is_used)
+    }
+    :marked(merged, is_used) => {
+      var numbering = Numbering { merged, group_slots: List.filled(graph.group_count(), no_slot) }
       inputs = numbering.give_slots(graph, is_used)
       :numbered(numbering, inputs)
     }
@@ -166,20 +173,22 @@ pub fn Catalog.forks_into_few_rows(self, group: Size) -> Bool {
 
 pub inline fn Catalog.needs_of(self, campaign: Size) -> [Need] { @campaigns.get(campaign) }
 
-pub fn is_taken_apart(condition: Condition, graph: Graph) -> Bool {
-  condition.is_group()
-    and not condition.is_negated()
-    and 1 < graph.parts_of(condition.index()).size <= max_path_size
+pub fn fits_in_path(part_count: Size) -> Bool { 1 < part_count <= max_path_size }
+
+fn is_taken_apart(condition: Condition, graph: Graph, merged: Merges) -> Bool {
+  condition.is_and() and fits_in_path(merged.parts_of(condition.index(), graph).size)
 }
 
 pub type Numbering {
+  merged: Merges,
   group_slots: List<Slot>,  // The slot of each of the graph's groups, if it has one.
   groups: ProofOnly<List<Size>> = proof_only([]),  // The groups that do, in order.
 }
 
 // Gives a slot to each test and each group that's used, and returns their inputs.
 fn Numbering.give_slots(edit self, graph: Graph, is_used: [Bool]) -> Lists<Need> {
-  proved require @groups.size == 0, has_parts_marked(graph, is_used, 0)
+  proved require @groups.size == 0, @merged.are_right(graph)
+  proved require has_parts_marked(graph, @merged, is_used, 0)
   claim @describes(result.all, graph)
   claim every group in 0..is_used.size {
     if is_used[group] { @has_slot(group, graph) }
@@ -200,8 +209,8 @@ fn Numbering.give_slots(edit self, graph: Graph, is_used: [Bool]) -> Lists<Need>
 
     if not has_user { continue }
     slot = Slot(inputs.count())
-    @push_needs(edit inputs, graph.parts_of(group))
-    prove @names_all(inputs.all[slot], graph.groups.all[group], graph)
+    @push_needs(edit inputs, @merged.parts_of(group, graph))
+    prove @names_all(inputs.all[slot], @merged.parts(group, graph), graph)
     @group_slots[group] = slot
     @groups = proof_only(@groups + [group])
   }
@@ -211,15 +220,18 @@ fn Numbering.give_slots(edit self, graph: Graph, is_used: [Bool]) -> Lists<Need>
 }
 
 fn Numbering.needs_of_campaigns(self, campaigns: [Condition], graph: Graph) -> Lists<Need> {
-  proved require every condition in campaigns { @has_slots(parts_needed(condition, graph), graph) }
+  proved require every condition in campaigns {
+    @has_slots(parts_needed(condition, graph, @merged), graph)
+  }
+
   claim @names_campaigns(result.all, campaigns, graph)
 
   var needs = Lists<Need>.new()
   for at, condition in campaigns {
     invariant @names_campaigns(needs.all, campaigns[..at], graph)
 
-    if is_taken_apart(condition, graph) {
-      @push_needs(edit needs, graph.parts_of(condition.index()))
+    if is_taken_apart(condition, graph, @merged) {
+      @push_needs(edit needs, @merged.parts_of(condition.index(), graph))
     } else {
       @push_needs(edit needs, [condition])
     }
@@ -243,25 +255,28 @@ fn Numbering.push_needs(self, edit lists: Lists<Need>, conditions: [Condition]) 
 }
 
 // Returns whether each of the graph's groups needs a slot.
-fn used_groups(graph: Graph, campaigns: [Condition]) -> List<Bool> {
-  claim has_parts_marked(graph, result, 0)
-  claim every condition in campaigns { are_marked(parts_needed(condition, graph), result) }
+fn used_groups(graph: Graph, merged: Merges, campaigns: [Condition]) -> List<Bool> {
+  proved require merged.are_right(graph)
+  claim has_parts_marked(graph, merged, result, 0)
+  claim every condition in campaigns { are_marked(parts_needed(condition, graph, merged), result) }
 
   var is_used = List.filled(graph.group_count(), false)
   for at, condition in campaigns {
-    invariant every done in 0..at { are_marked(parts_needed(campaigns[done], graph), is_used) }
+    invariant every done in 0..at {
+      are_marked(parts_needed(campaigns[done], graph, merged), is_used)
+    }
 
-    if is_taken_apart(condition, graph) {
-      mark_groups(graph.parts_of(condition.index()), edit is_used)
+    if is_taken_apart(condition, graph, merged) {
+      mark_groups(merged.parts_of(condition.index(), graph), edit is_used)
     } else {
       mark_groups([condition], edit is_used)
     }
   }
 
   for group in reverse 0..graph.group_count() {
-    invariant has_parts_marked(graph, is_used, group)
+    invariant has_parts_marked(graph, merged, is_used, group)
 
-    if is_used[group] { mark_groups(graph.parts_of(group), edit is_used) }
+    if is_used[group] { mark_groups(merged.parts_of(group, graph), edit is_used) }
   }
 
   is_used

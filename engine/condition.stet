@@ -40,6 +40,9 @@ internal fn Condition.index(self) -> Size { @bits >> 2 }
 internal fn Condition.is_group(self) -> Bool { (@bits & group_bit) != 0 }
 internal fn Condition.is_negated(self) -> Bool { (@bits & negated_bit) != 0 }
 
+// The opposite of a group is an "or".
+internal fn Condition.is_and(self) -> Bool { @is_group() and not @is_negated() }
+
 // This numbers the nodes of both kinds together.
 internal fn Condition.number(self) -> Size {
   claim result == @index() * 2 + Int(@is_group())

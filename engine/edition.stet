@@ -21,7 +21,7 @@ import ./ranking { is_ascending }
 import ./report { Report }
 import ./roster { Entry, Roster, are_numbered }
 import ./sampler { Period }
-import ./samples { Samples, is_sampled }
+import ./samples { Samples }
 import ./walker { Scene }
 
 part proofs/edition
@@ -196,7 +196,6 @@ inline fn Edition.pass_on_tally(
   edit known: Samples,
   catalog: Catalog,
 ) {
-  if not is_sampled(node, @roster.conditions.graph) { return }
   tally = @samples.tally_of(node, @matcher.catalog)
   if not tally.is_empty() { known.set_tally(its_copy, tally, catalog) }
 }

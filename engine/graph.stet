@@ -189,9 +189,7 @@ fn Graph.grow_table(edit self) {
 }
 
 fn Graph.can_merge(self, condition: Condition) -> Bool {
-  condition.is_group()
-    and not condition.is_negated()
-    and @groups.get(condition.index()).size <= max_merged_parts
+  condition.is_and() and @groups.get(condition.index()).size <= max_merged_parts
 }
 
 // What a condition means, given a graph's groups and which of its tests are true.

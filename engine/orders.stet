@@ -3,7 +3,7 @@
 // Each condition is ordered as if it shared nothing, so that a change takes no longer among many
 // campaigns than among few.
 
-import ./catalog { is_taken_apart }
+import ./catalog { fits_in_path }
 import ./condition { Condition }
 import ./estimates { branch_steps, call_steps, is_in_doubt, rank_of }
 import ./graph { Graph, all_hold, group_needs_its_parts, holds }
@@ -146,7 +146,8 @@ pub inline fn Orders.parts_of(self, group: Size, graph: Graph) -> [Condition] {
 pub fn Orders.needs_of(self, condition: Condition, graph: Graph) -> List<Condition> {
   claim if @are_right(graph) { are_needs_of(result, condition, graph) }
 
-  if is_taken_apart(condition, graph) { @parts_of(condition.index(), graph) } else { [condition] }
+  is_taken_apart = condition.is_and() and fits_in_path(graph.parts_of(condition.index()).size)
+  if is_taken_apart { @parts_of(condition.index(), graph) } else { [condition] }
 }
 
 // Returns the tests of these needs and their protectors, each once, in the order that they're

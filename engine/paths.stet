@@ -18,15 +18,26 @@ part proofs/planning, proofs/writing
 // Checking this many rows' gates takes no longer than calling a group that would lead them.
 const max_unled_rows = 128
 
-// How many more needs a path may get, and how many paths it may become.
-type Room { needs: Int, paths: Int }
+// An "or" that the campaigns mention this seldom can fork wherever it is, and add little code.
+const max_rare_mentions: F32 = 4.0
+
+// The planner calls itself for each level of nesting, so it only looks this deep for leaders.
+const max_levels = 64
+
+// How many more needs a path may get, how many paths it may become, and how much deeper its leader
+// may be.
+type Room { needs: Int, paths: Int, levels: Int = max_levels }
 
 // An "or" of tests stays one path, however long it is. Any other may only outgrow the room if it's
-// the campaign's first fork, or else the paths would multiply.
+// the campaign's first fork or is seldom mentioned, or else the paths would multiply.
 inline fn Room.can_fork(self, slot: Size, catalog: Catalog) -> Bool {
   size = catalog.parts_of(slot).size
   if size <= max(@paths, 1) { return size > 1 }
-  catalog.forks_into_few_rows(slot) and (@paths == max_paths or catalog.has_only_tests(slot))
+  if not catalog.forks_into_few_rows(slot) { return false }
+
+  @paths == max_paths
+    or catalog.has_only_tests(slot)
+    or (@levels > 0 and catalog.mentions_of(slot) <= max_rare_mentions)
 }
 
 // If it's forked, the leader is an "or" of tests. Then each of those has a row for the same code.
@@ -189,7 +200,7 @@ fn Paths.plan_from(
   } else if catalog.has_only_tests(first.slot()) {
     @add(Path { campaign, leader: first, is_forked: true }, catalog, estimates)
   } else {
-    share = Room { ..room, paths: room.paths / parts.size }
+    share = Room { ..room, paths: room.paths / parts.size, levels: room.levels - 1 }
     for at, part in parts {
       invariant every truths: Truths {
         every each: Campaign {

@@ -129,6 +129,17 @@ test "a list keeps its samples through reorderings, even while it's paused" {
   expect machine.test_order(1)[0] != :scan
 }
 
+test "so does one that's built a word at a time, while other campaigns change" {
+  var builder = Builder<Check>.new(), list = builder.any_of([])
+  for number in 0..3000 { list = builder.any_of([list, builder.passes(:word(number))]) }
+  builder.add_campaign(builder.all_of([builder.passes(:scan), list]))
+  var machine = builder.build(Options { sample_every: 4, reorder_every: none })
+  serve(edit machine, 1000)
+  add(edit machine, [:rare])
+  machine.reorder()
+  expect machine.test_order(0)[0] != :scan
+}
+
 test "after a reordering, a paused or removed campaign's test isn't run at all" {
   var machine = machine_for([[:scan], [:rare]]), rng = random.new(1)
   machine.pause(0)

@@ -20,15 +20,9 @@ spec fn has_protectors(inputs: [List<Need>], protectors: [List<Condition>]) -> B
 }
 
 // The conditions that become a campaign's needs.
-spec fn parts_needed(condition: Condition, graph: Graph) -> [Condition] {
-  if condition.is_group()
-      and not condition.is_negated()
-      and condition.index() < graph.groups.all.size
-      and 1 < graph.groups.all[condition.index()].size <= max_path_size {
-    graph.groups.all[condition.index()]
-  } else {
-    [condition]
-  }
+spec fn parts_needed(condition: Condition, graph: Graph, merged: Merges) -> [Condition] {
+  parts = merged.parts(condition.index(), graph)
+  if condition.is_and() and 1 < parts.size <= max_path_size { parts } else { [condition] }
 }
 
 spec fn are_marked(conditions: [Condition], is_used: [Bool]) -> Bool {
@@ -37,9 +31,9 @@ spec fn are_marked(conditions: [Condition], is_used: [Bool]) -> Bool {
   }
 }
 
-spec fn has_parts_marked(graph: Graph, is_used: [Bool], first: Int) -> Bool {
-  is_used.size == graph.groups.all.size and every group, parts in graph.groups.all {
-    if group >= first and is_used[group] { are_marked(parts, is_used) }
+spec fn has_parts_marked(graph: Graph, merged: Merges, is_used: [Bool], first: Int) -> Bool {
+  is_used.size == graph.groups.all.size and every group in 0..is_used.size {
+    if group >= first and is_used[group] { are_marked(merged.parts(group, graph), is_used) }
   }
 }
 
@@ -83,7 +77,7 @@ spec fn Numbering.describes(self, inputs: [List<Need>], graph: Graph) -> Bool {
     and has_protectors(inputs, graph.protectors.all)
     and every slot in test_count..inputs.size {
       @groups[slot - test_count] < graph.groups.all.size
-        and @names_all(inputs[slot], graph.groups.all[@groups[slot - test_count]], graph)
+        and @names_all(inputs[slot], @merged.parts(@groups[slot - test_count], graph), graph)
     }
 }
 
@@ -94,7 +88,7 @@ spec fn Numbering.names_campaigns(
   graph: Graph,
 ) -> Bool {
   needs.size == campaigns.size and every at in 0..needs.size {
-    @names_all(needs[at], parts_needed(campaigns[at], graph), graph)
+    @names_all(needs[at], parts_needed(campaigns[at], graph, @merged), graph)
   }
 }
 
@@ -138,6 +132,7 @@ proof fn numbering_keeps_meanings(
   campaigns: [Condition],
 ) {
   require catalog.test_count == source.protectors.all.size
+  require numbering.merged.are_right(source), source.has_all(campaigns)
   require numbering.describes(catalog.inputs.all, source)
   require numbering.names_campaigns(catalog.campaigns.all, campaigns, source)
   claim catalog.stands_for(source, campaigns)
@@ -148,7 +143,7 @@ proof fn numbering_keeps_meanings(
         == numbering.truths(source, tests).meets_all(catalog.inputs.all[slot])
     }
   } by {
-    parts = source.groups.all[numbering.groups[slot - catalog.test_count]]
+    parts = numbering.merged.parts(numbering.groups[slot - catalog.test_count], source)
     needs_keep_meaning(numbering, catalog.inputs.all[slot], parts, source, tests)
   }
 
@@ -166,11 +161,16 @@ proof fn numbering_keeps_meanings(
 pub spec fn Outline.is_right(self, source: Graph, campaigns: [Condition]) -> Bool {
   source.has_all(campaigns) and match self {
     :start => true
-    :marked(is_used) => has_parts_marked(source, is_used, 0)
-      and every condition in campaigns { are_marked(parts_needed(condition, source), is_used) }
-    :numbered(numbering, inputs) => numbering.describes(inputs.all, source)
+    :merged(merged) => merged.are_right(source)
+    :marked(merged, is_used) => merged.are_right(source)
+      and has_parts_marked(source, merged, is_used, 0)
       and every condition in campaigns {
-        numbering.has_slots(parts_needed(condition, source), source)
+        are_marked(parts_needed(condition, source, merged), is_used)
+      }
+    :numbered(numbering, inputs) => numbering.merged.are_right(source)
+      and numbering.describes(inputs.all, source)
+      and every condition in campaigns {
+        numbering.has_slots(parts_needed(condition, source, numbering.merged), source)
       }
     :listed(catalog) | :counted(catalog) | :done(catalog) => catalog.stands_for(source, campaigns)
   }
