@@ -11,6 +11,8 @@ pub type Shape =
   | any_topic
   | any_topic_in_one_size
   | any_topic_in_its_size  // This topic in one size, or that topic in another.
+  | first_and_not_each     // The first topic, and not the second, and not the third.
+  | first_and_not_any      // The first topic, and not any of the others.
 
 // How the parts of an "and" or an "or" are put together.
 pub type Joining =
@@ -80,6 +82,9 @@ fn Shape.is_true_of(self, wishes: [Wish], page: Page) -> Bool {
     :any_topic_in_its_size => {
       wishes.any(wish => wish.width == page.width and page.topics.has(wish.topic))
     }
+    :first_and_not_each | :first_and_not_any => {
+      has_any(page, wishes[..1]) and not has_any(page, wishes[1..])
+    }
   }
 }
 
@@ -105,6 +110,14 @@ fn Market.condition(self, wishes: [Wish], edit builder: Builder<PageTest>) -> Co
       })
 
       @joining.join(pairs, parts => builder.any_of(parts))
+    }
+    :first_and_not_each => {
+      needs = topics[..1].list() + topics[1..].map(topic => topic.negated())
+      @joining.join(needs, parts => builder.all_of(parts))
+    }
+    :first_and_not_any => {
+      excluded = @joining.join(topics[1..], parts => builder.any_of(parts))
+      builder.all_of([topics[0], excluded.negated()])
     }
   }
 }

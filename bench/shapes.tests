@@ -133,3 +133,12 @@ test "campaigns that each extend the one before still share it" {
     }
   })
 }
+
+test "excluding topics one by one is as fast as excluding a list of them" {
+  set_time_limit(240s)
+  length = 1 + each(16, 63, 64, 256)
+  list = Market { shape: :first_and_not_any, length, campaign_count: 400_000 / length }
+  joinings = [Joining.at_once, :appending(1), :in_lists_of(8)]
+  markets = joinings.map(joining => Market { ..list, shape: :first_and_not_each, joining })
+  expect_as_fast(markets, list)
+}
