@@ -107,7 +107,7 @@ fn random_market(edit rng: Rng, choices: [Shape]) -> Market {
     shape: choices[rng.below(choices.size)],
     length: rng.between(2, 20 << rng.below(4)),
     setting: Setting.all[rng.below(3)],
-    topic_count: 700 << rng.below(3),
+    topic_count: 175 << rng.below(5),
     campaign_count: 500,
     options: soon_settled,
   }
@@ -141,4 +141,12 @@ test "excluding topics one by one is as fast as excluding a list of them" {
   joinings = [Joining.at_once, :appending(1), :in_lists_of(8)]
   markets = joinings.map(joining => Market { ..list, shape: :first_and_not_each, joining })
   expect_as_fast(markets, list)
+}
+
+test "an and costs little if one part is rare, however long it is and wherever it is" (seed: u32) {
+  set_time_limit(240s)
+  var rng = random.new(seed)
+  market = random_market(edit rng, [:first_and_not_each, :first_and_not_any])
+  list = Market { ..market, shape: :first_and_not_any }
+  expect_as_fast([Market { ..market, joining: random_joining(edit rng) }], list)
 }
