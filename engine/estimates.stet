@@ -2,7 +2,7 @@
 // and so which should be tried first. It supposes that tests pass independently of each other,
 // except in a long list, which is sampled as a whole.
 
-import ./catalog { Catalog, max_path_size }
+import ./catalog { Catalog, fits_in_path }
 import ./need { Need, Slot }
 import ./sampler { Rota, Tally }
 
@@ -59,8 +59,10 @@ const max_cheap_steps: F32 = 16.0
 // They're the users that reach it on the same request.
 data Estimate {
   chance: F32,
-  steps: F32,          // What one user pays, with a branch of its own.
+  steps: F32,  // What one user pays, with a branch of its own.
   leading_steps: F32,  // What it pays at the start of a path, where the branch is shared too.
+  split_steps: F32 = F32.infinity(),  // What a group pays there if its first part leads for it.
+
   // What its opposite pays there, if that's an "or" that forks.
   forked_steps: F32 = F32.infinity(),
 }
@@ -70,6 +72,13 @@ data Cost {
   work: F32,
   full_steps: F32,      // What it would cost if it tried all its inputs, and shared none of them.
   is_discounted: Bool,  // It's costly and has several users, or the same goes for an input.
+  start: Start = Start {},
+}
+
+// How a group's order starts.
+data Start {
+  is_path: Bool = false,  // Its first part is chosen as a path's leader would be.
+  first: u32? = none,     // Where that part is among its inputs, if it may lead for the group.
 }
 
 pub type Estimates {
@@ -136,18 +145,7 @@ fn guessed_chance(test: Size, catalog: Catalog) -> F32 {
 pub fn Estimates.add_group(edit self, tallies: [Tally], catalog: Catalog) {
   group = @slots.size
   parts = catalog.inputs_of(group)
-  var (chance, work) = @in_sequence(parts)
-
-  // If the parts are usually all tried, their order makes little difference to the cost.
-  if 1.0 - chance > max_chance_to_fork {
-    var sorted = @scratch.take()
-    sorted.clear()
-    @push_in_order(edit sorted, parts, false)
-    sorted.reverse()
-    work = @in_sequence(sorted).1
-    @scratch = sorted
-  }
-
+  var (chance, work, start) = @in_best_order(parts, catalog.is_wanted(group))
   if parts.size > max_independent_parts {
     if is_in_doubt(chance) or @share_guessed > 0.0 { @lists_to_sample.push(Slot(group)) }
     if is_in_doubt(chance) and tallies.get(group) is some(tally) {
@@ -157,14 +155,72 @@ pub fn Estimates.add_group(edit self, tallies: [Tally], catalog: Catalog) {
   }
 
   @add_slot(chance, call_steps + work, 0.0, catalog)
-  if parts.size > 1 and (parts.size <= max_paths or catalog.forks_into_few_rows(group)) {
-    forked_steps = parts.sum(part => @steps_as_alternative(part.negated(), catalog))
-    if 1.0 - chance <= max_chance_to_fork
+  if parts.size <= 1 { return }
+
+  @costs[group].start = start
+  if catalog.is_wanted(group) {
+    @slots[group].split_steps = @steps_if_split(group, work, catalog)
+  }
+
+  if parts.size <= max_paths or catalog.forks_into_few_rows(group) {
+    forked_steps = parts.sum(part => @steps_as_leader(part.negated()))
+    if is_usual(chance)
         or @saves_calls(parts, work, catalog)
         or forked_steps + @repeats(parts, chance) * F32(catalog.users[group]) < work {
       @slots[group].forked_steps = forked_steps
     }
   }
+}
+
+// Returns the chance that a group's parts are all met, the steps to try them, and how they start.
+inline fn Estimates.in_best_order(edit self, parts: [Need], is_wanted: Bool) -> (F32, F32, Start) {
+  (chance, steps) = @in_sequence(parts)
+  is_short = parts.size <= max_short_list
+
+  // If the parts are usually all tried, their order makes little difference to the cost.
+  if is_usual(chance) {
+    return (chance, steps, Start { is_path: is_wanted and is_short })
+  }
+
+  // A long list whose parts are all likely, such as a block list, has none that would lead well.
+  is_path = is_wanted and (is_short or parts.any(part => not is_usual(@chance_of(part))))
+
+  // A long list needn't be sorted if its parts are usually all tried once the best is met.
+  if is_path and not is_short and parts.find_min_by(part => @sort_key(part)) is some(best) {
+    (before, after) = (@in_sequence(parts[..best]), @in_sequence(parts[best + 1..]))
+    if is_usual(before.0 * after.0) {
+      (reach, best_steps) = @in_sequence([parts[best]])
+      return (chance, best_steps + reach * (before.1 + after.1), Start { first: u32(best) })
+    }
+  }
+
+  var sorted = @scratch.take()
+  sorted.clear()
+  @push_in_order(edit sorted, parts, is_path)
+  sorted.reverse()
+  first = if is_path { parts.find(sorted[0]).map(at => u32(at)) } else { none }
+  @scratch = sorted
+  (chance, @in_sequence(@scratch).1, Start { is_path, first })
+}
+
+inline fn is_usual(chance: F32) -> Bool { 1.0 - chance <= max_chance_to_fork }
+
+// Returns what it costs to start a path with a group's first part. The others are then copied into
+// the path if they fit, and otherwise the group is called.
+inline fn Estimates.steps_if_split(self, group: Size, work: F32, catalog: Catalog) -> F32 {
+  parts = catalog.inputs_of(group)
+  fits = fits_in_path(parts.size)
+  first = @costs[group].start.first else return if fits { work } else { F32.infinity() }
+  leader = parts[first]
+  chance = @chance_of(leader)
+  sharers = @sharers_of(group, catalog)
+  var rest = work - @slots[leader.slot()].steps
+  if not fits {
+    rest = chance * branch_steps + (chance * call_steps + rest) / sharers
+  }
+
+  in_vain = @steps_to_open(max(chance - @slots[group].chance, 0.0))
+  @steps_as_leader(leader) / sharers + rest + in_vain
 }
 
 // Whether a long list needs its own samples, given the chance that its parts suggest.
@@ -213,22 +269,14 @@ pub fn Estimates.is_worth_forking(self, need: Need) -> Bool {
   need.is_negated() & @slots[need.slot()].forked_steps.is_finite()
 }
 
-// Returns what one alternative of a forked "or" costs. An "and" is taken apart, and a part leads.
-inline fn Estimates.steps_as_alternative(self, need: Need, catalog: Catalog) -> F32 {
-  if not catalog.is_group(need.slot()) { return @slots[need.slot()].leading_steps }
-
-  var least = @steps_as_leader(need)
-  parts = catalog.inputs_of(need.slot())
-  if need.is_negated() or parts.size > max_path_size { return least }
-
-  total = @steps_of_all(parts)
-  for part in parts {
-    others = total - @slots[part.slot()].steps
-    least = min(least, @steps_as_leader(part) + @chance_of(part) * others)
-  }
-
-  least
+// Returns the position of a part that's a better leader than its whole "and", if it has one.
+pub fn Estimates.leading_part(self, need: Need) -> u32? {
+  estimate = @slots[need.slot()]
+  if need.is_negated() or estimate.split_steps >= estimate.leading_steps { return none }
+  @costs[need.slot()].start.first
 }
+
+pub fn Estimates.is_ordered_as_path(self, group: Size) -> Bool { @costs[group].start.is_path }
 
 // Returns what a path is charged for being opened this often.
 inline fn Estimates.steps_to_open(self, chance: F32) -> F32 {
@@ -240,7 +288,7 @@ inline fn Estimates.steps_as_leader(self, need: Need) -> F32 {
   estimate = @slots[need.slot()]
   min(
     estimate.leading_steps,
-    if need.is_negated() { estimate.forked_steps } else { F32.infinity() },
+    if need.is_negated() { estimate.forked_steps } else { estimate.split_steps },
   )
 }
 

@@ -20,7 +20,7 @@ pub fn push_parts(edit stack: List<Need>, group: Size, catalog: Catalog, estimat
   claim group < catalog.inputs.all.size and also_needs(stack, old stack, catalog.inputs.all[group])
   claim every part in catalog.inputs.all[group] { stack.has(part) }
 
-  estimates.push_in_order(edit stack, catalog.inputs_of(group), catalog.is_wanted(group))
+  estimates.push_in_order(edit stack, catalog.inputs_of(group), estimates.is_ordered_as_path(group))
 }
 
 // Returns a campaign's tests and their protectors, each once, in the order that they're tried.

@@ -195,6 +195,11 @@ fn Paths.plan_from(
       estimates,
     )
     @stack.truncate(size_before)
+  } else if room.levels > 0 and estimates.leading_part(first) is some(at) {
+    // It's too long to copy, so it's called, but only once its first part is met.
+    @stack.push(first)
+    @plan_from(parts[at], campaign, Room { ..room, levels: room.levels - 1 }, catalog, estimates)
+    _ = @pop()
   } else if not (estimates.is_worth_forking(first) and room.can_fork(first.slot(), catalog)) {
     @add(Path { campaign, leader: first, is_forked: false }, catalog, estimates)
   } else if catalog.has_only_tests(first.slot()) {

@@ -39,11 +39,12 @@ test "campaigns start with the test that most of them have, and share its branch
   expect main_code(graph, campaigns) == "2(0(1(#0)) 1(#1) 0(#2) 0(1(#3)))"
 }
 
-test "a huge group is called and not copied" {
+test "a huge group is called and not copied, but only after a part that often fails" {
   var graph = Graph.new()
   tests = List.filled_by(100, _ => graph.add_test())
   huge = graph.all_of(tests)
-  expect main_code(graph, [huge, huge]) == "100(#0 #1)"
+  expect main_code(graph, [huge, huge], passes: 100) == "100(#0 #1)"
+  expect main_code(graph, [huge, huge]) == "0(100(#0) 100(#1))"
 }
 
 test "an or at the front forks only if it's unlikely" {

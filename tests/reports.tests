@@ -109,3 +109,24 @@ test "a report is empty unless its campaign is active, and has tests" {
   if reorders { machine.reorder() }
   expect_report(edit machine, ski_page, 4, [1, 2, 4], [])
 }
+
+test "a condition that's built one part at a time has a line for each, even once it's merged" {
+  var machine = Builder<PageTest>.new().build(), maker = Builder<PageTest>.new()
+  unwanted = List.filled_by(64, at => PageTest.topic(u32(at + 1))) + [crash]
+  var wanted = maker.passes(:topic(0))
+  for test in unwanted {
+    wanted = maker.all_of([wanted, maker.passes(test).negated()])
+  }
+
+  machine.add_campaign(wanted, maker)
+
+  tests = unwanted + [:topic(0), :has_url]
+  expect tests.size == 67
+  for _ in 0..2 {
+    page = Page { ..ski_page, topics: [0, 65], url: none }
+    expect_report(edit machine, page, 0, [0], tests.map(test => (test, test is :topic(0))))
+    lines = tests.map(test => (test, test is :topic(0) | :topic(64)))
+    expect_report(edit machine, Page { ..page, topics: [0, 64] }, 0, [], lines)
+    machine.reorder()
+  }
+}
