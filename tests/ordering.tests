@@ -217,3 +217,31 @@ test "the same requests give the same orders" {
   expect serve(edit first, traffic) == serve(edit second, traffic)
   expect order_of(first) == order_of(second) and order_of(first) != "a b c d e"
 }
+
+type Check = scan(Int) | size(Int)
+
+Check is Test {
+  fn protectors(self) -> List<Check> { [] }
+}
+
+test "a costly test waits for a common one, however many paths it would keep shut" {
+  set_time_limit(120s)
+  var builder = Builder<Check>.new(), rng = random.new(1), steps = 0
+  for number in 0..2000 {
+    parts = [Check.scan(number), :size(number % 4)].map(check => builder.passes(check))
+    builder.add_campaign(builder.all_of(parts))
+  }
+
+  var machine = builder.build()
+  for request in 0..30_000 {
+    if request == 20_000 { expect machine.test_order(0) == [:size(0), :scan(0)] }
+    passing = [Check.scan(rng.below(2000)), :size(rng.below(4))]
+    _ = machine.find_matches(check => {
+      cost: u32 = if check is :scan(_) { 10_000 } else { 1 }
+      if request >= 20_000 { steps += cost }
+      Outcome { passed: passing.has(check), steps: cost }
+    })
+  }
+
+  expect steps / 10_000 < 5_500_000
+}
