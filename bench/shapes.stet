@@ -155,6 +155,49 @@ fn Setting.around(
   builder.any_of([both, builder.passes(:placement(:footer))])
 }
 
+const first_site = 1_000_000
+
+// Each campaign is an "or" of alternatives that all need one list of sites, and a topic of their
+// own.
+pub data Sites {
+  length: Size,
+  alternatives: Size,
+  campaign_count: Size = 10,
+  list_count: Size = 1,  // The campaigns take turns to use these.
+}
+
+pub fn Sites.machine(self) -> Machine<PageTest> {
+  var builder = Builder<PageTest>.new()
+  lists = List.filled_by(@list_count, list => {
+    first = first_site + list * @length
+    builder.any_of(List.filled_by(@length, at => builder.passes(:topic(Topic(first + at)))))
+  })
+
+  for campaign in 0..@campaign_count {
+    alternatives = List.filled_by(@alternatives, at => {
+      own = builder.passes(:topic(Topic(3000 * campaign + at)))
+      builder.all_of([lists[campaign % @list_count], own])
+    })
+
+    builder.add_campaign(builder.any_of(alternatives))
+  }
+
+  builder.build()
+}
+
+// The page has a campaign's own topic, and then a site.
+pub fn Sites.plain_matches(self, page: Page) -> List<Campaign> {
+  (campaign, alternative) = (Int(page.topics[0]) / 3000, page.topics[0] % 3000)
+  site = Int(page.topics[1]) - first_site - campaign % @list_count * @length
+  is_match = campaign < @campaign_count and alternative < @alternatives and 0 <= site < @length
+  if is_match { [Campaign(campaign)] } else { [] }
+}
+
+pub fn site_requests(count: Size) -> List<Page> {
+  var rng = random.new(2)
+  List.filled_by(count, _ => page_on([rng.below(60_000), first_site + rng.below(650_000)]))
+}
+
 // Campaign 0 is topic 0, and each later one is the one before or its own topic.
 pub fn ladder(campaign_count: Size) -> Machine<PageTest> {
   var builder = Builder<PageTest>.new(), wanted = builder.any_of([])

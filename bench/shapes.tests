@@ -3,28 +3,34 @@
 import sim
 import tasks
 
-// A test's CPU time is counted in steps, so it's the same on any computer.
-fn is_done_within(limit: Duration, work: fn()) -> Bool {
+// These are in microseconds and bytes. A test's CPU time is counted in steps, so it's the same on
+// any computer.
+type Resource = time | memory
+
+fn is_done_within(amount: Int, resource: Resource, work: fn()) -> Bool {
+  limits = match resource {
+    :time => tasks.Limits { cpu: :total(1us * amount) }
+    :memory => tasks.Limits { memory: amount }
+  }
+
   sim.allow_panics(1000)
-  tasks.isolated(limits: tasks.Limits { cpu: :total(limit) }, () => {
-    work()
-  }) catch tasks.StopReport(report) {
-    expect report.reason is :cpu
+  tasks.isolated(limits: limits, () => { work() }) catch tasks.StopReport(report) {
+    expect if resource is :time { report.reason is :cpu } else { report.reason is :memory }
     return false
   }
 
   true
 }
 
-// Returns a time that the work is done within, which is at most an eighth too long.
-fn time_of(work: fn()) -> Duration {
-  var limit = 1ms
-  while not is_done_within(limit, work) { limit = limit * 2 }
-  for cut in [limit / 4, limit / 8, limit / 16] {
-    if is_done_within(limit - cut, work) { limit -= cut }
+// Returns an amount that the work is done within, which is at most an eighth too much.
+fn amount_used(resource: Resource, work: fn()) -> Int {
+  var amount = 1024
+  while not is_done_within(amount, resource, work) { amount *= 2 }
+  for cut in [amount / 4, amount / 8, amount / 16] {
+    if is_done_within(amount - cut, resource, work) { amount -= cut }
   }
 
-  limit
+  amount
 }
 
 // Serves enough requests for the machine to reorder itself, and checks some of their matches.
@@ -49,10 +55,10 @@ fn serve_copy(machine: Machine<PageTest>, requests: [Page]) {
 fn expect_as_fast(markets: [Market], counterpart: Market) {
   requests = counterpart.requests(200)
   fast = counterpart.settled_machine()
-  limit = time_of(() => serve_copy(fast, requests)) * 2
+  limit = amount_used(:time, () => serve_copy(fast, requests)) * 2
   for market in markets {
     machine = market.settled_machine()
-    expect is_done_within(limit, () => serve_copy(machine, requests))
+    expect is_done_within(limit, :time, () => serve_copy(machine, requests))
   }
 }
 
@@ -149,4 +155,41 @@ test "an and costs little if one part is rare, however long it is and wherever i
   market = random_market(edit rng, [:first_and_not_each, :first_and_not_any])
   list = Market { ..market, shape: :first_and_not_any }
   expect_as_fast([Market { ..market, joining: random_joining(edit rng) }], list)
+}
+
+// It has sampled every test.
+fn Sites.sampled_machine(self) -> Machine<PageTest> {
+  var machine = @machine()
+  serve(edit machine, site_requests(Options {}.sample_every))
+  machine
+}
+
+fn reordered(take machine: Machine<PageTest>) -> Machine<PageTest> {
+  machine.reorder()
+  machine
+}
+
+// A request does at most one reordering, so that limits the slowest request too.
+fn expect_as_small(sites: Sites, counterpart: Sites) {
+  memory = amount_used(:memory, () => { _ = reordered(counterpart.sampled_machine()) })
+  expect is_done_within(memory * 2, :memory, () => { _ = reordered(sites.sampled_machine()) })
+
+  (machine, small) = (sites.sampled_machine(), counterpart.sampled_machine())
+  time = amount_used(:time, () => { _ = reordered(small) })
+  expect is_done_within(time * 2, :time, () => { _ = reordered(machine) })
+}
+
+test "a list in thousands of alternatives takes no more memory or reordering than a longer one" {
+  set_time_limit(240s)
+  sites = Sites { length: 6500, alternatives: each(1000, 3000) }
+  expect_as_small(sites, Sites { ..sites, length: 6600 })
+
+  var machine = sites.machine()
+  for at, page in site_requests(6000) {
+    expect machine.find_matches(test => test.run(page)) == sites.plain_matches(page)
+    if at % 100 != 0 { continue }
+    (last_site, next) = (page_on([3000, 1_006_499]), page_on([3000, 1_006_500]))
+    expect machine.find_matches(test => test.run(last_site)) == [1]
+    expect machine.find_matches(test => test.run(next)) == []
+  }
 }
