@@ -24,7 +24,8 @@ fn is_done_within(amount: Int, resource: Resource, work: fn()) -> Bool {
 
 // Returns an amount that the work is done within, which is at most an eighth too much.
 fn amount_used(resource: Resource, work: fn()) -> Int {
-  var amount = 1024
+  // A limit on memory doesn't notice the first 32 KB or so.
+  var amount = if resource is :memory { 64 << 10 } else { 1024 }
   while not is_done_within(amount, resource, work) { amount *= 2 }
   for cut in [amount / 4, amount / 8, amount / 16] {
     if is_done_within(amount - cut, resource, work) { amount -= cut }
@@ -169,20 +170,25 @@ fn reordered(take machine: Machine<PageTest>) -> Machine<PageTest> {
   machine
 }
 
-// A request does at most one reordering, so that limits the slowest request too.
-fn expect_as_small(sites: Sites, counterpart: Sites) {
-  memory = amount_used(:memory, () => { _ = reordered(counterpart.sampled_machine()) })
-  expect is_done_within(memory * 2, :memory, () => { _ = reordered(sites.sampled_machine()) })
+// Allows twice what the counterparts take between them. A request does at most one reordering, so
+// this limits the slowest request too.
+fn expect_as_small(sites: Sites, counterparts: [Sites]) {
+  var memory = 0, time = 0
+  for counterpart in counterparts {
+    small = counterpart.sampled_machine()
+    memory += amount_used(:memory, () => { _ = reordered(counterpart.sampled_machine()) })
+    time += amount_used(:time, () => { _ = reordered(small) })
+  }
 
-  (machine, small) = (sites.sampled_machine(), counterpart.sampled_machine())
-  time = amount_used(:time, () => { _ = reordered(small) })
+  expect is_done_within(memory * 2, :memory, () => { _ = reordered(sites.sampled_machine()) })
+  machine = sites.sampled_machine()
   expect is_done_within(time * 2, :time, () => { _ = reordered(machine) })
 }
 
 test "a list in thousands of alternatives takes no more memory or reordering than a longer one" {
   set_time_limit(240s)
   sites = Sites { length: 6500, alternatives: each(1000, 3000) }
-  expect_as_small(sites, Sites { ..sites, length: 6600 })
+  expect_as_small(sites, [Sites { ..sites, length: 6600 }])
 
   var machine = sites.machine()
   for at, page in site_requests(6000) {
@@ -192,4 +198,20 @@ test "a list in thousands of alternatives takes no more memory or reordering tha
     expect machine.find_matches(test => test.run(last_site)) == [1]
     expect machine.find_matches(test => test.run(next)) == []
   }
+}
+
+// The lists and the alternatives each cost something, and together they should cost about the sum.
+test "using a list in many alternatives doesn't multiply what it costs" (seed: u32) {
+  set_time_limit(240s)
+  var rng = random.new(seed)
+  campaign_count = rng.between(1, 8)
+  sites = Sites {
+    length: rng.between(2, 20 << rng.below(7)),
+    alternatives: rng.between(17, 20 << rng.below(6)),
+    campaign_count,
+    list_count: rng.between(1, campaign_count),
+  }
+
+  halves = [Sites { ..sites, length: 1 }, Sites { ..sites, alternatives: 1 }]
+  expect_as_small(sites, halves)
 }
