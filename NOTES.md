@@ -35,6 +35,12 @@ There are none.
     too. Asking for one changes neither that request's matches nor any later match or order.
 13. Among 20,000 ordinary campaigns, a report with every 100th request makes a run at most a quarter
     longer. A request without one pays nothing for them.
+14. A request's time hardly depends on how the parts of an "and" or an "or" were joined, or on whether
+    topics are excluded one by one or as a list. A common test beside a rare one doesn't slow it,
+    before or after a reordering. Each takes at most twice as long as the fast way, or 5 µs longer,
+    apart from the ways that README.md names.
+15. Using one list in many alternatives doesn't multiply the memory, the slowest request or a
+    reordering's time by the list's length.
 
 ## Other rules
 - Each test counts its own steps, at about one for each comparison, and no clock is used. The machine

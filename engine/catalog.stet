@@ -16,8 +16,8 @@ part proofs/catalog
 // That keeps the code small if many campaigns share a huge group.
 pub const max_path_size = 64
 
-// Forking an "or" takes a row for each alternative in each campaign that uses it. A long one that
-// would take more than this is called instead, and that one call serves all of those campaigns.
+// Forking an "or" takes a row for each alternative, each time that it's mentioned. A long one that
+// would take more than this is called instead, and that one call serves all of its users.
 const max_forked_rows: F32 = 65_536.0
 
 const no_slot: Slot = 0xffff_ffff
@@ -34,8 +34,15 @@ pub type Catalog {
   // How often each need would appear if every campaign's condition were written out in full, with
   // "not" only on its tests. That can be far too many for an integer.
   mentions: List<F32> = [],
+
+  is_flat: List<Bool> = [],  // Whether each slot has only tests as its inputs.
 }
   claim is_bottom_up(@inputs.all, @test_count)
+  claim every slot, is_flat in @is_flat {
+    if is_flat {
+      slot < @inputs.all.size and are_tests(@inputs.all[slot], @test_count)
+    }
+  }
 
 // Each group is true just when all of its parts are.
 pub spec fn Catalog.allows(self, truths: Truths) -> Bool {
@@ -120,6 +127,7 @@ internal fn Outline.after_pass(take self, graph: Graph, campaigns: [Condition]) 
     :listed(listed) => {
       var catalog = listed
       catalog.count_users()
+      catalog.find_flat_slots()
       :counted(catalog)
     }
     :counted(counted) => {
@@ -154,10 +162,7 @@ pub inline fn Catalog.parts_of(self, slot: Size) -> [Need] {
   if @is_group(slot) { @inputs.get(slot) } else { [] }
 }
 
-// A group's parts aren't in order, so this looks at them all.
-pub fn Catalog.has_only_tests(self, group: Size) -> Bool {
-  @inputs_of(group).all(part => not @is_group(part.slot()))
-}
+pub fn Catalog.has_only_tests(self, group: Size) -> Bool { @is_flat[group] }
 
 pub fn Catalog.mentions_of(self, slot: Size) -> F32 {
   @mentions[Need.of(slot).number] + @mentions[Need.of(slot, true).number]
@@ -167,8 +172,7 @@ pub fn Catalog.mentions_of(self, slot: Size) -> F32 {
 pub fn Catalog.is_wanted(self, group: Size) -> Bool { @mentions[Need.of(group).number] > 0.0 }
 
 pub fn Catalog.forks_into_few_rows(self, group: Size) -> Bool {
-  campaigns = min(@mentions_of(group), F32(@campaign_count()))
-  campaigns * F32(@inputs_of(group).size) <= max_forked_rows
+  @mentions_of(group) * F32(@inputs_of(group).size) <= max_forked_rows
 }
 
 pub inline fn Catalog.needs_of(self, campaign: Size) -> [Need] { @campaigns.get(campaign) }
@@ -299,6 +303,12 @@ fn Catalog.count_users(edit self) {
   @users = List.filled(@slot_count(), u32(0))
   for need in @inputs.items { @users[need.slot()] += 1 }
   for need in @campaigns.items { @users[need.slot()] += 1 }
+}
+
+fn Catalog.find_flat_slots(edit self) {
+  @is_flat = List.filled_by(@slot_count(), slot => {
+    @inputs_of(slot).all(input => not @is_group(input.slot()))
+  })
 }
 
 fn Catalog.count_mentions(edit self) {

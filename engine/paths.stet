@@ -88,7 +88,9 @@ internal fn Paths.plan(edit self, campaign: Campaign, catalog: Catalog, estimate
   @stack.clear()
   order.push_needs(edit @stack, campaign, catalog, estimates)
   room = Room { needs: max_path_size - @stack.size, paths: max_paths }
+  start = @paths.size
   @plan_from(@pop(), campaign, room, catalog, estimates)
+  @count_rows(start, catalog)
 }
 
 // Gives each leader its block of rows, and chooses the gates. All the campaigns have to be planned
@@ -177,8 +179,8 @@ fn Paths.plan_from(
   catalog: Catalog,
   estimates: Estimates,
 ) {
-  proved require @are_counted(catalog)
-  claim @are_counted(catalog) and @stack == old @stack
+  proved require @are_valid(catalog)
+  claim @are_valid(catalog) and (old @paths).is_prefix_of(@paths) and @stack == old @stack
   claim @have_added(old self, campaign, old @stack + [first], catalog)
 
   parts = catalog.parts_of(first.slot())
@@ -515,8 +517,8 @@ fn Paths.place_rows(edit self, need: Need, start: u32) -> Leader {
 fn Paths.pop(edit self) -> Need { @stack.pop() else panic("a need was just pushed") }
 
 fn Paths.add(edit self, path: Path, catalog: Catalog, estimates: Estimates) {
-  proved require @are_counted(catalog), path.is_valid(catalog)
-  claim @are_counted(catalog)
+  proved require @are_valid(catalog), path.is_valid(catalog)
+  claim @are_valid(catalog) and @paths == old @paths + [path]
   claim @have_added(old self, path.campaign, old @stack + [path.leader], catalog)
 
   @paths.push(path)
@@ -527,8 +529,41 @@ fn Paths.add(edit self, path: Path, catalog: Catalog, estimates: Estimates) {
     @demand[need.number] += if estimates.is_costly(need.slot()) { reach } else { chance }
     reach *= estimates.chance_of(need)
   }
+}
 
-  path.count_rows(edit @rows, catalog)
+// Counts the rows of one campaign's paths, which are those from `start` on.
+inline fn Paths.count_rows(edit self, start: Size, catalog: Catalog) {
+  proved require @are_valid(catalog), start <= @paths.size
+  proved require are_counts(@rows, leaders_of(@paths[..start], catalog))
+  claim @are_counted(catalog) and differ_only_in_forks(@paths, old @paths)
+
+  if @paths.size - start > max_paths { @call_repeated_lists(start, catalog) }
+  for at in start..@paths.size {
+    invariant are_counts(@rows, leaders_of(@paths[..at], catalog))
+
+    @paths[at].count_rows(edit @rows, catalog)
+  }
+}
+
+// Stops a long list from forking if it leads many of the paths from `start` on, since each of them
+// would take a row for each of its tests.
+fn Paths.call_repeated_lists(edit self, start: Size, catalog: Catalog) {
+  proved require @are_valid(catalog), start <= @paths.size
+  claim @are_valid(catalog) and differ_only_in_forks(@paths, old @paths)
+  claim @paths[..start] == (old @paths)[..start]
+
+  var repeats = Map<Need, Int>()
+  for path in @paths[start..] {
+    if catalog.parts_of(path.leader.slot()).size > max_paths { repeats.increment(path.leader) }
+  }
+
+  for at in start..@paths.size {
+    if @paths[at].is_forked
+        and repeats.get(@paths[at].leader) is some(count)
+        and count > max_paths {
+      @paths[at].is_forked = false
+    }
+  }
 }
 
 inline fn Path.count_rows(self, edit rows: [u32], catalog: Catalog) {

@@ -11,6 +11,10 @@ spec fn is_bottom_up(inputs: [List<Need>], test_count: Int) -> Bool {
   }
 }
 
+spec fn are_tests(needs: [Need], test_count: Int) -> Bool {
+  every need in needs { need.slot() < test_count }
+}
+
 spec fn has_protectors(inputs: [List<Need>], protectors: [List<Condition>]) -> Bool {
   protectors.size <= inputs.size and every test, conditions in protectors {
     inputs[test].size == conditions.size and every at, need in inputs[test] {

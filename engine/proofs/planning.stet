@@ -61,6 +61,12 @@ spec fn Path.is_valid(self, catalog: Catalog) -> Bool {
   }
 }
 
+spec fn differ_only_in_forks(paths: [Path], others: [Path]) -> Bool {
+  paths.size == others.size and every at, path in paths {
+    path.campaign == others[at].campaign and path.leader == others[at].leader
+  }
+}
+
 spec fn rows_of(rows: [u32], need: Need) -> Int {
   if need.number < rows.size { rows[need.number] } else { 0 }
 }
