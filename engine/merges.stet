@@ -39,6 +39,8 @@ pub fn Merges.new(graph: Graph, campaigns: [Condition]) -> Merges {
 
   fates = fates_of(graph, campaigns)
   var merges = Merges {}
+  if not fates.has(:merged) { return merges }  // That's usual, and saves reading every group again.
+
   for group, fate in fates {
     invariant merges.are_right(graph)
 
