@@ -545,8 +545,9 @@ inline fn Paths.count_rows(edit self, start: Size, catalog: Catalog) {
   }
 }
 
-// Stops a long list from forking if it leads many of the paths from `start` on, since each of them
-// would take a row for each of its tests.
+// Stops a list from forking if it's long and leads many of the paths from `start` on. It would take
+// a row for each of its tests in each of those paths. So it may only take a few for each test, and
+// a few for each path.
 fn Paths.call_repeated_lists(edit self, start: Size, catalog: Catalog) {
   proved require @are_valid(catalog), start <= @paths.size
   claim @are_valid(catalog) and differ_only_in_forks(@paths, old @paths)
@@ -554,15 +555,13 @@ fn Paths.call_repeated_lists(edit self, start: Size, catalog: Catalog) {
 
   var repeats = Map<Need, Int>()
   for path in @paths[start..] {
-    if catalog.parts_of(path.leader.slot()).size > max_paths { repeats.increment(path.leader) }
+    if path.is_forked { repeats.increment(path.leader) }
   }
 
   for at in start..@paths.size {
-    if @paths[at].is_forked
-        and repeats.get(@paths[at].leader) is some(count)
-        and count > max_paths {
-      @paths[at].is_forked = false
-    }
+    count = repeats.get(@paths[at].leader) else continue
+    size = catalog.parts_of(@paths[at].leader.slot()).size
+    if count * size > max_paths * (count + size) { @paths[at].is_forked = false }
   }
 }
 

@@ -63,6 +63,16 @@ test "a long or forks, unless so many campaigns share it that the code would be 
     == "20({List.filled_by(4000, campaign => "#{campaign}").join(" ")})"
 }
 
+test "a list forks in each of a campaign's alternatives, unless that would multiply the code" {
+  var graph = Graph.new()
+  list = graph.any_of(List.filled_by(64, _ => graph.add_test()))
+  count = each(20, 30)
+  alternatives = List.filled_by(count, _ => graph.all_of([list, graph.add_test().negated()]))
+  campaign = graph.any_of(alternatives)
+  rows = main_code(graph, [campaign], passes: 0).count("#0")
+  expect rows == if count == 20 { 20 * 64 } else { 30 }
+}
+
 test "a costlier part leads if its alternatives are widely shared" {
   var graph = Graph.new(), campaigns = List<Condition>()
   topics = List.filled_by(4, _ => graph.add_test())
