@@ -33,12 +33,14 @@ fn main() {
 | `find_matches(run)` | Returns the active campaigns that suit one request, in ascending order. `run` tries a test on that request. |
 | `find_matches_with_report(campaign, run)` | Returns the same matches, and a report of how each of one campaign's tests did. |
 | `reorder()` | Rewires all the branches now. |
-| `test_order(campaign)` | Lists a campaign's tests in the order that it now prefers. Shared tests may run sooner, and the alternatives of a leading "or" may run in any order. |
+| `test_order(campaign)` | Lists a campaign's tests in the order that it now prefers. Shared tests may run sooner, and the alternatives of a leading "or" may run in any order. It panics for a number that was never given. |
 
 | In `Options` | Default | |
 |-|-|-|
 | `sample_every` | 64 | Each test is sampled once in this many requests, even if no campaign needs its answer. A long list is sampled at most that often. |
 | `reorder_every` | 4096 | The requests between one reordering and the next. With `none`, only `reorder()` changes the order. |
+
+Every test that the builder made is sampled, even if no campaign uses it. Only a reordering after a change drops those.
 
 A machine learns from each request, so give each thread its own. To watch an order change with the traffic, run `stet build demo/main.stet -o tmp/demo && tmp/demo`.
 
@@ -82,7 +84,7 @@ fn main() {
 
 Changing a removed campaign, or a number that was never given, fails with a `ChangeError` of `:removed` or `:never_given`, and changes nothing.
 
-Equal tests are shared whenever they arrived, and a test keeps its samples while any active or paused campaign uses it. A new condition is at once ordered by them. The next reordering to begin compiles it with the rest, and drops the tests that no active campaign needs. Until then, those may still run. So with `reorder_every: none`, call `reorder()` now and then if you make changes.
+Equal tests are shared whenever they arrived, and a test keeps its samples while any active or paused campaign uses it. A new condition is at once ordered by them. Tests that are new to the machine have no samples, so they may be in a poor order until a reordering. The next one to begin compiles the condition with the rest, and drops the tests that no active campaign needs. Until then, those may still run. So with `reorder_every: none`, call `reorder()` now and then if you make changes.
 
 ### Why a campaign missed
 Name one campaign with a request, to get a report on it along with the matches.
@@ -121,6 +123,8 @@ blocked = ["crash", "fraud"].map(word => builder.passes(:url_contains(word)))
 is_safe = builder.all_of([builder.passes(:has_url), builder.any_of(blocked).negated()])
 ```
 
+Capitals matter in a URL, so `news.example/Crash` doesn't contain `crash`. To ignore them, put the URL and the words in lower case.
+
 ### Your own tests
 pages.stet has tests of a page's topic, size, placement, URL and viewability, but any type that can be a Map's key and can be printed can be a `Test`. Different tests should print differently, since a builder knows its own conditions by a 64-bit hash of that text. If Stet can't print your type by itself, as when it has private fields, give it a line for `Shown`, as pages.stet does.
 
@@ -155,9 +159,10 @@ A test counts its own steps, at about one for each comparison. Its outcome shoul
 
 ## How it works
 - Every test and group has a slot for its answer, which is filled the first time that a request needs it (engine/answers.stet).
+- An "and" or an "or" that was built a few parts at a time is merged into one list, if nothing else uses its pieces (engine/merges.stet).
 - A group's parts are sorted by what they cost for each time that they decide it. Until a test has been sampled, it's guessed to be rare if few campaigns ask about it (engine/estimates.stet).
 - A shared test's cost is divided among the campaigns that would reach it on the same request. Each reordering works those out afresh from the samples, and raises the test's price, up to eight times, until those that keep it early gain enough to pay for it (engine/survey.stet).
-- Campaigns that start with the same test share that branch, so one failed test skips them all (engine/bytecode.stet, engine/paths.stet).
+- Campaigns that start with the same test share that branch, so one failed test skips them all. Getting past that branch takes time, so a rare test starts them if it's cheap, even where a common one would save a few steps (engine/bytecode.stet, engine/paths.stet).
 - Cheap tests that many of the remaining campaigns need, such as those of size, run next. Their answers rule campaigns out eight at a time (engine/gates.stet). The few that are left follow their own branches (engine/interpreter.stet).
 - Each request samples a few tests and long lists, and does a little of any reordering that's under way. The old code stays in use until the new code is complete (engine/compiler.stet).
 - A change leaves the code alone. Its matches are passed over for a campaign that has changed, and a new condition is walked after it, with the same answers (engine/edition.stet, engine/walker.stet).
@@ -167,7 +172,7 @@ A test counts its own steps, at about one for each comparison. Its outcome shoul
 ## Speed
 Run a benchmark as `stet build bench/load.stet -o tmp/load && tmp/load`. These times are from one core of a shared x86-64 machine with AVX-512, and vary by a fifth from run to run.
 
-bench/load.stet builds 20,000 made-up campaigns, of which about 200 suit an average page. It then answers 200,000 requests from a cold start, while the traffic shifts. That takes about 0.85 s in all, of which building is 20 ms. The machine needs about 9 MB at its peak, which is during a reordering.
+bench/load.stet builds 20,000 made-up campaigns, of which about 200 suit an average page. It then answers 200,000 requests from a cold start, while the traffic shifts. That takes about 0.85 s in all, of which building is 20 ms. The machine needs about 10 MB at its peak, which is during a reordering.
 
 bench/main.stet times each request, on the same kind of campaigns:
 
@@ -184,7 +189,7 @@ A campaign doesn't count on sharers that each reach a test far less often than i
 
 The time grows no faster than the campaigns' lists of topics. If 20,000 campaigns each have their own, out of 5,000, a request takes 6 µs with 16 or 17 topics a campaign, 9 µs with 64 and 24 µs with 256. The code takes 8 bytes for each topic of each campaign.
 
-One limit keeps that code small. If an "or" has more than 16 alternatives, and their number times the campaigns that use it is over 65,536, it's tried as a whole, once for all of those campaigns. That costs a request about 1 ns for each alternative of each such list. So if each list of 256 topics is shared by 260 campaigns and not 250, a request takes 33 µs and not 22.
+Two limits keep that code small. If an "or" has more than 16 alternatives, and their number times its uses is over 65,536, it's tried as a whole, once for all of those uses. Each campaign counts as a use, and so does each further alternative that it's in. That costs a request about 1 ns for each alternative of each such list. So if each list of 256 topics is shared by 260 campaigns and not 250, a request takes 33 µs and not 22. A list is also tried as a whole if it starts many of one campaign's alternatives: if its length times their number is over 16 times the sum of the two. So ten campaigns that each use 6,500 topics in 3,000 alternatives take about 20 MB.
 
 bench/changes.stet times bench/load.stet's day with changes, which take turns to add, pause, resume, replace and remove a campaign. A change's time includes making its condition. The build takes about 16,000 µs.
 
@@ -194,7 +199,7 @@ bench/changes.stet times bench/load.stet's day with changes, which take turns to
 | Before every 100th request | 1.3 s | 6.5 µs | 750 µs | 4.5 µs | 40 µs | 12,000 µs |
 | Before every request | 5 s | 22 µs | 800 µs | 2.5 µs | 700 µs | 15,000 µs |
 
-Until it has been reordered, each changed campaign adds a few tens of nanoseconds to a request. A change takes time in proportion to its condition's size, counting any long list that it shares. A reordering after a change holds two machines' worth of memory, which here is about 16 MB at the peak. It keeps nothing of the campaigns that were removed before it began.
+Until it has been reordered, each changed campaign adds a few tens of nanoseconds to a request. A change takes time in proportion to its condition's size, counting any long list that it shares. Beside a huge shared block list, changes can delay requests too: with 50,000 words, the slowest can take over 30 ms. A reordering after a change holds two machines' worth of memory, which here is about 16 MB at the peak. It keeps nothing of the campaigns that were removed before it began.
 
 bench/reports.stet asks for a report on a drawn campaign with every 100th request of bench/load.stet's day. Such a request takes about four times as long as another, which adds 1 to 3% to the day.
 
@@ -203,6 +208,20 @@ bench/unusual.stet times tiny, huge and oddly shaped loads.
 About half of a request's time goes on the tests themselves, so mark the `run` of your own test type `inline`, as pages.stet does.
 
 package.counts tells the compiler which branches are common. After rewriting the engine, take it again with `stet build bench/load.stet -o tmp/load --profile --for-package -- tmp/load`.
+
+### Ways of writing a condition
+It hardly matters whether a list is made at once or a part at a time, whether topics are excluded one by one or together, or whether a size goes with one topic or several. bench/counterparts.stet times each of those beside its fast counterpart, and marks any that takes over twice as long and over 5 µs longer.
+
+These ways are known to be still slow, if thousands of campaigns are written in them:
+
+| Way of writing it | A request takes | Write this instead |
+|-|-|-|
+| A campaign's own list of topics is repeated in so many alternatives that it's tried as a whole, as 64 topics are in 22, and nothing else in them is rare. | Over 50 times as long | "The list, and any of the rest" |
+| More than four campaigns each extend the "or" of the one before. | About 30 times as long | One list for each campaign |
+| "And" and "or" take turns to nest, more than about 50 times, as in `((a and size or b) and size or c) and size`. | Over 100 times as long | "Any of the topics, and the size" |
+| One "and" of more than 64 parts has a list of wanted topics and a size, as well as the excluded topics. | Two or three times as long | "Not any of these", as one part |
+
+A list's length can also mislead a new machine. It guesses that a topic is common if many campaigns name it, so where each names a third of all the topics, it's slow until its first reordering.
 
 ## What's proved, and what's tested
 ### Proved
@@ -216,7 +235,7 @@ These hold for any conditions, protectors, changes, options and samples, before,
 - **A report changes nothing else.** The request has the same matches as it would without one, and leaves the machine the same. That's proved of a machine with page tests (proved.stet).
 - **The same changes and requests give the same orders.** That's proved of two machines with page tests, built from one builder (proved.stet). It rests on the machine's using no clock, outside randomness or other input, which the compiler checks for every type of test.
 - Each page test passes just when what it asks is true of the page, so a quick check never hides a topic or a word that's there. Its protectors see to it that the field it reads is there.
-- Putting a group's parts in order never loses or adds one.
+- Putting a group's parts in order never loses or adds one, and merging groups never changes what they mean.
 - A test's sample counts can't overflow, however long the machine runs.
 
 The main claims are in sieve.stet, and `stet prove --list-claims` prints them. engine/proofs/bytecode.stet says what a program means, and the compiler and the interpreter are each proved against that.
@@ -235,6 +254,7 @@ A builder checks each condition that it's given against a fingerprint of what th
 - That a change is quick, that nothing stalls, and that memory and time don't grow with the campaigns that have gone. The tests count steps, and the times above are measured by hand.
 - That a long list of tests is weighed rightly, even if they pass together, and that it stops early and is built quickly, however many campaigns share it.
 - That a request's time doesn't jump as the campaigns' lists of topics grow.
+- That the ways of writing a condition take about as long as their fast counterparts, and that using a list in many alternatives doesn't multiply the memory or a reordering's time. The tests count steps and bytes, and have fewer campaigns where the lists are long. bench/counterparts.stet has the full sizes and the real times.
 - Which tests and lists are sampled, and the steps that they report.
 - That `test_order`, and so a report, lists each protector ahead of its test, and no test twice or that isn't the campaign's.
 - That reports add little to a run's time. That a request without one is no slower is measured by hand.
