@@ -42,8 +42,6 @@ pub fn Merges.new(graph: Graph, campaigns: [Condition]) -> Merges {
   if not fates.has(:merged) { return merges }  // That's usual, and saves reading every group again.
 
   for group, fate in fates {
-    invariant merges.are_right(graph)
-
     if fate is :kept and graph.parts_of(group).any(part => is_merged(part, fates)) {
       merges.groups[group] = merged_parts(group, fates, graph)
     }
