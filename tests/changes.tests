@@ -1,6 +1,8 @@
 // Checks what each kind of change does to a machine's answers.
 
 import sieve { Builder, Campaign, ChangeError, Condition, Machine, Options }
+import sim
+import tasks
 import ../pages { Page, PageTest }
 
 const sports = PageTest.topic(1)
@@ -137,4 +139,41 @@ test "a protector goes on protecting after its own campaign is removed" {
   _ = server.after(machine => machine.remove(1))
   expect server.trace(none) == ([2], [:has_url])
   expect server.trace("ski.example") == ([0], [:has_url, ski])
+}
+
+fn machine_on(topics: [u32]) -> Machine<PageTest> {
+  var builder = Builder<PageTest>.new()
+  for topic in topics { builder.add_campaign(builder.passes(:topic(topic))) }
+  builder.build()
+}
+
+test "a change is refused before its condition is checked against its maker" {
+  var machine = machine_on([1])
+  machine.remove(0)
+  (wanted, _) = all_of([sports])
+  other = Builder<PageTest>.new()
+  expect machine.replace_condition(0, wanted, other) fails :removed
+  expect machine.replace_condition(1, wanted, other) fails :never_given
+}
+
+test "a machine and its copy change independently" {
+  var original = machine_on([1, 2]), twin = copy original, maker = Builder<PageTest>.new()
+  twin.remove(0)
+  expect twin.add_campaign(maker.passes(:topic(1)), maker) == 2
+  expect original.add_campaign(maker.passes(:topic(3)), maker) == 2
+
+  page = Page { topics: [1, 2], width: 300, height: 250, placement: :sidebar }
+  for _ in 0..2 {
+    expect original.find_matches(test => test.run(page)) == [0, 1]
+    expect twin.find_matches(test => test.run(page)) == [1, 2]
+    original.reorder()
+    twin.reorder()
+  }
+}
+
+test "a number that was never given has a status, but asking for its order panics" {
+  machine = machine_on([1])
+  expect machine.status(1) == :never_given
+  sim.allow_panics(1)
+  expect tasks.isolated(() => { _ = machine.test_order(1) }) fails _
 }

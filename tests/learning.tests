@@ -2,6 +2,7 @@
 
 import random { Rng }
 import sieve { Builder, Campaign, Condition, Machine, Options, Outcome, Test }
+import ../pages { Page, PageTest }
 
 // A detail is protected by the scan.
 type Check = scan | rare | detail | word(Int)
@@ -235,4 +236,33 @@ test "reports teach a machine nothing, and have the costly test even where it wa
   }
 
   expect last_reported == [:rare, :scan]
+}
+
+fn runs_in_640_requests(edit machine: Machine<PageTest>, watched: PageTest) -> Int {
+  page = Page { topics: [1], width: 300, height: 250, placement: :sidebar }
+  var count = 0
+  for _ in 0..640 {
+    _ = machine.find_matches(test => {
+      if test == watched { count += 1 }
+      test.run(page)
+    })
+  }
+
+  count
+}
+
+test "a test that no campaign uses is sampled until the first reordering after a change" {
+  var builder = Builder<PageTest>.new()
+  builder.add_campaign(builder.passes(:topic(1)))
+  _ = builder.passes(:topic(2))
+  var machine = builder.build()
+  expect runs_in_640_requests(edit machine, :topic(2)) == 10
+
+  machine.reorder()
+  expect runs_in_640_requests(edit machine, :topic(2)) == 10
+
+  machine.pause(0)
+  machine.resume(0)
+  machine.reorder()
+  expect runs_in_640_requests(edit machine, :topic(2)) == 0
 }

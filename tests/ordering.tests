@@ -1,7 +1,8 @@
 // Checks which orders the machine chooses.
 
 import random
-import sieve { Builder, Machine, Options, Outcome, Test }
+import sieve { Builder, Campaign, Machine, Options, Outcome, Test }
+import ./traffic { settled_steps }
 
 // A test is named by a path, and "user.age" is protected by "user".
 data Named { name: Text }
@@ -244,4 +245,49 @@ test "a costly test waits for a common one, however many paths it would keep shu
   }
 
   expect steps / 10_000 < 5_500_000
+}
+
+test "an and of nothing is true, an or of nothing is false, and neither has any tests" {
+  var builder = Builder<Named>.new()
+  (all, any) = (builder.all_of([]), builder.any_of([]))
+  for wanted in [all, any, all.negated(), any.negated()] { builder.add_campaign(wanted) }
+  var machine = builder.build()
+  for _ in 0..2 {
+    expect machine.find_matches(_ => panic("there are no tests to run")) == [0, 3]
+    for campaign in 0..4 { expect machine.test_order(Campaign(campaign)).is_empty() }
+    machine.reorder()
+  }
+}
+
+// Each group has a costly test, then a decisive one, and then some that always pass.
+data Member { group: Size, place: Size }
+
+Member is Test {
+  fn protectors(self) -> List<Member> { [] }
+}
+
+fn random_member_outcome(edit rng: random.Rng, place: Size) -> Outcome {
+  match place {
+    0 => Outcome { passed: rng.chance(0.95), steps: 10_000 }
+    1 => Outcome { passed: rng.chance(0.3) }
+    else => Outcome { passed: true }
+  }
+}
+
+test "decisive tests move out of the inner ands that nothing else uses" {
+  set_time_limit(120s)
+  var builder = Builder<Member>.new(), rng = random.new(1)
+  groups = List.filled_by(5, group => {
+    builder.all_of(List.filled_by(9, place => builder.passes(Member { group, place })))
+  })
+
+  builder.add_campaign(builder.all_of(groups))
+  var machine = builder.build()
+  steps = settled_steps(
+    edit machine,
+    () => List.filled_by(5 * 9, at => random_member_outcome(edit rng, at % 9)),
+    (member, outcomes) => outcomes[member.group * 9 + member.place],
+  )
+
+  expect machine.test_order(0)[..5].all(member => member.place == 1) and steps < 1200.0
 }
