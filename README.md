@@ -261,4 +261,4 @@ A builder checks each condition that it's given against a fingerprint of what th
 - That a builder refuses another's conditions and takes its own, and that it refuses protectors that lead back to themselves.
 - That a program doesn't compile if it gives a builder or a machine a condition for another type of test (test/mixing.sh).
 - That calls return. Generated conditions, changes and traffic, with up to 1,024 tests and generated protectors, are compared with a plain model while each test that runs is watched. Other tests have 20,000 campaigns, conditions nested 100,000 deep and a chain of 5,000 protectors.
-- That another project can import and use the package, and isn't left to prove anything about it, and that the example of a report prints what it says (test/importing.sh).
+- That another project can import and use the package, and isn't left to prove anything about it, and that each whole program here prints what its comments say (test/importing.sh).

@@ -9,10 +9,19 @@ stet new "$folder/bidder" tool empty
 cd "$folder/bidder"
 stet add "$package" ads/sieve
 
-# README.md's example of a report prints what its comments say.
-sed -n '/^### Why a campaign missed/,/^}/p' "$package/README.md" | sed '1,/^```stet/d' > src/main.stet
-stet run src/main.stet > printed
-sed -n 's|.*  // ||p' src/main.stet | diff - printed
+# Each whole program in README.md prints what its comments say.
+mkdir "$folder/examples"
+awk -v folder="$folder/examples" '
+  /^```stet/ { file = folder "/" NR ".stet"; next }
+  /^```/ { file = "" }
+  file { print > file }
+' "$package/README.md"
+programs=$(grep -l '^fn main' "$folder"/examples/*.stet)
+for program in $programs; do
+  cp "$program" src/main.stet
+  stet run src/main.stet > printed
+  sed -n 's|.*Console.print.*  // ||p' src/main.stet | diff - printed
+done
 
 cat > src/main.stet <<'END'
 import ads/sieve { Builder, Outcome, ReportLine, Test }
