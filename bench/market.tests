@@ -1,6 +1,6 @@
 import sieve { Outcome }
-import sim
 import tasks
+import ../tests/limits { amount_used, is_done_within }
 
 fn some_orders(machine: Machine<PageTest>) -> List<List<PageTest>> {
   List.filled_by(100, campaign => machine.test_order(Campaign(campaign)))
@@ -85,24 +85,6 @@ test "20,000 campaigns match as their present rules say, with a change every 100
   }
 }
 
-// Returns a time that the work takes more than, and less than half as much again. A test's CPU time
-// is counted in steps, so it's the same on any computer.
-fn least_time(work: fn()) -> Duration {
-  var limit = 1ms
-  sim.allow_panics(100)
-  loop {
-    tasks.isolated(limits: tasks.Limits { cpu: :total(limit * 3 / 2) }, () => {
-      work()
-    }) catch tasks.StopReport(report) {
-      expect report.reason is :cpu
-      limit = limit * 3 / 2
-      continue
-    }
-
-    return limit
-  }
-}
-
 test "a change takes under a hundredth of a build, and nothing stalls for a tenth of one" {
   set_time_limit(120s)
   var rng = random.new(6)
@@ -111,15 +93,17 @@ test "a change takes under a hundredth of a build, and nothing stalls for a tent
   changes = List.filled_by(2000, _ => desk.next_change())
   requests = List.filled_by(100, _ => random_page(edit rng))
   built = machine_for(rules, Options {})
-  build_time = least_time(() => { _ = machine_for(rules, Options {}) })
 
-  tasks.isolated(limits: tasks.Limits { cpu: :total(build_time / 100 * changes.size) }, () => {
+  // This is under two thirds of the build's time, so the bounds below are stricter than the rule's.
+  build_time = amount_used(:time, () => { _ = machine_for(rules, Options {}) }) * 7 / 12
+
+  expect is_done_within(build_time * changes.size / 100, :time, () => {
     var machine = copy built
     for change in changes { change.apply(edit machine) }
   })
 
   // These requests are enough for two reorderings.
-  tasks.isolated(limits: tasks.Limits { cpu: :per_slice(build_time / 10) }, () => {
+  tasks.isolated(limits: tasks.Limits { cpu: :per_slice(1us * build_time / 10) }, () => {
     var machine = copy built
     for request in 0..20_000 {
       if request % 10 == 0 { changes[request / 10].apply(edit machine) }
@@ -153,17 +137,18 @@ test "2,000 requests with reports take under a quarter as long as 200,000 withou
   var rng = random.new(8)
   built = machine_for(List.filled_by(20_000, _ => random_rule(edit rng)), Options {})
   requests = List.filled_by(2000, _ => (random_page(edit rng), Campaign(rng.below(20_000))))
-  most_with_reports = least_time(() => {
+  with_reports = amount_used(:time, () => {
     var machine = copy built
     for (page, campaign) in requests {
       _ = machine.find_matches_with_report(campaign, test => test.run(page))
     }
-  }) * 3 / 2
+  })
 
-  expect tasks.isolated(limits: tasks.Limits { cpu: :total(most_with_reports * 4) }, () => {
+  // This asks for a sixth, which is stricter than the rule.
+  expect not is_done_within(with_reports * 6, :time, () => {
     var machine = copy built
     for at in 0..200_000 {
       _ = machine.find_matches(test => test.run(requests[at % 2000].0))
     }
-  }) fails tasks.StopReport { reason: :cpu, .. }
+  })
 }

@@ -3,8 +3,8 @@
 import random { Rng }
 import sieve { Builder, Campaign, Condition, Machine, Options, Outcome, Test }
 import sim
-import tasks
 import ../pages { Page, PageTest, Topic }
+import ./limits { amount_used }
 
 type Check = a | b | shut | own(Int)
 
@@ -112,30 +112,19 @@ fn topic_and_box(edit maker: Builder<PageTest>, topic: Int) -> Condition<PageTes
   all_of(edit maker, [PageTest.topic(Topic(topic)), :size(300, 250)])
 }
 
-// Returns how long 1,000 requests for a topic take, to within a fifth. A test's CPU time is counted
-// in steps, so it's the same on any computer.
-fn time_of(machine: Machine<PageTest>, topic: Int) -> Duration {
-  var limit = 100us
+// Returns how long 1,000 requests for a topic take.
+fn time_of(machine: Machine<PageTest>, topic: Int) -> Int {
   page = box_on(topic)
-  sim.allow_panics(1000)
-  loop {
-    tasks.isolated(limits: tasks.Limits { cpu: :total(limit) }, () => {
-      var own = copy machine
-      for _ in 0..1000 { _ = own.find_matches(test => test.run(page)) }
-    }) catch tasks.StopReport(report) {
-      expect report.reason is :cpu
-      limit += limit / 5
-      continue
-    }
-
-    return limit
-  }
+  amount_used(:time, () => {
+    var own = copy machine
+    for _ in 0..1000 { _ = own.find_matches(test => test.run(page)) }
+  })
 }
 
 // Each campaign either has its condition replaced, or gives way to a new campaign.
 test "after a reordering, memory and time don't depend on what has gone" {
   set_time_limit(120s)
-  var builder = Builder<PageTest>.new(), costs = List<(Int, Duration)>()
+  var builder = Builder<PageTest>.new(), costs = List<(Int, Int)>()
   for topic in 0..1000 { builder.add_campaign(topic_and_box(edit builder, topic)) }
   var machine = builder.build()
   is_replaced = each(true, false)
@@ -154,7 +143,7 @@ test "after a reordering, memory and time don't depend on what has gone" {
     }
   }
 
-  expect costs[1].0 <= costs[0].0 * 2 and costs[1].1 <= costs[0].1 * 2
+  expect costs[1].0 <= costs[0].0 * 2 and costs[1].1 <= costs[0].1 * 3 / 2
   for topic in 0..201_000 by 37 {
     latest = Campaign(if is_replaced { topic % 1000 } else { topic })
     page = box_on(topic)

@@ -2,9 +2,8 @@
 
 import random { Rng }
 import sieve { Builder, Condition, Machine }
-import sim
-import tasks
 import ../pages { Page, PageTest, Topic }
+import ./limits { amount_used }
 
 const size_count = 4
 
@@ -65,24 +64,14 @@ fn serve(edit machine: Machine<PageTest>, requests: [Page]) {
   for page in requests { _ = machine.find_matches(test => test.run(page)) }
 }
 
-// Returns how long 200 requests take, to within a fifth. A test's CPU time is counted in steps, so
-// it's the same on any computer.
-fn Market.time_of(self, machine: Machine<PageTest>) -> Duration {
-  var rng = random.new(3), limit = 1ms
+// Returns how long 200 requests take.
+fn Market.time_of(self, machine: Machine<PageTest>) -> Int {
+  var rng = random.new(3)
   requests = @random_pages(edit rng, 200)
-  sim.allow_panics(1000)
-  loop {
-    tasks.isolated(limits: tasks.Limits { cpu: :total(limit) }, () => {
-      var own = copy machine
-      serve(edit own, requests)
-    }) catch tasks.StopReport(report) {
-      expect report.reason is :cpu
-      limit += limit / 5
-      continue
-    }
-
-    return limit
-  }
+  amount_used(:time, () => {
+    var own = copy machine
+    serve(edit own, requests)
+  })
 }
 
 test "a request's time grows in proportion to the campaigns' topics" {
@@ -94,7 +83,7 @@ test "a request's time grows in proportion to the campaigns' topics" {
     market.time_of(market.machine_for(lists, 8000))
   })
 
-  expect times[1] <= times[0] * 2 and times[2] <= times[0] * 4 and times[3] <= times[0] * 8
+  expect times[1] <= times[0] * 3 / 2 and times[2] <= times[0] * 3 and times[3] <= times[0] * 6
 }
 
 // Among few topics, a long list is nearly always true. Some campaigns may have the same list.
@@ -111,7 +100,7 @@ test "no length of list makes the time jump, however likely it is and wherever i
     market.time_of(market.machine_for(List.filled_by(1000, at => lists[at / sharers]), 8000))
   })
 
-  expect times[1] <= times[0] * long / 4 * 3 / 2
+  expect times[1] <= times[0] * long / 4 * 11 / 10
 }
 
 test "a campaign is listed once, however many of its topics a page has" {
