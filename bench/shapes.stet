@@ -13,6 +13,9 @@ pub type Shape =
   | any_topic_in_its_size  // This topic in one size, or that topic in another.
   | first_and_not_each     // The first topic, and not the second, and not the third.
   | first_and_not_any      // The first topic, and not any of the others.
+  | first_in_its_size_or_any_other
+  | either_half_in_one_size  // A size, and either of two lists.
+  | each_half_in_one_size    // This list in a size, or that list in the same size.
 
 // How the parts of an "and" or an "or" are put together.
 pub type Joining =
@@ -31,6 +34,8 @@ pub data Market {
   setting: Setting = :alone,
   topic_count: Size = 5000,
   campaign_count: Size = 20_000,
+  sharers: Size = 1,  // How many campaigns have each list of topics.
+  seed: Int = 1,
   options: Options = Options {},
 }
 
@@ -39,15 +44,15 @@ pub data Wish { topic: Topic, width: u32 }
 
 // Returns a list for each campaign.
 pub fn Market.wishes(self) -> List<List<Wish>> {
-  var rng = random.new(1)
-  List.filled_by(@campaign_count, _ => {
-    topics = @random_topics(edit rng, @length)
+  var rng = random.new(@seed), topics = List<Topic>()
+  List.filled_by(@campaign_count, campaign => {
+    if campaign % @sharers == 0 { topics = @random_topics(edit rng, @length) }
     topics.map(topic => Wish { topic, width: u32(rng.below(size_count)) })
   })
 }
 
 pub fn Market.requests(self, count: Size) -> List<Page> {
-  var rng = random.new(2)
+  var rng = random.new(@seed + 1)
   List.filled_by(count, _ => Page {
     topics: @random_topics(edit rng, 3),
     width: u32(rng.below(size_count)),
@@ -78,12 +83,17 @@ pub fn Market.plain_matches(self, wishes: [List<Wish>], page: Page) -> List<Camp
 fn Shape.is_true_of(self, wishes: [Wish], page: Page) -> Bool {
   match self {
     :any_topic => has_any(page, wishes)
-    :any_topic_in_one_size => wishes[0].width == page.width and has_any(page, wishes)
+    :any_topic_in_one_size | :either_half_in_one_size | :each_half_in_one_size => {
+      wishes[0].width == page.width and has_any(page, wishes)
+    }
     :any_topic_in_its_size => {
       wishes.any(wish => wish.width == page.width and page.topics.has(wish.topic))
     }
     :first_and_not_each | :first_and_not_any => {
       has_any(page, wishes[..1]) and not has_any(page, wishes[1..])
+    }
+    :first_in_its_size_or_any_other => {
+      (wishes[0].width == page.width and has_any(page, wishes[..1])) or has_any(page, wishes[1..])
     }
   }
 }
@@ -98,11 +108,13 @@ fn Market.random_topics(self, edit rng: Rng, count: Size) -> List<Topic> {
 
 fn Market.condition(self, wishes: [Wish], edit builder: Builder<PageTest>) -> Condition<PageTest> {
   topics = wishes.map(wish => builder.passes(:topic(wish.topic)))
+  halves = [topics[..topics.size / 2], topics[topics.size / 2..]]
+  first_size = PageTest.size(wishes[0].width, 250)
   match @shape {
     :any_topic => @joining.join(topics, parts => builder.any_of(parts))
     :any_topic_in_one_size => {
       wanted = @joining.join(topics, parts => builder.any_of(parts))
-      builder.all_of([wanted, builder.passes(:size(wishes[0].width, 250))])
+      builder.all_of([wanted, builder.passes(first_size)])
     }
     :any_topic_in_its_size => {
       pairs = wishes.map(wish => {
@@ -118,6 +130,17 @@ fn Market.condition(self, wishes: [Wish], edit builder: Builder<PageTest>) -> Co
     :first_and_not_any => {
       excluded = @joining.join(topics[1..], parts => builder.any_of(parts))
       builder.all_of([topics[0], excluded.negated()])
+    }
+    :first_in_its_size_or_any_other => {
+      builder.any_of(topics[1..].list() + [builder.all_of([topics[0], builder.passes(first_size)])])
+    }
+    :either_half_in_one_size => {
+      wanted = builder.any_of(halves.map(half => builder.any_of(half)))
+      builder.all_of([wanted, builder.passes(first_size)])
+    }
+    :each_half_in_one_size => {
+      size = builder.passes(first_size)
+      builder.any_of(halves.map(half => builder.all_of([builder.any_of(half), size])))
     }
   }
 }

@@ -1,4 +1,5 @@
-// Checks that each way of writing a condition costs about what its fast counterpart does.
+// Checks that a request's time grows no faster than the campaigns' lists of topics, and that each
+// way of writing a condition costs about what its fast counterpart does.
 
 import tasks
 import ../tests/limits { amount_used, is_done_within }
@@ -22,10 +23,63 @@ fn serve_copy(machine: Machine<PageTest>, requests: [Page]) {
   serve(edit own, requests)
 }
 
+// Returns how long a settled machine takes for 200 requests.
+fn Market.time_taken(self) -> Int {
+  (machine, requests) = (@settled_machine(), @requests(200))
+  amount_used(:time, () => serve_copy(machine, requests))
+}
+
+test "a request's time grows in proportion to the campaigns' topics" {
+  set_time_limit(240s)
+  shape = each(Shape.any_topic, Shape.any_topic_in_one_size)
+  times = [16, 17, 32, 64].map(length => Market { shape, length }.time_taken())
+  expect times[1] <= times[0] * 3 / 2 and times[2] <= times[0] * 3 and times[3] <= times[0] * 6
+}
+
+const shapes_with_lists: List<Shape> = [
+  :any_topic,
+  :any_topic_in_one_size,
+  :first_in_its_size_or_any_other,
+  :either_half_in_one_size,
+  :each_half_in_one_size,
+]
+
+// Among few topics, a long list is nearly always true. Some campaigns may have the same list.
+test "no length of list makes the time jump, however likely it is and wherever it stands" (
+  seed: u32,
+) {
+  set_time_limit(240s)
+  var rng = random.new(seed)
+  short = Market {
+    shape: shapes_with_lists[rng.below(shapes_with_lists.size)],
+    length: 4,
+    topic_count: 200 << rng.below(3),
+    campaign_count: 1000,
+    sharers: rng.between(1, 2),
+    seed,
+  }
+
+  length = rng.between(5, 100)
+  expect Market { ..short, length }.time_taken() <= short.time_taken() * length / 4 * 11 / 10
+}
+
+test "a campaign is listed once, however many of its topics a page has" {
+  market = Market { shape: :any_topic_in_one_size, length: 64, campaign_count: 200 }
+  var machine = market.settled_machine()
+  wishes = market.wishes()[0]
+  has_its_size = each(true, false)
+  page = Page {
+    ..page_on(wishes[..3].map(wish => Int(wish.topic))),
+    width: wishes[0].width + if has_its_size { 0 } else { 1 },
+  }
+
+  matches = machine.find_matches(test => test.run(page))
+  expect matches.count(campaign => campaign == 0) == Int(has_its_size)
+}
+
 fn expect_as_fast(markets: [Market], counterpart: Market) {
   requests = counterpart.requests(200)
-  fast = counterpart.settled_machine()
-  limit = amount_used(:time, () => serve_copy(fast, requests)) * 2
+  limit = counterpart.time_taken() * 2
   for market in markets {
     machine = market.settled_machine()
     expect is_done_within(limit, :time, () => serve_copy(machine, requests))
