@@ -4,10 +4,7 @@ import sieve { Builder, Campaign, ChangeError, Condition, Machine, Options }
 import sim
 import tasks
 import ../pages { Page, PageTest }
-
-const sports = PageTest.topic(1)
-const travel = PageTest.topic(2)
-const box = PageTest.size(300, 250)
+import ./example { box, sports, three_campaigns, travel }
 
 // When the machine is reordered.
 type Habit = by_itself | not_at_all | after_each_change
@@ -48,18 +45,6 @@ fn Server.matches(edit self, url: Text?) -> List<Campaign> {
   @machine.find_matches(test => test.run(page))
 }
 
-// These are README.md's campaigns.
-fn three_campaigns() -> Server {
-  var builder = Builder<PageTest>.new()
-  (is_sports, is_travel, is_box) =
-    (builder.passes(sports), builder.passes(travel), builder.passes(box))
-  is_safe = builder.passes(:url_contains("crash")).negated()
-  builder.add_campaign(builder.all_of([is_safe, builder.any_of([is_sports, is_travel])]))
-  builder.add_campaign(builder.all_of([is_travel, is_box]))
-  builder.add_campaign(is_box)
-  Server.new(builder)
-}
-
 fn expect_refused(edit machine: Machine<PageTest>, campaign: Campaign, reason: ChangeError) {
   (is_sports, maker) = all_of([sports])
   expect machine.replace_condition(campaign, is_sports, maker) fails reason
@@ -69,7 +54,7 @@ fn expect_refused(edit machine: Machine<PageTest>, campaign: Campaign, reason: C
 }
 
 test "a paused campaign doesn't match until it's resumed, however often either is asked for" {
-  var server = three_campaigns()
+  var server = Server.new(three_campaigns())
   expect server.after(machine => machine.resume(2)) == [0, 2]
   for _ in 0..2 { expect server.after(machine => machine.pause(2)) == [0] }
   expect server.machine.status(2) == :paused and server.machine.test_order(2) == [box]
@@ -78,7 +63,7 @@ test "a paused campaign doesn't match until it's resumed, however often either i
 }
 
 test "an active or paused campaign is removed for good, and the others keep their numbers" {
-  var server = three_campaigns()
+  var server = Server.new(three_campaigns())
   if each(false, true) { server.machine.pause(0) }
   expect server.after(machine => machine.remove(0)) == [2]
   expect server.machine.status(0) == :removed and server.machine.status(3) == :never_given
@@ -88,7 +73,7 @@ test "an active or paused campaign is removed for good, and the others keep thei
 }
 
 fn server_after_each_kind_of_change() -> Server {
-  var server = three_campaigns()
+  var server = Server.new(three_campaigns())
   expect server.matches(none) == [0, 2]
   expect server.after(machine => machine.pause(2)) == [0]
   expect server.after_adding([sports, box], 3) == [0, 3]

@@ -2,12 +2,9 @@
 
 import sieve { Builder, Campaign, Machine, Options }
 import ../pages { Page, PageTest }
+import ./example { box, crash, sports, three_campaigns, travel }
 
-const sports = PageTest.topic(1)
-const travel = PageTest.topic(2)
-const box = PageTest.size(300, 250)
 const sidebar = PageTest.placement(:sidebar)
-const crash = PageTest.url_contains("crash")
 
 const ski_page = Page {
   topics: [1],
@@ -17,16 +14,9 @@ const ski_page = Page {
   url: "news.example/ski",
 }
 
-// These are README.md's campaigns. Sampling either runs every test before a report can, or few.
-fn three_campaigns() -> Machine<PageTest> {
-  var builder = Builder<PageTest>.new()
-  (is_sports, is_travel, is_box) =
-    (builder.passes(sports), builder.passes(travel), builder.passes(box))
-  is_safe = builder.passes(crash).negated()
-  builder.add_campaign(builder.all_of([is_safe, builder.any_of([is_sports, is_travel])]))
-  builder.add_campaign(builder.all_of([is_travel, is_box]))
-  builder.add_campaign(is_box)
-  builder.build(Options { sample_every: each(1, 64), reorder_every: each(1, 4096) })
+// Sampling either runs every test before a report can, or few.
+fn example_machine() -> Machine<PageTest> {
+  three_campaigns().build(Options { sample_every: each(1, 64), reorder_every: each(1, 4096) })
 }
 
 // The lines may be given in any order, but the report has to be in the campaign's.
@@ -50,18 +40,18 @@ fn expect_report(
 }
 
 test "a report shows why a campaign missed" {
-  var machine = three_campaigns()
+  var machine = example_machine()
   expect_report(edit machine, ski_page, 1, [0, 2], [(travel, false), (box, true)])
 }
 
 test "a campaign that matched gets a full report, of its tests' own answers" {
-  var machine = three_campaigns()
+  var machine = example_machine()
   lines = [(PageTest.has_url, true), (crash, false), (sports, true), (travel, false)]
   expect_report(edit machine, ski_page, 0, [0, 2], lines)
 }
 
 test "a report shows all that's wrong at once" {
-  var machine = three_campaigns()
+  var machine = example_machine()
   page = Page { ..ski_page, topics: [3], width: 728, height: 90, url: "news.example/crash" }
   lines = [(PageTest.has_url, true), (crash, true), (sports, false), (travel, false)]
   expect_report(edit machine, page, 0, [], lines)
@@ -70,13 +60,13 @@ test "a report shows all that's wrong at once" {
 
 // Running `crash` on this page would panic.
 test "a test whose protector fails is reported as failed, without being run" {
-  var machine = three_campaigns()
+  var machine = example_machine()
   lines = [(PageTest.has_url, false), (crash, false), (sports, true), (travel, false)]
   expect_report(edit machine, Page { ..ski_page, url: none }, 0, [0, 2], lines)
 }
 
 fn machine_after_changes(reorders: Bool) -> Machine<PageTest> {
-  var machine = three_campaigns(), maker = Builder<PageTest>.new()
+  var machine = example_machine(), maker = Builder<PageTest>.new()
   wanted = maker.all_of([maker.passes(:topic(9)), maker.passes(sidebar)])
   expect machine.add_campaign(wanted, maker) == 3
   if reorders { machine.reorder() }
