@@ -1,10 +1,13 @@
 // Checks what each kind of change does to a machine's answers.
 
+import random { Rng }
 import sieve { Builder, Campaign, ChangeError, Condition, Machine, Options }
 import sim
 import tasks
 import ../pages { Page, PageTest }
 import ./example { box, sports, three_campaigns, travel }
+import ./ledger { Ledger }
+import ./world { Trace, random_requests, random_world, trace_of }
 
 // When the machine is reordered.
 type Habit = by_itself | not_at_all | after_each_change
@@ -161,4 +164,40 @@ test "a number that was never given has a status, but asking for its order panic
   expect machine.status(1) == :never_given
   sim.allow_panics(1)
   expect tasks.isolated(() => { _ = machine.test_order(1) }) fails _
+}
+
+// Makes changes and requests in a drawn sequence, and returns what each request did.
+fn serve_with_changes(edit ledger: Ledger, edit rng: Rng) -> List<Trace> {
+  most_changes = [1, 1, 4, 20][rng.below(4)]
+  (random_requests(edit rng, ledger.world) + random_requests(edit rng, ledger.world)).map(
+    request => {
+      for _ in 0..rng.between(0, most_changes) { ledger.make_random_change(edit rng) }
+      if rng.chance(0.03) { ledger.machine.reorder() }
+      traced = trace_of(edit ledger.machine, request)
+      expect traced.matches
+        == ledger.world.plain_matches(request).filter(at => ledger.statuses[at] == :active)
+      ledger.world.expect_safe_order(traced.tests_run, number => request[number].passed)
+      traced
+    }
+  )
+}
+
+test "after any changes, matches are right, protectors lead and no test runs twice" (seed: u32) {
+  var rng = random.new(seed)
+  var ledger = Ledger.new(random_world(edit rng))
+  _ = serve_with_changes(edit ledger, edit rng)
+  expect ledger.machine.campaign_count() == ledger.statuses.size
+  for campaign, status in ledger.statuses {
+    expect ledger.machine.status(Campaign(campaign)) == status
+    order = ledger.machine.test_order(Campaign(campaign)).map(probe => probe.number)
+    ledger.world.expect_safe_order(order, _ => true)
+    expect Set.of(order) == if status is :removed { Set() } else { ledger.world.tests_of(campaign) }
+  }
+}
+
+test "the same changes and requests run the same tests in the same order" (seed: u32) {
+  var rng = random.new(seed)
+  world = random_world(edit rng)
+  var first = Ledger.new(world), second = Ledger.new(world), same_rng = copy rng
+  expect serve_with_changes(edit first, edit rng) == serve_with_changes(edit second, edit same_rng)
 }

@@ -1,8 +1,11 @@
 // Checks what a report says about a campaign.
 
-import sieve { Builder, Campaign, Machine, Options }
+import random
+import sieve { Builder, Campaign, Machine, Options, Status }
 import ../pages { Page, PageTest }
 import ./example { box, crash, sports, three_campaigns, travel }
+import ./ledger { Ledger }
+import ./world { Request, Trace, random_requests, random_world, trace_of }
 
 const sidebar = PageTest.placement(:sidebar)
 
@@ -118,5 +121,64 @@ test "a condition that's built one part at a time has a line for each, even once
     lines = tests.map(test => (test, test is :topic(0) | :topic(64)))
     expect_report(edit machine, Page { ..page, topics: [0, 64] }, 0, [], lines)
     machine.reorder()
+  }
+}
+
+// Runs a request with a report, and compares that with the plain record.
+fn trace_with_report(edit ledger: Ledger, campaign: Campaign, request: Request) -> Trace {
+  is_active = ledger.statuses.get(campaign) == Status.active
+  order = if is_active { ledger.machine.test_order(campaign) } else { [] }
+  var tests_run = List<Size>()
+  (matches, report) = ledger.machine.find_matches_with_report(campaign, probe => {
+    tests_run.push(probe.number)
+    request[probe.number]
+  })
+
+  answers = ledger.world.plain_answers(request)
+  expect report.map(line => line.test) == order
+  expect report.all(line => line.passed == answers[line.test.number])
+  ledger.world.expect_safe_order(tests_run, number => request[number].passed)
+
+  if is_active {
+    // A test that the report left out would keep the wrong answer.
+    var reported = answers.map(answer => not answer)
+    for line in report { reported[line.test.number] = line.passed }
+    expect matches.has(campaign) == ledger.world.rules[campaign].is_true(reported)
+  }
+
+  Trace { matches, tests_run }
+}
+
+test "after any changes, reports are right and safe, and alter no match or order" (seed: u32) {
+  var rng = random.new(seed)
+  world = random_world(edit rng)
+  var plain = Ledger.new(world), asked = Ledger.new(world)
+  most_changes = [0, 1, 1, 4][rng.below(4)]
+  for request in random_requests(edit rng, world) + random_requests(edit rng, world) {
+    for _ in 0..rng.between(0, most_changes) {
+      var same_rng = copy rng
+      plain.make_random_change(edit same_rng)
+      asked.make_random_change(edit rng)
+    }
+
+    expected = trace_of(edit plain.machine, request)
+    if rng.chance(0.3) {
+      expect trace_of(edit asked.machine, request) == expected
+      continue
+    }
+
+    campaign = Campaign(rng.below(if rng.chance(0.5) { 8 } else { asked.statuses.size + 1 }))
+    is_active = asked.statuses.get(campaign) == Status.active
+    traced = trace_with_report(edit asked, campaign, request)
+    expect traced.matches == expected.matches
+
+    // It runs what any request would, and then only the campaign's own tests.
+    own_tests = if is_active { asked.world.tests_of(campaign) } else { Set() }
+    expect traced.tests_run[..expected.tests_run.size] == expected.tests_run
+    expect traced.tests_run[expected.tests_run.size..].all(number => own_tests.has(number))
+  }
+
+  for at in 0..plain.statuses.size {
+    expect asked.machine.test_order(Campaign(at)) == plain.machine.test_order(Campaign(at))
   }
 }
