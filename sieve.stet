@@ -8,15 +8,15 @@ pub module
 
 import ./engine/bytecode
 import ./engine/condition
-import ./engine/conditions { Conditions, are_safe, protectors_of }
 import ./engine/edition { Edition }
-import ./engine/editions { Editions }
 import ./engine/handle { Fingerprints, named_by }
 import ./engine/history
+import ./engine/labeled_graph { LabeledGraph, are_safe, protectors_of }
 import ./engine/ranking { is_ascending }
 import ./engine/report
 import ./engine/roster { Entry, State }
 import ./engine/sampler
+import ./engine/succession { Succession }
 
 // A small question about a request. Two values that are equal are the same test, and are shared.
 // Different tests should print differently, since that's how a builder knows its own conditions.
@@ -73,7 +73,7 @@ pub ChangeError is Shown {
 }
 
 pub type Builder<T: Test> {
-  conditions: Conditions<T> = Conditions.new(),
+  conditions: LabeledGraph<T> = LabeledGraph.new(),
   fingerprints: Fingerprints = Fingerprints.new(),
   campaigns: List<condition.Condition> = [],
 }
@@ -164,11 +164,11 @@ pub fn Builder.build(take self, options: Options = Options {}) -> Machine<T> use
   @fingerprints = Fingerprints.new()
   numbers_given = @campaigns.size
   first = Edition.new(
-    replace(edit @conditions, Conditions.new()),
+    replace(edit @conditions, LabeledGraph.new()),
     @campaigns.take(),
     options.sample_every,
   )
-  Machine { editions: Editions.new(first), numbers_given, reorder_every: options.reorder_every }
+  Machine { succession: Succession.new(first), numbers_given, reorder_every: options.reorder_every }
 }
 
 fn Builder.handle_of(edit self, made: condition.Condition) -> Condition<T> {
@@ -185,7 +185,7 @@ fn Builder.conditions_of(self, handles: [Condition<T>]) -> List<condition.Condit
 // A machine learns from each request, so give each thread its own. It has no clock or other outside
 // input, so the same changes and requests always lead to the same orders.
 pub type Machine<T: Test> {
-  editions: Editions<T>,
+  succession: Succession<T>,
   numbers_given: Size,
   reorder_every: Period?,
   requests_since_reorder: Int = 0,
@@ -193,13 +193,13 @@ pub type Machine<T: Test> {
 }
   claim are_safe(@latest_runs)
   claim every campaign: Campaign {
-    campaign < @numbers_given or @editions.current.roster.state(campaign) == :removed
+    campaign < @numbers_given or @succession.current.roster.state(campaign) == :removed
   }
 
 // For claims: whether an active or paused campaign's present condition is true of a request on
 // which just these tests pass.
 pub spec fn Machine.is_true(self, campaign: Campaign, passing: [T]) -> Bool {
-  @editions.current.roster.is_true(campaign, passing)
+  @succession.current.roster.is_true(campaign, passing)
 }
 
 pub spec fn Machine.suits(self, campaign: Int, passing: [T]) -> Bool {
@@ -252,7 +252,7 @@ pub spec fn Machine.could_pass(self, passing: [T]) -> Bool {
 pub proof fn those_that_passed_could_pass<T: Test>(machine: Machine<T>) {
   claim machine.could_pass(machine.runs().filter(each => each.1).map(each => each.0))
 
-  conditions.passed_are_listed(machine.runs())
+  labeled_graph.passed_are_listed(machine.runs())
 }
 
 // Returns the active campaigns that suit one request, in ascending order. `run` tries a test on
@@ -284,8 +284,8 @@ pub fn Machine.find_matches(edit self, run: fn(T) -> Outcome) -> List<Campaign> 
   claim history.History.start_request.calls.size == 1 except [run]
   claim before history.History.run { history.History.start_request called } except [run]
 
-  matches = @editions.run(run)
-  @latest_runs = proof_only(@editions.current.runs())
+  matches = @succession.run(run)
+  @latest_runs = proof_only(@succession.current.runs())
   @count_request()
   matches
 }
@@ -328,8 +328,8 @@ pub fn Machine.find_matches_with_report(
   claim before history.History.run { history.History.start_request called } except [run]
 
   tests = if @status(campaign) == :active { @test_order(campaign) } else { [] }
-  (matches, made) = @editions.run_with_report(tests, run)
-  proof edition.report_agrees(@editions.current, matches, made, campaign, tests)
+  (matches, made) = @succession.run_with_report(tests, run)
+  proof edition.report_agrees(@succession.current, matches, made, campaign, tests)
   @latest_runs = made.runs
   @count_request()
   (matches, made.lines)
@@ -349,7 +349,7 @@ pub fn Machine.add_campaign(
   campaign = Campaign(@numbers_given)
   entry = Entry { condition: @adopt(wanted, maker) }
   @numbers_given += 1
-  @editions.set(campaign, entry)
+  @succession.set(campaign, entry)
   campaign
 }
 
@@ -377,7 +377,7 @@ pub fn Machine.replace_condition(
 
   state = @entry_to_change(campaign).state
   entry = Entry { condition: @adopt(wanted, maker), state }
-  @editions.set(campaign, entry)
+  @succession.set(campaign, entry)
 }
 
 // Stops a campaign from matching until it's resumed. Pausing a paused one does nothing.
@@ -430,7 +430,7 @@ pub fn Machine.remove(edit self, campaign: Campaign) fails ChangeError uses noth
 pub fn Machine.reorder(edit self) uses nothing {
   claim @keeps_others(none, old self) and @campaign_count() == old @campaign_count()
 
-  @editions.reorder()
+  @succession.reorder()
   @requests_since_reorder = 0
 }
 
@@ -440,12 +440,12 @@ pub fn Machine.reorder(edit self) uses nothing {
 pub fn Machine.test_order(self, campaign: Campaign) -> List<T> uses nothing {
   require campaign < @campaign_count()
 
-  @editions.current.test_order(campaign)
+  @succession.current.test_order(campaign)
 }
 
 pub fn Machine.status(self, campaign: Campaign) -> Status uses nothing {
   if campaign >= @numbers_given { return :never_given }
-  match @editions.current.roster.state(campaign) {
+  match @succession.current.roster.state(campaign) {
     :active => :active
     :paused => :paused
     :removed => :removed
@@ -459,7 +459,7 @@ pub fn Machine.campaign_count(self) -> Size { @numbers_given }
 inline fn Machine.count_request(edit self) {
   if @reorder_every is some(period) {
     @requests_since_reorder += 1
-    if @requests_since_reorder >= period and @editions.continue_reordering() {
+    if @requests_since_reorder >= period and @succession.continue_reordering() {
       @requests_since_reorder = 0
     }
   }
@@ -467,17 +467,20 @@ inline fn Machine.count_request(edit self) {
 
 fn Machine.entry_to_change(self, campaign: Campaign) -> Entry {
   match @status(campaign) {
-    :active | :paused => @editions.current.roster.entries[campaign]
+    :active | :paused => @succession.current.roster.entries[campaign]
     :removed => fail ChangeError.removed
     :never_given => fail ChangeError.never_given
   }
 }
 
 fn Machine.adopt(edit self, wanted: Condition<T>, maker: Builder<T>) -> condition.Condition {
-  @editions.adopt(maker.fingerprints.condition_of(wanted, maker.conditions.graph), maker.conditions)
+  @succession.adopt(
+    maker.fingerprints.condition_of(wanted, maker.conditions.graph),
+    maker.conditions,
+  )
 }
 
 fn Machine.set_state(edit self, campaign: Campaign, state: State) {
   entry = @entry_to_change(campaign)
-  if entry.state != state { @editions.set(campaign, Entry { ..entry, state }) }
+  if entry.state != state { @succession.set(campaign, Entry { ..entry, state }) }
 }

@@ -3,8 +3,8 @@
 
 import ../sieve { Test }
 import ./condition { Condition }
-import ./conditions { Conditions }
 import ./graph
+import ./labeled_graph { LabeledGraph }
 
 // These are for one pair of graphs, so that what several conditions share is only copied once.
 pub type Copies {
@@ -15,15 +15,19 @@ pub type Copies {
 }
 
 // Each copy means what its original does.
-pub spec fn Copies.are_right<T: Test>(self, source: Conditions<T>, target: Conditions<T>) -> Bool {
+pub spec fn Copies.are_right<T: Test>(
+  self,
+  source: LabeledGraph<T>,
+  target: LabeledGraph<T>,
+) -> Bool {
   every node, made in @nodes { is_copy(made, target, node, source) }
 }
 
 pub spec fn is_copy<T: Test>(
   made: Condition,
-  target: Conditions<T>,
+  target: LabeledGraph<T>,
   original: Condition,
-  source: Conditions<T>,
+  source: LabeledGraph<T>,
 ) -> Bool {
   source.graph.has(original) and target.graph.has(made) and every passing: List<T> {
     target.is_true(made, passing) == source.is_true(original, passing)
@@ -39,8 +43,8 @@ spec fn Copies.has_copied(self, originals: [Condition]) -> Bool {
 proof fn inputs_are_copies<T: Test>(
   made: Copies,
   node: Condition,
-  source: Conditions<T>,
-  target: Conditions<T>,
+  source: LabeledGraph<T>,
+  target: LabeledGraph<T>,
 ) {
   require made.are_right(source, target), source.graph.has(node), not node.is_negated()
   require if node.is_group() { made.has_copied(source.graph.groups.all[node.index()]) }
@@ -73,8 +77,8 @@ pub fn Copies.new() -> Copies {
 internal fn Copies.make<T: Test>(
   edit self,
   wanted: Condition,
-  source: Conditions<T>,
-  edit target: Conditions<T>,
+  source: LabeledGraph<T>,
+  edit target: LabeledGraph<T>,
 ) -> Condition {
   proved require @are_right(source, target)
   claim @are_right(source, target) and target.extends(old target)

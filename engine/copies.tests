@@ -1,16 +1,16 @@
 import ../pages { PageTest }
 
-fn topics(edit owner: Conditions<PageTest>, numbers: [u32]) -> List<Condition> {
+fn topics(edit owner: LabeledGraph<PageTest>, numbers: [u32]) -> List<Condition> {
   numbers.map(number => owner.passes(:topic(number)))
 }
 
-fn safe_and_topical(edit owner: Conditions<PageTest>) -> Condition {
+fn safe_and_topical(edit owner: LabeledGraph<PageTest>) -> Condition {
   is_topical = owner.any_of(topics(edit owner, [1, 2]))
   owner.all_of([owner.passes(:url_contains("crash")).negated(), is_topical])
 }
 
 test "a copy is the same condition as one that's made there, whichever comes first" {
-  var source = Conditions<PageTest>.new(), target = Conditions<PageTest>.new()
+  var source = LabeledGraph<PageTest>.new(), target = LabeledGraph<PageTest>.new()
   _ = topics(edit target, [7, 2])
   if each(false, true) { _ = safe_and_topical(edit target) }
 
@@ -22,7 +22,7 @@ test "a copy is the same condition as one that's made there, whichever comes fir
 }
 
 test "just a condition's own tests and protectors are copied, in their order" {
-  var source = Conditions<PageTest>.new(), target = Conditions<PageTest>.new()
+  var source = LabeledGraph<PageTest>.new(), target = LabeledGraph<PageTest>.new()
   _ = source.all_of(topics(edit source, [8, 9]))
   wanted = source.all_of(topics(edit source, [1, 2]) + [source.passes(:url_contains("ski"))])
   var copies = Copies.new()
@@ -32,7 +32,7 @@ test "just a condition's own tests and protectors are copied, in their order" {
 }
 
 test "a condition may nest deeply, and share parts that would make a huge tree" {
-  var source = Conditions<PageTest>.new(), target = Conditions<PageTest>.new()
+  var source = LabeledGraph<PageTest>.new(), target = LabeledGraph<PageTest>.new()
   var chain = topics(edit source, [1, 2])
   for at in 0..100_000 {
     chain.push(source.all_of([chain[at].negated(), chain[at + 1].negated()]))

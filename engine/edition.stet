@@ -7,21 +7,21 @@ import ../sieve { Test }
 import ./answers { are_answers, passed, unknown }
 import ./bytecode { Campaign }
 import ./catalog { Catalog }
+import ./compiled_order
 import ./condition { Condition }
-import ./conditions { Conditions, are_safe, could_pass, runs_in }
 import ./copies { Copies, is_copy }
 import ./graph { Graph, holds }
 import ./history { History, Outcome }
+import ./labeled_graph { LabeledGraph, are_safe, could_pass, runs_in }
 import ./matcher { Matcher }
 import ./need { Truths }
-import ./order
-import ./orders
+import ./node_tallies { NodeTallies }
+import ./patch_order
 import ./patches { Patch, Patches }
 import ./ranking { is_ascending }
 import ./report { Report }
 import ./roster { Entry, Roster, are_numbered }
 import ./sampler { Period }
-import ./samples { Samples }
 import ./walker { Scene }
 
 part proofs/edition
@@ -34,7 +34,7 @@ pub type Edition<T: Test> {
   compiled: List<Condition>,
   compiled_from: ProofOnly<Graph>,
   matcher: Matcher<T>,
-  samples: Samples,
+  samples: NodeTallies,
   patches: Patches<T>,
 
   is_as_built: Bool = true,  // Nothing has changed, and each campaign's place is its number.
@@ -60,7 +60,7 @@ pub spec fn Edition.has_matched(self, matches: [Campaign]) -> Bool {
 }
 
 pub fn Edition.new(
-  take conditions: Conditions<T>,
+  take conditions: LabeledGraph<T>,
   take campaigns: List<Condition>,
   sample_every: Period,
 ) -> Edition<T> {
@@ -68,7 +68,7 @@ pub fn Edition.new(
     and are_numbered(result.roster.entries, campaigns)
 
   catalog = Catalog.new(conditions.graph, campaigns)
-  known = Samples.new(catalog, sample_every)
+  known = NodeTallies.new(catalog, sample_every)
   Edition {
     matcher: Matcher.new(conditions.tests.keys(), catalog, known.sampler.tallies),
     samples: known,
@@ -84,7 +84,7 @@ internal fn Edition.renewed(
   take next: Roster<T>,
   take compiled: List<Condition>,
   take running: Matcher<T>,
-  take known: Samples,
+  take known: NodeTallies,
 ) -> Edition<T> {
   proved require next.are_all_active(compiled),
     is_made_for(running, compiled, next.conditions.graph, next.conditions)
@@ -127,7 +127,7 @@ internal fn Edition.report(self, tests: [T], run: fn(T) -> Outcome) -> Report<T>
 }
 
 // Returns the edition's own condition that means what one of the source's does.
-pub fn Edition.adopt(edit self, wanted: Condition, source: Conditions<T>) -> Condition {
+pub fn Edition.adopt(edit self, wanted: Condition, source: LabeledGraph<T>) -> Condition {
   claim @roster.has_grown(old @roster) and is_copy(result, @roster.conditions, wanted, source)
 
   var made = Copies.new()
@@ -179,7 +179,7 @@ internal fn Edition.catch_up(
 }
 
 // Returns what's known of the nodes that have been copied, for the next edition's catalog.
-pub fn Edition.samples_for(self, catalog: Catalog, made: Copies) -> Samples {
+pub fn Edition.samples_for(self, catalog: Catalog, made: Copies) -> NodeTallies {
   var known = @samples.successor(catalog)
   for node, its_copy in made.nodes { @pass_on_tally(node, its_copy, edit known, catalog) }
   known
@@ -193,7 +193,7 @@ inline fn Edition.pass_on_tally(
   self,
   node: Condition,
   its_copy: Condition,
-  edit known: Samples,
+  edit known: NodeTallies,
   catalog: Catalog,
 ) {
   tally = @samples.tally_of(node, @matcher.catalog)
@@ -217,7 +217,7 @@ pub fn Edition.test_order(self, campaign: Campaign) -> List<T> {
 
   source = @roster.conditions
   if compiled_place(campaign, @roster.entries, @compiled) is some(place) {
-    slots = order.tests_of(place, @matcher.catalog, @matcher.current.estimates)
+    slots = compiled_order.tests_of(place, @matcher.catalog, @matcher.current.estimates)
     tests: List<T> = slots.map(slot => source.test(slot))
     proof slots_decide_campaign(self, campaign, place, slots, tests)
     return tests

@@ -7,8 +7,8 @@ import splitmix
 import xxh
 import ../sieve { Test }
 import ./condition { Condition }
-import ./conditions { Conditions }
 import ./graph { Graph }
+import ./labeled_graph { LabeledGraph }
 
 // T is the type of its tests. Two types' tests may print alike, so only that tells them apart.
 pub type Handle<T: Any> { condition: Condition, fingerprint: u64 }
@@ -25,7 +25,7 @@ pub type Fingerprints { tests: List<u64> = [], groups: List<u64> = [] }
 
 pub fn Fingerprints.new() -> Fingerprints { Fingerprints {} }
 
-pub fn Fingerprints.add_new<T: Test>(edit self, source: Conditions<T>) {
+pub fn Fingerprints.add_new<T: Test>(edit self, source: LabeledGraph<T>) {
   graph = source.graph
   for test in @tests.size..graph.test_count() { @tests.push(xxh.xxh64("{source.test(test)}")) }
   for group in @groups.size..graph.group_count() {

@@ -5,12 +5,12 @@ import ./answers { Answer, are_answers }
 import ./bytecode { Campaign }
 import ./catalog { Catalog }
 import ./condition { Condition }
-import ./conditions { Conditions }
 import ./graph { Graph, group_needs_its_parts, holds }
 import ./history { History, Outcome }
+import ./labeled_graph { LabeledGraph }
 import ./need { Truths }
-import ./orders { Orders, are_needs_of, is_decided_by }
-import ./samples { Samples, is_sampled }
+import ./node_tallies { NodeTallies, is_sampled }
+import ./patch_order { PatchOrder, are_needs_of, is_decided_by }
 import ./walker { Scene, Walker }
 
 // The needs are what the condition comes to, in the order to try them.
@@ -18,7 +18,7 @@ pub data Patch { condition: Condition, needs: List<Condition> }
 
 pub type Patches<T: Test> {
   pub readonly all: Map<Campaign, Patch> = Map(),
-  pub readonly orders: Orders = Orders.new(),
+  pub readonly orders: PatchOrder = PatchOrder.new(),
 
   // The tests and long lists that the program can't sample, and how many patches use each.
   watched: Map<Condition, Int> = Map(),
@@ -43,7 +43,7 @@ pub fn Patches.add(
   condition: Condition,
   graph: Graph,
   catalog: Catalog,
-  known: Samples,
+  known: NodeTallies,
 ) {
   claim if (old self).are_right(graph) { @are_right(graph) }
   claim @all.get(campaign) is some(patch) and patch.condition == condition
@@ -78,8 +78,8 @@ pub fn Patches.remove(edit self, campaign: Campaign, graph: Graph) {
 internal fn Patches.run(
   edit self,
   edit matches: List<Campaign>,
-  edit known: Samples,
-  source: Conditions<T>,
+  edit known: NodeTallies,
+  source: LabeledGraph<T>,
   so_far: History<T>,
   earlier: [Answer],
   run: fn(T) -> Outcome,
@@ -113,7 +113,7 @@ internal fn Patches.run(
       }
     }
 
-    proof orders.needs_make_the_condition(patch.needs, patch.condition, source.graph)
+    proof patch_order.needs_make_the_condition(patch.needs, patch.condition, source.graph)
     if @walker.meets_all(patch.needs, scene, run) { matches.push(campaign) }
   }
 
@@ -132,7 +132,7 @@ pub fn Patches.test_order(
   condition: Condition,
   graph: Graph,
   catalog: Catalog,
-  known: Samples,
+  known: NodeTallies,
 ) -> Set<Size> {
   claim if @are_right(graph) {
     is_decided_by(@all.get(campaign)?.condition else condition, result, graph)
@@ -143,7 +143,7 @@ pub fn Patches.test_order(
     return @orders.tests_of(patch.needs, graph)
   }
 
-  var own = Orders.new()
+  var own = PatchOrder.new()
   own.arrange(graph.nodes_of(condition), graph, node => known.tally_of(node, catalog))
   own.tests_of([condition], graph)
 }

@@ -7,11 +7,11 @@ import ./bytecode {
   is_closed,
 }
 import ./catalog { Catalog, max_path_size }
+import ./compiled_order
 import ./estimates { Estimates, max_paths }
 import ./gates { Gate, Gates, RowGates, gates_in, gates_per_row, no_gate }
 import ./lists { Lists }
 import ./need { Need, Slot, Truths }
-import ./order
 
 part proofs/planning, proofs/writing
 
@@ -86,7 +86,7 @@ internal fn Paths.plan(edit self, campaign: Campaign, catalog: Catalog, estimate
   claim @have_added(old self, campaign, catalog.campaigns.all[campaign], catalog)
 
   @stack.clear()
-  order.push_needs(edit @stack, campaign, catalog, estimates)
+  compiled_order.push_needs(edit @stack, campaign, catalog, estimates)
   room = Room { needs: max_path_size - @stack.size, paths: max_paths }
   start = @paths.size
   @plan_from(@pop(), campaign, room, catalog, estimates)
@@ -156,7 +156,7 @@ internal fn Paths.write_routine(
   claim @are_written(@count(), program, catalog) and @have_routines(group, program, catalog)
 
   @stack.clear()
-  order.push_parts(edit @stack, group, catalog, estimates)
+  compiled_order.push_parts(edit @stack, group, catalog, estimates)
   for at, need in @stack {
     invariant every done in 0..at { is_marked(@is_called, @stack[done].slot()) }
     invariant every slot in group..@is_called.size { @is_called[slot] == (old @is_called)[slot] }
@@ -186,7 +186,7 @@ fn Paths.plan_from(
   parts = catalog.parts_of(first.slot())
   if not first.is_negated() and 1 < parts.size <= room.needs {
     size_before = @stack.size
-    order.push_parts(edit @stack, first.slot(), catalog, estimates)
+    compiled_order.push_parts(edit @stack, first.slot(), catalog, estimates)
 
     // allow(may-not-terminate): each level has less room than the one above.
     @plan_from(

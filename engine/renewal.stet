@@ -13,8 +13,8 @@ import ./condition { Condition }
 import ./copies { Copies }
 import ./edition { Edition }
 import ./matcher { Matcher }
+import ./node_tallies { NodeTallies }
 import ./roster { Entry, Roster }
-import ./samples { Samples }
 
 part proofs/renewal
 
@@ -33,7 +33,7 @@ pub type Renewal<T: Test> {
 type Stage<T: Test> =
   | copying(Roster<T>, uncopied: List<Campaign>)
   | cataloging(Roster<T>, compiled: List<Condition>, Outline)
-  | compiling(Roster<T>, compiled: List<Condition>, Catalog, Samples, Draft)
+  | compiling(Roster<T>, compiled: List<Condition>, Catalog, NodeTallies, Draft)
   | catching_up(Edition<T>)
 
 pub fn Renewal.new(current: Edition<T>) -> Renewal<T> {

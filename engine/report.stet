@@ -4,8 +4,8 @@
 // behind in the machine, and can't count as samples.
 
 import ../sieve { Test }
-import ./conditions { are_safe, could_pass, runs_in }
 import ./history { Outcome }
+import ./labeled_graph { are_safe, could_pass, runs_in }
 import ./walker { Scene, Walker }
 
 pub data Line<T: Test> { test: T, passed: Bool }
@@ -50,13 +50,13 @@ internal fn Report.new(
     lines.push(Line { test, passed: walker.meets(scene.source.tests[test], scene, run) })
   }
 
-  proof conditions.runs_are_safe(scene.source, walker.history)
-  proof conditions.some_tests_could_pass(scene.source, walker.history)
+  proof labeled_graph.runs_are_safe(scene.source, walker.history)
+  proof labeled_graph.some_tests_could_pass(scene.source, walker.history)
   prove runs_in(earlier).is_prefix_of(runs_in(walker.history))
   prove every passing: List<T> {
     if could_pass(runs_in(walker.history), passing) { agree(lines, passing) }
   } by {
-    conditions.slots_stand_for_tests(scene.source, walker.history, passing)
+    labeled_graph.slots_stand_for_tests(scene.source, walker.history, passing)
   }
 
   Report { lines, runs: proof_only(runs_in(walker.history)) }

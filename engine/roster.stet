@@ -3,8 +3,8 @@
 import ../sieve { Test }
 import ./bytecode { Campaign }
 import ./condition { Condition }
-import ./conditions { Conditions }
 import ./copies { Copies, is_copy }
+import ./labeled_graph { LabeledGraph }
 
 pub type State = active | paused | removed
 pub data Entry { condition: Condition, state: State = :active }
@@ -12,7 +12,7 @@ pub data Entry { condition: Condition, state: State = :active }
 // An entry keeps its place, even if its campaign is removed. A number with no entry counts as
 // removed too.
 pub type Roster<T: Test> {
-  pub readonly conditions: Conditions<T>,
+  pub readonly conditions: LabeledGraph<T>,
   pub readonly entries: Map<Campaign, Entry>,
 }
   claim every _, entry in @entries { @conditions.graph.has(entry.condition) }
@@ -73,10 +73,10 @@ pub spec fn Roster.has_set(self, campaign: Campaign, entry: Entry, before: Roste
     }
 }
 
-pub fn Roster.empty() -> Roster<T> { Roster { conditions: Conditions<T>.new(), entries: Map() } }
+pub fn Roster.empty() -> Roster<T> { Roster { conditions: LabeledGraph<T>.new(), entries: Map() } }
 
 // Makes an active campaign of each condition, and numbers them from 0.
-pub fn Roster.new(take conditions: Conditions<T>, campaigns: [Condition]) -> Roster<T> {
+pub fn Roster.new(take conditions: LabeledGraph<T>, campaigns: [Condition]) -> Roster<T> {
   require campaigns.all(condition => conditions.graph.has(condition))
   claim identical(result.conditions, conditions) and are_numbered(result.entries, campaigns)
 
@@ -115,7 +115,7 @@ pub fn Roster.set(edit self, campaign: Campaign, entry: Entry) {
 internal fn Roster.adopt(
   edit self,
   wanted: Condition,
-  source: Conditions<T>,
+  source: LabeledGraph<T>,
   edit made: Copies,
 ) -> Condition {
   proved require made.are_right(source, @conditions)

@@ -9,9 +9,9 @@
 // users would go on taking it to be paid for by the others.
 
 import ./catalog { Catalog }
+import ./compiled_order
 import ./estimates { Estimates }
 import ./need { Need }
-import ./order
 
 // A slot's price only matters if putting it last could save an average request this many steps.
 const min_steps_to_save: F32 = 4.0
@@ -73,7 +73,7 @@ pub fn Survey.add_campaign(edit self, campaign: Size, catalog: Catalog, estimate
   if not has_discount(catalog.needs_of(campaign), estimates) { return }
 
   @stack.clear()
-  order.push_needs(edit @stack, campaign, catalog, estimates)
+  compiled_order.push_needs(edit @stack, campaign, catalog, estimates)
   @start_path()
   @follow(Visit {}, 1.0, false, estimates)
 }
@@ -94,7 +94,7 @@ pub fn Survey.add_slot(edit self, slot: Size, catalog: Catalog, edit estimates: 
 
   @stack.clear()
   if catalog.is_group(slot) {
-    order.push_parts(edit @stack, slot, catalog, estimates)
+    compiled_order.push_parts(edit @stack, slot, catalog, estimates)
   } else {
     @stack.extend(inputs.reversed())
   }

@@ -6,17 +6,17 @@
 import ../sieve { Test }
 import ./answers { Answer, are_answers, are_right_so_far, failed, passed, unknown }
 import ./condition { Condition }
-import ./conditions { Conditions }
 import ./graph { Graph, all_hold, holds }
 import ./history { History, Outcome, has_passed, has_run, have_passed }
+import ./labeled_graph { LabeledGraph }
 import ./need { Truths }
-import ./orders { Orders }
+import ./patch_order { PatchOrder }
 
 part proofs/walker
 
 pub data Scene<T: Test> {
-  source: read Conditions<T>,
-  orders: read Orders,
+  source: read LabeledGraph<T>,
+  orders: read PatchOrder,
   earlier: [Answer],  // What the program found out about its tests, which are the graph's first.
 }
 

@@ -7,7 +7,7 @@ pub spec fn is_made_for<T: Test>(
   running: Matcher<T>,
   compiled: [Condition],
   from: Graph,
-  source: Conditions<T>,
+  source: LabeledGraph<T>,
 ) -> Bool {
   running.catalog.stands_for(from, compiled)
     and from.has_all(compiled)
@@ -139,7 +139,7 @@ proof fn matches_are_the_callers<T: Test>(running: Edition<T>, matches: [Campaig
 
   claim running.has_matched(matches)
 
-  conditions.runs_are_safe(source, running.history())
+  labeled_graph.runs_are_safe(source, running.history())
   prove every passing: List<T> {
     if could_pass(running.runs(), passing) {
       every campaign: Campaign {
@@ -147,7 +147,7 @@ proof fn matches_are_the_callers<T: Test>(running: Edition<T>, matches: [Campaig
       }
     }
   } by {
-    conditions.slots_stand_for_tests(source, running.history(), passing)
+    labeled_graph.slots_stand_for_tests(source, running.history(), passing)
   }
 }
 
@@ -169,7 +169,9 @@ proof fn slots_decide_campaign<T: Test>(
 
   require every a: Truths {
     every b: Truths {
-      if order.are_alike(a, b, slots, listed) { listed.suits(place, a) == listed.suits(place, b) }
+      if compiled_order.are_alike(a, b, slots, listed) {
+        listed.suits(place, a) == listed.suits(place, b)
+      }
     }
   }
 
@@ -205,7 +207,7 @@ proof fn indexes_decide_campaign<T: Test>(
   spec source = present.conditions
 
   require present.entries.get(campaign) is some(entry)
-    and orders.is_decided_by(entry.condition, indexes, source.graph)
+    and patch_order.is_decided_by(entry.condition, indexes, source.graph)
   require every index in indexes {
     index < source.tests.size and tests.has(source.all_tests()[index])
   }

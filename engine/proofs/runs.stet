@@ -1,6 +1,6 @@
 // Restates a request's history in terms of the caller's tests.
 
-part of conditions
+part of labeled_graph
 
 pub spec fn runs_in<T: Test>(known: History<T>) -> [(T, Bool)] {
   known.runs.map(each => (known.tests[each.slot], each.passed))
@@ -27,19 +27,19 @@ pub spec fn could_pass<T: Test>(runs: [(T, Bool)], passing: [T]) -> Bool {
 }
 
 // The history is of these tests, each with its own protectors.
-pub spec fn Conditions.are_tests_of(self, known: History<T>) -> Bool {
+pub spec fn LabeledGraph.are_tests_of(self, known: History<T>) -> Bool {
   identical(known.tests, @all_tests()) and known.has_protectors(@graph.protectors.all)
 }
 
 // The history is of the first of these tests.
-pub spec fn Conditions.start_with(self, known: History<T>) -> Bool {
+pub spec fn LabeledGraph.start_with(self, known: History<T>) -> Bool {
   known.tests.is_prefix_of(@all_tests())
     and known.tests.size <= @graph.protectors.all.size
     and known.has_protectors(@graph.protectors.all[..known.tests.size])
 }
 
 // A test's protectors are the tests in its protectors' slots.
-proof fn protectors_have_slots<T: Test>(source: Conditions<T>, known: History<T>, slot: Int) {
+proof fn protectors_have_slots<T: Test>(source: LabeledGraph<T>, known: History<T>, slot: Int) {
   require source.are_tests_of(known), 0 <= slot < known.tests.size
 
   claim protectors_of(known.tests[slot]) is some(protectors)
@@ -55,7 +55,7 @@ proof fn protectors_have_slots<T: Test>(source: Conditions<T>, known: History<T>
   }
 }
 
-pub proof fn runs_are_safe<T: Test>(source: Conditions<T>, known: History<T>) {
+pub proof fn runs_are_safe<T: Test>(source: LabeledGraph<T>, known: History<T>) {
   require source.are_tests_of(known)
   claim are_safe(runs_in(known))
 
@@ -69,7 +69,7 @@ pub proof fn runs_are_safe<T: Test>(source: Conditions<T>, known: History<T>) {
 }
 
 pub proof fn slots_stand_for_tests<T: Test>(
-  source: Conditions<T>,
+  source: LabeledGraph<T>,
   known: History<T>,
   passing: [T],
 ) {
@@ -93,7 +93,7 @@ pub proof fn passed_are_listed<T: Test>(runs: [(T, Bool)]) {
   claim every test in passed { runs.has((test, true)) }
 }
 
-pub proof fn some_tests_could_pass<T: Test>(source: Conditions<T>, known: History<T>) {
+pub proof fn some_tests_could_pass<T: Test>(source: LabeledGraph<T>, known: History<T>) {
   require source.are_tests_of(known)
   claim any passing: List<T> { could_pass(runs_in(known), passing) }
 

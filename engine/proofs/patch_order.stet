@@ -1,6 +1,6 @@
 // Shows that a condition's order leaves out no test that the condition depends on.
 
-part of orders
+part of patch_order
 
 // Each of these needs has been visited, or is still on the stack.
 spec fn are_found(

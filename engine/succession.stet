@@ -3,24 +3,24 @@
 import ../sieve { Test }
 import ./bytecode { Campaign }
 import ./condition { Condition }
-import ./conditions { Conditions }
 import ./copies { is_copy }
 import ./edition { Edition }
 import ./history { History, Outcome }
+import ./labeled_graph { LabeledGraph }
 import ./renewal { Renewal }
 import ./report { Report }
 import ./roster { Entry }
 
-pub type Editions<T: Test> {
+pub type Succession<T: Test> {
   pub readonly current: Edition<T>,
   renewal: Renewal<T>? = none,
   has_changed: Bool = false,  // Whether a campaign has, since the latest renewal began.
 }
   claim if @renewal is some(renewal) { renewal.is_right(@current.roster, none) }
 
-pub fn Editions.new(take first: Edition<T>) -> Editions<T> { Editions { current: first } }
+pub fn Succession.new(take first: Edition<T>) -> Succession<T> { Succession { current: first } }
 
-pub inline fn Editions.run(edit self, run: fn(T) -> Outcome) -> List<Campaign> {
+pub inline fn Succession.run(edit self, run: fn(T) -> Outcome) -> List<Campaign> {
   claim @current.has_matched(result) and identical(@current.roster, old @current.roster)
 
   // This is also claimed of `find_matches`, which would otherwise take far longer to prove.
@@ -30,7 +30,7 @@ pub inline fn Editions.run(edit self, run: fn(T) -> Outcome) -> List<Campaign> {
 }
 
 // Runs a request, and also says how each of these tests did on it.
-pub fn Editions.run_with_report(
+pub fn Succession.run_with_report(
   edit self,
   tests: [T],
   run: fn(T) -> Outcome,
@@ -43,14 +43,14 @@ pub fn Editions.run_with_report(
   (matches, @current.report(tests, run))
 }
 
-pub fn Editions.adopt(edit self, wanted: Condition, source: Conditions<T>) -> Condition {
+pub fn Succession.adopt(edit self, wanted: Condition, source: LabeledGraph<T>) -> Condition {
   claim @current.roster.has_grown(old @current.roster)
   claim is_copy(result, @current.roster.conditions, wanted, source)
 
   @current.adopt(wanted, source)
 }
 
-pub fn Editions.set(edit self, campaign: Campaign, entry: Entry) {
+pub fn Succession.set(edit self, campaign: Campaign, entry: Entry) {
   claim @current.roster.has_set(campaign, entry, old @current.roster)
 
   @current.set(campaign, entry)
@@ -58,7 +58,7 @@ pub fn Editions.set(edit self, campaign: Campaign, entry: Entry) {
   if edit @renewal is some(renewal) { renewal.follow_change(campaign, @current) }
 }
 
-pub fn Editions.reorder(edit self) {
+pub fn Succession.reorder(edit self) {
   claim @current.roster.agrees_with(old @current.roster)
 
   if not @has_changed and @renewal is none { return @current.reorder() }
@@ -69,7 +69,7 @@ pub fn Editions.reorder(edit self) {
 }
 
 // Does one request's share of a reordering, and returns true if that finished it.
-pub fn Editions.continue_reordering(edit self) -> Bool {
+pub fn Succession.continue_reordering(edit self) -> Bool {
   claim @current.roster.agrees_with(old @current.roster)
 
   effort = @effort_per_request()
@@ -81,7 +81,7 @@ pub fn Editions.continue_reordering(edit self) -> Bool {
 }
 
 // Returns true if that finished it.
-fn Editions.continue_renewal(edit self, effort: Int) -> Bool {
+fn Succession.continue_renewal(edit self, effort: Int) -> Bool {
   claim @current.roster.agrees_with(old @current.roster)
 
   if @renewal is none { @has_changed = false }
@@ -93,6 +93,6 @@ fn Editions.continue_renewal(edit self, effort: Int) -> Bool {
 
 // This grows with the campaigns and the patches, as the request's own cost does. So a larger
 // machine takes no more requests to reorder, and one that has had many changes takes fewer.
-fn Editions.effort_per_request(self) -> Int {
+fn Succession.effort_per_request(self) -> Int {
   max(320, @current.roster.entries.size / 64) + @current.patch_count()
 }

@@ -11,9 +11,9 @@ import ./lists { Lists }
 import ./need { Truths }
 import ./sampler { Tally }
 
-part proofs/orders
+part proofs/patch_order
 
-pub type Orders {
+pub type PatchOrder {
   // Where each group's parts are among the lists, unless they're in the order that the graph has.
   places: List<u32?> = [],
   lists: Lists<Condition> = Lists.new(),
@@ -22,7 +22,7 @@ pub type Orders {
 type Estimate { chance: F32, steps: F32 }
 type Estimates = Map<Condition, Estimate>
 
-pub spec fn Orders.parts(self, group: Int, graph: Graph) -> [Condition] {
+pub spec fn PatchOrder.parts(self, group: Int, graph: Graph) -> [Condition] {
   if 0 <= group < @places.size and @places[group] is some(place) {
     return @lists.all.get(place) else []
   }
@@ -31,7 +31,7 @@ pub spec fn Orders.parts(self, group: Int, graph: Graph) -> [Condition] {
 }
 
 // Putting a group's parts in order never loses or adds one.
-pub spec fn Orders.are_right(self, graph: Graph) -> Bool {
+pub spec fn PatchOrder.are_right(self, graph: Graph) -> Bool {
   every group, found in @places {
     if found is some(place) {
       group < graph.groups.all.size
@@ -62,14 +62,14 @@ pub proof fn needs_make_the_condition(needs: [Condition], condition: Condition, 
   }
 }
 
-pub fn Orders.new() -> Orders {
+pub fn PatchOrder.new() -> PatchOrder {
   claim every graph: Graph { result.are_right(graph) }
 
-  Orders {}
+  PatchOrder {}
 }
 
-// Orders the parts of each group among these nodes, which each come after their inputs.
-pub fn Orders.arrange(
+// PatchOrder the parts of each group among these nodes, which each come after their inputs.
+pub fn PatchOrder.arrange(
   edit self,
   nodes: [Condition],
   graph: Graph,
@@ -93,7 +93,7 @@ pub fn Orders.arrange(
   }
 }
 
-fn Orders.set_parts(edit self, group: Size, parts: [Condition]) {
+fn PatchOrder.set_parts(edit self, group: Size, parts: [Condition]) {
   @places.grow_to(group + 1, none)
   @places[group] = u32(@lists.count())
   @lists.push(parts)
@@ -132,7 +132,7 @@ fn in_sequence(needs: [Condition], estimates: Estimates) -> Estimate {
   all
 }
 
-pub inline fn Orders.parts_of(self, group: Size, graph: Graph) -> [Condition] {
+pub inline fn PatchOrder.parts_of(self, group: Size, graph: Graph) -> [Condition] {
   claim result == @parts(group, graph)
   claim if @are_right(graph) {
     group < graph.groups.all.size and are_the_same(result, graph.groups.all[group])
@@ -143,7 +143,7 @@ pub inline fn Orders.parts_of(self, group: Size, graph: Graph) -> [Condition] {
 }
 
 // Returns conditions that are all true just when this one is, in the order to try them.
-pub fn Orders.needs_of(self, condition: Condition, graph: Graph) -> List<Condition> {
+pub fn PatchOrder.needs_of(self, condition: Condition, graph: Graph) -> List<Condition> {
   claim if @are_right(graph) { are_needs_of(result, condition, graph) }
 
   is_taken_apart = condition.is_and() and fits_in_path(graph.parts_of(condition.index()).size)
@@ -152,7 +152,7 @@ pub fn Orders.needs_of(self, condition: Condition, graph: Graph) -> List<Conditi
 
 // Returns the tests of these needs and their protectors, each once, in the order that they're
 // tried.
-pub fn Orders.tests_of(self, needs: [Condition], graph: Graph) -> Set<Size> {
+pub fn PatchOrder.tests_of(self, needs: [Condition], graph: Graph) -> Set<Size> {
   claim if @are_right(graph) {
     every need in needs { is_decided_by(need, result, graph) }
   }

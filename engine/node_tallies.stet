@@ -7,30 +7,30 @@ import ./graph { Graph }
 import ./history { Outcome }
 import ./sampler { Period, Sampler, Tally }
 
-pub type Samples {
+pub type NodeTallies {
   pub sampler: Sampler,  // This has the tallies of those that do.
   others: Map<Condition, Tally> = Map(),
 }
 
-pub fn Samples.new(catalog: Catalog, period: Period) -> Samples {
-  Samples { sampler: Sampler.new(catalog.test_count, period) }
+pub fn NodeTallies.new(catalog: Catalog, period: Period) -> NodeTallies {
+  NodeTallies { sampler: Sampler.new(catalog.test_count, period) }
 }
 
 // Returns samples for another catalog, which has none yet.
-pub fn Samples.successor(self, catalog: Catalog) -> Samples {
-  Samples { sampler: @sampler.successor(catalog.test_count) }
+pub fn NodeTallies.successor(self, catalog: Catalog) -> NodeTallies {
+  NodeTallies { sampler: @sampler.successor(catalog.test_count) }
 }
 
 pub fn is_sampled(node: Condition, graph: Graph) -> Bool {
   not node.is_group() or graph.parts_of(node.index()).size > max_independent_parts
 }
 
-pub fn Samples.tally_of(self, node: Condition, catalog: Catalog) -> Tally {
+pub fn NodeTallies.tally_of(self, node: Condition, catalog: Catalog) -> Tally {
   if catalog.slot_of(node) is some(slot) { return @sampler.tallies.get(slot) else Tally.new() }
   @others.get(node) else Tally.new()
 }
 
-pub fn Samples.set_tally(edit self, node: Condition, tally: Tally, catalog: Catalog) {
+pub fn NodeTallies.set_tally(edit self, node: Condition, tally: Tally, catalog: Catalog) {
   if catalog.slot_of(node) is some(slot) {
     @sampler.set_tally(slot, tally)
   } else {
@@ -39,6 +39,6 @@ pub fn Samples.set_tally(edit self, node: Condition, tally: Tally, catalog: Cata
 }
 
 // Records a sample of a node that has no slot.
-pub fn Samples.record(edit self, node: Condition, outcome: Outcome) {
+pub fn NodeTallies.record(edit self, node: Condition, outcome: Outcome) {
   @others.get_or_insert(node, Tally.new()).record(outcome.passed, outcome.steps)
 }

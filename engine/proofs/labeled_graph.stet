@@ -1,12 +1,12 @@
 // Ties the caller's tests to the numbers that the graph knows them by.
 
-part of conditions
+part of labeled_graph
 
-pub spec fn Conditions.truths(self, passing: [T]) -> Truths {
+pub spec fn LabeledGraph.truths(self, passing: [T]) -> Truths {
   Truths { slots: @tests.entry_list().map(entry => passing.has(entry.key)) }
 }
 
-pub spec fn Conditions.all_tests(self) -> [T] { @tests.entry_list().map(entry => entry.key) }
+pub spec fn LabeledGraph.all_tests(self) -> [T] { @tests.entry_list().map(entry => entry.key) }
 
 // The graph has the same tests as the Map, in the same order, each with its own protectors.
 spec fn names_tests<T: Test>(tests: Map<T, Condition>, protectors: [List<Condition>]) -> Bool {
@@ -28,7 +28,7 @@ pub spec fn are_named<T: Test>(
   wanted.size == conditions.size and every at, test in wanted { tests.get(test) == conditions[at] }
 }
 
-spec fn Conditions.has_more_tests(self, before: Conditions<T>) -> Bool {
+spec fn LabeledGraph.has_more_tests(self, before: LabeledGraph<T>) -> Bool {
   @graph.groups.all == before.graph.groups.all
     and before.graph.protectors.all.is_prefix_of(@graph.protectors.all)
     and before.tests.entry_list().is_prefix_of(@tests.entry_list())
@@ -38,7 +38,7 @@ spec fn Conditions.has_more_tests(self, before: Conditions<T>) -> Bool {
 }
 
 // Tests and groups may have been added, and the old ones mean what they did.
-pub spec fn Conditions.extends(self, before: Conditions<T>) -> Bool {
+pub spec fn LabeledGraph.extends(self, before: LabeledGraph<T>) -> Bool {
   @graph.extends(before.graph)
     and before.tests.entry_list().is_prefix_of(@tests.entry_list())
     and every known: Condition {
@@ -48,7 +48,7 @@ pub spec fn Conditions.extends(self, before: Conditions<T>) -> Bool {
     }
 }
 
-proof fn growing_keeps_meanings<T: Test>(before: Conditions<T>, after: Conditions<T>) {
+proof fn growing_keeps_meanings<T: Test>(before: LabeledGraph<T>, after: LabeledGraph<T>) {
   require after.graph.extends(before.graph)
   require before.tests.entry_list().is_prefix_of(after.tests.entry_list())
   claim after.extends(before)

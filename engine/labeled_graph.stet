@@ -6,24 +6,24 @@ import ./graph { Graph, holds, is_test }
 import ./history { History }
 import ./need { Truths }
 
-part proofs/conditions, proofs/runs
+part proofs/labeled_graph, proofs/runs
 
-pub type Conditions<T: Test> {
+pub type LabeledGraph<T: Test> {
   pub readonly tests: Map<T, Condition> = Map(),  // These are in the same order as the graph's.
   pub readonly graph: Graph = Graph.new(),
 }
   claim names_tests(@tests, @graph.protectors.all)
 
 // Whether a condition is true of a request on which just these tests pass.
-pub spec fn Conditions.is_true(self, wanted: Condition, passing: [T]) -> Bool {
+pub spec fn LabeledGraph.is_true(self, wanted: Condition, passing: [T]) -> Bool {
   holds(@graph.groups.all, wanted, @truths(passing))
 }
 
-pub fn Conditions.new() -> Conditions<T> { Conditions {} }
+pub fn LabeledGraph.new() -> LabeledGraph<T> { LabeledGraph {} }
 
-pub fn Conditions.test(self, index: Size) -> read T { @tests.key_at(index) }
+pub fn LabeledGraph.test(self, index: Size) -> read T { @tests.key_at(index) }
 
-pub fn Conditions.passes(edit self, test: T) -> Condition {
+pub fn LabeledGraph.passes(edit self, test: T) -> Condition {
   claim @graph.has(result) and @extends(old self)
   claim every passing: List<T> { @is_true(result, passing) == passing.has(test) }
 
@@ -32,7 +32,7 @@ pub fn Conditions.passes(edit self, test: T) -> Condition {
   added
 }
 
-pub fn Conditions.all_of(edit self, parts: [Condition]) -> Condition {
+pub fn LabeledGraph.all_of(edit self, parts: [Condition]) -> Condition {
   claim @graph.has(result) and @extends(old self)
   claim every passing: List<T> {
     @is_true(result, passing) == every part in parts { (old self).is_true(part, passing) }
@@ -42,7 +42,7 @@ pub fn Conditions.all_of(edit self, parts: [Condition]) -> Condition {
   joined
 }
 
-pub fn Conditions.any_of(edit self, parts: [Condition]) -> Condition {
+pub fn LabeledGraph.any_of(edit self, parts: [Condition]) -> Condition {
   claim @graph.has(result) and @extends(old self)
   claim every passing: List<T> {
     @is_true(result, passing) == any part in parts { (old self).is_true(part, passing) }
@@ -52,7 +52,7 @@ pub fn Conditions.any_of(edit self, parts: [Condition]) -> Condition {
   joined
 }
 
-fn Conditions.add_test(edit self, test: T) -> Condition {
+fn LabeledGraph.add_test(edit self, test: T) -> Condition {
   claim @tests.get(test) == result and @has_more_tests(old self)
 
   if @tests.get(test) is some(known) { return known }

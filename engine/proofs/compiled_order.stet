@@ -1,6 +1,6 @@
 // Shows that a campaign's order leaves out no test that the campaign depends on.
 
-part of order
+part of compiled_order
 
 // Each of these needs has been visited, or is still on the stack.
 spec fn are_found(needs: [Need], tests: Set<Slot>, groups: Set<Slot>, stack: [Need]) -> Bool {

@@ -1,10 +1,10 @@
-// Says in which order a campaign's needs and a group's parts are tried, given the estimates.
+// Says in which order a compiled campaign's needs and a group's parts are tried.
 
 import ./catalog { Catalog }
 import ./estimates { Estimates }
 import ./need { Need, Slot, Truths }
 
-part proofs/order
+part proofs/compiled_order
 
 // Pushes a campaign's needs on a stack, so that the first to try is on top.
 pub fn push_needs(edit stack: List<Need>, campaign: Size, catalog: Catalog, estimates: Estimates) {
