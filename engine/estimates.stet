@@ -3,13 +3,10 @@
 // except in a long list, which is sampled as a whole.
 
 import ./catalog { Catalog, fits_in_path }
+import ./forecast { Forecast, branch_steps, call_steps, is_usual, rank_of }
+import ./long_lists { Shortlist, is_long_list }
 import ./need { Need, Slot }
 import ./sampler { Rota, Tally }
-
-pub const branch_steps: F32 = 1.0
-
-// Calling a group's routine takes about as long as this many branches.
-pub const call_steps: F32 = 30.0
 
 // Opening a path, once its leader is met, takes a little longer. Without that, a size that opens
 // thousands of paths on every request would seem a better leader than their rare topics.
@@ -31,26 +28,8 @@ const max_small_machine = 128
 // campaign has at most this many paths, unless they come from an "or" that takes few rows in all.
 pub const max_paths = 16
 
-// A fork tries every alternative, even after one has passed. That costs little if an "or" is this
-// unlikely to be true, since they would usually all be tried anyway.
-const max_chance_to_fork: F32 = 0.25
-
-// A part is ranked as if it decided its group at least this often, which is about as seldom as the
-// samples can show. So parts that have never decided it still go in order of cost.
-const min_chance_to_decide: F32 = 0.002
-
 // A list of up to this many needs is sorted without a branch that depends on their ranks.
 const max_short_list = 16
-
-// A group with more parts than this is a long list.
-pub const max_independent_parts = 16
-
-// Parts that go together can't decide a list more often than their chances add up to. So one that
-// seems to be decided this seldom can't be far misjudged, and isn't sampled.
-const max_chance_to_trust: F32 = 0.1
-
-// In each round, the lists' samples may take this many more steps than the tests' samples do.
-const extra_sample_steps: F32 = 8192.0
 
 // A slot that takes more steps than this is costly. All of a cheaper one's users share it.
 const max_cheap_steps: F32 = 16.0
@@ -87,7 +66,7 @@ pub type Estimates {
   costs: List<Cost> = [],
 
   sharers: Map<Slot, F32>,  // For the slots that aren't shared by all of their users.
-  lists_to_sample: List<Slot> = [],
+  lists_to_sample: Shortlist = Shortlist.new(),
   all_tests_steps: F32 = 0.0,
   share_guessed: F32 = 0.0,  // The share of the tests that have no samples yet.
   is_small: Bool,
@@ -123,16 +102,10 @@ pub inline fn Estimates.is_discounted(self, slot: Size) -> Bool { @costs[slot].i
 
 pub fn Estimates.add_test(edit self, tally: Tally, catalog: Catalog) {
   test = @slots.size
-  (_, protectors_steps) = @in_sequence(catalog.inputs_of(test))
-  (chance, steps) = if tally.is_empty() {
-    (guessed_chance(test, catalog), F32(1))
-  } else {
-    (F32(tally.chance()), F32(tally.mean_steps()))
-  }
-
-  @all_tests_steps += branch_steps + steps
+  own = Forecast.of_test(tally, () => guessed_chance(test, catalog))
+  @all_tests_steps += branch_steps + own.steps
   if tally.is_empty() { @share_guessed += 1.0 / F32(catalog.test_count) }
-  @add_slot(chance, protectors_steps + steps, steps, catalog)
+  @add_slot(own.chance, @in_sequence(catalog.inputs_of(test)).steps + own.steps, own.steps, catalog)
 }
 
 // Until a test has been sampled, the best clue is that campaigns tend to ask about what's common.
@@ -145,15 +118,15 @@ fn guessed_chance(test: Size, catalog: Catalog) -> F32 {
 pub fn Estimates.add_group(edit self, tallies: [Tally], catalog: Catalog) {
   group = @slots.size
   parts = catalog.inputs_of(group)
-  var (chance, work, start) = @in_best_order(parts, catalog.is_wanted(group))
-  if parts.size > max_independent_parts {
-    if is_in_doubt(chance) or @share_guessed > 0.0 { @lists_to_sample.push(Slot(group)) }
-    if is_in_doubt(chance) and tallies.get(group) is some(tally) {
-      chance = F32(tally.chance_with(chance))
-      work = max(work, chance * @steps_of_all(parts))  // If it's true, every part has been tried.
+  var (forecast, start) = @in_best_order(parts, catalog.is_wanted(group))
+  if is_long_list(parts.size) {
+    @lists_to_sample.consider(group, forecast, @share_guessed > 0.0)
+    if tallies.get(group) is some(tally) {
+      forecast = long_lists.corrected(forecast, tally, () => @steps_of_all(parts))
     }
   }
 
+  (chance, work) = (forecast.chance, forecast.steps)
   @add_slot(chance, call_steps + work, 0.0, catalog)
   if parts.size <= 1 { return }
 
@@ -172,14 +145,15 @@ pub fn Estimates.add_group(edit self, tallies: [Tally], catalog: Catalog) {
   }
 }
 
-// Returns the chance that a group's parts are all met, the steps to try them, and how they start.
-inline fn Estimates.in_best_order(edit self, parts: [Need], is_wanted: Bool) -> (F32, F32, Start) {
-  (chance, steps) = @in_sequence(parts)
-  is_short = parts.size <= max_short_list
+// Forecasts a group's parts, and says how they start.
+inline fn Estimates.in_best_order(edit self, parts: [Need], is_wanted: Bool) -> (Forecast, Start) {
+  as_listed = @in_sequence(parts)
+  chance = as_listed.chance
+  is_short = not is_long_list(parts.size)
 
   // If the parts are usually all tried, their order makes little difference to the cost.
   if is_usual(chance) {
-    return (chance, steps, Start { is_path: is_wanted and is_short })
+    return (as_listed, Start { is_path: is_wanted and is_short })
   }
 
   // A long list whose parts are all likely, such as a block list, has none that would lead well.
@@ -188,9 +162,10 @@ inline fn Estimates.in_best_order(edit self, parts: [Need], is_wanted: Bool) -> 
   // A long list needn't be sorted if its parts are usually all tried once the best is met.
   if is_path and not is_short and parts.find_min_by(part => @sort_key(part)) is some(best) {
     (before, after) = (@in_sequence(parts[..best]), @in_sequence(parts[best + 1..]))
-    if is_usual(before.0 * after.0) {
-      (reach, best_steps) = @in_sequence([parts[best]])
-      return (chance, best_steps + reach * (before.1 + after.1), Start { first: u32(best) })
+    if is_usual(before.chance * after.chance) {
+      first = @forecast_of(parts[best])
+      steps = first.steps + first.chance * (before.steps + after.steps)
+      return (Forecast { chance, steps }, Start { first: u32(best) })
     }
   }
 
@@ -200,10 +175,8 @@ inline fn Estimates.in_best_order(edit self, parts: [Need], is_wanted: Bool) -> 
   sorted.reverse()
   first = if is_path { parts.find(sorted[0]).map(at => u32(at)) } else { none }
   @scratch = sorted
-  (chance, @in_sequence(@scratch).1, Start { is_path, first })
+  (Forecast { chance, steps: @in_sequence(@scratch).steps }, Start { is_path, first })
 }
-
-inline fn is_usual(chance: F32) -> Bool { 1.0 - chance <= max_chance_to_fork }
 
 // Returns what it costs to start a path with a group's first part. The others are then copied into
 // the path if they fit, and otherwise the group is called.
@@ -222,9 +195,6 @@ inline fn Estimates.steps_if_split(self, group: Size, work: F32, catalog: Catalo
   in_vain = @steps_to_open(max(chance - @slots[group].chance, 0.0))
   @steps_as_leader(leader) / sharers + rest + in_vain
 }
-
-// Whether a long list needs its own samples, given the chance that its parts suggest.
-pub fn is_in_doubt(chance: F32) -> Bool { 1.0 - chance > max_chance_to_trust }
 
 inline fn Estimates.add_slot(edit self, chance: F32, work: F32, test_steps: F32, catalog: Catalog) {
   slot = @slots.size
@@ -250,17 +220,16 @@ inline fn Estimates.add_slot(edit self, chance: F32, work: F32, test_steps: F32,
   })
 }
 
-// A costly test may be in many lists, and sampling them all in each round would run it on every
-// request. So they take turns.
 pub fn Estimates.rota(self) -> Rota {
-  steps = @lists_to_sample.sum(group => @costs[group].full_steps)
-  rounds = (steps / (@all_tests_steps + extra_sample_steps)).to_int() else panic("steps are finite")
-  Rota { groups: @lists_to_sample, rounds: rounds + 1 }
+  @lists_to_sample.rota(@all_tests_steps, list => @costs[list].full_steps)
 }
 
-pub inline fn Estimates.chance_of(self, need: Need) -> F32 {
-  (F32(need.number & 1) - @slots[need.slot()].chance).abs()
+inline fn Estimates.forecast_of(self, need: Need) -> Forecast {
+  estimate = @slots[need.slot()]
+  Forecast { chance: estimate.chance, steps: estimate.steps }.negated_if(need.is_negated())
 }
+
+pub inline fn Estimates.chance_of(self, need: Need) -> F32 { @forecast_of(need).chance }
 
 // Returns what a branch on a slot costs if it's the only one.
 pub fn Estimates.unshared_steps(self, slot: Size) -> F32 { branch_steps + @costs[slot].work }
@@ -377,12 +346,6 @@ inline fn Estimates.push_sorted(self, edit stack: List<Need>, keys: [u64], is_pa
 fn need_in(key: u64) -> Need { Need { number: u32.wrap(key) } }
 spec fn needs_in(keys: [u64]) -> [Need] { keys.map(key => need_in(key)) }
 
-// A group ends at its first false part, so a part's rank is what it costs for each time that it
-// settles the matter. Trying the parts in ascending order of rank gives the lowest expected cost.
-pub inline fn rank_of(steps: F32, chance_to_decide: F32) -> F32 {
-  steps / max(chance_to_decide, min_chance_to_decide)
-}
-
 // Ties go by the needs' numbers, so that all groups agree on which of two parts comes first.
 inline fn Estimates.sort_key(self, need: Need) -> u64 {
   claim need_in(result) == need
@@ -412,13 +375,6 @@ inline fn Estimates.best_leader(self, keys: [u64]) -> Size {
   best
 }
 
-// Returns the chance that these needs are all met, and the steps to try them until one isn't.
-inline fn Estimates.in_sequence(self, needs: [Need]) -> (F32, F32) {
-  var chance = F32(1), steps = F32(0)
-  for need in needs {
-    steps += chance * @slots[need.slot()].steps
-    chance *= @chance_of(need)
-  }
-
-  (chance, steps)
+inline fn Estimates.in_sequence(self, needs: [Need]) -> Forecast {
+  Forecast.of_sequence(needs, need => @forecast_of(need))
 }

@@ -5,8 +5,8 @@
 // campaigns are known, so parts are moved and never multiplied.
 
 import ./condition { Condition }
-import ./estimates { max_independent_parts }
 import ./graph { Graph, all_hold, group_needs_its_parts, is_among }
+import ./long_lists { is_long_list }
 import ./need { Truths }
 
 // This has the new parts of each group that others were merged into.
@@ -67,7 +67,7 @@ fn fates_of(graph: Graph, campaigns: [Condition]) -> List<Fate> {
   for group in reverse 0..graph.group_count() {
     if fates[group] is :unused { continue }
     parts = graph.parts_of(group)
-    if parts.size > max_independent_parts { fates[group] = :kept }
+    if is_long_list(parts.size) { fates[group] = :kept }
     for part in parts {
       if not part.is_group() { continue }
       can_merge = fates[part.index()] is :unused and not part.is_negated()

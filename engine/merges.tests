@@ -1,3 +1,5 @@
+import ./long_lists { max_independent_parts }
+
 // Returns 40 tests, and then the "and" of each run of them from the first, joined one at a time.
 fn add_chain(edit graph: Graph) -> (List<Condition>, List<Condition>) {
   tests = List.filled_by(40, _ => graph.add_test())

@@ -2,9 +2,9 @@
 
 import ./catalog { Catalog }
 import ./condition { Condition }
-import ./estimates { max_independent_parts }
 import ./graph { Graph }
 import ./history { Outcome }
+import ./long_lists { is_long_list }
 import ./sampler { Period, Sampler, Tally }
 
 pub type NodeTallies {
@@ -22,7 +22,7 @@ pub fn NodeTallies.successor(self, catalog: Catalog) -> NodeTallies {
 }
 
 pub fn is_sampled(node: Condition, graph: Graph) -> Bool {
-  not node.is_group() or graph.parts_of(node.index()).size > max_independent_parts
+  not node.is_group() or is_long_list(graph.parts_of(node.index()).size)
 }
 
 pub fn NodeTallies.tally_of(self, node: Condition, catalog: Catalog) -> Tally {

@@ -1,13 +1,15 @@
 // Says in which order to try the parts of conditions that haven't been compiled.
 //
 // Each condition is ordered as if it shared nothing, so that a change takes no longer among many
-// campaigns than among few.
+// campaigns than among few. That's why it uses the compiler's arithmetic (forecast.stet), but not
+// its estimates, which divide costs among sharers and need a slot for every node.
 
 import ./catalog { fits_in_path }
 import ./condition { Condition }
-import ./estimates { branch_steps, call_steps, is_in_doubt, rank_of }
+import ./forecast { Forecast, branch_steps, call_steps, rank_of }
 import ./graph { Graph, all_hold, group_needs_its_parts, holds }
 import ./lists { Lists }
+import ./long_lists
 import ./need { Truths }
 import ./sampler { Tally }
 
@@ -19,8 +21,8 @@ pub type PatchOrder {
   lists: Lists<Condition> = Lists.new(),
 }
 
-type Estimate { chance: F32, steps: F32 }
-type Estimates = Map<Condition, Estimate>
+// There's one for each of a condition's nodes, with the branch on it.
+type Forecasts = Map<Condition, Forecast>
 
 pub spec fn PatchOrder.parts(self, group: Int, graph: Graph) -> [Condition] {
   if 0 <= group < @places.size and @places[group] is some(place) {
@@ -77,18 +79,19 @@ pub fn PatchOrder.arrange(
 ) {
   claim if (old self).are_right(graph) { @are_right(graph) }
 
-  var estimates = Estimates()
+  var forecasts = Forecasts()
   for node in nodes {
     tally = tally_of(node)
-    estimates[node] = if node.is_group() {
+    forecasts[node] = if node.is_group() {
       parts = graph.parts_of(node.index()).sorted_by(part => {
-        rank_of(estimates[part.node()].steps, chance_of(part.negated(), estimates))
+        opposite = forecast_of(part.negated(), forecasts)
+        rank_of(opposite.steps, opposite.chance)
       })
 
       if parts != @parts_of(node.index(), graph) { @set_parts(node.index(), parts) }
-      estimate_group(parts, tally, estimates)
+      forecast_group(parts, tally, forecasts)
     } else {
-      estimate_test(graph.protectors_of(node.index()), tally, estimates)
+      forecast_test(graph.protectors_of(node.index()), tally, forecasts)
     }
   }
 }
@@ -99,37 +102,27 @@ fn PatchOrder.set_parts(edit self, group: Size, parts: [Condition]) {
   @lists.push(parts)
 }
 
-fn estimate_test(protectors: [Condition], tally: Tally, estimates: Estimates) -> Estimate {
-  own_steps = if tally.is_empty() { F32(1) } else { F32(tally.mean_steps()) }
-  steps = branch_steps + in_sequence(protectors, estimates).steps + own_steps
-  Estimate { chance: F32(tally.chance()), steps }
+fn forecast_test(protectors: [Condition], tally: Tally, known: Forecasts) -> Forecast {
+  own = Forecast.of_test(tally, () => 0.5)
+  Forecast { ..own, steps: branch_steps + in_sequence(protectors, known).steps + own.steps }
 }
 
-// Only a long list has samples. If it's true, every part has been tried.
-fn estimate_group(parts: [Condition], tally: Tally, estimates: Estimates) -> Estimate {
-  var Estimate { chance, steps } = in_sequence(parts, estimates)
-  if is_in_doubt(chance) and not tally.is_empty() {
-    chance = F32(tally.chance_with(chance))
-    steps = max(steps, chance * parts.sum(part => estimates[part.node()].steps))
+// Only a long list has samples.
+fn forecast_group(parts: [Condition], tally: Tally, known: Forecasts) -> Forecast {
+  var all = in_sequence(parts, known)
+  if not tally.is_empty() {
+    all = long_lists.corrected(all, tally, () => parts.sum(part => known[part.node()].steps))
   }
 
-  Estimate { chance, steps: branch_steps + call_steps + steps }
+  Forecast { ..all, steps: branch_steps + call_steps + all.steps }
 }
 
-fn chance_of(need: Condition, estimates: Estimates) -> F32 {
-  chance = estimates[need.node()].chance
-  if need.is_negated() { 1.0 - chance } else { chance }
+fn forecast_of(need: Condition, known: Forecasts) -> Forecast {
+  known[need.node()].negated_if(need.is_negated())
 }
 
-// Returns the chance that these are all true, and the steps to try them until one isn't.
-fn in_sequence(needs: [Condition], estimates: Estimates) -> Estimate {
-  var all = Estimate { chance: 1.0, steps: 0.0 }
-  for need in needs {
-    all.steps += all.chance * estimates[need.node()].steps
-    all.chance *= chance_of(need, estimates)
-  }
-
-  all
+fn in_sequence(needs: [Condition], known: Forecasts) -> Forecast {
+  Forecast.of_sequence(needs, need => forecast_of(need, known))
 }
 
 pub inline fn PatchOrder.parts_of(self, group: Size, graph: Graph) -> [Condition] {
