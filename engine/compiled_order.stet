@@ -3,6 +3,7 @@
 import ./catalog { Catalog }
 import ./estimates { Estimates }
 import ./need { Need, Slot, Truths }
+import ./sorting
 
 part proofs/compiled_order
 
@@ -12,7 +13,7 @@ pub fn push_needs(edit stack: List<Need>, campaign: Size, catalog: Catalog, esti
   claim also_needs(stack, old stack, catalog.campaigns.all[campaign])
   claim every need in catalog.campaigns.all[campaign] { stack.has(need) }
 
-  estimates.push_in_order(edit stack, catalog.needs_of(campaign), true)
+  sorting.push_in_order(edit stack, catalog.needs_of(campaign), true, estimates)
 }
 
 // Pushes a group's parts on a stack, so that the first to try is on top.
@@ -20,7 +21,8 @@ pub fn push_parts(edit stack: List<Need>, group: Size, catalog: Catalog, estimat
   claim group < catalog.inputs.all.size and also_needs(stack, old stack, catalog.inputs.all[group])
   claim every part in catalog.inputs.all[group] { stack.has(part) }
 
-  estimates.push_in_order(edit stack, catalog.inputs_of(group), estimates.is_ordered_as_path(group))
+  is_path = estimates.is_ordered_as_path(group)
+  sorting.push_in_order(edit stack, catalog.inputs_of(group), is_path, estimates)
 }
 
 // Returns a campaign's tests and their protectors, each once, in the order that they're tried.

@@ -3,22 +3,12 @@
 // except in a long list, which is sampled as a whole.
 
 import ./catalog { Catalog, fits_in_path }
-import ./forecast { Forecast, branch_steps, call_steps, is_usual, rank_of }
+import ./forecast { Forecast, branch_steps, call_steps, is_usual }
+import ./leaders
 import ./long_lists { Shortlist, is_long_list }
 import ./need { Need, Slot }
 import ./sampler { Rota, Tally }
-
-// Opening a path, once its leader is met, takes a little longer. Without that, a size that opens
-// thousands of paths on every request would seem a better leader than their rare topics.
-const opening_steps: F32 = 40.0
-
-// A leader is charged at most this much for the times that it opens a path, so that only cheap
-// tests move ahead to save them.
-const max_opening_charge: F32 = 8.0
-
-// Guesses can tell a common leader from a rare one, but not two rare ones apart. So this much of a
-// guessed chance isn't charged for.
-const guessing_error: F32 = 0.1
+import ./sorting
 
 // A machine of up to this many campaigns and groups has too few paths for opening them to matter.
 const max_small_machine = 128
@@ -27,9 +17,6 @@ const max_small_machine = 128
 // topics, but many have each topic, so this lets them share far more. To keep the code small, a
 // campaign has at most this many paths, unless they come from an "or" that takes few rows in all.
 pub const max_paths = 16
-
-// A list of up to this many needs is sorted without a branch that depends on their ranks.
-const max_short_list = 16
 
 // A slot that takes more steps than this is costly. All of a cheaper one's users share it.
 const max_cheap_steps: F32 = 16.0
@@ -68,8 +55,8 @@ pub type Estimates {
   sharers: Map<Slot, F32>,  // For the slots that aren't shared by all of their users.
   lists_to_sample: Shortlist = Shortlist.new(),
   all_tests_steps: F32 = 0.0,
-  share_guessed: F32 = 0.0,  // The share of the tests that have no samples yet.
-  is_small: Bool,
+  pub readonly share_guessed: F32 = 0.0,  // The share of the tests that have no samples yet.
+  pub readonly is_small: Bool,
   scratch: List<Need> = [],
 }
 
@@ -160,7 +147,7 @@ inline fn Estimates.in_best_order(edit self, parts: [Need], is_wanted: Bool) -> 
   is_path = is_wanted and (is_short or parts.any(part => not is_usual(@chance_of(part))))
 
   // A long list needn't be sorted if its parts are usually all tried once the best is met.
-  if is_path and not is_short and parts.find_min_by(part => @sort_key(part)) is some(best) {
+  if is_path and not is_short and sorting.find_best(parts, self) is some(best) {
     (before, after) = (@in_sequence(parts[..best]), @in_sequence(parts[best + 1..]))
     if is_usual(before.chance * after.chance) {
       first = @forecast_of(parts[best])
@@ -171,7 +158,7 @@ inline fn Estimates.in_best_order(edit self, parts: [Need], is_wanted: Bool) -> 
 
   var sorted = @scratch.take()
   sorted.clear()
-  @push_in_order(edit sorted, parts, is_path)
+  sorting.push_in_order(edit sorted, parts, is_path, self)
   sorted.reverse()
   first = if is_path { parts.find(sorted[0]).map(at => u32(at)) } else { none }
   @scratch = sorted
@@ -192,7 +179,7 @@ inline fn Estimates.steps_if_split(self, group: Size, work: F32, catalog: Catalo
     rest = chance * branch_steps + (chance * call_steps + rest) / sharers
   }
 
-  in_vain = @steps_to_open(max(chance - @slots[group].chance, 0.0))
+  in_vain = leaders.steps_to_open(max(chance - @slots[group].chance, 0.0), self)
   @steps_as_leader(leader) / sharers + rest + in_vain
 }
 
@@ -224,7 +211,7 @@ pub fn Estimates.rota(self) -> Rota {
   @lists_to_sample.rota(@all_tests_steps, list => @costs[list].full_steps)
 }
 
-inline fn Estimates.forecast_of(self, need: Need) -> Forecast {
+pub inline fn Estimates.forecast_of(self, need: Need) -> Forecast {
   estimate = @slots[need.slot()]
   Forecast { chance: estimate.chance, steps: estimate.steps }.negated_if(need.is_negated())
 }
@@ -247,13 +234,7 @@ pub fn Estimates.leading_part(self, need: Need) -> u32? {
 
 pub fn Estimates.is_ordered_as_path(self, group: Size) -> Bool { @costs[group].start.is_path }
 
-// Returns what a path is charged for being opened this often.
-inline fn Estimates.steps_to_open(self, chance: F32) -> F32 {
-  if @is_small { return 0.0 }
-  ((chance - @share_guessed * guessing_error) * opening_steps).clamp(0.0, max_opening_charge)
-}
-
-inline fn Estimates.steps_as_leader(self, need: Need) -> F32 {
+pub inline fn Estimates.steps_as_leader(self, need: Need) -> F32 {
   estimate = @slots[need.slot()]
   min(
     estimate.leading_steps,
@@ -274,105 +255,6 @@ fn Estimates.repeats(self, parts: [Need], chance_of_none: F32) -> F32 {
 // cost less than calling it does.
 fn Estimates.saves_calls(self, parts: [Need], work: F32, catalog: Catalog) -> Bool {
   parts.any(part => catalog.is_group(part.slot())) and @steps_of_all(parts) - work <= call_steps
-}
-
-// Pushes needs that must all be met on a stack, so that the first to try is on top. `is_path` says
-// that they start a path.
-pub inline fn Estimates.push_in_order(self, edit stack: List<Need>, needs: [Need], is_path: Bool) {
-  // Reordering never loses or adds a part.
-  claim is_pushed(stack, old stack, needs)
-
-  if needs.size > max_short_list {
-    var sorted = needs.map(need => @sort_key(need))
-    spec unsorted = sorted
-    prove needs_in(unsorted) == needs
-    sorted.sort()
-    return @push_sorted(edit stack, sorted, is_path)
-  }
-
-  var keys = [u64(0); max_short_list]
-  for count, need in needs {
-    invariant is_permutation(needs_in(keys[..count]), needs[..count])
-
-    insert_key(edit keys, count, @sort_key(need))
-  }
-
-  @push_sorted(edit stack, keys[..needs.size], is_path)
-}
-
-// The stack has just these needs, in some order, on top of what it had before.
-pub spec fn is_pushed(stack: [Need], before: [Need], needs: [Need]) -> Bool {
-  stack.size == before.size + needs.size
-    and stack[..before.size] == before
-    and is_permutation(stack[before.size..], needs)
-}
-
-inline fn insert_key(edit keys: [u64; max_short_list], count: Size, new_key: u64) {
-  require count < max_short_list
-  claim is_permutation(
-    needs_in(keys[..count + 1]),
-    needs_in(old keys[..count]) + [need_in(new_key)],
-  )
-
-  spec all = keys[..count] + [new_key]
-  var key = new_key
-  for at in 0..count {
-    invariant is_permutation(keys[..count] + [key], all)
-
-    (keys[at], key) = (min(keys[at], key), max(keys[at], key))
-  }
-
-  keys[count] = key
-  prove is_permutation(keys[..count + 1], all)
-  proof permutation_map(keys[..count + 1], all, each => need_in(each))
-}
-
-inline fn Estimates.push_sorted(self, edit stack: List<Need>, keys: [u64], is_path: Bool) {
-  claim is_pushed(stack, old stack, needs_in(keys))
-
-  if keys.is_empty() { return }
-  spec before = stack
-  spec needs = needs_in(keys)
-  leader = if is_path { @best_leader(keys) } else { 0 }
-  for at in reverse 1..keys.size {
-    invariant is_pushed(stack, before, needs.without(leader)[at - 1..])
-
-    stack.push(need_in(keys[at - Int(at <= leader)]))
-  }
-
-  stack.push(need_in(keys[leader]))
-}
-
-fn need_in(key: u64) -> Need { Need { number: u32.wrap(key) } }
-spec fn needs_in(keys: [u64]) -> [Need] { keys.map(key => need_in(key)) }
-
-// Ties go by the needs' numbers, so that all groups agree on which of two parts comes first.
-inline fn Estimates.sort_key(self, need: Need) -> u64 {
-  claim need_in(result) == need
-
-  rank = rank_of(@slots[need.slot()].steps, @chance_of(need.negated()))
-  (u64(rank.bits()) << 32) | u64(need.number)  // Positive floats sort as their bits do.
-}
-
-// Returns the position of the need that saves the most steps by moving to the start of a path.
-// There it's cheaper, and whenever it fails it skips the needs that it overtook.
-inline fn Estimates.best_leader(self, keys: [u64]) -> Size {
-  claim result == 0 or result < keys.size
-
-  var best: Size = 0, best_saving = -F32.infinity()
-  var chance_of_reaching = F32(1), steps_before = F32(0)
-  for at, key in keys {
-    need = need_in(key)
-    chance = @chance_of(need)
-    steps_here = chance_of_reaching * @slots[need.slot()].steps
-    steps_there = @steps_as_leader(need) + @steps_to_open(chance)
-    saving = steps_here + (1.0 - chance) * steps_before - steps_there
-    if saving > best_saving { (best, best_saving) = (at, saving) }
-    steps_before += steps_here
-    chance_of_reaching *= chance
-  }
-
-  best
 }
 
 inline fn Estimates.in_sequence(self, needs: [Need]) -> Forecast {
