@@ -16,10 +16,6 @@ part proofs/catalog
 // That keeps the code small if many campaigns share a huge group.
 pub const max_path_size = 64
 
-// Forking an "or" takes a row for each alternative, each time that it's mentioned. A long one that
-// would take more than this is called instead, and that one call serves all of its users.
-const max_forked_rows: F32 = 65_536.0
-
 const no_slot: Slot = 0xffff_ffff
 
 pub type Catalog {
@@ -170,10 +166,6 @@ pub fn Catalog.mentions_of(self, slot: Size) -> F32 {
 
 // Whether some campaign wants a group to be true, so that one of its parts may start a path.
 pub fn Catalog.is_wanted(self, group: Size) -> Bool { @mentions[Need.of(group).number] > 0.0 }
-
-pub fn Catalog.forks_into_few_rows(self, group: Size) -> Bool {
-  @mentions_of(group) * F32(@inputs_of(group).size) <= max_forked_rows
-}
 
 pub inline fn Catalog.needs_of(self, campaign: Size) -> [Need] { @campaigns.get(campaign) }
 

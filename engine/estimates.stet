@@ -4,6 +4,7 @@
 
 import ./catalog { Catalog, fits_in_path }
 import ./forecast { Forecast, branch_steps, call_steps, is_usual }
+import ./forks
 import ./leaders
 import ./long_lists { Shortlist, is_long_list }
 import ./need { Need, Slot }
@@ -12,11 +13,6 @@ import ./sorting
 
 // A machine of up to this many campaigns and groups has too few paths for opening them to matter.
 const max_small_machine = 128
-
-// "(a or b) and c" can fork into the paths "a, c" and "b, c". Few campaigns have the same list of
-// topics, but many have each topic, so this lets them share far more. To keep the code small, a
-// campaign has at most this many paths, unless they come from an "or" that takes few rows in all.
-pub const max_paths = 16
 
 // A slot that takes more steps than this is costly. All of a cheaper one's users share it.
 const max_cheap_steps: F32 = 16.0
@@ -122,13 +118,8 @@ pub fn Estimates.add_group(edit self, tallies: [Tally], catalog: Catalog) {
     @slots[group].split_steps = @steps_if_split(group, work, catalog)
   }
 
-  if parts.size <= max_paths or catalog.forks_into_few_rows(group) {
-    forked_steps = parts.sum(part => @steps_as_leader(part.negated()))
-    if is_usual(chance)
-        or @saves_calls(parts, work, catalog)
-        or forked_steps + @repeats(parts, chance) * F32(catalog.users[group]) < work {
-      @slots[group].forked_steps = forked_steps
-    }
+  if forks.steps_if_worthwhile(group, forecast, catalog, self) is some(steps) {
+    @slots[group].forked_steps = steps
   }
 }
 
@@ -242,19 +233,8 @@ pub inline fn Estimates.steps_as_leader(self, need: Need) -> F32 {
   )
 }
 
-fn Estimates.steps_of_all(self, needs: [Need]) -> F32 {
+pub fn Estimates.steps_of_all(self, needs: [Need]) -> F32 {
   needs.sum(need => @slots[need.slot()].steps)
-}
-
-// A fork opens a row for each alternative that's true. Returns how many that is, after the first.
-fn Estimates.repeats(self, parts: [Need], chance_of_none: F32) -> F32 {
-  parts.sum(part => @chance_of(part.negated())) - (1.0 - chance_of_none)
-}
-
-// A likely "or" that has a group in it still forks if the alternatives that it would have skipped
-// cost less than calling it does.
-fn Estimates.saves_calls(self, parts: [Need], work: F32, catalog: Catalog) -> Bool {
-  parts.any(part => catalog.is_group(part.slot())) and @steps_of_all(parts) - work <= call_steps
 }
 
 inline fn Estimates.in_sequence(self, needs: [Need]) -> Forecast {

@@ -8,40 +8,23 @@ import ./bytecode {
 }
 import ./catalog { Catalog, max_path_size }
 import ./compiled_order
-import ./estimates { Estimates, max_paths }
+import ./estimates { Estimates }
+import ./forks { Allowance }
 import ./gates { Gate, Gates, RowGates, gates_in, gates_per_row, no_gate }
 import ./lists { Lists }
 import ./need { Need, Slot, Truths }
+import ./path { Path, leaders_of, rows_of }
 
 part proofs/planning, proofs/writing
 
 // Checking this many rows' gates takes no longer than calling a group that would lead them.
 const max_unled_rows = 128
 
-// An "or" that the campaigns mention this seldom can fork wherever it is, and add little code.
-const max_rare_mentions: F32 = 4.0
-
 // The planner calls itself for each level of nesting, so it only looks this deep for leaders.
 const max_levels = 64
 
-// How many more needs a path may get, how many paths it may become, and how much deeper its leader
-// may be.
-type Room { needs: Int, paths: Int, levels: Int = max_levels }
-
-// An "or" of tests stays one path, however long it is. Any other may only outgrow the room if it's
-// the campaign's first fork or is seldom mentioned, or else the paths would multiply.
-inline fn Room.can_fork(self, slot: Size, catalog: Catalog) -> Bool {
-  size = catalog.parts_of(slot).size
-  if size <= max(@paths, 1) { return size > 1 }
-  if not catalog.forks_into_few_rows(slot) { return false }
-
-  @paths == max_paths
-    or catalog.has_only_tests(slot)
-    or (@levels > 0 and catalog.mentions_of(slot) <= max_rare_mentions)
-}
-
-// If it's forked, the leader is an "or" of tests. Then each of those has a row for the same code.
-type Path { campaign: Campaign, leader: Need, is_forked: Bool }
+// How many more needs a path may get, how far it may fork, and how much deeper its leader may be.
+type Room { needs: Int, allowance: Allowance, levels: Int = max_levels }
 
 pub type Paths {
   paths: List<Path> = [],
@@ -87,9 +70,10 @@ internal fn Paths.plan(edit self, campaign: Campaign, catalog: Catalog, estimate
 
   @stack.clear()
   compiled_order.push_needs(edit @stack, campaign, catalog, estimates)
-  room = Room { needs: max_path_size - @stack.size, paths: max_paths }
+  room = Room { needs: max_path_size - @stack.size, allowance: Allowance.for_campaign() }
   start = @paths.size
   @plan_from(@pop(), campaign, room, catalog, estimates)
+  forks.call_repeated_lists(edit @paths, start, catalog)
   @count_rows(start, catalog)
 }
 
@@ -202,12 +186,15 @@ fn Paths.plan_from(
     @stack.push(first)
     @plan_from(parts[at], campaign, Room { ..room, levels: room.levels - 1 }, catalog, estimates)
     _ = @pop()
-  } else if not (estimates.is_worth_forking(first) and room.can_fork(first.slot(), catalog)) {
-    @add(Path { campaign, leader: first, is_forked: false }, catalog, estimates)
-  } else if catalog.has_only_tests(first.slot()) {
-    @add(Path { campaign, leader: first, is_forked: true }, catalog, estimates)
   } else {
-    share = Room { ..room, paths: room.paths / parts.size, levels: room.levels - 1 }
+    choice = forks.choose(first, room.allowance, room.levels > 0, catalog, estimates)
+    if choice is not :fork_into_paths {
+      is_forked = choice is :fork_into_rows
+      return @add(Path { campaign, leader: first, is_forked }, catalog, estimates)
+    }
+
+    allowance = room.allowance.divided_among(parts.size)
+    share = Room { ..room, allowance, levels: room.levels - 1 }
     for at, part in parts {
       invariant every truths: Truths {
         every each: Campaign {
@@ -535,51 +522,11 @@ fn Paths.add(edit self, path: Path, catalog: Catalog, estimates: Estimates) {
 inline fn Paths.count_rows(edit self, start: Size, catalog: Catalog) {
   proved require @are_valid(catalog), start <= @paths.size
   proved require are_counts(@rows, leaders_of(@paths[..start], catalog))
-  claim @are_counted(catalog) and differ_only_in_forks(@paths, old @paths)
+  claim @are_counted(catalog)
 
-  if @paths.size - start > max_paths { @call_repeated_lists(start, catalog) }
   for at in start..@paths.size {
     invariant are_counts(@rows, leaders_of(@paths[..at], catalog))
 
     @paths[at].count_rows(edit @rows, catalog)
-  }
-}
-
-// Stops a list from forking if it's long and leads many of the paths from `start` on. It would take
-// a row for each of its tests in each of those paths. So it may only take a few for each test, and
-// a few for each path.
-fn Paths.call_repeated_lists(edit self, start: Size, catalog: Catalog) {
-  proved require @are_valid(catalog), start <= @paths.size
-  claim @are_valid(catalog) and differ_only_in_forks(@paths, old @paths)
-  claim @paths[..start] == (old @paths)[..start]
-
-  var repeats = Map<Need, Int>()
-  for path in @paths[start..] {
-    if path.is_forked { repeats.increment(path.leader) }
-  }
-
-  for at in start..@paths.size {
-    count = repeats.get(@paths[at].leader) else continue
-    size = catalog.parts_of(@paths[at].leader.slot()).size
-    if count * size > max_paths * (count + size) { @paths[at].is_forked = false }
-  }
-}
-
-inline fn Path.count_rows(self, edit rows: [u32], catalog: Catalog) {
-  claim every need: Need {
-    rows_of(rows, need) == rows_of(old rows, need) + @leaders(catalog).count_of(need)
-  }
-
-  if not @is_forked {
-    rows[@leader.number] += 1
-    return
-  }
-
-  for at, part in catalog.inputs_of(@leader.slot()) {
-    invariant every need: Need {
-      rows_of(rows, need) == rows_of(old rows, need) + @leaders(catalog)[..at].count_of(need)
-    }
-
-    rows[part.negated().number] += 1
   }
 }

@@ -42,35 +42,6 @@ pub spec fn Paths.have_added(
   }
 }
 
-spec fn Path.leaders(self, catalog: Catalog) -> [Need] {
-  if not @is_forked or @leader.slot() >= catalog.inputs.all.size { return [@leader] }
-  catalog.inputs.all[@leader.slot()].map(part => part.negated())
-}
-
-// There's one for each row that these paths need.
-spec fn leaders_of(paths: [Path], catalog: Catalog) -> [Need] {
-  paths.flat_map(path => path.leaders(catalog))
-}
-
-// Only an "or" of tests is forked.
-spec fn Path.is_valid(self, catalog: Catalog) -> Bool {
-  if @is_forked {
-    @leader.is_negated()
-      and catalog.test_count <= @leader.slot() < catalog.inputs.all.size
-      and every part in catalog.inputs.all[@leader.slot()] { part.slot() < catalog.test_count }
-  }
-}
-
-spec fn differ_only_in_forks(paths: [Path], others: [Path]) -> Bool {
-  paths.size == others.size and every at, path in paths {
-    path.campaign == others[at].campaign and path.leader == others[at].leader
-  }
-}
-
-spec fn rows_of(rows: [u32], need: Need) -> Int {
-  if need.number < rows.size { rows[need.number] } else { 0 }
-}
-
 spec fn are_counts(rows: [u32], leaders: [Need]) -> Bool {
   every need: Need { rows_of(rows, need) == leaders.count_of(need) }
 }
