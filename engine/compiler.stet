@@ -6,6 +6,7 @@
 import ./bytecode { Campaign, Program }
 import ./catalog { Catalog }
 import ./estimates { Estimates }
+import ./group_estimator { GroupEstimator }
 import ./paths { Paths }
 import ./sampler { Tally }
 import ./survey { Survey }
@@ -21,6 +22,7 @@ pub type Draft {
   next: Piece,
   program: Program,
   estimates: Estimates,
+  group_estimator: GroupEstimator = GroupEstimator.new(),
   survey: Survey,
   surveys_done: Int = 0,
   paths: Paths,
@@ -96,7 +98,7 @@ inline fn Draft.do_piece(edit self, catalog: Catalog, tallies: [Tally]) -> Piece
       if @surveys_done < max_surveys { :survey_campaign(0) } else { :plan_campaign(0) }
     }
     :estimate_group(group) => {
-      @estimates.add_group(tallies, catalog)
+      @group_estimator.add_next(tallies, catalog, edit @estimates)
       :estimate_group(group + 1)
     }
     :survey_campaign(campaign) if campaign == catalog.campaign_count() => {
@@ -112,7 +114,7 @@ inline fn Draft.do_piece(edit self, catalog: Catalog, tallies: [Tally]) -> Piece
       :survey_slot(slot)
     }
     :plan_campaign(campaign) if campaign == catalog.campaign_count() => {
-      @paths.lay_out(edit @program, catalog, @estimates)
+      @paths.lay_out(edit @program, @group_estimator.rota(@estimates), catalog, @estimates)
       :write_path(0)
     }
     :plan_campaign(campaign) => {
@@ -139,6 +141,7 @@ fn Draft.end_survey(edit self, catalog: Catalog) -> Piece {
   if not replace(edit @survey, Survey.new(catalog)).has_raised_prices { return :plan_campaign(0) }
 
   @estimates.start_again(catalog)
+  @group_estimator = GroupEstimator.new()
   :estimate_test(0)
 }
 

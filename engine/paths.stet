@@ -14,6 +14,7 @@ import ./gates { Gate, Gates, RowGates, gates_in, gates_per_row, no_gate }
 import ./lists { Lists }
 import ./need { Need, Slot, Truths }
 import ./path { Path, leaders_of, rows_of }
+import ./sampler { Rota }
 
 part proofs/planning, proofs/writing
 
@@ -82,6 +83,7 @@ internal fn Paths.plan(edit self, campaign: Campaign, catalog: Catalog, estimate
 internal fn Paths.lay_out(
   edit self,
   edit program: Program,
+  take rota: Rota,
   catalog: Catalog,
   estimates: Estimates,
 ) {
@@ -99,7 +101,7 @@ internal fn Paths.lay_out(
   (unled_rows, others) = @place_unled(leaders, catalog)
   program.unled_rows = unled_rows
   row_count = @place_led(others, edit program, catalog)
-  program.rota = estimates.rota()
+  program.rota = rota
   mark_all(edit @is_called, program.rota.groups)
 
   program.make_rows(row_count)
