@@ -162,7 +162,7 @@ A test counts its own steps, at about one for each comparison. Its outcome shoul
 - An "and" or an "or" that was built a few parts at a time is merged into one list, if nothing else uses its pieces (engine/merges.stet).
 - A group's parts are sorted by what they cost for each time that they decide it. Until a test has been sampled, it's guessed to be rare if few campaigns ask about it (engine/estimates.stet).
 - A shared test's cost is divided among the campaigns that would reach it on the same request. Each reordering works those out afresh from the samples, and raises the test's price, up to eight times, until those that keep it early gain enough to pay for it (engine/survey.stet).
-- Campaigns that start with the same test share that branch, so one failed test skips them all. Getting past that branch takes time, so a rare test starts them if it's cheap, even where a common one would save a few steps (engine/bytecode.stet, engine/paths.stet).
+- Campaigns that start with the same test share that branch, so one failed test skips them all. Getting past that branch takes time, so a rare test starts them if it's cheap, even where a common one would save a few steps (engine/bytecode.stet, engine/plan.stet).
 - Cheap tests that many of the remaining campaigns need, such as those of size, run next. Their answers rule campaigns out eight at a time (engine/gates.stet). The few that are left follow their own branches (engine/interpreter.stet).
 - Each request samples a few tests and long lists, and does a little of any reordering that's under way. The old code stays in use until the new code is complete (engine/compiler.stet).
 - A change leaves the code alone. Its matches are passed over for a campaign that has changed, and a new condition is walked after it, with the same answers (engine/edition.stet, engine/walker.stet).

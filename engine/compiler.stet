@@ -7,9 +7,12 @@ import ./bytecode { Campaign, Program }
 import ./catalog { Catalog }
 import ./estimates { Estimates }
 import ./group_estimator { GroupEstimator }
-import ./paths { Paths }
+import ./layout { Layout }
+import ./path { leaders_of }
+import ./plan { Plan }
 import ./sampler { Tally }
 import ./survey { Survey }
+import ./writer { Writer }
 
 // A higher price can drive some users away, and so raise itself again. It seldom takes this long.
 const max_surveys = 8
@@ -25,7 +28,8 @@ pub type Draft {
   group_estimator: GroupEstimator = GroupEstimator.new(),
   survey: Survey,
   surveys_done: Int = 0,
-  paths: Paths,
+  plan: Plan,
+  writer: Writer = Writer.idle(),
 }
 
 // The pieces of the work, in the order that they're done.
@@ -67,7 +71,7 @@ pub fn Draft.new(catalog: Catalog) -> Draft {
     program: Program {},
     estimates: Estimates.new(catalog),
     survey: Survey.new(catalog),
-    paths: Paths.new(catalog),
+    plan: Plan.new(catalog),
   }
 }
 
@@ -114,21 +118,21 @@ inline fn Draft.do_piece(edit self, catalog: Catalog, tallies: [Tally]) -> Piece
       :survey_slot(slot)
     }
     :plan_campaign(campaign) if campaign == catalog.campaign_count() => {
-      @paths.lay_out(edit @program, @group_estimator.rota(@estimates), catalog, @estimates)
+      @lay_out(catalog)
       :write_path(0)
     }
     :plan_campaign(campaign) => {
-      @paths.plan(Campaign(campaign), catalog, @estimates)
+      @plan.add_campaign(Campaign(campaign), catalog, @estimates)
       :plan_campaign(campaign + 1)
     }
-    :write_path(path) if path == @paths.count() => :write_routine(catalog.slot_count())
+    :write_path(path) if path == @plan.count() => :write_routine(catalog.slot_count())
     :write_path(path) => {
-      @paths.write_path(path, edit @program, catalog)
+      @writer.write_path(path, @plan, edit @program, catalog)
       :write_path(path + 1)
     }
     :write_routine(below) => {
-      before = @paths.is_called[catalog.test_count..below].find_last(true) else return :done
-      @paths.write_routine(catalog.test_count + before, edit @program, catalog, @estimates)
+      before = @writer.is_called[catalog.test_count..below].find_last(true) else return :done
+      @writer.write_routine(catalog.test_count + before, @plan, edit @program, catalog, @estimates)
       :write_routine(catalog.test_count + before)
     }
     :done => :done
@@ -145,6 +149,18 @@ fn Draft.end_survey(edit self, catalog: Catalog) -> Piece {
   :estimate_test(0)
 }
 
+// All the campaigns have to be planned first.
+fn Draft.lay_out(edit self, catalog: Catalog) {
+  proved require @plan.is_counted(catalog), @program.is_empty()
+  claim @writer.has_written(0, @plan, @program, catalog)
+  claim @plan.paths == old @plan.paths and @plan.rests.all == old @plan.rests.all
+
+  spec waiting = leaders_of(@plan.paths, catalog)
+  (counts, rota) = (@plan.take_counts(), @group_estimator.rota(@estimates))
+  laid_out = Layout.new(counts, proof_only(waiting), rota, edit @program, catalog, @estimates)
+  @writer = Writer.new(laid_out, @plan, edit @program, catalog)
+}
+
 pub fn Draft.is_done(self) -> Bool { @next is :done }
 
 internal fn Draft.finish(take self, catalog: Catalog) -> Compiled {
@@ -153,7 +169,7 @@ internal fn Draft.finish(take self, catalog: Catalog) -> Compiled {
 
   spec before = @program
   @program.end_code()
-  proof paths.written_program_is_right(@paths, @program, before, catalog)
+  proof writer.written_program_is_right(@writer, @plan, @program, before, catalog)
   Compiled { program: @program, estimates: @estimates }
 }
 
@@ -161,16 +177,16 @@ internal fn Draft.finish(take self, catalog: Catalog) -> Compiled {
 pub spec fn Draft.is_right(self, catalog: Catalog) -> Bool { @is_ready_for(@next, catalog) }
 
 spec fn Draft.is_ready_for(self, piece: Piece, catalog: Catalog) -> Bool {
-  is_planning = @paths.are_counted(catalog) and @program.is_empty()
-  is_planned = @paths.cover(catalog.campaigns.all.size, catalog)
-  has_paths = is_planned and @paths.are_written(@paths.count(), @program, catalog)
-  @paths.is_called.size == catalog.inputs.all.size and match piece {
+  is_planning = @plan.is_counted(catalog) and @program.is_empty()
+  is_planned = @plan.covers(catalog.campaigns.all.size, catalog)
+  has_paths = is_planned and @writer.has_written(@plan.count(), @plan, @program, catalog)
+  match piece {
     :estimate_test(_) | :estimate_group(_) | :survey_campaign(_) | :survey_slot(_) => {
-      is_planning and @paths.cover(0, catalog)
+      is_planning and @plan.covers(0, catalog)
     }
-    :plan_campaign(campaign) => is_planning and @paths.cover(campaign, catalog)
-    :write_path(path) => is_planned and @paths.are_written(path, @program, catalog)
-    :write_routine(below) => has_paths and @paths.have_routines(below, @program, catalog)
-    :done => has_paths and @paths.have_routines(0, @program, catalog)
+    :plan_campaign(campaign) => is_planning and @plan.covers(campaign, catalog)
+    :write_path(path) => is_planned and @writer.has_written(path, @plan, @program, catalog)
+    :write_routine(below) => has_paths and @writer.has_routines(below, @program, catalog)
+    :done => has_paths and @writer.has_routines(0, @program, catalog)
   }
 }

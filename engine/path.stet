@@ -55,3 +55,7 @@ pub spec fn differ_only_in_forks(paths: [Path], others: [Path]) -> Bool {
 pub spec fn rows_of(rows: [u32], need: Need) -> Int {
   if need.number < rows.size { rows[need.number] } else { 0 }
 }
+
+pub spec fn are_counts(rows: [u32], leaders: [Need]) -> Bool {
+  every need: Need { rows_of(rows, need) == leaders.count_of(need) }
+}

@@ -1,7 +1,5 @@
-import ./compiler { compile }
 import ./condition { Condition }
 import ./graph { Graph }
-import ./sampler { Tally }
 
 // Shows the main code, with "3(…)" for a branch on slot 3 and what it skips, and "#0" for a
 // campaign. Every test has passed the given number of 100 samples.
