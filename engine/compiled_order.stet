@@ -2,10 +2,9 @@
 
 import ./catalog { Catalog }
 import ./estimates { Estimates }
-import ./need { Need, Slot, Truths }
+import ./listing { Listing, OrderedGroups, are_alike }
+import ./need { Need, Truths }
 import ./sorting
-
-part proofs/compiled_order
 
 // Pushes a campaign's needs on a stack, so that the first to try is on top.
 pub fn push_needs(edit stack: List<Need>, campaign: Size, catalog: Catalog, estimates: Estimates) {
@@ -26,54 +25,78 @@ pub fn push_parts(edit stack: List<Need>, group: Size, catalog: Catalog, estimat
 }
 
 // Returns a campaign's tests and their protectors, each once, in the order that they're tried.
-pub fn tests_of(campaign: Size, catalog: Catalog, estimates: Estimates) -> Set<Slot> {
+pub fn tests_of(campaign: Size, catalog: Catalog, estimates: Estimates) -> Set<Size> {
   claim every test in result { test < catalog.test_count }
-  claim every a: Truths {
+  claim is_decided_by(campaign, result, catalog)
+
+  var stack = List<Need>()
+  push_needs(edit stack, campaign, catalog, estimates)
+  source = CompiledGroups { catalog, estimates }
+  found = Listing.new(stack, source)
+  prove every a: Truths {
     every b: Truths {
-      if are_alike(a, b, result, catalog) {
+      every need in catalog.campaigns.all[campaign] {
+        if catalog.allows(a) and catalog.allows(b) and are_alike(a, b, found.tests) {
+          a.meets(need) == b.meets(need)
+        }
+      }
+    }
+  } by {
+    tests_decide_need(source, found, need, a, b)
+  }
+
+  found.tests
+}
+
+data CompiledGroups { catalog: read Catalog, estimates: read Estimates }
+
+CompiledGroups is OrderedGroups {
+  Part = Need
+
+  fn is_group(self, part: Need) -> Bool { @catalog.is_group(part.slot()) }
+  fn index_of(self, part: Need) -> Size { part.slot() }
+  fn test_count(self) -> Size { @catalog.test_count }
+  fn protectors_of(self, test: Size) -> [Need] { @catalog.inputs_of(test) }
+
+  fn push_parts(self, edit stack: List<Need>, group: Size) {
+    push_parts(edit stack, group, @catalog, @estimates)
+  }
+
+  spec fn has_group(self, group: Int) -> Bool { group < @catalog.inputs.all.size }
+  spec fn parts(self, group: Int) -> [Need] { @catalog.inputs.all.get(group) else [] }
+  spec fn is_right(self) -> Bool { true }
+}
+
+// The campaign depends on no other tests.
+pub spec fn is_decided_by(campaign: Int, tests: Set<Size>, catalog: Catalog) -> Bool {
+  every a: Truths {
+    every b: Truths {
+      if catalog.allows(a) and catalog.allows(b) and are_alike(a, b, tests) {
         catalog.suits(campaign, a) == catalog.suits(campaign, b)
       }
     }
   }
-
-  var tests = Set<Slot>(), seen_groups = Set<Slot>(), stack = List<Need>()
-  push_needs(edit stack, campaign, catalog, estimates)
-  while stack.pop() is some(need) {
-    invariant are_found(catalog.campaigns.all[campaign], tests, seen_groups, stack)
-    invariant every test in tests { test < catalog.test_count }
-    invariant parts_are_found(catalog, tests, seen_groups, stack)
-
-    if not catalog.is_group(need.slot()) {
-      add_with_protectors(edit tests, need.slot(), catalog)
-    } else if seen_groups.add(need.slot()) {
-      push_parts(edit stack, need.slot(), catalog, estimates)
-    }
-  }
-
-  prove every a: Truths {
-    every b: Truths {
-      every group in seen_groups {
-        if are_alike(a, b, tests, catalog) { a.is_true(group) == b.is_true(group) }
-      }
-    }
-  } by {
-    tests_decide_group(catalog, tests, seen_groups, group, a, b)
-  }
-
-  tests
 }
 
-fn add_with_protectors(edit tests: Set<Slot>, test: Slot, catalog: Catalog) {
-  claim tests.has(test) and tests.has_all(old tests)
-  claim every each in tests { each <= test or (old tests).has(each) }
+// patch_order.stet has a lemma like this one. They can't be the same, since a group with a slot has
+// an answer of its own, and one in a graph only has its parts'.
+proof fn tests_decide_need(
+  source: CompiledGroups,
+  found: Listing,
+  need: Need,
+  a: Truths,
+  b: Truths,
+) {
+  require found.has_followed_groups([], source), found.has_reached([need], [], source)
+  require source.catalog.allows(a), source.catalog.allows(b), are_alike(a, b, found.tests)
+  decreases need.slot()
+  claim a.meets(need) == b.meets(need)
 
-  if tests.has(test) { return }
-  for protector in catalog.inputs_of(test) {
-    // allow(may-not-terminate): a protector has a smaller slot than the test that it protects.
-    add_with_protectors(edit tests, protector.slot(), catalog)
+  if source.is_group(need) {
+    prove every part in source.parts(need.slot()) { a.meets(part) == b.meets(part) } by {
+      tests_decide_need(source, found, part, a, b)
+    }
   }
-
-  tests.add(test)
 }
 
 // The stack has these needs on top of what it had before.

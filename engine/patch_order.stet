@@ -8,12 +8,11 @@ import ./catalog { fits_in_path }
 import ./condition { Condition }
 import ./forecast { Forecast, branch_steps, call_steps, rank_of }
 import ./graph { Graph, all_hold, group_needs_its_parts, holds }
+import ./listing { Listing, OrderedGroups, are_alike }
 import ./lists { Lists }
 import ./long_lists
 import ./need { Truths }
 import ./sampler { Tally }
-
-part proofs/patch_order
 
 pub type PatchOrder {
   // Where each group's parts are among the lists, unless they're in the order that the graph has.
@@ -150,35 +149,58 @@ pub fn PatchOrder.tests_of(self, needs: [Condition], graph: Graph) -> Set<Size> 
     every need in needs { is_decided_by(need, result, graph) }
   }
 
-  var tests = Set<Size>(), seen_groups = Set<Size>(), stack = needs.reversed()
-  while stack.pop() is some(need) {
-    invariant are_found(needs, tests, seen_groups, stack)
-    invariant if @are_right(graph) { parts_are_found(graph, tests, seen_groups, stack) }
-
-    if not need.is_group() {
-      add_with_protectors(edit tests, need.index(), graph)
-    } else if seen_groups.add(need.index()) {
-      stack.extend(@parts_of(need.index(), graph).reversed())
-    }
-  }
-
+  source = PatchGroups { order: self, graph }
+  found = Listing.new(needs.reversed(), source)
   prove every need in needs {
-    if @are_right(graph) { is_decided_by(need, tests, graph) }
+    if @are_right(graph) { is_decided_by(need, found.tests, graph) }
   } by {
-    tests_decide_need(graph, tests, seen_groups, need)
+    tests_decide_need(source, found, need)
   }
 
-  tests
+  found.tests
 }
 
-fn add_with_protectors(edit tests: Set<Size>, test: Size, graph: Graph) {
-  claim tests.has(test) and tests.has_all(old tests)
+data PatchGroups { order: read PatchOrder, graph: read Graph }
 
-  if tests.has(test) { return }
-  for protector in graph.protectors_of(test) {
-    // allow(may-not-terminate): a protector comes before the test that it protects.
-    add_with_protectors(edit tests, protector.index(), graph)
+PatchGroups is OrderedGroups {
+  Part = Condition
+
+  fn is_group(self, part: Condition) -> Bool { part.is_group() }
+  fn index_of(self, part: Condition) -> Size { part.index() }
+  fn test_count(self) -> Size { @graph.test_count() }
+  fn protectors_of(self, test: Size) -> [Condition] { @graph.protectors_of(test) }
+
+  fn push_parts(self, edit stack: List<Condition>, group: Size) {
+    stack.extend(@order.parts_of(group, @graph).reversed())
   }
 
-  tests.add(test)
+  spec fn has_group(self, group: Int) -> Bool { group < @graph.groups.all.size }
+  spec fn parts(self, group: Int) -> [Condition] { @graph.groups.all.get(group) else [] }
+  spec fn is_right(self) -> Bool { @order.are_right(@graph) }
+}
+
+// The condition depends on no other tests.
+pub spec fn is_decided_by(condition: Condition, tests: Set<Size>, source: Graph) -> Bool {
+  every a: Truths {
+    every b: Truths {
+      if are_alike(a, b, tests) {
+        holds(source.groups.all, condition, a) == holds(source.groups.all, condition, b)
+      }
+    }
+  }
+}
+
+proof fn tests_decide_need(source: PatchGroups, found: Listing, need: Condition) {
+  require found.has_followed_groups([], source), found.has_reached([need], [], source)
+  decreases if need.is_group() { need.index() + 1 } else { 0 }
+  claim is_decided_by(need, found.tests, source.graph)
+
+  if need.is_group() {
+    group_needs_its_parts(source.graph, need)
+    prove every part in source.parts(need.index()) {
+      is_decided_by(part, found.tests, source.graph)
+    } by {
+      tests_decide_need(source, found, part)
+    }
+  }
 }

@@ -156,7 +156,7 @@ proof fn slots_decide_campaign<T: Test>(
   running: Edition<T>,
   campaign: Campaign,
   place: Size,
-  slots: Set<u32>,
+  slots: Set<Size>,
   tests: [T],
 ) {
   spec source = running.roster.conditions
@@ -167,13 +167,7 @@ proof fn slots_decide_campaign<T: Test>(
     slot < listed.test_count and tests.has(source.all_tests()[slot])
   }
 
-  require every a: Truths {
-    every b: Truths {
-      if compiled_order.are_alike(a, b, slots, listed) {
-        listed.suits(place, a) == listed.suits(place, b)
-      }
-    }
-  }
+  require compiled_order.is_decided_by(place, slots, listed)
 
   claim running.roster.is_decided_by(campaign, tests)
 
