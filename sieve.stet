@@ -10,8 +10,8 @@ import ./engine/bytecode
 import ./engine/condition
 import ./engine/edition { Edition }
 import ./engine/handle { Fingerprints, named_by }
-import ./engine/history
-import ./engine/labeled_graph { LabeledGraph, are_safe, protectors_of }
+import ./engine/history { History }
+import ./engine/labeled_graph { LabeledGraph, protectors_of }
 import ./engine/ranking { is_ascending }
 import ./engine/report
 import ./engine/roster { Entry, State }
@@ -191,7 +191,7 @@ pub type Machine<T: Test> {
   requests_since_reorder: Int = 0,
   latest_runs: ProofOnly<List<(T, Bool)>> = proof_only([]),
 }
-  claim are_safe(@latest_runs)
+  claim no_test_runs_twice(@latest_runs) and protectors_come_first(@latest_runs)
   claim every campaign: Campaign {
     campaign < @numbers_given or @succession.current.roster.state(campaign) == :removed
   }
@@ -236,7 +236,26 @@ pub spec fn Machine.refusal(self, campaign: Campaign) -> ChangeError? {
 }
 
 // The tests that the latest request ran, in order, and whether each passed.
+//
+// This is a record that the engine keeps. `History.run` runs a test and adds it to the record, and
+// `History.start_request` empties the record. A rule about the record would say nothing of a run
+// that had been wiped from it. So each call that answers a request also claims that it empties the
+// record exactly once, and before it runs any test.
 pub spec fn Machine.runs(self) -> [(T, Bool)] { @latest_runs }
+
+pub spec fn no_test_runs_twice<T: Test>(runs: [(T, Bool)]) -> Bool {
+  every at, each in runs {
+    every earlier in 0..at { runs[earlier].0 != each.0 }
+  }
+}
+
+// A test only runs once its protectors have run and passed.
+pub spec fn protectors_come_first<T: Test>(runs: [(T, Bool)]) -> Bool {
+  every at, each in runs {
+    protectors_of(each.0) is some(protectors)
+      and every protector in protectors { runs[..at].has((protector, true)) }
+  }
+}
 
 // These could be all the tests that pass on the latest request. They agree with those that were
 // run, and none passes unless its protectors do.
@@ -268,21 +287,11 @@ pub fn Machine.find_matches(edit self, run: fn(T) -> Outcome) -> List<Campaign> 
   }
 
   claim @keeps_others(none, old self) and @campaign_count() == old @campaign_count()
+  claim no_test_runs_twice(@runs()) and protectors_come_first(@runs())
 
-  // No test runs twice.
-  claim every at, each in @runs() {
-    every earlier in 0..at { @runs()[earlier].0 != each.0 }
-  }
-
-  // A test only runs once its protectors have run and passed.
-  claim every at, each in @runs() {
-    protectors_of(each.0) is some(protectors)
-      and every protector in protectors { @runs()[..at].has((protector, true)) }
-  }
-
-  // Those runs are this call's, from its start.
-  claim history.History.start_request.calls.size == 1 except [run]
-  claim before history.History.run { history.History.start_request called } except [run]
+  // No run is wiped from that record, and none is left over from an earlier request.
+  claim History.start_request.calls.size == 1 except [run]
+  claim before History.run { History.start_request called } except [run]
 
   matches = @succession.run(run)
   @latest_runs = proof_only(@succession.current.runs())
@@ -321,11 +330,11 @@ pub fn Machine.find_matches_with_report(
   }
 
   claim @keeps_others(none, old self) and @campaign_count() == old @campaign_count()
+  claim no_test_runs_twice(@runs()) and protectors_come_first(@runs())
 
-  // Even for a report, no test runs twice, or before its protectors have passed.
-  claim are_safe(@runs())
-  claim history.History.start_request.calls.size == 1 except [run]
-  claim before history.History.run { history.History.start_request called } except [run]
+  // No run is wiped from that record, and none is left over from an earlier request.
+  claim History.start_request.calls.size == 1 except [run]
+  claim before History.run { History.start_request called } except [run]
 
   tests = if @status(campaign) == :active { @test_order(campaign) } else { [] }
   (matches, made) = @succession.run_with_report(tests, run)

@@ -52,6 +52,7 @@ internal inline fn History.with_more_tests(
   }
 }
 
+// Empties the record. Doing that partway through a request would let its tests run again.
 pub inline fn History.start_request(edit self) {
   claim @runs.size == 0
 

@@ -1,6 +1,6 @@
 // Keeps a graph together with the caller's tests, which the graph only knows by their numbers.
 
-import ../sieve { Test }
+import ../sieve { Test, no_test_runs_twice, protectors_come_first }
 import ./condition { Condition }
 import ./graph { Graph, holds, is_test }
 import ./history { History }

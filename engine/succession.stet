@@ -23,7 +23,8 @@ pub fn Succession.new(take first: Edition<T>) -> Succession<T> { Succession { cu
 pub inline fn Succession.run(edit self, run: fn(T) -> Outcome) -> List<Campaign> {
   claim @current.has_matched(result) and identical(@current.roster, old @current.roster)
 
-  // This is also claimed of `find_matches`, which would otherwise take far longer to prove.
+  // `Machine.runs` says why this matters. It's repeated here and below so that the same claims in
+  // sieve.stet are quick to prove.
   claim History.start_request.calls.size == 1 except [run]
 
   @current.run(run)

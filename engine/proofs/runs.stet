@@ -6,15 +6,9 @@ pub spec fn runs_in<T: Test>(known: History<T>) -> [(T, Bool)] {
   known.runs.map(each => (known.tests[each.slot], each.passed))
 }
 
-// No test ran twice, or before its protectors had passed.
+// These are the two rules that sieve.stet states.
 pub spec fn are_safe<T: Test>(runs: [(T, Bool)]) -> Bool {
-  (every at, each in runs {
-    every earlier in 0..at { runs[earlier].0 != each.0 }
-  })
-    and every at, each in runs {
-      protectors_of(each.0) is some(protectors)
-        and every protector in protectors { runs[..at].has((protector, true)) }
-    }
+  no_test_runs_twice(runs) and protectors_come_first(runs)
 }
 
 // These agree with the tests that were run, and none passes unless its protectors do.
