@@ -2,6 +2,10 @@
 //
 // A change leaves that program alone. What it accepts is passed over if the campaign has changed,
 // and a patch matches the campaign instead.
+//
+// That second pass takes time, and a machine that has never changed doesn't need it. Its program
+// has every campaign and every test, and a campaign's place is its number. So `run` returns the
+// program's matches as they are, for as long as `is_as_built` is true.
 
 import ../sieve { Test }
 import ./answers { are_answers, passed, unknown }
@@ -37,11 +41,15 @@ pub type Edition<T: Test> {
   samples: NodeTallies,
   patches: Patches<T>,
 
-  is_as_built: Bool = true,  // Nothing has changed, and each campaign's place is its number.
+  // Editing the roster ends this for good, so that's only done by `adopt_with` and `set`. A renewed
+  // edition never has it, since leaving campaigns out moves the others from their numbered places.
+  is_as_built: Bool,
 }
   claim is_made_for(@matcher, @compiled, @compiled_from, @roster.conditions)
   claim @patches.are_right(@roster.conditions.graph)
   claim are_covered(@roster.entries, @compiled, @patches.all)
+
+  // This is why the second pass can be skipped.
   claim if @is_as_built {
     are_numbered(@roster.entries, @compiled)
       and @matcher.catalog.test_count == @roster.conditions.tests.size
@@ -76,6 +84,7 @@ pub fn Edition.new(
     compiled_from: proof_only(conditions.graph),
     roster: Roster.new(conditions, campaigns),
     compiled: campaigns,
+    is_as_built: true,
   }
 }
 
@@ -122,7 +131,9 @@ internal fn Edition.report(self, tests: [T], run: fn(T) -> Outcome) -> Report<T>
   known = @matcher.interpreter.answers
   scene = Scene { source: @roster.conditions, orders: @patches.orders, earlier: known.of_tests() }
   var own = copy @patches.walker
-  if @is_as_built { own.take_over(known.history, scene) }  // Otherwise it already has.
+
+  // The second pass has the walker take over the request. If that was skipped, it's done now.
+  if @is_as_built { own.take_over(known.history, scene) }
   Report.new(tests, own, scene, run)
 }
 
@@ -131,6 +142,20 @@ pub fn Edition.adopt(edit self, wanted: Condition, source: LabeledGraph<T>) -> C
   claim @roster.has_grown(old @roster) and is_copy(result, @roster.conditions, wanted, source)
 
   var made = Copies.new()
+  @adopt_with(wanted, source, edit made)
+}
+
+// The same, but it reuses the copies that have been made from this source.
+fn Edition.adopt_with(
+  edit self,
+  wanted: Condition,
+  source: LabeledGraph<T>,
+  edit made: Copies,
+) -> Condition {
+  proved require made.are_right(source, @roster.conditions)
+  claim made.are_right(source, @roster.conditions)
+  claim @roster.has_grown(old @roster) and is_copy(result, @roster.conditions, wanted, source)
+
   @is_as_built = false
   @roster.adopt(wanted, source, edit made)
 }
@@ -165,8 +190,7 @@ internal fn Edition.catch_up(
   }
 
   wanted = current.roster.entries[campaign].condition
-  @is_as_built = false
-  own = @roster.adopt(wanted, current.roster.conditions, edit made)
+  own = @adopt_with(wanted, current.roster.conditions, edit made)
 
   // Its patch is ordered by the latest samples.
   if state == :active {
@@ -235,7 +259,8 @@ pub fn Edition.test_order(self, campaign: Campaign) -> List<T> {
   tests
 }
 
-// Returns a request's matches, given the places that the program accepted.
+// This is the second pass. It returns a request's matches, given the places that the program
+// accepted.
 fn Edition.bring_up_to_date(edit self, places: [u32], run: fn(T) -> Outcome) -> List<Campaign> {
   spec found = old @matcher.interpreter.answers
   proved require are_answers(found.of_tests(), found.history)

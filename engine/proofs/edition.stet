@@ -119,6 +119,7 @@ proof fn tests_have_slots<T: Test>(running: Edition<T>, tests: Truths) {
   }
 }
 
+// The walker finishes a request, and so has its whole history, unless the second pass is skipped.
 spec fn Edition.history(self) -> History<T> {
   if @is_as_built { @matcher.history() } else { @patches.walker.history }
 }
