@@ -43,8 +43,6 @@ There are none.
 ### Conditions and changes
 - An "and" of nothing is always true, and an "or" of nothing is never true.
 - The order in which parts are written protects nothing. Only a test's `protectors` do.
-- Protectors that lead back to themselves are the caller's bug. `passes` follows them until it runs
-  out of stack, and panics.
 - A condition from another builder of the same type is taken if it has the same place and meaning in
   this one. So a copy of a builder takes the conditions from before it was made.
 - A change that's refused is refused before its condition is looked at, so it doesn't panic for
@@ -60,7 +58,11 @@ There are none.
   cheap test that many campaigns are waiting on.
 - Sharing only makes a costly test cheap so far as campaigns reach it on the same requests. It may
   still go first if that saves those campaigns, together, about as much as it costs. The branches and
-  calls that it saves count too.
+  calls that it saves count too. All of a test's users are taken to share it if it costs under 16
+  steps, or if moving it could save an average request under 4.
+- A list is tried as a whole if it starts many of one campaign's alternatives, which is when its length
+  times their number is over 16 times the sum of the two. Each further alternative that it's in also
+  counts as a use, toward the limit of 65,536.
 - An "and" inside an "and", or an "or" inside an "or", is ordered and sampled as part of the outer one
   if nothing else uses it, unless it's a long list itself.
 - Until it has been reordered, a changed campaign is ordered as if it shared nothing. A test with no
@@ -71,7 +73,8 @@ There are none.
 - A protected test is sampled as often as any other, however costly its protector.
 - A test's chance is the share of its samples that passed, so it can be 0 or 1.
 - A long list's chance comes from its own samples. The chance that it would have if its parts were
-  independent counts as one more sample.
+  independent counts as one more sample. It isn't sampled while its parts seem to decide it on under
+  a tenth of requests.
 - Samples fade: a test's counts are halved whenever it has 256 samples. So are a list's, or sooner if
   lists are taking turns, though not before it has 16. A test that only paused campaigns use gets no
   new samples, so its old ones don't fade.
