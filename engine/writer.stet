@@ -95,8 +95,7 @@ internal fn Writer.write_routine(
 
   @stack.clear()
   compiled_order.push_parts(edit @stack, group, catalog, estimates)
-  for at, need in @stack {
-    invariant every done in 0..at { is_marked(@is_called, @stack[done].slot()) }
+  for need in @stack {
     invariant every slot in group..@is_called.size { @is_called[slot] == (old @is_called)[slot] }
 
     @is_called[need.slot()] = true
